@@ -1,0 +1,150 @@
+// Decides whether two log entries name the same person.
+import unicode
+import ./words
+
+pub type Person {
+  pub readonly name: Text,     // as it was logged
+  pub readonly address: Text,  // as it was logged, and may be empty
+  parts: Name,
+  place: Place,
+}
+
+// From the weakest evidence to the strongest.
+pub type Likeness =
+  | different
+  | namesake  // The names fit, but the addresses differ.
+  | possible  // The names fit, as "A. Lee" fits "Ann Lee", and the addresses can't be compared.
+  | likely    // The names are the same, and the addresses can't be compared.
+  | certain   // The names fit, and the address is the same.
+
+type Name { title: Title?, given: List<Text>, surname: Text, suffix: Text? }
+type Title = mr | ms | senator | representative | councillor
+type Place = unknown | postal(List<Text>) | email(Text)
+
+table title_of(word: Str) -> Title? {
+  "mr"                                  => :mr
+  "mrs" or "ms" or "miss"               => :ms
+  "sen" or "senator"                    => :senator
+  "rep" or "representative" or "congressman" or "congresswoman" => :representative
+  "cllr" or "councillor" or "councilor" => :councillor
+  else                                  => none
+}
+
+fn Title.is_office(self) -> Bool { self is :senator | :representative | :councillor }
+
+fn is_honorific(word: Str) -> Bool {
+  title_of(word) is not none
+    or word is "the" | "hon" | "honorable" | "honourable" | "dr" | "prof" | "rev" | "mx"
+}
+
+fn is_suffix(word: Str) -> Bool { word is "jr" | "sr" | "ii" | "iii" }
+fn is_credential(word: Str) -> Bool { word is "mp" | "esq" | "phd" }
+
+// Reads "Mrs. Ann Lee" or "Lee, Mrs. Ann". Returns none if there's no name in the text.
+fn parse_name(text: Str) -> Name? {
+  (before_comma, after_comma) = text.cut(',')
+  var rest = words.of(after_comma else "") + words.of(before_comma)
+  suffix: Text? = rest.first_where(word => is_suffix(word))
+  rest.retain(word => not is_suffix(word) and not is_credential(word))
+  surname = try rest.pop()
+  title = rest.filter_map(word => title_of(word)).first()
+  Name { title, given: rest.filter(word => not is_honorific(word)), surname, suffix }
+}
+
+fn abbreviated(word: Str) -> Text {
+  match word {
+    "street" => "st"
+    "road" => "rd"
+    "avenue" => "ave"
+    "drive" => "dr"
+    "lane" => "ln"
+    "court" => "ct"
+    "boulevard" => "blvd"
+    "apartment" => "apt"
+    "north" | "south" | "east" | "west" => word[..1]
+    else => word
+  }
+}
+
+fn parse_place(address: Str) -> Place {
+  if address.has('@') { return :email(unicode.name_key(address)) }
+  parts = words.of(address).map(word => abbreviated(word))
+  if parts.is_empty() { :unknown } else { :postal(parts) }
+}
+
+// Returns none if there's no name in `name`.
+pub fn Person.parse(name: Str, address: Str = "") -> Person? {
+  Person { name, address, parts: try parse_name(name), place: parse_place(address) }
+}
+
+// People whose surnames differ are always `:different`, so this can key an index.
+pub fn Person.surname(self) -> Str { @parts.surname }
+
+pub fn Person.name_words(self) -> List<Text> { @parts.given + [@parts.surname] }
+
+fn is_initial_of(initial: Str, word: Str) -> Bool {
+  initial.char_count() == 1 and word.starts_with(initial)
+}
+
+// "Sen. Lee" isn't a constituent who is also called Lee, and "Mr Lee" isn't "Mrs Lee".
+fn Name.title_rules_out(self, other: Name) -> Bool {
+  title = @title else return false
+  if title.is_office() and @given.is_empty() { return other.title != title }
+  other.title is some(theirs) and theirs != title and theirs.is_office() == title.is_office()
+}
+
+// Whether nothing in one name contradicts the other.
+fn Name.fits(self, other: Name) -> Bool {
+  if @surname != other.surname { return false }
+  if @title_rules_out(other) or other.title_rules_out(self) { return false }
+  if @suffix is some(ours) and other.suffix is some(theirs) and ours != theirs { return false }
+
+  for at, ours in @given {
+    theirs = other.given.get(at) else break
+    if ours != theirs and not is_initial_of(ours, theirs) and not is_initial_of(theirs, ours) {
+      return false
+    }
+  }
+
+  true
+}
+
+// Returns none if the two can't be compared. One log may stop at the street, where the other goes
+// on to the town, so a number and a street are enough.
+fn is_same_place(a: Place, b: Place) -> Bool? {
+  match (a, b) {
+    (:email(x), :email(y)) => x == y
+    (:postal(x), :postal(y)) => {
+      shared_size = min(x.size, y.size)
+      x == y or (shared_size >= 3 and x[..shared_size] == y[..shared_size])
+    }
+    else => none
+  }
+}
+
+pub fn Person.likeness(self, other: Person) -> Likeness {
+  claim if @surname() != other.surname() { result == :different }
+
+  if not @parts.fits(other.parts) { return :different }
+  if is_same_place(@place, other.place) is some(is_same) {
+    return if is_same { :certain } else { :namesake }
+  }
+
+  is_same_name =
+    @parts.given.first() == other.parts.given.first() and @parts.suffix == other.parts.suffix
+  if is_same_name { :likely } else { :possible }
+}
+
+// Compares this person with one who has been logged in several ways. An entry with no address
+// doesn't hide the fact that another has a different one.
+pub fn Person.likeness_to_all(self, spellings: [Person]) -> Likeness {
+  var best = Likeness.different, has_other_address = false
+  for spelling in spellings {
+    likeness = @likeness(spelling)
+    if likeness == :certain { return :certain }
+    if likeness == :namesake { has_other_address = true }
+    if Int(likeness) > Int(best) { best = likeness }
+  }
+
+  if has_other_address { :namesake } else { best }
+}

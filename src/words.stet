@@ -1,0 +1,16 @@
+// Splits what a clerk typed into words that can be compared.
+import text_search
+import unicode
+
+fn is_separator(c: Char) -> Bool { c.is_space() or unicode.is_punctuation_or_symbol(c) }
+
+// Returns the words in lower case, without accents or punctuation. "O'Neil" stays one word.
+pub fn of(text: Str) -> List<Text> {
+  folded = text_search.fold(text).replace("'", "").replace("’", "")
+  unicode.split_where(folded, is_separator)
+    .filter(word => not word.is_empty())
+    .map(word => "{word}")
+}
+
+expect of(" Re: José O’Neil's 2nd-class stamp") == ["re", "jose", "oneils", "2nd", "class", "stamp"]
+expect of("?! ").is_empty()
