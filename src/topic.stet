@@ -1,0 +1,139 @@
+// Decides whether two subject lines, or two questions, are about the same thing.
+import ./words
+
+// The words that carry a line's meaning, sorted and without repeats.
+pub type Topic { key_words: List<Text> }
+
+// From the weakest evidence to the strongest.
+pub type Overlap =
+  | apart
+  | blank    // One of them has no key words, as with "Your letter".
+  | related  // They share half of the shorter one's key words. That's only worth a look.
+  | close    // One has all of the other's key words.
+  | same
+
+// Phrases that an office uses for the same thing. Each is read as the first of its group.
+pub type Synonyms { replacements: List<(Topic, Topic)> }
+
+// Words such as "not", "when" and "why" change a question, so they don't belong here.
+const filler: Set<Text> = Set.of(
+  words.of(
+    "a an the of on in at to for from by with and about regarding concerning re fw fwd is are was be "
+      + "i my our your you we it its this please thank letter correspondence inquiry enquiry "
+      + "constituent behalf mr mrs ms dr reply response answer copy acknowledgment acknowledgement"
+  )
+)
+
+const reminder_phrases: List<List<Text>> = [
+  ["reminder"],
+  ["second", "reminder"],
+  ["final", "reminder"],
+  ["follow", "up"],
+  ["followup"],
+  ["second", "request"],
+  ["2nd", "request"],
+  ["third", "request"],
+  ["still", "waiting"],
+]
+
+const months: Set<Text> = Set.of(
+  words.of(
+    "january february march april may june july august september october november december "
+      + "jan feb mar apr jun jul aug sep sept oct nov dec"
+  )
+)
+
+// Whether a subject begins like "Re: Second request". A complaint about a tax reminder doesn't.
+pub fn announces_reminder(subject: Str) -> Bool {
+  line = words.of(subject)
+  start = line.find_where(word => word is not "re" | "fw" | "fwd") else return false
+  reminder_phrases.any(phrase => begins(line[start..], phrase))
+}
+
+fn begins(line: [Text], phrase: [Text]) -> Bool { line.first_items(phrase.size) == phrase }
+
+// Counts the words at the start of `line` that only point to an earlier letter, as "second request"
+// and "letter of 4 January" do.
+fn pointer_size(line: [Text]) -> Size {
+  if line is ["letter", "of" | "dated", ..] {
+    date = line[2..].first_items(3)
+    return 2
+      + (date.find_where(word => not word[0].is_digit() and not months.has(word)) else date.size)
+  }
+
+  reminder_phrases.first_where(phrase => begins(line, phrase))?.size else 0
+}
+
+fn singular(word: Str) -> Text {
+  if word.size <= 3 or word.ends_with("ss") { return word }
+  if word.strip_suffix("ies") is some(stem) { return "{stem}y" }
+  word.trim_suffix(if word.ends_with("xes") or word.ends_with("sses") { "es" } else { "s" })
+}
+
+fn of_words(take key_words: List<Text>) -> Topic {
+  key_words.sort()
+  key_words.dedup()
+  Topic { key_words }
+}
+
+fn parse(text: Str) -> Topic {
+  line = words.of(text)
+  var key_words = List<Text>(), at = 0
+  while at < line.size {
+    skipped = pointer_size(line[at..])
+    if skipped == 0 and not filler.has(line[at]) { key_words.push(singular(line[at])) }
+    at += max(skipped, 1)
+  }
+
+  of_words(key_words)
+}
+
+pub fn Synonyms.new(groups: [List<Text>]) -> Synonyms {
+  var replacements = List<(Topic, Topic)>()
+  for group in groups {
+    topics = group.map(phrase => parse(phrase)).filter(topic => not topic.is_blank())
+    for at in 1..topics.size { replacements.push((topics[at], topics[0])) }
+  }
+
+  Synonyms { replacements }
+}
+
+pub fn Topic.new(text: Str, synonyms: Synonyms) -> Topic {
+  var topic = parse(text)
+  for (phrase, usual) in synonyms.replacements {
+    if phrase.key_words.all(word => topic.key_words.has(word)) {
+      others = topic.key_words.filter(word => not phrase.key_words.has(word))
+      topic = of_words(others + usual.key_words)
+    }
+  }
+
+  topic
+}
+
+pub fn Topic.is_blank(self) -> Bool { @key_words.is_empty() }
+
+pub fn Topic.mentions(self, word: Str) -> Bool { @key_words.has(singular(word)) }
+
+pub fn Topic.without(self, unwanted: [Text]) -> Topic {
+  Topic { key_words: @key_words.filter(word => not unwanted.any(each => singular(each) == word)) }
+}
+
+pub fn Topic.overlap(self, other: Topic) -> Overlap {
+  if @is_blank() or other.is_blank() { return :blank }
+  if self == other { return :same }
+
+  shared_count = @key_words.count(word => other.key_words.has(word))
+  shorter_size = min(@key_words.size, other.key_words.size)
+  if shared_count == shorter_size { return :close }
+  if shared_count * 2 >= shorter_size { :related } else { :apart }
+}
+
+// Compares this topic with one that has been worded in several ways. It has to be close to them
+// all, or "Permit" would link "Parking permit" to "Building permit".
+pub fn Topic.overlap_with_all(self, wordings: [Topic]) -> Overlap {
+  overlaps = wordings.map(wording => @overlap(wording)).filter(overlap => overlap != :blank)
+  if overlaps.is_empty() { return :blank }
+  if overlaps.has(:same) { return :same }
+  if overlaps.all(overlap => overlap == :close) { return :close }
+  if overlaps.all(overlap => overlap == :apart) { :apart } else { :related }
+}

@@ -1,0 +1,49 @@
+fn compare(a: Str, b: Str) -> Overlap {
+  expect parse(a).overlap(parse(b)) == parse(b).overlap(parse(a))
+  parse(a).overlap(parse(b))
+}
+
+test "prefixes, filler, plurals and word order don't matter" {
+  reworded = each(
+    "RE: Fwd: delays in my pension",
+    "Second request - pension delay",
+    "Your letter of 4th January 2027 about the pension delay",
+    "Pension delay (letter dated 2027-01-04)",
+  )
+  expect compare("Pension delay", reworded) == :same
+  expect compare("Taxes and penalties", "Tax penalty") == :same
+}
+
+test "a subject may say more than another, but not something else" {
+  expect compare("Pension delay", "Decision on your pension delay") == :close
+  expect compare("Large pothole on Elm Street", "Large pothole on Oak Street") == :related
+  expect compare("Claim 1234", "Claim 5678") == :related
+  expect compare("Invoice for March", "Invoice for April") == :related
+  expect compare("When was it stopped?", "Why was it stopped?") == :related
+  expect compare("Pension delay", "Parking permit") == :apart
+}
+
+test "a subject with no key words matches nothing" {
+  expect compare(each("", "Your letter of 4 May", "Reminder"), each("", "Pension")) == :blank
+}
+
+test "a vague subject doesn't link two precise ones" {
+  wordings = [parse("Permit"), parse("Parking permit")]
+  expect parse("Building permit").overlap_with_all(wordings) == :related
+  expect parse("Parking permit decision").overlap_with_all(wordings) == :close
+}
+
+test "a synonym replaces its phrase and leaves the other words" {
+  synonyms = Synonyms([["Wolf plan", "Save the wolves", "the"], []])
+  expect Topic("Save our wolves in Idaho!", synonyms) == parse("Idaho wolf plan")
+  expect Topic("Save the library", synonyms) == parse("Save the library")
+}
+
+test "a reminder says so at the start of its subject" {
+  expect announces_reminder(each("Reminder", "Re: SECOND REQUEST: pension", "Follow-up on pension"))
+  expect not announces_reminder(each("", "Re:", "Wrong tax reminder", "Second home"))
+}
+
+test "any text is the same as itself, unless it's blank" (text: Text) {
+  expect compare(text, text) == if parse(text).is_blank() { :blank } else { :same }
+}
