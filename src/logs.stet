@@ -1,0 +1,180 @@
+// Reads the two logs. A row that can't be read stops the run, since skipping it could hide someone
+// who is waiting.
+import csv
+import time { Date, TimeOfDay }
+import unicode
+import ./mail { Letter, Mailing, Reference, Reply, ReplyKind, Wording }
+import ./office { Office }
+import ./person { Person }
+import ./topic { Topic }
+
+pub data BadRow { line: Int, problem: Text }
+
+fn bad_row(row: csv.Reader, problem: Str) -> BadRow { BadRow { line: row.line, problem } }
+
+// An optional column that the log doesn't have reads as blank.
+fn cell(row: csv.Reader, column: Str) -> Text { unicode.trim(row.get(column) else "") }
+
+fn required_cell(row: csv.Reader, column: Str) -> Text {
+  text = cell(row, column)
+  if text.is_empty() { fail bad_row(row, "'{column}' is blank") }
+  text
+}
+
+fn listed(row: csv.Reader, column: Str) -> List<Text> {
+  text = cell(row, column)
+  text.split(';').map(item => "{unicode.trim(item)}").filter(item => not item.is_empty())
+}
+
+fn for_each_row(text: Str, required: [Str], handle: fn(csv.Reader) fails BadRow) {
+  {
+    var row = csv.named_reader(text, csv.guess_separator(text.cut('\n').0))
+    row.rename_columns(name => name.trim().lower_ascii())
+    for column in required {
+      if not row.names.has(column) { fail bad_row(row, "there's no column '{column}'") }
+    }
+
+    while row.next() {
+      if not row.row.all(each => each.is_blank()) { handle(row) }
+    }
+  } catch csv.ParseError(e) {
+    fail BadRow { line: e.line, problem: "{e.kind.message()}" }
+  }
+}
+
+// Where a log gives no time, letters come first thing and replies leave last thing.
+const start_of_day = TimeOfDay { hour: 0, minute: 0, second: 0, ms: 0 }
+const end_of_day = TimeOfDay { hour: 23, minute: 59, second: 59, ms: 999 }
+
+fn parse_moment(text: Str, usual_time: TimeOfDay) -> Moment? {
+  (date_text, time_text) = if text.has('T') { text.cut('T') } else { text.cut(' ') }
+  date = try Date.parse(date_text)
+  date.at(if time_text is some(given) { try TimeOfDay.parse(given) } else { usual_time })
+}
+
+fn read_moment(row: csv.Reader, column: Str, usual_time: TimeOfDay) -> Moment {
+  text = required_cell(row, column)
+  parse_moment(text, usual_time)
+    else fail bad_row(row, "'{column}' should be like 2027-01-31 or 2027-01-31 14:30, not '{text}'")
+}
+
+// Reads a cell such as "Ann Lee <4 Elm St>; Bo Ray". `address` is for a name that has none.
+fn read_people(row: csv.Reader, column: Str, address: Str = "") -> List<Person> {
+  entries = listed(row, column)
+  if entries.size > 1 and not address.is_empty() {
+    fail bad_row(row, "'{column}' names several people, but 'address' is for one")
+  }
+
+  var people = List<Person>()
+  for entry in entries {
+    (name, bracketed) = entry.cut('<')
+    if bracketed is some(rest) and not rest.ends_with(">") {
+      fail bad_row(row, "'{column}' lacks a > at the end of '{entry}'")
+    }
+
+    person = Person.parse(name.trim(), (bracketed else address).trim_suffix(">").trim())
+      else fail bad_row(row, "'{column}' has no name in '{entry}'")
+    people.push(person)
+  }
+
+  people
+}
+
+fn wording(text: Str, office: Office) -> Wording {
+  Wording { text, topic: Topic(text, office.synonyms) }
+}
+
+fn read_reference(row: csv.Reader) -> Reference? {
+  text = cell(row, "reference")
+  if text.lower_ascii() is "" | "-" | "n/a" | "none" { none } else { Reference(text) }
+}
+
+fn read_is_reminder(row: csv.Reader) -> Bool {
+  kind = cell(row, "kind")
+  match kind.lower_ascii() {
+    "" => topic.announces_reminder(cell(row, "subject"))
+    "letter" => false
+    "reminder" => true
+    else => fail bad_row(row, "'kind' should be letter, reminder or blank, not '{kind}'")
+  }
+}
+
+fn read_letter(row: csv.Reader, office: Office) -> Letter {
+  received = read_moment(row, "received", start_of_day)
+  [writer] = read_people(row, "from", cell(row, "address"))
+    else fail bad_row(row, "'from' should name one person")
+  forwarders = read_people(row, "via")
+  if forwarders.size > 1 { fail bad_row(row, "'via' should name one person at most") }
+
+  due = office.deadline(
+    if forwarders.is_empty() { :answer } else { :forwarded_answer },
+    received,
+  ) catch e {
+    fail bad_row(row, "{e}")
+  }
+
+  Letter {
+    id: required_cell(row, "id"),
+    received,
+    due,
+    writer,
+    forwarder: forwarders.first(),
+    subject: wording(cell(row, "subject"), office),
+    questions: listed(row, "questions").map(text => wording(text, office)),
+    reference: read_reference(row),
+    is_reminder: read_is_reminder(row),
+  }
+}
+
+pub fn read_letters(text: Str, office: Office) -> List<Letter> {
+  var letters = List<Letter>(), ids = Set<Reference>()
+  for_each_row(text, ["id", "received", "from", "subject"], row => {
+    letter = read_letter(row, office)
+    if not ids.add(Reference(letter.id)) { fail bad_row(row, "the id '{letter.id}' is used twice") }
+    letters.push(letter)
+  })
+
+  letters
+}
+
+table reply_kind(word: Str) -> ReplyKind? {
+  "answer" => :answer
+  "form"   => :form
+  "copy"   => :copy_of_answer
+  "acknowledgment" or "acknowledgement" or "ack" => :acknowledgment
+  else     => none
+}
+
+fn read_reply(row: csv.Reader, office: Office) -> Reply {
+  // The kind is never guessed, since an acknowledgment taken for an answer would close its matter.
+  kind_text = required_cell(row, "kind")
+  kind = reply_kind(kind_text.lower_ascii()) else fail bad_row(
+    row,
+    "'kind' should be answer, form, copy or acknowledgment, not '{kind_text}'",
+  )
+  to = read_people(row, "to", cell(row, "address"))
+  if to.is_empty() { fail bad_row(row, "'to' is blank") }
+
+  Reply {
+    mailing: Mailing {
+      id: required_cell(row, "id"),
+      sent: read_moment(row, "sent", end_of_day),
+      kind,
+    },
+    to,
+    cc: read_people(row, "cc"),
+    subject: wording(cell(row, "subject"), office),
+    answers: listed(row, "answers").map(text => wording(text, office)),
+    reference: read_reference(row),
+  }
+}
+
+// Rows may share an id, as when a mail merge logs a form reply once for each recipient.
+pub fn read_replies(text: Str, office: Office) -> List<Reply> {
+  var replies = List<Reply>()
+  for_each_row(text, ["id", "sent", "kind", "to", "subject"], row => {
+    replies.push(read_reply(row, office))
+  })
+
+  replies
+}

@@ -1,0 +1,43 @@
+// What the two logs hold. Times are the office's own, and have no time zone.
+import time { DayNumber }
+import unicode
+import ./person { Person }
+import ./topic { Topic }
+
+// A subject or a question, as it was logged and as it's compared.
+pub data Wording { text: Text, topic: Topic }
+
+// An id or a case number, in the form in which two of them are compared.
+pub type Reference { key: Text }
+
+pub fn Reference.new(text: Str) -> Reference { Reference { key: unicode.name_key(text) } }
+
+pub data Letter {
+  id: Text,
+  received: Moment,
+  due: DayNumber,  // the deadline that it would have by itself
+  writer: Person,
+  forwarder: Person?,  // the legislator who sent it in for the writer
+  subject: Wording,
+  questions: List<Wording>,
+  reference: Reference?,
+  is_reminder: Bool,
+}
+
+pub type ReplyKind = acknowledgment | answer | form | copy_of_answer
+
+// The part of a reply that each matter keeps, without its hundreds of recipients.
+pub data Mailing { id: Text, sent: Moment, kind: ReplyKind }
+
+pub data Reply {
+  mailing: Mailing,
+  to: List<Person>,
+  cc: List<Person>,
+  subject: Wording,
+  answers: List<Wording>,  // If there are any, it answers only these questions.
+  reference: Reference?,
+}
+
+pub fn Mailing.can_answer(self, received: Moment) -> Bool {
+  @kind != :acknowledgment and received <= @sent
+}
