@@ -41,3 +41,7 @@ pub data Reply {
 pub fn Mailing.can_answer(self, received: Moment) -> Bool {
   @kind != :acknowledgment and received <= @sent
 }
+
+pub fn Wording.is_same_as(self, other: Wording) -> Bool {
+  @text == other.text or @topic.overlap(other.topic) == :same
+}

@@ -1,0 +1,199 @@
+// One person's business with the office: what they've asked, and who has been sent the answers.
+// Whichever letters and replies are brought together here, the rules in NOTES.md hold.
+import time { DayNumber }
+import ./mail { Letter, Mailing, Reference, Reply, Wording }
+import ./person { Person }
+
+pub type Party = writer | forwarder(Person)
+
+pub type Question {
+  pub readonly wording: Wording,
+  is_subject: Bool,  // Its letter listed no questions, so the subject stands for them.
+  pub readonly asked: Moment,
+  pub readonly due: DayNumber,
+  pub readonly answer: Mailing? = none,
+}
+  claim if @answer is some(reply) { reply.sent >= @asked and reply.kind != :acknowledgment }
+
+// Someone's wait to be sent the answer to one of the matter's questions.
+pub data Wait { party: Party, question: Int, ended_by: Mailing? = none }
+
+// A letter, and the waits that it began.
+pub type Entry { pub readonly letter: Letter, pub readonly waits: List<Wait> }
+  claim @waits.size > 0
+  claim every wait in @waits {
+    if wait.ended_by is some(reply) {
+      reply.sent >= @letter.received and reply.kind != :acknowledgment
+    }
+  }
+
+pub type Matter {
+  pub readonly due: DayNumber,  // the first letter's deadline, or a forwarded copy's earlier one
+  pub readonly entries: List<Entry> = [],
+  pub readonly questions: List<Question> = [],
+  pub readonly replies: List<Mailing> = [],
+}
+
+pub fn Matter.new(letter: Letter) -> Matter {
+  claim result.entries.size == 1 and result.entries[0].letter == letter
+  claim result.due == letter.due
+
+  var matter = Matter { due: letter.due }
+  matter.add_letter(letter)
+  matter
+}
+
+pub fn Matter.first_letter(self) -> read Letter { @entries[0].letter }
+
+pub fn Matter.is_answered(self) -> Bool { @questions.all(question => question.answer is not none) }
+
+pub fn Matter.is_closed(self) -> Bool {
+  // No letter is left in a closed matter without a real reply that was sent after it came.
+  claim if result {
+    every entry in @entries {
+      entry.waits[0].ended_by is some(reply)
+        and reply.sent >= entry.letter.received
+        and reply.kind != :acknowledgment
+    }
+  }
+
+  @is_answered() and @entries.all(entry => entry.waits.all(wait => wait.ended_by is not none))
+}
+
+// Whether the letter chases this question, as opposed to asking it afresh or not at all.
+fn Matter.is_chased(self, question: Question, letter: Letter) -> Bool {
+  is_listed = letter.questions.any(wording => wording.is_same_as(question.wording))
+  if not is_listed and not letter.questions.is_empty() { return false }
+
+  question.answer is none
+    or letter.forwarder is not none
+    or (letter.is_reminder and (is_listed or @is_answered()))
+}
+
+// Adds a letter. Letters and replies are to be added in order of time.
+pub fn Matter.add_letter(edit self, letter: Letter) {
+  claim @entries.size == old @entries.size + 1
+  claim @entries[..old @entries.size] == old @entries
+    and @entries[old @entries.size].letter == letter
+  claim not @is_closed()
+
+  // No letter puts off a deadline, and a reminder gains no time even for a question that it adds.
+  claim @due <= old @due and @questions.size >= old @questions.size
+  claim every at, question in old @questions { @questions[at].due <= question.due }
+  claim if letter.is_reminder {
+    every at in old @questions.size..@questions.size { @questions[at].due <= old @due }
+  }
+
+  sender: Party = if letter.forwarder is some(person) { :forwarder(person) } else { :writer }
+  var waits = List<Wait>(), fresh = copy letter.questions
+  for at, question in @questions {
+    if not @is_chased(question, letter) { continue }
+    waits.push(Wait { party: sender, question: at })
+    fresh.retain(wording => not wording.is_same_as(question.wording))
+  }
+
+  // A legislator's shorter deadline covers what's still unanswered.
+  if sender != :writer {
+    @due = min(@due, letter.due)
+    for edit question in @questions { question.due = min(question.due, letter.due) }
+  }
+
+  is_subject = waits.is_empty() and fresh.is_empty()
+  if is_subject { fresh.push(letter.subject) }
+  due = if letter.is_reminder { @due } else { letter.due }
+  for wording in fresh {
+    waits.push(Wait { party: sender, question: @questions.size })
+    if sender != :writer {
+      waits.push(Wait { party: :writer, question: @questions.size })
+    }
+
+    @questions.push(Question { wording, is_subject, asked: letter.received, due })
+  }
+
+  @entries.push(Entry { letter, waits })
+}
+
+// A reply may shorten a question, so long as no other question fits as well.
+fn Matter.is_named(self, question: Question, name: Wording) -> Bool {
+  if name.is_same_as(question.wording) { return true }
+  name.topic.overlap(question.wording.topic) == :close
+    and @questions.all(
+      other => other.wording.is_same_as(question.wording)
+        or name.topic.overlap(other.wording.topic) is not :close | :same
+    )
+}
+
+fn Matter.is_covered(self, question: Question, reply: Reply) -> Bool {
+  is_named = reply.answers.any(name => @is_named(question, name))
+  match reply.mailing.kind {
+    :acknowledgment => false
+    :answer => is_named or reply.answers.is_empty()
+    :form => is_named or question.is_subject
+    :copy_of_answer => {
+      cites_an_answer = @questions.any(other => other.has_answer_cited_by(reply))
+      if cites_an_answer { return question.has_answer_cited_by(reply) }
+      question.answer is not none and (is_named or reply.answers.is_empty())
+    }
+  }
+}
+
+fn Question.has_answer_cited_by(self, reply: Reply) -> Bool {
+  @answer is some(answer) and reply.reference == Reference(answer.id)
+}
+
+fn Question.answered_by(self, mailing: Mailing) -> Question {
+  if @answer is none and mailing.can_answer(@asked) {
+    Question { ..self, answer: mailing }
+  } else {
+    self
+  }
+}
+
+fn Entry.served_by(self, mailing: Mailing, reached: [Party], is_covered: [Bool]) -> Entry {
+  claim result.letter == @letter and ends_only_for(reached, self, result)
+
+  waits = @waits.map(wait => {
+    is_served = wait.ended_by is none
+      and mailing.can_answer(@letter.received)
+      and reached.has(wait.party)
+      and is_covered[wait.question]
+    if is_served { Wait { ..wait, ended_by: mailing } } else { wait }
+  })
+
+  Entry { letter: @letter, waits }
+}
+
+spec fn ends_only_for(reached: [Party], before: Entry, after: Entry) -> Bool {
+  after.waits.size == before.waits.size
+    and every at, wait in before.waits { reached.has(wait.party) or after.waits[at] == wait }
+}
+
+// Adds a reply that was sent to `reached`. Returns whether it answered anything or ended any wait.
+pub fn Matter.add_reply(edit self, reply: Reply, reached: [Party]) -> Bool {
+  claim if reply.mailing.kind == :acknowledgment {
+    @questions == old @questions and @entries == old @entries
+  }
+
+  // The letters and the deadlines stay, and whoever wasn't sent the reply goes on waiting.
+  claim @entries.size == old @entries.size and @questions.size == old @questions.size
+  claim every at, entry in old @entries {
+    @entries[at].letter == entry.letter and ends_only_for(reached, entry, @entries[at])
+  }
+
+  claim @due == old @due
+  claim every at, question in old @questions { @questions[at].due == question.due }
+
+  @replies.push(reply.mailing)
+  is_covered = @questions.map(question => @is_covered(question, reply))
+  questions = List.filled_by(@questions.size, at => if is_covered[at] {
+    @questions[at].answered_by(reply.mailing)
+  } else {
+    @questions[at]
+  })
+
+  entries = @entries.map(entry => entry.served_by(reply.mailing, reached, is_covered))
+  has_changed = questions != @questions or entries != @entries
+  @questions = questions
+  @entries = entries
+  has_changed
+}

@@ -1,0 +1,76 @@
+import ./samples { date, letter, reply }
+
+fn Matter.answers(self) -> Text {
+  @questions.map(question => "{question.wording.text}={question.answer?.id else "-"}").join(" ")
+}
+
+fn Matter.deadlines(self) -> Text { @questions.map(question => date(question.due)).join(" ") }
+fn Matter.send(edit self, row: Str) -> Bool { @add_reply(reply(row), [:writer]) }
+
+test "an answer closes a matter, and an acknowledgment or a copy of nothing doesn't" {
+  var matter = Matter(letter("L1,04,Al,Tax"))
+  expect not matter.send("R1,05,ack,Al,Tax") and not matter.send("R2,05,copy,Al,Tax")
+  expect not matter.is_closed()
+  expect matter.send("R3,06,answer,Al,Tax")
+  expect matter.is_closed() and matter.answers() == "Tax=R3"
+}
+
+test "on the day that a letter came, the times decide" {
+  var matter = Matter(letter("L1,04 14:30,Al,Tax"))
+  expect not matter.send("R1,04 14:29,answer,Al,Tax")
+  expect matter.send(each("R2,04 14:30,answer,Al,Tax", "R2,04,answer,Al,Tax"))
+}
+
+test "a reminder gains no time, even for a new question, but a new letter's question does" {
+  var matter = Matter(letter("L1,04,Al,Tax,,Why?"))
+  matter.add_letter(letter("L2,11,Al,Reminder,,why; When?"))
+  matter.add_letter(letter("L3,12,Al,Tax,,Why?; How?"))
+  expect matter.answers() == "Why?=- When?=- How?=-"
+  expect matter.deadlines() == "2027-02-01 2027-02-01 2027-02-09"
+}
+
+test "a forwarded copy can bring a deadline forward, but not put it off" {
+  var matter = Matter(letter("L1,04,Al,Tax"))
+  (day, due) = each(("05", "2027-01-19"), ("29", "2027-02-01"))
+  matter.add_letter(letter("L2,{day},Al,Tax,Sen. Ortiz"))
+  expect matter.deadlines() == due
+}
+
+test "a matter stays open until the writer and the legislator both have the answer" {
+  forwarded = letter("L1,04,Al,Tax,Sen. Ortiz")
+  senator = Party.forwarder(forwarded.forwarder else panic("it was forwarded"))
+  (first, second) = each((Party.writer, senator), (senator, Party.writer))
+  var matter = Matter(forwarded)
+  expect matter.add_reply(reply("R1,05,answer,Al,Tax"), [first])
+  expect matter.is_answered() and not matter.is_closed()
+  expect matter.add_reply(reply("R2,06,copy,Al,Tax"), [second])
+  expect matter.is_closed()
+}
+
+test "a partial answer covers only the questions that it names beyond doubt" {
+  var matter = Matter(letter("L1,04,Al,Tax,,Refund date; Refund amount; Appeal deadline"))
+  expect matter.send("R1,05,answer,Al,Tax,,refund; appeal")
+  expect matter.answers() == "Refund date=- Refund amount=- Appeal deadline=R1"
+}
+
+test "a form answers the subject, and only those listed questions that it names" {
+  var matter = Matter(letter("L1,04,Al,Wolves"))
+  matter.add_letter(letter("L2,05,Al,Wolves,,Hunt; My sheep"))
+  expect matter.send("F1,06,form,Al,Wolves,,hunt")
+  expect matter.answers() == "Wolves=F1 Hunt=F1 My sheep=-"
+}
+
+test "a copy that cites one answer isn't a copy of another" {
+  var matter = Matter(letter("L1,04,Al,Tax,,Why?; When?"))
+  expect matter.send("R1,05,answer,Al,Tax,,why") and matter.send("R2,06,answer,Al,Tax,,when")
+  matter.add_letter(letter("L2,11,Al,Reminder"))
+  expect matter.send("R3,12,copy,Al,Tax,,,R1") and not matter.is_closed()
+  expect matter.send("R4,12,copy,Al,Tax,,,R2") and matter.is_closed()
+}
+
+test "a question that's asked again after its answer needs a new one" {
+  var matter = Matter(letter("L1,04,Al,Tax,,Why?; When?"))
+  expect matter.send("R1,05,answer,Al,Tax,,why")
+  matter.add_letter(letter("L2,11,Al,Tax,,Why?"))
+  expect matter.answers() == "Why?=R1 When?=- Why?=-"
+}
