@@ -1,0 +1,145 @@
+// Guesses which matter a letter or a reply belongs to. A wrong match hides someone who is waiting,
+// so a doubtful one is reported and not made. Matters are known by their positions in the docket.
+import ./mail { Letter, Reference }
+import ./matter { Matter }
+import ./person { Likeness, Person }
+import ./topic { Overlap, Topic }
+
+// What a matter can be recognized by.
+type Profile {
+  writer: List<Person> = [],  // each way that the writer has been logged
+  topics: List<Topic> = [],
+  letter_ids: Set<Reference> = Set(),
+  other_references: Set<Reference> = Set(),  // Other matters may have these too.
+  has_case_number: Bool,
+}
+
+pub type Directory {
+  all_letter_ids: Set<Reference>,
+  profiles: List<Profile> = [],
+  by_writer: Map<Text, Set<Int>> = Map(),  // The key is a surname.
+}
+
+pub type Choice = one(Int) | tie(List<Int>) | unmatched(near: List<Int>)
+
+// What a reference says about a matter, from the worst sign to the best.
+type Citation = another_matter | nothing | shared_number | letter_id
+
+data Evidence { citation: Citation, overlap: Overlap, likeness: Likeness }
+type Verdict = no | near | sure
+
+table verdict(citation: Citation, overlap: Overlap, likeness: Likeness) -> Verdict {
+  _              | _               | :different          => :no
+  :letter_id     | _               | _                   => :sure
+  :shared_number | _               | :namesake           => :near
+  :shared_number | _               | _                   => :sure
+  :nothing       | :close or :same | :likely or :certain => :sure
+  _              | :apart          | _                   => :no
+  _              | _               | _                   => :near
+}
+
+fn Evidence.verdict(self) -> Verdict { verdict(@citation, @overlap, @likeness) }
+
+// Of two sure candidates, the one with the higher rank wins.
+data Candidate { matter: Int, verdict: Verdict, rank: List<Int> }
+
+fn Evidence.rank(self, is_waiting: Bool) -> List<Int> {
+  [Int(@citation), Int(@overlap), Int(@likeness), Int(is_waiting)]
+}
+
+fn choose(candidates: [Candidate]) -> Choice {
+  sure = candidates.filter(each => each.verdict == :sure)
+  best = sure.max_by(each => each.rank[..]) else return :unmatched(
+    candidates.filter(each => each.verdict == :near).map(each => each.matter)
+  )
+  tied = sure.filter(each => each.rank == best.rank).map(each => each.matter)
+  if tied.size == 1 { :one(best.matter) } else { :tie(tied) }
+}
+
+pub fn Directory.new(letters: [Letter]) -> Directory {
+  Directory { all_letter_ids: Set.of(letters.map(letter => Reference(letter.id))) }
+}
+
+// A legislator's cover note often puts the writer's name in the subject.
+fn topic_of(letter: Letter) -> Topic {
+  name = letter.writer.name_words().filter(word => word.size > 1)
+  has_name = letter.forwarder is not none and name.all(word => letter.subject.topic.mentions(word))
+  if has_name { letter.subject.topic.without(name) } else { letter.subject.topic }
+}
+
+// Records that a letter joined a matter, or opened the next one.
+pub fn Directory.add_letter(edit self, matter: Int, letter: Letter) {
+  is_first = matter == @profiles.size
+  if is_first {
+    @profiles.push(Profile {
+      has_case_number: letter.reference is some(reference) and not @all_letter_ids.has(reference),
+    })
+  }
+
+  edit profile = @profiles[matter]
+  profile.writer.push_unique(letter.writer)
+  if is_first or not letter.is_reminder { profile.topics.push_unique(topic_of(letter)) }
+  profile.letter_ids.add(Reference(letter.id))
+  if letter.reference is some(reference) { profile.other_references.add(reference) }
+  @by_writer.get_or_insert(letter.writer.surname(), Set()).add(matter)
+}
+
+fn Directory.citation(self, profile: Profile, reference: Reference?) -> Citation {
+  cited = reference else return :nothing
+  if profile.letter_ids.has(cited) { return :letter_id }
+  if profile.other_references.has(cited) { return :shared_number }
+  if profile.has_case_number or @all_letter_ids.has(cited) { :another_matter } else { :nothing }
+}
+
+// Returns the matters whose writer may be this person, with the evidence for each.
+fn Directory.written_by(
+  self,
+  person: Person,
+  topic: Topic,
+  reference: Reference?,
+) -> List<(Int, Evidence)> {
+  var found = List<(Int, Evidence)>()
+  matters = @by_writer.get(person.surname()) else return found
+  for matter in matters {
+    profile = @profiles[matter]
+    likeness = person.likeness_to_all(profile.writer)
+    if likeness == :different { continue }
+    overlap = topic.overlap_with_all(profile.topics)
+    found.push((matter, Evidence { citation: @citation(profile, reference), overlap, likeness }))
+  }
+
+  found
+}
+
+fn letter_verdict(letter: Letter, matter: Matter, evidence: Evidence) -> Verdict {
+  if evidence.citation == :letter_id { return evidence.verdict() }
+
+  // A bare "Reminder" is about whatever its writer is waiting for.
+  if letter.is_reminder {
+    overlap = if evidence.overlap == :blank { Overlap.close } else { evidence.overlap }
+    return Evidence { ..evidence, overlap }.verdict()
+  }
+
+  // Writing again after an answer is new business. So is a new subject under an old number, which
+  // may be only an account number.
+  if letter.forwarder is none and matter.is_answered() { return :no }
+  if evidence.overlap == :apart { return :no }
+  if evidence.overlap is :blank | :related { :near } else { evidence.verdict() }
+}
+
+pub fn Directory.matter_for_letter(self, matters: [Matter], letter: Letter) -> Choice {
+  // Some logs repeat a letter's own id as its reference.
+  reference: Reference? = if letter.reference == Reference(letter.id) {
+    none
+  } else {
+    letter.reference
+  }
+
+  choose(
+    @written_by(letter.writer, topic_of(letter), reference).map(((matter, evidence)) => Candidate {
+      matter,
+      verdict: letter_verdict(letter, matters[matter], evidence),
+      rank: evidence.rank(is_waiting: not matters[matter].is_answered()),
+    })
+  )
+}
