@@ -1,9 +1,17 @@
 // Goes through the mail in order of time, as a clerk would, and sorts it into matters.
-import ./mail { Letter }
+import ./mail { Letter, Reply }
 import ./matching { Directory }
-import ./matter { Matter }
+import ./matter { Matter, Party }
+import ./person { Person }
 
-pub type Concern = letter_fits_several | letter_may_belong | reminder_of_nothing
+pub type Concern =
+  | letter_fits_several
+  | letter_may_belong
+  | reminder_of_nothing
+  | reply_fits_several
+  | reply_may_belong
+  | reply_to_nothing
+  | reply_settles_nothing
 
 // A letter or a reply that a clerk should look at, and the matters that it may belong to.
 pub data Doubt { concern: Concern, id: Text, person: Text, matters: List<Int> }
@@ -43,7 +51,62 @@ fn Docket.file_letter(edit self, letter: Letter) {
   @matters.push(Matter(letter))
 }
 
-pub fn Docket.new(letters: [Letter]) -> Docket {
+fn Docket.doubt_reply(
+  edit self,
+  concern: Concern,
+  reply: Reply,
+  recipient: Person,
+  take matters: List<Int>,
+) {
+  @doubts.push(Doubt { concern, id: reply.mailing.id, person: recipient.name, matters })
+}
+
+// Returns the matters that a reply belongs to, and whom it reached in each.
+fn Docket.route(edit self, reply: Reply) -> Map<Int, List<Party>> {
+  var reached = Map<Int, List<Party>>()
+  for at, recipient in reply.to + reply.cc {
+    match @directory.matter_for_reply(@matters, reply, recipient) {
+      :one(matter) => reached[matter] = [:writer]
+      :tie(matters) => @doubt_reply(:reply_fits_several, reply, recipient, matters)
+      :unmatched(near) if not near.is_empty() =>
+        @doubt_reply(:reply_may_belong, reply, recipient, near)
+      :unmatched(_) => if at < reply.to.size {
+        @doubt_reply(:reply_to_nothing, reply, recipient, [])
+      }
+    }
+  }
+
+  reached
+}
+
+fn Docket.file_reply(edit self, reply: Reply) {
+  claim every letter: Letter {
+    times_filed(@matters, letter) == times_filed(old @matters, letter)
+  }
+
+  reached = @route(reply)
+  for matter, parties in reached {
+    invariant every letter: Letter {
+      times_filed(@matters, letter) == times_filed(old @matters, letter)
+    }
+
+    @directory.add_reply(matter, reply)
+    has_settled = @matters[matter].add_reply(reply, parties)
+    if not has_settled and reply.mailing.kind != :acknowledgment {
+      @doubt_reply(:reply_settles_nothing, reply, @matters[matter].first_letter().writer, [matter])
+    }
+  }
+}
+
+fn Docket.file_replies(edit self, replies: [Reply]) {
+  claim every letter: Letter {
+    times_filed(@matters, letter) == times_filed(old @matters, letter)
+  }
+
+  for reply in replies { @file_reply(reply) }
+}
+
+pub fn Docket.new(letters: [Letter], replies: [Reply]) -> Docket {
   // Each letter is in exactly one matter, and no matter has a letter that wasn't given.
   claim every letter: Letter {
     times_filed(result.matters, letter) == letters.count(each => each == letter)
@@ -53,15 +116,21 @@ pub fn Docket.new(letters: [Letter]) -> Docket {
   arrivals = letters.sorted_by(
     each => (each.received, each.is_reminder, each.forwarder is not none, each.id[..])
   )
+  departures =
+    replies.sorted_by(each => (each.mailing.sent, Int(each.mailing.kind), each.mailing.id[..]))
 
-  var docket = Docket { directory: Directory(letters) }
+  var docket = Docket { directory: Directory(letters) }, next_reply = 0
   for at, letter in arrivals {
     invariant every other: Letter {
       times_filed(docket.matters, other) == arrivals[..at].count(each => each == other)
     }
 
+    sent_before = departures.partition_point(reply => reply.mailing.sent < letter.received)
+    docket.file_replies(departures[next_reply..sent_before])
+    next_reply = sent_before
     docket.file_letter(letter)
   }
 
+  docket.file_replies(departures[next_reply..])
   docket
 }

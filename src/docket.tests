@@ -1,10 +1,13 @@
 import ./samples
 
-// Describes each matter by its letters, and then each doubt, as in "L1+L2, L3; L3 letter_may_belong
-// L1".
+fn describe(matter: Matter) -> Text {
+  ids = matter.entries.map(entry => "{entry.letter.id}") + matter.replies.map(reply => "{reply.id}")
+  "{ids.join("+")}{if matter.is_closed() { " closed" } else { "" }}"
+}
+
+// Describes each matter and then each doubt, as in "L1+R1 closed, L2; L2 letter_may_belong L1".
 fn Docket.summary(self) -> Text {
-  var text =
-    @matters.map(matter => matter.entries.map(entry => entry.letter.id).join("+")).join(", ")
+  var text = @matters.map(matter => describe(matter)).join(", ")
   for doubt in @doubts {
     text.add("; {doubt.id} {doubt.concern.name}")
     for matter in doubt.matters { text.add(" {@matters[matter].first_letter().id}") }
@@ -13,7 +16,9 @@ fn Docket.summary(self) -> Text {
   text
 }
 
-fn sorted_out(letters: [Str]) -> Text { Docket(samples.letters(letters)).summary() }
+fn sorted_out(letters: [Str], replies: [Str] = []) -> Text {
+  Docket(samples.letters(letters), samples.replies(replies)).summary()
+}
 
 test "a second letter, a reminder and a forwarded copy join the first letter" {
   expect sorted_out([
@@ -57,4 +62,48 @@ test "a case number keeps cases apart, and doesn't merge subjects or namesakes" 
     first,
     each("L2,05,Ann Lee,Claim,,,C2", "L2,05,Ann Lee <9 Oak Rd>,Claim,,,C1"),
   ]) == "L1, L2; L2 letter_may_belong L1"
+}
+
+test "a reply is paired by recipient, subject and date" {
+  letters = ["L1,05,Ann Lee,Tax", "L2,05,Ann Lee,Pension", "L3,05,Bo Ray,Tax"]
+  expect sorted_out(letters, ["R1,05,answer,Mrs Ann Lee,Re: your taxes"]) == "L1+R1 closed, L2, L3"
+  expect sorted_out(letters, ["R1,06,ack,Ann Lee,Tax"]) == "L1+R1, L2, L3"
+  expect sorted_out(letters, ["R1,04,answer,Ann Lee,Tax"]) == "L1, L2, L3; R1 reply_to_nothing"
+}
+
+test "a reply that cites a later letter answers neither it nor another" {
+  expect sorted_out(["L1,04,Al,Tax", "L2,08,Al,Tax"], ["R1,06,answer,Al,Tax,,,L2"])
+    == "L1+L2; R1 reply_may_belong L1"
+}
+
+test "a reply that fits two namesakes answers neither" {
+  letters = ["L1,04,Al Lee <4 Elm St>,Tax refund", "L2,04,Al Lee <9 Oak Rd>,Pension"]
+  expect sorted_out(letters, ["R1,06,answer,Al Lee,Tax refund and pension"])
+    == "L1, L2; R1 reply_fits_several L1 L2"
+  expect sorted_out(letters, ["R1,06,answer,A. Lee <9 Oak Road>,Tax refund and pension"])
+    == "L1, L2+R1 closed"
+}
+
+test "a form answers those who were sent it, and had written by then" {
+  expect sorted_out(
+    ["L1,04,Al,Wolves", "L2,04,Bo,Wolves", "L3,04,Cy,Wolves", "L4,07,Di,Wolves"],
+    ["F1,06,form,Al; Di,Wolves", "F1,06,form,Bo,Wolves"],
+  ) == "L1+F1 closed, L2+F1 closed, L3, L4; F1 reply_to_nothing"
+}
+
+test "after an answer, a reminder reopens the matter and a new letter starts another" {
+  replies = ["R1,06,answer,Al,Tax"]
+  expect sorted_out(["L1,04,Al,Tax", "L2,08,Al,Reminder: tax"], replies) == "L1+L2+R1"
+  expect sorted_out(["L1,04,Al,Tax", "L2,08,Al,Tax"], replies) == "L1+R1 closed, L2"
+  expect sorted_out(["L1,04,Al,Tax", "L2,08,Al,Tax"], [replies[0], "R2,11,answer,Al,Tax"])
+    == "L1+R1 closed, L2+R2 closed"
+}
+
+test "a number that an acknowledgment gave out pairs a later answer" {
+  expect sorted_out(["L1,04,Al,Tax"], ["R1,05,ack,Al,Tax,,,C7", "R2,08,answer,Al,Decision,,,C7"])
+    == "L1+R1+R2 closed"
+}
+
+test "a copy of an answer that was never logged is reported" {
+  expect sorted_out(["L1,04,Al,Tax"], ["R1,05,copy,Al,Tax"]) == "L1+R1; R1 reply_settles_nothing L1"
 }

@@ -24,6 +24,7 @@ pub data Letter {
   is_reminder: Bool,
 }
 
+// Replies that left together are taken in this order, so that a copy follows its answer.
 pub type ReplyKind = acknowledgment | answer | form | copy_of_answer
 
 // The part of a reply that each matter keeps, without its hundreds of recipients.

@@ -1,6 +1,6 @@
 // Guesses which matter a letter or a reply belongs to. A wrong match hides someone who is waiting,
 // so a doubtful one is reported and not made. Matters are known by their positions in the docket.
-import ./mail { Letter, Reference }
+import ./mail { Letter, Reference, Reply }
 import ./matter { Matter }
 import ./person { Likeness, Person }
 import ./topic { Overlap, Topic }
@@ -84,6 +84,13 @@ pub fn Directory.add_letter(edit self, matter: Int, letter: Letter) {
   @by_writer.get_or_insert(letter.writer.surname(), Set()).add(matter)
 }
 
+// Records that a reply joined a matter, since later mail may quote its id or its number.
+pub fn Directory.add_reply(edit self, matter: Int, reply: Reply) {
+  edit references = @profiles[matter].other_references
+  references.add(Reference(reply.mailing.id))
+  if reply.reference is some(reference) { references.add(reference) }
+}
+
 fn Directory.citation(self, profile: Profile, reference: Reference?) -> Citation {
   cited = reference else return :nothing
   if profile.letter_ids.has(cited) { return :letter_id }
@@ -142,4 +149,18 @@ pub fn Directory.matter_for_letter(self, matters: [Matter], letter: Letter) -> C
       rank: evidence.rank(is_waiting: not matters[matter].is_answered()),
     })
   )
+}
+
+pub fn Directory.matter_for_reply(
+  self,
+  matters: [Matter],
+  reply: Reply,
+  recipient: Person,
+) -> Choice {
+  found = @written_by(recipient, reply.subject.topic, reply.reference)
+  choose(found.map(((matter, evidence)) => Candidate {
+    matter,
+    verdict: evidence.verdict(),
+    rank: evidence.rank(is_waiting: matters[matter].is_waiting(:writer)),
+  }))
 }

@@ -47,6 +47,10 @@ pub fn Matter.first_letter(self) -> read Letter { @entries[0].letter }
 
 pub fn Matter.is_answered(self) -> Bool { @questions.all(question => question.answer is not none) }
 
+pub fn Matter.is_waiting(self, party: Party) -> Bool {
+  @entries.any(entry => entry.waits.any(wait => wait.party == party and wait.ended_by is none))
+}
+
 pub fn Matter.is_closed(self) -> Bool {
   // No letter is left in a closed matter without a real reply that was sent after it came.
   claim if result {
