@@ -1,7 +1,7 @@
 // Goes through the mail in order of time, as a clerk would, and sorts it into matters.
 import ./mail { Letter, Reply }
 import ./matching { Directory }
-import ./matter { Matter, Party }
+import ./matter { Matter }
 import ./person { Person }
 
 pub type Concern =
@@ -42,9 +42,9 @@ fn Docket.file_letter(edit self, letter: Letter) {
       @matters[matter].add_letter(letter)
       return
     }
-    :tie(matters) => @doubt_letter(:letter_fits_several, letter, matters)
-    :unmatched(near) if not near.is_empty() => @doubt_letter(:letter_may_belong, letter, near)
-    :unmatched(_) => if letter.is_reminder { @doubt_letter(:reminder_of_nothing, letter, []) }
+    :missed(:tie(matters)) => @doubt_letter(:letter_fits_several, letter, matters)
+    :missed(:near(near)) => @doubt_letter(:letter_may_belong, letter, near)
+    :missed(:nothing) => if letter.is_reminder { @doubt_letter(:reminder_of_nothing, letter, []) }
   }
 
   @directory.add_letter(@matters.size, letter)
@@ -61,31 +61,21 @@ fn Docket.doubt_reply(
   @doubts.push(Doubt { concern, id: reply.mailing.id, person: recipient.name, matters })
 }
 
-// Returns the matters that a reply belongs to, and whom it reached in each.
-fn Docket.route(edit self, reply: Reply) -> Map<Int, List<Party>> {
-  var reached = Map<Int, List<Party>>()
-  for at, recipient in reply.to + reply.cc {
-    match @directory.matter_for_reply(@matters, reply, recipient) {
-      :one(matter) => reached[matter] = [:writer]
-      :tie(matters) => @doubt_reply(:reply_fits_several, reply, recipient, matters)
-      :unmatched(near) if not near.is_empty() =>
-        @doubt_reply(:reply_may_belong, reply, recipient, near)
-      :unmatched(_) => if at < reply.to.size {
-        @doubt_reply(:reply_to_nothing, reply, recipient, [])
-      }
-    }
-  }
-
-  reached
-}
-
 fn Docket.file_reply(edit self, reply: Reply) {
   claim every letter: Letter {
     times_filed(@matters, letter) == times_filed(old @matters, letter)
   }
 
-  reached = @route(reply)
-  for matter, parties in reached {
+  route = @directory.route(@matters, reply)
+  for (recipient, miss) in route.unplaced {
+    match miss {
+      :tie(matters) => @doubt_reply(:reply_fits_several, reply, recipient, matters)
+      :near(matters) => @doubt_reply(:reply_may_belong, reply, recipient, matters)
+      :nothing => @doubt_reply(:reply_to_nothing, reply, recipient, [])
+    }
+  }
+
+  for matter, parties in route.reached {
     invariant every letter: Letter {
       times_filed(@matters, letter) == times_filed(old @matters, letter)
     }

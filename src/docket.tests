@@ -107,3 +107,40 @@ test "a number that an acknowledgment gave out pairs a later answer" {
 test "a copy of an answer that was never logged is reported" {
   expect sorted_out(["L1,04,Al,Tax"], ["R1,05,copy,Al,Tax"]) == "L1+R1; R1 reply_settles_nothing L1"
 }
+
+test "a legislator gets the answer by a cc, a copy or a letter of their own" {
+  letters = ["L1,04,Ann Lee,Tax,Sen. Maria Ortiz"]
+  answer = "R1,06,answer,Ann Lee,Tax"
+  expect sorted_out(letters, [answer]) == "L1+R1"
+  expect sorted_out(letters, ["{answer},Senator Ortiz; Legal Office"]) == "L1+R1 closed"
+  expect sorted_out(letters, ["{answer},Mrs Ortiz"]) == "L1+R1"
+  expect sorted_out(letters, [answer, "R2,07,ack,Sen. Ortiz,Tax"]) == "L1+R1+R2"
+  expect sorted_out(letters, [answer, "R2,06,{each("copy", "answer")},Sen. Ortiz,Tax"])
+    == "L1+R1+R2 closed"
+}
+
+test "a reply to a legislator has to say which constituent it's about" {
+  letters = ["L1,04,Ann Lee,Tax,Sen. Ortiz", "L2,04,Bo Ray,Tax refund,Sen. Ortiz"]
+  expect sorted_out(letters, ["R1,06,answer,Sen. Ortiz,Tax"])
+    == "L1, L2; R1 reply_fits_several L1 L2"
+  expect sorted_out(letters, ["R1,06,answer,Sen. Ortiz,Bo Ray's tax refund"]) == "L1, L2+R1"
+  expect sorted_out(letters, ["R1,06,answer,Sen. Ortiz,Tax,Bo Ray"]) == "L1, L2+R1 closed"
+}
+
+test "a cc on a stranger's answer doesn't answer a constituent" {
+  expect sorted_out(["L1,04,Ann Lee,Tax,Sen. Ortiz"], ["R1,06,answer,Bo Ray,Tax,Sen. Ortiz"])
+    == "L1; R1 reply_to_nothing"
+}
+
+test "one copy of a form serves a legislator for every constituent" {
+  letters = [
+    "L1,04,Al,Wolves,Sen. Ortiz",
+    "L2,04,Bo,Wolves in Idaho,Sen. Ortiz",
+    "L3,05,Sen. Ortiz,Wolves",
+  ]
+  form = "F1,06,form,Al; Bo,Wolves"
+  expect sorted_out(letters, [form, "F1,07,form,Sen. Ortiz,Wolves"])
+    == "L1+F1+F1 closed, L2+F1+F1 closed, L3+F1 closed"
+  expect sorted_out(letters[..2], [form, "R2,07,copy,Sen. Ortiz,,,,F1"])
+    == "L1+F1+R2 closed, L2+F1+R2 closed"
+}

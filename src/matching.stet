@@ -1,7 +1,7 @@
 // Guesses which matter a letter or a reply belongs to. A wrong match hides someone who is waiting,
 // so a doubtful one is reported and not made. Matters are known by their positions in the docket.
 import ./mail { Letter, Reference, Reply }
-import ./matter { Matter }
+import ./matter { Matter, Party }
 import ./person { Likeness, Person }
 import ./topic { Overlap, Topic }
 
@@ -17,10 +17,12 @@ type Profile {
 pub type Directory {
   all_letter_ids: Set<Reference>,
   profiles: List<Profile> = [],
-  by_writer: Map<Text, Set<Int>> = Map(),  // The key is a surname.
+  by_writer: Map<Text, Set<Int>> = Map(),  // The keys of these two are surnames.
+  by_forwarder: Map<Text, Set<Int>> = Map(),
 }
 
-pub type Choice = one(Int) | tie(List<Int>) | unmatched(near: List<Int>)
+pub type Choice = one(Int) | missed(Miss)
+pub type Miss = tie(List<Int>) | near(List<Int>) | nothing
 
 // What a reference says about a matter, from the worst sign to the best.
 type Citation = another_matter | nothing | shared_number | letter_id
@@ -47,24 +49,35 @@ fn Evidence.rank(self, is_waiting: Bool) -> List<Int> {
   [Int(@citation), Int(@overlap), Int(@likeness), Int(is_waiting)]
 }
 
-fn choose(candidates: [Candidate]) -> Choice {
+// Returns the sure candidates that share the highest rank.
+fn best_of(candidates: [Candidate]) -> List<Int> {
   sure = candidates.filter(each => each.verdict == :sure)
-  best = sure.max_by(each => each.rank[..]) else return :unmatched(
-    candidates.filter(each => each.verdict == :near).map(each => each.matter)
-  )
-  tied = sure.filter(each => each.rank == best.rank).map(each => each.matter)
-  if tied.size == 1 { :one(best.matter) } else { :tie(tied) }
+  best = sure.max_by(each => each.rank[..]) else return []
+  sure.filter(each => each.rank == best.rank).map(each => each.matter)
+}
+
+fn choose(candidates: [Candidate]) -> Choice {
+  best = best_of(candidates)
+  if best is [only] { return :one(only) }
+  if not best.is_empty() { return :missed(:tie(best)) }
+  near = candidates.filter(each => each.verdict == :near).map(each => each.matter)
+  :missed(if near.is_empty() { :nothing } else { :near(near) })
 }
 
 pub fn Directory.new(letters: [Letter]) -> Directory {
   Directory { all_letter_ids: Set.of(letters.map(letter => Reference(letter.id))) }
 }
 
+fn mentions(topic: Topic, person: Person) -> Bool {
+  topic.mentions(person.surname())
+    and person.name_words().all(word => word.size == 1 or topic.mentions(word))
+}
+
 // A legislator's cover note often puts the writer's name in the subject.
 fn topic_of(letter: Letter) -> Topic {
-  name = letter.writer.name_words().filter(word => word.size > 1)
-  has_name = letter.forwarder is not none and name.all(word => letter.subject.topic.mentions(word))
-  if has_name { letter.subject.topic.without(name) } else { letter.subject.topic }
+  topic = letter.subject.topic
+  has_name = letter.forwarder is not none and mentions(topic, letter.writer)
+  if has_name { topic.without(letter.writer.name_words()) } else { topic }
 }
 
 // Records that a letter joined a matter, or opened the next one.
@@ -82,6 +95,9 @@ pub fn Directory.add_letter(edit self, matter: Int, letter: Letter) {
   profile.letter_ids.add(Reference(letter.id))
   if letter.reference is some(reference) { profile.other_references.add(reference) }
   @by_writer.get_or_insert(letter.writer.surname(), Set()).add(matter)
+  if letter.forwarder is some(forwarder) {
+    @by_forwarder.get_or_insert(forwarder.surname(), Set()).add(matter)
+  }
 }
 
 // Records that a reply joined a matter, since later mail may quote its id or its number.
@@ -151,16 +167,102 @@ pub fn Directory.matter_for_letter(self, matters: [Matter], letter: Letter) -> C
   )
 }
 
-pub fn Directory.matter_for_reply(
-  self,
-  matters: [Matter],
-  reply: Reply,
-  recipient: Person,
-) -> Choice {
+fn Directory.matter_for_reply(self, matters: [Matter], reply: Reply, recipient: Person) -> Choice {
   found = @written_by(recipient, reply.subject.topic, reply.reference)
   choose(found.map(((matter, evidence)) => Candidate {
     matter,
     verdict: evidence.verdict(),
     rank: evidence.rank(is_waiting: matters[matter].is_waiting(:writer)),
   }))
+}
+
+// A reply to a legislator has to say which constituent it's about, if more than one would fit.
+fn Directory.forwarded_by(
+  self,
+  matters: [Matter],
+  reply: Reply,
+  recipient: Person,
+) -> List<Candidate> {
+  var found = List<Candidate>()
+  forwarded = @by_forwarder.get(recipient.surname()) else return found
+  for matter in forwarded {
+    profile = @profiles[matter]
+    citation = @citation(profile, reply.reference)
+    overlap = reply.subject.topic.overlap_with_all(profile.topics)
+    if verdict(citation, overlap, :likely) != :sure { continue }
+    parties = matters[matter].as_forwarder(recipient)
+    if parties.is_empty() { continue }
+
+    names_writer = profile.writer.any(writer => mentions(reply.subject.topic, writer))
+    is_waiting = parties.any(party => matters[matter].is_waiting(party))
+    found.push(Candidate {
+      matter,
+      verdict: :sure,
+      rank: [Int(citation), Int(names_writer), Int(is_waiting)],
+    })
+  }
+
+  found
+}
+
+// Where a reply goes: whom it reached in each matter, and the recipients that it couldn't place.
+pub data Route { reached: Map<Int, List<Party>> = Map(), unplaced: List<(Person, Miss)> = [] }
+
+// Whether it's meant for every matter that fits it: a form, or a copy of a reply that they all got.
+fn is_for_all(reply: Reply, matters: [Matter], tied: [Int]) -> Bool {
+  match reply.mailing.kind {
+    :form => true
+    :copy_of_answer => tied.all(matter => matters[matter].has_answer_cited_by(reply))
+    :answer | :acknowledgment => false
+  }
+}
+
+// Adds the recipient to those of the reply's matters that they forwarded, and says if there were
+// any.
+fn Route.add_forwarder(edit self, matters: [Matter], recipient: Person) -> Bool {
+  var is_placed = false
+  for matter, edit parties in @reached {
+    roles = matters[matter].as_forwarder(recipient)
+    if not roles.is_empty() { is_placed = true }
+    parties.append(roles)
+  }
+
+  is_placed
+}
+
+pub fn Directory.route(self, matters: [Matter], reply: Reply) -> Route {
+  recipients = reply.to + reply.cc
+  as_writer = recipients.map(recipient => @matter_for_reply(matters, reply, recipient))
+  var route = Route {}
+  for choice in as_writer {
+    if choice is :one(matter) { route.reached[matter] = [:writer] }
+  }
+
+  for at, recipient in recipients {
+    var miss: Miss? = if as_writer[at] is :missed(reason) { reason } else { none }
+    if @by_forwarder.has(recipient.surname()) and route.add_forwarder(matters, recipient) {
+      miss = none
+    }
+
+    // A cc alone doesn't make a reply the answer to something that its recipient forwarded.
+    is_addressee = at < reply.to.size
+    if is_addressee and (miss is not none or reply.mailing.kind is :form | :copy_of_answer) {
+      best = best_of(@forwarded_by(matters, reply, recipient))
+      if is_for_all(reply, matters, best) or (miss is not none and best.size == 1) {
+        for matter in best {
+          route.reached.get_or_insert(matter, []).append(matters[matter].as_forwarder(recipient))
+          miss = none
+        }
+      } else if miss is not none and best.size > 1 {
+        miss = :tie(best)
+      }
+    }
+
+    // Staff are often on the cc line, so a stranger there is no cause for doubt.
+    if miss is some(reason) and (is_addressee or reason != :nothing) {
+      route.unplaced.push((recipient, reason))
+    }
+  }
+
+  route
 }

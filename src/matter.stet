@@ -47,6 +47,12 @@ pub fn Matter.first_letter(self) -> read Letter { @entries[0].letter }
 
 pub fn Matter.is_answered(self) -> Bool { @questions.all(question => question.answer is not none) }
 
+// Returns each way that this person has been logged as forwarding one of the letters.
+pub fn Matter.as_forwarder(self, person: Person) -> List<Party> {
+  forwarders = @entries.filter_map(entry => entry.letter.forwarder)
+  forwarders.filter(each => each.is_same_legislator(person)).map(each => Party.forwarder(each))
+}
+
 pub fn Matter.is_waiting(self, party: Party) -> Bool {
   @entries.any(entry => entry.waits.any(wait => wait.party == party and wait.ended_by is none))
 }
@@ -134,11 +140,14 @@ fn Matter.is_covered(self, question: Question, reply: Reply) -> Bool {
     :answer => is_named or reply.answers.is_empty()
     :form => is_named or question.is_subject
     :copy_of_answer => {
-      cites_an_answer = @questions.any(other => other.has_answer_cited_by(reply))
-      if cites_an_answer { return question.has_answer_cited_by(reply) }
+      if @has_answer_cited_by(reply) { return question.has_answer_cited_by(reply) }
       question.answer is not none and (is_named or reply.answers.is_empty())
     }
   }
+}
+
+pub fn Matter.has_answer_cited_by(self, reply: Reply) -> Bool {
+  @questions.any(question => question.has_answer_cited_by(reply))
 }
 
 fn Question.has_answer_cited_by(self, reply: Reply) -> Bool {

@@ -148,3 +148,13 @@ pub fn Person.likeness_to_all(self, spellings: [Person]) -> Likeness {
 
   if has_other_address { :namesake } else { best }
 }
+
+// A legislator has several offices, and is often logged by title and surname alone.
+pub fn Person.is_same_legislator(self, other: Person) -> Bool {
+  match @likeness(other) {
+    :different => false
+    :namesake | :possible =>
+      @parts.title is some(title) and title.is_office() and other.parts.title == title
+    :likely | :certain => true
+  }
+}
