@@ -1,0 +1,40 @@
+import ./docket { Docket }
+import ./samples
+
+fn describe(debt: Debt) -> Text {
+  person: Text = if debt.party is :forwarder(forwarder) { forwarder.name } else { "writer" }
+  item: Text = match debt.item {
+    :answer(question) => question
+    :copy_of(answer) => answer.id
+  }
+
+  "{item} to {person} by {samples.date(debt.due)}"
+}
+
+fn debts(letters: [Str], replies: [Str]) -> Text {
+  matters = Docket(samples.letters(letters), samples.replies(replies)).matters
+  expect matters.size == 1
+  (answers(matters[0]) + copies(matters[0], Office.standard()))
+    .map(debt => describe(debt))
+    .join(", ")
+}
+
+test "a partial answer leaves a question, and a copy for the legislator" {
+  expect debts(["L1,04,Al,Tax,Sen. Ortiz,Why?; When?"], ["R1,06,answer,Al,Tax,,why"])
+    == "When? to writer by 2027-01-18, R1 to Sen. Ortiz by 2027-01-13"
+}
+
+test "the writer is owed a copy of an answer that only the legislator got" {
+  expect debts(["L1,04,Al,Tax,Sen. Ortiz"], ["R1,06,answer,Sen. Ortiz,Tax"])
+    == "R1 to writer by 2027-01-13"
+}
+
+test "a copy is counted from the first letter after the answer, and is owed once" {
+  first = "L1,04,Al,Tax"
+  replies = ["R1,06,answer,Al,Tax"]
+  expect debts([first], replies) == ""
+  expect debts([first, "L2,08,Al,Reminder", "L3,20,Al,Reminder"], replies)
+    == "R1 to writer by 2027-01-15"
+  expect debts([first, "L2,08,Al,Tax,Sen. Ortiz", "L3,20,Al,Tax,Senator M. Ortiz"], replies)
+    == "R1 to Sen. Ortiz by 2027-01-15"
+}
