@@ -1,0 +1,88 @@
+// Puts a docket into words.
+import time { Date, DayNumber }
+import unicode
+import ./calendar { Calendar }
+import ./docket { Concern, Docket }
+import ./matter { Matter }
+import ./office { Office }
+import ./owed { Debt }
+
+type Row = List<Text>
+pub type Table { title: Text, columns: Row, rows: List<Row> }
+
+pub fn Table.as_text(self) -> Text {
+  if @rows.is_empty() { return "{@title}: none\n" }
+  "{@title}: {@rows.size.with_commas()}\n" + unicode.format_table([@columns] + @rows, [])
+}
+
+fn status(calendar: Calendar, due: DayNumber, today: DayNumber) -> Text {
+  if due == today { return "due today" }
+  if due > today { return "{calendar.count_between(today, due)} left" }
+
+  // On the Saturday after a Friday's deadline, no working day has been lost yet.
+  days_late = calendar.count_between(due, today)
+  if days_late == 0 { "late" } else { "{days_late} late" }
+}
+
+fn debt_row(matter: Matter, debt: Debt, calendar: Calendar, today: Date) -> Row {
+  // A later letter may give a new address, or the only one.
+  writer = matter.first_letter().writer
+  located = matter.entries.last_where(entry => not entry.letter.writer.address.is_empty())
+  (name, address) = match debt.party {
+    :writer => (writer.name, located?.letter.writer.address else writer.address)
+    :forwarder(person) => (person.name, person.address)
+  }
+
+  item: Text = match debt.item {
+    :answer(question) => "answer: {if question.is_empty() { "(no subject)" } else { question }}"
+    :copy_of(answer) if debt.party == :writer => "copy of {answer.id}"
+    :copy_of(answer) => "copy of {answer.id}, about {writer.name}"
+  }
+
+  due = "{Date.from_day_number(debt.due)}"
+  [
+    due,
+    status(calendar, debt.due, today.day_number()),
+    matter.first_letter().id,
+    name,
+    address,
+    item,
+  ]
+}
+
+// Lists every unanswered question and every copy that's owed, the most urgent first.
+pub fn waiting(docket: Docket, office: Office, today: Date) -> Table {
+  var debts = List<(Int, Debt)>()
+  for at, matter in docket.matters {
+    for debt in owed.answers(matter) + owed.copies(matter, office) { debts.push((at, debt)) }
+  }
+
+  debts.sort_by(((_, debt)) => debt.due)
+  Table {
+    title: "Answers and copies owed on {today}",
+    columns: ["Due", "Working days", "Matter", "Owed to", "Address", "What"],
+    rows: debts.map(((at, debt)) => debt_row(docket.matters[at], debt, office.calendar, today)),
+  }
+}
+
+fn explain(concern: Concern, matters: Str) -> Text {
+  match concern {
+    :letter_fits_several => "letter kept apart, since it fits several matters: {matters}"
+    :letter_may_belong => "letter kept apart, but it may belong with {matters}"
+    :reminder_of_nothing => "reminder with no earlier letter, so its real deadline may be sooner"
+    :reply_fits_several => "reply not paired, since it fits several matters: {matters}"
+    :reply_may_belong => "reply not paired, but it may belong with {matters}"
+    :reply_to_nothing => "reply fits no letter that had arrived when it was sent"
+    :reply_settles_nothing => "reply paired with {matters}, where it settles nothing"
+  }
+}
+
+pub fn doubts(docket: Docket) -> Table {
+  var rows = List<Row>()
+  for doubt in docket.doubts {
+    matters = doubt.matters.map(at => docket.matters[at].first_letter().id).join(", ")
+    rows.push([doubt.id, doubt.person, explain(doubt.concern, matters)])
+  }
+
+  Table { title: "Entries to check", columns: ["Entry", "Person", "Doubt"], rows }
+}
