@@ -7,7 +7,7 @@ import zone
 import ./docket { Docket }
 import ./logs { BadRow }
 import ./office { Office }
-import ./report
+import ./report { Table }
 
 // Pairs incoming letters with outgoing replies, and lists who is still waiting.
 data Options {
@@ -16,10 +16,15 @@ data Options {
   replies: cli.File,  // CSV with id, sent, kind, to, subject [address, cc, answers, reference]
   rules: cli.File?,   // the office's deadlines, working days and holidays, in JSON
   as_of: Date?,       // report as at the end of this day, and not today
-}
+  show: View?,        // print just this table, and not both waiting and doubts
+  csv: Bool,          // print CSV for a spreadsheet
+} where not csv or show is not none, "--csv prints one table, so choose it with --show"
+
+type View = waiting | doubts | matters
 
 Options is cli.Cli {
   letters as "LETTERS", replies as "REPLIES", as_of as "--as-of DATE"
+  show as "--show"
 }
 
 type BadInput { message: Text }
@@ -59,6 +64,14 @@ fn drop_later<T>(
   rows.retain(row => time.date(id_and_time(row).1) <= today)
 }
 
+fn table_for(view: View, docket: Docket, office: Office, today: Date) -> Table {
+  match view {
+    :waiting => report.waiting(docket, office, today)
+    :doubts => report.doubts(docket)
+    :matters => report.matters(docket)
+  }
+}
+
 fn run(options: Options) -> Text {
   today = options.as_of else local_date()
   office = read_office(options.rules)
@@ -74,8 +87,14 @@ fn run(options: Options) -> Text {
   drop_later(edit replies, options.replies, today, reply => (reply.mailing.id, reply.mailing.sent))
 
   docket = Docket(letters, replies)
-  waiting = report.waiting(docket, office, today) catch e { fail BadInput { message: "{e}" } }
-  "{waiting.as_text()}\n{report.doubts(docket).as_text()}"
+  views: List<View> = if options.show is some(view) { [view] } else { [:waiting, :doubts] }
+  var tables = List<Text>()
+  for view in views {
+    shown = table_for(view, docket, office, today) catch e { fail BadInput { message: "{e}" } }
+    tables.push(if options.csv { shown.as_csv() } else { shown.as_text() })
+  }
+
+  tables.join("\n")
 }
 
 fn main() -> u8 {

@@ -61,3 +61,28 @@ test "bad input is refused, with no report" with scenarios {
     expect run_command("in").exit_code == 2
   })
 }
+
+test "every letter is shown under one matter, with the replies that answered it" with scenarios {
+  with_example(() => {
+    expect report_on("2027-01-08", "--show matters --csv").stdout.lines().join("\n") == """
+      Matter,State,Letter,Received,From,Kind,Answered by,Subject
+      L1,partly answered,L1,2026-12-01,Ann Lee,letter,R2,Pension delay
+      L1,partly answered,L4,2026-12-15,"Lee, Mrs A.",reminder,R2,Second request: pension delay
+      L1,partly answered,L5,2026-12-21,Ann Lee,letter via Sen. Maria Ortiz,,Constituent Ann Lee: pension delay
+      L2,closed,L2,2026-12-07,Bo Ray,letter,F1,Save the wolves
+      L3,closed,L3,2026-12-08,Cy Diaz,letter,F1,Please save our wolves!
+      L6,unanswered,L6,2026-12-22,Di Okafor,letter,,Save the wolves
+      L7,unanswered,L7,2027-01-04,Ed Novak,letter,,Parking permit
+      """
+    expect report_on("2026-12-02", "--show matters").stdout.contains("L1      acknowledged  L1")
+    expect report_on("2027-01-08", "--csv").exit_code == 2
+  })
+}
+
+test "a subject can't run in a spreadsheet or drive the terminal" with scenarios {
+  with_example(() => {
+    write_file("in", "id,received,from,subject\nL1,2027-01-04,Al,=1+1\u{1b}[2J\n")
+    expect report_on("2027-01-08", "--show matters --csv").stdout.contains("'=1+1")
+    expect not report_on("2027-01-08").stdout.contains("\u{1b}")
+  })
+}

@@ -1,8 +1,10 @@
 // Puts a docket into words.
+import csv
 import time { Date, DayNumber }
 import unicode
 import ./calendar { Calendar }
 import ./docket { Concern, Docket }
+import ./mail { Letter }
 import ./matter { Matter }
 import ./office { Office }
 import ./owed { Debt }
@@ -13,6 +15,14 @@ pub type Table { title: Text, columns: Row, rows: List<Row> }
 pub fn Table.as_text(self) -> Text {
   if @rows.is_empty() { return "{@title}: none\n" }
   "{@title}: {@rows.size.with_commas()}\n" + unicode.format_table([@columns] + @rows, [])
+}
+
+// Subjects come from the public, so none may run as a formula in a spreadsheet.
+pub fn Table.as_csv(self) -> Text {
+  var writer = csv.Writer.for_people(',')
+  writer.write_row(@columns)
+  for row in @rows { writer.write_row(row) }
+  writer.take_text()
 }
 
 fn status(calendar: Calendar, due: DayNumber, today: DayNumber) -> Text {
@@ -85,4 +95,48 @@ pub fn doubts(docket: Docket) -> Table {
   }
 
   Table { title: "Entries to check", columns: ["Entry", "Person", "Doubt"], rows }
+}
+
+fn role(letter: Letter) -> Text {
+  kind: Text = if letter.is_reminder { "reminder" } else { "letter" }
+  if letter.forwarder is some(person) { "{kind} via {person.name}" } else { kind }
+}
+
+fn state(matter: Matter) -> Text {
+  if matter.is_closed() { return "closed" }
+  if matter.is_answered() { return "copy owed" }
+  if matter.questions.any(question => question.answer is not none) { return "partly answered" }
+  if matter.replies.any(reply => reply.kind == :acknowledgment) {
+    "acknowledged"
+  } else {
+    "unanswered"
+  }
+}
+
+// Lists every letter under its matter, so that a clerk can check the grouping and the pairing.
+pub fn matters(docket: Docket) -> Table {
+  var rows = List<Row>()
+  for matter in docket.matters {
+    matter_state = state(matter)
+    for entry in matter.entries {
+      letter = entry.letter
+      replies = Set.of(entry.waits.filter_map(wait => wait.ended_by?.id)).keys()
+      rows.push([
+        matter.first_letter().id,
+        matter_state,
+        letter.id,
+        "{time.date(letter.received)}",
+        letter.writer.name,
+        role(letter),
+        replies.join(", "),
+        letter.subject.text,
+      ])
+    }
+  }
+
+  Table {
+    title: "Letters in {docket.matters.size.with_noun("matter", "matters")}",
+    columns: ["Matter", "State", "Letter", "Received", "From", "Kind", "Answered by", "Subject"],
+    rows,
+  }
 }
