@@ -144,3 +144,10 @@ test "one copy of a form serves a legislator for every constituent" {
   expect sorted_out(letters[..2], [form, "R2,07,copy,Sen. Ortiz,,,,F1"])
     == "L1+F1+R2 closed, L2+F1+R2 closed"
 }
+
+test "a mail merge may send a legislator one row for each constituent" {
+  letters = ["L1,04,Al,Wolves,Sen. Ortiz", "L2,04,Bo,Wolves,Sen. Ortiz"]
+  form = "F1,06,form,Sen. Ortiz,Wolves"
+  expect sorted_out(letters, ["{form},Al"]) == "L1+F1 closed, L2"
+  expect sorted_out(letters, [form, form]) == "L1+F1, L2+F1+F1; F1 reply_settles_nothing L2"
+}

@@ -86,3 +86,12 @@ test "a subject can't run in a spreadsheet or drive the terminal" with scenarios
     expect not report_on("2027-01-08").stdout.contains("\u{1b}")
   })
 }
+
+test "a doubt names five matters at most" with scenarios {
+  with_example(() => {
+    rows = List.filled_by(7, at => "L{at},2027-01-04,Al <{at} Elm St>,Tax\n")
+    write_file("in", "id,received,from,subject\n{rows.join("")}")
+    write_file("out", "id,sent,kind,to,subject\nR1,2027-01-05,answer,Al,Tax\n")
+    expect report_on("2027-01-08").stdout.ends_with("matters: L2, L3, L4, L5, L6 and 2 more\n")
+  })
+}

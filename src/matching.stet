@@ -217,17 +217,26 @@ fn is_for_all(reply: Reply, matters: [Matter], tied: [Int]) -> Bool {
   }
 }
 
-// Adds the recipient to those of the reply's matters that they forwarded, and says if there were
-// any.
-fn Route.add_forwarder(edit self, matters: [Matter], recipient: Person) -> Bool {
-  var is_placed = false
-  for matter, edit parties in @reached {
-    roles = matters[matter].as_forwarder(recipient)
-    if not roles.is_empty() { is_placed = true }
-    parties.append(roles)
+// Returns the matters that a reply is about, when all that it has to go by is their forwarder.
+fn Directory.matters_for_legislator(
+  self,
+  matters: [Matter],
+  reply: Reply,
+  recipient: Person,
+  is_writer: Bool,
+) -> List<Int> {
+  best = best_of(@forwarded_by(matters, reply, recipient))
+  latest = best.last() else return []
+  if is_for_all(reply, matters, best) {
+    // A mail merge may repeat the row for each constituent, and the first has served them all.
+    is_waiting =
+      matters[latest].as_forwarder(recipient).any(party => matters[latest].is_waiting(party))
+    return if is_waiting { best } else { [latest] }
   }
 
-  is_placed
+  if is_writer { return [] }  // It answers the legislator's own letter.
+  if best.size > 1 { fail Miss.tie(best) }
+  best
 }
 
 pub fn Directory.route(self, matters: [Matter], reply: Reply) -> Route {
@@ -240,26 +249,36 @@ pub fn Directory.route(self, matters: [Matter], reply: Reply) -> Route {
 
   for at, recipient in recipients {
     var miss: Miss? = if as_writer[at] is :missed(reason) { reason } else { none }
-    if @by_forwarder.has(recipient.surname()) and route.add_forwarder(matters, recipient) {
-      miss = none
+    var forwarded = List<Int>()
+    if @by_forwarder.get(recipient.surname()) is some(known) {
+      forwarded = known
+        .filter(
+          matter => route.reached.has(matter)
+            and not matters[matter].as_forwarder(recipient).is_empty()
+        )
+        .keys()
     }
 
     // A cc alone doesn't make a reply the answer to something that its recipient forwarded.
     is_addressee = at < reply.to.size
-    if is_addressee and (miss is not none or reply.mailing.kind is :form | :copy_of_answer) {
-      best = best_of(@forwarded_by(matters, reply, recipient))
-      if is_for_all(reply, matters, best) or (miss is not none and best.size == 1) {
-        for matter in best {
-          route.reached.get_or_insert(matter, []).append(matters[matter].as_forwarder(recipient))
-          miss = none
-        }
-      } else if miss is not none and best.size > 1 {
-        miss = :tie(best)
+    if is_addressee and forwarded.is_empty() {
+      forwarded = @matters_for_legislator(
+        matters,
+        reply,
+        recipient,
+        is_writer: miss is none,
+      ) catch reason {
+        miss = reason
+        []
       }
     }
 
+    for matter in forwarded {
+      route.reached.get_or_insert(matter, []).append(matters[matter].as_forwarder(recipient))
+    }
+
     // Staff are often on the cc line, so a stranger there is no cause for doubt.
-    if miss is some(reason) and (is_addressee or reason != :nothing) {
+    if forwarded.is_empty() and miss is some(reason) and (is_addressee or reason != :nothing) {
       route.unplaced.push((recipient, reason))
     }
   }

@@ -90,7 +90,12 @@ fn explain(concern: Concern, matters: Str) -> Text {
 pub fn doubts(docket: Docket) -> Table {
   var rows = List<Row>()
   for doubt in docket.doubts {
-    matters = doubt.matters.map(at => docket.matters[at].first_letter().id).join(", ")
+    named = doubt.matters.last_items(5)  // A legislator may have forwarded thousands.
+    var matters = named.map(at => docket.matters[at].first_letter().id).join(", ")
+    if named.size < doubt.matters.size {
+      matters.add(" and {doubt.matters.size - named.size} more")
+    }
+
     rows.push([doubt.id, doubt.person, explain(doubt.concern, matters)])
   }
 

@@ -1,0 +1,58 @@
+#!/usr/bin/env python3
+"""Runs the built program on a year of a busy office's mail, where the right answer is known."""
+import csv
+import datetime
+import io
+import os
+import subprocess
+
+PEOPLE = 80_000
+
+
+def word(number):
+    return "".join("bcdfghjkln"[int(digit)] + "a" for digit in str(number)).title()
+
+
+def date(day):
+    return datetime.date(2026, 1, 1) + datetime.timedelta(days=day)
+
+
+def save(path, rows):
+    with open(path, "w", newline="") as file:
+        csv.writer(file).writerows(rows)
+
+
+def show(table):
+    command = [os.environ["PROGRAM"], "letters", "replies", "--as-of", "2027-01-08"]
+    output = subprocess.check_output(command + ["--csv", "--show", table], text=True)
+    return list(csv.DictReader(io.StringIO(output)))
+
+
+letters, replies, campaigners, expected = [], [], [], []
+for person in range(PEOPLE):
+    name = f"{word(person)} {word(person % 499)}"
+    address, day, subject = f"{person} Elm Street", person % 300, "Pension delay"
+    senator = f"Sen. {word(person % 47)}"
+    story = ["answered", "acknowledged", "forwarded", "campaign"][person % 4]
+    if story == "campaign":
+        subject = "Wolves"
+        campaigners.append(f"{name} <{address}>")
+    letters.append([f"L{person}", date(day), name, address, subject, ""])
+    if story in ("answered", "forwarded"):
+        replies.append([f"R{person}", date(day + 9), "answer", name, f"Re: {subject}"])
+    if story == "acknowledged":
+        replies.append([f"R{person}", date(day + 1), "ack", name, subject])
+        letters.append([f"M{person}", date(day + 30), name, "", "Reminder", ""])
+        expected.append((f"L{person}", name, f"answer: {subject}"))
+    if story == "forwarded":
+        letters.append([f"M{person}", date(day + 3), name, "", subject, senator])
+        expected.append((f"L{person}", senator, f"copy of R{person}, about {name}"))
+replies.append(["F1", date(310), "form", "; ".join(campaigners), "Wolves"])
+
+save("letters", [["id", "received", "from", "address", "subject", "via"]] + letters)
+save("replies", [["id", "sent", "kind", "to", "subject"]] + replies)
+
+owed = [(row["Matter"], row["Owed to"], row["What"]) for row in show("waiting")]
+assert sorted(owed) == sorted(expected)
+assert sorted(row["Letter"] for row in show("matters")) == sorted(row[0] for row in letters)
+assert show("doubts") == []
