@@ -151,3 +151,10 @@ test "a mail merge may send a legislator one row for each constituent" {
   expect sorted_out(letters, ["{form},Al"]) == "L1+F1 closed, L2"
   expect sorted_out(letters, [form, form]) == "L1+F1, L2+F1+F1; F1 reply_settles_nothing L2"
 }
+
+test "a resent answer goes to the matter in which the legislator is still waiting" {
+  expect sorted_out(
+    ["L1,04,Bo,Tax", "L2,05,Bo,Tax", "L3,05,Bo,Tax,Sen. Ortiz"],
+    ["F1,04,form,Bo,Tax", "R1,05,answer,Bo,Tax", "R2,05,answer,Bo,Tax,Sen. Ortiz"],
+  ) == "L1+F1 closed, L2+L3+R1+R2 closed"
+}

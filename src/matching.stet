@@ -172,7 +172,8 @@ fn Directory.matter_for_reply(self, matters: [Matter], reply: Reply, recipient: 
   choose(found.map(((matter, evidence)) => Candidate {
     matter,
     verdict: evidence.verdict(),
-    rank: evidence.rank(is_waiting: matters[matter].is_waiting(:writer)),
+    rank: evidence.rank(is_waiting: matters[matter].is_waiting(:writer))
+      + [Int(not matters[matter].is_closed())],
   }))
 }
 
