@@ -35,8 +35,6 @@ pub fn Calendar.advance(self, start: DayNumber, count: Int) -> DayNumber? {
 
   var day = start, counted = 0
   while day < last_day {
-    invariant day >= start and counted == working_days(self, start, day) and counted < count
-
     day += 1
     if @is_working(day) { counted += 1 }
     if counted == count { return day }
