@@ -158,3 +158,48 @@ test "a resent answer goes to the matter in which the legislator is still waitin
     ["F1,04,form,Bo,Tax", "R1,05,answer,Bo,Tax", "R2,05,answer,Bo,Tax,Sen. Ortiz"],
   ) == "L1+F1 closed, L2+L3+R1+R2 closed"
 }
+
+const ann_forwarded = "L1,04,Ann Lee <4 Elm St>,Pension delay,Sen. Ortiz"
+const bo_forwarded = "L2,05,Bo Ray <9 Oak Rd>,Late pension payments,Sen. Ortiz"
+const bo_direct = "L2,05,Bo Ray <9 Oak Rd>,Pension delay"
+
+test "a reply about one constituent doesn't reach another through their legislator" {
+  letters = [ann_forwarded, bo_forwarded]
+  kind = each("answer", "form", "ack")
+  expect sorted_out(letters, ["R1,08,{kind},Sen. Ortiz,Bo Ray: pension delay"])
+    == "L1, L2; R1 reply_may_belong L2"
+  expect sorted_out(letters, ["R1,08,answer,Sen. Ortiz,Pension delay,Bo Ray"])
+    == "L1, L2; R1 reply_may_belong L2; R1 reply_may_belong L2"
+}
+
+test "nor does a reply about someone who wrote directly" {
+  letters = [ann_forwarded, bo_direct]
+  expect sorted_out(letters, ["R1,08,answer,Sen. Ortiz,Bo Ray: pension delay"])
+    == "L1, L2; R1 reply_to_nothing"
+  expect sorted_out(letters, ["R1,08,answer,Bo Ray; Sen. Ortiz,Pension delay"])
+    == "L1, L2+R1 closed; R1 reply_to_nothing"
+}
+
+test "a copy about one constituent doesn't end the legislator's wait for another's" {
+  expect sorted_out(
+    [ann_forwarded, bo_forwarded],
+    [
+      "R1,06,answer,Ann Lee,Pension delay",
+      "R2,07,answer,Bo Ray,Late pension payments",
+      "R3,08,copy,Sen. Ortiz,Bo Ray: pension delay",
+    ],
+  ) == "L1+R1, L2+R2; R3 reply_may_belong L2"
+}
+
+test "a reference pairs a reply to a legislator, whoever it's about" {
+  letters = [ann_forwarded, bo_forwarded]
+  reply = "R1,08,answer,Sen. Ortiz,Bo Ray: pension delay"
+  expect sorted_out(letters, ["{reply},,,L2"]) == "L1, L2+R1"
+  expect sorted_out(letters, ["{reply},,,L1"]) == "L1+R1, L2"
+  expect sorted_out(["{ann_forwarded},,C1", bo_forwarded], ["{reply},,,C1"]) == "L1+R1, L2"
+}
+
+test "a form isn't about those that it's sent to" {
+  expect sorted_out([ann_forwarded, bo_direct], ["F1,08,form,Bo Ray; Sen. Ortiz,Pension delay"])
+    == "L1+F1, L2+F1 closed"
+}

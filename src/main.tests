@@ -95,3 +95,31 @@ test "a doubt names five matters at most" with scenarios {
     expect report_on("2027-01-08").stdout.ends_with("matters: L2, L3, L4, L5, L6 and 2 more\n")
   })
 }
+
+test "one constituent isn't credited with another's answer" with scenarios {
+  with_example(() => {
+    write_file(
+      "in",
+      """
+        id,received,from,address,via,subject
+        L1,2027-01-04,Ann Lee,4 Elm St,Sen. Ortiz,Pension delay
+        L2,2027-01-05,Bo Ray,9 Oak Rd,Sen. Ortiz,Late pension payments
+        """,
+    )
+    write_file(
+      "out",
+      "id,sent,kind,to,subject\nR1,2027-01-08,answer,Sen. Ortiz,Bo Ray: pension delay",
+    )
+    expect run_command("in out --as-of 2027-01-12").stdout == """
+      Answers and copies owed on 2027-01-12: 2
+      Due         Working days  Matter  Owed to  Address   What
+      2027-01-18  4 left        L1      Ann Lee  4 Elm St  answer: Pension delay
+      2027-01-19  5 left        L2      Bo Ray   9 Oak Rd  answer: Late pension payments
+
+      Entries to check: 1
+      Entry  Person      Doubt
+      R1     Sen. Ortiz  reply not paired, but it may belong with L2
+
+      """
+  })
+}
