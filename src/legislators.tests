@@ -1,0 +1,130 @@
+// Draws mail to legislators. The tests know whom each reply is about, and the program has to tell.
+import ./docket { Docket }
+import ./mail { ReplyKind }
+import ./matter { Matter }
+import ./samples
+
+// Their names overlap, and a subject doesn't always give one as it was logged.
+table Writer | logged: Str               | in_subject: Str {
+  ann_lee    | "Ann Lee <4 Elm St>"      | "Ann Lee"
+  mary_ann   | "Mary Ann Lee <5 Elm St>" | "Mrs Mary Ann Lee"
+  c_lee      | "C. Lee <6 Elm St>"       | "C. Lee"
+  ann_ray    | "Ann Ray <7 Elm St>"      | "ANN RAY"
+  bo_ray     | "Bo James Ray <8 Elm St>" | "Bo Ray"
+  an_wu      | "An Wu <9 Elm St>"        | "An Wu's case"
+}
+
+table Via | logged: Str {
+  direct  | ""
+  ortiz   | "Sen. Ortiz"
+  kim     | "Jo Kim"
+}
+
+table Subject | logged: Str {
+  delay       | "Pension delay"
+  late        | "Late pension payments"
+}
+
+type Place = subject | to | cc
+type Day = Int where 4 <= it <= 7  // of January 2027
+
+data Written { day: Day, via: Via, subject: Subject }
+data Sent { day: Day, kind: ReplyKind, subject: Subject, people: List<(Writer, Place)> }
+
+fn letter_row(id: Str, writer: Writer, letter: Written) -> Text {
+  "{id},0{letter.day},{writer.logged},{letter.subject.logged},{letter.via.logged}"
+}
+
+fn Sent.at(self, place: Place) -> List<Writer> {
+  Writer.all.filter(each => @people.has((each, place)))
+}
+
+fn Sent.row(self, id: Str, legislators: Str) -> Text {
+  kind = if @kind == :copy_of_answer { "copy" } else { @kind.name }
+  names = @at(:subject).map(writer => writer.in_subject).join(" / ")
+  to = @at(:to).map(writer => writer.logged).join(";")
+  cc = @at(:cc).map(writer => writer.logged).join(";")
+  "{id},0{@day},{kind},{legislators};{to},{names}: {@subject.logged},{cc}"
+}
+
+fn Sent.is_about(self, writer: Writer) -> Bool {
+  @people.any(((each, place)) => each == writer and (place == :subject or @kind != :form))
+}
+
+// Everyone also writes directly after the last reply, which makes them all constituents.
+fn docket_of(letters: [Text], replies: [Text]) -> Docket {
+  rows = letters + Writer.all.map(writer => "{writer.name},11,{writer.logged},Parking permit")
+  Docket(samples.letters(rows.map(row => row[..])), samples.replies(replies.map(row => row[..])))
+}
+
+fn is_by(matter: Matter, writer: Writer) -> Bool {
+  writer.logged.starts_with("{matter.first_letter().writer.name} <")
+}
+
+fn has_reply(matter: Matter, id: Str) -> Bool { matter.replies.any(reply => reply.id == id) }
+
+test "writing to legislators about some constituents never touches another's matter" (
+  letters: List<(Writer, Written)>,
+  replies: List<Sent>,
+) {
+  docket = docket_of(
+    List.filled_by(letters.size, at => letter_row("L{at}", letters[at].0, letters[at].1)),
+    List.filled_by(replies.size, at => replies[at].row("R{at}", "Senator Ortiz; Jo Kim")),
+  )
+  for at, sent in replies {
+    id = "R{at}"
+    paired = docket.matters.filter(matter => has_reply(matter, id))
+    if paired.is_empty() {
+      listed = docket.doubts.filter(doubt => doubt.id == id).map(doubt => "{doubt.person}")
+      expect listed.has("Senator Ortiz") and listed.has("Jo Kim")
+    }
+
+    others = Writer.all.filter(writer => not sent.is_about(writer))
+    if others.size == Writer.all.size { continue }
+    for other in others {
+      for matter in paired.filter(each => is_by(each, other)) {
+        // Only a form that was sent to them can be here, and it has served no legislator.
+        expect sent.at(:to).has(other) or sent.at(:cc).has(other)
+        waits = matter.entries.flat_map(entry => entry.waits)
+        expect waits.all(wait => wait.party == :writer or wait.ended_by?.id != id)
+      }
+    }
+  }
+}
+
+test "a reply about one constituent is paired with their matter, or else shown for checking" (
+  letters: [Written; 6],
+  day: Day,
+  kind: ReplyKind,
+  subject: Subject,
+  writer: Writer,
+  place: Place,
+) {
+  sent = Sent {
+    day,
+    kind,
+    subject,
+    people: [(writer, if kind == :form { :subject } else { place })],
+  }
+
+  docket = docket_of(Writer.all.map(each => letter_row("L{Int(each)}", each, letters[Int(each)])), [
+    sent.row("R", "Senator Ortiz"),
+  ])
+
+  letter = letters[Int(writer)]
+  was_forwarded = letter.via == :ortiz and letter.day <= day
+  doubts = docket.doubts.filter(doubt => doubt.person == "Senator Ortiz").map(doubt => {
+    ids = doubt.matters.map(at => docket.matters[at].first_letter().id)
+    "{doubt.concern.name}({ids.join(", ")})"
+  })
+
+  if was_forwarded and letter.subject == subject {
+    paired = docket.matters.filter(matter => has_reply(matter, "R"))
+    expect paired.map(matter => "{matter.first_letter().id}") == ["L{Int(writer)}"]
+    expect doubts.is_empty()
+  } else if was_forwarded {
+    expect doubts == ["reply_may_belong(L{Int(writer)})"]
+  } else {
+    expect doubts == ["reply_to_nothing()"]
+  }
+}
