@@ -82,6 +82,47 @@ pub fn Person.surname(self) -> Str { @parts.surname }
 
 pub fn Person.name_words(self) -> List<Text> { @parts.given + [@parts.surname] }
 
+pub fn Person.has_title_of_office(self) -> Bool {
+  @parts.title is some(title) and title.is_office()
+}
+
+// Returns the first given name that's more than an initial.
+pub fn Person.first_name(self) -> Text? { @parts.given.first_where(word => word.char_count() > 1) }
+
+// Returns the ways to write the name out in full, as "bo james ray jr" or "bo ray".
+pub fn Person.full_names(self) -> List<Text> {
+  first = @first_name() else return []
+  names: List<Text> = [@name_words().join(" "), "{first} {@parts.surname}"]
+  suffix = @parts.suffix else return names
+  names + names.map(name => "{name} {suffix}")
+}
+
+// What a surname in running text says about someone who has it, from the weakest sign to the best.
+pub type Hint =
+  | nothing
+  | surname    // They were logged with no first name, so "park closure" may name Mr Park.
+  | initial    // The word before it fits their initial, which may be by chance, as in "a park".
+  | addressed  // It follows their title or their initials.
+
+fn is_initial(word: Str) -> Bool { word.char_count() == 1 and not word[0].is_digit() }
+
+// `before` is the words that come before this person's surname.
+pub fn Person.hint_after(self, before: [Text]) -> Hint {
+  initials = before[(before.find_last_where(word => not is_initial(word)) else -1) + 1..]
+  lead = (if initials.is_empty() { before.last_items(1) } else { initials }).join(" ")
+  written = parse_name("{lead} {@parts.surname}") else return :nothing
+  fits = written.fits(@parts)
+  if is_honorific(lead) and lead != "the" {
+    return if fits { :addressed } else { :nothing }
+  }
+
+  if fits and not written.given.is_empty() and not @parts.given.is_empty() {
+    return if initials.is_empty() or lead == "a" { :initial } else { :addressed }
+  }
+
+  if @first_name() is none { :surname } else { :nothing }
+}
+
 fn is_initial_of(initial: Str, word: Str) -> Bool {
   initial.char_count() == 1 and word.starts_with(initial)
 }
@@ -149,12 +190,13 @@ pub fn Person.likeness_to_all(self, spellings: [Person]) -> Likeness {
   if has_other_address { :namesake } else { best }
 }
 
+pub fn Likeness.is_same_person(self) -> Bool { self is :likely | :certain }
+
 // A legislator has several offices, and is often logged by title and surname alone.
 pub fn Person.is_same_legislator(self, other: Person) -> Bool {
   match @likeness(other) {
     :different => false
-    :namesake | :possible =>
-      @parts.title is some(title) and title.is_office() and other.parts.title == title
+    :namesake | :possible => @has_title_of_office() and other.parts.title == @parts.title
     :likely | :certain => true
   }
 }

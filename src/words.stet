@@ -12,5 +12,16 @@ pub fn of(text: Str) -> List<Text> {
     .map(word => "{word}")
 }
 
+// As `of`, but "Ray's" is "ray".
+pub fn without_possessives(text: Str) -> List<Text> {
+  folded = text_search.fold(text).replace("’", "'")
+  unicode
+    .split_where(folded, c => c != '\'' and is_separator(c))
+    .flat_map(word => of(word.trim_suffix("'s")))
+}
+
+expect without_possessives("O'Shea’s and JONES'S: Ross' tax")
+  == ["oshea", "and", "jones", "ross", "tax"]
+
 expect of(" Re: José O’Neil's 2nd-class stamp") == ["re", "jose", "oneils", "2nd", "class", "stamp"]
 expect of("?! ").is_empty()

@@ -1,0 +1,63 @@
+import ./samples
+
+// Returns which of the writers a reply's subject names. Their own letters' subject is "Park
+// closure".
+fn named(writers: Str, subject: Str) -> Text {
+  rows = writers.split(';').map(writer => "{writer},04,{writer},Park closure,Sen. Ortiz")
+  people = People(samples.letters(rows.map(row => row[..])))
+  people.named_in(subject).map(person => "{person.name}").sorted().join(";")
+}
+
+test "a subject names a constituent however the name is written" {
+  logged = each("Bo Ray", "Mr Bo James Ray", "B. Ray", "Mr Ray")
+  name = each("Bo Ray", "BO RAY’S", "Bo J. Ray", "Bo James Ray", "Mr Ray", "Dr Ray", "B. Ray")
+  expect named("Ann Lee;{logged}", "Re: {name} pension delay") == logged
+}
+
+test "a name may be reversed, short, or made of filler" {
+  expect named("Ann Lee;Bo Ray", "Ray, Bo: tax") == "Bo Ray"
+  expect named("An To;Al Wu;Di Jones", "An To's, Al Wu's and Di Jones's tax")
+    == "Al Wu;An To;Di Jones"
+  expect named("A. J. Ray;J. Ray", "A. J. Ray: tax") == "A. J. Ray"
+  expect named("Ann Lee;Bo Lee", "A. Lee: tax") == "Ann Lee"
+  expect named("Al;Bo", "Al: tax") == "Al"
+  expect named("Ann Lee;Bo Lee;Cy Lee", "Ann and Bo Lee") == "Ann Lee;Bo Lee"
+  expect named("Ann Lee;Bo Ray", "Ann Lee and Mr Ray") == "Ann Lee;Bo Ray"
+}
+
+test "one constituent's name doesn't name another who shares its words" {
+  expect named("Ann Lee;Bo Lee;B. Lee;Mrs Lee;Mr Bo;Lee Bo", "Bo Lee: tax") == "Bo Lee"
+  expect named("Ann Lee;Ann Ray;Bo Lee;Bo Ray", "Bo Ray, Ann Lee: tax") == "Ann Lee;Bo Ray"
+  expect named("Ann Roberts;Ann Robert", "Ann Roberts: tax") == "Ann Roberts"
+  expect named("Ann Lee;Mary Ann Lee", "Mary Ann Lee: tax") == "Mary Ann Lee"
+  expect named("Ann Lee;Mary Ann Lee", "Ann Lee: tax") == "Ann Lee"
+  expect named("Ann B. Lee;Ann C. Lee", "Ann B. Lee: tax") == "Ann B. Lee"
+  expect named("Al Lee Jr;Al Lee Sr", "Al Lee, Jr.: tax") == "Al Lee Jr"
+  expect named("B. Ray;C. Ray", "Bo Ray: tax") == "B. Ray"
+  expect named("Mr Lee;Mrs Lee", "Mrs Lee: tax") == "Mrs Lee"
+}
+
+test "a word isn't a name just because it's someone's surname" {
+  expect named("Bo Ray", each("", "Ray of hope", "The Ray Street bridge", "Bo's tax")) == ""
+  writers = "Mr Park;Ann Park;Bo Ray;Mr Price"
+  expect named(writers, each("Park closure", "Closure of a park")) == ""
+  expect named(writers, "Bo Ray: price of stamps") == "Bo Ray"
+  expect named("Mr Park;Bo Ray", "Mr Park: park closure") == "Mr Park"
+  expect named("Mr Ortiz", "Sen. Ortiz: tax") == ""
+}
+
+test "whoever has a title of office or forwards a letter isn't a constituent" {
+  people = People(samples.letters([
+    "L1,04,Jo Kim,Tax",
+    "L2,04,Rep. Di Fox,Tax",
+    "L3,05,Al Kim,Tax,Jo Kim",
+  ]))
+  expect people.named_in("Jo Kim, Di Fox and Al Kim").map(person => "{person.name}") == ["Al Kim"]
+}
+
+test "anyone is named by the name on their letter" (first: Text, surname: Text) {
+  writer = Person.parse("{first} {surname}") else return
+  if writer.has_title_of_office() { return }
+  people = People([Letter { ..samples.letter("L1,04,Al,Tax"), writer }])
+  expect people.named_in(writer.name_words().join(" ")).has(writer)
+}
