@@ -203,3 +203,64 @@ test "a form isn't about those that it's sent to" {
   expect sorted_out([ann_forwarded, bo_direct], ["F1,08,form,Bo Ray; Sen. Ortiz,Pension delay"])
     == "L1+F1, L2+F1 closed"
 }
+
+test "a form about one constituent doesn't serve a legislator for another who is sent it" {
+  expect sorted_out(
+    [ann_forwarded, bo_direct],
+    ["F1,08,form,Ann Lee,Bo Ray: pension delay,Sen. Ortiz"],
+  ) == "L1+F1, L2"
+}
+
+test "a reply may be about several constituents, or tie between one's matters" {
+  letters = ["L1,04,Al,Tax,Sen. Ortiz", "L2,04,Bo,Tax,Sen. Ortiz", "L3,04,Cy,Tax,Sen. Ortiz"]
+  expect sorted_out(letters, ["F1,06,form,Sen. Ortiz,Al and Cy: tax"]) == "L1+F1, L2, L3+F1"
+  expect sorted_out(letters, ["R1,06,answer,Sen. Ortiz,Al and Cy: tax"])
+    == "L1, L2, L3; R1 reply_fits_several L1 L3"
+  expect sorted_out(letters, ["R1,06,answer,Sen. Ortiz,Al and Cy: rent"])
+    == "L1, L2, L3; R1 reply_may_belong L1 L3"
+  expect sorted_out(letters + ["L4,04,Al,Rent,Sen. Ortiz"], [
+    "R1,06,answer,Sen. Ortiz,Al: tax and rent",
+  ]) == "L1, L2, L3, L4; R1 reply_fits_several L1 L4"
+}
+
+test "of the matters that share a reference, a reply goes to the one that it's about" {
+  expect sorted_out(
+    ["L1,04,A. Lee,Tax,Sen. Ortiz,,C1", "L2,04,Bo James Lee,Tax,Sen. Ortiz,,C1"],
+    ["R1,06,answer,Sen. Ortiz,Bo Lee,,,C1"],
+  ) == "L1, L2+R1"
+}
+
+test "staff, other legislators and names that are in no letter don't make a reply about anyone" {
+  letters = [ann_forwarded, "L2,05,Bo Ray <9 Oak Rd>,Tax", "L3,05,Rep. Di Fox,Tax"]
+  rest = each(
+    "Pension delay,Legal Office; Rep. Di Fox",
+    "Pension delay,Bo Ray <1 Ash Ln>",
+    "Cy Diaz: pension delay",
+    "Rep. Di Fox: pension delay",
+  )
+  expect sorted_out(letters, ["R1,08,answer,Sen. Ortiz,{rest}"]) == "L1+R1, L2, L3"
+}
+
+test "a recipient is known as a constituent by an address or a reference, too" {
+  letters = [ann_forwarded, "L2,05,Bo Ray <9 Oak Rd>,Tax,,,C1"]
+  expect sorted_out(letters, ["R1,08,answer,Sen. Ortiz,Pension delay,B. Ray <9 Oak Road>"])
+    == "L1, L2; R1 reply_to_nothing"
+  expect sorted_out(letters, ["R1,08,answer,Sen. Ortiz,Pension delay,B. Ray,,C1"])
+    == "L1, L2+R1 closed; R1 reply_to_nothing"
+}
+
+test "a reply about one constituent doesn't reach a namesake at another address" {
+  subject = each("Pension delay", "Ann Lee: pension delay")
+  expect sorted_out(
+    [ann_forwarded, "L3,04,Ann Lee,Reminder", "L2,05,Ann Lee <9 Oak Rd>,Tax,Sen. Ortiz"],
+    ["R1,08,answer,Sen. Ortiz,{subject},Ann Lee <9 Oak Rd>"],
+  ) == "L1+L3, L2; R1 reply_may_belong L2; R1 reply_may_belong L1"
+}
+
+test "a reply about a constituent may still answer the legislator's own letter" {
+  letters = [ann_forwarded, bo_forwarded, "L3,06,Sen. Ortiz,Bo Ray's pension delay"]
+  expect sorted_out(letters, ["R1,08,answer,Sen. Ortiz,Bo Ray: pension delay"])
+    == "L1, L2, L3+R1 closed"
+  expect sorted_out(letters, ["R1,08,answer,Sen. Ortiz,Bo Ray: pension appeal"])
+    == "L1, L2, L3; R1 reply_may_belong L2"
+}

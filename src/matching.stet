@@ -2,6 +2,7 @@
 // so a doubtful one is reported and not made. Matters are known by their positions in the docket.
 import ./mail { Letter, Reference, Reply }
 import ./matter { Matter, Party }
+import ./people { People }
 import ./person { Likeness, Person }
 import ./topic { Overlap, Topic }
 
@@ -16,6 +17,7 @@ type Profile {
 
 pub type Directory {
   all_letter_ids: Set<Reference>,
+  people: People,
   profiles: List<Profile> = [],
   by_writer: Map<Text, Set<Int>> = Map(),  // The keys of these two are surnames.
   by_forwarder: Map<Text, Set<Int>> = Map(),
@@ -56,16 +58,22 @@ fn best_of(candidates: [Candidate]) -> List<Int> {
   sure.filter(each => each.rank == best.rank).map(each => each.matter)
 }
 
+fn near_miss(take near: List<Int>) -> Miss {
+  if near.is_empty() { :nothing } else { :near(near) }
+}
+
 fn choose(candidates: [Candidate]) -> Choice {
   best = best_of(candidates)
   if best is [only] { return :one(only) }
   if not best.is_empty() { return :missed(:tie(best)) }
-  near = candidates.filter(each => each.verdict == :near).map(each => each.matter)
-  :missed(if near.is_empty() { :nothing } else { :near(near) })
+  :missed(near_miss(candidates.filter(each => each.verdict == :near).map(each => each.matter)))
 }
 
 pub fn Directory.new(letters: [Letter]) -> Directory {
-  Directory { all_letter_ids: Set.of(letters.map(letter => Reference(letter.id))) }
+  Directory {
+    all_letter_ids: Set.of(letters.map(letter => Reference(letter.id))),
+    people: People(letters),
+  }
 }
 
 fn mentions(topic: Topic, person: Person) -> Bool {
@@ -177,16 +185,73 @@ fn Directory.matter_for_reply(self, matters: [Matter], reply: Reply, recipient: 
   }))
 }
 
+// The matters of the constituents that a reply is about. They may have none yet.
+type Scope = about_nobody | only(Set<Int>)
+
+// Returns the constituents that a reply is about. `as_writer` has each recipient's own matter.
+fn Directory.constituents_of(
+  self,
+  reply: Reply,
+  recipients: [Person],
+  as_writer: [Choice],
+) -> List<Person> {
+  named = @people.named_in(reply.subject.text).keys()
+  if reply.mailing.kind == :form { return named }
+
+  var addressed = List<Person>()
+  for at, recipient in recipients {
+    if @people.is_legislator(recipient) { continue }
+    if as_writer[at] is :one(_) or @people.is_constituent(recipient) { addressed.push(recipient) }
+  }
+
+  // A recipient stands for their name in the subject, since their address rules out namesakes.
+  addressed + named.filter(person => person.likeness_to_all(addressed) is :different | :possible)
+}
+
+fn Directory.scope_of(self, constituents: [Person]) -> Scope {
+  if constituents.is_empty() { return :about_nobody }
+  var theirs = Set<Int>()
+  for person in constituents {
+    matters = @by_writer.get(person.surname()) else continue
+    for matter in matters {
+      if person.likeness_to_all(@profiles[matter].writer).is_same_person() { theirs.add(matter) }
+    }
+  }
+
+  :only(theirs)
+}
+
+// Whether a reply may reach this matter through a legislator.
+fn Directory.is_in_scope(self, matter: Int, reply: Reply, scope: Scope) -> Bool {
+  :only(theirs) = scope else return true
+  theirs.has(matter) or @citation(@profiles[matter], reply.reference) is :shared_number | :letter_id
+}
+
+// Returns the matters that this legislator has forwarded so far, if they're `wanted`.
+fn Directory.forwarded_where(
+  self,
+  matters: [Matter],
+  legislator: Person,
+  wanted: fn(Int) -> Bool,
+) -> List<Int> {
+  known = @by_forwarder.get(legislator.surname()) else return []
+  known
+    .filter(matter => wanted(matter) and not matters[matter].as_forwarder(legislator).is_empty())
+    .keys()
+}
+
 // A reply to a legislator has to say which constituent it's about, if more than one would fit.
 fn Directory.forwarded_by(
   self,
   matters: [Matter],
   reply: Reply,
+  scope: Scope,
   recipient: Person,
 ) -> List<Candidate> {
   var found = List<Candidate>()
   forwarded = @by_forwarder.get(recipient.surname()) else return found
   for matter in forwarded {
+    if not @is_in_scope(matter, reply, scope) { continue }
     profile = @profiles[matter]
     citation = @citation(profile, reply.reference)
     overlap = reply.subject.topic.overlap_with_all(profile.topics)
@@ -194,7 +259,11 @@ fn Directory.forwarded_by(
     parties = matters[matter].as_forwarder(recipient)
     if parties.is_empty() { continue }
 
-    names_writer = profile.writer.any(writer => mentions(reply.subject.topic, writer))
+    names_writer = match scope {
+      :only(theirs) => theirs.has(matter)
+      :about_nobody => profile.writer.any(writer => mentions(reply.subject.topic, writer))
+    }
+
     is_waiting = parties.any(party => matters[matter].is_waiting(party))
     found.push(Candidate {
       matter,
@@ -223,10 +292,11 @@ fn Directory.matters_for_legislator(
   self,
   matters: [Matter],
   reply: Reply,
+  scope: Scope,
   recipient: Person,
   is_writer: Bool,
 ) -> List<Int> {
-  best = best_of(@forwarded_by(matters, reply, recipient))
+  best = best_of(@forwarded_by(matters, reply, scope, recipient))
   latest = best.last() else return []
   if is_for_all(reply, matters, best) {
     // A mail merge may repeat the row for each constituent, and the first has served them all.
@@ -248,17 +318,16 @@ pub fn Directory.route(self, matters: [Matter], reply: Reply) -> Route {
     if choice is :one(matter) { route.reached[matter] = [:writer] }
   }
 
+  has_legislator = recipients.any(recipient => @people.is_legislator(recipient))
+  scope =
+    @scope_of(if has_legislator { @constituents_of(reply, recipients, as_writer) } else { [] })
   for at, recipient in recipients {
     var miss: Miss? = if as_writer[at] is :missed(reason) { reason } else { none }
-    var forwarded = List<Int>()
-    if @by_forwarder.get(recipient.surname()) is some(known) {
-      forwarded = known
-        .filter(
-          matter => route.reached.has(matter)
-            and not matters[matter].as_forwarder(recipient).is_empty()
-        )
-        .keys()
-    }
+    var forwarded = @forwarded_where(
+      matters,
+      recipient,
+      matter => route.reached.has(matter) and @is_in_scope(matter, reply, scope),
+    )
 
     // A cc alone doesn't make a reply the answer to something that its recipient forwarded.
     is_addressee = at < reply.to.size
@@ -266,11 +335,18 @@ pub fn Directory.route(self, matters: [Matter], reply: Reply) -> Route {
       forwarded = @matters_for_legislator(
         matters,
         reply,
+        scope,
         recipient,
         is_writer: miss is none,
       ) catch reason {
         miss = reason
         []
+      }
+
+      // Point the clerk to what they forwarded for the constituents that it's about.
+      fits_nothing = forwarded.is_empty() and miss is some(:near(_) | :nothing)
+      if fits_nothing and scope is :only(theirs) and @people.is_legislator(recipient) {
+        miss = near_miss(@forwarded_where(matters, recipient, matter => theirs.has(matter)))
       }
     }
 
