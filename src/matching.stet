@@ -221,8 +221,19 @@ fn Directory.scope_of(self, constituents: [Person]) -> Scope {
   :only(theirs)
 }
 
+// The reply is about nobody, or about this matter's writer, or else its reference is the matter's.
+spec fn Directory.is_meant(self, matter: Int, reply: Reply, scope: Scope) -> Bool {
+  :only(theirs) = scope else return true
+  theirs.has(matter)
+    or (reply.reference is some(cited)
+      and @profiles.get(matter) is some(profile)
+      and (profile.letter_ids.has(cited) or profile.other_references.has(cited)))
+}
+
 // Whether a reply may reach this matter through a legislator.
 fn Directory.is_in_scope(self, matter: Int, reply: Reply, scope: Scope) -> Bool {
+  claim result == @is_meant(matter, reply, scope)
+
   :only(theirs) = scope else return true
   theirs.has(matter) or @citation(@profiles[matter], reply.reference) is :shared_number | :letter_id
 }
@@ -248,6 +259,8 @@ fn Directory.forwarded_by(
   scope: Scope,
   recipient: Person,
 ) -> List<Candidate> {
+  claim every each in result { @is_meant(each.matter, reply, scope) }
+
   var found = List<Candidate>()
   forwarded = @by_forwarder.get(recipient.surname()) else return found
   for matter in forwarded {
@@ -296,6 +309,10 @@ fn Directory.matters_for_legislator(
   recipient: Person,
   is_writer: Bool,
 ) -> List<Int> {
+  claim if succeeds {
+    every matter in result { @is_meant(matter, reply, scope) }
+  }
+
   best = best_of(@forwarded_by(matters, reply, scope, recipient))
   latest = best.last() else return []
   if is_for_all(reply, matters, best) {
@@ -311,17 +328,71 @@ fn Directory.matters_for_legislator(
 }
 
 pub fn Directory.route(self, matters: [Matter], reply: Reply) -> Route {
+  // No reply vanishes: if it reaches no matter, everyone that it's addressed to is reported.
+  claim if result.reached.is_empty() { lists_first(result.unplaced, reply.to, reply.to.size) }
+
   recipients = reply.to + reply.cc
   as_writer = recipients.map(recipient => @matter_for_reply(matters, reply, recipient))
-  var route = Route {}
-  for choice in as_writer {
-    if choice is :one(matter) { route.reached[matter] = [:writer] }
-  }
-
   has_legislator = recipients.any(recipient => @people.is_legislator(recipient))
   scope =
     @scope_of(if has_legislator { @constituents_of(reply, recipients, as_writer) } else { [] })
+  @route_within(matters, reply, scope, as_writer)
+}
+
+spec fn lists_first(unplaced: [(Person, Miss)], people: [Person], count: Int) -> Bool {
+  count <= unplaced.size
+    and count <= people.size
+    and every at in 0..count { unplaced[at].0 == people[at] }
+}
+
+// A matter that the reply isn't meant for is reached only if it was sent to that matter's own
+// writer, and then it serves no legislator there.
+spec fn Directory.spares_others(
+  self,
+  reached: Map<Int, List<Party>>,
+  reply: Reply,
+  scope: Scope,
+  as_writer: [Choice],
+) -> Bool {
+  every matter, parties in reached {
+    @is_meant(matter, reply, scope) or (parties == [:writer] and as_writer.has(:one(matter)))
+  }
+}
+
+fn Directory.route_within(
+  self,
+  matters: [Matter],
+  reply: Reply,
+  scope: Scope,
+  as_writer: [Choice],
+) -> Route {
+  claim @spares_others(result.reached, reply, scope, as_writer)
+  claim if result.reached.is_empty() { lists_first(result.unplaced, reply.to, reply.to.size) }
+
+  recipients = reply.to + reply.cc
+  var route = Route {}
+  for at, choice in as_writer {
+    invariant route.unplaced.is_empty()
+    invariant @spares_others(route.reached, reply, scope, as_writer)
+    invariant if route.reached.is_empty() {
+      every each in as_writer[..at] { each is :missed(_) }
+    }
+
+    if choice is :one(matter) { route.reached[matter] = [:writer] }
+  }
+
   for at, recipient in recipients {
+    invariant if route.reached.is_empty() {
+      every each in as_writer { each is :missed(_) }
+    }
+
+    invariant if route.reached.is_empty() {
+      lists_first(route.unplaced, reply.to, min(at, reply.to.size))
+    }
+
+    invariant route.unplaced.size <= at
+    invariant @spares_others(route.reached, reply, scope, as_writer)
+
     var miss: Miss? = if as_writer[at] is :missed(reason) { reason } else { none }
     var forwarded = @forwarded_where(
       matters,
