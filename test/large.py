@@ -28,7 +28,7 @@ def show(table):
     return list(csv.DictReader(io.StringIO(output)))
 
 
-letters, replies, campaigners, expected = [], [], [], []
+letters, replies, campaigners, expected, strays = [], [], [], [], []
 for person in range(PEOPLE):
     name = f"{word(person)} {word(person % 499)}"
     address, day, subject = f"{person} Elm Street", person % 300, "Pension delay"
@@ -47,6 +47,10 @@ for person in range(PEOPLE):
     if story == "forwarded":
         letters.append([f"M{person}", date(day + 3), name, "", subject, senator])
         expected.append((f"L{person}", senator, f"copy of R{person}, about {name}"))
+    if story == "answered" and person % 40 == 0:
+        # This senator has forwarded others' letters on the subject, but nothing of this person's.
+        replies.append([f"S{person}", date(day + 10), "copy", senator, f"{name}: {subject}"])
+        strays.append((f"S{person}", senator))
 replies.append(["F1", date(310), "form", "; ".join(campaigners), "Wolves"])
 
 save("letters", [["id", "received", "from", "address", "subject", "via"]] + letters)
@@ -55,4 +59,4 @@ save("replies", [["id", "sent", "kind", "to", "subject"]] + replies)
 owed = [(row["Matter"], row["Owed to"], row["What"]) for row in show("waiting")]
 assert sorted(owed) == sorted(expected)
 assert sorted(row["Letter"] for row in show("matters")) == sorted(row[0] for row in letters)
-assert show("doubts") == []
+assert sorted((row["Entry"], row["Person"]) for row in show("doubts")) == sorted(strays)
