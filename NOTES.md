@@ -1,13 +1,17 @@
 # Notes
 
 ## Open questions
-SPEC.md is a short brief. Where it's silent, the program errs toward "still waiting".
+Where SPEC.md is silent, the program errs toward "still waiting".
 
-- **What do the two logs look like?** Assumed: CSV files, with the columns that README.md gives.
-- **What are the office's rules?** They come from a file. Without one, an answer is due in 20 working days, or 10 if a legislator forwarded the letter, and a copy in 5.
-- **Does a reply answer a letter that arrived on the same day?** Assumed: yes, unless both logs give times and the letter's is later.
-- **What is owed for a reminder or a forwarded copy that arrives after the answer?** The earlier reply can't answer it. Assumed: its sender is owed a copy of that answer.
-- **Does a form reply answer questions that a letter lists one by one?** Assumed: only those that it names.
+- **Does a reply about a constituent answer a legislator's own letter that it fits?** Assumed: yes, since they get it as that letter's writer, and their letter may well be about the constituent.
+- **Is a reply about Bo Ray if its `to` or `cc` line has only "B. Ray" or "Mr Ray"?** Assumed: only if the address or the reference says so, as for any two entries. Staff may share a surname.
+
+## Decided
+- The two logs are CSV files, with the columns that README.md gives.
+- The office's rules come from a file. Without one, an answer is due in 20 working days, or 10 if a legislator forwarded the letter, and a copy in 5.
+- A reply answers a letter that arrived on the same day, unless both logs give times and the letter's is later.
+- Whoever sends a reminder or a forwarded copy after the answer is owed a copy of that answer.
+- Of the questions that a letter lists one by one, a form answers only those that it names.
 
 ## Rules that must always hold
 1. A reply never answers a letter that arrived after it was sent.
@@ -16,9 +20,11 @@ SPEC.md is a short brief. Where it's silent, the program errs toward "still wait
 4. Every incoming letter belongs to exactly one matter.
 5. Nobody drops off the list until an answer, or a copy of it, has been sent to them.
 6. A deadline is counted in the office's working days, and falls on one.
+7. Unless its reference says so, writing to a legislator about one constituent never answers another's letter, ends a wait in their matter, or makes a copy owed to them.
+8. A reply to a legislator that's left unpaired is shown for checking.
 
 ## Other rules
-- Two entries name the same person if the first name and surname agree and the addresses don't differ, or if the names fit ("A. Lee", "Mrs Lee") at one address. Namesakes with no address logged can't be told apart.
+- Two entries name the same person if the first name and surname agree and the addresses don't differ, or if the names fit ("A. Lee", "Mrs Lee") at one address.
 - An e-mail address and a postal one neither agree nor differ. A legislator is also known by title and surname, at any address.
 - Two subjects match if one has all of the other's key words. Case, accents, order, plurals and English filler such as "Re: your letter of 4 May" don't count.
 - A reference to a letter's id outweighs subject and address, but the name still has to fit. It rules out every other matter.
@@ -29,5 +35,10 @@ SPEC.md is a short brief. Where it's silent, the program errs toward "still wait
 - A new question in a plain letter has its own deadline. One in a reminder has the matter's, even if that has passed.
 - A forwarded copy brings the matter's deadlines forward if its own is sooner.
 - A legislator is owed each answer in a matter that they forwarded, or those to the questions that their letter lists. If only the legislator was answered, the writer is owed the copy.
-- A reply to a legislator alone has to name the constituent in its subject, if several would fit. A form, or a copy that cites the reply, serves for them all.
+- A legislator is anyone who forwards a letter in the report, or has the title of senator, representative or councillor. Every other writer in the report is a constituent, even one whose letter came after the reply.
+- A reply is about each constituent whom its subject names or, unless it's a form, who is on its `to` or `cc` line. Through a legislator it reaches only their matters, and those that its reference points to. It still has to fit.
+- If it then fits nothing for a legislator on its `to` line, it's listed under their name, with the matters that they had by then forwarded for those constituents. If there are none, it "fits no letter".
+- If several matters fit a reply to a legislator, it's a tie. But a form, or a copy that cites the reply, serves for them all.
+- A subject names someone by first name and surname, or by their title or initials and surname. One person's full name doesn't name another who shares its words, so "Mary Ann Lee" isn't also Ann Lee. It names all namesakes, unless the address of one on the `to` or `cc` line settles it.
+- A surname alone names only someone who was logged with no first name. It doesn't count if the subject names anyone more clearly, or if it's a word in the subject of someone else's forwarded letter, as in "Park closure".
 - An unreadable row stops the run, with its file and line. So does a blank name, so log an unsigned letter as "Anonymous".

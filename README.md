@@ -55,14 +55,22 @@ Both are UTF-8 CSV with a header row. Columns in **bold** are required, and thos
 | cutoff | none | What happens after this time, or on a day off, counts from the next working day. |
 | synonyms | none | Groups of phrases that mean the same, such as a campaign's slogan and its form reply's title |
 
-[NOTES.md](NOTES.md) says how people and subjects are matched.
+## Matching, and its limits
+A reply that's about a constituent reaches, through a legislator, only that constituent's matters, unless its reference points to another. [NOTES.md](NOTES.md) says whom a reply is about, and how people and subjects are matched.
+
+- A name that's in no letter can't be told from the rest of a subject. So a reply to a legislator about someone whose letter isn't in the report may be paired with another's.
+- Titles and filler words are English only.
+- There's no allowance for typos.
+- Namesakes with no address logged are taken for one person.
 
 ## What's proved, and what's tested
-Proved, for letters and replies as they were read, however they're matched:
+Proved, for letters and replies as they were read, however people and subjects are compared:
 - No question is answered, and nobody's wait is ended, by an acknowledgment or by a reply that was sent before their letter came. A matter is closed only if each of its letters has had a real reply since it came.
 - No letter or reply puts off a question's deadline, and a question that a reminder adds is due no later than its matter was.
 - Every letter is in exactly one matter.
 - A reply ends the waits only of those that it was matched to. A matter's list of what's owed has every unanswered question, and everyone who is waiting for an answer that exists.
+- Given which matters belong to the constituents that a reply is about, it's matched to no other through a legislator, unless that matter has the reply's reference.
+- If a reply is matched to no matter, everyone on its `to` line is marked as unpaired.
 - Counting forward by a number of working days is exact, and a deadline falls on a working day.
 
-Only tested: reading the files, matching people, subjects and questions, that a real answer does close its matter, choosing the day and the number of days to count from (copies' deadlines included), finding a date's weekday, the days late or left, `--as-of`, and the printed tables. What's owed is also compared with a plain model on generated mail, and test/large.py runs 120,000 letters through the built program.
+Only tested: reading the files, matching people, subjects and questions, finding whom a reply is about and which matters are theirs, listing the unpaired for checking, that a real answer does close its matter, choosing the day and the number of days to count from (copies' deadlines included), finding a date's weekday, the days late or left, `--as-of`, and the printed tables. What's owed is also compared with a plain model on generated mail, generated replies to legislators are checked against whom they're really about, and test/large.py runs 120,000 letters through the built program.
