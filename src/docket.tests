@@ -264,3 +264,34 @@ test "a reply about a constituent may still answer the legislator's own letter" 
   expect sorted_out(letters, ["R1,08,answer,Sen. Ortiz,Bo Ray: pension appeal"])
     == "L1, L2, L3; R1 reply_may_belong L2"
 }
+
+test "an entry that fits two people at one address doesn't make them one" {
+  (first, link, other) = each(
+    ("Ann Lee", "A. Lee", "Al Lee"),
+    ("Mrs Lee", "Jo Lee", "Mr Lee"),
+    ("Al Lee Jr", "Al Lee", "Al Lee Sr"),
+  )
+  letters = ["L1,04,{first} <4 Elm St>,Tax", "L2,05,{link} <4 Elm St>,Reminder"]
+  answer = "R1,07,answer,{other} <4 Elm St>,Tax"
+  expect sorted_out([letters[0], letters[1], "L3,06,{other} <4 Elm St>,Tax"], [answer])
+    == "L1+L2, L3+R1 closed"
+  expect sorted_out([letters[0], letters[1]], ["{answer}{each("", ",,,L1")}"])
+    == "L1+L2; R1 reply_to_nothing"
+}
+
+test "nor does it put one's matter in the scope of a reply about the other" {
+  letters = [
+    "L1,04,Ann Lee <4 Elm St>,Tax,Sen. Ortiz",
+    "L2,05,A. Lee <4 Elm St>,Reminder",
+    "L3,06,Al Lee <4 Elm St>,Rent",
+  ]
+  expect sorted_out(letters, ["R1,07,answer,Sen. Ortiz,Al Lee: tax"])
+    == "L1+L2, L3; R1 reply_to_nothing"
+}
+
+test "a legislator's own letter is answered under their title, though a reminder left it out" {
+  expect sorted_out(
+    ["L1,04,Sen. Maria Ortiz <1 Capitol Sq>,Tax", "L2,05,Maria Ortiz,Reminder"],
+    ["R1,07,answer,Sen. Ortiz <1 Capitol Sq>,Tax"],
+  ) == "L1+L2+R1 closed"
+}

@@ -15,6 +15,12 @@ type Profile {
   has_case_number: Bool,
 }
 
+// Every spelling has to allow it, or "A. Lee" would link Ann Lee to Al Lee at the same address.
+fn Profile.likeness_of(self, person: Person) -> Likeness {
+  if @writer.any(spelling => person.contradicts(spelling)) { return :different }
+  person.likeness_to_all(@writer)
+}
+
 pub type Directory {
   all_letter_ids: Set<Reference>,
   people: People,
@@ -133,7 +139,7 @@ fn Directory.written_by(
   matters = @by_writer.get(person.surname()) else return found
   for matter in matters {
     profile = @profiles[matter]
-    likeness = person.likeness_to_all(profile.writer)
+    likeness = profile.likeness_of(person)
     if likeness == :different { continue }
     overlap = topic.overlap_with_all(profile.topics)
     found.push((matter, Evidence { citation: @citation(profile, reference), overlap, likeness }))
@@ -214,7 +220,7 @@ fn Directory.scope_of(self, constituents: [Person]) -> Scope {
   for person in constituents {
     matters = @by_writer.get(person.surname()) else continue
     for matter in matters {
-      if person.likeness_to_all(@profiles[matter].writer).is_same_person() { theirs.add(matter) }
+      if @profiles[matter].likeness_of(person).is_same_person() { theirs.add(matter) }
     }
   }
 

@@ -127,28 +127,34 @@ fn is_initial_of(initial: Str, word: Str) -> Bool {
   initial.char_count() == 1 and word.starts_with(initial)
 }
 
-// "Sen. Lee" isn't a constituent who is also called Lee, and "Mr Lee" isn't "Mrs Lee".
-fn Name.title_rules_out(self, other: Name) -> Bool {
-  title = @title else return false
-  if title.is_office() and @given.is_empty() { return other.title != title }
-  other.title is some(theirs) and theirs != title and theirs.is_office() == title.is_office()
-}
-
-// Whether nothing in one name contradicts the other.
-fn Name.fits(self, other: Name) -> Bool {
-  if @surname != other.surname { return false }
-  if @title_rules_out(other) or other.title_rules_out(self) { return false }
-  if @suffix is some(ours) and other.suffix is some(theirs) and ours != theirs { return false }
+// Whether the two can't be one person's names, as "Mr Lee" and "Mrs Lee" can't.
+fn Name.contradicts(self, other: Name) -> Bool {
+  if @surname != other.surname { return true }
+  if @suffix is some(ours) and other.suffix is some(theirs) and ours != theirs { return true }
+  if @title is some(ours) and other.title is some(theirs) {
+    if ours != theirs and ours.is_office() == theirs.is_office() { return true }
+  }
 
   for at, ours in @given {
     theirs = other.given.get(at) else break
     if ours != theirs and not is_initial_of(ours, theirs) and not is_initial_of(theirs, ours) {
-      return false
+      return true
     }
   }
 
-  true
+  false
 }
+
+// "Sen. Lee" isn't taken for a constituent who is also called Lee.
+fn Name.office_rules_out(self, other: Name) -> Bool {
+  @title is some(title) and title.is_office() and @given.is_empty() and other.title != title
+}
+
+fn Name.fits(self, other: Name) -> Bool {
+  not @contradicts(other) and not @office_rules_out(other) and not other.office_rules_out(self)
+}
+
+pub fn Person.contradicts(self, other: Person) -> Bool { @parts.contradicts(other.parts) }
 
 // Returns none if the two can't be compared. One log may stop at the street, where the other goes
 // on to the town, so a number and a street are enough.
