@@ -295,3 +295,14 @@ test "a legislator's own letter is answered under their title, though a reminder
     ["R1,07,answer,Sen. Ortiz <1 Capitol Sq>,Tax"],
   ) == "L1+L2+R1 closed"
 }
+
+test "a copy of an acknowledgment doesn't pass for a copy of the answer" {
+  letters = ["L1,04,Al,Tax,Sen. Ortiz"]
+  (ack, answer) = ("A1,05,ack,Al,Tax", "R1,07,answer,Al,Tax")
+  expect sorted_out(letters, [ack, answer, "R2,08,copy,Sen. Ortiz,Tax,,,A1"])
+    == "L1+A1+R1+R2; R2 reply_settles_nothing L1"
+  expect sorted_out(letters, [ack, answer, "R2,08,answer,Sen. Ortiz,Tax,,,A1"])
+    == "L1+A1+R1+R2 closed"
+  expect sorted_out(letters, ["R1,05,ack,Al,Tax", answer, "R2,08,copy,Sen. Ortiz,Tax,,,R1"])
+    == "L1+R1+R1+R2 closed"
+}

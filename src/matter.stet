@@ -141,6 +141,7 @@ fn Matter.is_covered(self, question: Question, reply: Reply) -> Bool {
     :form => is_named or question.is_subject
     :copy_of_answer => {
       if @has_answer_cited_by(reply) { return question.has_answer_cited_by(reply) }
+      if @has_acknowledgment_cited_by(reply) { return false }
       question.answer is not none and (is_named or reply.answers.is_empty())
     }
   }
@@ -148,6 +149,10 @@ fn Matter.is_covered(self, question: Question, reply: Reply) -> Bool {
 
 pub fn Matter.has_answer_cited_by(self, reply: Reply) -> Bool {
   @questions.any(question => question.has_answer_cited_by(reply))
+}
+
+fn Matter.has_acknowledgment_cited_by(self, reply: Reply) -> Bool {
+  @replies.any(each => each.kind == :acknowledgment and reply.reference == Reference(each.id))
 }
 
 fn Question.has_answer_cited_by(self, reply: Reply) -> Bool {
