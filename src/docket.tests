@@ -306,3 +306,16 @@ test "a copy of an acknowledgment doesn't pass for a copy of the answer" {
   expect sorted_out(letters, ["R1,05,ack,Al,Tax", answer, "R2,08,copy,Sen. Ortiz,Tax,,,R1"])
     == "L1+R1+R1+R2 closed"
 }
+
+test "a copy of another matter's answer doesn't end a wait in this one" {
+  letters = ["L1,04,Al,Tax,Sen. Ortiz", "L2,05,Bo,Tax", "L3,07,Al,Reminder"]
+  (first, second) = ("R1,06,answer,Al,Tax", "R2,06,answer,Bo,Tax")
+  expect sorted_out(letters, [first, second, "R3,08,copy,Sen. Ortiz,Tax,,,R2"])
+    == "L1+L3+R1, L2+R2 closed; R3 reply_to_nothing"
+  expect sorted_out(letters, [first, second, "R3,08,copy,Al,Tax,Sen. Ortiz,,R2"])
+    == "L1+L3+R1, L2+R2 closed; R3 reply_may_belong L1"
+
+  // A new answer may quote another's id, as its template.
+  fine = each("R3,08,copy,Al,Tax,Sen. Ortiz,,R1", "R3,08,answer,Al,Tax,Sen. Ortiz,,R2")
+  expect sorted_out(letters, [first, second, fine]) == "L1+L3+R1+R3 closed, L2+R2 closed"
+}

@@ -23,6 +23,7 @@ fn Profile.likeness_of(self, person: Person) -> Likeness {
 
 pub type Directory {
   all_letter_ids: Set<Reference>,
+  paired_reply_ids: Set<Reference> = Set(),
   people: People,
   profiles: List<Profile> = [],
   by_writer: Map<Text, Set<Int>> = Map(),  // The keys of these two are surnames.
@@ -116,6 +117,7 @@ pub fn Directory.add_letter(edit self, matter: Int, letter: Letter) {
 
 // Records that a reply joined a matter, since later mail may quote its id or its number.
 pub fn Directory.add_reply(edit self, matter: Int, reply: Reply) {
+  @paired_reply_ids.add(Reference(reply.mailing.id))
   edit references = @profiles[matter].other_references
   references.add(Reference(reply.mailing.id))
   if reply.reference is some(reference) { references.add(reference) }
@@ -128,12 +130,21 @@ fn Directory.citation(self, profile: Profile, reference: Reference?) -> Citation
   if profile.has_case_number or @all_letter_ids.has(cited) { :another_matter } else { :nothing }
 }
 
+// A copy belongs only where the reply that it cites went.
+fn Directory.citation_by(self, profile: Profile, reply: Reply) -> Citation {
+  citation = @citation(profile, reply.reference)
+  is_copy_of_paired = reply.mailing.kind == :copy_of_answer
+    and reply.reference is some(cited)
+    and @paired_reply_ids.has(cited)
+  if citation == :nothing and is_copy_of_paired { :another_matter } else { citation }
+}
+
 // Returns the matters whose writer may be this person, with the evidence for each.
 fn Directory.written_by(
   self,
   person: Person,
   topic: Topic,
-  reference: Reference?,
+  citation_of: fn(Profile) -> Citation,
 ) -> List<(Int, Evidence)> {
   var found = List<(Int, Evidence)>()
   matters = @by_writer.get(person.surname()) else return found
@@ -142,7 +153,7 @@ fn Directory.written_by(
     likeness = profile.likeness_of(person)
     if likeness == :different { continue }
     overlap = topic.overlap_with_all(profile.topics)
-    found.push((matter, Evidence { citation: @citation(profile, reference), overlap, likeness }))
+    found.push((matter, Evidence { citation: citation_of(profile), overlap, likeness }))
   }
 
   found
@@ -172,17 +183,16 @@ pub fn Directory.matter_for_letter(self, matters: [Matter], letter: Letter) -> C
     letter.reference
   }
 
-  choose(
-    @written_by(letter.writer, topic_of(letter), reference).map(((matter, evidence)) => Candidate {
-      matter,
-      verdict: letter_verdict(letter, matters[matter], evidence),
-      rank: evidence.rank(is_waiting: not matters[matter].is_answered()),
-    })
-  )
+  found = @written_by(letter.writer, topic_of(letter), profile => @citation(profile, reference))
+  choose(found.map(((matter, evidence)) => Candidate {
+    matter,
+    verdict: letter_verdict(letter, matters[matter], evidence),
+    rank: evidence.rank(is_waiting: not matters[matter].is_answered()),
+  }))
 }
 
 fn Directory.matter_for_reply(self, matters: [Matter], reply: Reply, recipient: Person) -> Choice {
-  found = @written_by(recipient, reply.subject.topic, reply.reference)
+  found = @written_by(recipient, reply.subject.topic, profile => @citation_by(profile, reply))
   choose(found.map(((matter, evidence)) => Candidate {
     matter,
     verdict: evidence.verdict(),
@@ -272,7 +282,7 @@ fn Directory.forwarded_by(
   for matter in forwarded {
     if not @is_in_scope(matter, reply, scope) { continue }
     profile = @profiles[matter]
-    citation = @citation(profile, reply.reference)
+    citation = @citation_by(profile, reply)
     overlap = reply.subject.topic.overlap_with_all(profile.topics)
     if verdict(citation, overlap, :likely) != :sure { continue }
     parties = matters[matter].as_forwarder(recipient)
