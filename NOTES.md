@@ -35,7 +35,7 @@ Where SPEC.md is silent, the program errs toward "still waiting".
 - A plain letter that comes after its matter was fully answered opens a new one, unless it cites one of that matter's letters.
 - A new question in a plain letter has its own deadline. One in a reminder has the matter's, even if that has passed.
 - A forwarded copy brings the matter's deadlines forward if its own is sooner.
-- A legislator is owed each answer in a matter that they forwarded, or those to the questions that their letter lists. If only the legislator was answered, the writer is owed the copy.
+- A legislator is owed each answer in a matter that they forwarded, even to a question that's asked later, or else those to the questions that their letter lists. If only the legislator was answered, the writer is owed the copy.
 - A copy that cites an acknowledgment ends nobody's wait, and is shown for checking. One that cites a paired reply reaches only the matters that have that reply or cite it.
 - A legislator is anyone who forwards a letter in the report, or has the title of senator, representative or councillor. Every other writer in the report is a constituent, even one whose letter came after the reply.
 - A reply is about each constituent whom its subject names or, unless it's a form, who is on its `to` or `cc` line. Through a legislator it reaches only their matters, and those that its reference points to. It still has to fit.

@@ -80,6 +80,22 @@ fn Matter.is_chased(self, question: Question, letter: Letter) -> Bool {
     or (letter.is_reminder and (is_listed or @is_answered()))
 }
 
+fn sender_of(letter: Letter) -> Party {
+  if letter.forwarder is some(person) { :forwarder(person) } else { :writer }
+}
+
+// Who waits for the answer to a new question: whoever sent it in, the writer, and each legislator
+// who forwarded the matter as a whole.
+fn Matter.audience(self, sender: Party) -> List<Party> {
+  var parties: List<Party> = [sender]
+  parties.push_unique(:writer)
+  for entry in @entries {
+    if entry.letter.questions.is_empty() { parties.push_unique(sender_of(entry.letter)) }
+  }
+
+  parties
+}
+
 // Adds a letter. Letters and replies are to be added in order of time.
 pub fn Matter.add_letter(edit self, letter: Letter) {
   claim @entries.size == old @entries.size + 1
@@ -94,7 +110,7 @@ pub fn Matter.add_letter(edit self, letter: Letter) {
     every at in old @questions.size..@questions.size { @questions[at].due <= old @due }
   }
 
-  sender: Party = if letter.forwarder is some(person) { :forwarder(person) } else { :writer }
+  sender = sender_of(letter)
   var waits = List<Wait>(), fresh = copy letter.questions
   for at, question in @questions {
     if not @is_chased(question, letter) { continue }
@@ -112,11 +128,7 @@ pub fn Matter.add_letter(edit self, letter: Letter) {
   if is_subject { fresh.push(letter.subject) }
   due = if letter.is_reminder { @due } else { letter.due }
   for wording in fresh {
-    waits.push(Wait { party: sender, question: @questions.size })
-    if sender != :writer {
-      waits.push(Wait { party: :writer, question: @questions.size })
-    }
-
+    for party in @audience(sender) { waits.push(Wait { party, question: @questions.size }) }
     @questions.push(Question { wording, is_subject, asked: letter.received, due })
   }
 

@@ -38,3 +38,10 @@ test "a copy is counted from the first letter after the answer, and is owed once
   expect debts([first, "L2,08,Al,Tax,Sen. Ortiz", "L3,20,Al,Tax,Senator M. Ortiz"], replies)
     == "R1 to Sen. Ortiz by 2027-01-15"
 }
+
+test "a legislator is owed the answer to a later question, unless their letter listed its own" {
+  later = "L2,05,Al,Tax,,Why?"
+  replies = ["R1,07,answer,Al,Tax,Sen. Ortiz,tax", "R2,08,answer,Al,Tax,,why"]
+  expect debts(["L1,04,Al,Tax,Sen. Ortiz", later], replies) == "R2 to Sen. Ortiz by 2027-01-15"
+  expect debts(["L1,04,Al,Tax,Sen. Ortiz,Tax", later], replies) == ""
+}
