@@ -1,0 +1,117 @@
+// Mail for generated tests. There are few people, subjects and days, so that they often collide.
+import random { Rng }
+
+pub table Who | logged: Str  | first: Str | surname: Str | address: Str {
+  ann         | "Ann Lee"    | "Ann"      | "Lee"        | "4 Elm St"
+  namesake    | "Ann Lee"    | "Ann"      | "Lee"        | "9 Oak Rd"
+  either_ann  | "Ann Lee"    | "Ann"      | "Lee"        | ""
+  ann_or_al   | "A. Lee"     | "A"        | "Lee"        | "4 Elm St"
+  al          | "Al Lee"     | "Al"       | "Lee"        | "4 Elm St"
+  bo          | "Bo Ray"     | "Bo"       | "Ray"        | ""
+  ortiz       | "Sen. Ortiz" | ""         | "Ortiz"      | ""
+  kim         | "Jo Kim"     | "Jo"       | "Kim"        | ""
+}
+
+pub type Legislator = Who where it is :ortiz | :kim
+
+pub table Subject | logged: Str {
+  tax             | "tax"
+  refund          | "tax refund"
+  appeal          | "tax appeal"
+  rent            | "rent"
+  blank           | ""
+}
+
+pub table Questions | logged: Str {
+  unlisted          | ""
+  why               | "why"
+  when              | "when"
+  both              | "why;when"
+}
+
+pub table Hour | logged: Str {
+  unlogged     | ""
+  morning      | " 09:00"
+  evening      | " 17:30"
+}
+
+pub type Day = Int where 4 <= it <= 13  // of January 2027, whose 9th and 10th were a weekend
+type Row = Int where 0 <= it <= 3
+pub type Cited = nothing | letter(Row) | reply(Row) | first_case | second_case
+pub type Kind = ack | answer | form | resent
+
+pub data Incoming {
+  day: Day,
+  hour: Hour,
+  from: Who,
+  via: Legislator?,
+  subject: Subject,
+  questions: Questions,
+  is_reminder: Bool,
+  cites: Cited,
+}
+
+pub data Mail { letters: List<Incoming> }
+
+pub const rules = `{"answer_days": 6, "forwarded_days": 3, "copy_days": 2, "holidays": ["2027-01-12"], "cutoff": "17:00"}`
+
+pub fn letter_id(row: Int) -> Text { "L{row.zero_pad(3)}" }
+pub fn reply_id(row: Int) -> Text { "R{row.zero_pad(3)}" }
+
+pub fn Cited.logged(self) -> Text {
+  match self {
+    :nothing => ""
+    :letter(row) => letter_id(row)
+    :reply(row) => reply_id(row)
+    :first_case => "C1"
+    :second_case => "C2"
+  }
+}
+
+pub fn Questions.items(self) -> List<Text> {
+  @logged.split(';').map(item => "{item}").filter(item => not item.is_empty())
+}
+
+fn entry(who: Who) -> Text { "{who.logged} <{who.address}>" }
+
+pub fn Mail.letters_csv(self) -> Text {
+  var text = "id,received,from,via,subject,questions,kind,reference\n"
+  for row, each in @letters {
+    text.add("{letter_id(row)},2027-01-{each.day.zero_pad(2)}{each.hour.logged},")
+    text.add("{entry(each.from)},{each.via?.logged else ""},{each.subject.logged},")
+    text.add("{each.questions.logged},{if each.is_reminder { "reminder" } else { "letter" }},")
+    text.add("{each.cites.logged()}\n")
+  }
+
+  text
+}
+
+fn pick<T: Copy>(edit rng: Rng, items: [T]) -> T { items[rng.below(items.size)] }
+
+fn draw_citation(edit rng: Rng) -> Cited {
+  if rng.chance(0.65) { return :nothing }
+  row = rng.between(0, 3)
+  pick(edit rng, [Cited.letter(row), :reply(row), :reply(row), :first_case, :second_case])
+}
+
+// Draws mail among three people and two subjects, where far more fits than in generated lists.
+pub fn busy_mail(seed: u64, size: Int) -> Mail {
+  var rng = random.new(seed), mail = Mail { letters: [] }
+  people = List.filled_by(3, _ => pick(edit rng, Who.all))
+  subjects = List.filled_by(2, _ => pick(edit rng, Subject.all))
+  legislators: List<Legislator> = [:ortiz, :ortiz, :kim]
+  for _ in 0..size {
+    mail.letters.push(Incoming {
+      day: rng.between(4, 11),
+      hour: pick(edit rng, Hour.all),
+      from: pick(edit rng, people),
+      via: if rng.chance(0.4) { pick(edit rng, legislators) } else { none },
+      subject: pick(edit rng, subjects),
+      questions: if rng.chance(0.4) { pick(edit rng, Questions.all) } else { :unlisted },
+      is_reminder: rng.chance(0.25),
+      cites: draw_citation(edit rng),
+    })
+  }
+
+  mail
+}
