@@ -3,7 +3,7 @@
 import csv
 import time { Date }
 import ./docket { Docket }
-import ./drawn { Hour, Incoming, Mail, Who }
+import ./drawn { Hour, Incoming, Mail, Outgoing, Who }
 import ./logs
 import ./office { Office }
 import ./report
@@ -31,6 +31,10 @@ fn likeness(person: Who, writer: [Who]) -> Likeness {
   if writer.any(each => each.first == person.first) { :same_name } else { :same_initial }
 }
 
+fn is_same_person(person: Who, writer: [Who]) -> Bool {
+  likeness(person, writer) is :same_name | :same_address
+}
+
 type Overlap = apart | blank | related | close | same
 
 fn overlap(subject: Str, others: [Text]) -> Overlap {
@@ -49,11 +53,25 @@ fn overlap(subject: Str, others: [Text]) -> Overlap {
 }
 
 data Filed { id: Text, letter: Incoming }
-data Question { text: Text, due: Int }
-data Matter { due: Int, letters: List<Filed> = [], questions: List<Question> = [] }
+data Sent { id: Text, reply: Outgoing }
+data Question { text: Text, is_subject: Bool, due: Int, answer: Sent? = none }
+
+// A wait that hasn't ended. With no legislator, it's the writer's.
+data Wait { legislator: Who?, question: Int, since: Incoming }
+
+data Matter {
+  due: Int,
+  letters: List<Filed> = [],
+  replies: List<Sent> = [],
+  questions: List<Question> = [],
+  waits: List<Wait> = [],
+}
 
 fn Matter.id(self) -> Text { @letters[0].id }
 fn Matter.writer(self) -> List<Who> { @letters.map(each => each.letter.from) }
+fn Matter.is_answered(self) -> Bool { @questions.all(each => each.answer is not none) }
+fn Matter.is_waiting(self, who: Who?) -> Bool { @waits.any(wait => wait.legislator == who) }
+fn Matter.has_answer(self, id: Str) -> Bool { @questions.any(each => each.answer?.id == id) }
 
 fn Matter.subjects(self) -> List<Text> {
   @letters
@@ -68,14 +86,59 @@ fn Matter.add_letter(edit self, filed: Filed, due: Int) {
     for edit question in @questions { question.due = min(question.due, due) }
   }
 
-  var fresh =
-    letter.questions.items().filter(text => not @questions.any(old_one => old_one.text == text))
-  if @questions.is_empty() and fresh.is_empty() { fresh.push(letter.subject.logged) }
-  for text in fresh {
-    @questions.push(Question { text, due: if letter.is_reminder { @due } else { due } })
+  listed = letter.questions.items()
+  via: Who? = letter.via.map(who => who)
+  var chased = List<Text>()
+  for at, question in @questions {
+    if not listed.is_empty() and not listed.has(question.text) { continue }
+    wants_copy =
+      via is not none or (letter.is_reminder and (not listed.is_empty() or @is_answered()))
+    if question.answer is not none and not wants_copy { continue }
+    chased.push(question.text)
+    @waits.push(Wait { legislator: via, question: at, since: letter })
   }
 
   @letters.push(filed)
+  is_subject = listed.is_empty() and chased.is_empty()
+  fresh: List<Text> = if is_subject { [letter.subject.logged] } else { listed }
+  for text in fresh.filter(each => not chased.has(each)) {
+    @waits.push(Wait { legislator: none, question: @questions.size, since: letter })
+    for each in @letters {
+      if each.letter.via is some(who) and (each == filed or each.letter.questions == :unlisted) {
+        @waits.push(Wait { legislator: who, question: @questions.size, since: letter })
+      }
+    }
+
+    @questions.push(Question { text, is_subject, due: if letter.is_reminder { @due } else { due } })
+  }
+}
+
+fn Matter.is_covered(self, question: Question, reply: Outgoing) -> Bool {
+  is_named = reply.answers.items().has(question.text)
+  is_included = is_named or reply.answers == :unlisted
+  cited = reply.cites.logged()
+  match reply.kind {
+    :ack => false
+    :answer => is_included
+    :form => is_named or question.is_subject
+    :resent if @has_answer(cited) => question.answer?.id == cited
+    :resent if @replies.any(each => each.id == cited and each.reply.kind == :ack) => false
+    :resent => question.answer is not none and is_included
+  }
+}
+
+// Returns whether it settled anything.
+fn Matter.add_reply(edit self, sent: Sent, reached: [Who?]) -> Bool {
+  before = copy self
+  covered = @questions.map(question => @is_covered(question, sent.reply))
+  for at, edit question in @questions {
+    if covered[at] and question.answer is none { question.answer = sent }
+  }
+
+  @waits.retain(wait => not (covered[wait.question] and reached.has(wait.legislator)))
+  has_settled = self != before
+  @replies.push(sent)
+  has_settled
 }
 
 type Citation = elsewhere | nothing | number | letter
@@ -102,12 +165,25 @@ fn choose(fits: [Fit]) -> Choice {
   }
 }
 
-data Clerk { letter_ids: List<Text>, matters: List<Matter> = [], doubts: List<Text> = [] }
+data Clerk {
+  letter_ids: List<Text>,
+  legislators: List<Who>,
+  constituents: List<Who>,
+  matters: List<Matter> = [],
+  forwarded: List<(Who, Int)> = [],  // who forwarded which matter, in the order that they did
+  doubts: List<Text> = [],
+}
+
+fn Clerk.positions(self) -> List<Int> { List.filled_by(@matters.size, at => at) }
 
 fn Clerk.citation(self, matter: Matter, cited: Str) -> Citation {
   if cited.is_empty() { return :nothing }
   if matter.letters.any(each => each.id == cited) { return :letter }
   if matter.letters.any(each => each.letter.cites.logged() == cited) { return :number }
+  if matter.replies.any(each => each.id == cited or each.reply.cites.logged() == cited) {
+    return :number
+  }
+
   first = matter.letters[0].letter.cites.logged()
   has_number = not first.is_empty() and not @letter_ids.has(first)
   if has_number or @letter_ids.has(cited) { :elsewhere } else { :nothing }
@@ -128,7 +204,7 @@ fn Clerk.letter_fit(self, at: Int, filed: Filed) -> Fit {
     verdict(citation, subject, person)
   } else if letter.is_reminder {
     verdict(citation, if subject == :blank { :close } else { subject }, person)
-  } else if subject == :apart {
+  } else if subject == :apart or (letter.via is none and matter.is_answered()) {
     :no
   } else if subject is :blank | :related {
     :near
@@ -136,13 +212,21 @@ fn Clerk.letter_fit(self, at: Int, filed: Filed) -> Fit {
     verdict(citation, subject, person)
   }
 
-  Fit { matter: at, verdict: outcome, rank: [Int(citation), Int(subject), Int(person)] }
+  Fit {
+    matter: at,
+    verdict: outcome,
+    rank: [Int(citation), Int(subject), Int(person), Int(not matter.is_answered())],
+  }
 }
 
 fn Clerk.file_letter(edit self, filed: Filed) {
   letter = filed.letter
   due = due_day(letter.day, letter.hour == :evening, if letter.via is none { 6 } else { 3 })
-  choice = choose(List.filled_by(@matters.size, at => @letter_fit(at, filed)))
+  choice = choose(@positions().map(at => @letter_fit(at, filed)))
+  if letter.via is some(who) {
+    @forwarded.push_unique((who, if choice.best is [only] { only } else { @matters.size }))
+  }
+
   if choice.best is [only] { return @matters[only].add_letter(filed, due) }
 
   start = "{filed.id}|{letter.from.logged}|"
@@ -159,12 +243,184 @@ fn Clerk.file_letter(edit self, filed: Filed) {
   @matters.push(matter)
 }
 
+fn Clerk.reply_citation(self, matter: Matter, reply: Outgoing) -> Citation {
+  cited = reply.cites.logged()
+  citation = @citation(matter, cited)
+  is_paired = @matters.any(other => other.replies.any(each => each.id == cited))
+  if citation == :nothing and reply.kind == :resent and is_paired { :elsewhere } else { citation }
+}
+
+fn Clerk.choose_written_by(self, who: Who, reply: Outgoing) -> Choice {
+  choose(@positions().map(at => {
+    matter = @matters[at]
+    citation = @reply_citation(matter, reply)
+    subject = overlap(reply.subject_line(), matter.subjects())
+    person = likeness(who, matter.writer())
+    urgency = if matter.is_waiting(none) { 2 } else { Int(not matter.waits.is_empty()) }
+    Fit {
+      matter: at,
+      verdict: verdict(citation, subject, person),
+      rank: [Int(citation), Int(subject), Int(person), urgency],
+    }
+  }))
+}
+
+// Returns the constituents whom a reply is about.
+fn Clerk.about(self, reply: Outgoing, recipients: [Who]) -> List<Who> {
+  var named = List<Who>()
+  if reply.named is some(name) {
+    named = @constituents.filter(who => who.logged == name.logged)
+    if named.is_empty() { named = @constituents.filter(who => names_fit(who, name)) }
+  }
+
+  if reply.kind == :form { return named }
+  addressed = recipients.filter(
+    who => not @legislators.has(who)
+      and (@choose_written_by(who, reply).best.size == 1
+        or @constituents.any(each => is_same_person(who, [each])))
+  )
+  addressed + named.filter(
+    who => addressed.all(each => likeness(who, [each]) is :different | :same_initial)
+  )
+}
+
+fn Clerk.is_theirs(self, at: Int, about: [Who]) -> Bool {
+  about.any(who => is_same_person(who, @matters[at].writer()))
+}
+
+// Returns the forwarded matters that a reply fits best.
+fn Clerk.choose_forwarded(self, open: [Int], who: Who, reply: Outgoing, about: [Who]) -> List<Int> {
+  choose(open.map(at => {
+    matter = @matters[at]
+    citation = @reply_citation(matter, reply)
+    Fit {
+      matter: at,
+      verdict: verdict(citation, overlap(reply.subject_line(), matter.subjects()), :same_name),
+      rank: [Int(citation), Int(@is_theirs(at, about)), Int(matter.is_waiting(who))],
+    }
+  })).best
+}
+
+fn Clerk.unpaired(self, choice: Choice) -> Text {
+  if not choice.best.is_empty() {
+    "reply not paired, since it fits several matters: {@names(choice.best)}"
+  } else if not choice.near.is_empty() {
+    "reply not paired, but it may belong with {@names(choice.near)}"
+  } else {
+    "reply fits no letter that had arrived when it was sent"
+  }
+}
+
+fn Clerk.file_reply(edit self, sent: Sent) {
+  reply = sent.reply
+  recipients = reply.addressees() + if reply.cc is some(who) { [who] } else { [] }
+  about = @about(reply, recipients)
+  in_scope = @positions().filter(
+    at => about.is_empty()
+      or @is_theirs(at, about)
+      or @citation(@matters[at], reply.cites.logged()) is :number | :letter
+  )
+
+  var reached = List.filled(@matters.size, List<Who?>())
+  for who in recipients {
+    if @choose_written_by(who, reply).best is [only] { reached[only].push(none) }
+  }
+
+  for place, who in recipients {
+    is_addressee = place < reply.addressees().size
+    var choice = @choose_written_by(who, reply)
+    is_writer = choice.best.size == 1
+    open = @forwarded.filter(((via, at)) => via == who and in_scope.has(at)).map(((_, at)) => at)
+    var served = open.filter(at => not reached[at].is_empty())
+    if served.is_empty() and is_addressee {
+      best = @choose_forwarded(open, who, reply, about)
+      is_for_all = reply.kind == :form
+        or (reply.kind == :resent and best.all(at => @matters[at].has_answer(reply.cites.logged())))
+      if is_for_all {
+        served = if best.any(at => @matters[at].is_waiting(who)) {
+          best
+        } else {
+          best.last_items(1)
+        }
+      } else if not is_writer {
+        if best.size > 1 { choice.best = best } else { served = best }
+      }
+
+      if not about.is_empty() and @legislators.has(who) {
+        choice.near = open.filter(at => @is_theirs(at, about))
+      }
+    }
+
+    for at in served { reached[at].push(who) }
+    is_stranger = choice.best.is_empty() and choice.near.is_empty()
+    if served.is_empty() and not is_writer and (is_addressee or not is_stranger) {
+      @doubts.push("{sent.id}|{who.logged}|{@unpaired(choice)}")
+    }
+  }
+
+  for at, edit matter in @matters {
+    if reached[at].is_empty() or matter.add_reply(sent, reached[at]) { continue }
+    if reply.kind != :ack {
+      writer = matter.writer()[0].logged
+      @doubts.push("{sent.id}|{writer}|reply paired with {matter.id()}, where it settles nothing")
+    }
+  }
+}
+
+fn Clerk.file_replies(edit self, replies: [Sent], day: Int, hour: Hour) {
+  for each in replies {
+    if each.reply.day == day and each.reply.hour == hour { @file_reply(each) }
+  }
+}
+
+// A reply that has no time left at the end of its day.
+fn copy_due(wait: Wait, answer: Outgoing) -> Int {
+  max(
+    due_day(wait.since.day, wait.since.hour == :evening, 2),
+    due_day(answer.day, answer.hour != :morning, 2),
+  )
+}
+
 fn Matter.debts(self) -> List<Text> {
+  name = @writer()[0].logged
   address = @writer().last_where(each => not each.address.is_empty())?.address else ""
-  @questions.map(question => {
+  var debts = List<(Int, Text)>(), copies = Map<Text, Int>()
+  for question in @questions {
     text: Text = if question.text.is_empty() { "(no subject)" } else { question.text }
-    "2027-01-{question.due.zero_pad(2)}|{@id()}|{@writer()[0].logged}|{address}|answer: {text}"
-  })
+    if question.answer is none {
+      debts.push((question.due, "{name}|{address}|answer: {text}"))
+    }
+  }
+
+  for wait in @waits {
+    answer = @questions[wait.question].answer else continue
+    line: Text = match wait.legislator {
+      some(who) => "{who.logged}||copy of {answer.id}, about {name}"
+      none => "{name}|{address}|copy of {answer.id}"
+    }
+
+    copies[line] = min(copies.get(line) else 99, copy_due(wait, answer.reply))
+  }
+
+  (debts + copies.map((line, due) => (due, line))).map(
+    ((due, line)) => "2027-01-{due.zero_pad(2)}|{status(due)}|{@id()}|{line}"
+  )
+}
+
+pub const today = 14
+
+fn status(due: Int) -> Text {
+  days = List
+    .filled_by((due - today).abs(), at => min(due, today) + 1 + at)
+    .count(day => is_working(day))
+  if due == today { "due today" } else if due > today { "{days} left" } else { "{days} late" }
+}
+
+fn Matter.state(self) -> Str {
+  if @waits.is_empty() { return "closed" }
+  if @is_answered() { return "copy owed" }
+  if @questions.any(each => each.answer is not none) { return "partly answered" }
+  if @replies.any(each => each.reply.kind == :ack) { "acknowledged" } else { "unanswered" }
 }
 
 // The three tables, with each row's cells joined by bars, and the rows sorted.
@@ -178,20 +434,34 @@ pub fn expected(mail: Mail) -> Tables {
     })
     .sorted_by(each => (each.letter.is_reminder, each.letter.via is not none))
 
-  var clerk = Clerk { letter_ids: letters.map(each => each.id) }
+  replies = List
+    .filled_by(mail.replies.size, row => Sent { id: drawn.reply_id(row), reply: mail.replies[row] })
+    .sorted_by(each => Int(each.reply.kind))
+
+  legislators = Who.all.filter(who => who == :ortiz or mail.letters.any(each => each.via == who))
+  var clerk = Clerk {
+    letter_ids: letters.map(each => each.id),
+    legislators,
+    constituents: mail.letters.map(each => each.from).filter(who => not legislators.has(who)),
+  }
+
   for day in 4..=13 {
     for hour in Hour.all {
       for each in letters {
         if each.letter.day == day and each.letter.hour == hour { clerk.file_letter(each) }
       }
+
+      if hour != :unlogged { clerk.file_replies(replies, day, hour) }
     }
+
+    clerk.file_replies(replies, day, :unlogged)
   }
 
   Tables {
     waiting: clerk.matters.flat_map(matter => matter.debts()).sorted(),
     doubts: clerk.doubts.sorted(),
     matters: clerk.matters
-      .flat_map(matter => matter.letters.map(each => "{matter.id()}|{each.id}"))
+      .flat_map(matter => matter.letters.map(each => "{matter.id()}|{matter.state()}|{each.id}"))
       .sorted(),
   }
 }
@@ -200,9 +470,9 @@ pub fn expected(mail: Mail) -> Tables {
 pub fn printed(waiting: Str, doubts: Str, matters: Str) -> Tables {
   expect cells(waiting, [0]).is_sorted()
   Tables {
-    waiting: cells(waiting, [0, 2, 3, 4, 5]).sorted(),
+    waiting: cells(waiting, [0, 1, 2, 3, 4, 5]).sorted(),
     doubts: cells(doubts, [0, 1, 2]).sorted(),
-    matters: cells(matters, [0, 2]).sorted(),
+    matters: cells(matters, [0, 1, 2]).sorted(),
   }
 }
 
@@ -212,9 +482,12 @@ fn cells(text: Str, columns: [Int]) -> List<Text> {
 
 fn actual(mail: Mail) -> Tables {
   office = Office.parse(drawn.rules)
-  docket = Docket(logs.read_letters(mail.letters_csv(), office), [])
+  docket = Docket(
+    logs.read_letters(mail.letters_csv(), office),
+    logs.read_replies(mail.replies_csv(), office),
+  )
   printed(
-    report.waiting(docket, office, Date { year: 2027, month: 1, day: 14 }).as_csv(),
+    report.waiting(docket, office, Date { year: 2027, month: 1, day: today }).as_csv(),
     report.doubts(docket).as_csv(),
     report.matters(docket).as_csv(),
   )
@@ -222,12 +495,13 @@ fn actual(mail: Mail) -> Tables {
 
 // A failure shows the logs too.
 fn check(mail: Mail) {
-  logged = mail.letters_csv()
+  logged = mail.letters_csv() + mail.replies_csv()
   expect (logged, actual(mail)) == (logged, expected(mail))
 }
 
 test "the program prints what the clerk would" (mail: Mail) { check(mail) }
 
 test "and does so for busy mail" {
-  for seed in 0..1500 { check(drawn.busy_mail(u64(seed), size: 2 + seed / 100)) }
+  // The sizes rise, so that the first failure is a small one.
+  for seed in 0..6000 { check(drawn.busy_mail(u64(seed), size: 2 + seed / 400)) }
 }

@@ -13,6 +13,7 @@ pub table Who | logged: Str  | first: Str | surname: Str | address: Str {
 }
 
 pub type Legislator = Who where it is :ortiz | :kim
+pub type Named = Who where it is :either_ann | :al | :bo
 
 pub table Subject | logged: Str {
   tax             | "tax"
@@ -51,7 +52,20 @@ pub data Incoming {
   cites: Cited,
 }
 
-pub data Mail { letters: List<Incoming> }
+pub data Outgoing {
+  day: Day,
+  hour: Hour,
+  kind: Kind,
+  to: Who,
+  also_to: Who?,
+  cc: Who?,
+  named: Named?,  // in the subject
+  subject: Subject,
+  answers: Questions,
+  cites: Cited,
+}
+
+pub data Mail { letters: List<Incoming>, replies: List<Outgoing> }
 
 pub const rules = `{"answer_days": 6, "forwarded_days": 3, "copy_days": 2, "holidays": ["2027-01-12"], "cutoff": "17:00"}`
 
@@ -86,6 +100,25 @@ pub fn Mail.letters_csv(self) -> Text {
   text
 }
 
+pub fn Outgoing.addressees(self) -> List<Who> {
+  if @also_to is some(second) { [@to, second] } else { [@to] }
+}
+
+pub fn Outgoing.subject_line(self) -> Text { "{@named?.logged else ""} {@subject.logged}".trim() }
+
+pub fn Mail.replies_csv(self) -> Text {
+  var text = "id,sent,kind,to,cc,subject,answers,reference\n"
+  for row, each in @replies {
+    text.add("{reply_id(row)},2027-01-{each.day.zero_pad(2)}{each.hour.logged},")
+    text.add("{if each.kind == :resent { "copy" } else { each.kind.name }},")
+    text.add("{each.addressees().map(who => entry(who)).join(";")},")
+    text.add("{each.cc.map(who => entry(who)) else ""},{each.subject_line()},")
+    text.add("{each.answers.logged},{each.cites.logged()}\n")
+  }
+
+  text
+}
+
 fn pick<T: Copy>(edit rng: Rng, items: [T]) -> T { items[rng.below(items.size)] }
 
 fn draw_citation(edit rng: Rng) -> Cited {
@@ -96,7 +129,7 @@ fn draw_citation(edit rng: Rng) -> Cited {
 
 // Draws mail among three people and two subjects, where far more fits than in generated lists.
 pub fn busy_mail(seed: u64, size: Int) -> Mail {
-  var rng = random.new(seed), mail = Mail { letters: [] }
+  var rng = random.new(seed), mail = Mail { letters: [], replies: [] }
   people = List.filled_by(3, _ => pick(edit rng, Who.all))
   subjects = List.filled_by(2, _ => pick(edit rng, Subject.all))
   legislators: List<Legislator> = [:ortiz, :ortiz, :kim]
@@ -109,6 +142,23 @@ pub fn busy_mail(seed: u64, size: Int) -> Mail {
       subject: pick(edit rng, subjects),
       questions: if rng.chance(0.4) { pick(edit rng, Questions.all) } else { :unlisted },
       is_reminder: rng.chance(0.25),
+      cites: draw_citation(edit rng),
+    })
+  }
+
+  recipients: List<Who> = people + people + [:ortiz, :ortiz, :ortiz, :kim]
+  names: List<Named> = [:either_ann, :either_ann, :al, :bo]
+  for _ in 0..size {
+    mail.replies.push(Outgoing {
+      day: rng.between(5, 13),
+      hour: pick(edit rng, Hour.all),
+      kind: pick(edit rng, Kind.all),
+      to: pick(edit rng, recipients),
+      also_to: if rng.chance(0.25) { pick(edit rng, recipients) } else { none },
+      cc: if rng.chance(0.3) { pick(edit rng, recipients) } else { none },
+      named: if rng.chance(0.3) { pick(edit rng, names) } else { none },
+      subject: pick(edit rng, subjects),
+      answers: if rng.chance(0.3) { pick(edit rng, Questions.all) } else { :unlisted },
       cites: draw_citation(edit rng),
     })
   }
