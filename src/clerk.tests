@@ -505,3 +505,27 @@ test "and does so for busy mail" {
   // The sizes rise, so that the first failure is a small one.
   for seed in 0..6000 { check(drawn.busy_mail(u64(seed), size: 2 + seed / 400)) }
 }
+
+// Leaves out the address, which a new letter may change.
+fn owed_lines(mail: Mail) -> List<(Text, Text)> {
+  actual(mail).waiting.map(row => {
+    [due, _, matter, name, _, what] = row.split('|').list() else panic("a row has six cells")
+    ("{due}", "{matter}|{name}|{what}")
+  })
+}
+
+// This one doesn't ask the clerk, who might share a mistake with the program.
+test "writing again takes nobody off the list, and puts off no deadline" {
+  for seed in 0..1000 {
+    // A new name, or an id that's cited, would change what earlier rows mean. Rows 0 to 3 are
+    // cited.
+    var mail = drawn.busy_mail(u64(seed), size: 4 + seed / 100)
+    mail.replies.retain(reply => reply.day < 13)
+    before = owed_lines(mail)
+    mail.letters.push(Incoming { ..mail.letters[0], day: 13, is_reminder: seed % 2 == 0 })
+    after = owed_lines(mail)
+    for (due, debt) in before {
+      expect after.any(((new_due, same)) => same == debt and new_due <= due)
+    }
+  }
+}

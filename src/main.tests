@@ -1,5 +1,7 @@
 // These tests run the real main on a simulated machine.
 import server/scenarios { CommandResult, run_command, write_file }
+import ./clerk
+import ./drawn { Mail }
 
 const example_letters: [u8] = embed "../example/letters.csv"
 const example_replies: [u8] = embed "../example/replies.csv"
@@ -122,4 +124,25 @@ test "one constituent isn't credited with another's answer" with scenarios {
 
       """
   })
+}
+
+test "the command prints what a plain clerk would, and leaves out later rows" (
+  seed: u64,
+  later: Mail,
+) with scenarios {
+  mail = drawn.busy_mail(seed, size: 10)
+  with_example(() => {
+    write_file("in", mail.letters_csv() + in_february(later.letters_csv()))
+    write_file("out", mail.replies_csv() + in_february(later.replies_csv()))
+    write_file("rules", drawn.rules)
+    [waiting, doubts, matters] = ["waiting", "doubts", "matters"].map(
+      view => report_on("2027-01-{clerk.today}", "--csv --show {view}").stdout
+    ) else panic("there are three")
+    expect clerk.printed(waiting, doubts, matters) == clerk.expected(mail)
+  })
+}
+
+// Moves a log's rows a month on, and gives them other ids.
+fn in_february(log: Str) -> Text {
+  log.lines()[1..].map(row => "X{row.replace("2027-01-", "2027-02-")}\n").join("")
 }
