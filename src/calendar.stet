@@ -1,16 +1,20 @@
 // Counts the days on which the office works.
 import json { Json }
-import time { DayNumber }
+import time { Date, DayNumber }
 
 pub type Weekday = monday | tuesday | wednesday | thursday | friday | saturday | sunday
 pub Weekday is Json
 
 pub data Calendar { workdays: List<Weekday>, holidays: Set<Int> }
 
-const last_day = 2_932_896  // 9999-12-31, the last date that can be written
+pub const last_day = 2_932_896  // 9999-12-31, the last date that can be written
 
 fn weekday(day: Int) -> Weekday {
   Weekday.all[(day.floor_mod(7) + 3) % 7]  // Day 0 was a Thursday.
+}
+
+pub proof fn weekday_is_the_dates(date: Date) {
+  claim Int(weekday(date.day_number())) + 1 == date.weekday()
 }
 
 pub fn Calendar.is_working(self, day: Int) -> Bool {
@@ -20,9 +24,21 @@ pub fn Calendar.is_working(self, day: Int) -> Bool {
 // How many working days come after `start`, up to and including `end`.
 pub spec fn working_days(calendar: Calendar, start: DayNumber, end: DayNumber) -> Int {
   decreases max(end - start, 0)
+  claim result >= 0
 
   if end <= start { return 0 }
   working_days(calendar, start, end - 1) + if calendar.is_working(end) { 1 } else { 0 }
+}
+
+pub proof fn working_days_add_up(
+  calendar: Calendar,
+  start: DayNumber,
+  middle: DayNumber,
+  end: DayNumber,
+) {
+  require start <= middle <= end
+  claim working_days(calendar, start, end)
+    == working_days(calendar, start, middle) + working_days(calendar, middle, end)
 }
 
 // Returns the last of the `count` working days that follow `start`, or none if the dates run out.

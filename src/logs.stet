@@ -99,7 +99,18 @@ fn read_is_reminder(row: csv.Reader) -> Bool {
   }
 }
 
+// A letter's own deadline counts from its arrival, and is the shorter one if it was forwarded.
+pub spec fn has_own_deadline(letter: Letter, office: Office) -> Bool {
+  if letter.forwarder is none {
+    office.is_deadline(:answer, letter.received, letter.due)
+  } else {
+    office.is_deadline(:forwarded_answer, letter.received, letter.due)
+  }
+}
+
 fn read_letter(row: csv.Reader, office: Office) -> Letter {
+  claim if succeeds { has_own_deadline(result, office) }
+
   received = read_moment(row, "received", start_of_day)
   [writer] = read_people(row, "from", cell(row, "address"))
     else fail bad_row(row, "'from' should name one person")
@@ -127,6 +138,10 @@ fn read_letter(row: csv.Reader, office: Office) -> Letter {
 }
 
 pub fn read_letters(text: Str, office: Office) -> List<Letter> {
+  claim if succeeds {
+    every letter in result { has_own_deadline(letter, office) }
+  }
+
   var letters = List<Letter>(), ids = Set<Reference>()
   for_each_row(text, ["id", "received", "from", "subject"], row => {
     letter = read_letter(row, office)

@@ -1,7 +1,7 @@
 // The office's rules, and the deadlines that follow from them.
 import json { Json }
 import time { Date, DayNumber, TimeOfDay }
-import ./calendar { Calendar, Weekday }
+import ./calendar { Calendar, Weekday, last_day, working_days }
 import ./topic { Synonyms }
 
 type WorkingDays = Int where it >= 1
@@ -21,6 +21,12 @@ data Rules {
 Rules is Json
 
 pub type Office { rules: Rules, pub readonly calendar: Calendar, pub readonly synonyms: Synonyms }
+  // The calendar is the one in the rules.
+  claim @calendar.workdays == @rules.workdays
+  claim every day: Int {
+    @calendar.holidays.has(day) == any date in @rules.holidays { date.day_number() == day }
+  }
+
 pub type Duty = answer | forwarded_answer | send_copy
 
 pub data NoDeadline { start: Date }
@@ -32,6 +38,8 @@ pub NoDeadline is Shown {
 }
 
 fn Office.of(take rules: Rules) -> Office {
+  claim result.rules == rules
+
   holidays = Set.of(rules.holidays.map(date => Int(date.day_number())))
   calendar = Calendar { workdays: rules.workdays, holidays }
   Office { calendar, synonyms: Synonyms(rules.synonyms), rules }
@@ -58,12 +66,73 @@ fn Office.day_counted(self, start: Moment) -> DayNumber? {
   if is_open { day } else { @calendar.advance(day, 1) }
 }
 
+spec fn day_of(moment: Moment) -> DayNumber { time.date(moment).day_number() }
+
+// How many working days a duty may take, after the day on which it arose. Missing the cutoff gives
+// it one more.
+pub spec fn Office.allowance(self, duty: Duty, start: Moment) -> Int {
+  days = if duty == :answer {
+    @rules.answer_days
+  } else if duty == :forwarded_answer {
+    @rules.forwarded_days
+  } else {
+    @rules.copy_days
+  }
+
+  cutoff = @rules.cutoff else return days
+  is_closed = not @calendar.is_working(day_of(start)) or time.time_of_day(start) > cutoff
+  if is_closed { days + 1 } else { days }
+}
+
+// Whether `due` is the very working day that uses up the allowance.
+pub spec fn Office.is_deadline(self, duty: Duty, start: Moment, due: DayNumber) -> Bool {
+  due > day_of(start)
+    and @calendar.is_working(due)
+    and working_days(@calendar, day_of(start), due) == @allowance(duty, start)
+}
+
+// What arose earlier is never due later, whatever the cutoff and the holidays.
+pub proof fn earlier_is_due_first(
+  office: Office,
+  duty: Duty,
+  early: Moment,
+  late: Moment,
+  early_due: DayNumber,
+  late_due: DayNumber,
+) {
+  require early <= late
+  require office.is_deadline(duty, early, early_due), office.is_deadline(duty, late, late_due)
+  claim early_due <= late_due
+
+  prove day_of(early) <= day_of(late)
+
+  calendar.working_days_add_up(office.calendar, day_of(early), day_of(late), late_due)
+  prove working_days(office.calendar, day_of(early), late_due) >= office.allowance(duty, early)
+  if late_due < early_due {
+    calendar.working_days_add_up(office.calendar, day_of(early), late_due, early_due)
+  }
+}
+
 // The last day on which a duty that arose at `start` is still on time.
 pub fn Office.deadline(self, duty: Duty, start: Moment) -> DayNumber {
   claim if succeeds {
     @calendar.is_working(result) and result > time.date(start).day_number()
   }
 
+  claim if succeeds { @is_deadline(duty, start, result) }
+
+  // It's refused only if the dates run out.
+  claim if fails {
+    working_days(@calendar, day_of(start), last_day) < @allowance(duty, start)
+  }
+
   day = @day_counted(start) else fail NoDeadline { start: time.date(start) }
+  prove every end in day..=last_day {
+    working_days(@calendar, day_of(start), end)
+      == working_days(@calendar, day_of(start), day) + working_days(@calendar, day, end)
+  } by {
+    calendar.working_days_add_up(@calendar, day_of(start), day, end)
+  }
+
   @calendar.advance(day, @days_for(duty)) else fail NoDeadline { start: time.date(start) }
 }
