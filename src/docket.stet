@@ -21,9 +21,14 @@ pub type Docket {
   pub readonly doubts: List<Doubt> = [],
   directory: Directory,
 }
+  claim every matter in @matters { matter.entries.size > 0 }
 
 spec fn times_filed(matters: [Matter], letter: Letter) -> Int {
   matters.sum(matter => matter.entries.count(entry => entry.letter == letter))
+}
+
+spec fn are_no_later_than(matters: [Matter], moment: Moment) -> Bool {
+  every matter in matters { matter.is_no_later_than(moment) }
 }
 
 fn Docket.doubt_letter(edit self, concern: Concern, letter: Letter, take matters: List<Int>) {
@@ -31,6 +36,8 @@ fn Docket.doubt_letter(edit self, concern: Concern, letter: Letter, take matters
 }
 
 fn Docket.file_letter(edit self, letter: Letter) {
+  proved require are_no_later_than(@matters, letter.received)
+  claim are_no_later_than(@matters, letter.received)
   claim every other: Letter {
     times_filed(@matters, other)
       == times_filed(old @matters, other) + if other == letter { 1 } else { 0 }
@@ -66,6 +73,10 @@ fn Docket.file_reply(edit self, reply: Reply) {
     times_filed(@matters, letter) == times_filed(old @matters, letter)
   }
 
+  claim every moment: Moment {
+    if are_no_later_than(old @matters, moment) { are_no_later_than(@matters, moment) }
+  }
+
   route = @directory.route(@matters, reply)
   for (recipient, miss) in route.unplaced {
     match miss {
@@ -80,6 +91,10 @@ fn Docket.file_reply(edit self, reply: Reply) {
       times_filed(@matters, letter) == times_filed(old @matters, letter)
     }
 
+    invariant every moment: Moment {
+      if are_no_later_than(old @matters, moment) { are_no_later_than(@matters, moment) }
+    }
+
     @directory.add_reply(matter, reply)
     has_settled = @matters[matter].add_reply(reply, parties)
     if not has_settled and reply.mailing.kind != :acknowledgment {
@@ -91,6 +106,10 @@ fn Docket.file_reply(edit self, reply: Reply) {
 fn Docket.file_replies(edit self, replies: [Reply]) {
   claim every letter: Letter {
     times_filed(@matters, letter) == times_filed(old @matters, letter)
+  }
+
+  claim every moment: Moment {
+    if are_no_later_than(old @matters, moment) { are_no_later_than(@matters, moment) }
   }
 
   for reply in replies { @file_reply(reply) }
@@ -114,6 +133,9 @@ pub fn Docket.new(letters: [Letter], replies: [Reply]) -> Docket {
     invariant every other: Letter {
       times_filed(docket.matters, other) == arrivals[..at].count(each => each == other)
     }
+
+    invariant at == 0 or are_no_later_than(docket.matters, arrivals[at - 1].received)
+    invariant at > 0 or docket.matters.is_empty()
 
     sent_before = departures.partition_point(reply => reply.mailing.sent < letter.received)
     docket.file_replies(departures[next_reply..sent_before])

@@ -33,10 +33,32 @@ pub type Matter {
   pub readonly questions: List<Question> = [],
   pub readonly replies: List<Mailing> = [],
 }
+  // The letters are in order of arrival, so the first is the earliest.
+  claim every late in 0..@entries.size {
+    every early in 0..late {
+      @entries[early].letter.received <= @entries[late].letter.received
+    }
+  }
+
+  claim @entries.is_empty() or is_set_by_a_letter(@due, @entries)
+  claim every question in @questions { is_set_by_a_letter(question.due, @entries) }
+
+// It's some letter's own deadline. A reminder's counts only if it came first, or from a legislator.
+pub spec fn is_set_by_a_letter(due: DayNumber, entries: [Entry]) -> Bool {
+  any at, entry in entries {
+    entry.letter.due == due
+      and (at == 0 or not entry.letter.is_reminder or entry.letter.forwarder is not none)
+  }
+}
+
+pub spec fn Matter.is_no_later_than(self, moment: Moment) -> Bool {
+  every entry in @entries { entry.letter.received <= moment }
+}
 
 pub fn Matter.new(letter: Letter) -> Matter {
   claim result.entries.size == 1 and result.entries[0].letter == letter
   claim result.due == letter.due
+  claim every question in result.questions { question.due == letter.due }
 
   var matter = Matter { due: letter.due }
   matter.add_letter(letter)
@@ -96,8 +118,14 @@ fn Matter.audience(self, sender: Party) -> List<Party> {
   parties
 }
 
-// Adds a letter. Letters and replies are to be added in order of time.
+spec fn brought_forward(due: DayNumber, letter: Letter) -> Int {
+  if letter.forwarder is none { due } else { min(due, letter.due) }
+}
+
 pub fn Matter.add_letter(edit self, letter: Letter) {
+  proved require @is_no_later_than(letter.received)
+  proved require if @entries.is_empty() { @due == letter.due }
+
   claim @entries.size == old @entries.size + 1
   claim @entries[..old @entries.size] == old @entries
     and @entries[old @entries.size].letter == letter
@@ -110,7 +138,22 @@ pub fn Matter.add_letter(edit self, letter: Letter) {
     every at in old @questions.size..@questions.size { @questions[at].due <= old @due }
   }
 
+  // Only a forwarded letter moves a deadline, and no letter changes an answer.
+  claim @due == brought_forward(old @due, letter) and @replies == old @replies
+  claim every at, question in old @questions {
+    @questions[at].due == brought_forward(question.due, letter)
+      and @questions[at].wording == question.wording
+      and @questions[at].answer == question.answer
+  }
+
+  claim every question in @questions[old @questions.size..] {
+    question.answer is none
+      and question.asked == letter.received
+      and question.due == if letter.is_reminder { @due } else { letter.due }
+  }
+
   sender = sender_of(letter)
+  audience = @audience(sender)
   var waits = List<Wait>(), fresh = copy letter.questions
   for at, question in @questions {
     if not @is_chased(question, letter) { continue }
@@ -128,7 +171,7 @@ pub fn Matter.add_letter(edit self, letter: Letter) {
   if is_subject { fresh.push(letter.subject) }
   due = if letter.is_reminder { @due } else { letter.due }
   for wording in fresh {
-    for party in @audience(sender) { waits.push(Wait { party, question: @questions.size }) }
+    for party in audience { waits.push(Wait { party, question: @questions.size }) }
     @questions.push(Question { wording, is_subject, asked: letter.received, due })
   }
 
