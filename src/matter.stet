@@ -20,7 +20,7 @@ pub data Wait { party: Party, question: Int, ended_by: Mailing? = none }
 
 // A letter, and the waits that it began.
 pub type Entry { pub readonly letter: Letter, pub readonly waits: List<Wait> }
-  claim @waits.size > 0
+  claim @waits.size > 0 and @waits[0].party == sender_of(@letter)
   claim every wait in @waits {
     if wait.ended_by is some(reply) {
       reply.sent >= @letter.received and reply.kind != :acknowledgment
@@ -43,6 +43,19 @@ pub type Matter {
   claim @entries.is_empty() or is_set_by_a_letter(@due, @entries)
   claim every question in @questions { is_set_by_a_letter(question.due, @entries) }
 
+  // Every wait is for one of the questions, and the writer has waited for each of them.
+  claim every entry in @entries {
+    every wait in entry.waits { 0 <= wait.question < @questions.size }
+  }
+
+  claim every at in 0..@questions.size {
+    any entry in @entries { has_wait(entry.waits, :writer, at) }
+  }
+
+spec fn has_wait(waits: [Wait], party: Party, question: Int) -> Bool {
+  any wait in waits { wait.party == party and wait.question == question }
+}
+
 // It's some letter's own deadline. A reminder's counts only if it came first, or from a legislator.
 pub spec fn is_set_by_a_letter(due: DayNumber, entries: [Entry]) -> Bool {
   any at, entry in entries {
@@ -57,6 +70,8 @@ pub spec fn Matter.is_no_later_than(self, moment: Moment) -> Bool {
 
 pub fn Matter.new(letter: Letter) -> Matter {
   claim result.entries.size == 1 and result.entries[0].letter == letter
+  claim every wait in result.entries[0].waits { wait.ended_by is none }
+  claim every question in result.questions { question.answer is none }
   claim result.due == letter.due
   claim every question in result.questions { question.due == letter.due }
 
@@ -109,6 +124,11 @@ fn sender_of(letter: Letter) -> Party {
 // Who waits for the answer to a new question: whoever sent it in, the writer, and each legislator
 // who forwarded the matter as a whole.
 fn Matter.audience(self, sender: Party) -> List<Party> {
+  claim result.size > 0 and result[0] == sender and result.has(:writer)
+  claim every entry in @entries {
+    if entry.letter.questions.is_empty() { result.has(sender_of(entry.letter)) }
+  }
+
   var parties: List<Party> = [sender]
   parties.push_unique(:writer)
   for entry in @entries {
@@ -116,6 +136,44 @@ fn Matter.audience(self, sender: Party) -> List<Party> {
   }
 
   parties
+}
+
+// The sender's waits for questions that have been asked already.
+fn Matter.waits_chased_by(self, letter: Letter) -> List<Wait> {
+  claim every wait in result {
+    wait.party == sender_of(letter)
+      and 0 <= wait.question < @questions.size
+      and wait.ended_by is none
+  }
+
+  var waits = List<Wait>()
+  for at, question in @questions {
+    if @is_chased(question, letter) { waits.push(Wait { party: sender_of(letter), question: at }) }
+  }
+
+  waits
+}
+
+// Each party's wait for each question from `start` up to `end`.
+fn waits_for(parties: [Party], start: Int, end: Int) -> List<Wait> {
+  claim every wait in result { start <= wait.question < end and wait.ended_by is none }
+  claim every party in parties {
+    every at in start..end { has_wait(result, party, at) }
+  }
+
+  claim if start < end and parties.size > 0 { result.size > 0 and result[0].party == parties[0] }
+
+  var waits = List<Wait>()
+  for question in start..end { waits.append(parties.map(party => Wait { party, question })) }
+  waits
+}
+
+spec fn is_awaited(wording: Wording, party: Party, waits: [Wait], questions: [Question]) -> Bool {
+  any wait in waits {
+    wait.party == party
+      and 0 <= wait.question < questions.size
+      and wording.is_same_as(questions[wait.question].wording)
+  }
 }
 
 spec fn brought_forward(due: DayNumber, letter: Letter) -> Int {
@@ -152,30 +210,59 @@ pub fn Matter.add_letter(edit self, letter: Letter) {
       and question.due == if letter.is_reminder { @due } else { letter.due }
   }
 
-  sender = sender_of(letter)
-  audience = @audience(sender)
-  var waits = List<Wait>(), fresh = copy letter.questions
-  for at, question in @questions {
-    if not @is_chased(question, letter) { continue }
-    waits.push(Wait { party: sender, question: at })
-    fresh.retain(wording => not wording.is_same_as(question.wording))
+  // Its sender waits for every question that it lists, and nobody's wait starts out as ended.
+  claim every wording in letter.questions {
+    is_awaited(wording, sender_of(letter), @entries[old @entries.size].waits, @questions)
   }
 
+  claim every wait in @entries[old @entries.size].waits { wait.ended_by is none }
+
+  // The writer waits for each new question, as does whoever forwarded the matter as a whole.
+  claim every entry in old @entries {
+    every at in old @questions.size..@questions.size {
+      not entry.letter.questions.is_empty()
+        or has_wait(@entries[old @entries.size].waits, sender_of(entry.letter), at)
+    }
+  }
+
+  chased = @waits_chased_by(letter)
+  is_subject = chased.is_empty() and letter.questions.is_empty()
+  var fresh = letter.questions.filter(
+    wording => not chased.any(wait => wording.is_same_as(@questions[wait.question].wording))
+  )
+  if is_subject { fresh.push(letter.subject) }
+  added = waits_for(@audience(sender_of(letter)), @questions.size, @questions.size + fresh.size)
+
   // A legislator's shorter deadline covers what's still unanswered.
-  if sender != :writer {
+  if letter.forwarder is not none {
     @due = min(@due, letter.due)
     for edit question in @questions { question.due = min(question.due, letter.due) }
   }
 
-  is_subject = waits.is_empty() and fresh.is_empty()
-  if is_subject { fresh.push(letter.subject) }
   due = if letter.is_reminder { @due } else { letter.due }
-  for wording in fresh {
-    for party in audience { waits.push(Wait { party, question: @questions.size }) }
-    @questions.push(Question { wording, is_subject, asked: letter.received, due })
+  @questions.append(fresh.map(wording => Question {
+    wording,
+    is_subject,
+    asked: letter.received,
+    due,
+  }))
+
+  prove every wait in chased {
+    @questions[wait.question].wording == (old @questions)[wait.question].wording
   }
 
-  @entries.push(Entry { letter, waits })
+  prove every at, wording in fresh {
+    is_awaited(wording, sender_of(letter), added, @questions)
+  } by {
+    prove @questions[old @questions.size + at].wording == wording
+    prove has_wait(added, sender_of(letter), old @questions.size + at)
+  }
+
+  prove every wording in letter.questions {
+    fresh.has(wording) or is_awaited(wording, sender_of(letter), chased, @questions)
+  }
+
+  @entries.push(Entry { letter, waits: chased + added })
 }
 
 // A reply may shorten a question, so long as no other question fits as well.
@@ -223,7 +310,7 @@ fn Question.answered_by(self, mailing: Mailing) -> Question {
 }
 
 fn Entry.served_by(self, mailing: Mailing, reached: [Party], is_covered: [Bool]) -> Entry {
-  claim result.letter == @letter and ends_only_for(reached, self, result)
+  claim result.letter == @letter and ends_only_for(mailing, reached, self, result)
 
   waits = @waits.map(wait => {
     is_served = wait.ended_by is none
@@ -236,9 +323,14 @@ fn Entry.served_by(self, mailing: Mailing, reached: [Party], is_covered: [Bool])
   Entry { letter: @letter, waits }
 }
 
-spec fn ends_only_for(reached: [Party], before: Entry, after: Entry) -> Bool {
-  after.waits.size == before.waits.size
-    and every at, wait in before.waits { reached.has(wait.party) or after.waits[at] == wait }
+// Each wait stays as it was, or else it was open, and this reply to its party has ended it.
+pub spec fn ends_only_for(mailing: Mailing, reached: [Party], before: Entry, after: Entry) -> Bool {
+  after.waits.size == before.waits.size and every at, wait in before.waits {
+    after.waits[at] == wait
+      or (reached.has(wait.party)
+        and wait.ended_by is none
+        and after.waits[at] == Wait { ..wait, ended_by: mailing })
+  }
 }
 
 // Adds a reply that was sent to `reached`. Returns whether it answered anything or ended any wait.
@@ -250,11 +342,38 @@ pub fn Matter.add_reply(edit self, reply: Reply, reached: [Party]) -> Bool {
   // The letters and the deadlines stay, and whoever wasn't sent the reply goes on waiting.
   claim @entries.size == old @entries.size and @questions.size == old @questions.size
   claim every at, entry in old @entries {
-    @entries[at].letter == entry.letter and ends_only_for(reached, entry, @entries[at])
+    @entries[at].letter == entry.letter
+      and ends_only_for(reply.mailing, reached, entry, @entries[at])
   }
 
   claim @due == old @due
   claim every at, question in old @questions { @questions[at].due == question.due }
+
+  // An answer is never replaced, and a copy never counts as one.
+  claim @replies == old @replies + [reply.mailing]
+  claim every at, question in old @questions {
+    @questions[at] == question
+      or (question.answer is none
+        and reply.mailing.kind != :copy_of_answer
+        and @questions[at] == Question { ..question, answer: reply.mailing })
+  }
+
+  // A full answer does its job, for the questions and the letters that had come by then.
+  claim if reply.mailing.kind == :answer and reply.answers.is_empty() {
+    every question in @questions {
+      question.asked > reply.mailing.sent or question.answer is not none
+    }
+  }
+
+  claim if reply.mailing.kind == :answer and reply.answers.is_empty() {
+    every entry in @entries {
+      every wait in entry.waits {
+        if reached.has(wait.party) and entry.letter.received <= reply.mailing.sent {
+          wait.ended_by is not none
+        }
+      }
+    }
+  }
 
   @replies.push(reply.mailing)
   is_covered = @questions.map(question => @is_covered(question, reply))
