@@ -91,25 +91,42 @@ pub spec fn Office.is_deadline(self, duty: Duty, start: Moment, due: DayNumber) 
     and working_days(@calendar, day_of(start), due) == @allowance(duty, start)
 }
 
+// Whether `day` is a working day that's no later than the deadline.
+pub spec fn Office.is_in_time(self, duty: Duty, start: Moment, day: DayNumber) -> Bool {
+  @calendar.is_working(day)
+    and working_days(@calendar, day_of(start), day) <= @allowance(duty, start)
+}
+
+pub proof fn deadline_is_last_day_in_time(
+  office: Office,
+  duty: Duty,
+  start: Moment,
+  due: DayNumber,
+  day: DayNumber,
+) {
+  require office.is_deadline(duty, start, due), office.is_in_time(duty, start, day)
+  claim day <= due
+
+  if due < day {
+    calendar.working_days_add_up(office.calendar, day_of(start), due, day)
+  }
+}
+
 // What arose earlier is never due later, whatever the cutoff and the holidays.
 pub proof fn earlier_is_due_first(
   office: Office,
   duty: Duty,
   early: Moment,
   late: Moment,
-  early_due: DayNumber,
-  late_due: DayNumber,
+  due: DayNumber,
 ) {
-  require early <= late
-  require office.is_deadline(duty, early, early_due), office.is_deadline(duty, late, late_due)
-  claim early_due <= late_due
+  require early <= late, office.is_deadline(duty, early, due)
+  claim office.is_in_time(duty, late, due)
 
   prove day_of(early) <= day_of(late)
 
-  calendar.working_days_add_up(office.calendar, day_of(early), day_of(late), late_due)
-  prove working_days(office.calendar, day_of(early), late_due) >= office.allowance(duty, early)
-  if late_due < early_due {
-    calendar.working_days_add_up(office.calendar, day_of(early), late_due, early_due)
+  if day_of(late) <= due {
+    calendar.working_days_add_up(office.calendar, day_of(early), day_of(late), due)
   }
 }
 

@@ -1,8 +1,10 @@
 // What the office still owes in a matter, and by when.
 import time { DayNumber }
-import ./mail { Mailing }
-import ./matter { Matter, Party }
-import ./office { Office }
+import ./mail { Letter, Mailing }
+import ./matter { Entry, Matter, Party, Wait }
+import ./office { Office, deadline_is_last_day_in_time, earlier_is_due_first }
+
+part proofs/owed
 
 pub type Item = answer(question: Text) | copy_of(answer: Mailing)
 pub data Debt { party: Party, item: Item, due: DayNumber }
@@ -33,6 +35,52 @@ fn has_copy(debts: [Debt], party: Party, answer: Mailing) -> Bool {
   debts.any(debt => debt.item == :copy_of(answer) and is_same_party(debt.party, party))
 }
 
+// The answer that a wait is still owed a copy of.
+spec fn unsent(matter: Matter, wait: Wait) -> Mailing? {
+  if wait.ended_by is none { matter.questions.get(wait.question)?.answer } else { none }
+}
+
+// A copy's deadline counts from the answer or from the letter, whichever is later.
+spec fn copy_start(entry: Entry, answer: Mailing) -> Moment {
+  if entry.letter.received > answer.sent { entry.letter.received } else { answer.sent }
+}
+
+// Whether it's the very copy that one of this letter's waits is owed, with its exact deadline.
+spec fn comes_from(debt: Debt, entry: Entry, matter: Matter, office: Office) -> Bool {
+  debt.item is :copy_of(answer)
+    and office.is_deadline(:send_copy, copy_start(entry, answer), debt.due)
+    and any wait in entry.waits { wait.party == debt.party and unsent(matter, wait) == answer }
+}
+
+spec fn lists_in_time(
+  debts: [Debt],
+  party: Party,
+  answer: Mailing,
+  entry: Entry,
+  office: Office,
+) -> Bool {
+  any debt in debts {
+    debt.item == :copy_of(answer)
+      and is_same_party(debt.party, party)
+      and office.is_in_time(:send_copy, copy_start(entry, answer), debt.due)
+  }
+}
+
+// Whether each of these waits that's owed a copy is listed, by its letter's deadline or sooner.
+spec fn lists_all(
+  debts: [Debt],
+  waits: [Wait],
+  entry: Entry,
+  matter: Matter,
+  office: Office,
+) -> Bool {
+  every wait in waits {
+    if unsent(matter, wait) is some(answer) {
+      lists_in_time(debts, wait.party, answer, entry, office)
+    }
+  }
+}
+
 pub fn copies(matter: Matter, office: Office) -> List<Debt> {
   // Whoever is waiting for an answer that exists is listed, and a closed matter lists nobody.
   claim if succeeds {
@@ -47,13 +95,43 @@ pub fn copies(matter: Matter, office: Office) -> List<Debt> {
 
   claim if matter.is_closed() { succeeds and result.is_empty() }
 
+  // Nothing else is listed, and every letter's deadline is kept, not just the latest one's.
+  claim if succeeds {
+    every debt in result {
+      any entry in matter.entries { comes_from(debt, entry, matter, office) }
+    }
+  }
+
+  claim if succeeds {
+    every entry in matter.entries { lists_all(result, entry.waits, entry, matter, office) }
+  }
+
   var debts = List<Debt>()
-  for entry in matter.entries {
-    for wait in entry.waits {
+  for at, entry in matter.entries {
+    invariant every debt in debts {
+      any done in 0..at { comes_from(debt, matter.entries[done], matter, office) }
+    }
+
+    invariant every done in matter.entries[..at] {
+      lists_all(debts, done.waits, done, matter, office)
+    }
+
+    for next, wait in entry.waits {
+      invariant every debt in debts {
+        any done in 0..at + 1 { comes_from(debt, matter.entries[done], matter, office) }
+      }
+
+      invariant every done in matter.entries[..at] {
+        lists_all(debts, done.waits, done, matter, office)
+      }
+
+      invariant lists_all(debts, entry.waits[..next], entry, matter, office)
+
       if wait.ended_by is not none { continue }
       answer = matter.questions[wait.question].answer else continue
 
       // The earliest letter sets the deadline, so a reminder doesn't restart this one either.
+      proof earlier_copies_are_in_time(debts, answer, at, matter, office)
       if has_copy(debts, wait.party, answer) { continue }
       due = office.deadline(:send_copy, max(entry.letter.received, answer.sent))
       debts.push(Debt { party: wait.party, item: :copy_of(answer), due })
@@ -61,4 +139,31 @@ pub fn copies(matter: Matter, office: Office) -> List<Debt> {
   }
 
   debts
+}
+
+spec fn is_kept(debt: Debt, debts: [Debt]) -> Bool {
+  any later in debts {
+    later.item == debt.item and is_same_party(later.party, debt.party) and later.due <= debt.due
+  }
+}
+
+// Whatever letter comes next, a reminder included, every copy stays on the list and gains no time.
+pub fn letter_keeps_copies(matter: Matter, letter: Letter, office: Office) -> ProofOnly<Bool> {
+  proved require matter.entries.size > 0 and matter.is_no_later_than(letter.received)
+  claim if succeeds { result }
+
+  var chased = copy matter
+  chased.add_letter(letter)
+  (before, after) = (copies(matter, office), copies(chased, office))
+  prove every debt in before {
+    every at, entry in matter.entries {
+      if comes_from(debt, entry, matter, office) { is_kept(debt, after) }
+    }
+  } by {
+    prove chased.entries[at] == entry
+    prove comes_from(debt, entry, chased, office)
+    stays_listed(debt, after, entry, chased, office)
+  }
+
+  proof_only(every debt in before { is_kept(debt, after) })
 }
