@@ -167,3 +167,70 @@ pub fn letter_keeps_copies(matter: Matter, letter: Letter, office: Office) -> Pr
 
   proof_only(every debt in before { is_kept(debt, after) })
 }
+
+// Whether the list has each unanswered question of this matter, and each copy that it owes, in
+// time.
+spec fn is_complete(debts: [Debt], matter: Matter, office: Office) -> Bool {
+  (every question in matter.questions {
+    question.answer is not none
+      or debts.has(Debt { party: :writer, item: :answer(question.wording.text), due: question.due })
+  }) and every entry in matter.entries { lists_all(debts, entry.waits, entry, matter, office) }
+}
+
+// Whether the matter really owes this.
+spec fn is_owed(debt: Debt, matter: Matter, office: Office) -> Bool {
+  if debt.item is :answer(text) {
+    debt.party == :writer and any question in matter.questions {
+      question.answer is none and question.wording.text == text and question.due == debt.due
+    }
+  } else {
+    any entry in matter.entries { comes_from(debt, entry, matter, office) }
+  }
+}
+
+fn in_matter(matter: Matter, office: Office) -> List<Debt> {
+  claim if succeeds {
+    is_complete(result, matter, office) and every debt in result { is_owed(debt, matter, office) }
+  }
+
+  answers(matter) + copies(matter, office)
+}
+
+spec fn debts_of(at: Int, debts: [(Int, Debt)]) -> [Debt] {
+  debts.filter(each => each.0 == at).map(each => each.1)
+}
+
+// Returns what all of the matters owe, each with its matter's position, the most urgent first.
+pub fn in_all(matters: [Matter], office: Office) -> List<(Int, Debt)> {
+  claim if succeeds {
+    every at, matter in matters { is_complete(debts_of(at, result), matter, office) }
+  }
+
+  claim if succeeds {
+    every each in result {
+      0 <= each.0 < matters.size and is_owed(each.1, matters[each.0], office)
+    }
+  }
+
+  claim if succeeds {
+    every at in 1..result.size { result[at - 1].1.due <= result[at].1.due }
+  }
+
+  var debts = List<(Int, Debt)>()
+  for at, matter in matters {
+    invariant every done in 0..at { is_complete(debts_of(done, debts), matters[done], office) }
+    invariant every each in debts {
+      0 <= each.0 < at and is_owed(each.1, matters[each.0], office)
+    }
+
+    debts.append(in_matter(matter, office).map(debt => (at, debt)))
+  }
+
+  spec unsorted = debts
+  debts.sort_by(((_, debt)) => debt.due)
+  prove every at, matter in matters { is_complete(debts_of(at, debts), matter, office) } by {
+    reordering_loses_nothing(at, unsorted, debts, matter, office)
+  }
+
+  debts
+}

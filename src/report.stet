@@ -34,7 +34,22 @@ fn status(calendar: Calendar, due: DayNumber, today: DayNumber) -> Text {
   if days_late == 0 { "late" } else { "{days_late} late" }
 }
 
+// Whether the row gives the debt's deadline, its matter, whom it's owed to and what it is.
+spec fn shows(row: Row, matter: Matter, debt: Debt) -> Bool {
+  first = matter.entries.first()?.letter else return false
+  row.size == 6
+    and Date.parse(row[0]) == Date.from_day_number(debt.due)
+    and row[2] == first.id
+    and row[3] == (if debt.party is :forwarder(person) { person.name } else { first.writer.name })
+    and match debt.item {
+      :answer(question) => question.is_empty() or row[5] == "answer: " + question
+      :copy_of(answer) => ("copy of " + answer.id).is_prefix_of(row[5])
+    }
+}
+
 fn debt_row(matter: Matter, debt: Debt, calendar: Calendar, today: Date) -> Row {
+  claim shows(result, matter, debt)
+
   // A later letter may give a new address, or the only one.
   writer = matter.first_letter().writer
   located = matter.entries.last_where(entry => not entry.letter.writer.address.is_empty())
@@ -62,12 +77,14 @@ fn debt_row(matter: Matter, debt: Debt, calendar: Calendar, today: Date) -> Row 
 
 // Lists every unanswered question and every copy that's owed, the most urgent first.
 pub fn waiting(docket: Docket, office: Office, today: Date) -> Table {
-  var debts = List<(Int, Debt)>()
-  for at, matter in docket.matters {
-    for debt in owed.answers(matter) + owed.copies(matter, office) { debts.push((at, debt)) }
+  // It has one row for each debt, in their order.
+  claim if succeeds {
+    owed.in_all(docket.matters, office) returns debts
+      and result.rows.size == debts.size
+      and every at, each in debts { shows(result.rows[at], docket.matters[each.0], each.1) }
   }
 
-  debts.sort_by(((_, debt)) => debt.due)
+  debts = owed.in_all(docket.matters, office)
   Table {
     title: "Answers and copies owed on {today}",
     columns: ["Due", "Working days", "Matter", "Owed to", "Address", "What"],

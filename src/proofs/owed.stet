@@ -1,4 +1,4 @@
-// Lemmas about copies' deadlines.
+// Lemmas about the list of what's owed.
 part of owed
 
 proof fn earlier_copies_are_in_time(
@@ -56,5 +56,21 @@ proof fn stays_listed(debt: Debt, debts: [Debt], entry: Entry, matter: Matter, o
         later.due,
       )
     }
+  }
+}
+
+proof fn reordering_loses_nothing(
+  at: Int,
+  before: [(Int, Debt)],
+  after: [(Int, Debt)],
+  matter: Matter,
+  office: Office,
+) {
+  require is_permutation(after, before), is_complete(debts_of(at, before), matter, office)
+  claim is_complete(debts_of(at, after), matter, office)
+
+  prove every debt in debts_of(at, before) { debts_of(at, after).has(debt) } by {
+    prove before.has((at, debt))
+    prove after.has((at, debt))
   }
 }
