@@ -22,6 +22,7 @@ pub type Docket {
   directory: Directory,
 }
   claim every matter in @matters { matter.entries.size > 0 }
+  claim @directory.describes(@matters)
 
 spec fn times_filed(matters: [Matter], letter: Letter) -> Int {
   matters.sum(matter => matter.entries.count(entry => entry.letter == letter))

@@ -17,6 +17,11 @@ type Profile {
 
 // Every spelling has to allow it, or "A. Lee" would link Ann Lee to Al Lee at the same address.
 fn Profile.likeness_of(self, person: Person) -> Likeness {
+  claim if result != :different {
+    (any spelling in @writer { person.likeness(spelling) == result })
+      and every spelling in @writer { not person.contradicts(spelling) }
+  }
+
   if @writer.any(spelling => person.contradicts(spelling)) { return :different }
   person.likeness_to_all(@writer)
 }
@@ -28,6 +33,19 @@ pub type Directory {
   profiles: List<Profile> = [],
   by_writer: Map<Text, Set<Int>> = Map(),  // The keys of these two are surnames.
   by_forwarder: Map<Text, Set<Int>> = Map(),
+}
+
+// Whether the directory knows each matter's writer by just the spellings in its letters.
+pub spec fn Directory.describes(self, matters: [Matter]) -> Bool {
+  @profiles.size == matters.size
+    and every at, matter in matters { are_writers_of(@profiles[at].writer, matter) }
+}
+
+spec fn are_writers_of(spellings: [Person], matter: Matter) -> Bool {
+  (every entry in matter.entries { spellings.has(entry.letter.writer) })
+    and every spelling in spellings {
+      any entry in matter.entries { entry.letter.writer == spelling }
+    }
 }
 
 pub type Choice = one(Int) | missed(Miss)
@@ -60,6 +78,10 @@ fn Evidence.rank(self, is_waiting: Bool) -> List<Int> {
 
 // Returns the sure candidates that share the highest rank.
 fn best_of(candidates: [Candidate]) -> List<Int> {
+  claim every matter in result {
+    any each in candidates { each.matter == matter and each.verdict == :sure }
+  }
+
   sure = candidates.filter(each => each.verdict == :sure)
   best = sure.max_by(each => each.rank[..]) else return []
   sure.filter(each => each.rank == best.rank).map(each => each.matter)
@@ -70,6 +92,10 @@ fn near_miss(take near: List<Int>) -> Miss {
 }
 
 fn choose(candidates: [Candidate]) -> Choice {
+  claim if result is :one(matter) {
+    any each in candidates { each.matter == matter and each.verdict == :sure }
+  }
+
   best = best_of(candidates)
   if best is [only] { return :one(only) }
   if not best.is_empty() { return :missed(:tie(best)) }
@@ -146,6 +172,13 @@ fn Directory.written_by(
   topic: Topic,
   citation_of: fn(Profile) -> Citation,
 ) -> List<(Int, Evidence)> {
+  claim every each in result {
+    0 <= each.0 < @profiles.size
+      and each.1.likeness == @profiles[each.0].likeness_of(person)
+      and each.1.likeness != :different
+      and each.1.citation == citation_of(@profiles[each.0])
+  }
+
   var found = List<(Int, Evidence)>()
   matters = @by_writer.get(person.surname()) else return found
   for matter in matters {
@@ -176,6 +209,11 @@ fn letter_verdict(letter: Letter, matter: Matter, evidence: Evidence) -> Verdict
 }
 
 pub fn Directory.matter_for_letter(self, matters: [Matter], letter: Letter) -> Choice {
+  proved require @describes(matters)
+  claim if result is :one(at) {
+    0 <= at < matters.size and matters[at].is_written_by(letter.writer, letter.reference)
+  }
+
   // Some logs repeat a letter's own id as its reference.
   reference: Reference? = if letter.reference == Reference(letter.id) {
     none
@@ -191,7 +229,15 @@ pub fn Directory.matter_for_letter(self, matters: [Matter], letter: Letter) -> C
   }))
 }
 
+spec fn is_own_matter(choice: Choice, matters: [Matter], reply: Reply, recipient: Person) -> Bool {
+  :one(at) = choice else return true
+  0 <= at < matters.size and matters[at].is_written_by(recipient, reply.reference)
+}
+
 fn Directory.matter_for_reply(self, matters: [Matter], reply: Reply, recipient: Person) -> Choice {
+  proved require @describes(matters)
+  claim is_own_matter(result, matters, reply, recipient)
+
   found = @written_by(recipient, reply.subject.topic, profile => @citation_by(profile, reply))
   choose(found.map(((matter, evidence)) => Candidate {
     matter,
@@ -225,6 +271,15 @@ fn Directory.constituents_of(
 }
 
 fn Directory.scope_of(self, constituents: [Person]) -> Scope {
+  // Only their own matters are in it, and it's open to all only if there are no constituents.
+  claim (result == :about_nobody) == constituents.is_empty()
+  claim if result is :only(theirs) {
+    every at in theirs {
+      0 <= at < @profiles.size
+        and any person in constituents { @profiles[at].likeness_of(person).is_same_person() }
+    }
+  }
+
   if constituents.is_empty() { return :about_nobody }
   var theirs = Set<Int>()
   for person in constituents {
@@ -254,6 +309,10 @@ fn Directory.is_in_scope(self, matter: Int, reply: Reply, scope: Scope) -> Bool 
   theirs.has(matter) or @citation(@profiles[matter], reply.reference) is :shared_number | :letter_id
 }
 
+spec fn has_forwarded(legislator: Person, at: Int, matters: [Matter]) -> Bool {
+  0 <= at < matters.size and matters[at].has_letter_via(legislator)
+}
+
 // Returns the matters that this legislator has forwarded so far, if they're `wanted`.
 fn Directory.forwarded_where(
   self,
@@ -261,6 +320,8 @@ fn Directory.forwarded_where(
   legislator: Person,
   wanted: fn(Int) -> Bool,
 ) -> List<Int> {
+  claim every at in result { wanted(at) and has_forwarded(legislator, at, matters) }
+
   known = @by_forwarder.get(legislator.surname()) else return []
   known
     .filter(matter => wanted(matter) and not matters[matter].as_forwarder(legislator).is_empty())
@@ -276,6 +337,7 @@ fn Directory.forwarded_by(
   recipient: Person,
 ) -> List<Candidate> {
   claim every each in result { @is_meant(each.matter, reply, scope) }
+  claim every each in result { has_forwarded(recipient, each.matter, matters) }
 
   var found = List<Candidate>()
   forwarded = @by_forwarder.get(recipient.surname()) else return found
@@ -326,7 +388,9 @@ fn Directory.matters_for_legislator(
   is_writer: Bool,
 ) -> List<Int> {
   claim if succeeds {
-    every matter in result { @is_meant(matter, reply, scope) }
+    every matter in result {
+      @is_meant(matter, reply, scope) and has_forwarded(recipient, matter, matters)
+    }
   }
 
   best = best_of(@forwarded_by(matters, reply, scope, recipient))
@@ -343,7 +407,45 @@ fn Directory.matters_for_legislator(
   best
 }
 
+// Every party that the reply reaches, in every matter, is someone on its `to` or `cc` line.
+pub spec fn reaches_only_recipients(
+  reached: Map<Int, List<Party>>,
+  matters: [Matter],
+  reply: Reply,
+) -> Bool {
+  every at, parties in reached {
+    0 <= at < matters.size and are_recipients(parties, matters[at], reply)
+  }
+}
+
+pub spec fn are_recipients(parties: [Party], matter: Matter, reply: Reply) -> Bool {
+  parties.size > 0 and every party in parties {
+    any recipient in reply.to + reply.cc { matter.is_party(party, recipient, reply.reference) }
+  }
+}
+
+pub spec fn reaches(
+  reached: Map<Int, List<Party>>,
+  recipient: Person,
+  matters: [Matter],
+  reply: Reply,
+) -> Bool {
+  any at, parties in reached {
+    0 <= at < matters.size
+      and any party in parties { matters[at].is_party(party, recipient, reply.reference) }
+  }
+}
+
+// The reply reaches this very recipient in some matter, or else they're marked as unplaced.
+pub spec fn Route.accounts_for(self, recipient: Person, matters: [Matter], reply: Reply) -> Bool {
+  reaches(@reached, recipient, matters, reply) or any each in @unplaced { each.0 == recipient }
+}
+
 pub fn Directory.route(self, matters: [Matter], reply: Reply) -> Route {
+  proved require @describes(matters)
+  claim reaches_only_recipients(result.reached, matters, reply)
+  claim every recipient in reply.to { result.accounts_for(recipient, matters, reply) }
+
   // No reply vanishes: if it reaches no matter, everyone that it's addressed to is reported.
   claim if result.reached.is_empty() { lists_first(result.unplaced, reply.to, reply.to.size) }
 
@@ -375,6 +477,98 @@ spec fn Directory.spares_others(
   }
 }
 
+// Returns the matters in which a reply reaches this recipient as their forwarder. If there are
+// none, it also says what missed, unless they got it as a writer.
+fn Directory.place_forwarder(
+  self,
+  matters: [Matter],
+  reply: Reply,
+  scope: Scope,
+  reached: Map<Int, List<Party>>,
+  recipient: Person,
+  as_writer: Choice,
+  is_addressee: Bool,
+) -> (List<Int>, Miss?) {
+  claim every at in result.0 {
+    @is_meant(at, reply, scope) and has_forwarded(recipient, at, matters)
+  }
+
+  claim if as_writer is :missed(_) { result.1 is not none }
+
+  var miss: Miss? = if as_writer is :missed(reason) { reason } else { none }
+  var forwarded = @forwarded_where(
+    matters,
+    recipient,
+    matter => reached.has(matter) and @is_in_scope(matter, reply, scope),
+  )
+
+  // A cc alone doesn't make a reply the answer to something that its recipient forwarded.
+  if is_addressee and forwarded.is_empty() {
+    forwarded = @matters_for_legislator(
+      matters,
+      reply,
+      scope,
+      recipient,
+      is_writer: miss is none,
+    ) catch reason {
+      miss = reason
+      []
+    }
+
+    // Point the clerk to what they forwarded for the constituents that it's about.
+    fits_nothing = forwarded.is_empty() and miss is some(:near(_) | :nothing)
+    if fits_nothing and scope is :only(theirs) and @people.is_legislator(recipient) {
+      miss = near_miss(@forwarded_where(matters, recipient, matter => theirs.has(matter)))
+    }
+  }
+
+  (forwarded, miss)
+}
+
+// Whether everyone who was reached still is.
+spec fn keeps_all(before: Map<Int, List<Party>>, after: Map<Int, List<Party>>) -> Bool {
+  every at, parties in before {
+    after.has(at) and every party in parties { after[at].has(party) }
+  }
+}
+
+// Adds a legislator to the parties that a reply reaches, in matters that they forwarded.
+fn add_forwarder(
+  edit reached: Map<Int, List<Party>>,
+  forwarded: [Int],
+  matters: [Matter],
+  reply: Reply,
+  recipient: Person,
+) {
+  proved require (reply.to + reply.cc).has(recipient)
+  proved require every at in forwarded { has_forwarded(recipient, at, matters) }
+  proved require reaches_only_recipients(reached, matters, reply)
+  claim reaches_only_recipients(reached, matters, reply) and keeps_all(old reached, reached)
+  claim forwarded.is_empty() or reaches(reached, recipient, matters, reply)
+  claim every at: Int {
+    forwarded.has(at) or reached.get(at) == (old reached).get(at)
+  }
+
+  claim if forwarded.is_empty() { identical(reached, old reached) }
+
+  for next, at in forwarded {
+    invariant reaches_only_recipients(reached, matters, reply) and keeps_all(old reached, reached)
+    invariant next == 0 or reaches(reached, recipient, matters, reply)
+    invariant every other: Int {
+      forwarded.has(other) or reached.get(other) == (old reached).get(other)
+    }
+
+    invariant if next == 0 { identical(reached, old reached) }
+
+    parties = matters[at].as_forwarder(recipient)
+    prove parties.size > 0
+    prove every party in parties { matters[at].is_party(party, recipient, reply.reference) }
+    spec first = parties[0]
+    reached.get_or_insert(at, []).append(parties)
+    prove reached[at].has(first)
+  }
+}
+
 fn Directory.route_within(
   self,
   matters: [Matter],
@@ -382,64 +576,47 @@ fn Directory.route_within(
   scope: Scope,
   as_writer: [Choice],
 ) -> Route {
+  proved require as_writer.size == reply.to.size + reply.cc.size
+  proved require every at, recipient in reply.to + reply.cc {
+    is_own_matter(as_writer[at], matters, reply, recipient)
+  }
+
   claim @spares_others(result.reached, reply, scope, as_writer)
   claim if result.reached.is_empty() { lists_first(result.unplaced, reply.to, reply.to.size) }
+  claim reaches_only_recipients(result.reached, matters, reply)
+  claim every recipient in reply.to { result.accounts_for(recipient, matters, reply) }
 
   recipients = reply.to + reply.cc
   var route = Route {}
   for at, choice in as_writer {
     invariant route.unplaced.is_empty()
     invariant @spares_others(route.reached, reply, scope, as_writer)
-    invariant if route.reached.is_empty() {
-      every each in as_writer[..at] { each is :missed(_) }
-    }
+    invariant reaches_only_recipients(route.reached, matters, reply)
+    invariant reaches_writers(route.reached, as_writer[..at])
 
-    if choice is :one(matter) { route.reached[matter] = [:writer] }
+    if choice is :one(matter) {
+      prove matters[matter].is_party(:writer, recipients[at], reply.reference)
+      route.reached[matter] = [:writer]
+    }
   }
 
   for at, recipient in recipients {
-    invariant if route.reached.is_empty() {
-      every each in as_writer { each is :missed(_) }
-    }
-
+    invariant reaches_writers(route.reached, as_writer)
     invariant if route.reached.is_empty() {
       lists_first(route.unplaced, reply.to, min(at, reply.to.size))
     }
 
     invariant route.unplaced.size <= at
     invariant @spares_others(route.reached, reply, scope, as_writer)
+    invariant reaches_only_recipients(route.reached, matters, reply)
+    invariant every done in 0..min(at, reply.to.size) {
+      route.accounts_for(reply.to[done], matters, reply)
+    }
 
-    var miss: Miss? = if as_writer[at] is :missed(reason) { reason } else { none }
-    var forwarded = @forwarded_where(
-      matters,
-      recipient,
-      matter => route.reached.has(matter) and @is_in_scope(matter, reply, scope),
-    )
-
-    // A cc alone doesn't make a reply the answer to something that its recipient forwarded.
     is_addressee = at < reply.to.size
-    if is_addressee and forwarded.is_empty() {
-      forwarded = @matters_for_legislator(
-        matters,
-        reply,
-        scope,
-        recipient,
-        is_writer: miss is none,
-      ) catch reason {
-        miss = reason
-        []
-      }
-
-      // Point the clerk to what they forwarded for the constituents that it's about.
-      fits_nothing = forwarded.is_empty() and miss is some(:near(_) | :nothing)
-      if fits_nothing and scope is :only(theirs) and @people.is_legislator(recipient) {
-        miss = near_miss(@forwarded_where(matters, recipient, matter => theirs.has(matter)))
-      }
-    }
-
-    for matter in forwarded {
-      route.reached.get_or_insert(matter, []).append(matters[matter].as_forwarder(recipient))
-    }
+    (forwarded, miss) =
+      @place_forwarder(matters, reply, scope, route.reached, recipient, as_writer[at], is_addressee)
+    add_forwarder(edit route.reached, forwarded, matters, reply, recipient)
 
     // Staff are often on the cc line, so a stranger there is no cause for doubt.
     if forwarded.is_empty() and miss is some(reason) and (is_addressee or reason != :nothing) {
@@ -448,4 +625,10 @@ fn Directory.route_within(
   }
 
   route
+}
+
+spec fn reaches_writers(reached: Map<Int, List<Party>>, as_writer: [Choice]) -> Bool {
+  every choice in as_writer {
+    if choice is :one(at) { reached.get(at) is some(parties) and parties.has(:writer) }
+  }
 }

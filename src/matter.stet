@@ -84,8 +84,37 @@ pub fn Matter.first_letter(self) -> read Letter { @entries[0].letter }
 
 pub fn Matter.is_answered(self) -> Bool { @questions.all(question => question.answer is not none) }
 
+// Whether one of the letters is from this person. With a reference, it's enough that the names fit.
+pub spec fn Matter.has_letter_from(self, person: Person, reference: Reference?) -> Bool {
+  any entry in @entries {
+    person.likeness(entry.letter.writer).is_same_person()
+      or (reference is not none and person.likeness(entry.letter.writer) != :different)
+  }
+}
+
+pub spec fn Matter.is_written_by(self, person: Person, reference: Reference?) -> Bool {
+  @has_letter_from(person, reference)
+    and every entry in @entries { not person.contradicts(entry.letter.writer) }
+}
+
+pub spec fn Matter.has_letter_via(self, legislator: Person) -> Bool {
+  any entry in @entries {
+    entry.letter.forwarder is some(forwarder) and forwarder.is_same_legislator(legislator)
+  }
+}
+
+// Whether mail to this person is mail to this party of the matter.
+pub spec fn Matter.is_party(self, party: Party, person: Person, reference: Reference?) -> Bool {
+  :forwarder(legislator) = party else return @is_written_by(person, reference)
+  legislator.is_same_legislator(person)
+    and any entry in @entries { entry.letter.forwarder == legislator }
+}
+
 // Returns each way that this person has been logged as forwarding one of the letters.
 pub fn Matter.as_forwarder(self, person: Person) -> List<Party> {
+  claim every party in result { party != :writer and @is_party(party, person, none) }
+  claim result.is_empty() == not @has_letter_via(person)
+
   forwarders = @entries.filter_map(entry => entry.letter.forwarder)
   forwarders.filter(each => each.is_same_legislator(person)).map(each => Party.forwarder(each))
 }

@@ -154,7 +154,15 @@ fn Name.fits(self, other: Name) -> Bool {
   not @contradicts(other) and not @office_rules_out(other) and not other.office_rules_out(self)
 }
 
-pub fn Person.contradicts(self, other: Person) -> Bool { @parts.contradicts(other.parts) }
+pub fn Person.contradicts(self, other: Person) -> Bool {
+  // Other surnames, and other first names that are written out, always mean other people.
+  claim if @surname() != other.surname() { result }
+  claim if @parts.given.first() is some(ours) and other.parts.given.first() is some(theirs) {
+    result or ours == theirs or ours.char_count() == 1 or theirs.char_count() == 1
+  }
+
+  @parts.contradicts(other.parts)
+}
 
 // Returns none if the two can't be compared. One log may stop at the street, where the other goes
 // on to the town, so a number and a street are enough.
@@ -171,6 +179,7 @@ fn is_same_place(a: Place, b: Place) -> Bool? {
 
 pub fn Person.likeness(self, other: Person) -> Likeness {
   claim if @surname() != other.surname() { result == :different }
+  claim if @contradicts(other) { result == :different }
 
   if not @parts.fits(other.parts) { return :different }
   if is_same_place(@place, other.place) is some(is_same) {
@@ -185,6 +194,8 @@ pub fn Person.likeness(self, other: Person) -> Likeness {
 // Compares this person with one who has been logged in several ways. An entry with no address
 // doesn't hide the fact that another has a different one.
 pub fn Person.likeness_to_all(self, spellings: [Person]) -> Likeness {
+  claim result == :different or any spelling in spellings { @likeness(spelling) == result }
+
   var best = Likeness.different, has_other_address = false
   for spelling in spellings {
     likeness = @likeness(spelling)
@@ -200,6 +211,8 @@ pub fn Likeness.is_same_person(self) -> Bool { self is :likely | :certain }
 
 // A legislator has several offices, and is often logged by title and surname alone.
 pub fn Person.is_same_legislator(self, other: Person) -> Bool {
+  claim if result { not @contradicts(other) }
+
   match @likeness(other) {
     :different => false
     :namesake | :possible => @has_title_of_office() and other.parts.title == @parts.title
