@@ -1,8 +1,10 @@
 // Goes through the mail in order of time, as a clerk would, and sorts it into matters.
-import ./mail { Letter, Reply }
-import ./matching { Directory }
-import ./matter { Matter }
+import ./mail { Letter, Mailing, Reply }
+import ./matching { Directory, are_recipients }
+import ./matter { Entry, Matter, Party, ends_only_for }
 import ./person { Person }
+
+part proofs/docket
 
 pub type Concern =
   | letter_fits_several
@@ -20,9 +22,65 @@ pub type Docket {
   pub readonly matters: List<Matter> = [],
   pub readonly doubts: List<Doubt> = [],
   directory: Directory,
+  logged: ProofOnly<List<Reply>>,  // the log of replies
 }
   claim every matter in @matters { matter.entries.size > 0 }
   claim @directory.describes(@matters)
+
+  // Nobody's letter is filed in another's matter, and nobody's wait is ended by another's reply.
+  claim every matter in @matters { has_one_writer(matter) }
+  claim every matter in @matters { was_sent_its_replies(matter, @logged) }
+
+// Each letter is from the writer of an earlier one, and no two of their names contradict.
+spec fn has_one_writer(matter: Matter) -> Bool {
+  every at in 1..matter.entries.size {
+    is_from_writer_of(matter.entries[..at], matter.entries[at].letter)
+  }
+}
+
+spec fn is_from_writer_of(earlier: [Entry], letter: Letter) -> Bool {
+  (any entry in earlier {
+    letter.writer.is_taken_for(entry.letter.writer, letter.reference is not none)
+  }) and every entry in earlier { not letter.writer.contradicts(entry.letter.writer) }
+}
+
+// Whether this person wrote or forwarded one of the matter's letters.
+spec fn is_involved(person: Person, matter: Matter, reply: Reply) -> Bool {
+  matter.has_letter_from(person, reply.reference) or matter.has_letter_via(person)
+}
+
+// Whether the reply went to this party, as one of the matter's letters knows them.
+spec fn went_to(party: Party, entry: Entry, matter: Matter, reply: Reply) -> Bool {
+  any recipient in reply.to + reply.cc {
+    match party {
+      :forwarder(legislator) => legislator.is_same_legislator(recipient)
+      :writer => matter.has_letter_from(recipient, reply.reference)
+        and not recipient.contradicts(entry.letter.writer)
+    }
+  }
+}
+
+spec fn was_sent_its_replies(matter: Matter, logged: [Reply]) -> Bool {
+  (every mailing in matter.replies { went_to_someone(mailing, matter, logged) })
+    and every entry in matter.entries { ended_rightly(entry, matter, logged) }
+}
+
+spec fn went_to_someone(mailing: Mailing, matter: Matter, logged: [Reply]) -> Bool {
+  any reply in logged {
+    reply.mailing == mailing
+      and any recipient in reply.to + reply.cc { is_involved(recipient, matter, reply) }
+  }
+}
+
+spec fn ended_rightly(entry: Entry, matter: Matter, logged: [Reply]) -> Bool {
+  every wait in entry.waits {
+    if wait.ended_by is some(mailing) {
+      any reply in logged {
+        reply.mailing == mailing and went_to(wait.party, entry, matter, reply)
+      }
+    }
+  }
+}
 
 spec fn times_filed(matters: [Matter], letter: Letter) -> Int {
   matters.sum(matter => matter.entries.count(entry => entry.letter == letter))
@@ -38,7 +96,7 @@ fn Docket.doubt_letter(edit self, concern: Concern, letter: Letter, take matters
 
 fn Docket.file_letter(edit self, letter: Letter) {
   proved require are_no_later_than(@matters, letter.received)
-  claim are_no_later_than(@matters, letter.received)
+  claim are_no_later_than(@matters, letter.received) and @logged == old @logged
   claim every other: Letter {
     times_filed(@matters, other)
       == times_filed(old @matters, other) + if other == letter { 1 } else { 0 }
@@ -47,7 +105,10 @@ fn Docket.file_letter(edit self, letter: Letter) {
   match @directory.matter_for_letter(@matters, letter) {
     :one(matter) => {
       @directory.add_letter(matter, letter)
+      spec before = @matters[matter]
       @matters[matter].add_letter(letter)
+      proof letter_keeps_replies_sent(before, @matters[matter], @logged)
+      proof letter_keeps_one_writer(before, @matters[matter])
       return
     }
     :missed(:tie(matters)) => @doubt_letter(:letter_fits_several, letter, matters)
@@ -70,6 +131,8 @@ fn Docket.doubt_reply(
 }
 
 fn Docket.file_reply(edit self, reply: Reply) {
+  proved require @logged.has(reply)
+  claim @logged == old @logged
   claim every letter: Letter {
     times_filed(@matters, letter) == times_filed(old @matters, letter)
   }
@@ -88,6 +151,11 @@ fn Docket.file_reply(edit self, reply: Reply) {
   }
 
   for matter, parties in route.reached {
+    invariant @logged == old @logged and @matters.size == old @matters.size
+    invariant every at in 0..@matters.size {
+      not _rest.has(at) or @matters[at] == (old @matters)[at]
+    }
+
     invariant every letter: Letter {
       times_filed(@matters, letter) == times_filed(old @matters, letter)
     }
@@ -97,7 +165,9 @@ fn Docket.file_reply(edit self, reply: Reply) {
     }
 
     @directory.add_reply(matter, reply)
+    spec before = @matters[matter]
     has_settled = @matters[matter].add_reply(reply, parties)
+    proof reply_keeps_replies_sent(before, @matters[matter], reply, parties, @logged)
     if not has_settled and reply.mailing.kind != :acknowledgment {
       @doubt_reply(:reply_settles_nothing, reply, @matters[matter].first_letter().writer, [matter])
     }
@@ -105,6 +175,8 @@ fn Docket.file_reply(edit self, reply: Reply) {
 }
 
 fn Docket.file_replies(edit self, replies: [Reply]) {
+  proved require every reply in replies { @logged.has(reply) }
+  claim @logged == old @logged
   claim every letter: Letter {
     times_filed(@matters, letter) == times_filed(old @matters, letter)
   }
@@ -122,6 +194,8 @@ pub fn Docket.new(letters: [Letter], replies: [Reply]) -> Docket {
     times_filed(result.matters, letter) == letters.count(each => each == letter)
   }
 
+  claim result.logged == replies
+
   // Of letters that came together, the original goes before its reminders and forwarded copies.
   arrivals = letters.sorted_by(
     each => (each.received, each.is_reminder, each.forwarder is not none, each.id[..])
@@ -129,13 +203,14 @@ pub fn Docket.new(letters: [Letter], replies: [Reply]) -> Docket {
   departures =
     replies.sorted_by(each => (each.mailing.sent, Int(each.mailing.kind), each.mailing.id[..]))
 
-  var docket = Docket { directory: Directory(letters) }, next_reply = 0
+  var docket = Docket { directory: Directory(letters), logged: proof_only(replies) }, next_reply = 0
   for at, letter in arrivals {
     invariant every other: Letter {
       times_filed(docket.matters, other) == arrivals[..at].count(each => each == other)
     }
 
     invariant at == 0 or are_no_later_than(docket.matters, arrivals[at - 1].received)
+    invariant docket.logged == replies
     invariant at > 0 or docket.matters.is_empty()
 
     sent_before = departures.partition_point(reply => reply.mailing.sent < letter.received)

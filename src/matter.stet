@@ -43,6 +43,10 @@ pub type Matter {
   claim @entries.is_empty() or is_set_by_a_letter(@due, @entries)
   claim every question in @questions { is_set_by_a_letter(question.due, @entries) }
 
+  claim every question in @questions {
+    if question.answer is some(answer) { @replies.has(answer) }
+  }
+
   // Every wait is for one of the questions, and the writer has waited for each of them.
   claim every entry in @entries {
     every wait in entry.waits { 0 <= wait.question < @questions.size }
@@ -84,11 +88,9 @@ pub fn Matter.first_letter(self) -> read Letter { @entries[0].letter }
 
 pub fn Matter.is_answered(self) -> Bool { @questions.all(question => question.answer is not none) }
 
-// Whether one of the letters is from this person. With a reference, it's enough that the names fit.
 pub spec fn Matter.has_letter_from(self, person: Person, reference: Reference?) -> Bool {
   any entry in @entries {
-    person.likeness(entry.letter.writer).is_same_person()
-      or (reference is not none and person.likeness(entry.letter.writer) != :different)
+    person.is_taken_for(entry.letter.writer, reference is not none)
   }
 }
 

@@ -209,6 +209,11 @@ pub fn Person.likeness_to_all(self, spellings: [Person]) -> Likeness {
 
 pub fn Likeness.is_same_person(self) -> Bool { self is :likely | :certain }
 
+// With a reference to back it, it's enough that the names fit.
+pub spec fn Person.is_taken_for(self, other: Person, has_reference: Bool) -> Bool {
+  @likeness(other).is_same_person() or (has_reference and @likeness(other) != :different)
+}
+
 // A legislator has several offices, and is often logged by title and surname alone.
 pub fn Person.is_same_legislator(self, other: Person) -> Bool {
   claim if result { not @contradicts(other) }
