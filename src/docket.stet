@@ -1,6 +1,6 @@
 // Goes through the mail in order of time, as a clerk would, and sorts it into matters.
 import ./mail { Letter, Mailing, Reply }
-import ./matching { Directory, are_recipients }
+import ./matching { Directory, Route, are_recipients }
 import ./matter { Entry, Matter, Party, ends_only_for }
 import ./person { Person }
 
@@ -90,6 +90,64 @@ spec fn are_no_later_than(matters: [Matter], moment: Moment) -> Bool {
   every matter in matters { matter.is_no_later_than(moment) }
 }
 
+// Whether a doubt says that the reply wasn't paired for this recipient.
+pub spec fn is_listed(doubts: [Doubt], reply: Reply, recipient: Person) -> Bool {
+  any doubt in doubts {
+    doubt.id == reply.mailing.id
+      and doubt.person == recipient.name
+      and doubt.concern is :reply_fits_several | :reply_may_belong | :reply_to_nothing
+  }
+}
+
+pub spec fn is_paired(matters: [Matter], reply: Reply, recipient: Person) -> Bool {
+  any matter in matters {
+    matter.replies.has(reply.mailing) and is_involved(recipient, matter, reply)
+  }
+}
+
+// For each person on its `to` line, the reply is in a matter of theirs, or is listed under their
+// name.
+spec fn Docket.accounts_for(self, reply: Reply) -> Bool {
+  every recipient in reply.to {
+    is_paired(@matters, reply, recipient) or is_listed(@doubts, reply, recipient)
+  }
+}
+
+// Whether it still has every doubt, and every matter still has its letters and replies.
+spec fn Docket.keeps(self, before: Docket) -> Bool {
+  (every doubt in before.doubts { @doubts.has(doubt) })
+    and before.matters.size <= @matters.size
+    and every at, matter in before.matters { keeps_mail(matter, @matters[at]) }
+}
+
+spec fn keeps_letters(before: Matter, after: Matter) -> Bool {
+  before.entries.size <= after.entries.size
+    and every at, entry in before.entries { after.entries[at].letter == entry.letter }
+}
+
+spec fn keeps_mail(before: Matter, after: Matter) -> Bool {
+  keeps_letters(before, after) and every mailing in before.replies { after.replies.has(mailing) }
+}
+
+// A matter that isn't on a reply's route is untouched. In one that is, it serves those it reached.
+spec fn follows(route: Route, at: Int, reply: Reply, before: Matter, after: Matter) -> Bool {
+  parties = route.reached.get(at) else return after == before
+  is_full_answer = reply.mailing.kind == :answer and reply.answers.is_empty()
+  after.replies == before.replies + [reply.mailing]
+    and after.entries.size == before.entries.size
+    and (every each, entry in before.entries {
+      after.entries[each].letter == entry.letter
+        and ends_only_for(reply.mailing, parties, entry, after.entries[each])
+    })
+    and (not is_full_answer or after.is_settled_for(parties, reply.mailing.sent))
+}
+
+spec fn Docket.has_followed(self, route: Route, reply: Reply, before: Docket) -> Bool {
+  @matters.size == before.matters.size
+    and (every at, matter in before.matters { follows(route, at, reply, matter, @matters[at]) })
+    and every each in route.unplaced { is_listed(@doubts, reply, each.0) }
+}
+
 fn Docket.doubt_letter(edit self, concern: Concern, letter: Letter, take matters: List<Int>) {
   @doubts.push(Doubt { concern, id: letter.id, person: letter.writer.name, matters })
 }
@@ -97,6 +155,7 @@ fn Docket.doubt_letter(edit self, concern: Concern, letter: Letter, take matters
 fn Docket.file_letter(edit self, letter: Letter) {
   proved require are_no_later_than(@matters, letter.received)
   claim are_no_later_than(@matters, letter.received) and @logged == old @logged
+  claim @keeps(old self)
   claim every other: Letter {
     times_filed(@matters, other)
       == times_filed(old @matters, other) + if other == letter { 1 } else { 0 }
@@ -132,6 +191,8 @@ fn Docket.doubt_reply(
 
 fn Docket.file_reply(edit self, reply: Reply) {
   proved require @logged.has(reply)
+  claim @has_followed((old @directory).route(old @matters, reply), reply, old self)
+  claim @keeps(old self) and @accounts_for(reply)
   claim @logged == old @logged
   claim every letter: Letter {
     times_filed(@matters, letter) == times_filed(old @matters, letter)
@@ -142,7 +203,11 @@ fn Docket.file_reply(edit self, reply: Reply) {
   }
 
   route = @directory.route(@matters, reply)
-  for (recipient, miss) in route.unplaced {
+  for at, (recipient, miss) in route.unplaced {
+    invariant @logged == old @logged and @matters == old @matters
+    invariant every doubt in old @doubts { @doubts.has(doubt) }
+    invariant every each in route.unplaced[..at] { is_listed(@doubts, reply, each.0) }
+
     match miss {
       :tie(matters) => @doubt_reply(:reply_fits_several, reply, recipient, matters)
       :near(matters) => @doubt_reply(:reply_may_belong, reply, recipient, matters)
@@ -153,8 +218,15 @@ fn Docket.file_reply(edit self, reply: Reply) {
   for matter, parties in route.reached {
     invariant @logged == old @logged and @matters.size == old @matters.size
     invariant every at in 0..@matters.size {
-      not _rest.has(at) or @matters[at] == (old @matters)[at]
+      if _rest.has(at) {
+        @matters[at] == (old @matters)[at]
+      } else {
+        follows(route, at, reply, (old @matters)[at], @matters[at])
+      }
     }
+
+    invariant every doubt in old @doubts { @doubts.has(doubt) }
+    invariant every each in route.unplaced { is_listed(@doubts, reply, each.0) }
 
     invariant every letter: Letter {
       times_filed(@matters, letter) == times_filed(old @matters, letter)
@@ -172,10 +244,13 @@ fn Docket.file_reply(edit self, reply: Reply) {
       @doubt_reply(:reply_settles_nothing, reply, @matters[matter].first_letter().writer, [matter])
     }
   }
+
+  proof following_accounts_for(old self, self, route, reply)
 }
 
 fn Docket.file_replies(edit self, replies: [Reply]) {
   proved require every reply in replies { @logged.has(reply) }
+  claim @keeps(old self) and every reply in replies { @accounts_for(reply) }
   claim @logged == old @logged
   claim every letter: Letter {
     times_filed(@matters, letter) == times_filed(old @matters, letter)
@@ -185,7 +260,13 @@ fn Docket.file_replies(edit self, replies: [Reply]) {
     if are_no_later_than(old @matters, moment) { are_no_later_than(@matters, moment) }
   }
 
-  for reply in replies { @file_reply(reply) }
+  for at, reply in replies {
+    invariant @keeps(old self) and every done in replies[..at] { @accounts_for(done) }
+
+    spec before = self
+    @file_reply(reply)
+    proof still_accounts_for(before, self)
+  }
 }
 
 pub fn Docket.new(letters: [Letter], replies: [Reply]) -> Docket {
@@ -194,7 +275,8 @@ pub fn Docket.new(letters: [Letter], replies: [Reply]) -> Docket {
     times_filed(result.matters, letter) == letters.count(each => each == letter)
   }
 
-  claim result.logged == replies
+  // No reply is lost, for anyone that it's addressed to.
+  claim result.logged == replies and every reply in replies { result.accounts_for(reply) }
 
   // Of letters that came together, the original goes before its reminders and forwarded copies.
   arrivals = letters.sorted_by(
@@ -211,14 +293,22 @@ pub fn Docket.new(letters: [Letter], replies: [Reply]) -> Docket {
 
     invariant at == 0 or are_no_later_than(docket.matters, arrivals[at - 1].received)
     invariant docket.logged == replies
+    invariant 0 <= next_reply <= departures.size
+      and every done in departures[..next_reply] { docket.accounts_for(done) }
     invariant at > 0 or docket.matters.is_empty()
 
     sent_before = departures.partition_point(reply => reply.mailing.sent < letter.received)
+    spec before_replies = docket
     docket.file_replies(departures[next_reply..sent_before])
+    proof still_accounts_for(before_replies, docket)
     next_reply = sent_before
+    spec before_letter = docket
     docket.file_letter(letter)
+    proof still_accounts_for(before_letter, docket)
   }
 
+  spec before_rest = docket
   docket.file_replies(departures[next_reply..])
+  proof still_accounts_for(before_rest, docket)
   docket
 }

@@ -364,6 +364,17 @@ pub spec fn ends_only_for(mailing: Mailing, reached: [Party], before: Entry, aft
   }
 }
 
+// What a full answer does: of all that had come by `sent`, no question is open, and none of these
+// parties is waiting.
+pub spec fn Matter.is_settled_for(self, parties: [Party], sent: Moment) -> Bool {
+  (every question in @questions { question.asked > sent or question.answer is not none })
+    and every entry in @entries {
+      every wait in entry.waits {
+        if parties.has(wait.party) and entry.letter.received <= sent { wait.ended_by is not none }
+      }
+    }
+}
+
 // Adds a reply that was sent to `reached`. Returns whether it answered anything or ended any wait.
 pub fn Matter.add_reply(edit self, reply: Reply, reached: [Party]) -> Bool {
   claim if reply.mailing.kind == :acknowledgment {
@@ -389,21 +400,8 @@ pub fn Matter.add_reply(edit self, reply: Reply, reached: [Party]) -> Bool {
         and @questions[at] == Question { ..question, answer: reply.mailing })
   }
 
-  // A full answer does its job, for the questions and the letters that had come by then.
   claim if reply.mailing.kind == :answer and reply.answers.is_empty() {
-    every question in @questions {
-      question.asked > reply.mailing.sent or question.answer is not none
-    }
-  }
-
-  claim if reply.mailing.kind == :answer and reply.answers.is_empty() {
-    every entry in @entries {
-      every wait in entry.waits {
-        if reached.has(wait.party) and entry.letter.received <= reply.mailing.sent {
-          wait.ended_by is not none
-        }
-      }
-    }
+    @is_settled_for(reached, reply.mailing.sent)
   }
 
   @replies.push(reply.mailing)

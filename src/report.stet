@@ -105,6 +105,14 @@ fn explain(concern: Concern, matters: Str) -> Text {
 }
 
 pub fn doubts(docket: Docket) -> Table {
+  // Each doubt has a row, with its entry and its person.
+  claim result.rows.size == docket.doubts.size
+  claim every at, doubt in docket.doubts {
+    result.rows[at].size == 3
+      and result.rows[at][0] == doubt.id
+      and result.rows[at][1] == doubt.person
+  }
+
   var rows = List<Row>()
   for doubt in docket.doubts {
     named = doubt.matters.last_items(5)  // A legislator may have forwarded thousands.

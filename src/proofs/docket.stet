@@ -1,10 +1,5 @@
-// Lemmas about what one more letter or reply leaves true of a matter.
+// Lemmas about what one more letter or reply leaves true.
 part of docket
-
-spec fn keeps_letters(before: Matter, after: Matter) -> Bool {
-  before.entries.size <= after.entries.size
-    and every at, entry in before.entries { after.entries[at].letter == entry.letter }
-}
 
 proof fn keeps_people(before: Matter, after: Matter) {
   require keeps_letters(before, after)
@@ -69,5 +64,44 @@ proof fn reply_keeps_replies_sent(
 
   prove every at, entry in after.entries { ended_rightly(entry, after, logged) } by {
     prove ended_rightly(before.entries[at], after, logged)
+  }
+}
+
+proof fn still_accounts_for(before: Docket, after: Docket) {
+  require after.keeps(before)
+  claim every reply: Reply {
+    if before.accounts_for(reply) { after.accounts_for(reply) }
+  }
+
+  prove every at, matter in before.matters {
+    every reply: Reply {
+      every person: Person {
+        if is_involved(person, matter, reply) { is_involved(person, after.matters[at], reply) }
+      }
+    }
+  } by {
+    keeps_people(matter, after.matters[at])
+  }
+}
+
+proof fn following_accounts_for(before: Docket, after: Docket, route: Route, reply: Reply) {
+  require after.has_followed(route, reply, before)
+  require every recipient in reply.to { route.accounts_for(recipient, before.matters, reply) }
+  claim after.accounts_for(reply)
+
+  prove every at, parties in route.reached {
+    every party in parties {
+      every person in reply.to {
+        if 0 <= at < before.matters.size
+            and before.matters[at].is_party(party, person, reply.reference) {
+          is_paired(after.matters, reply, person)
+        }
+      }
+    }
+  } by {
+    prove follows(route, at, reply, before.matters[at], after.matters[at])
+    keeps_people(before.matters[at], after.matters[at])
+    prove is_involved(person, before.matters[at], reply)
+    prove after.matters[at].replies.has(reply.mailing)
   }
 }
