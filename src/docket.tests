@@ -319,3 +319,10 @@ test "a copy of another matter's answer doesn't end a wait in this one" {
   fine = each("R3,08,copy,Al,Tax,Sen. Ortiz,,R1", "R3,08,answer,Al,Tax,Sen. Ortiz,,R2")
   expect sorted_out(letters, [first, second, fine]) == "L1+L3+R1+R3 closed, L2+R2 closed"
 }
+
+test "a reply to one legislator doesn't serve another with the same surname" {
+  letters = ["L1,04,Al,Tax,Sen. Maria Ortiz"]
+  other = each("Sen. Juan Ortiz", "Rep. Ortiz")
+  expect sorted_out(letters, ["R1,06,answer,{other},Tax"]) == "L1; R1 reply_to_nothing"
+  expect sorted_out(letters, ["R1,06,answer,Al;{other},Tax"]) == "L1+R1; R1 reply_to_nothing"
+}

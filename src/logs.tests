@@ -75,3 +75,13 @@ test "a damaged log is read or refused, and never panics" (position: u8, inserte
   text.insert(Int(position) % text.size, inserted)
   _ = letters(text) catch e { expect e.line >= 1 }
 }
+
+test "a time may follow a T, and a second legislator is refused and not dropped" {
+  header = "id,received,from,subject,via\n"
+  expect letters("{header}L1,2027-01-04T14:30,Al,Tax,")[0].received
+    == time.parse("2027-01-04T14:30:00Z")
+  expect letters("{header}L1,2027-01-04,Al,Tax,Sen. Ortiz; Rep. Fox") fails BadRow {
+    line: 2,
+    problem: "'via' should name one person at most",
+  }
+}

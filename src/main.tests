@@ -146,3 +146,12 @@ test "the command prints what a plain clerk would, and leaves out later rows" (
 fn in_february(log: Str) -> Text {
   log.lines()[1..].map(row => "X{row.replace("2027-01-", "2027-02-")}\n").join("")
 }
+
+test "a copy whose deadline can't be written stops the report, and isn't left out" with scenarios {
+  with_example(() => {
+    write_file("in", "id,received,from,via,subject\nL1,9999-01-04,Al,Sen. Ortiz,Tax\n")
+    write_file("out", "id,sent,kind,to,subject\nR1,9999-12-31,answer,Al,Tax\n")
+    expect report_on("9999-12-31")
+      == refusal("a deadline counted from 9999-12-31 would be after the year 9999")
+  })
+}
