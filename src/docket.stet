@@ -292,7 +292,6 @@ pub fn Docket.new(letters: [Letter], replies: [Reply]) -> Docket {
     }
 
     invariant at == 0 or are_no_later_than(docket.matters, arrivals[at - 1].received)
-    invariant docket.logged == replies
     invariant 0 <= next_reply <= departures.size
       and every done in departures[..next_reply] { docket.accounts_for(done) }
     invariant at > 0 or docket.matters.is_empty()

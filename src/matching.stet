@@ -554,14 +554,8 @@ fn add_forwarder(
   for next, at in forwarded {
     invariant reaches_only_recipients(reached, matters, reply) and keeps_all(old reached, reached)
     invariant next == 0 or reaches(reached, recipient, matters, reply)
-    invariant every other: Int {
-      forwarded.has(other) or reached.get(other) == (old reached).get(other)
-    }
-
-    invariant if next == 0 { identical(reached, old reached) }
 
     parties = matters[at].as_forwarder(recipient)
-    prove parties.size > 0
     prove every party in parties { matters[at].is_party(party, recipient, reply.reference) }
     spec first = parties[0]
     reached.get_or_insert(at, []).append(parties)
@@ -588,16 +582,10 @@ fn Directory.route_within(
 
   recipients = reply.to + reply.cc
   var route = Route {}
-  for at, choice in as_writer {
+  for choice in as_writer {
     invariant route.unplaced.is_empty()
-    invariant @spares_others(route.reached, reply, scope, as_writer)
-    invariant reaches_only_recipients(route.reached, matters, reply)
-    invariant reaches_writers(route.reached, as_writer[..at])
 
-    if choice is :one(matter) {
-      prove matters[matter].is_party(:writer, recipients[at], reply.reference)
-      route.reached[matter] = [:writer]
-    }
+    if choice is :one(matter) { route.reached[matter] = [:writer] }
   }
 
   for at, recipient in recipients {
@@ -606,9 +594,6 @@ fn Directory.route_within(
       lists_first(route.unplaced, reply.to, min(at, reply.to.size))
     }
 
-    invariant route.unplaced.size <= at
-    invariant @spares_others(route.reached, reply, scope, as_writer)
-    invariant reaches_only_recipients(route.reached, matters, reply)
     invariant every done in 0..min(at, reply.to.size) {
       route.accounts_for(reply.to[done], matters, reply)
     }

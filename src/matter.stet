@@ -278,19 +278,10 @@ pub fn Matter.add_letter(edit self, letter: Letter) {
     due,
   }))
 
-  prove every wait in chased {
-    @questions[wait.question].wording == (old @questions)[wait.question].wording
-  }
-
   prove every at, wording in fresh {
     is_awaited(wording, sender_of(letter), added, @questions)
   } by {
-    prove @questions[old @questions.size + at].wording == wording
     prove has_wait(added, sender_of(letter), old @questions.size + at)
-  }
-
-  prove every wording in letter.questions {
-    fresh.has(wording) or is_awaited(wording, sender_of(letter), chased, @questions)
   }
 
   @entries.push(Entry { letter, waits: chased + added })

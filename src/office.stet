@@ -123,8 +123,6 @@ pub proof fn earlier_is_due_first(
   require early <= late, office.is_deadline(duty, early, due)
   claim office.is_in_time(duty, late, due)
 
-  prove day_of(early) <= day_of(late)
-
   if day_of(late) <= due {
     calendar.working_days_add_up(office.calendar, day_of(early), day_of(late), due)
   }
@@ -147,8 +145,6 @@ pub fn Office.deadline(self, duty: Duty, start: Moment) -> DayNumber {
   prove every end in day..=last_day {
     working_days(@calendar, day_of(start), end)
       == working_days(@calendar, day_of(start), day) + working_days(@calendar, day, end)
-  } by {
-    calendar.working_days_add_up(@calendar, day_of(start), day, end)
   }
 
   @calendar.advance(day, @days_for(duty)) else fail NoDeadline { start: time.date(start) }

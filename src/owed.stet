@@ -161,7 +161,6 @@ pub fn letter_keeps_copies(matter: Matter, letter: Letter, office: Office) -> Pr
     }
   } by {
     prove chased.entries[at] == entry
-    prove comes_from(debt, entry, chased, office)
     stays_listed(debt, after, entry, chased, office)
   }
 

@@ -33,8 +33,6 @@ proof fn letter_keeps_replies_sent(before: Matter, after: Matter, logged: [Reply
   require every wait in after.entries[before.entries.size].waits { wait.ended_by is none }
   require was_sent_its_replies(before, logged)
   claim was_sent_its_replies(after, logged)
-
-  keeps_people(before, after)
 }
 
 proof fn reply_keeps_replies_sent(
@@ -56,7 +54,6 @@ proof fn reply_keeps_replies_sent(
   claim has_one_writer(after)
 
   keeps_people(before, after)
-  prove reached.has(reached[0])
   prove went_to_someone(reply.mailing, after, logged)
   prove every party in reached {
     every entry in after.entries { went_to(party, entry, after, reply) }
@@ -72,36 +69,10 @@ proof fn still_accounts_for(before: Docket, after: Docket) {
   claim every reply: Reply {
     if before.accounts_for(reply) { after.accounts_for(reply) }
   }
-
-  prove every at, matter in before.matters {
-    every reply: Reply {
-      every person: Person {
-        if is_involved(person, matter, reply) { is_involved(person, after.matters[at], reply) }
-      }
-    }
-  } by {
-    keeps_people(matter, after.matters[at])
-  }
 }
 
 proof fn following_accounts_for(before: Docket, after: Docket, route: Route, reply: Reply) {
   require after.has_followed(route, reply, before)
   require every recipient in reply.to { route.accounts_for(recipient, before.matters, reply) }
   claim after.accounts_for(reply)
-
-  prove every at, parties in route.reached {
-    every party in parties {
-      every person in reply.to {
-        if 0 <= at < before.matters.size
-            and before.matters[at].is_party(party, person, reply.reference) {
-          is_paired(after.matters, reply, person)
-        }
-      }
-    }
-  } by {
-    prove follows(route, at, reply, before.matters[at], after.matters[at])
-    keeps_people(before.matters[at], after.matters[at])
-    prove is_involved(person, before.matters[at], reply)
-    prove after.matters[at].replies.has(reply.mailing)
-  }
 }

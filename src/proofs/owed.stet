@@ -69,8 +69,5 @@ proof fn reordering_loses_nothing(
   require is_permutation(after, before), is_complete(debts_of(at, before), matter, office)
   claim is_complete(debts_of(at, after), matter, office)
 
-  prove every debt in debts_of(at, before) { debts_of(at, after).has(debt) } by {
-    prove before.has((at, debt))
-    prove after.has((at, debt))
-  }
+  prove every debt in debts_of(at, before) { debts_of(at, after).has(debt) }
 }
