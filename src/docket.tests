@@ -326,3 +326,15 @@ test "a reply to one legislator doesn't serve another with the same surname" {
   expect sorted_out(letters, ["R1,06,answer,{other},Tax"]) == "L1; R1 reply_to_nothing"
   expect sorted_out(letters, ["R1,06,answer,Al;{other},Tax"]) == "L1+R1; R1 reply_to_nothing"
 }
+
+test "a word of someone's own subject counts, though it's also their name" {
+  expect sorted_out(["L1,04,Mr Park,Park closure"], ["R1,06,answer,Mr Park,Road closure"])
+    == "L1; R1 reply_may_belong L1"
+}
+
+test "a name breaks a tie even if it's no constituent's" {
+  expect sorted_out(
+    ["L1,04,Rep. Di Fox,Tax,Sen. Ortiz", "L2,04,Al,Tax,Sen. Ortiz"],
+    ["R1,06,answer,Sen. Ortiz,Di Fox: tax"],
+  ) == "L1+R1, L2"
+}

@@ -36,6 +36,7 @@ test "people who share a home or a surname are told apart" {
 test "addresses tell namesakes apart, if they're of one kind" {
   expect compare("Ann Lee|4 Elm St", "Ann Lee|41 Elm St") == :namesake
   expect compare("Ann Lee|4 Elm St Apt 1", "Ann Lee|4 Elm St Apt 2") == :namesake
+  expect compare("Ann Lee|Apt 1", "Ann Lee|Apt 1, 4 Elm St") == :namesake
   expect compare("Ann Lee|4 Elm St", "Ann Lee|ann@example.org") == :likely
 }
 
