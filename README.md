@@ -73,12 +73,12 @@ The proofs start from the letters and replies as they were read, and end at the 
 | 3 | No letter or reply puts off a question's deadline, and no letter puts off a copy's or takes it off the list. A question's deadline is that of a letter in its matter, and a reminder's is used only if it came first or from a legislator. | Recognizing a reminder, and finding its matter |
 | 4 | Every letter is in exactly one matter. It joins one only if its writer is taken for the writer of an earlier letter there, and their name contradicts none of them. | That it joins the right one of that writer's matters |
 | 5 | A wait is ended only by a logged reply with that writer or legislator on its `to` or `cc` line, and a matter has no reply that went to none of its people. The writer waits for every question, and a letter's sender for each that it lists. A full answer ends the waits of those it's paired for. | Whether two entries are one person, except that different surnames or written-out first names never are. Matching subjects and references. Which questions a partial answer, a form or a copy covers, and which a reminder or a forwarded copy waits for. |
-| 5 | The table of what's owed has every matter's unanswered questions, and everyone who is waiting for an answer that exists. It has nothing else, and the most urgent comes first. Each row has the right date, matter, name and question or answer. | A row's address and days late or left, and the "about" in a legislator's row |
+| 5 | The table of what's owed has every matter's unanswered questions, and everyone who is waiting for an answer that exists. It has nothing else, and the most urgent comes first. Each row has the right date, matter, name and question or answer. | That each is listed just once, a row's address and days late or left, and the "about" in a legislator's row |
 | 6 | Each letter's deadline is the working day that the rules give: counted from its arrival, with the days for a direct or a forwarded letter, and one more if it missed the cutoff. A copy's is counted likewise, from the answer or the earliest waiting letter, whichever is later. | Reading the rules file and the dates, and the default rules |
 | 7 | Given the constituents that a reply is about, it reaches nobody else's matter through a legislator, unless that matter has the reply's reference. A matter that it doesn't reach is left as it was. | Finding whom a reply is about and passing that on, and which references a matter has |
 | 8 | For each person on a reply's `to` line, it's paired for them in a matter that they wrote or forwarded, or else it has a row under their name among the entries to check. That holds even if it's paired for someone else. | The doubt's wording, the matters that it names, and doubts about the `cc` line |
 
-Also only tested: reading the logs, `--as-of`, `--show matters`, and laying a table out as text or CSV. None of the rules relies on a check at run time. Positions in lists are checked as it runs, so a bug there would stop the report.
+Also only tested: reading the logs, `--as-of`, `--show matters`, and laying a table out as text or CSV. Checked at run time: that the rules file has a workday and allows at least one day for each duty, and that positions in lists are in range.
 
 - src/clerk.tests is a second, plain version of the rules, with listed questions, references, namesakes, replies to legislators, a cutoff and a holiday. Its three tables are compared with the program's on over 6,000 drawn pairs of logs. It's told what each name and subject means, so spellings, filler words and synonyms have their own tests.
 - src/model.tests follows one person's mail on one subject, and src/legislators.tests checks drawn replies against whom they're really about.

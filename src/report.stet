@@ -43,7 +43,8 @@ spec fn shows(row: Row, matter: Matter, debt: Debt) -> Bool {
     and row[3] == (if debt.party is :forwarder(person) { person.name } else { first.writer.name })
     and match debt.item {
       :answer(question) => question.is_empty() or row[5] == "answer: " + question
-      :copy_of(answer) => ("copy of " + answer.id).is_prefix_of(row[5])
+      :copy_of(answer) => row[5] == "copy of " + answer.id
+        or ("copy of " + answer.id + ", about ").is_prefix_of(row[5])
     }
 }
 
