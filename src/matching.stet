@@ -582,8 +582,11 @@ fn Directory.route_within(
 
   recipients = reply.to + reply.cc
   var route = Route {}
-  for choice in as_writer {
+  for at, choice in as_writer {
     invariant route.unplaced.is_empty()
+
+    // Each writer who was placed stays reached, so the loop below needn't report them.
+    invariant reaches_writers(route.reached, as_writer[..at])
 
     if choice is :one(matter) { route.reached[matter] = [:writer] }
   }
