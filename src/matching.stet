@@ -604,7 +604,9 @@ fn Directory.route_within(
     is_addressee = at < reply.to.size
     (forwarded, miss) =
       @place_forwarder(matters, reply, scope, route.reached, recipient, as_writer[at], is_addressee)
+    spec before = route.reached
     add_forwarder(edit route.reached, forwarded, matters, reply, recipient)
+    proof still_reaches(before, route.reached, matters, reply)
 
     // Staff are often on the cc line, so a stranger there is no cause for doubt.
     if forwarded.is_empty() and miss is some(reason) and (is_addressee or reason != :nothing) {
@@ -618,5 +620,17 @@ fn Directory.route_within(
 spec fn reaches_writers(reached: Map<Int, List<Party>>, as_writer: [Choice]) -> Bool {
   every choice in as_writer {
     if choice is :one(at) { reached.get(at) is some(parties) and parties.has(:writer) }
+  }
+}
+
+proof fn still_reaches(
+  before: Map<Int, List<Party>>,
+  after: Map<Int, List<Party>>,
+  matters: [Matter],
+  reply: Reply,
+) {
+  require keeps_all(before, after)
+  claim every person in reply.to {
+    if reaches(before, person, matters, reply) { reaches(after, person, matters, reply) }
   }
 }
