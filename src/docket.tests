@@ -338,3 +338,18 @@ test "a name breaks a tie even if it's no constituent's" {
     ["R1,06,answer,Sen. Ortiz,Di Fox: tax"],
   ) == "L1+R1, L2"
 }
+
+test "a copy of a reply that wasn't paired ends nobody's wait" {
+  unpaired = each("ack,Al,Your letter", "answer,Al,Rent")
+  expect sorted_out(
+    ["L1,04,Al,Tax,Sen. Ortiz"],
+    ["R1,05,answer,Al,Tax", "R2,06,{unpaired}", "R3,08,copy,Sen. Ortiz,Tax,,,R2"],
+  ).starts_with("L1+R1; ")
+}
+
+test "a copy of an old answer doesn't pass for the answer to a letter that quotes it" {
+  expect sorted_out(
+    ["L1,04,Al,Tax", "L2,06,Al,Rent,Sen. Ortiz,,R1"],
+    ["R1,05,answer,Al,Tax", "R2,07,answer,Al,Rent", "R3,08,copy,Sen. Ortiz,Tax,,,R1"],
+  ) == "L1+R1 closed, L2+R2; R3 reply_to_nothing"
+}

@@ -45,3 +45,16 @@ test "a legislator is owed the answer to a later question, unless their letter l
   expect debts(["L1,04,Al,Tax,Sen. Ortiz", later], replies) == "R2 to Sen. Ortiz by 2027-01-15"
   expect debts(["L1,04,Al,Tax,Sen. Ortiz,Tax", later], replies) == ""
 }
+
+test "a copy of a copy, or of a resent answer, is a copy of that answer alone" {
+  again = each("copy,Al,Tax,,,R1", "answer,Al,Tax,,why")
+  expect debts(
+    ["L1,04,Al,Tax,Sen. Ortiz,Why?; When?"],
+    [
+      "R1,05,answer,Al,Tax,,why",
+      "R2,06,answer,Al,Tax,,when",
+      "R3,07,{again}",
+      "R4,08,copy,Sen. Ortiz,Tax,,,R3",
+    ],
+  ) == "R2 to Sen. Ortiz by 2027-01-13"
+}
