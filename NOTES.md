@@ -38,7 +38,7 @@ Where SPEC.md is silent, the program errs toward "still waiting".
 - A new question in a plain letter has its own deadline. One in a reminder has the matter's, even if that has passed.
 - A forwarded copy brings the matter's deadlines forward if its own is sooner.
 - A legislator is owed each answer in a matter that they forwarded, even to a question that's asked later, or else those to the questions that their letter lists. If only the legislator was answered, the writer is owed the copy.
-- A copy that cites an acknowledgment ends nobody's wait, and is shown for checking. One that cites a paired reply reaches only the matters that have that reply or cite it.
+- A copy that cites a logged reply reaches only the matters that have that reply, and covers no question that the reply didn't. So a copy of an acknowledgment, or of a reply that wasn't paired, ends nobody's wait, and is shown for checking.
 - A legislator is anyone who forwards a letter in the report, or has the title of senator, representative or councillor. Every other writer in the report is a constituent, even one whose letter came after the reply.
 - A reply is about each constituent whom its subject names or, unless it's a form, who is on its `to` or `cc` line. Through a legislator it reaches only their matters, and those that its reference points to. It still has to fit.
 - If it then fits nothing for a legislator on its `to` line, it's listed under their name, with the matters that they had by then forwarded for those constituents. If there are none, it "fits no letter".

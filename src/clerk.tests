@@ -53,7 +53,7 @@ fn overlap(subject: Str, others: [Text]) -> Overlap {
 }
 
 data Filed { id: Text, letter: Incoming }
-data Sent { id: Text, reply: Outgoing }
+data Sent { id: Text, reply: Outgoing, covered: List<Bool> = [] }
 data Question { text: Text, is_subject: Bool, due: Int, answer: Sent? = none }
 
 // A wait that hasn't ended. With no legislator, it's the writer's.
@@ -113,7 +113,8 @@ fn Matter.add_letter(edit self, filed: Filed, due: Int) {
   }
 }
 
-fn Matter.is_covered(self, question: Question, reply: Outgoing) -> Bool {
+fn Matter.is_covered(self, at: Int, reply: Outgoing) -> Bool {
+  question = @questions[at]
   is_named = reply.answers.items().has(question.text)
   is_included = is_named or reply.answers == :unlisted
   cited = reply.cites.logged()
@@ -122,7 +123,8 @@ fn Matter.is_covered(self, question: Question, reply: Outgoing) -> Bool {
     :answer => is_included
     :form => is_named or question.is_subject
     :resent if @has_answer(cited) => question.answer?.id == cited
-    :resent if @replies.any(each => each.id == cited and each.reply.kind == :ack) => false
+    :resent if @replies.any(each => each.id == cited) =>
+      @replies.any(each => each.id == cited and each.covered.get(at) == true)
     :resent => question.answer is not none and is_included
   }
 }
@@ -130,14 +132,14 @@ fn Matter.is_covered(self, question: Question, reply: Outgoing) -> Bool {
 // Returns whether it settled anything.
 fn Matter.add_reply(edit self, sent: Sent, reached: [Who?]) -> Bool {
   before = copy self
-  covered = @questions.map(question => @is_covered(question, sent.reply))
+  covered = List.filled_by(@questions.size, at => @is_covered(at, sent.reply))
   for at, edit question in @questions {
     if covered[at] and question.answer is none { question.answer = sent }
   }
 
   @waits.retain(wait => not (covered[wait.question] and reached.has(wait.legislator)))
   has_settled = self != before
-  @replies.push(sent)
+  @replies.push(Sent { ..sent, covered })
   has_settled
 }
 
@@ -167,11 +169,13 @@ fn choose(fits: [Fit]) -> Choice {
 
 data Clerk {
   letter_ids: List<Text>,
+  replies: List<Sent>,
   legislators: List<Who>,
   constituents: List<Who>,
   matters: List<Matter> = [],
   forwarded: List<(Who, Int)> = [],  // who forwarded which matter, in the order that they did
   doubts: List<Text> = [],
+  current: Text = "",  // the id of the reply that's being filed
 }
 
 fn Clerk.positions(self) -> List<Int> { List.filled_by(@matters.size, at => at) }
@@ -245,9 +249,10 @@ fn Clerk.file_letter(edit self, filed: Filed) {
 
 fn Clerk.reply_citation(self, matter: Matter, reply: Outgoing) -> Citation {
   cited = reply.cites.logged()
-  citation = @citation(matter, cited)
-  is_paired = @matters.any(other => other.replies.any(each => each.id == cited))
-  if citation == :nothing and reply.kind == :resent and is_paired { :elsewhere } else { citation }
+  is_copy_of_reply =
+    reply.kind == :resent and cited != @current and @replies.any(each => each.id == cited)
+  if is_copy_of_reply and not matter.replies.any(each => each.id == cited) { return :elsewhere }
+  @citation(matter, cited)
 }
 
 fn Clerk.choose_written_by(self, who: Who, reply: Outgoing) -> Choice {
@@ -313,6 +318,7 @@ fn Clerk.unpaired(self, choice: Choice) -> Text {
 
 fn Clerk.file_reply(edit self, sent: Sent) {
   reply = sent.reply
+  @current = sent.id
   recipients = reply.addressees() + if reply.cc is some(who) { [who] } else { [] }
   about = @about(reply, recipients)
   in_scope = @positions().filter(
@@ -441,6 +447,7 @@ pub fn expected(mail: Mail) -> Tables {
   legislators = Who.all.filter(who => who == :ortiz or mail.letters.any(each => each.via == who))
   var clerk = Clerk {
     letter_ids: letters.map(each => each.id),
+    replies,
     legislators,
     constituents: mail.letters.map(each => each.from).filter(who => not legislators.has(who)),
   }

@@ -168,7 +168,8 @@ pub fn Docket.new(letters: [Letter], replies: [Reply]) -> Docket {
   departures =
     replies.sorted_by(each => (each.mailing.sent, Int(each.mailing.kind), each.mailing.id[..]))
 
-  var docket = Docket { directory: Directory(letters), logged: proof_only(replies) }, next_reply = 0
+  var docket = Docket { directory: Directory(letters, replies), logged: proof_only(replies) }
+  var next_reply = 0
   for at, letter in arrivals {
     invariant every other: Letter {
       times_filed(docket.matters, other) == arrivals[..at].count(each => each == other)

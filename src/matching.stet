@@ -11,6 +11,7 @@ type Profile {
   writer: List<Person> = [],  // each way that the writer has been logged
   topics: List<Topic> = [],
   letter_ids: Set<Reference> = Set(),
+  reply_ids: Set<Reference> = Set(),
   other_references: Set<Reference> = Set(),  // Other matters may have these too.
   has_case_number: Bool,
 }
@@ -28,7 +29,7 @@ fn Profile.likeness_of(self, person: Person) -> Likeness {
 
 pub type Directory {
   all_letter_ids: Set<Reference>,
-  paired_reply_ids: Set<Reference> = Set(),
+  all_reply_ids: Set<Reference>,
   people: People,
   profiles: List<Profile> = [],
   by_writer: Map<Text, Set<Int>> = Map(),  // The keys of these two are surnames.
@@ -102,9 +103,10 @@ fn choose(candidates: [Candidate]) -> Choice {
   :missed(near_miss(candidates.filter(each => each.verdict == :near).map(each => each.matter)))
 }
 
-pub fn Directory.new(letters: [Letter]) -> Directory {
+pub fn Directory.new(letters: [Letter], replies: [Reply]) -> Directory {
   Directory {
     all_letter_ids: Set.of(letters.map(letter => Reference(letter.id))),
+    all_reply_ids: Set.of(replies.map(reply => Reference(reply.mailing.id))),
     people: People(letters),
   }
 }
@@ -143,26 +145,27 @@ pub fn Directory.add_letter(edit self, matter: Int, letter: Letter) {
 
 // Records that a reply joined a matter, since later mail may quote its id or its number.
 pub fn Directory.add_reply(edit self, matter: Int, reply: Reply) {
-  @paired_reply_ids.add(Reference(reply.mailing.id))
-  edit references = @profiles[matter].other_references
-  references.add(Reference(reply.mailing.id))
-  if reply.reference is some(reference) { references.add(reference) }
+  edit profile = @profiles[matter]
+  profile.reply_ids.add(Reference(reply.mailing.id))
+  if reply.reference is some(reference) { profile.other_references.add(reference) }
 }
 
 fn Directory.citation(self, profile: Profile, reference: Reference?) -> Citation {
   cited = reference else return :nothing
   if profile.letter_ids.has(cited) { return :letter_id }
-  if profile.other_references.has(cited) { return :shared_number }
+  if profile.reply_ids.has(cited) or profile.other_references.has(cited) { return :shared_number }
   if profile.has_case_number or @all_letter_ids.has(cited) { :another_matter } else { :nothing }
 }
 
-// A copy belongs only where the reply that it cites went.
+// A copy belongs only where the reply that it cites went. Some logs repeat a row's own id there.
 fn Directory.citation_by(self, profile: Profile, reply: Reply) -> Citation {
   citation = @citation(profile, reply.reference)
-  is_copy_of_paired = reply.mailing.kind == :copy_of_answer
+  is_copy_of_anothers = reply.mailing.kind == :copy_of_answer
     and reply.reference is some(cited)
-    and @paired_reply_ids.has(cited)
-  if citation == :nothing and is_copy_of_paired { :another_matter } else { citation }
+    and @all_reply_ids.has(cited)
+    and not profile.reply_ids.has(cited)
+    and cited != Reference(reply.mailing.id)
+  if is_copy_of_anothers and citation != :letter_id { :another_matter } else { citation }
 }
 
 // Returns the matters whose writer may be this person, with the evidence for each.
@@ -298,7 +301,9 @@ spec fn Directory.is_meant(self, matter: Int, reply: Reply, scope: Scope) -> Boo
   theirs.has(matter)
     or (reply.reference is some(cited)
       and @profiles.get(matter) is some(profile)
-      and (profile.letter_ids.has(cited) or profile.other_references.has(cited)))
+      and (profile.letter_ids.has(cited)
+        or profile.reply_ids.has(cited)
+        or profile.other_references.has(cited)))
 }
 
 // Whether a reply may reach this matter through a legislator.

@@ -32,6 +32,7 @@ pub type Matter {
   pub readonly entries: List<Entry> = [],
   pub readonly questions: List<Question> = [],
   pub readonly replies: List<Mailing> = [],
+  covered_by: Map<Reference, Set<Int>> = Map(),  // each reply's questions, for a copy that cites it
 }
   // The letters are in order of arrival, so the first is the earliest.
   claim every late in 0..@entries.size {
@@ -297,26 +298,27 @@ fn Matter.is_named(self, question: Question, name: Wording) -> Bool {
     )
 }
 
-fn Matter.is_covered(self, question: Question, reply: Reply) -> Bool {
+fn Matter.is_covered(self, at: Int, reply: Reply) -> Bool {
+  question = @questions[at]
   is_named = reply.answers.any(name => @is_named(question, name))
   match reply.mailing.kind {
     :acknowledgment => false
     :answer => is_named or reply.answers.is_empty()
     :form => is_named or question.is_subject
     :copy_of_answer => {
+      if question.answer is none { return false }
       if @has_answer_cited_by(reply) { return question.has_answer_cited_by(reply) }
-      if @has_acknowledgment_cited_by(reply) { return false }
-      question.answer is not none and (is_named or reply.answers.is_empty())
+      if reply.reference is some(cited) and @covered_by.get(cited) is some(covered) {
+        return covered.has(at)
+      }
+
+      is_named or reply.answers.is_empty()
     }
   }
 }
 
 pub fn Matter.has_answer_cited_by(self, reply: Reply) -> Bool {
   @questions.any(question => question.has_answer_cited_by(reply))
-}
-
-fn Matter.has_acknowledgment_cited_by(self, reply: Reply) -> Bool {
-  @replies.any(each => each.kind == :acknowledgment and reply.reference == Reference(each.id))
 }
 
 fn Question.has_answer_cited_by(self, reply: Reply) -> Bool {
@@ -396,7 +398,12 @@ pub fn Matter.add_reply(edit self, reply: Reply, reached: [Party]) -> Bool {
   }
 
   @replies.push(reply.mailing)
-  is_covered = @questions.map(question => @is_covered(question, reply))
+  is_covered = List.filled_by(@questions.size, at => @is_covered(at, reply))
+  edit covered = @covered_by.get_or_insert(Reference(reply.mailing.id), Set())
+  for at in 0..is_covered.size {
+    if is_covered[at] { covered.add(at) }
+  }
+
   questions = List.filled_by(@questions.size, at => if is_covered[at] {
     @questions[at].answered_by(reply.mailing)
   } else {
