@@ -353,3 +353,30 @@ test "a copy of an old answer doesn't pass for the answer to a letter that quote
     ["R1,05,answer,Al,Tax", "R2,07,answer,Al,Rent", "R3,08,copy,Sen. Ortiz,Tax,,,R1"],
   ) == "L1+R1 closed, L2+R2; R3 reply_to_nothing"
 }
+
+test "a letter's id rules out another's matter, even if their letter quotes it" {
+  expect sorted_out(
+    ["L1,04,Ann Lee,Tax", "L2,05,Bo Ray,Rent,Sen. Ortiz,,L1"],
+    ["R1,07,answer,Ann Lee; Sen. Ortiz,Tax,,,L1"],
+  ) == "L1+R1 closed, L2; R1 reply_to_nothing"
+}
+
+test "an answer that cites a letter doesn't go where a reply has the same number" {
+  expect sorted_out(
+    ["1,04,Ann Lee,Tax,Sen. Ortiz", "2,04,Bo Ray,Rent"],
+    ["2,05,ack,Ann Lee,Tax", "3,07,answer,Sen. Ortiz,Bo Ray: rent,,,2"],
+  ) == "2, 1+2; 3 reply_to_nothing"
+}
+
+test "a number that's both a letter's and a reply's doesn't decide for the letter" {
+  letters = ["1,04,Ann Lee,Tax,Sen. Ortiz", "2,04,Bo Ray,Rent,Sen. Ortiz"]
+  (to_bo, to_ann) = ("1,05,answer,Bo Ray,Rent", "2,06,answer,Ann Lee,Tax")
+  expect sorted_out(letters, [to_bo, to_ann, "3,07,copy,Sen. Ortiz,Ann Lee: tax,,,2"])
+    == "1+2+3 closed, 2+1"
+  expect sorted_out(letters, [to_bo, to_ann, "3,07,copy,Sen. Ortiz,,,,2"])
+    == "1+2, 2+1; 3 reply_fits_several 1 2"
+  expect sorted_out(
+    ["1,04,Al,Tax", "2,04,Al,Rent", "3,08,Al,Reminder: tax,,,2"],
+    ["2,05,answer,Al,Tax"],
+  ) == "1+3+2, 2"
+}
