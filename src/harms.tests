@@ -5,6 +5,7 @@ import ./drawn { Mail, Outgoing }
 import ./logs
 import ./matter { Matter, Question }
 import ./office { Office }
+import ./samples
 
 fn docket_of(mail: Mail) -> Docket {
   office = Office.parse(drawn.rules)
@@ -46,4 +47,46 @@ test "whatever ends a wait has the answer in it, or is a copy of something that 
       }
     }
   })
+}
+
+test "a reply that cites a letter is in no matter but that letter's" {
+  for_busy_mail(mail => {
+    for matter in docket_of(mail).matters {
+      for mailing in matter.replies {
+        reply = mail.reply_with_id(mailing.id) else panic("it was logged")
+        if reply.cites is :letter(row) and row < mail.letters.size {
+          expect matter.entries.any(entry => entry.letter.id == drawn.letter_id(row))
+        }
+      }
+    }
+  })
+}
+
+fn sorted_out(letters: [Text], replies: [Text]) -> Docket {
+  Docket(samples.letters(letters.map(row => row[..])), samples.replies(replies.map(row => row[..])))
+}
+
+type Shift = Int where 0 <= it <= 2
+type CopySent = unsent | citing_letter | citing_answer
+data Numbered { is_answered: Bool, copy_sent: CopySent }
+
+test "logs that use the same numbers mix nobody up" (cases: [Numbered; 3], shift: Shift) {
+  names = ["Ann Lee", "Bo Ray", "Cy Diaz"]
+  var letters = List<Text>(), replies = List<Text>()
+  for at, case in cases {
+    answer = (at + shift) % 3
+    letters.push("{at},04,{names[at]},Tax,Sen. Ortiz")
+    if not case.is_answered { continue }
+    replies.push("{answer},06,answer,{names[at]},Tax,,,{at}")
+    if case.copy_sent == :unsent { continue }
+    cited = if case.copy_sent == :citing_letter { at } else { answer }
+    replies.push("9{at},07,copy,Sen. Ortiz,{names[at]}: tax,,,{cited}")
+  }
+
+  docket = sorted_out(letters, replies)
+  expect docket.doubts.is_empty()
+  for at, case in cases {
+    expect docket.matters[at].is_answered() == case.is_answered
+    expect docket.matters[at].is_closed() == (case.is_answered and case.copy_sent != :unsent)
+  }
 }

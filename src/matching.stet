@@ -295,15 +295,21 @@ fn Directory.scope_of(self, constituents: [Person]) -> Scope {
   :only(theirs)
 }
 
+// Whether the reply's reference is this matter's. Quoting a letter's id doesn't make it so.
+spec fn Directory.is_cited_by(self, profile: Profile, reply: Reply) -> Bool {
+  cited = reply.reference else return false
+  if profile.letter_ids.has(cited) { return true }
+  if @all_letter_ids.has(cited) {
+    return reply.mailing.kind == :copy_of_answer and profile.reply_ids.has(cited)
+  }
+
+  profile.reply_ids.has(cited) or profile.other_references.has(cited)
+}
+
 // The reply is about nobody, or about this matter's writer, or else its reference is the matter's.
 spec fn Directory.is_meant(self, matter: Int, reply: Reply, scope: Scope) -> Bool {
   :only(theirs) = scope else return true
-  theirs.has(matter)
-    or (reply.reference is some(cited)
-      and @profiles.get(matter) is some(profile)
-      and (profile.letter_ids.has(cited)
-        or profile.reply_ids.has(cited)
-        or profile.other_references.has(cited)))
+  theirs.has(matter) or (@profiles.get(matter) is some(profile) and @is_cited_by(profile, reply))
 }
 
 // Whether a reply may reach this matter through a legislator.
