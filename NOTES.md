@@ -30,7 +30,8 @@ Where SPEC.md is silent, the program errs toward "still waiting".
 - Nobody is taken for a matter's writer if their name contradicts any of its letters, so "A. Lee" doesn't link Ann Lee to Al Lee.
 - An e-mail address and a postal one neither agree nor differ. A legislator is also known by title and surname, at any address.
 - Two subjects match if one has all of the other's key words. Case, accents, order, plurals and English filler such as "Re: your letter of 4 May" don't count.
-- A reference to a letter's id outweighs subject and address, but the name still has to fit. It rules out every other matter.
+- A reference to a letter's id outweighs subject and address, but the name still has to fit. It rules out every other matter, even one that quotes that id.
+- If a letter and a reply have the same id, a later letter or a copy that cites it may mean either, and neither is the better reference. Any other reply means the letter.
 - A case number pairs a reply whatever its subject, but doesn't merge letters on different subjects. If a matter's first letter has one, mail with another number is kept apart.
 - Of several matters that fit, the better reference wins, then subject, then person, then the one that's still waiting. In a tie, a reply answers none, and a letter opens its own matter.
 - A reminder with no subject joins its writer's one unanswered matter, or their only matter. One that fits nothing opens a matter, counted from its own arrival, and is shown for checking.

@@ -183,6 +183,7 @@ fn Clerk.positions(self) -> List<Int> { List.filled_by(@matters.size, at => at) 
 fn Clerk.citation(self, matter: Matter, cited: Str) -> Citation {
   if cited.is_empty() { return :nothing }
   if matter.letters.any(each => each.id == cited) { return :letter }
+  if @letter_ids.has(cited) { return :elsewhere }
   if matter.letters.any(each => each.letter.cites.logged() == cited) { return :number }
   if matter.replies.any(each => each.id == cited or each.reply.cites.logged() == cited) {
     return :number
@@ -190,7 +191,7 @@ fn Clerk.citation(self, matter: Matter, cited: Str) -> Citation {
 
   first = matter.letters[0].letter.cites.logged()
   has_number = not first.is_empty() and not @letter_ids.has(first)
-  if has_number or @letter_ids.has(cited) { :elsewhere } else { :nothing }
+  if has_number { :elsewhere } else { :nothing }
 }
 
 fn Clerk.names(self, matters: [Int]) -> Text {

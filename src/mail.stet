@@ -39,6 +39,8 @@ pub data Reply {
   reference: Reference?,
 }
 
+pub fn Reply.is_copy(self) -> Bool { @mailing.kind == :copy_of_answer }
+
 pub fn Mailing.can_answer(self, received: Moment) -> Bool {
   @kind != :acknowledgment and received <= @sent
 }

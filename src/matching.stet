@@ -55,6 +55,11 @@ pub type Miss = tie(List<Int>) | near(List<Int>) | nothing
 // What a reference says about a matter, from the worst sign to the best.
 type Citation = another_matter | nothing | shared_number | letter_id
 
+// Only an id that both logs use can be one matter's letter and another's reply. It may mean either.
+fn Citation.rank(self) -> Int {
+  Int(if self == :letter_id { Citation.shared_number } else { self })
+}
+
 data Evidence { citation: Citation, overlap: Overlap, likeness: Likeness }
 type Verdict = no | near | sure
 
@@ -74,7 +79,7 @@ fn Evidence.verdict(self) -> Verdict { verdict(@citation, @overlap, @likeness) }
 data Candidate { matter: Int, verdict: Verdict, rank: List<Int> }
 
 fn Evidence.rank(self, is_waiting: Bool) -> List<Int> {
-  [Int(@citation), Int(@overlap), Int(@likeness), Int(is_waiting)]
+  [@citation.rank(), Int(@overlap), Int(@likeness), Int(is_waiting)]
 }
 
 // Returns the sure candidates that share the highest rank.
@@ -150,17 +155,25 @@ pub fn Directory.add_reply(edit self, matter: Int, reply: Reply) {
   if reply.reference is some(reference) { profile.other_references.add(reference) }
 }
 
-fn Directory.citation(self, profile: Profile, reference: Reference?) -> Citation {
+// Letters and copies cite replies, so for them a letter's id may be a reply's as well.
+fn Directory.citation(
+  self,
+  profile: Profile,
+  reference: Reference?,
+  cites_replies: Bool,
+) -> Citation {
   cited = reference else return :nothing
   if profile.letter_ids.has(cited) { return :letter_id }
-  if profile.reply_ids.has(cited) or profile.other_references.has(cited) { return :shared_number }
-  if profile.has_case_number or @all_letter_ids.has(cited) { :another_matter } else { :nothing }
+  has_reply = profile.reply_ids.has(cited)
+  if @all_letter_ids.has(cited) and not (has_reply and cites_replies) { return :another_matter }
+  if has_reply or profile.other_references.has(cited) { return :shared_number }
+  if profile.has_case_number { :another_matter } else { :nothing }
 }
 
 // A copy belongs only where the reply that it cites went. Some logs repeat a row's own id there.
 fn Directory.citation_by(self, profile: Profile, reply: Reply) -> Citation {
-  citation = @citation(profile, reply.reference)
-  is_copy_of_anothers = reply.mailing.kind == :copy_of_answer
+  citation = @citation(profile, reply.reference, cites_replies: reply.is_copy())
+  is_copy_of_anothers = reply.is_copy()
     and reply.reference is some(cited)
     and @all_reply_ids.has(cited)
     and not profile.reply_ids.has(cited)
@@ -224,7 +237,11 @@ pub fn Directory.matter_for_letter(self, matters: [Matter], letter: Letter) -> C
     letter.reference
   }
 
-  found = @written_by(letter.writer, topic_of(letter), profile => @citation(profile, reference))
+  found = @written_by(
+    letter.writer,
+    topic_of(letter),
+    profile => @citation(profile, reference, cites_replies: true),
+  )
   choose(found.map(((matter, evidence)) => Candidate {
     matter,
     verdict: letter_verdict(letter, matters[matter], evidence),
@@ -317,7 +334,12 @@ fn Directory.is_in_scope(self, matter: Int, reply: Reply, scope: Scope) -> Bool 
   claim result == @is_meant(matter, reply, scope)
 
   :only(theirs) = scope else return true
-  theirs.has(matter) or @citation(@profiles[matter], reply.reference) is :shared_number | :letter_id
+  theirs.has(matter)
+    or @citation(
+      @profiles[matter],
+      reply.reference,
+      cites_replies: reply.is_copy(),
+    ) is :shared_number | :letter_id
 }
 
 spec fn has_forwarded(legislator: Person, at: Int, matters: [Matter]) -> Bool {
@@ -370,7 +392,7 @@ fn Directory.forwarded_by(
     found.push(Candidate {
       matter,
       verdict: :sure,
-      rank: [Int(citation), Int(names_writer), Int(is_waiting)],
+      rank: [citation.rank(), Int(names_writer), Int(is_waiting)],
     })
   }
 
