@@ -380,3 +380,19 @@ test "a number that's both a letter's and a reply's doesn't decide for the lette
     ["2,05,answer,Al,Tax"],
   ) == "1+3+2, 2"
 }
+
+test "an answer to a legislator's own letter isn't credited to a constituent" {
+  forwarded = "L1,04,Ann Lee,Tax,Sen. Maria Ortiz"
+  senator = each("Sen. Ortiz", "Senator M. Ortiz", "Sen. Maria Ortiz <2 Main St>")
+  answer = "R1,07,answer,{senator},Tax"
+  own = "05,Sen. Maria Ortiz <1 Capitol Sq>"
+  expect sorted_out([forwarded, "L2,{own},Tax"], [answer]) == "L1, L2+R1 closed"
+  expect sorted_out([forwarded, "L2,{own},Tax refund", "L3,{own},Tax appeal"], [answer])
+    == "L1, L2, L3; L3 letter_may_belong L2; R1 reply_fits_several L2 L3"
+}
+
+test "an answer under a constituent's case number isn't credited to the legislator's own letter" {
+  letters = ["L1,04,Ann Lee,Tax,Sen. Ortiz,,C1", "L2,05,Sen. Ortiz,Tax"]
+  expect sorted_out(letters, ["R1,07,answer,Sen. Ortiz,Tax,,,C1"]) == "L1+R1, L2"
+  expect sorted_out(letters, ["R1,07,answer,Ann Lee,Tax,Sen. Ortiz,,C1"]) == "L1+R1 closed, L2"
+}
