@@ -90,3 +90,29 @@ test "logs that use the same numbers mix nobody up" (cases: [Numbered; 3], shift
     expect docket.matters[at].is_closed() == (case.is_answered and case.copy_sent != :unsent)
   }
 }
+
+table Senator  | logged: Str {
+  surname_only | "Sen. Ortiz"
+  initial      | "Senator M. Ortiz"
+  at_capitol   | "Sen. Maria Ortiz <1 Capitol Sq>"
+  at_home      | "Sen. Maria Ortiz <2 Main St>"
+}
+
+test "a legislator's own letters and their constituents' get the answers that are theirs" (
+  wrote_as: Senator,
+  forwarded_as: Senator,
+  addressed_as: Senator,
+  wrote_twice: Bool,
+  cites_case: Bool,
+) {
+  var letters: List<Text> = [
+    "L1,04,Ann Lee,Tax,{forwarded_as.logged},,C1",
+    "L2,05,{wrote_as.logged},Tax refund",
+  ]
+  if wrote_twice { letters.push("L3,05,{addressed_as.logged},Tax appeal") }
+  reference = if cites_case { "C1" } else { "" }
+  docket = sorted_out(letters, ["R1,07,answer,{addressed_as.logged},Tax,,,{reference}"])
+  expect docket.matters[0].is_answered() == cites_case
+  expect docket.matters[1].is_answered() == (not cites_case and not wrote_twice)
+  expect docket.doubts.any(doubt => doubt.id == "R1") == (not cites_case and wrote_twice)
+}
