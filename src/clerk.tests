@@ -257,9 +257,13 @@ fn Clerk.reply_citation(self, matter: Matter, reply: Outgoing) -> Citation {
 }
 
 fn Clerk.choose_written_by(self, who: Who, reply: Outgoing) -> Choice {
+  cites_forwarded = @forwarded.any(
+    ((via, at)) => via == who and @reply_citation(@matters[at], reply) is :number | :letter
+  )
   choose(@positions().map(at => {
     matter = @matters[at]
-    citation = @reply_citation(matter, reply)
+    var citation = @reply_citation(matter, reply)
+    if cites_forwarded and citation == :nothing { citation = :elsewhere }
     subject = overlap(reply.subject_line(), matter.subjects())
     person = likeness(who, matter.writer())
     urgency = if matter.is_waiting(none) { 2 } else { Int(not matter.waits.is_empty()) }
@@ -349,7 +353,7 @@ fn Clerk.file_reply(edit self, sent: Sent) {
         } else {
           best.last_items(1)
         }
-      } else if not is_writer {
+      } else if not is_writer and (choice.best.is_empty() or not about.is_empty()) {
         if best.size > 1 { choice.best = best } else { served = best }
       }
 

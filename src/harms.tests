@@ -114,5 +114,7 @@ test "a legislator's own letters and their constituents' get the answers that ar
   docket = sorted_out(letters, ["R1,07,answer,{addressed_as.logged},Tax,,,{reference}"])
   expect docket.matters[0].is_answered() == cites_case
   expect docket.matters[1].is_answered() == (not cites_case and not wrote_twice)
-  expect docket.doubts.any(doubt => doubt.id == "R1") == (not cites_case and wrote_twice)
+  is_told_by_address = addressed_as is :at_capitol | :at_home and addressed_as != wrote_as
+  expect docket.doubts.any(doubt => doubt.id == "R1")
+    == (not cites_case and wrote_twice and not is_told_by_address)
 }

@@ -55,6 +55,8 @@ pub type Miss = tie(List<Int>) | near(List<Int>) | nothing
 // What a reference says about a matter, from the worst sign to the best.
 type Citation = another_matter | nothing | shared_number | letter_id
 
+fn Citation.is_match(self) -> Bool { self is :shared_number | :letter_id }
+
 // Only an id that both logs use can be one matter's letter and another's reply. It may mean either.
 fn Citation.rank(self) -> Int {
   Int(if self == :letter_id { Citation.shared_number } else { self })
@@ -258,7 +260,18 @@ fn Directory.matter_for_reply(self, matters: [Matter], reply: Reply, recipient: 
   proved require @describes(matters)
   claim is_own_matter(result, matters, reply, recipient)
 
-  found = @written_by(recipient, reply.subject.topic, profile => @citation_by(profile, reply))
+  // The number of a matter that they forwarded beats a letter of their own that doesn't have it.
+  cites_forwarded = reply.reference is not none
+    and not @forwarded_where(
+      matters,
+      recipient,
+      matter => @citation_by(@profiles[matter], reply).is_match(),
+    ).is_empty()
+  found = @written_by(recipient, reply.subject.topic, profile => {
+    citation = @citation_by(profile, reply)
+    if cites_forwarded and citation == :nothing { :another_matter } else { citation }
+  })
+
   choose(found.map(((matter, evidence)) => Candidate {
     matter,
     verdict: evidence.verdict(),
@@ -334,12 +347,7 @@ fn Directory.is_in_scope(self, matter: Int, reply: Reply, scope: Scope) -> Bool 
   claim result == @is_meant(matter, reply, scope)
 
   :only(theirs) = scope else return true
-  theirs.has(matter)
-    or @citation(
-      @profiles[matter],
-      reply.reference,
-      cites_replies: reply.is_copy(),
-    ) is :shared_number | :letter_id
+  theirs.has(matter) or @citation(@profiles[matter], reply.reference, reply.is_copy()).is_match()
 }
 
 spec fn has_forwarded(legislator: Person, at: Int, matters: [Matter]) -> Bool {
@@ -418,7 +426,7 @@ fn Directory.matters_for_legislator(
   reply: Reply,
   scope: Scope,
   recipient: Person,
-  is_writer: Bool,
+  is_for_own_letter: Bool,
 ) -> List<Int> {
   claim if succeeds {
     every matter in result {
@@ -435,7 +443,7 @@ fn Directory.matters_for_legislator(
     return if is_waiting { best } else { [latest] }
   }
 
-  if is_writer { return [] }  // It answers the legislator's own letter.
+  if is_for_own_letter { return [] }
   if best.size > 1 { fail Miss.tie(best) }
   best
 }
@@ -542,7 +550,7 @@ fn Directory.place_forwarder(
       reply,
       scope,
       recipient,
-      is_writer: miss is none,
+      is_for_own_letter: miss is none or (miss is some(:tie(_)) and scope == :about_nobody),
     ) catch reason {
       miss = reason
       []

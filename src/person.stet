@@ -14,7 +14,7 @@ pub type Likeness =
   | different
   | namesake  // The names fit, but the addresses differ.
   | possible  // The names fit, as "A. Lee" fits "Ann Lee", and the addresses can't be compared.
-  | likely    // The names are the same, and the addresses can't be compared.
+  | likely    // The names are the same and no address differs, or it's one title of office.
   | certain   // The names fit, and the address is the same.
 
 type Name { title: Title?, given: List<Text>, surname: Text, suffix: Text? }
@@ -182,9 +182,12 @@ pub fn Person.likeness(self, other: Person) -> Likeness {
   claim if @contradicts(other) { result == :different }
 
   if not @parts.fits(other.parts) { return :different }
-  if is_same_place(@place, other.place) is some(is_same) {
-    return if is_same { :certain } else { :namesake }
-  }
+  is_same_address = is_same_place(@place, other.place)
+  if is_same_address == true { return :certain }
+
+  // A legislator has several offices, and is often logged by title and surname alone.
+  if @has_title_of_office() and other.parts.title == @parts.title { return :likely }
+  if is_same_address == false { return :namesake }
 
   is_same_name =
     @parts.given.first() == other.parts.given.first() and @parts.suffix == other.parts.suffix
@@ -214,13 +217,8 @@ pub spec fn Person.is_taken_for(self, other: Person, has_reference: Bool) -> Boo
   @likeness(other).is_same_person() or (has_reference and @likeness(other) != :different)
 }
 
-// A legislator has several offices, and is often logged by title and surname alone.
 pub fn Person.is_same_legislator(self, other: Person) -> Bool {
   claim if result { not @contradicts(other) }
 
-  match @likeness(other) {
-    :different => false
-    :namesake | :possible => @has_title_of_office() and other.parts.title == @parts.title
-    :likely | :certain => true
-  }
+  @likeness(other).is_same_person()
 }

@@ -20,9 +20,14 @@ test "a name is the same whatever its order, case, accents and honorifics" {
 
 test "an initial or a bare surname needs an address to confirm it" {
   expect compare("Ann Lee", each("A. Lee", "Ms Lee", "Ann Lee Jr")) == :possible
-  expect compare("Sen. Maria Ortiz", "Senator Ortiz") == :possible
   expect compare("Ann Lee|4 Elm Street, Dover", "A. Lee|4 elm st.") == :certain
   expect compare("Ann Lee|Ann@example.org", "A. Lee|ann@example.org") == :certain
+}
+
+test "a legislator is known by title and surname, at any address" {
+  expect compare("Sen. Maria Ortiz|1 Capitol Sq", each("Senator Ortiz", "Sen. M. Ortiz|2 Main St"))
+    == :likely
+  expect compare("Sen. Maria Ortiz|1 Capitol Sq", "Maria Ortiz|2 Main St") == :namesake
 }
 
 test "people who share a home or a surname are told apart" {
