@@ -396,3 +396,17 @@ test "an answer under a constituent's case number isn't credited to the legislat
   expect sorted_out(letters, ["R1,07,answer,Sen. Ortiz,Tax,,,C1"]) == "L1+R1, L2"
   expect sorted_out(letters, ["R1,07,answer,Ann Lee,Tax,Sen. Ortiz,,C1"]) == "L1+R1 closed, L2"
 }
+
+test "one copy doesn't serve two legislators who share a title and a surname" {
+  maria = "L1,04,Al,Tax,Sen. Maria Ortiz"
+  one_matter = [maria, "L2,05,Al,Tax,Sen. Juan Ortiz"]
+  expect sorted_out(one_matter, ["R1,06,answer,Al,Tax,Sen. Ortiz"])
+    == "L1+L2+R1; R1 reply_fits_several_people L1"
+  expect sorted_out(one_matter, ["R1,06,answer,Al,Tax,Sen. M. Ortiz; Sen. Juan Ortiz"])
+    == "L1+L2+R1 closed"
+
+  two_matters = [maria, "L2,05,Bo,Tax,Sen. Juan Ortiz"]
+  expect sorted_out(two_matters, ["F1,06,form,Sen. Ortiz,Tax"])
+    == "L1, L2; F1 reply_fits_several_people L1 L2"
+  expect sorted_out(two_matters, ["R1,06,answer,Al,Tax,Sen. Ortiz"]) == "L1+R1 closed, L2"
+}
