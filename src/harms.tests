@@ -118,3 +118,43 @@ test "a legislator's own letters and their constituents' get the answers that ar
   expect docket.doubts.any(doubt => doubt.id == "R1")
     == (not cites_case and wrote_twice and not is_told_by_address)
 }
+
+table Ortiz | logged: Str {
+  maria     | "Sen. Maria Ortiz"
+  juan      | "Sen. Juan Ortiz"
+  either    | "Sen. Ortiz"
+}
+
+table Role | from: Str {
+  for_al   | "Al"
+  for_bo   | "Bo"
+  own      | ""
+}
+
+table Sending | cells: Str {
+  form        | "form,Sen. Ortiz,Tax"
+  answer      | "answer,Sen. Ortiz,Tax"
+  resent      | "copy,Sen. Ortiz,Tax,,,F1"
+  form_cc     | "form,Al; Bo,Tax,Sen. Ortiz"
+  answer_cc   | "answer,Al,Tax,Sen. Ortiz"
+}
+
+test "a reply with one legislator on it never ends the waits of two" (
+  letters: [(Ortiz, Role); 3],
+  sending: Sending,
+  was_answered: Bool,
+) {
+  rows = List.filled_by(letters.size, at => {
+    (who, role) = letters[at]
+    if role == :own { "L{at},04,{who.logged},Tax" } else { "L{at},04,{role.from},Tax,{who.logged}" }
+  })
+
+  var replies: List<Text> = ["R1,06,{sending.cells}"], served = Set<Text>()
+  if was_answered { replies.push("F1,05,form,Al; Bo,Tax") }
+  for entry in sorted_out(rows, replies).matters.flat_map(matter => matter.entries) {
+    sender = entry.letter.forwarder else entry.letter.writer
+    if entry.waits[0].ended_by?.id == "R1" { served.add(sender.name) }
+  }
+
+  expect not (served.has(Ortiz.maria.logged) and served.has(Ortiz.juan.logged))
+}
