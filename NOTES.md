@@ -6,7 +6,6 @@ Where SPEC.md is silent, the program errs toward "still waiting".
 - **Does a reply about a constituent answer a legislator's own letter that it fits?** Assumed: yes, since they get it as that letter's writer, and their letter may well be about the constituent. But not if it has the reference of a matter that they forwarded, and their letter doesn't.
 - **Is a reply about Bo Ray if its `to` or `cc` line has only "B. Ray" or "Mr Ray"?** Assumed: only if the address or the reference says so, as for any two entries. Staff may share a surname.
 - **With a cutoff, did a reply that has no time miss it?** Assumed: yes, since it's taken to leave last thing. Its copies are then due a working day later than if it had a time before the cutoff, as in README.md's example. A letter with no time is taken to be in time.
-- **Does a reply to "Sen. Ortiz" serve both Sen. Maria Ortiz and Sen. Juan Ortiz?** Assumed: yes, since a legislator is known by title and surname. So one copy can take both off the list.
 
 ## Decided
 - The two logs are CSV files, with the columns that README.md gives.
@@ -44,6 +43,7 @@ Where SPEC.md is silent, the program errs toward "still waiting".
 - A reply is about each constituent whom its subject names or, unless it's a form, who is on its `to` or `cc` line. Through a legislator it reaches only their matters, and those that its reference points to. It still has to fit.
 - If it then fits nothing for a legislator on its `to` line, it's listed under their name, with the matters that they had by then forwarded for those constituents. If there are none, it "fits no letter".
 - If several matters fit a reply to a legislator, it's a tie. But a form, or a copy that cites the reply, serves for them all.
+- If a reply to "Sen. Ortiz" would serve both Sen. Maria Ortiz and Sen. Juan Ortiz, it serves neither as a forwarder, and is shown for checking.
 - A legislator's own letter goes before those that they forwarded, unless only a forwarded one has the reply's reference. If several of their own fit an answer that's about nobody, it's a tie.
 - A subject names someone by first name and surname, or by their title or initials and surname. One person's full name doesn't name another who shares its words, so "Mary Ann Lee" isn't also Ann Lee. It names all namesakes, unless the address of one on the `to` or `cc` line settles it.
 - A surname alone names only someone who was logged with no first name. It doesn't count if the subject names anyone more clearly, or if it's a word in the subject of someone else's forwarded letter, as in "Park closure".

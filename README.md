@@ -62,7 +62,7 @@ A reply that's about a constituent reaches, through a legislator, only that cons
 - Titles and filler words are English only.
 - There's no allowance for typos.
 - Namesakes with no address logged are taken for one person.
-- "Sen. Ortiz" is taken for every senator of that surname, so log their first names if there are two.
+- If two senators share a surname, log their first names. A reply to "Sen. Ortiz" that fits both is shown for checking, and a letter via "Sen. Ortiz" is taken for either's, and shares their row.
 
 ## What's proved, and what's tested
 The proofs start from the letters and replies as they were read, and end at the rows of a table. They say that a match is safe, and not that it's made: a program that paired nothing and listed every reply for checking would pass them. The numbers are those of the rules in [NOTES.md](NOTES.md).

@@ -11,6 +11,7 @@ pub type Concern =
   | letter_may_belong
   | reminder_of_nothing
   | reply_fits_several
+  | reply_fits_several_people
   | reply_may_belong
   | reply_to_nothing
   | reply_settles_nothing
@@ -53,7 +54,8 @@ fn Docket.file_letter(edit self, letter: Letter) {
       proof letter_keeps_one_writer(before, @matters[matter])
       return
     }
-    :missed(:tie(matters)) => @doubt_letter(:letter_fits_several, letter, matters)
+    :missed(:tie(matters) | :several_people(matters)) =>
+      @doubt_letter(:letter_fits_several, letter, matters)
     :missed(:near(near)) => @doubt_letter(:letter_may_belong, letter, near)
     :missed(:nothing) => if letter.is_reminder { @doubt_letter(:reminder_of_nothing, letter, []) }
   }
@@ -93,6 +95,8 @@ fn Docket.file_reply(edit self, reply: Reply) {
 
     match miss {
       :tie(matters) => @doubt_reply(:reply_fits_several, reply, recipient, matters)
+      :several_people(matters) =>
+        @doubt_reply(:reply_fits_several_people, reply, recipient, matters)
       :near(matters) => @doubt_reply(:reply_may_belong, reply, recipient, matters)
       :nothing => @doubt_reply(:reply_to_nothing, reply, recipient, [])
     }

@@ -65,7 +65,8 @@ spec fn is_listed(doubts: [Doubt], reply: Reply, recipient: Person) -> Bool {
   any doubt in doubts {
     doubt.id == reply.mailing.id
       and doubt.person == recipient.name
-      and doubt.concern is :reply_fits_several | :reply_may_belong | :reply_to_nothing
+      and doubt.concern is :reply_fits_several | :reply_fits_several_people | :reply_may_belong
+        | :reply_to_nothing
   }
 }
 

@@ -98,6 +98,17 @@ test "a doubt names five matters at most" with scenarios {
   })
 }
 
+test "a doubt says when a name fits two legislators" with scenarios {
+  with_example(() => {
+    rows = "L1,2027-01-04,Al,Sen. Maria Ortiz,Tax\nL2,2027-01-04,Al,Sen. Juan Ortiz,Tax\n"
+    write_file("in", "id,received,from,via,subject\n{rows}")
+    write_file("out", "id,sent,kind,to,subject\nR1,2027-01-05,answer,Sen. Ortiz,Tax\n")
+    expect report_on("2027-01-08").stdout.ends_with(
+      "R1     Sen. Ortiz  reply not paired, since the name fits several legislators in L1\n"
+    )
+  })
+}
+
 test "one constituent isn't credited with another's answer" with scenarios {
   with_example(() => {
     write_file(

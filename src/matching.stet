@@ -50,7 +50,7 @@ spec fn are_writers_of(spellings: [Person], matter: Matter) -> Bool {
 }
 
 pub type Choice = one(Int) | missed(Miss)
-pub type Miss = tie(List<Int>) | near(List<Int>) | nothing
+pub type Miss = tie(List<Int>) | several_people(List<Int>) | near(List<Int>) | nothing
 
 // What a reference says about a matter, from the worst sign to the best.
 type Citation = another_matter | nothing | shared_number | letter_id
@@ -518,6 +518,28 @@ spec fn Directory.spares_others(
   }
 }
 
+// Whether serving all of these would take one recipient for two people, as "Sen. Ortiz" for both
+// Sen. Maria Ortiz and Sen. Juan Ortiz.
+fn stands_for_several(
+  recipient: Person,
+  as_writer: Choice,
+  forwarded: [Int],
+  matters: [Matter],
+) -> Bool {
+  var spellings = Set<Person>()
+  if as_writer is :one(own) {
+    for entry in matters[own].entries { spellings.add(entry.letter.writer) }
+  }
+
+  for at in forwarded {
+    for party in matters[at].as_forwarder(recipient) {
+      if party is :forwarder(person) { spellings.add(person) }
+    }
+  }
+
+  spellings.any(one => spellings.any(other => one.contradicts(other)))
+}
+
 // Returns the matters in which a reply reaches this recipient as their forwarder. If there are
 // none, it also says what missed, unless they got it as a writer.
 fn Directory.place_forwarder(
@@ -561,6 +583,10 @@ fn Directory.place_forwarder(
     if fits_nothing and scope is :only(theirs) and @people.is_legislator(recipient) {
       miss = near_miss(@forwarded_where(matters, recipient, matter => theirs.has(matter)))
     }
+  }
+
+  if not forwarded.is_empty() and stands_for_several(recipient, as_writer, forwarded, matters) {
+    return ([], :several_people(forwarded))
   }
 
   (forwarded, miss)

@@ -99,6 +99,8 @@ fn explain(concern: Concern, matters: Str) -> Text {
     :letter_may_belong => "letter kept apart, but it may belong with {matters}"
     :reminder_of_nothing => "reminder with no earlier letter, so its real deadline may be sooner"
     :reply_fits_several => "reply not paired, since it fits several matters: {matters}"
+    :reply_fits_several_people =>
+      "reply not paired, since the name fits several legislators in {matters}"
     :reply_may_belong => "reply not paired, but it may belong with {matters}"
     :reply_to_nothing => "reply fits no letter that had arrived when it was sent"
     :reply_settles_nothing => "reply paired with {matters}, where it settles nothing"
