@@ -410,3 +410,19 @@ test "one copy doesn't serve two legislators who share a title and a surname" {
     == "L1, L2; F1 reply_fits_several_people L1 L2"
   expect sorted_out(two_matters, ["R1,06,answer,Al,Tax,Sen. Ortiz"]) == "L1+R1 closed, L2"
 }
+
+test "a hyphenated surname isn't taken for its second half" {
+  expect sorted_out(["L1,04,Ann Smith-Lee,Tax", "L2,05,Ann Lee,Tax"], ["R1,06,answer,Ann Lee,Tax"])
+    == "L1, L2+R1 closed"
+  expect sorted_out(
+    ["L1,04,Ann Smith-Lee,Tax,Sen. Ortiz", "L2,05,Ann Lee,Rent"],
+    ["R1,06,answer,Sen. Ortiz,Ann Lee: tax"],
+  ) == "L1, L2; R1 reply_to_nothing"
+}
+
+test "nor is its first half taken for a first name" {
+  expect sorted_out(
+    ["L1,04,Ann Smith-Lee <4 Elm St>,Tax,Rep. Jo Kim-Fox"],
+    ["R1,06,answer,Mrs Smith-Lee <4 Elm St>,Tax,Rep. Kim-Fox"],
+  ) == "L1+R1 closed"
+}
