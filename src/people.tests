@@ -61,3 +61,10 @@ test "anyone is named by the name on their letter" (first: Text, surname: Text) 
   people = People([Letter { ..samples.letter("L1,04,Al,Tax"), writer }])
   expect people.named_in(writer.name_words().join(" ")).has(writer)
 }
+
+test "a subject names a hyphenated surname only by all of it" {
+  logged = each("Ann Smith-Lee", "A. Smith-Lee", "Mrs Smith-Lee")
+  name = each("Ann Smith-Lee's", "Mrs Smith-Lee", "A. Smith-Lee", "Ann Smith Lee")
+  expect named(logged, "{name} tax") == logged
+  expect named(logged, each("Ann Lee: tax", "Mrs Lee: tax", "Ann Ray-Lee: tax")) == ""
+}

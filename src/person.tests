@@ -59,3 +59,31 @@ test "anyone matches their own entry" (name: Text, address: Text) {
     expect anyone.likeness(anyone) is :likely | :certain
   }
 }
+
+table Surname | logged: Str {
+  lee         | "Lee"
+  smith       | "Smith"
+  smith_lee   | "Smith-Lee"
+  lee_smith   | "Lee-Smith"
+  oneil_lee   | "O’Neil‐Lee"
+  three_parts | "Ray-Smith-Lee"
+}
+
+type Layout = full | reversed | initial | title_only | with_credential
+
+fn written(surname: Surname, layout: Layout) -> Text {
+  match layout {
+    :full => "Ann {surname.logged}"
+    :reversed => "{surname.logged}, Mrs Ann"
+    :initial => "A.{surname.logged}"
+    :title_only => "Mrs {surname.logged}"
+    :with_credential => "Ann {surname.logged}, PhD"
+  }
+}
+
+test "at one address, Ann is herself under just the same surname, however it's laid out" {
+  (ours, theirs) = (each(Surname.all), each(Surname.all))
+  (one, other) = (written(ours, each(Layout.all)), written(theirs, each(Layout.all)))
+  expect compare("{one}|4 Elm St", "{other}|4 Elm St")
+    == if ours == theirs { :certain } else { :different }
+}
