@@ -26,6 +26,7 @@ Where SPEC.md is silent, the program errs toward "still waiting".
 
 ## Other rules
 - Two entries name the same person if the first name and surname agree and the addresses don't differ, or if the names fit ("A. Lee", "Mrs Lee") at one address.
+- A surname is the name's last word, or all of the words that are hyphenated with it. Ann Smith-Lee is "Ann Smith Lee", but not Ann Lee.
 - Nobody is taken for a matter's writer if their name contradicts any of its letters, so "A. Lee" doesn't link Ann Lee to Al Lee.
 - An e-mail address and a postal one neither agree nor differ. A legislator is also known by title and surname, at any address.
 - Two subjects match if one has all of the other's key words. Case, accents, order, plurals and English filler such as "Re: your letter of 4 May" don't count.

@@ -46,7 +46,10 @@ fn People.named_in_full(self, line: [Text]) -> List<Person> {
   for word in Set.of(line) {
     known = @constituents.get(word) else continue
     for person in known {
-      if person.first_name() is some(first) and line.has(first) { candidates.push(person) }
+      first = person.first_name() else continue
+      if line.has(first) and person.surname_words().all(each => line.has(each)) {
+        candidates.push(person)
+      }
     }
   }
 

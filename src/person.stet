@@ -17,7 +17,14 @@ pub type Likeness =
   | likely    // The names are the same and no address differs, or it's one title of office.
   | certain   // The names fit, and the address is the same.
 
-type Name { title: Title?, given: List<Text>, surname: Text, suffix: Text? }
+type Name {
+  title: Title?,
+  given: List<Text>,
+  surname_start: List<Text>,  // "smith", in Smith-Lee
+  surname: Text,
+  suffix: Text?,
+}
+
 type Title = mr | ms | senator | representative | councillor
 type Place = unknown | postal(List<Text>) | email(Text)
 
@@ -43,12 +50,19 @@ fn is_credential(word: Str) -> Bool { word is "mp" | "esq" | "phd" }
 // Reads "Mrs. Ann Lee" or "Lee, Mrs. Ann". Returns none if there's no name in the text.
 fn parse_name(text: Str) -> Name? {
   (before_comma, after_comma) = text.cut(',')
-  var rest = words.of(after_comma else "") + words.of(before_comma)
-  suffix: Text? = rest.first_where(word => is_suffix(word))
-  rest.retain(word => not is_suffix(word) and not is_credential(word))
-  surname = try rest.pop()
+  var groups = words.hyphenated(after_comma else "") + words.hyphenated(before_comma)
+  suffix: Text? = groups.flat_map(group => group).first_where(word => is_suffix(word))
+  for edit group in groups {
+    group.retain(word => not is_suffix(word) and not is_credential(word))
+  }
+
+  groups.retain(group => not group.is_empty())
+
+  var surname_start = try groups.pop()
+  surname = try surname_start.pop()
+  rest = groups.flat_map(group => group)
   title = rest.filter_map(word => title_of(word)).first()
-  Name { title, given: rest.filter(word => not is_honorific(word)), surname, suffix }
+  Name { title, given: rest.filter(word => not is_honorific(word)), surname_start, surname, suffix }
 }
 
 fn abbreviated(word: Str) -> Text {
@@ -77,10 +91,11 @@ pub fn Person.parse(name: Str, address: Str = "") -> Person? {
   Person { name, address, parts: try parse_name(name), place: parse_place(address) }
 }
 
-// People whose surnames differ are always `:different`, so this can key an index.
+// The surname's last word. People are always `:different` if it differs, so it can key an index.
 pub fn Person.surname(self) -> Str { @parts.surname }
 
-pub fn Person.name_words(self) -> List<Text> { @parts.given + [@parts.surname] }
+pub fn Person.surname_words(self) -> List<Text> { @parts.surname_start + [@parts.surname] }
+pub fn Person.name_words(self) -> List<Text> { @parts.given + @surname_words() }
 
 pub fn Person.has_title_of_office(self) -> Bool {
   @parts.title is some(title) and title.is_office()
@@ -92,7 +107,7 @@ pub fn Person.first_name(self) -> Text? { @parts.given.first_where(word => word.
 // Returns the ways to write the name out in full, as "bo james ray jr" or "bo ray".
 pub fn Person.full_names(self) -> List<Text> {
   first = @first_name() else return []
-  names: List<Text> = [@name_words().join(" "), "{first} {@parts.surname}"]
+  names: List<Text> = [@name_words().join(" "), "{first} {@surname_words().join(" ")}"]
   suffix = @parts.suffix else return names
   names + names.map(name => "{name} {suffix}")
 }
@@ -106,11 +121,13 @@ pub type Hint =
 
 fn is_initial(word: Str) -> Bool { word.char_count() == 1 and not word[0].is_digit() }
 
-// `before` is the words that come before this person's surname.
-pub fn Person.hint_after(self, before: [Text]) -> Hint {
+// `line` is the words that come before the last word of this person's surname.
+pub fn Person.hint_after(self, line: [Text]) -> Hint {
+  if not ends_with(line, @parts.surname_start) { return :nothing }
+  before = line[..line.size - @parts.surname_start.size]
   initials = before[(before.find_last_where(word => not is_initial(word)) else -1) + 1..]
   lead = (if initials.is_empty() { before.last_items(1) } else { initials }).join(" ")
-  written = parse_name("{lead} {@parts.surname}") else return :nothing
+  written = parse_name("{lead} {@surname_words().join("-")}") else return :nothing
   fits = written.fits(@parts)
   if is_honorific(lead) and lead != "the" {
     return if fits { :addressed } else { :nothing }
@@ -127,9 +144,19 @@ fn is_initial_of(initial: Str, word: Str) -> Bool {
   initial.char_count() == 1 and word.starts_with(initial)
 }
 
+fn ends_with(line: [Text], ending: [Text]) -> Bool { line.last_items(ending.size) == ending }
+
+// One of them may have been logged without its hyphen, and so seem to be a middle name.
+fn Name.has_same_surname(self, other: Name) -> Bool {
+  @surname == other.surname
+    and (@surname_start == other.surname_start
+      or (@surname_start.is_empty() and ends_with(@given, other.surname_start))
+      or (other.surname_start.is_empty() and ends_with(other.given, @surname_start)))
+}
+
 // Whether the two can't be one person's names, as "Mr Lee" and "Mrs Lee" can't.
 fn Name.contradicts(self, other: Name) -> Bool {
-  if @surname != other.surname { return true }
+  if not @has_same_surname(other) { return true }
   if @suffix is some(ours) and other.suffix is some(theirs) and ours != theirs { return true }
   if @title is some(ours) and other.title is some(theirs) {
     if ours != theirs and ours.is_office() == theirs.is_office() { return true }

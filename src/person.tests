@@ -13,6 +13,7 @@ test "a name is the same whatever its order, case, accents and honorifics" {
   expect compare("Ann Lee", each("LEE, Ann", "Mrs. Ann Lee", "Lee, Dr Ann M.", "Ann Lee, PhD"))
     == :likely
   expect compare("José O'Neil", "Jose ONeil") == :likely
+  expect compare("Mary-Jo Smith-Lee", "Mary Jo Smith Lee") == :likely
   expect compare("Sen. Maria Ortiz", "The Hon. Maria Ortiz") == :likely
   expect compare("Al Lee, Jr.", "Lee, Al Jr") == :likely
   expect compare("王伟", "王伟") == :likely

@@ -12,6 +12,14 @@ pub fn of(text: Str) -> List<Text> {
     .map(word => "{word}")
 }
 
+// As `of`, with the words that a hyphen joins grouped together.
+pub fn hyphenated(text: Str) -> List<List<Text>> {
+  unicode
+    .split_where(text, c => is_separator(c) and c is not '-' | '‐' | '‑' | '\'' | '’')
+    .map(group => of(group))
+    .filter(group => not group.is_empty())
+}
+
 // As `of`, but "Ray's" is "ray".
 pub fn without_possessives(text: Str) -> List<Text> {
   folded = text_search.fold(text).replace("’", "'")
