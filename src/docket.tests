@@ -426,3 +426,15 @@ test "nor is its first half taken for a first name" {
     ["R1,06,answer,Mrs Smith-Lee <4 Elm St>,Tax,Rep. Kim-Fox"],
   ) == "L1+R1 closed"
 }
+
+test "an address that stops short doesn't link namesakes who live apart" {
+  (first, other) = each(("Dover", "Boston"), ("Apt 1", "Apt 2"))
+  expect sorted_out(
+    [
+      "L1,04,Ann Lee <4 Elm St {first}>,Tax",
+      "L2,05,Ann Lee <4 Elm St>,Reminder",
+      "L3,06,Ann Lee <4 Elm St {other}>,Tax",
+    ],
+    ["R1,07,answer,Ann Lee <4 Elm St {first}>,Tax"],
+  ) == "L1+L2+R1 closed, L3; L3 letter_may_belong L1"
+}
