@@ -158,3 +158,28 @@ test "a reply with one legislator on it never ends the waits of two" (
 
   expect not (served.has(Ortiz.maria.logged) and served.has(Ortiz.juan.logged))
 }
+
+table Address   | logged: Str {
+  unlogged      | ""
+  street        | "4 Elm St"
+  dover         | "4 Elm Street Dover"
+  dover_in_full | "4 Elm St Dover DE"
+  boston        | "4 Elm St Boston"
+  email         | "ann@example.org"
+}
+
+test "without a reference, people in two towns never share a matter or an answer" (
+  addresses: [Address; 4],
+  answered_at: Address,
+) {
+  docket = sorted_out(
+    List.filled_by(addresses.size, at => "{at},0{4 + at},Ann Lee <{addresses[at].logged}>,Tax"),
+    ["R1,11,answer,Ann Lee <{answered_at.logged}>,Tax"],
+  )
+  for matter in docket.matters {
+    var seen = matter.entries.map(entry => "{entry.letter.writer.address}")
+    if matter.is_answered() { seen.push(answered_at.logged) }
+    expect not (seen.any(each => each.contains("Dover"))
+      and seen.any(each => each.contains("Boston")))
+  }
+}
