@@ -28,6 +28,7 @@ Where SPEC.md is silent, the program errs toward "still waiting".
 - Two entries name the same person if the first name and surname agree and the addresses don't differ, or if the names fit ("A. Lee", "Mrs Lee") at one address.
 - A surname is the name's last word, or all of the words that are hyphenated with it. Ann Smith-Lee is "Ann Smith Lee", but not Ann Lee.
 - Nobody is taken for a matter's writer if their name contradicts any of its letters, so "A. Lee" doesn't link Ann Lee to Al Lee.
+- A postal address may stop at the street, but "4 Elm St" doesn't link 4 Elm St, Dover to 4 Elm St, Boston.
 - An e-mail address and a postal one neither agree nor differ. A legislator is also known by title and surname, at any address.
 - Two subjects match if one has all of the other's key words. Case, accents, order, plurals and English filler such as "Re: your letter of 4 May" don't count.
 - A reference to a letter's id outweighs subject and address, but the name still has to fit. It rules out every other matter, even one that quotes that id.

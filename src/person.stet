@@ -221,15 +221,28 @@ pub fn Person.likeness(self, other: Person) -> Likeness {
   if is_same_name { :likely } else { :possible }
 }
 
-// Compares this person with one who has been logged in several ways. An entry with no address
-// doesn't hide the fact that another has a different one.
+// Whether this entry's address is the other's, with its end left off.
+fn Person.stops_short_of(self, other: Person) -> Bool {
+  (:postal(ours), :postal(theirs)) = (@place, other.place) else return false
+  ours.size < theirs.size and theirs[..ours.size] == ours
+}
+
+// Compares this person with one who has been logged in several ways. An entry with no address, or
+// with only the start of one, doesn't hide the fact that another has a different one.
 pub fn Person.likeness_to_all(self, spellings: [Person]) -> Likeness {
   claim result == :different or any spelling in spellings { @likeness(spelling) == result }
 
   var best = Likeness.different, has_other_address = false
   for spelling in spellings {
     likeness = @likeness(spelling)
-    if likeness == :certain { return :certain }
+    if likeness == :certain {
+      is_overruled = spellings.any(
+        fuller => spelling.stops_short_of(fuller) and is_same_place(@place, fuller.place) == false
+      )
+      if is_overruled { continue }
+      return :certain
+    }
+
     if likeness == :namesake { has_other_address = true }
     if Int(likeness) > Int(best) { best = likeness }
   }
