@@ -438,3 +438,16 @@ test "an address that stops short doesn't link namesakes who live apart" {
     ["R1,07,answer,Ann Lee <4 Elm St {first}>,Tax"],
   ) == "L1+L2+R1 closed, L3; L3 letter_may_belong L1"
 }
+
+test "a forwarded letter keeps a word of its subject that's also its writer's name" {
+  letter = each("Mr Park,Park closure", "Ann Park,Ann Park: park closure")
+  expect sorted_out(["L1,04,{letter},Sen. Ortiz"], ["R1,06,answer,Sen. Ortiz,Road closure"])
+    == "L1; R1 reply_to_nothing"
+}
+
+test "such a word doesn't break a tie, either" {
+  expect sorted_out(
+    ["L1,04,Mr Park,Park closure,Sen. Ortiz", "L2,04,Ann Lee,Park closure,Sen. Ortiz"],
+    ["R1,06,answer,Sen. Ortiz,Park closure"],
+  ) == "L1, L2; R1 reply_fits_several L1 L2"
+}
