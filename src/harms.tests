@@ -183,3 +183,36 @@ test "without a reference, people in two towns never share a matter or an answer
       and seen.any(each => each.contains("Boston")))
   }
 }
+
+table Cover | logged: Str {
+  bare      | "Park closure"
+  named     | "NAME: park closure"
+  owned     | "NAME's letter on the park closure"
+}
+
+table Style | logged: Str {
+  full      | "Ann SURNAME"
+  titled    | "Mrs SURNAME"
+  initial   | "J. SURNAME"
+}
+
+test "the writer's surname makes no difference, though it's a word of the subject" (
+  style: Style,
+  cover: Cover,
+  is_forwarded: Bool,
+  has_neighbor: Bool,
+  is_to_writer: Bool,
+  is_same_subject: Bool,
+) {
+  [plain, ambiguous] = ["Diaz", "Park"].map(surname => {
+    name = style.logged.replace("SURNAME", surname)
+    via = if is_forwarded { "Sen. Ortiz" } else { "" }
+    var letters: List<Text> = ["L1,04,{name},{cover.logged.replace("NAME", name)},{via}"]
+    if has_neighbor { letters.push("L2,05,Bo Ray,Park closure,Sen. Ortiz") }
+    to: Text = if is_to_writer { name } else { "Sen. Ortiz" }
+    subject = if is_same_subject { "Park closure" } else { "Road closure" }
+    sorted_out(letters, ["R1,06,answer,{to},{subject}"]).matters.map(each => each.is_answered())
+  }) else panic("there are two")
+
+  expect ambiguous == plain
+}
