@@ -440,12 +440,24 @@ test "an address that stops short doesn't link namesakes who live apart" {
 }
 
 test "a forwarded letter keeps a word of its subject that's also its writer's name" {
-  letter = each("Mr Park,Park closure", "Ann Park,Ann Park: park closure")
+  letter = each(
+    "Mr Park,Park closure",
+    "Ann Park,Ann Park: park closure",
+    "Mr Lane Fox,Mr Fox: lane closure",
+  )
   expect sorted_out(["L1,04,{letter},Sen. Ortiz"], ["R1,06,answer,Sen. Ortiz,Road closure"])
     == "L1; R1 reply_to_nothing"
 }
 
-test "such a word doesn't break a tie, either" {
+test "but the name itself isn't part of a forwarded letter's subject" {
+  name = each("Ann Park", "Ann Park's", "Park Ann", "Mrs Park", "A. J. Park", "Ann Jo Park")
+  expect sorted_out(
+    ["L1,04,Ann Jo Park,{name} pension,Sen. Ortiz"],
+    ["R1,06,answer,Ann Park,Decision on your pension"],
+  ) == "L1+R1"
+}
+
+test "a word that's also a surname doesn't break a tie" {
   expect sorted_out(
     ["L1,04,Mr Park,Park closure,Sen. Ortiz", "L2,04,Ann Lee,Park closure,Sen. Ortiz"],
     ["R1,06,answer,Sen. Ortiz,Park closure"],

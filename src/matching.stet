@@ -5,6 +5,7 @@ import ./matter { Matter, Party }
 import ./people { People }
 import ./person { Likeness, Person }
 import ./topic { Overlap, Topic }
+import ./words
 
 // What a matter can be recognized by.
 type Profile {
@@ -118,16 +119,13 @@ pub fn Directory.new(letters: [Letter], replies: [Reply]) -> Directory {
   }
 }
 
-fn mentions(topic: Topic, person: Person) -> Bool {
-  topic.mentions(person.surname())
-    and person.name_words().all(word => word.size == 1 or topic.mentions(word))
-}
-
 // A legislator's cover note often puts the writer's name in the subject.
 fn topic_of(letter: Letter) -> Topic {
   topic = letter.subject.topic
-  has_name = letter.forwarder is not none and mentions(topic, letter.writer)
-  if has_name { topic.without(letter.writer.name_words()) } else { topic }
+  if letter.forwarder is none { return topic }
+  line = words.without_possessives(letter.subject.text)
+  name = letter.writer.name_in(line) else return topic
+  topic.without_name(name, line)
 }
 
 // Records that a letter joined a matter, or opened the next one.
@@ -382,6 +380,7 @@ fn Directory.forwarded_by(
 
   var found = List<Candidate>()
   forwarded = @by_forwarder.get(recipient.surname()) else return found
+  line = words.without_possessives(reply.subject.text)
   for matter in forwarded {
     if not @is_in_scope(matter, reply, scope) { continue }
     profile = @profiles[matter]
@@ -393,7 +392,7 @@ fn Directory.forwarded_by(
 
     names_writer = match scope {
       :only(theirs) => theirs.has(matter)
-      :about_nobody => profile.writer.any(writer => mentions(reply.subject.topic, writer))
+      :about_nobody => profile.writer.any(writer => writer.name_in(line) is not none)
     }
 
     is_waiting = parties.any(party => matters[matter].is_waiting(party))

@@ -121,11 +121,15 @@ pub type Hint =
 
 fn is_initial(word: Str) -> Bool { word.char_count() == 1 and not word[0].is_digit() }
 
+fn final_initials(line: [Text]) -> [Text] {
+  line[(line.find_last_where(word => not is_initial(word)) else -1) + 1..]
+}
+
 // `line` is the words that come before the last word of this person's surname.
 pub fn Person.hint_after(self, line: [Text]) -> Hint {
   if not ends_with(line, @parts.surname_start) { return :nothing }
   before = line[..line.size - @parts.surname_start.size]
-  initials = before[(before.find_last_where(word => not is_initial(word)) else -1) + 1..]
+  initials = final_initials(before)
   lead = (if initials.is_empty() { before.last_items(1) } else { initials }).join(" ")
   written = parse_name("{lead} {@surname_words().join("-")}") else return :nothing
   fits = written.fits(@parts)
@@ -138,6 +142,27 @@ pub fn Person.hint_after(self, line: [Text]) -> Hint {
   }
 
   if @first_name() is none { :surname } else { :nothing }
+}
+
+// Returns this person's name as these words give it. A word that merely happens to be in their name
+// doesn't count.
+pub fn Person.name_in(self, line: [Text]) -> List<Text>? {
+  if not line.has(@parts.surname) { return none }
+  text = " {line.join(" ")} "
+  for name in @full_names() {
+    if text.contains(" {name} ") { return words.of(name) }
+  }
+
+  for at, word in line {
+    if word == @parts.surname and @hint_after(line[..at]) == :addressed {
+      before = line[..at - @parts.surname_start.size]
+      return final_initials(before).map(initial => "{initial}") + @surname_words()
+    }
+  }
+
+  // This is tried last, since "Mr Fox: lane closure" has the words of "Fox, Lane".
+  reversed = @surname_words() + [try @first_name()]
+  if text.contains(" {reversed.join(" ")} ") { reversed } else { none }
 }
 
 fn is_initial_of(initial: Str, word: Str) -> Bool {

@@ -112,10 +112,16 @@ pub fn Topic.new(text: Str, synonyms: Synonyms) -> Topic {
 
 pub fn Topic.is_blank(self) -> Bool { @key_words.is_empty() }
 
-pub fn Topic.mentions(self, word: Str) -> Bool { @key_words.has(singular(word)) }
+fn times_used(key_word: Str, line: [Text]) -> Int { line.count(word => singular(word) == key_word) }
 
-pub fn Topic.without(self, unwanted: [Text]) -> Topic {
-  Topic { key_words: @key_words.filter(word => not unwanted.any(each => singular(each) == word)) }
+// Takes a name out of this topic, which is that of `line`. A word that the line uses again stays.
+pub fn Topic.without_name(self, name: [Text], line: [Text]) -> Topic {
+  Topic {
+    key_words: @key_words.filter(word => {
+      in_name = times_used(word, name)
+      in_name == 0 or times_used(word, line) > in_name
+    }),
+  }
 }
 
 pub fn Topic.overlap(self, other: Topic) -> Overlap {
