@@ -58,3 +58,13 @@ test "a copy of a copy, or of a resent answer, is a copy of that answer alone" {
     ],
   ) == "R2 to Sen. Ortiz by 2027-01-13"
 }
+
+test "an answer that has no time isn't taken to have missed the cutoff" {
+  office = Office.parse(`{"cutoff": "17:00"}`)
+  (sent, due) = each(("05", "2027-01-12"), ("05 17:00", "2027-01-12"), ("05 17:01", "2027-01-13"))
+  docket = Docket(
+    samples.letters(["L1,04,Al,Tax,Sen. Ortiz"]),
+    samples.replies(["R1,{sent},answer,Al,Tax"]),
+  )
+  expect copies(docket.matters[0], office).map(debt => samples.date(debt.due)) == [due]
+}
