@@ -1,10 +1,11 @@
 // What must never happen to the people who write in, on drawn mail. These tests don't ask the plain
 // clerk, who might share a mistake with the program.
 import ./docket { Docket }
-import ./drawn { Mail, Outgoing }
+import ./drawn { Hour, Incoming, Mail, Outgoing }
 import ./logs
 import ./matter { Matter, Question }
 import ./office { Office }
+import ./owed
 import ./samples
 
 fn docket_of(mail: Mail) -> Docket {
@@ -215,4 +216,19 @@ test "the writer's surname makes no difference, though it's a word of the subjec
   }) else panic("there are two")
 
   expect ambiguous == plain
+}
+
+fn deadlines(mail: Mail) -> List<Int> {
+  owed.in_all(docket_of(mail).matters, Office.parse(drawn.rules)).map(((_, debt)) => Int(debt.due))
+}
+
+test "leaving the times out of the logs gains the office no time" {
+  for_busy_mail(mail => {
+    [untimed, in_office_hours] = [Hour.unlogged, :morning].map(hour => deadlines(Mail {
+      letters: mail.letters.map(letter => Incoming { ..letter, hour }),
+      replies: mail.replies.map(reply => Outgoing { ..reply, hour }),
+    })) else panic("there are two")
+
+    expect untimed == in_office_hours
+  })
 }
