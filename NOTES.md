@@ -5,7 +5,6 @@ Where SPEC.md is silent, the program errs toward "still waiting".
 
 - **Does a reply about a constituent answer a legislator's own letter that it fits?** Assumed: yes, since they get it as that letter's writer, and their letter may well be about the constituent. But not if it has the reference of a matter that they forwarded, and their letter doesn't.
 - **Is a reply about Bo Ray if its `to` or `cc` line has only "B. Ray" or "Mr Ray"?** Assumed: only if the address or the reference says so, as for any two entries. Staff may share a surname.
-- **With a cutoff, did a reply that has no time miss it?** Assumed: yes, since it's taken to leave last thing. Its copies are then due a working day later than if it had a time before the cutoff, as in README.md's example. A letter with no time is taken to be in time.
 
 ## Decided
 - The two logs are CSV files, with the columns that README.md gives.

@@ -9,7 +9,7 @@
 Answers and copies owed on 2027-01-08: 4
 Due         Working days  Matter  Owed to           Address      What
 2026-12-30  6 late        L1      Ann Lee           4 Elm St     answer: When will arrears be paid?
-2027-01-13  3 left        L1      Sen. Maria Ortiz               copy of R2, about Ann Lee
+2027-01-12  2 left        L1      Sen. Maria Ortiz               copy of R2, about Ann Lee
 2027-01-22  9 left        L6      Di Okafor         7 Fir Court  answer: Save the wolves
 2027-02-02  16 left       L7      Ed Novak          5 Yew Drive  answer: Parking permit
 
@@ -52,7 +52,7 @@ Both are UTF-8 CSV with a header row. Columns in **bold** are required, and thos
 | forwarded_days | 10 | The same, for a letter that a legislator forwarded |
 | copy_days | 5 | Working days to send a copy, from the answer or from the letter, whichever is later |
 | workdays, holidays | Monday to Friday, none | |
-| cutoff | none | What happens after this time, or on a day off, counts from the next working day. |
+| cutoff | none | What happens after this time, or on a day off, counts from the next working day. A row with no time is taken to be before it. |
 | synonyms | none | Groups of phrases that mean the same, such as a campaign's slogan and its form reply's title |
 
 ## Matching, and its limits

@@ -384,11 +384,10 @@ fn Clerk.file_replies(edit self, replies: [Sent], day: Int, hour: Hour) {
   }
 }
 
-// A reply that has no time left at the end of its day.
 fn copy_due(wait: Wait, answer: Outgoing) -> Int {
   max(
     due_day(wait.since.day, wait.since.hour == :evening, 2),
-    due_day(answer.day, answer.hour != :morning, 2),
+    due_day(answer.day, answer.hour == :evening, 2),
   )
 }
 

@@ -42,7 +42,7 @@ fn for_each_row(text: Str, required: [Str], handle: fn(csv.Reader) fails BadRow)
   }
 }
 
-// Where a log gives no time, letters come first thing and replies leave last thing.
+// Where a log gives no time, a day's letters go before its replies.
 const start_of_day = TimeOfDay { hour: 0, minute: 0, second: 0, ms: 0 }
 const end_of_day = TimeOfDay { hour: 23, minute: 59, second: 59, ms: 999 }
 
@@ -174,6 +174,7 @@ fn read_reply(row: csv.Reader, office: Office) -> Reply {
     mailing: Mailing {
       id: required_cell(row, "id"),
       sent: read_moment(row, "sent", end_of_day),
+      earliest_sent: read_moment(row, "sent", start_of_day),
       kind,
     },
     to,

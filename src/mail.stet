@@ -28,7 +28,12 @@ pub data Letter {
 pub type ReplyKind = acknowledgment | answer | form | copy_of_answer
 
 // The part of a reply that each matter keeps, without its hundreds of recipients.
-pub data Mailing { id: Text, sent: Moment, kind: ReplyKind }
+pub data Mailing {
+  id: Text,
+  sent: Moment,  // With no time logged, it's the end of the day, to follow that day's letters.
+  earliest_sent: Moment,  // And this is its start. Deadlines count from here, so none gains a day.
+  kind: ReplyKind,
+}
 
 pub data Reply {
   mailing: Mailing,

@@ -42,7 +42,8 @@ spec fn unsent(matter: Matter, wait: Wait) -> Mailing? {
 
 // A copy's deadline counts from the answer or from the letter, whichever is later.
 spec fn copy_start(entry: Entry, answer: Mailing) -> Moment {
-  if entry.letter.received > answer.sent { entry.letter.received } else { answer.sent }
+  (came, left) = (entry.letter.received, answer.earliest_sent)
+  if came > left { came } else { left }
 }
 
 // Whether it's the very copy that one of this letter's waits is owed, with its exact deadline.
@@ -133,7 +134,7 @@ pub fn copies(matter: Matter, office: Office) -> List<Debt> {
       // The earliest letter sets the deadline, so a reminder doesn't restart this one either.
       proof earlier_copies_are_in_time(debts, answer, at, matter, office)
       if has_copy(debts, wait.party, answer) { continue }
-      due = office.deadline(:send_copy, max(entry.letter.received, answer.sent))
+      due = office.deadline(:send_copy, max(entry.letter.received, answer.earliest_sent))
       debts.push(Debt { party: wait.party, item: :copy_of(answer), due })
     }
   }
