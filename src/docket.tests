@@ -463,3 +463,14 @@ test "a word that's also a surname doesn't break a tie" {
     ["R1,06,answer,Sen. Ortiz,Park closure"],
   ) == "L1, L2; R1 reply_fits_several L1 L2"
 }
+
+test "a mark for \"no reference\" isn't a case number" {
+  mark = each("—", "NA", "?")
+  expect sorted_out(["L1,04,Al,Tax,,,{mark}"], ["R1,06,answer,Al,Rent,,,{mark}"])
+    == "L1; R1 reply_to_nothing"
+}
+
+test "a mark for \"no address\" isn't an address" {
+  expect sorted_out(["L1,04,Ann Lee <unknown>,Tax"], ["R1,06,answer,Mr Lee <unknown>,Tax"])
+    == "L1; R1 reply_may_belong L1"
+}
