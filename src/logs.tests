@@ -85,3 +85,21 @@ test "a time may follow a T, and a second legislator is refused and not dropped"
     problem: "'via' should name one person at most",
   }
 }
+
+test "a reference or an address that says there's none is read as a blank one" {
+  mark =
+    each("-", "--", "—", "?", ".", "n/a", "N/A", "NA", "N.A.", "None", "(none)", "NULL", "Unknown")
+  marked_letters = "id,received,from,address,subject,reference\nL1,2027-01-04,Al,MARK,Tax,MARK"
+  marked_replies =
+    "id,sent,kind,to,address,cc,subject,reference\nR1,2027-01-05,ack,Al;Bo,MARK,Cy <MARK>,Tax,MARK"
+  expect letters(marked_letters.replace("MARK", mark))
+    == letters(marked_letters.replace("MARK", ""))
+  expect replies(marked_replies.replace("MARK", mark))
+    == replies(marked_replies.replace("MARK", ""))
+}
+
+test "anything with a digit in it is a real reference" (before: Text, digit: u8) {
+  reference = "{before}{digit}".replace("\"", "")
+  found = letters("id,received,from,subject,reference\nL1,2027-01-04,Al,Tax,\"{reference}\"")
+  expect found[0].reference is not none
+}
