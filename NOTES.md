@@ -49,4 +49,5 @@ Where SPEC.md is silent, the program errs toward "still waiting".
 - A legislator's own letter goes before those that they forwarded, unless only a forwarded one has the reply's reference. If several of their own fit an answer that's about nobody, it's a tie.
 - A subject names someone by first name and surname, or by their title or initials and surname. One person's full name doesn't name another who shares its words, so "Mary Ann Lee" isn't also Ann Lee. It names all namesakes, unless the address of one on the `to` or `cc` line settles it.
 - A surname alone names only someone who was logged with no first name. It doesn't count if the subject names anyone more clearly, or if it's a word in the subject of someone else's forwarded letter, as in "Park closure".
+- A reference or an address that's only punctuation, "n/a", "none", "null" or "unknown" counts as blank.
 - An unreadable row stops the run, with its file and line. So does a blank name, so log an unsigned letter as "Anonymous".

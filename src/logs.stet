@@ -7,6 +7,7 @@ import ./mail { Letter, Mailing, Reference, Reply, ReplyKind, Wording }
 import ./office { Office }
 import ./person { Person }
 import ./topic { Topic }
+import ./words
 
 pub data BadRow { line: Int, problem: Text }
 
@@ -14,6 +15,11 @@ fn bad_row(row: csv.Reader, problem: Str) -> BadRow { BadRow { line: row.line, p
 
 // An optional column that the log doesn't have reads as blank.
 fn cell(row: csv.Reader, column: Str) -> Text { unicode.trim(row.get(column) else "") }
+
+// Two rows that both say "n/a" have neither an address nor a case number in common.
+fn means_blank(text: Str) -> Bool {
+  words.of(text).join("") is "" | "na" | "none" | "null" | "unknown"
+}
 
 fn required_cell(row: csv.Reader, column: Str) -> Text {
   text = cell(row, column)
@@ -61,7 +67,7 @@ fn read_moment(row: csv.Reader, column: Str, usual_time: TimeOfDay) -> Moment {
 // Reads a cell such as "Ann Lee <4 Elm St>; Bo Ray". `address` is for a name that has none.
 fn read_people(row: csv.Reader, column: Str, address: Str = "") -> List<Person> {
   entries = listed(row, column)
-  if entries.size > 1 and not address.is_empty() {
+  if entries.size > 1 and not means_blank(address) {
     fail bad_row(row, "'{column}' names several people, but 'address' is for one")
   }
 
@@ -72,7 +78,8 @@ fn read_people(row: csv.Reader, column: Str, address: Str = "") -> List<Person> 
       fail bad_row(row, "'{column}' lacks a > at the end of '{entry}'")
     }
 
-    person = Person.parse(name.trim(), (bracketed else address).trim_suffix(">").trim())
+    place = (bracketed else address).trim_suffix(">").trim()
+    person = Person.parse(name.trim(), if means_blank(place) { "" } else { place })
       else fail bad_row(row, "'{column}' has no name in '{entry}'")
     people.push(person)
   }
@@ -86,7 +93,7 @@ fn wording(text: Str, office: Office) -> Wording {
 
 fn read_reference(row: csv.Reader) -> Reference? {
   text = cell(row, "reference")
-  if text.lower_ascii() is "" | "-" | "n/a" | "none" { none } else { Reference(text) }
+  if means_blank(text) { none } else { Reference(text) }
 }
 
 fn read_is_reminder(row: csv.Reader) -> Bool {
