@@ -103,3 +103,8 @@ test "anything with a digit in it is a real reference" (before: Text, digit: u8)
   found = letters("id,received,from,subject,reference\nL1,2027-01-04,Al,Tax,\"{reference}\"")
   expect found[0].reference is not none
 }
+
+test "a column is found though a no-break space follows its name" {
+  found = letters("id,received,from,subject,via\u{a0}\nL1,2027-01-04,Al,Tax,Sen. Ortiz")
+  expect found[0].forwarder?.name == "Sen. Ortiz"
+}
