@@ -35,7 +35,7 @@ fn listed(row: csv.Reader, column: Str) -> List<Text> {
 fn for_each_row(text: Str, required: [Str], handle: fn(csv.Reader) fails BadRow) {
   {
     var row = csv.named_reader(text, csv.guess_separator(text.cut('\n').0))
-    row.rename_columns(name => name.trim().lower_ascii())
+    row.rename_columns(name => unicode.trim(name).lower_ascii())
     for column in required {
       if not row.names.has(column) { fail bad_row(row, "there's no column '{column}'") }
     }
