@@ -474,3 +474,10 @@ test "a mark for \"no address\" isn't an address" {
   expect sorted_out(["L1,04,Ann Lee <unknown>,Tax"], ["R1,06,answer,Mr Lee <unknown>,Tax"])
     == "L1; R1 reply_may_belong L1"
 }
+
+test "a matter with no subject doesn't swallow reminders about different things" {
+  expect sorted_out(
+    ["L1,04,Al,", "L2,05,Al,Reminder: tax", "L3,06,Al,Reminder: rent"],
+    ["R1,07,answer,Al,Tax,,,L2"],
+  ) == "L1, L2+R1 closed, L3; L2 letter_may_belong L1; L3 letter_may_belong L1"
+}
