@@ -1,7 +1,7 @@
 // What must never happen to the people who write in, on drawn mail. These tests don't ask the plain
 // clerk, who might share a mistake with the program.
 import ./docket { Docket }
-import ./drawn { Hour, Incoming, Mail, Outgoing }
+import ./drawn { Hour, Incoming, Mail, Outgoing, Subject }
 import ./logs
 import ./matter { Matter, Question }
 import ./office { Office }
@@ -230,5 +230,20 @@ test "leaving the times out of the logs gains the office no time" {
     })) else panic("there are two")
 
     expect untimed == in_office_hours
+  })
+}
+
+test "without references, a matter never has letters on subjects with nothing in common" {
+  for_busy_mail(mail => {
+    letters = List.filled_by(mail.letters.size, at => Incoming {
+      ..mail.letters[at],
+      subject: Subject.all[at % Subject.all.size],
+      cites: :nothing,
+    })
+
+    for matter in docket_of(Mail { ..mail, letters }).matters {
+      subjects = matter.entries.map(entry => "{entry.letter.subject.text}")
+      expect not (subjects.has("rent") and subjects.any(subject => subject.starts_with("tax")))
+    }
   })
 }
