@@ -35,7 +35,7 @@ Where SPEC.md is silent, the program errs toward "still waiting".
 - If a letter and a reply have the same id, a later letter or a copy that cites it may mean either, and neither is the better reference. Any other reply means the letter.
 - A case number pairs a reply whatever its subject, but doesn't merge letters on different subjects. If a matter's first letter has one, mail with another number is kept apart.
 - Of several matters that fit, the better reference wins, then subject, then person, then the one that's still waiting. In a tie, a reply answers none, and a letter opens its own matter.
-- A reminder with no subject joins its writer's one unanswered matter, or their only matter. One that fits nothing opens a matter, counted from its own arrival, and is shown for checking.
+- A reminder with no subject joins its writer's one unanswered matter, or their only matter. One with a subject needs a matter on that subject. One that fits nothing opens a matter, counted from its own arrival, and is shown for checking.
 - A plain letter that comes after its matter was fully answered opens a new one, unless it cites one of that matter's letters.
 - A new question in a plain letter has its own deadline. One in a reminder has the matter's, even if that has passed.
 - A forwarded copy brings the matter's deadlines forward if its own is sooner.

@@ -208,7 +208,7 @@ fn Clerk.letter_fit(self, at: Int, filed: Filed) -> Fit {
   outcome: Verdict = if citation == :letter or person == :different {
     verdict(citation, subject, person)
   } else if letter.is_reminder {
-    verdict(citation, if subject == :blank { :close } else { subject }, person)
+    verdict(citation, if letter.subject == :blank { :close } else { subject }, person)
   } else if subject == :apart or (letter.via is none and matter.is_answered()) {
     :no
   } else if subject is :blank | :related {

@@ -208,12 +208,12 @@ fn Directory.written_by(
   found
 }
 
-fn letter_verdict(letter: Letter, matter: Matter, evidence: Evidence) -> Verdict {
+fn letter_verdict(letter: Letter, topic: Topic, matter: Matter, evidence: Evidence) -> Verdict {
   if evidence.citation == :letter_id { return evidence.verdict() }
 
   // A bare "Reminder" is about whatever its writer is waiting for.
   if letter.is_reminder {
-    overlap = if evidence.overlap == :blank { Overlap.close } else { evidence.overlap }
+    overlap = if topic.is_blank() { Overlap.close } else { evidence.overlap }
     return Evidence { ..evidence, overlap }.verdict()
   }
 
@@ -237,14 +237,12 @@ pub fn Directory.matter_for_letter(self, matters: [Matter], letter: Letter) -> C
     letter.reference
   }
 
-  found = @written_by(
-    letter.writer,
-    topic_of(letter),
-    profile => @citation(profile, reference, cites_replies: true),
-  )
+  topic = topic_of(letter)
+  found =
+    @written_by(letter.writer, topic, profile => @citation(profile, reference, cites_replies: true))
   choose(found.map(((matter, evidence)) => Candidate {
     matter,
-    verdict: letter_verdict(letter, matters[matter], evidence),
+    verdict: letter_verdict(letter, topic, matters[matter], evidence),
     rank: evidence.rank(is_waiting: not matters[matter].is_answered()),
   }))
 }
