@@ -481,3 +481,7 @@ test "a matter with no subject doesn't swallow reminders about different things"
     ["R1,07,answer,Al,Tax,,,L2"],
   ) == "L1, L2+R1 closed, L3; L2 letter_may_belong L1; L3 letter_may_belong L1"
 }
+
+test "a third reminder doesn't start a new deadline" {
+  expect sorted_out(["L1,04,Al,Tax", "L2,11,Al,{each("Third reminder", "3rd request")}"]) == "L1+L2"
+}
