@@ -47,3 +47,11 @@ test "a reminder says so at the start of its subject" {
 test "any text is the same as itself, unless it's blank" (text: Text) {
   expect compare(text, text) == if parse(text).is_blank() { :blank } else { :same }
 }
+
+test "any later reminder or request is one, and adds nothing to the subject" {
+  count = each("Second", "Third", "Fourth", "Fifth", "Tenth", "2nd", "3rd", "4th", "12th", "21st")
+  phrase = "{count} {each("reminder", "request")}"
+  expect announces_reminder("{phrase}: pension")
+    and compare("{phrase}: pension", "Pension") == :same
+  expect not announces_reminder(each("{count} floor request", "First request", "1st request"))
+}
