@@ -26,15 +26,30 @@ const filler: Set<Text> = Set.of(
 
 const reminder_phrases: List<List<Text>> = [
   ["reminder"],
-  ["second", "reminder"],
+  ["first", "reminder"],
   ["final", "reminder"],
   ["follow", "up"],
   ["followup"],
-  ["second", "request"],
-  ["2nd", "request"],
-  ["third", "request"],
   ["still", "waiting"],
 ]
+
+// Whether it counts a repeat, as "second" and "3rd" do.
+fn is_repeat(word: Str) -> Bool {
+  if word is "second" | "third" | "fourth" | "fifth" | "sixth" | "seventh" | "eighth" | "ninth"
+      | "tenth" {
+    return true
+  }
+
+  ["st", "nd", "rd", "th"].any(
+    ending => word.strip_suffix(ending)?.to_int() is some(count) and count > 1
+  )
+}
+
+// Counts the words at the start of `line` that say it's a reminder.
+fn reminder_size(line: [Text]) -> Size {
+  if line is [count, "reminder" | "request", ..] and is_repeat(count) { return 2 }
+  reminder_phrases.first_where(phrase => begins(line, phrase))?.size else 0
+}
 
 const months: Set<Text> = Set.of(
   words.of(
@@ -47,7 +62,7 @@ const months: Set<Text> = Set.of(
 pub fn announces_reminder(subject: Str) -> Bool {
   line = words.of(subject)
   start = line.find_where(word => word is not "re" | "fw" | "fwd") else return false
-  reminder_phrases.any(phrase => begins(line[start..], phrase))
+  reminder_size(line[start..]) > 0
 }
 
 fn begins(line: [Text], phrase: [Text]) -> Bool { line.first_items(phrase.size) == phrase }
@@ -61,7 +76,7 @@ fn pointer_size(line: [Text]) -> Size {
       + (date.find_where(word => not word[0].is_digit() and not months.has(word)) else date.size)
   }
 
-  reminder_phrases.first_where(phrase => begins(line, phrase))?.size else 0
+  reminder_size(line)
 }
 
 fn singular(word: Str) -> Text {
@@ -80,7 +95,8 @@ fn parse(text: Str) -> Topic {
   line = words.of(text)
   var key_words = List<Text>(), at = 0
   while at < line.size {
-    skipped = pointer_size(line[at..])
+    is_day_of_month = at > 0 and months.has(line[at - 1]) and line[at][0].is_digit()
+    skipped = if is_day_of_month { 0 } else { pointer_size(line[at..]) }
     if skipped == 0 and not filler.has(line[at]) { key_words.push(singular(line[at])) }
     at += max(skipped, 1)
   }

@@ -18,6 +18,7 @@ test "a subject may say more than another, but not something else" {
   expect compare("Pension delay", "Decision on your pension delay") == :close
   expect compare("Large pothole on Elm Street", "Large pothole on Oak Street") == :related
   expect compare("Claim 1234", "Claim 5678") == :related
+  expect compare("May 4th request", "May 5th request") == :related
   expect compare("Invoice for March", "Invoice for April") == :related
   expect compare("When was it stopped?", "Why was it stopped?") == :related
   expect compare("Pension delay", "Parking permit") == :apart
