@@ -485,3 +485,8 @@ test "a matter with no subject doesn't swallow reminders about different things"
 test "a third reminder doesn't start a new deadline" {
   expect sorted_out(["L1,04,Al,Tax", "L2,11,Al,{each("Third reminder", "3rd request")}"]) == "L1+L2"
 }
+
+test "an answer on Part B doesn't close a letter on Part A" {
+  expect sorted_out(["L1,04,Al,Medicare Part A"], ["R1,06,answer,Al,Medicare Part B"])
+    == "L1; R1 reply_may_belong L1"
+}
