@@ -56,3 +56,17 @@ test "any later reminder or request is one, and adds nothing to the subject" {
     and compare("{phrase}: pension", "Pension") == :same
   expect not announces_reminder(each("{count} floor request", "First request", "1st request"))
 }
+
+test "subjects with different labels never match, whichever letters they are" {
+  layout = each(
+    "Medicare Part X",
+    "Part X premium",
+    "Schedule X deduction",
+    "Title X funds",
+    "Hepatitis X",
+  )
+  labels = ["A", "B", "I", "II", "S", "1"]
+  (one, other) = (each(labels), each(labels))
+  expect compare(layout.replace("X", one), layout.replace("X", other))
+    == if one == other { :same } else { :related }
+}
