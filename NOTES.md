@@ -29,7 +29,7 @@ Where SPEC.md is silent, the program errs toward "still waiting".
 - Nobody is taken for a matter's writer if their name contradicts any of its letters, so "A. Lee" doesn't link Ann Lee to Al Lee.
 - A postal address may stop at the street, but "4 Elm St" doesn't link 4 Elm St, Dover to 4 Elm St, Boston.
 - An e-mail address and a postal one neither agree nor differ. A legislator is also known by title and surname, at any address.
-- Two subjects match if one has all of the other's key words. Case, accents, order, plurals and English filler such as "Re: your letter of 4 May" don't count.
+- Two subjects match if one has all of the other's key words. Case, accents, order, plain plurals and English filler such as "Re: your letter of 4 May" don't count. "A" and "I" do count at the end, or after a word such as "Part".
 - The writer's name is left out of a forwarded letter's subject, if it's written as a name. A surname alone stays, since it may be a word.
 - A reference to a letter's id outweighs subject and address, but the name still has to fit. It rules out every other matter, even one that quotes that id.
 - If a letter and a reply have the same id, a later letter or a copy that cites it may mean either, and neither is the better reference. Any other reply means the letter.

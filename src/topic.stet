@@ -24,6 +24,13 @@ const filler: Set<Text> = Set.of(
   )
 )
 
+const labelled: Set<Text> = Set.of(
+  words.of(
+    "part plan form schedule title section annex appendix exhibit phase class type grade "
+      + "block building unit flat apartment lot zone route"
+  )
+)
+
 const reminder_phrases: List<List<Text>> = [
   ["reminder"],
   ["first", "reminder"],
@@ -91,13 +98,20 @@ fn of_words(take key_words: List<Text>) -> Topic {
   Topic { key_words }
 }
 
+// "A" and "I" are labels at the end of a line, or after a word such as "Part".
+fn is_filler(line: [Text], at: Int) -> Bool {
+  is_label =
+    line[at] is "a" | "i" and at > 0 and (at == line.size - 1 or labelled.has(line[at - 1]))
+  filler.has(line[at]) and not is_label
+}
+
 fn parse(text: Str) -> Topic {
   line = words.of(text)
   var key_words = List<Text>(), at = 0
   while at < line.size {
     is_day_of_month = at > 0 and months.has(line[at - 1]) and line[at][0].is_digit()
     skipped = if is_day_of_month { 0 } else { pointer_size(line[at..]) }
-    if skipped == 0 and not filler.has(line[at]) { key_words.push(singular(line[at])) }
+    if skipped == 0 and not is_filler(line, at) { key_words.push(singular(line[at])) }
     at += max(skipped, 1)
   }
 

@@ -6,6 +6,7 @@ fn compare(a: Str, b: Str) -> Overlap {
 test "prefixes, filler, plurals and word order don't matter" {
   reworded = each(
     "RE: Fwd: delays in my pension",
+    "A delay in a pension",
     "Second request - pension delay",
     "Your letter of 4th January 2027 about the pension delay",
     "Pension delay (letter dated 2027-01-04)",
