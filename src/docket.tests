@@ -490,3 +490,8 @@ test "an answer on Part B doesn't close a letter on Part A" {
   expect sorted_out(["L1,04,Al,Medicare Part A"], ["R1,06,answer,Al,Medicare Part B"])
     == "L1; R1 reply_may_belong L1"
 }
+
+test "a letter joins one that it cites and that came with it" {
+  expect sorted_out(["L9,04,Al,Tax", "L10,04,Al,More papers,,,L9"], ["R1,06,answer,Al,Tax,,,L9"])
+    == "L9+L10+R1 closed"
+}
