@@ -1,5 +1,6 @@
 // What must never happen to the people who write in, on drawn mail. These tests don't ask the plain
 // clerk, who might share a mistake with the program.
+import random
 import ./docket { Docket }
 import ./drawn { Hour, Incoming, Mail, Outgoing, Subject }
 import ./logs
@@ -246,4 +247,23 @@ test "without references, a matter never has letters on subjects with nothing in
       expect not (subjects.has("rent") and subjects.any(subject => subject.starts_with("tax")))
     }
   })
+}
+
+data Link { is_reminder: Bool, is_forwarded: Bool }
+
+test "one day's letters that cite each other make one matter, whatever their ids and kinds" (
+  links: [Link; 3],
+  seed: u64,
+  is_loop: Bool,
+) {
+  var ids = ["L8", "L9", "L10"], rng = random.new(seed)
+  rng.shuffle(edit ids)
+  rows = List.filled_by(links.size, at => {
+    prefix = if links[at].is_reminder { "Reminder: " } else { "" }
+    via = if links[at].is_forwarded { "Sen. Ortiz" } else { "" }
+    cited = if at > 0 { ids[at - 1] } else if is_loop { ids[1] } else { "" }
+    "{ids[at]},04,Al,{prefix}{["Tax", "Rent", "Pension"][at]},{via},,{cited}"
+  })
+
+  expect sorted_out(rows, []).matters.size == 1
 }
