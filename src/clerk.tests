@@ -436,13 +436,27 @@ fn Matter.state(self) -> Str {
 // The three tables, with each row's cells joined by bars, and the rows sorted.
 pub data Tables { waiting: List<Text>, doubts: List<Text>, matters: List<Text> }
 
+// How many other letters of the same day and hour its references lead to.
+fn depth(mail: Mail, filed: Filed) -> Int {
+  var passed: List<Text> = [filed.id], letter = filed.letter
+  for _ in mail.letters {
+    :letter(row) = letter.cites else break
+    cited = mail.letters.get(row) else break
+    if (cited.day, cited.hour) != (letter.day, letter.hour) { break }
+    passed.push_unique(drawn.letter_id(row))
+    letter = cited
+  }
+
+  passed.size - 1
+}
+
 pub fn expected(mail: Mail) -> Tables {
   letters = List
     .filled_by(mail.letters.size, row => Filed {
       id: drawn.letter_id(row),
       letter: mail.letters[row],
     })
-    .sorted_by(each => (each.letter.is_reminder, each.letter.via is not none))
+    .sorted_by(each => (depth(mail, each), each.letter.is_reminder, each.letter.via is not none))
 
   replies = List
     .filled_by(mail.replies.size, row => Sent { id: drawn.reply_id(row), reply: mail.replies[row] })

@@ -1,5 +1,5 @@
 // Goes through the mail in order of time, as a clerk would, and sorts it into matters.
-import ./mail { Letter, Mailing, Reply }
+import ./mail { Letter, Mailing, Reference, Reply }
 import ./matching { Directory, Route, are_recipients }
 import ./matter { Entry, Matter, Party, ends_only_for }
 import ./person { Person }
@@ -156,6 +156,35 @@ fn Docket.file_replies(edit self, replies: [Reply]) {
   }
 }
 
+// Counts the letters that came with this one, and that its reference leads back through.
+fn citation_depth(letter: Letter, references: Map<(Moment, Reference), Reference?>) -> Int {
+  var cited = letter.reference else return 0
+  var seen = Set.of([Reference(letter.id)])
+  while references.get((letter.received, cited)) is some(next) and seen.add(cited) {
+    cited = next else break
+  }
+
+  seen.size - 1
+}
+
+// Of letters that came together, each goes before those that cite it, and otherwise the original
+// goes before its reminders and forwarded copies.
+fn in_order_of_arrival(letters: [Letter]) -> List<Letter> {
+  claim is_permutation(result, letters)
+  claim every at in 1..result.size { result[at - 1].received <= result[at].received }
+
+  references = Map.of(letters, each => ((each.received, Reference(each.id)), each.reference))
+  letters.sorted_by(
+    each => (
+      each.received,
+      citation_depth(each, references),
+      each.is_reminder,
+      each.forwarder is not none,
+      each.id[..],
+    )
+  )
+}
+
 pub fn Docket.new(letters: [Letter], replies: [Reply]) -> Docket {
   // Each letter is in exactly one matter, and no matter has a letter that wasn't given.
   claim every letter: Letter {
@@ -165,10 +194,7 @@ pub fn Docket.new(letters: [Letter], replies: [Reply]) -> Docket {
   // No reply is lost, for anyone that it's addressed to.
   claim result.logged == replies and every reply in replies { result.accounts_for(reply) }
 
-  // Of letters that came together, the original goes before its reminders and forwarded copies.
-  arrivals = letters.sorted_by(
-    each => (each.received, each.is_reminder, each.forwarder is not none, each.id[..])
-  )
+  arrivals = in_order_of_arrival(letters)
   departures =
     replies.sorted_by(each => (each.mailing.sent, Int(each.mailing.kind), each.mailing.id[..]))
 
