@@ -1,10 +1,13 @@
 # Notes
 
 ## Open questions
-Where SPEC.md is silent, the program errs toward "still waiting".
+Where SPEC.md is silent, the program errs toward "still waiting". These assumptions go the other way: each can take someone off the list with no doubt shown.
 
-- **Does a reply about a constituent answer a legislator's own letter that it fits?** Assumed: yes, since they get it as that letter's writer, and their letter may well be about the constituent. But not if it has the reference of a matter that they forwarded, and their letter doesn't.
-- **Is a reply about Bo Ray if its `to` or `cc` line has only "B. Ray" or "Mr Ray"?** Assumed: only if the address or the reference says so, as for any two entries. Staff may share a surname.
+- **Does a reply about a constituent answer a legislator's own letter that it fits?** Assumed: yes, since they get it as that letter's writer, and their letter may well be about the constituent. But not if it has the reference of a matter that they forwarded, and their letter doesn't. The alternative is to leave theirs open until a reply cites it.
+- **Is a reply about Bo Ray if its `to` or `cc` line has only "B. Ray" or "Mr Ray"?** Assumed: only if the address or the reference says so, as for any two entries. Staff may share a surname. So an answer to a senator, copied to "Mr Ray", can be credited to Ann Lee. The alternative is to show it for checking, even when Mr Ray is staff.
+- **May an answer to a legislator that names no known constituent be paired by its subject?** Assumed: yes, if just one forwarded matter fits. So "Cy Diaz: pension delay" answers Ann Lee's "Pension delay" if Cy is in no letter, and so does "Ray: pension delay". The alternative is to need her name or a reference.
+- **Is a copy with no reference a copy of every answer in its matter?** Assumed: yes, unless it lists questions. The alternative is to show it for checking if there are two answers.
+- **Does a short subject cover a longer one?** Assumed: yes, so an answer on "Pension delay" closes "Pension delay and rude staff", unless the letter lists its questions and the answer is partial. The alternative is to need all of the letter's key words.
 
 ## Decided
 - The two logs are CSV files, with the columns that README.md gives.
@@ -35,7 +38,7 @@ Where SPEC.md is silent, the program errs toward "still waiting".
 - If a letter and a reply have the same id, a later letter or a copy that cites it may mean either, and neither is the better reference. Any other reply means the letter.
 - A case number pairs a reply whatever its subject, but doesn't merge letters on different subjects. If a matter's first letter has one, mail with another number is kept apart.
 - Of several matters that fit, the better reference wins, then subject, then person, then the one that's still waiting. In a tie, a reply answers none, and a letter opens its own matter.
-- A reminder with no subject joins its writer's one unanswered matter, or their only matter. One with a subject needs a matter on that subject. One that fits nothing opens a matter, counted from its own arrival, and is shown for checking.
+- Other things being equal, a reminder with no subject joins its writer's one unanswered matter, or their only matter. One with a subject needs a matter on that subject. One that fits nothing opens a matter, counted from its own arrival, and is shown for checking.
 - A plain letter that comes after its matter was fully answered opens a new one, unless it cites one of that matter's letters.
 - A new question in a plain letter has its own deadline. One in a reminder has the matter's, even if that has passed.
 - A forwarded copy brings the matter's deadlines forward if its own is sooner.

@@ -59,27 +59,31 @@ Both are UTF-8 CSV with a header row. Columns in **bold** are required, and thos
 A reply that's about a constituent reaches, through a legislator, only that constituent's matters, unless its reference points to another. [NOTES.md](NOTES.md) says whom a reply is about, and how people and subjects are matched.
 
 - A name that's in no letter can't be told from the rest of a subject. So a reply to a legislator about someone whose letter isn't in the report may be paired with another's.
-- Titles and filler words are English only.
+- A name in a reply's subject also counts as its words, so "Ann Park: road closure" fits her letter on "Park closure".
+- Titles and filler words are English only, and "buses" or "wolves" needs a synonym to match its singular.
+- A surname of several words needs hyphens, or the same spelling in both logs: "Sen. Van Hollen" isn't known as Sen. Chris Van Hollen. Nor is "Ann Lee, MD" known as Ann Lee.
 - There's no allowance for typos.
 - Namesakes with no address logged are taken for one person.
 - If two senators share a surname, log their first names. A reply to "Sen. Ortiz" that fits both is shown for checking, and a letter via "Sen. Ortiz" is taken for either's, and shares their row.
+- Time grows with the square of the mail that nothing tells apart. 8,000 rows of one form to one legislator, with no constituent's name, take about 20 seconds.
 
 ## What's proved, and what's tested
 The proofs start from the letters and replies as they were read, and end at the rows of a table. They say that a match is safe, and not that it's made: a program that paired nothing and listed every reply for checking would pass them. The numbers are those of the rules in [NOTES.md](NOTES.md).
 
 | Rule | Proved | Only tested |
 |-|-|-|
-| 1, 2 | No question is answered, and nobody's wait is ended, by an acknowledgment or by a reply that was sent before their letter came. A matter is closed only if each of its letters has had a real reply since it came. | That a copy of an acknowledgment settles nothing |
+| 1, 2 | No question is answered, and nobody's wait is ended, by an acknowledgment or by a reply that was sent before their letter came. A matter is closed only if each of its letters has had a real reply since it came. | That a copy settles nothing that the reply it cites didn't, so that a copy of an acknowledgment settles nothing at all |
 | 3 | No letter or reply puts off a question's deadline, and no letter puts off a copy's or takes it off the list. A question's deadline is that of a letter in its matter, and a reminder's is used only if it came first or from a legislator. | Recognizing a reminder, and finding its matter |
 | 4 | Every letter is in exactly one matter. It joins one only if its writer is taken for the writer of an earlier letter there, and their name contradicts none of them. | That it joins the right one of that writer's matters |
-| 5 | A wait is ended only by a logged reply with that writer or legislator on its `to` or `cc` line, and a matter has no reply that went to none of its people. The writer waits for every question, and a letter's sender for each that it lists. A full answer ends the waits of those it's paired for. | Whether two entries are one person, except that different surnames or written-out first names never are. Matching subjects and references. Which questions a partial answer, a form or a copy covers, and which a reminder or a forwarded copy waits for. |
+| 5 | A wait is ended only by a logged reply with that writer or legislator on its `to` or `cc` line, and a matter has no reply that went to none of its people. The writer waits for every question, and a letter's sender for each that it lists. A full answer ends the waits of those it's paired for. | Whether two entries are one person, except that they never are if their surnames end in different words, or their written-out first names differ. That one recipient isn't taken for two legislators. Matching subjects and references. Which questions a partial answer, a form or a copy covers, and which a reminder or a forwarded copy waits for. |
 | 5 | The table of what's owed has every matter's unanswered questions, and everyone who is waiting for an answer that exists. It has nothing else, and the most urgent comes first. Each row has the right date, matter, name and question or answer. | That each is listed just once, a row's address and days late or left, and the "about" in a legislator's row |
-| 6 | Each letter's deadline is the working day that the rules give: counted from its arrival, with the days for a direct or a forwarded letter, and one more if it missed the cutoff. A copy's is counted likewise, from the answer or the earliest waiting letter, whichever is later. | Reading the rules file and the dates, and the default rules |
-| 7 | Given the constituents that a reply is about, it reaches nobody else's matter through a legislator, unless that matter has the reply's reference. A matter that it doesn't reach is left as it was. | Finding whom a reply is about and passing that on, and which references a matter has |
+| 6 | Each letter's deadline is the working day that the rules give: counted from its arrival, with the days for a direct or a forwarded letter, and one more if it missed the cutoff. A copy's is counted likewise, from the answer or the earliest waiting letter, whichever is later. | Reading the rules file and the dates, the time that's assumed for a row with none, and the default rules |
+| 7 | Given the constituents that a reply is about, it reaches nobody else's matter through a legislator, unless that matter has the reply's reference. If that's a letter's id, only that letter's matter has it or, for a copy, one with a reply of the same id. A matter that it doesn't reach is left as it was. | Finding whom a reply is about and passing that on, and which references a matter has |
 | 8 | For each person on a reply's `to` line, it's paired for them in a matter that they wrote or forwarded, or else it has a row under their name among the entries to check. That holds even if it's paired for someone else. | The doubt's wording, the matters that it names, and doubts about the `cc` line |
 
 Also only tested: reading the logs, `--as-of`, `--show matters`, and laying a table out as text or CSV. Checked at run time: that the rules file has a workday and allows at least one day for each duty, and that positions in lists are in range.
 
 - src/clerk.tests is a second, plain version of the rules, with listed questions, references, namesakes, replies to legislators, a cutoff and a holiday. Its three tables are compared with the program's on over 6,000 drawn pairs of logs. It's told what each name and subject means, so spellings, filler words and synonyms have their own tests.
+- src/harms.tests checks drawn mail for what must never happen, without asking that second version, which may share a mistake with the program.
 - src/model.tests follows one person's mail on one subject, and src/legislators.tests checks drawn replies against whom they're really about.
 - test/large.py runs 120,000 letters through the built program.
