@@ -166,3 +166,97 @@ test "a copy whose deadline can't be written stops the report, and isn't left ou
       == refusal("a deadline counted from 9999-12-31 would be after the year 9999")
   })
 }
+
+// Returns the report on these rows, under the standard rules.
+fn report_of(letters: [Str], replies: [Str]) -> Text {
+  write_file("in", "id,received,from,address,via,subject,questions\n{letters.join("\n")}")
+  write_file("out", "id,sent,kind,to,cc,subject,answers,reference\n{replies.join("\n")}")
+  result = run_command("in out --as-of 2027-01-12")
+  expect result.exit_code == 0
+  result.stdout
+}
+
+test "a cc on a constituent's answer leaves a legislator's own letter waiting" with scenarios {
+  with_example(() => {
+    expect report_of(
+      [
+        "L1,2027-01-04,Sen. Ortiz,,,Pension delays,",
+        "L2,2027-01-05,Bo Ray,9 Oak Rd,Sen. Ortiz,Pension delay,",
+      ],
+      ["R1,2027-01-08,answer,Bo Ray,Sen. Ortiz,Pension delay,,"],
+    ) == """
+      Answers and copies owed on 2027-01-12: 1
+      Due         Working days  Matter  Owed to     Address  What
+      2027-02-01  14 left       L1      Sen. Ortiz           answer: Pension delays
+
+      Entries to check: none
+
+      """
+  })
+}
+
+test "an answer under a constituent's name goes to their letter, not the legislator's"
+    with scenarios {
+  with_example(() => {
+    expect report_of(
+      [
+        "L1,2027-01-04,Sen. Ortiz,,,Pension delays,",
+        "L2,2027-01-05,Bo Ray,9 Oak Rd,Sen. Ortiz,Pension delay,",
+      ],
+      ["R1,2027-01-08,answer,Sen. Ortiz,,Bo Ray: pension delay,,"],
+    ) == """
+      Answers and copies owed on 2027-01-12: 2
+      Due         Working days  Matter  Owed to     Address   What
+      2027-01-15  3 left        L2      Bo Ray      9 Oak Rd  copy of R1
+      2027-02-01  14 left       L1      Sen. Ortiz            answer: Pension delays
+
+      Entries to check: none
+
+      """
+  })
+}
+
+test "a reply that fits only a legislator's own letter is shown for checking" with scenarios {
+  with_example(() => {
+    expect report_of(
+      [
+        "L1,2027-01-04,Sen. Ortiz,,,Pension delays,",
+        "L2,2027-01-05,Bo Ray,9 Oak Rd,,Pension delay,",
+      ],
+      ["R1,2027-01-08,answer,Bo Ray,Sen. Ortiz,Pension delay,,"],
+    ) == """
+      Answers and copies owed on 2027-01-12: 1
+      Due         Working days  Matter  Owed to     Address  What
+      2027-02-01  14 left       L1      Sen. Ortiz           answer: Pension delays
+
+      Entries to check: 1
+      Entry  Person      Doubt
+      R1     Sen. Ortiz  reply not paired, but it may belong with L1
+
+      """
+  })
+}
+
+test "a legislator's own letter is answered if it's cited, or names the constituent"
+    with scenarios {
+  with_example(() => {
+    expect report_of(
+      [
+        "L1,2027-01-04,Sen. Ortiz,,,Pension delays,",
+        "L2,2027-01-05,Bo Ray,9 Oak Rd,,Pension delay,",
+        "L3,2027-01-05,Rep. Hale,,,Bo Ray: pension delay,",
+      ],
+      [
+        "R1,2027-01-08,answer,Sen. Ortiz,,Bo Ray: pension delay,,L1",
+        "R2,2027-01-08,answer,Rep. Hale,,Bo Ray: pension delay,,",
+      ],
+    ) == """
+      Answers and copies owed on 2027-01-12: 1
+      Due         Working days  Matter  Owed to  Address   What
+      2027-02-02  15 left       L2      Bo Ray   9 Oak Rd  answer: Pension delay
+
+      Entries to check: none
+
+      """
+  })
+}
