@@ -39,12 +39,12 @@ fn Sent.at(self, place: Place) -> List<Writer> {
   Writer.all.filter(each => @people.has((each, place)))
 }
 
-fn Sent.row(self, id: Str, legislators: Str) -> Text {
+fn Sent.row(self, id: Str, legislators: Str, copied: Str = "") -> Text {
   kind = if @kind == :copy_of_answer { "copy" } else { @kind.name }
   names = @at(:subject).map(writer => writer.in_subject).join(" / ")
   to = @at(:to).map(writer => writer.logged).join(";")
   cc = @at(:cc).map(writer => writer.logged).join(";")
-  "{id},0{@day},{kind},{legislators};{to},{names}: {@subject.logged},{cc}"
+  "{id},0{@day},{kind},{legislators};{to},{names}: {@subject.logged},{cc};{copied}"
 }
 
 fn Sent.is_about(self, writer: Writer) -> Bool {
@@ -126,5 +126,64 @@ test "a reply about one constituent is paired with their matter, or else shown f
     expect doubts == ["reply_may_belong(L{Int(writer)})"]
   } else {
     expect doubts == ["reply_to_nothing()"]
+  }
+}
+
+// Either log may leave a title out.
+table Legislator | wrote_as: Str | addressed_as: Str {
+  titled         | "Sen. Ortiz"  | "Senator Ortiz"
+  untitled       | "Jo Kim"      | "Jo Kim"
+  title_dropped  | "Rep. Di Fox" | "Di Fox"
+  title_added    | "Di Fox"      | "Rep. Di Fox"
+}
+
+fn matter_with(docket: Docket, id: Str) -> Matter {
+  docket.matters.first_where(each => each.first_letter().id == id) else panic("it opened one")
+}
+
+test "a reply about constituents reaches a legislator's own letter only if one points to the other" (
+  letters: [Written; 6],
+  sent: Sent,
+  legislator: Legislator,
+  named: Writer?,
+  is_copied: Bool,
+  is_cited: Bool,
+) {
+  // The last of these makes Jo Kim a legislator.
+  others = Writer.all.map(each => letter_row("L{Int(each)}", each, letters[Int(each)]))
+    + ["K,11,Ed Novak,Wolves,Jo Kim"]
+  own = "OWN,04,{legislator.wrote_as},{named?.in_subject else ""}: {sent.subject.logged}"
+  name = legislator.addressed_as
+  row = if is_copied { sent.row("R", "Legal Office", name) } else { sent.row("R", name) }
+  reply = "{row},,{if is_cited { "OWN" } else { "" }}"
+  docket = docket_of(others + [own], [reply])
+
+  is_reached = has_reply(matter_with(docket, "OWN"), "R")
+  in_subject = sent.at(:subject)
+  fits = is_cited or in_subject.is_empty() or named is none or in_subject.any(each => each == named)
+  about = Writer.all.filter(writer => sent.is_about(writer))
+  if is_cited or about.is_empty() or about.any(each => each == named) {
+    expect is_reached or not fits
+    return
+  }
+
+  expect not is_reached
+  unwritten = docket_of(others, [reply])
+  for matter in unwritten.matters {
+    expect matter_with(docket, matter.first_letter().id) == matter
+  }
+
+  is_paired = unwritten.matters.any(
+    matter => has_reply(matter, "R")
+      and about.any(writer => is_by(matter, writer))
+      and matter.first_letter().forwarder?.name == legislator.wrote_as
+  )
+  doubts = docket.doubts.filter(doubt => doubt.person == name)
+  if fits and not is_paired {
+    [doubt] = doubts else panic("there's one row under their name")
+    expect doubt.concern == :reply_may_belong and doubt.matters.is_sorted()
+    expect doubt.matters.any(at => docket.matters[at].first_letter().id == "OWN")
+  } else if fits {
+    expect doubts.is_empty()
   }
 }
