@@ -3,7 +3,6 @@
 ## Open questions
 Where SPEC.md is silent, the program errs toward "still waiting". These assumptions go the other way: each can take someone off the list with no doubt shown.
 
-- **Does a reply about a constituent answer a legislator's own letter that it fits?** Assumed: yes, since they get it as that letter's writer, and their letter may well be about the constituent. But not if it has the reference of a matter that they forwarded, and their letter doesn't. The alternative is to leave theirs open until a reply cites it.
 - **Is a reply about Bo Ray if its `to` or `cc` line has only "B. Ray" or "Mr Ray"?** Assumed: only if the address or the reference says so, as for any two entries. Staff may share a surname. So an answer to a senator, copied to "Mr Ray", can be credited to Ann Lee. The alternative is to show it for checking, even when Mr Ray is staff.
 - **May an answer to a legislator that names no known constituent be paired by its subject?** Assumed: yes, if just one forwarded matter fits. So "Cy Diaz: pension delay" answers Ann Lee's "Pension delay" if Cy is in no letter, and so does "Ray: pension delay". The alternative is to need her name or a reference.
 - **Is a copy with no reference a copy of every answer in its matter?** Assumed: yes, unless it lists questions. The alternative is to show it for checking if there are two answers.
@@ -15,6 +14,7 @@ Where SPEC.md is silent, the program errs toward "still waiting". These assumpti
 - A reply answers a letter that arrived on the same day, unless both logs give times and the letter's is later.
 - Whoever sends a reminder or a forwarded copy after the answer is owed a copy of that answer.
 - Of the questions that a letter lists one by one, a form answers only those that it names.
+- A reply about a constituent doesn't answer a legislator's own letter just because it fits (rule 9).
 
 ## Rules that must always hold
 1. A reply never answers a letter that arrived after it was sent.
@@ -25,6 +25,7 @@ Where SPEC.md is silent, the program errs toward "still waiting". These assumpti
 6. A deadline is counted in the office's working days, and falls on one.
 7. Unless its reference says so, writing to a legislator about one constituent never answers another's letter, ends a wait in their matter, or makes a copy owed to them.
 8. A reply to a legislator that's left unpaired is shown for checking.
+9. A reply about a constituent never closes a legislator's own letter, unless its reference points there or their matter names that constituent.
 
 ## Other rules
 - Two entries name the same person if the first name and surname agree and the addresses don't differ, or if the names fit ("A. Lee", "Mrs Lee") at one address.
@@ -49,7 +50,10 @@ Where SPEC.md is silent, the program errs toward "still waiting". These assumpti
 - If it then fits nothing for a legislator on its `to` line, it's listed under their name, with the matters that they had by then forwarded for those constituents. If there are none, it "fits no letter".
 - If several matters fit a reply to a legislator, it's a tie. But a form, or a copy that cites the reply, serves for them all.
 - If a reply to "Sen. Ortiz" would serve both Sen. Maria Ortiz and Sen. Juan Ortiz, it serves neither as a forwarder, and is shown for checking.
-- A legislator's own letter goes before those that they forwarded, unless only a forwarded one has the reply's reference. If several of their own fit an answer that's about nobody, it's a tie.
+- A reply that's about constituents reaches a legislator's own matter only if its reference points there, or the subject of a letter there names one of them. It still has to fit. Otherwise it's paired as if they had written no such letter.
+- If it's then paired for them nowhere, on the `to` or the `cc` line, it has one row under their name, "may belong with". That gives their own matters that it would have fitted, and any that their row would have given anyway, even as a tie, oldest first.
+- A matter is a legislator's own if either log shows its writer to be one. A reply isn't about a constituent just because it leaves out their title.
+- A legislator's own letter that a reply reaches goes before those that they forwarded, unless only a forwarded one has the reply's reference. If several of their own fit an answer that's about nobody, it's a tie.
 - A subject names someone by first name and surname, or by their title or initials and surname. One person's full name doesn't name another who shares its words, so "Mary Ann Lee" isn't also Ann Lee. It names all namesakes, unless the address of one on the `to` or `cc` line settles it.
 - A surname alone names only someone who was logged with no first name. It doesn't count if the subject names anyone more clearly, or if it's a word in the subject of someone else's forwarded letter, as in "Park closure".
 - A reference or an address that's only punctuation, "n/a", "none", "null" or "unknown" counts as blank.

@@ -256,11 +256,11 @@ fn Clerk.reply_citation(self, matter: Matter, reply: Outgoing) -> Citation {
   @citation(matter, cited)
 }
 
-fn Clerk.choose_written_by(self, who: Who, reply: Outgoing) -> Choice {
+fn Clerk.written_by(self, who: Who, reply: Outgoing) -> List<Fit> {
   cites_forwarded = @forwarded.any(
     ((via, at)) => via == who and @reply_citation(@matters[at], reply) is :number | :letter
   )
-  choose(@positions().map(at => {
+  @positions().map(at => {
     matter = @matters[at]
     var citation = @reply_citation(matter, reply)
     if cites_forwarded and citation == :nothing { citation = :elsewhere }
@@ -272,7 +272,20 @@ fn Clerk.choose_written_by(self, who: Who, reply: Outgoing) -> Choice {
       verdict: verdict(citation, subject, person),
       rank: [Int(citation), Int(subject), Int(person), urgency],
     }
-  }))
+  })
+}
+
+// Returns a legislator's own matters that a reply fits but doesn't reach, as it's about someone
+// else. No drawn letter has a name in its subject.
+fn Clerk.barred(self, who: Who, reply: Outgoing, about: [Who]) -> List<Int> {
+  if about.is_empty() or not @legislators.has(who) { return [] }
+  fitting = @written_by(who, reply).filter(fit => fit.verdict == :sure).map(fit => fit.matter)
+  fitting.filter(at => @reply_citation(@matters[at], reply) is not :number | :letter)
+}
+
+fn Clerk.choose_written_by(self, who: Who, reply: Outgoing, about: [Who]) -> Choice {
+  barred = @barred(who, reply, about)
+  choose(@written_by(who, reply).filter(fit => not barred.has(fit.matter)))
 }
 
 // Returns the constituents whom a reply is about.
@@ -286,7 +299,7 @@ fn Clerk.about(self, reply: Outgoing, recipients: [Who]) -> List<Who> {
   if reply.kind == :form { return named }
   addressed = recipients.filter(
     who => not @legislators.has(who)
-      and (@choose_written_by(who, reply).best.size == 1
+      and (choose(@written_by(who, reply)).best.size == 1
         or @constituents.any(each => is_same_person(who, [each])))
   )
   addressed + named.filter(
@@ -334,12 +347,12 @@ fn Clerk.file_reply(edit self, sent: Sent) {
 
   var reached = List.filled(@matters.size, List<Who?>())
   for who in recipients {
-    if @choose_written_by(who, reply).best is [only] { reached[only].push(none) }
+    if @choose_written_by(who, reply, about).best is [only] { reached[only].push(none) }
   }
 
   for place, who in recipients {
     is_addressee = place < reply.addressees().size
-    var choice = @choose_written_by(who, reply)
+    var choice = @choose_written_by(who, reply, about)
     is_writer = choice.best.size == 1
     open = @forwarded.filter(((via, at)) => via == who and in_scope.has(at)).map(((_, at)) => at)
     var served = open.filter(at => not reached[at].is_empty())
@@ -363,6 +376,16 @@ fn Clerk.file_reply(edit self, sent: Sent) {
     }
 
     for at in served { reached[at].push(who) }
+    barred = @barred(who, reply, about)
+    if not barred.is_empty() {
+      if not is_addressee and reply.addressees().has(who) { continue }
+      listed = if choice.best.is_empty() { choice.near } else { choice.best }
+      choice = Choice {
+        best: [],
+        near: @positions().filter(at => barred.has(at) or listed.has(at)),
+      }
+    }
+
     is_stranger = choice.best.is_empty() and choice.near.is_empty()
     if served.is_empty() and not is_writer and (is_addressee or not is_stranger) {
       @doubts.push("{sent.id}|{who.logged}|{@unpaired(choice)}")

@@ -495,3 +495,57 @@ test "a letter joins one that it cites and that came with it" {
   expect sorted_out(["L9,04,Al,Tax", "L10,04,Al,More papers,,,L9"], ["R1,06,answer,Al,Tax,,,L9"])
     == "L9+L10+R1 closed"
 }
+
+const own_letter = "L0,04,Sen. Ortiz,Pension delay"
+
+test "a reply that passes over a legislator's own letters has one row, with the oldest first" {
+  letters = [ann_forwarded, bo_forwarded, "L3,06,Sen. Ortiz,Delay", "L4,07,Sen. Ortiz,Pension"]
+  expect sorted_out(letters, [
+    "R1,08,answer,Sen. Ortiz,Bo Ray: pension delay,{each("", "Senator Ortiz")}",
+  ]) == "L1, L2, L3, L4; R1 reply_may_belong L2 L3 L4"
+  expect sorted_out(
+    [own_letter, bo_direct, "L3,06,Sen. Ortiz,Pension appeal"],
+    ["R1,08,answer,Bo Ray,Pension delay,Sen. Ortiz"],
+  ) == "L0, L2+R1 closed, L3; L3 letter_may_belong L0; R1 reply_may_belong L0 L3"
+  expect sorted_out(
+    [own_letter, "L1,05,Bo Ray,Pension,Sen. Ortiz", "L2,06,Bo Ray,Delay,Sen. Ortiz"],
+    ["R1,08,answer,Sen. Ortiz,Bo Ray: pension delay"],
+  ) == "L0, L1, L2; R1 reply_may_belong L0 L1 L2"
+}
+
+test "a legislator's own letter that names the constituent goes before a closer one that doesn't" {
+  expect sorted_out(
+    ["{own_letter},,,C0", bo_direct, "L3,06,Sen. Ortiz,Bo Ray's pension delay,,,C1"],
+    ["R1,08,answer,Bo Ray,Pension delay,Sen. Ortiz"],
+  ) == "L0, L2+R1 closed, L3+R1 closed; L3 letter_may_belong L0"
+}
+
+test "a reminder may be what names the constituent" {
+  expect sorted_out(
+    [own_letter, bo_direct, "L3,06,Sen. Ortiz,Reminder: Bo Ray's pension delay"],
+    ["R1,08,answer,Bo Ray,Pension delay,Sen. Ortiz"],
+  ) == "L0+L3+R1 closed, L2+R1 closed"
+}
+
+test "a reference may show that a recipient is the constituent whom a legislator named" {
+  (name, expected) = each(
+    ("Bo Ray", "L0+R1 closed, L2+R1 closed, L3"),
+    ("Bea Ray", "L0, L2+R1 closed, L3; R1 reply_may_belong L0"),
+  )
+  expect sorted_out(
+    ["L0,04,Sen. Ortiz,{name}: pension delay", "{bo_direct},,,C1", "L3,05,Bea Ray,Tax"],
+    ["R1,08,answer,B. Ray,Pension delay,Sen. Ortiz,,C1"],
+  ) == expected
+}
+
+test "a legislator who is addressed with no title isn't a constituent that the reply is about" {
+  letters = ["L1,04,Rep. Di Fox,Tax,Sen. Ortiz", "L2,04,Sen. Al Wu,Tax", "L3,04,Bo Ray,Tax"]
+  expect sorted_out(letters, ["R1,06,answer,Di Fox; Al Wu,Tax"]) == "L2+R1 closed, L3, L1+R1"
+  expect sorted_out(letters, ["R1,06,answer,Bo Ray; Sen. Ortiz,Tax,Di Fox"])
+    == "L2, L3+R1 closed, L1; R1 reply_to_nothing; R1 reply_may_belong L1"
+}
+
+test "a form to a constituent and a legislator still answers the legislator's own letter" {
+  expect sorted_out([own_letter, bo_direct], ["F1,08,form,Bo Ray; Sen. Ortiz,Pension delay"])
+    == "L0+F1 closed, L2+F1 closed"
+}

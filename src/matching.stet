@@ -11,6 +11,7 @@ import ./words
 type Profile {
   writer: List<Person> = [],  // each way that the writer has been logged
   topics: List<Topic> = [],
+  named: Set<Person> = Set(),  // the constituents whom its letters' subjects name
   letter_ids: Set<Reference> = Set(),
   reply_ids: Set<Reference> = Set(),
   other_references: Set<Reference> = Set(),  // Other matters may have these too.
@@ -85,6 +86,10 @@ fn Evidence.rank(self, is_waiting: Bool) -> List<Int> {
   [@citation.rank(), Int(@overlap), Int(@likeness), Int(is_waiting)]
 }
 
+fn sure_matters(candidates: [Candidate]) -> List<Int> {
+  candidates.filter(each => each.verdict == :sure).map(each => each.matter)
+}
+
 // Returns the sure candidates that share the highest rank.
 fn best_of(candidates: [Candidate]) -> List<Int> {
   claim every matter in result {
@@ -98,6 +103,14 @@ fn best_of(candidates: [Candidate]) -> List<Int> {
 
 fn near_miss(take near: List<Int>) -> Miss {
   if near.is_empty() { :nothing } else { :near(near) }
+}
+
+// Makes it a near miss that also lists these matters, oldest first.
+fn Miss.along_with(self, more: [Int]) -> Miss {
+  if more.is_empty() { return self }
+  var all = Set.of(more)
+  if self is :tie(listed) | :several_people(listed) | :near(listed) { all.extend(listed) }
+  :near(all.keys().sorted())
 }
 
 fn choose(candidates: [Candidate]) -> Choice {
@@ -140,6 +153,7 @@ pub fn Directory.add_letter(edit self, matter: Int, letter: Letter) {
   edit profile = @profiles[matter]
   profile.writer.push_unique(letter.writer)
   if is_first or not letter.is_reminder { profile.topics.push_unique(topic_of(letter)) }
+  profile.named.add_all(@people.named_in(letter.subject.text))
   profile.letter_ids.add(Reference(letter.id))
   if letter.reference is some(reference) { profile.other_references.add(reference) }
   @by_writer.get_or_insert(letter.writer.surname(), Set()).add(matter)
@@ -252,9 +266,29 @@ spec fn is_own_matter(choice: Choice, matters: [Matter], reply: Reply, recipient
   0 <= at < matters.size and matters[at].is_written_by(recipient, reply.reference)
 }
 
-fn Directory.matter_for_reply(self, matters: [Matter], reply: Reply, recipient: Person) -> Choice {
+spec fn are_own_matters(
+  fits: [Candidate],
+  matters: [Matter],
+  reply: Reply,
+  recipient: Person,
+) -> Bool {
+  every each in fits {
+    if each.verdict == :sure {
+      0 <= each.matter < matters.size
+        and matters[each.matter].is_written_by(recipient, reply.reference)
+    }
+  }
+}
+
+// Returns how well a reply fits each matter that this recipient may have written.
+fn Directory.fits_as_writer(
+  self,
+  matters: [Matter],
+  reply: Reply,
+  recipient: Person,
+) -> List<Candidate> {
   proved require @describes(matters)
-  claim is_own_matter(result, matters, reply, recipient)
+  claim are_own_matters(result, matters, reply, recipient)
 
   // The number of a matter that they forwarded beats a letter of their own that doesn't have it.
   cites_forwarded = reply.reference is not none
@@ -268,12 +302,12 @@ fn Directory.matter_for_reply(self, matters: [Matter], reply: Reply, recipient: 
     if cites_forwarded and citation == :nothing { :another_matter } else { citation }
   })
 
-  choose(found.map(((matter, evidence)) => Candidate {
+  found.map(((matter, evidence)) => Candidate {
     matter,
     verdict: evidence.verdict(),
     rank: evidence.rank(is_waiting: matters[matter].is_waiting(:writer))
       + [Int(not matters[matter].is_closed())],
-  }))
+  })
 }
 
 // The matters of the constituents that a reply is about. They may have none yet.
@@ -344,6 +378,55 @@ fn Directory.is_in_scope(self, matter: Int, reply: Reply, scope: Scope) -> Bool 
 
   :only(theirs) = scope else return true
   theirs.has(matter) or @citation(@profiles[matter], reply.reference, reply.is_copy()).is_match()
+}
+
+// Returns the legislators' own matters that a reply fits. Either log may have left a title out.
+fn Directory.legislators_own(self, recipients: [Person], fits: [List<Candidate>]) -> Set<Int> {
+  var own = Set<Int>()
+  for at, recipient in recipients {
+    own.extend(
+      sure_matters(fits[at]).filter(
+        matter => @people.is_legislator(recipient)
+          or @profiles[matter].writer.any(writer => @people.is_legislator(writer))
+      )
+    )
+  }
+
+  own
+}
+
+fn Directory.has_writer(self, matter: Int, person: Person) -> Bool {
+  @profiles[matter].likeness_of(person).is_same_person()
+}
+
+// Returns those of the legislators' `own` matters that name a constituent whom the reply is about.
+fn Directory.scope_among(
+  self,
+  own: Set<Int>,
+  reply: Reply,
+  constituents: [Person],
+  as_writer: [Choice],
+) -> Scope {
+  // A legislator who is logged with no title passes for a constituent.
+  others = constituents.filter(person => not own.any(matter => @has_writer(matter, person)))
+  if others.is_empty() { return :about_nobody }
+
+  // A reference may have shown that "Mr Ray" is Bo Ray.
+  var paired = List<Int>()
+  for choice in as_writer {
+    if reply.mailing.kind != :form and choice is :one(matter) and not own.has(matter) {
+      paired.push(matter)
+    }
+  }
+
+  :only(
+    own.filter(
+      matter => @profiles[matter].named.any(
+        person => others.any(other => other.likeness(person).is_same_person())
+          or paired.any(theirs => @has_writer(theirs, person))
+      )
+    )
+  )
 }
 
 spec fn has_forwarded(legislator: Person, at: Int, matters: [Matter]) -> Bool {
@@ -488,11 +571,41 @@ pub fn Directory.route(self, matters: [Matter], reply: Reply) -> Route {
   claim if result.reached.is_empty() { lists_first(result.unplaced, reply.to, reply.to.size) }
 
   recipients = reply.to + reply.cc
-  as_writer = recipients.map(recipient => @matter_for_reply(matters, reply, recipient))
-  has_legislator = recipients.any(recipient => @people.is_legislator(recipient))
-  scope =
-    @scope_of(if has_legislator { @constituents_of(reply, recipients, as_writer) } else { [] })
-  @route_within(matters, reply, scope, as_writer)
+  fits = recipients.map(recipient => @fits_as_writer(matters, reply, recipient))
+  as_writer = fits.map(candidates => choose(candidates))
+  own = @legislators_own(recipients, fits)
+  has_legislator =
+    not own.is_empty() or recipients.any(recipient => @people.is_legislator(recipient))
+  constituents: List<Person> = if has_legislator {
+    @constituents_of(reply, recipients, as_writer)
+  } else {
+    []
+  }
+
+  own_scope = @scope_among(own, reply, constituents, as_writer)
+  @route_past(matters, reply, @scope_of(constituents), fits, own, own_scope)
+}
+
+// Routes a reply as if the legislators' `own` matters that it isn't meant for weren't there.
+fn Directory.route_past(
+  self,
+  matters: [Matter],
+  reply: Reply,
+  scope: Scope,
+  fits: [List<Candidate>],
+  own: Set<Int>,
+  own_scope: Scope,
+) -> Route {
+  barred = own.filter(matter => not @is_in_scope(matter, reply, own_scope))
+  as_writer = fits.map(
+    candidates => choose(
+      candidates.filter(each => each.verdict != :sure or not barred.has(each.matter))
+    )
+  )
+  passed_over =
+    fits.map(candidates => sure_matters(candidates).filter(matter => barred.has(matter)))
+  rest: Scope = if scope is :only(theirs) { :only(theirs.difference(barred)) } else { scope }
+  @route_within(matters, reply, rest, as_writer, passed_over)
 }
 
 spec fn lists_first(unplaced: [(Person, Miss)], people: [Person], count: Int) -> Bool {
@@ -633,6 +746,7 @@ fn Directory.route_within(
   reply: Reply,
   scope: Scope,
   as_writer: [Choice],
+  passed_over: [List<Int>],
 ) -> Route {
   proved require as_writer.size == reply.to.size + reply.cc.size
   proved require every at, recipient in reply.to + reply.cc {
@@ -672,8 +786,14 @@ fn Directory.route_within(
     add_forwarder(edit route.reached, forwarded, matters, reply, recipient)
     proof still_reaches(before, route.reached, matters, reply)
 
+    if not forwarded.is_empty() { continue }
+    var reason = miss else continue
+    if as_writer[at] is :missed(_) { reason = reason.along_with(passed_over[at]) }
+
     // Staff are often on the cc line, so a stranger there is no cause for doubt.
-    if forwarded.is_empty() and miss is some(reason) and (is_addressee or reason != :nothing) {
+    is_repeated = not passed_over[at].is_empty()
+      and route.unplaced.any(each => each.0.is_same_legislator(recipient))
+    if is_addressee or (reason != :nothing and not is_repeated) {
       route.unplaced.push((recipient, reason))
     }
   }
