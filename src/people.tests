@@ -68,3 +68,7 @@ test "a subject names a hyphenated surname only by all of it" {
   expect named(logged, "{name} tax") == logged
   expect named(logged, each("Ann Lee: tax", "Mrs Lee: tax", "Ann Ray-Lee: tax")) == ""
 }
+
+test "a name that's written out doesn't hide another with the same surname" {
+  expect named("Ann Lee;C. Lee", "Ann Lee / C. Lee: tax") == "Ann Lee;C. Lee"
+}
