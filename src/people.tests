@@ -72,3 +72,15 @@ test "a subject names a hyphenated surname only by all of it" {
 test "a name that's written out doesn't hide another with the same surname" {
   expect named("Ann Lee;C. Lee", "Ann Lee / C. Lee: tax") == "Ann Lee;C. Lee"
 }
+
+test "two names in one subject name just those whom each names alone" {
+  writers = "Mrs Ann Lee;Mr Bo James Lee;Mr C. Lee;Mr D. E. Lee;Mrs Eve Smith-Lee;Mr C. Smith-Lee"
+  names = [
+    "Ann Lee", "Ann C. Lee", "Bo Lee", "C. Lee", "D. E. Lee", "Eve C. Smith-Lee", "C. Smith-Lee",
+  ]
+  (first, second) = (each(names), each(names))
+  alone = [first, second].flat_map(name => named(writers, name).split(';').map(each => "{each}"))
+  expect named(writers, "{first} {each("/", "and")} {second}: tax")
+    == Set.of(alone).keys().sorted().join(";")
+  expect not named(writers, first).has(';')
+}
