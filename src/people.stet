@@ -70,11 +70,11 @@ fn People.named_in_full(self, line: [Text]) -> List<Person> {
 // order of the words, and any name that looks like filler or is part of a synonym.
 pub fn People.named_in(self, subject: Str) -> Set<Person> {
   line = words.without_possessives(subject)
-  var named = Set.of(@named_in_full(line)), by_initial = Set<Person>(), by_surname = Set<Person>()
-  taken = named.keys().flat_map(person => person.name_words())
+  in_full = @named_in_full(line)
+  var named = Set.of(in_full), by_initial = Set<Person>(), by_surname = Set<Person>()
   for at, word in line {
-    if taken.has(word) { continue }
     known = @constituents.get(word) else continue
+    if in_full.any(person => person.accounts_for(word, line[..at])) { continue }
     for person in known {
       match person.hint_after(line[..at]) {
         :addressed => named.add(person)

@@ -144,6 +144,16 @@ pub fn Person.hint_after(self, line: [Text]) -> Hint {
   if @first_name() is none { :surname } else { :nothing }
 }
 
+// Whether a word that comes after `line` may be part of this person's name. The "Lee" of "Ann C.
+// Lee" is Ann Lee's, but that of "Ann Lee and C. Lee" isn't.
+pub fn Person.accounts_for(self, word: Str, line: [Text]) -> Bool {
+  if word != @parts.surname { return @name_words().has(word) }
+  if @hint_after(line) != :nothing { return true }
+  before = line.first_items(max(line.size - @parts.surname_start.size, 0))
+  before[..before.size - final_initials(before).size].last() is some(lead)
+    and @parts.given.has(lead)
+}
+
 // Returns this person's name as these words give it. A word that merely happens to be in their name
 // doesn't count.
 pub fn Person.name_in(self, line: [Text]) -> List<Text>? {
