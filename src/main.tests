@@ -260,3 +260,53 @@ test "a legislator's own letter is answered if it's cited, or names the constitu
       """
   })
 }
+
+test "a copy that doesn't say which of two answers it is ends neither wait" with scenarios {
+  with_example(() => {
+    expect report_of(
+      ["L1,2027-01-04,Ann Lee,4 Elm St,Sen. Ortiz,Pension delay,Why stopped?; When paid?"],
+      [
+        "R1,2027-01-06,answer,Ann Lee,,Pension delay,Why stopped?,",
+        "R2,2027-01-08,answer,Ann Lee,,Pension delay,When paid?,",
+        "C1,2027-01-11,copy,Sen. Ortiz,,Ann Lee: pension delay,,",
+      ],
+    ) == """
+      Answers and copies owed on 2027-01-12: 2
+      Due         Working days  Matter  Owed to     Address  What
+      2027-01-13  1 left        L1      Sen. Ortiz           copy of R1, about Ann Lee
+      2027-01-15  3 left        L1      Sen. Ortiz           copy of R2, about Ann Lee
+
+      Entries to check: 1
+      Entry  Person      Doubt
+      C1     Sen. Ortiz  reply not paired, since it may be a copy of several answers: R1, R2
+
+      """
+  })
+}
+
+test "each recipient of such a copy is judged separately, and a letter's id doesn't say"
+    with scenarios {
+  with_example(() => {
+    expect report_of(
+      [
+        "L1,2027-01-04,Ann Lee,4 Elm St,Sen. Ortiz,Pension delay,Why stopped?; When paid?",
+        "L2,2027-01-05,Ann Lee,4 Elm St,Rep. Hale,Pension delay,",
+      ],
+      [
+        "R1,2027-01-06,answer,Ann Lee,Rep. Hale,Pension delay,Why stopped?,",
+        "R2,2027-01-08,answer,Ann Lee,,Pension delay,When paid?,",
+        "C1,2027-01-11,copy,Sen. Ortiz; Rep. Hale,,Ann Lee: pension delay,,L1",
+      ],
+    ) == """
+      Answers and copies owed on 2027-01-12: 2
+      Due         Working days  Matter  Owed to     Address  What
+      2027-01-13  1 left        L1      Sen. Ortiz           copy of R1, about Ann Lee
+      2027-01-15  3 left        L1      Sen. Ortiz           copy of R2, about Ann Lee
+
+      Entries to check: 1
+      Entry  Person      Doubt
+      C1     Sen. Ortiz  reply not paired, since it may be a copy of several answers: R1, R2
+
+      """
+  })
+}
