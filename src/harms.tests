@@ -267,3 +267,91 @@ test "one day's letters that cite each other make one matter, whatever their ids
 
   expect sorted_out(rows, []).matters.size == 1
 }
+
+// Who is sent a copy. Sen. Ortiz forwarded each question under another spelling.
+table Reader | logged: Str     | waits_as: Str {
+  writer     | "Al"            | "Al"
+  ortiz      | "Senator Ortiz" | "Ortiz"
+  hale       | "Rep. Hale"     | "Hale"
+}
+
+// None of these says which answer it's a copy of.
+table Vague   | logged: Str {
+  blank       | ""
+  letter      | "L1"
+  case_number | "K7"
+  own_id      | "C1"
+}
+
+// Returns the answers that each reader is still owed.
+fn copies_owed(docket: Docket) -> List<List<Text>> {
+  debts = owed.copies(docket.matters[0], Office.standard())
+  Reader.all.map(reader => {
+    var ids = Set<Text>()
+    for debt in debts {
+      name = if debt.party is :forwarder(person) { person.name } else { "Al" }
+      if name.ends_with(reader.waits_as) and debt.item is :copy_of(answer) { ids.add(answer.id) }
+    }
+
+    ids.keys().sorted()
+  })
+}
+
+// Al's two questions are answered by R2 and then R1, which go to Jo Kim and to those in `had`.
+fn two_answers(had: [(Bool, Bool); 3], copies: [Text]) -> Docket {
+  first = Reader.all.filter(reader => had[Int(reader)].0).map(reader => reader.logged)
+  second = Reader.all.filter(reader => had[Int(reader)].1).map(reader => reader.logged)
+  answers: List<Text> = [
+    "R2,06,answer,Jo Kim,Tax,{first.join(";")},why",
+    "R1,07,answer,Jo Kim,Tax,{second.join(";")},when",
+  ]
+  sorted_out(
+    [
+      "L1,04,Al,Tax,Jo Kim,why;when",
+      "L2,05,Al,Tax,Sen. Maria Ortiz,why",
+      "L3,05,Al,Tax,Sen. Ortiz,when",
+      "L4,05,Al,Tax,Rep. Hale,,K7",
+    ],
+    answers + copies,
+  )
+}
+
+test "a copy that doesn't say what it's of serves just those who are owed one answer" (
+  had: [(Bool, Bool); 3],
+  sent_to: List<Reader>,
+  vague: Vague,
+  is_mail_merge: Bool,
+) {
+  names = Set.of(sent_to).map(reader => "{reader.logged}")
+  if names.is_empty() { return }
+  lines: List<Text> = if is_mail_merge {
+    names
+  } else {
+    [sent_to.map(each => each.logged).join(";")]
+  }
+
+  docket = two_answers(had, lines.map(to => "C1,08,copy,{to},Tax,,,{vague.logged}"))
+  (before, after) = (copies_owed(two_answers(had, [])), copies_owed(docket))
+  for at, reader in Reader.all {
+    is_served = sent_to.has(reader) and before[at].size == 1
+    expect after[at] == if is_served { [] } else { before[at] }
+    if sent_to.has(reader) and before[at].size > 1 {
+      expect docket.doubts.count(doubt => doubt.person == reader.logged) == 1
+    }
+  }
+}
+
+test "nor does a copy of such a copy end anyone's wait for two answers" (
+  had: [(Bool, Bool); 3],
+  sent_to: [Reader; 2],
+  is_mail_merge: Bool,
+  then_to: Reader,
+) {
+  names = sent_to.map(reader => "{reader.logged}")
+  lines: List<Text> = if is_mail_merge { names } else { [names.join(";")] }
+  first = lines.map(to => "C1,08,copy,{to},Tax")
+  before = copies_owed(two_answers(had, first))[Int(then_to)]
+  after =
+    copies_owed(two_answers(had, first + ["C2,11,copy,{then_to.logged},Tax,,,C1"]))[Int(then_to)]
+  expect after.size >= before.size - 1
+}
