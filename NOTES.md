@@ -5,7 +5,6 @@ Where SPEC.md is silent, the program errs toward "still waiting". These assumpti
 
 - **Is a reply about Bo Ray if its `to` or `cc` line has only "B. Ray" or "Mr Ray"?** Assumed: only if the address or the reference says so, as for any two entries. Staff may share a surname. So an answer to a senator, copied to "Mr Ray", can be credited to Ann Lee. The alternative is to show it for checking, even when Mr Ray is staff.
 - **May an answer to a legislator that names no known constituent be paired by its subject?** Assumed: yes, if just one forwarded matter fits. So "Cy Diaz: pension delay" answers Ann Lee's "Pension delay" if Cy is in no letter, and so does "Ray: pension delay". The alternative is to need her name or a reference.
-- **Is a copy with no reference a copy of every answer in its matter?** Assumed: yes, unless it lists questions. The alternative is to show it for checking if there are two answers.
 - **Does a short subject cover a longer one?** Assumed: yes, so an answer on "Pension delay" closes "Pension delay and rude staff", unless the letter lists its questions and the answer is partial. The alternative is to need all of the letter's key words.
 
 ## Decided
@@ -15,6 +14,7 @@ Where SPEC.md is silent, the program errs toward "still waiting". These assumpti
 - Whoever sends a reminder or a forwarded copy after the answer is owed a copy of that answer.
 - Of the questions that a letter lists one by one, a form answers only those that it names.
 - A reply about a constituent doesn't answer a legislator's own letter just because it fits (rule 9).
+- A copy with no reference isn't a copy of every answer in its matter (rule 10).
 
 ## Rules that must always hold
 1. A reply never answers a letter that arrived after it was sent.
@@ -26,6 +26,7 @@ Where SPEC.md is silent, the program errs toward "still waiting". These assumpti
 7. Unless its reference says so, writing to a legislator about one constituent never answers another's letter, ends a wait in their matter, or makes a copy owed to them.
 8. A reply to a legislator that's left unpaired is shown for checking.
 9. A reply about a constituent never closes a legislator's own letter, unless its reference points there or their matter names that constituent.
+10. A copy that doesn't say what it's a copy of never ends one person's wait for two different answers in a matter.
 
 ## Other rules
 - Two entries name the same person if the first name and surname agree and the addresses don't differ, or if the names fit ("A. Lee", "Mrs Lee") at one address.
@@ -45,6 +46,9 @@ Where SPEC.md is silent, the program errs toward "still waiting". These assumpti
 - A forwarded copy brings the matter's deadlines forward if its own is sooner.
 - A legislator is owed each answer in a matter that they forwarded, even to a question that's asked later, or else those to the questions that their letter lists. If only the legislator was answered, the writer is owed the copy.
 - A copy that cites a logged reply reaches only the matters that have that reply, and covers no question that the reply didn't. So a copy of an acknowledgment, or of a reply that wasn't paired, ends nobody's wait, and is shown for checking.
+- A copy that cites no logged reply and lists no questions ends a person's wait only if, when it's sent, they're owed a copy of just one answer in that matter. A letter's id, a case number or its own id doesn't say which answer. Rows that share an id are one answer.
+- If they're owed several, it ends none of their waits there, and has one row for that matter under their name, with the answers in order of sending. Each recipient is judged separately. It has no row for settling nothing there, or for a letter of their own that it passed over.
+- A copy that cites such a copy is judged in the same way. If the first may have been of several answers, the second covers only those that the first was taken for.
 - A legislator is anyone who forwards a letter in the report, or has the title of senator, representative or councillor. Every other writer in the report is a constituent, even one whose letter came after the reply.
 - A reply is about each constituent whom its subject names or, unless it's a form, who is on its `to` or `cc` line. Through a legislator it reaches only their matters, and those that its reference points to. It still has to fit.
 - If it then fits nothing for a legislator on its `to` line, it's listed under their name, with the matters that they had by then forwarded for those constituents. If there are none, it "fits no letter".

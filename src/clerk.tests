@@ -53,7 +53,7 @@ fn overlap(subject: Str, others: [Text]) -> Overlap {
 }
 
 data Filed { id: Text, letter: Incoming }
-data Sent { id: Text, reply: Outgoing, covered: List<Bool> = [] }
+data Sent { id: Text, reply: Outgoing, covered: List<Bool> = [], is_vague: Bool = false }
 data Question { text: Text, is_subject: Bool, due: Int, answer: Sent? = none }
 
 // A wait that hasn't ended. With no legislator, it's the writer's.
@@ -129,17 +129,47 @@ fn Matter.is_covered(self, at: Int, reply: Outgoing) -> Bool {
   }
 }
 
+// Whether it's a copy that doesn't say which answer it's of, or a copy of one.
+fn Matter.is_vague(self, reply: Outgoing) -> Bool {
+  if reply.kind != :resent { return false }
+  original = @replies.first_where(each => each.id == reply.cites.logged())
+  original?.is_vague else (reply.answers == :unlisted)
+}
+
+// Returns the answers that a copy may be of, and that any of these are owed.
+fn Matter.owed_to(self, parties: [Who?], reply: Outgoing) -> List<Text> {
+  waits = @waits.filter(wait => parties.has(wait.legislator) and @is_covered(wait.question, reply))
+  @replies
+    .map(each => each.id)
+    .filter(id => waits.any(wait => @questions[wait.question].answer?.id == id))
+}
+
 // Returns whether it settled anything.
 fn Matter.add_reply(edit self, sent: Sent, reached: [Who?]) -> Bool {
   before = copy self
-  covered = List.filled_by(@questions.size, at => @is_covered(at, sent.reply))
+  var covered = List.filled_by(@questions.size, at => @is_covered(at, sent.reply))
   for at, edit question in @questions {
     if covered[at] and question.answer is none { question.answer = sent }
   }
 
   @waits.retain(wait => not (covered[wait.question] and reached.has(wait.legislator)))
   has_settled = self != before
-  @replies.push(Sent { ..sent, covered })
+
+  // Of several answers, a vague copy is known to hold only those that it was taken for.
+  is_vague = before.is_vague(sent.reply)
+  possible = @replies.count(
+    each => List
+      .filled_by(covered.size, at => covered[at] and @questions[at].answer?.id == each.id)
+      .has(true)
+  )
+  if is_vague and possible > 1 {
+    taken_for = before.owed_to(reached, sent.reply)
+    for at, question in @questions {
+      if not taken_for.any(id => question.answer?.id == id) { covered[at] = false }
+    }
+  }
+
+  @replies.push(Sent { ..sent, covered, is_vague })
   has_settled
 }
 
@@ -345,9 +375,10 @@ fn Clerk.file_reply(edit self, sent: Sent) {
       or @citation(@matters[at], reply.cites.logged()) is :number | :letter
   )
 
-  var reached = List.filled(@matters.size, List<Who?>())
+  // In each matter, whom it reached, and as which legislator unless it's as the writer.
+  var reached = List.filled(@matters.size, List<(Who, Who?)>())
   for who in recipients {
-    if @choose_written_by(who, reply, about).best is [only] { reached[only].push(none) }
+    if @choose_written_by(who, reply, about).best is [only] { reached[only].push((who, none)) }
   }
 
   for place, who in recipients {
@@ -375,7 +406,7 @@ fn Clerk.file_reply(edit self, sent: Sent) {
       }
     }
 
-    for at in served { reached[at].push(who) }
+    for at in served { reached[at].push((who, who)) }
     barred = @barred(who, reply, about)
     if not barred.is_empty() {
       if not is_addressee and reply.addressees().has(who) { continue }
@@ -393,8 +424,20 @@ fn Clerk.file_reply(edit self, sent: Sent) {
   }
 
   for at, edit matter in @matters {
-    if reached[at].is_empty() or matter.add_reply(sent, reached[at]) { continue }
-    if reply.kind != :ack {
+    if reached[at].is_empty() { continue }
+    var unserved = List<Who?>()
+    for who in recipients {
+      parties = reached[at].filter(each => each.0 == who).map(each => each.1)
+      owed = matter.owed_to(parties, reply)
+      if not matter.is_vague(reply) or owed.size < 2 { continue }
+      if parties.all(party => unserved.has(party)) { continue }
+      unserved.append(parties)
+      doubt = "reply not paired, since it may be a copy of several answers: {owed.join(", ")}"
+      @doubts.push("{sent.id}|{who.logged}|{doubt}")
+    }
+
+    served = reached[at].map(each => each.1).filter(party => not unserved.has(party))
+    if not matter.add_reply(sent, served) and unserved.is_empty() and reply.kind != :ack {
       writer = matter.writer()[0].logged
       @doubts.push("{sent.id}|{writer}|reply paired with {matter.id()}, where it settles nothing")
     }

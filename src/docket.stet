@@ -1,7 +1,7 @@
 // Goes through the mail in order of time, as a clerk would, and sorts it into matters.
 import ./mail { Letter, Mailing, Reference, Reply }
 import ./matching { Directory, Route, are_recipients }
-import ./matter { Entry, Matter, Party, ends_only_for }
+import ./matter { Entry, Matter, Party, Recipient, Unclear, ends_only_for, parties_in }
 import ./person { Person }
 
 part docket_terms, proofs/docket
@@ -12,12 +12,19 @@ pub type Concern =
   | reminder_of_nothing
   | reply_fits_several
   | reply_fits_several_people
+  | reply_fits_several_answers
   | reply_may_belong
   | reply_to_nothing
   | reply_settles_nothing
 
 // A letter or a reply that a clerk should look at, and the matters that it may belong to.
-pub data Doubt { concern: Concern, id: Text, person: Text, matters: List<Int> }
+pub data Doubt {
+  concern: Concern,
+  id: Text,
+  person: Text,
+  matters: List<Int>,
+  answers: List<Text> = [],  // the ids of those that it may be a copy of
+}
 
 pub type Docket {
   pub readonly matters: List<Matter> = [],
@@ -74,6 +81,21 @@ fn Docket.doubt_reply(
   @doubts.push(Doubt { concern, id: reply.mailing.id, person: recipient.name, matters })
 }
 
+// Lists a copy for each of these people, in the order of its `to` and `cc` lines.
+fn Docket.doubt_copy(edit self, reply: Reply, matter: Int, unclear: [Unclear]) {
+  in_order = unclear.sorted_by(
+    each => reply.to.find(each.person)
+      else reply.to.size + (reply.cc.find(each.person) else panic("it reached them"))
+  )
+  @doubts.append(in_order.map(each => Doubt {
+    concern: :reply_fits_several_answers,
+    id: reply.mailing.id,
+    person: each.person.name,
+    matters: [matter],
+    answers: each.answers,
+  }))
+}
+
 fn Docket.file_reply(edit self, reply: Reply) {
   proved require @logged.has(reply)
   claim @has_followed((old @directory).route(old @matters, reply), reply, old self)
@@ -102,7 +124,7 @@ fn Docket.file_reply(edit self, reply: Reply) {
     }
   }
 
-  for matter, parties in route.reached {
+  for matter, reached in route.reached {
     invariant @logged == old @logged and @matters.size == old @matters.size
     invariant every at in 0..@matters.size {
       if _rest.has(at) {
@@ -125,9 +147,11 @@ fn Docket.file_reply(edit self, reply: Reply) {
 
     @directory.add_reply(matter, reply)
     spec before = @matters[matter]
-    has_settled = @matters[matter].add_reply(reply, parties)
-    proof reply_keeps_replies_sent(before, @matters[matter], reply, parties, @logged)
-    if not has_settled and reply.mailing.kind != :acknowledgment {
+    (_, unclear) = @matters[matter].split_recipients(reply, reached)
+    has_settled = @matters[matter].add_reply(reply, reached)
+    proof reply_keeps_replies_sent(before, @matters[matter], reply, reached, @logged)
+    @doubt_copy(reply, matter, unclear)
+    if not has_settled and unclear.is_empty() and reply.mailing.kind != :acknowledgment {
       @doubt_reply(:reply_settles_nothing, reply, @matters[matter].first_letter().writer, [matter])
     }
   }

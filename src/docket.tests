@@ -549,3 +549,16 @@ test "a form to a constituent and a legislator still answers the legislator's ow
   expect sorted_out([own_letter, bo_direct], ["F1,08,form,Bo Ray; Sen. Ortiz,Pension delay"])
     == "L0+F1 closed, L2+F1 closed"
 }
+
+test "a copy of several answers is listed once for each person, with the answers in order of sending" {
+  docket = Docket(
+    samples.letters(["L1,04,Al,Tax,Jo Kim,Why?; When?", "L2,04,Al,Tax,Sen. Ortiz"]),
+    samples.replies([
+      "R1,07,answer,Jo Kim,Tax,,why",
+      "R2,06,answer,Jo Kim,Tax,,when",
+      "C1,08,copy,Sen. Ortiz,Tax,Al; Senator Ortiz; Jo Kim",
+    ]),
+  )
+  expect docket.doubts.map(doubt => "{doubt.person}: {doubt.answers.join(" ")}")
+    == ["Sen. Ortiz: R2 R1", "Al: R2 R1"]
+}

@@ -102,7 +102,8 @@ spec fn keeps_mail(before: Matter, after: Matter) -> Bool {
 
 // A matter that isn't on a reply's route is untouched. In one that is, it serves those it reached.
 spec fn follows(route: Route, at: Int, reply: Reply, before: Matter, after: Matter) -> Bool {
-  parties = route.reached.get(at) else return after == before
+  reached = route.reached.get(at) else return after == before
+  parties = parties_in(reached)
   is_full_answer = reply.mailing.kind == :answer and reply.answers.is_empty()
   after.replies == before.replies + [reply.mailing]
     and after.entries.size == before.entries.size

@@ -336,7 +336,12 @@ test "a copy that doesn't say what it's of serves just those who are owed one an
     is_served = sent_to.has(reader) and before[at].size == 1
     expect after[at] == if is_served { [] } else { before[at] }
     if sent_to.has(reader) and before[at].size > 1 {
-      expect docket.doubts.count(doubt => doubt.person == reader.logged) == 1
+      // Another row of a mail merge may settle nothing, and that's listed under the writer.
+      rows = docket.doubts.filter(
+        doubt => doubt.person == reader.logged
+          and not (is_mail_merge and doubt.concern == :reply_settles_nothing)
+      )
+      expect rows.map(doubt => doubt.answers.join(", ")) == ["R2, R1"]
     }
   }
 }

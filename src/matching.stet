@@ -1,7 +1,7 @@
 // Guesses which matter a letter or a reply belongs to. A wrong match hides someone who is waiting,
 // so a doubtful one is reported and not made. Matters are known by their positions in the docket.
 import ./mail { Letter, Reference, Reply }
-import ./matter { Matter, Party }
+import ./matter { Matter, Recipient }
 import ./people { People }
 import ./person { Likeness, Person }
 import ./topic { Overlap, Topic }
@@ -488,7 +488,7 @@ fn Directory.forwarded_by(
 }
 
 // Where a reply goes: whom it reached in each matter, and the recipients that it couldn't place.
-pub data Route { reached: Map<Int, List<Party>> = Map(), unplaced: List<(Person, Miss)> = [] }
+pub data Route { reached: Map<Int, List<Recipient>> = Map(), unplaced: List<(Person, Miss)> = [] }
 
 // Whether it's meant for every matter that fits it: a form, or a copy of a reply that they all got.
 fn is_for_all(reply: Reply, matters: [Matter], tied: [Int]) -> Bool {
@@ -530,30 +530,31 @@ fn Directory.matters_for_legislator(
 
 // Every party that the reply reaches, in every matter, is someone on its `to` or `cc` line.
 pub spec fn reaches_only_recipients(
-  reached: Map<Int, List<Party>>,
+  reached: Map<Int, List<Recipient>>,
   matters: [Matter],
   reply: Reply,
 ) -> Bool {
-  every at, parties in reached {
-    0 <= at < matters.size and are_recipients(parties, matters[at], reply)
+  every at, recipients in reached {
+    0 <= at < matters.size and are_recipients(recipients, matters[at], reply)
   }
 }
 
-pub spec fn are_recipients(parties: [Party], matter: Matter, reply: Reply) -> Bool {
-  parties.size > 0 and every party in parties {
-    any recipient in reply.to + reply.cc { matter.is_party(party, recipient, reply.reference) }
+pub spec fn are_recipients(recipients: [Recipient], matter: Matter, reply: Reply) -> Bool {
+  recipients.size > 0 and every each in recipients {
+    (reply.to + reply.cc).has(each.person)
+      and matter.is_party(each.party, each.person, reply.reference)
   }
 }
 
 pub spec fn reaches(
-  reached: Map<Int, List<Party>>,
+  reached: Map<Int, List<Recipient>>,
   recipient: Person,
   matters: [Matter],
   reply: Reply,
 ) -> Bool {
-  any at, parties in reached {
+  any at, recipients in reached {
     0 <= at < matters.size
-      and any party in parties { matters[at].is_party(party, recipient, reply.reference) }
+      and any each in recipients { matters[at].is_party(each.party, recipient, reply.reference) }
   }
 }
 
@@ -618,13 +619,14 @@ spec fn lists_first(unplaced: [(Person, Miss)], people: [Person], count: Int) ->
 // writer, and then it serves no legislator there.
 spec fn Directory.spares_others(
   self,
-  reached: Map<Int, List<Party>>,
+  reached: Map<Int, List<Recipient>>,
   reply: Reply,
   scope: Scope,
   as_writer: [Choice],
 ) -> Bool {
-  every matter, parties in reached {
-    @is_meant(matter, reply, scope) or (parties == [:writer] and as_writer.has(:one(matter)))
+  every matter, recipients in reached {
+    @is_meant(matter, reply, scope)
+      or (as_writer.has(:one(matter)) and every each in recipients { each.party == :writer })
   }
 }
 
@@ -657,7 +659,7 @@ fn Directory.place_forwarder(
   matters: [Matter],
   reply: Reply,
   scope: Scope,
-  reached: Map<Int, List<Party>>,
+  reached: Map<Int, List<Recipient>>,
   recipient: Person,
   as_writer: Choice,
   is_addressee: Bool,
@@ -703,15 +705,15 @@ fn Directory.place_forwarder(
 }
 
 // Whether everyone who was reached still is.
-spec fn keeps_all(before: Map<Int, List<Party>>, after: Map<Int, List<Party>>) -> Bool {
-  every at, parties in before {
-    after.has(at) and every party in parties { after[at].has(party) }
+spec fn keeps_all(before: Map<Int, List<Recipient>>, after: Map<Int, List<Recipient>>) -> Bool {
+  every at, recipients in before {
+    after.has(at) and every each in recipients { after[at].has(each) }
   }
 }
 
 // Adds a legislator to the parties that a reply reaches, in matters that they forwarded.
 fn add_forwarder(
-  edit reached: Map<Int, List<Party>>,
+  edit reached: Map<Int, List<Recipient>>,
   forwarded: [Int],
   matters: [Matter],
   reply: Reply,
@@ -732,10 +734,10 @@ fn add_forwarder(
     invariant reaches_only_recipients(reached, matters, reply) and keeps_all(old reached, reached)
     invariant next == 0 or reaches(reached, recipient, matters, reply)
 
-    parties = matters[at].as_forwarder(recipient)
-    prove every party in parties { matters[at].is_party(party, recipient, reply.reference) }
-    spec first = parties[0]
-    reached.get_or_insert(at, []).append(parties)
+    added = matters[at].as_forwarder(recipient).map(party => Recipient { person: recipient, party })
+    prove every each in added { matters[at].is_party(each.party, recipient, reply.reference) }
+    spec first = added[0]
+    reached.get_or_insert(at, []).append(added)
     prove reached[at].has(first)
   }
 }
@@ -766,7 +768,10 @@ fn Directory.route_within(
     // Each writer who was placed stays reached, so the loop below needn't report them.
     invariant reaches_writers(route.reached, as_writer[..at])
 
-    if choice is :one(matter) { route.reached[matter] = [:writer] }
+    if choice is :one(matter) {
+      route.reached.get_or_insert(matter, [])
+        .push(Recipient { person: recipients[at], party: :writer })
+    }
   }
 
   for at, recipient in recipients {
@@ -801,15 +806,17 @@ fn Directory.route_within(
   route
 }
 
-spec fn reaches_writers(reached: Map<Int, List<Party>>, as_writer: [Choice]) -> Bool {
+spec fn reaches_writers(reached: Map<Int, List<Recipient>>, as_writer: [Choice]) -> Bool {
   every choice in as_writer {
-    if choice is :one(at) { reached.get(at) is some(parties) and parties.has(:writer) }
+    if choice is :one(at) {
+      reached.get(at) is some(recipients) and any each in recipients { each.party == :writer }
+    }
   }
 }
 
 proof fn still_reaches(
-  before: Map<Int, List<Party>>,
-  after: Map<Int, List<Party>>,
+  before: Map<Int, List<Recipient>>,
+  after: Map<Int, List<Recipient>>,
   matters: [Matter],
   reply: Reply,
 ) {

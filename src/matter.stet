@@ -6,6 +6,12 @@ import ./person { Person }
 
 pub type Party = writer | forwarder(Person)
 
+// Someone on a reply's `to` or `cc` line, and a party that they're taken for. There may be several.
+pub data Recipient { person: Person, party: Party }
+
+// A recipient of a copy that may be of any of these answers, which are in order of sending.
+pub data Unclear { person: Person, answers: List<Text> }
+
 pub type Question {
   pub readonly wording: Wording,
   is_subject: Bool,  // Its letter listed no questions, so the subject stands for them.
@@ -33,6 +39,7 @@ pub type Matter {
   pub readonly questions: List<Question> = [],
   pub readonly replies: List<Mailing> = [],
   covered_by: Map<Reference, Set<Int>> = Map(),  // each reply's questions, for a copy that cites it
+  vague_copies: Set<Reference> = Set(),
 }
   // The letters are in order of arrival, so the first is the earliest.
   claim every late in 0..@entries.size {
@@ -308,13 +315,74 @@ fn Matter.is_covered(self, at: Int, reply: Reply) -> Bool {
     :copy_of_answer => {
       if question.answer is none { return false }
       if @has_answer_cited_by(reply) { return question.has_answer_cited_by(reply) }
-      if reply.reference is some(cited) and @covered_by.get(cited) is some(covered) {
-        return covered.has(at)
-      }
-
+      if @reply_cited_by(reply) is some(cited) { return @covered_by[cited].has(at) }
       is_named or reply.answers.is_empty()
     }
   }
+}
+
+// Some logs repeat a row's own id as its reference, and that doesn't make a vague copy any clearer.
+fn Matter.reply_cited_by(self, reply: Reply) -> Reference? {
+  cited = try reply.reference
+  is_itself = cited == Reference(reply.mailing.id) and @vague_copies.has(cited)
+  if @covered_by.has(cited) and not is_itself { cited } else { none }
+}
+
+// Whether it's a copy that doesn't say which answer it's a copy of, or is a copy of such a copy.
+fn Matter.is_vague_copy(self, reply: Reply) -> Bool {
+  if not reply.is_copy() or @has_answer_cited_by(reply) { return false }
+  cited = @reply_cited_by(reply) else return reply.answers.is_empty()
+  @vague_copies.has(cited)
+}
+
+// Returns the ids of the answers that these parties are owed and that the copy may be of, in order
+// of sending.
+fn Matter.answers_owed(self, reply: Reply, parties: [Party]) -> List<Text> {
+  var owed = List<Mailing>()
+  for entry in @entries {
+    for wait in entry.waits {
+      if wait.ended_by is not none or not parties.has(wait.party) { continue }
+      answer = @questions[wait.question].answer else continue
+      if @is_covered(wait.question, reply) { owed.push_unique(answer) }
+    }
+  }
+
+  Set.of(@replies.filter(each => owed.has(each)).map(each => each.id)).keys()
+}
+
+fn parties_of(person: Person, reached: [Recipient]) -> List<Party> {
+  reached.filter(each => each.person == person).map(each => each.party)
+}
+
+// Returns the parties that a reply serves, and the people whom it doesn't, since it's a vague copy
+// and they're owed several answers. Someone who is on it twice is listed once.
+pub fn Matter.split_recipients(
+  self,
+  reply: Reply,
+  reached: [Recipient],
+) -> (List<Party>, List<Unclear>) {
+  var served = reached.map(each => each.party), unclear = List<Unclear>()
+  if not @is_vague_copy(reply) { return (served, unclear) }
+  for person in Set.of(reached.map(each => each.person)) {
+    parties = parties_of(person, reached)
+    answers = @answers_owed(reply, parties)
+    if answers.size > 1 and parties.any(party => served.has(party)) {
+      served.retain(party => not parties.has(party))
+      unclear.push(Unclear { person, answers })
+    }
+  }
+
+  (served, unclear)
+}
+
+// Returns the questions that a later copy of this reply can cover. Where a vague copy may be of
+// several answers, it's known to hold only those that it's taken for.
+fn Matter.questions_held_by(self, reply: Reply, served: [Party], is_covered: [Bool]) -> List<Int> {
+  covered = List.filled_by(@questions.size, at => at).filter(at => is_covered[at])
+  if not @is_vague_copy(reply) { return covered }
+  if Set.of(covered.filter_map(at => @questions[at].answer?.id)).size <= 1 { return covered }
+  taken_for = @answers_owed(reply, served)
+  covered.filter(at => @questions[at].answer is some(answer) and taken_for.has(answer.id))
 }
 
 pub fn Matter.has_answer_cited_by(self, reply: Reply) -> Bool {
@@ -347,6 +415,8 @@ fn Entry.served_by(self, mailing: Mailing, reached: [Party], is_covered: [Bool])
   Entry { letter: @letter, waits }
 }
 
+pub spec fn parties_in(reached: [Recipient]) -> [Party] { reached.map(each => each.party) }
+
 // Each wait stays as it was, or else it was open, and this reply to its party has ended it.
 pub spec fn ends_only_for(mailing: Mailing, reached: [Party], before: Entry, after: Entry) -> Bool {
   after.waits.size == before.waits.size and every at, wait in before.waits {
@@ -369,7 +439,7 @@ pub spec fn Matter.is_settled_for(self, parties: [Party], sent: Moment) -> Bool 
 }
 
 // Adds a reply that was sent to `reached`. Returns whether it answered anything or ended any wait.
-pub fn Matter.add_reply(edit self, reply: Reply, reached: [Party]) -> Bool {
+pub fn Matter.add_reply(edit self, reply: Reply, reached: [Recipient]) -> Bool {
   claim if reply.mailing.kind == :acknowledgment {
     @questions == old @questions and @entries == old @entries
   }
@@ -378,7 +448,7 @@ pub fn Matter.add_reply(edit self, reply: Reply, reached: [Party]) -> Bool {
   claim @entries.size == old @entries.size and @questions.size == old @questions.size
   claim every at, entry in old @entries {
     @entries[at].letter == entry.letter
-      and ends_only_for(reply.mailing, reached, entry, @entries[at])
+      and ends_only_for(reply.mailing, parties_in(reached), entry, @entries[at])
   }
 
   claim @due == old @due
@@ -394,15 +464,15 @@ pub fn Matter.add_reply(edit self, reply: Reply, reached: [Party]) -> Bool {
   }
 
   claim if reply.mailing.kind == :answer and reply.answers.is_empty() {
-    @is_settled_for(reached, reply.mailing.sent)
+    @is_settled_for(parties_in(reached), reply.mailing.sent)
   }
 
-  @replies.push(reply.mailing)
+  (served, _) = @split_recipients(reply, reached)
   is_covered = List.filled_by(@questions.size, at => @is_covered(at, reply))
-  edit covered = @covered_by.get_or_insert(Reference(reply.mailing.id), Set())
-  for at in 0..is_covered.size {
-    if is_covered[at] { covered.add(at) }
-  }
+  held = @questions_held_by(reply, served, is_covered)
+  if @is_vague_copy(reply) { @vague_copies.add(Reference(reply.mailing.id)) }
+  @covered_by.get_or_insert(Reference(reply.mailing.id), Set()).extend(held)
+  @replies.push(reply.mailing)
 
   questions = List.filled_by(@questions.size, at => if is_covered[at] {
     @questions[at].answered_by(reply.mailing)
@@ -410,7 +480,7 @@ pub fn Matter.add_reply(edit self, reply: Reply, reached: [Party]) -> Bool {
     @questions[at]
   })
 
-  entries = @entries.map(entry => entry.served_by(reply.mailing, reached, is_covered))
+  entries = @entries.map(entry => entry.served_by(reply.mailing, served, is_covered))
   has_changed = questions != @questions or entries != @entries
   @questions = questions
   @entries = entries

@@ -5,7 +5,11 @@ fn Matter.answers(self) -> Text {
 }
 
 fn Matter.deadlines(self) -> Text { @questions.map(question => date(question.due)).join(" ") }
-fn Matter.send(edit self, row: Str) -> Bool { @add_reply(reply(row), [:writer]) }
+
+fn Matter.send(edit self, row: Str, party: Party = :writer) -> Bool {
+  sent = reply(row)
+  @add_reply(sent, [Recipient { person: sent.to[0], party }])
+}
 
 test "an answer closes a matter, and an acknowledgment or a copy of nothing doesn't" {
   var matter = Matter(letter("L1,04,Al,Tax"))
@@ -41,9 +45,9 @@ test "a matter stays open until the writer and the legislator both have the answ
   senator = Party.forwarder(forwarded.forwarder else panic("it was forwarded"))
   (first, second) = each((Party.writer, senator), (senator, Party.writer))
   var matter = Matter(forwarded)
-  expect matter.add_reply(reply("R1,05,answer,Al,Tax"), [first])
+  expect matter.send("R1,05,answer,Al,Tax", first)
   expect matter.is_answered() and not matter.is_closed()
-  expect matter.add_reply(reply("R2,06,copy,Al,Tax"), [second])
+  expect matter.send("R2,06,copy,Al,Tax", second)
   expect matter.is_closed()
 }
 

@@ -68,3 +68,26 @@ test "an answer that has no time isn't taken to have missed the cutoff" {
   )
   expect copies(docket.matters[0], office).map(debt => samples.date(debt.due)) == [due]
 }
+
+const two_questions = ["L1,04,Al,Tax,Sen. Ortiz,Why?; When?", "L2,05,Al,Tax,Rep. Hale"]
+const two_answers = ["R1,06,answer,Al,Tax,Rep. Hale,why", "R2,07,answer,Al,Tax,,when"]
+
+test "a copy that doesn't say which answer it is serves once the other has been sent" {
+  first = each("Tax,,,R1", "Tax,,why")
+  expect debts(
+    two_questions,
+    two_answers + ["C1,08,copy,Sen. Ortiz,{first}"[..], "C2,11,copy,Sen. Ortiz,Tax"],
+  ) == "R2 to Rep. Hale by 2027-01-14"
+}
+
+test "a copy of such a copy is of the answer that it was taken for, if any" {
+  (first, second) = ("R1 to Sen. Ortiz by 2027-01-13", "R2 to Sen. Ortiz by 2027-01-14")
+  again = "C2,11,copy,Sen. Ortiz; Rep. Hale,Tax,,,C1"
+  expect debts(two_questions, two_answers + ["C1,08,copy,Rep. Hale,Tax", again]) == first
+  expect debts(two_questions, two_answers + ["C1,08,copy,Sen. Ortiz,Tax", again])
+    == "{first}, {second}, R2 to Rep. Hale by 2027-01-14"
+}
+
+test "one answer to two questions needs only one copy, whatever the copy says" {
+  expect debts(two_questions[..1], ["R1,06,answer,Al,Tax", "C1,08,copy,Sen. Ortiz,Tax"]) == ""
+}

@@ -3,7 +3,7 @@ import csv
 import time { Date, DayNumber }
 import unicode
 import ./calendar { Calendar }
-import ./docket { Concern, Docket }
+import ./docket { Docket, Doubt }
 import ./mail { Letter }
 import ./matter { Matter }
 import ./office { Office }
@@ -93,14 +93,16 @@ pub fn waiting(docket: Docket, office: Office, today: Date) -> Table {
   }
 }
 
-fn explain(concern: Concern, matters: Str) -> Text {
-  match concern {
+fn explain(doubt: Doubt, matters: Str) -> Text {
+  match doubt.concern {
     :letter_fits_several => "letter kept apart, since it fits several matters: {matters}"
     :letter_may_belong => "letter kept apart, but it may belong with {matters}"
     :reminder_of_nothing => "reminder with no earlier letter, so its real deadline may be sooner"
     :reply_fits_several => "reply not paired, since it fits several matters: {matters}"
     :reply_fits_several_people =>
       "reply not paired, since the name fits several legislators in {matters}"
+    :reply_fits_several_answers =>
+      "reply not paired, since it may be a copy of several answers: {doubt.answers.join(", ")}"
     :reply_may_belong => "reply not paired, but it may belong with {matters}"
     :reply_to_nothing => "reply fits no letter that had arrived when it was sent"
     :reply_settles_nothing => "reply paired with {matters}, where it settles nothing"
@@ -124,7 +126,7 @@ pub fn doubts(docket: Docket) -> Table {
       matters.add(" and {doubt.matters.size - named.size} more")
     }
 
-    rows.push([doubt.id, doubt.person, explain(doubt.concern, matters)])
+    rows.push([doubt.id, doubt.person, explain(doubt, matters)])
   }
 
   Table { title: "Entries to check", columns: ["Entry", "Person", "Doubt"], rows }

@@ -39,13 +39,13 @@ proof fn reply_keeps_replies_sent(
   before: Matter,
   after: Matter,
   reply: Reply,
-  reached: [Party],
+  reached: [Recipient],
   logged: [Reply],
 ) {
   require after.entries.size == before.entries.size and keeps_letters(before, after)
   require after.replies == before.replies + [reply.mailing]
   require every at, entry in before.entries {
-    ends_only_for(reply.mailing, reached, entry, after.entries[at])
+    ends_only_for(reply.mailing, parties_in(reached), entry, after.entries[at])
   }
 
   require logged.has(reply), are_recipients(reached, before, reply)
@@ -55,7 +55,7 @@ proof fn reply_keeps_replies_sent(
 
   keeps_people(before, after)
   prove went_to_someone(reply.mailing, after, logged)
-  prove every party in reached {
+  prove every party in parties_in(reached) {
     every entry in after.entries { went_to(party, entry, after, reply) }
   }
 
