@@ -310,3 +310,42 @@ test "each recipient of such a copy is judged separately, and a letter's id does
       """
   })
 }
+
+test "a writer's name in a reply's subject isn't read as its topic" with scenarios {
+  with_example(() => {
+    expect report_of(
+      ["L1,2027-01-04,Ann Park,4 Elm St,Sen. Ortiz,Park closure,"],
+      ["R1,2027-01-08,answer,Sen. Ortiz,,Ann Park: road closure,,"],
+    ) == """
+      Answers and copies owed on 2027-01-12: 1
+      Due         Working days  Matter  Owed to   Address   What
+      2027-01-18  4 left        L1      Ann Park  4 Elm St  answer: Park closure
+
+      Entries to check: 1
+      Entry  Person      Doubt
+      R1     Sen. Ortiz  reply not paired, but it may belong with L1
+
+      """
+  })
+}
+
+test "a reply with the name still answers its topic, or a direct letter that has the name too"
+    with scenarios {
+  with_example(() => {
+    expect report_of(
+      [
+        "L1,2027-01-04,Ann Park,4 Elm St,,Park closure,",
+        "L2,2027-01-05,Bo Ray,9 Oak Rd,,Bo Ray's pension,",
+      ],
+      [
+        "R1,2027-01-08,answer,Ann Park,,Ann Park: park closure,,",
+        "R2,2027-01-08,answer,Bo Ray,,Bo Ray: pension delay,,",
+      ],
+    ) == """
+      Answers and copies owed on 2027-01-12: none
+
+      Entries to check: none
+
+      """
+  })
+}
