@@ -219,6 +219,42 @@ test "the writer's surname makes no difference, though it's a word of the subjec
   expect ambiguous == plain
 }
 
+table Heading | logged: Str {
+  leading     | "NAME: TOPIC"
+  trailing    | "TOPIC (NAME)"
+  owned       | "NAME's letter on the TOPIC"
+}
+
+table Closure | logged: Str {
+  park        | "park closure"
+  road        | "road closure"
+  any_closure | "closure"
+  park_dates  | "park closure dates"
+}
+
+test "putting the writer's name in a reply's subject makes no difference to what it answers" (
+  style: Style,
+  heading: Heading,
+  asked: Closure,
+  answered: Closure,
+  is_forwarded: Bool,
+  is_to_writer: Bool,
+  has_reminder: Bool,
+) {
+  name = style.logged.replace("SURNAME", "Park")
+  via = if is_forwarded { "Sen. Ortiz" } else { "" }
+  var letters: List<Text> = ["L1,04,{name} <4 Elm St>,{asked.logged},{via}"]
+  if has_reminder { letters.push("L2,05,Park <4 Elm St>,Reminder") }
+  to: Text = if is_to_writer { name } else { "Sen. Ortiz" }
+  [named, bare] = [heading.logged, "TOPIC"].map(layout => {
+    subject = layout.replace("NAME", name).replace("TOPIC", answered.logged)
+    docket = sorted_out(letters, ["R1,06,answer,{to},{subject}"])
+    (docket.matters[0].is_answered(), docket.doubts.is_empty())
+  }) else panic("there are two")
+
+  expect named == bare
+}
+
 fn deadlines(mail: Mail) -> List<Int> {
   owed.in_all(docket_of(mail).matters, Office.parse(drawn.rules)).map(((_, debt)) => Int(debt.due))
 }
