@@ -79,6 +79,12 @@ fn Matter.subjects(self) -> List<Text> {
     .map(each => "{each.letter.subject.logged}")
 }
 
+// A reply's subject is read without the writer's name. No drawn letter has a name in its subject.
+fn Matter.overlap_with(self, reply: Outgoing) -> Overlap {
+  is_writers = @writer().any(who => reply.named?.logged == who.logged)
+  overlap(if is_writers { "{reply.subject.logged}" } else { reply.subject_line() }, @subjects())
+}
+
 fn Matter.add_letter(edit self, filed: Filed, due: Int) {
   letter = filed.letter
   if letter.via is not none {
@@ -294,7 +300,7 @@ fn Clerk.written_by(self, who: Who, reply: Outgoing) -> List<Fit> {
     matter = @matters[at]
     var citation = @reply_citation(matter, reply)
     if cites_forwarded and citation == :nothing { citation = :elsewhere }
-    subject = overlap(reply.subject_line(), matter.subjects())
+    subject = matter.overlap_with(reply)
     person = likeness(who, matter.writer())
     urgency = if matter.is_waiting(none) { 2 } else { Int(not matter.waits.is_empty()) }
     Fit {
@@ -348,7 +354,7 @@ fn Clerk.choose_forwarded(self, open: [Int], who: Who, reply: Outgoing, about: [
     citation = @reply_citation(matter, reply)
     Fit {
       matter: at,
-      verdict: verdict(citation, overlap(reply.subject_line(), matter.subjects()), :same_name),
+      verdict: verdict(citation, matter.overlap_with(reply), :same_name),
       rank: [Int(citation), Int(@is_theirs(at, about)), Int(matter.is_waiting(who))],
     }
   })).best

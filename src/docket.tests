@@ -562,3 +562,31 @@ test "a copy of several answers is listed once for each person, with the answers
   expect docket.doubts.map(doubt => "{doubt.person}: {doubt.answers.join(" ")}")
     == ["Sen. Ortiz: R2 R1", "Al: R2 R1"]
 }
+
+test "only a direct letter with the name in its subject keeps the name in a reply's" {
+  reply = ["R1,08,answer,Ann Park,Ann Park: road closure"]
+  first = "L1,04,Ann Park,Park closure"
+  expect sorted_out([first], reply) == "L1; R1 reply_may_belong L1"
+  expect sorted_out([first, "L2,05,Ann Park,Ann Park: park closure,Sen. Ortiz"], reply)
+    == "L1+L2; R1 reply_may_belong L1"
+  expect sorted_out(["L1,04,Ann Park,Ann Park's closure"], reply) == "L1+R1 closed"
+}
+
+test "any spelling of the writer's name counts, in the reply's subject and in their own" {
+  (first, reminder) = ("L1,04,A. Park <4 Elm St>", "L2,05,Ann Park <4 Elm St>,Reminder")
+  expect sorted_out(
+    ["{first},Park closure", reminder],
+    ["R1,08,answer,Ann Park,Ann Park: road closure"],
+  ) == "L1+L2; R1 reply_may_belong L1"
+  expect sorted_out(
+    ["{first},Ann Park's pension", reminder],
+    ["R1,08,answer,Ann Park,Ann Park: pension delay"],
+  ) == "L1+L2+R1 closed"
+}
+
+test "a name is left out only for its own writer's matter" {
+  expect sorted_out(
+    ["L1,04,Ann Park,Park closure", "L2,04,Bo Ray,Ann Park's closure"],
+    ["F1,08,form,Ann Park; Bo Ray,Ann Park: road closure"],
+  ) == "L1, L2+F1 closed; F1 reply_may_belong L1"
+}

@@ -141,6 +141,23 @@ fn topic_of(letter: Letter) -> Topic {
   topic.without_name(name, line)
 }
 
+// Returns the longest form of the writer's name that these words give.
+fn Profile.name_in(self, line: [Text]) -> List<Text>? {
+  @writer.filter_map(spelling => spelling.name_in(line)).max_by(name => name.size)
+}
+
+// Compares a reply's subject, whose words are `line`, with the matter's. The writer's name is left
+// out, unless they put it in a subject of their own, where it's part of the topic.
+fn Profile.overlap_with(self, reply: Reply, line: [Text], matter: Matter) -> Overlap {
+  topic = reply.subject.topic
+  name = @name_in(line) else return topic.overlap_with_all(@topics)
+  is_in_topic = matter.entries.any(
+    entry => entry.letter.forwarder is none
+      and @name_in(words.without_possessives(entry.letter.subject.text)) is not none
+  )
+  (if is_in_topic { topic } else { topic.without_name(name, line) }).overlap_with_all(@topics)
+}
+
 // Records that a letter joined a matter, or opened the next one.
 pub fn Directory.add_letter(edit self, matter: Int, letter: Letter) {
   is_first = matter == @profiles.size
@@ -199,7 +216,7 @@ fn Directory.citation_by(self, profile: Profile, reply: Reply) -> Citation {
 fn Directory.written_by(
   self,
   person: Person,
-  topic: Topic,
+  overlap_of: fn(Int) -> Overlap,
   citation_of: fn(Profile) -> Citation,
 ) -> List<(Int, Evidence)> {
   claim every each in result {
@@ -215,7 +232,7 @@ fn Directory.written_by(
     profile = @profiles[matter]
     likeness = profile.likeness_of(person)
     if likeness == :different { continue }
-    overlap = topic.overlap_with_all(profile.topics)
+    overlap = overlap_of(matter)
     found.push((matter, Evidence { citation: citation_of(profile), overlap, likeness }))
   }
 
@@ -252,8 +269,11 @@ pub fn Directory.matter_for_letter(self, matters: [Matter], letter: Letter) -> C
   }
 
   topic = topic_of(letter)
-  found =
-    @written_by(letter.writer, topic, profile => @citation(profile, reference, cites_replies: true))
+  found = @written_by(
+    letter.writer,
+    matter => topic.overlap_with_all(@profiles[matter].topics),
+    profile => @citation(profile, reference, cites_replies: true),
+  )
   choose(found.map(((matter, evidence)) => Candidate {
     matter,
     verdict: letter_verdict(letter, topic, matters[matter], evidence),
@@ -297,10 +317,15 @@ fn Directory.fits_as_writer(
       recipient,
       matter => @citation_by(@profiles[matter], reply).is_match(),
     ).is_empty()
-  found = @written_by(recipient, reply.subject.topic, profile => {
-    citation = @citation_by(profile, reply)
-    if cites_forwarded and citation == :nothing { :another_matter } else { citation }
-  })
+  line = words.without_possessives(reply.subject.text)
+  found = @written_by(
+    recipient,
+    matter => @profiles[matter].overlap_with(reply, line, matters[matter]),
+    profile => {
+      citation = @citation_by(profile, reply)
+      if cites_forwarded and citation == :nothing { :another_matter } else { citation }
+    },
+  )
 
   found.map(((matter, evidence)) => Candidate {
     matter,
@@ -466,14 +491,14 @@ fn Directory.forwarded_by(
     if not @is_in_scope(matter, reply, scope) { continue }
     profile = @profiles[matter]
     citation = @citation_by(profile, reply)
-    overlap = reply.subject.topic.overlap_with_all(profile.topics)
+    overlap = profile.overlap_with(reply, line, matters[matter])
     if verdict(citation, overlap, :likely) != :sure { continue }
     parties = matters[matter].as_forwarder(recipient)
     if parties.is_empty() { continue }
 
     names_writer = match scope {
       :only(theirs) => theirs.has(matter)
-      :about_nobody => profile.writer.any(writer => writer.name_in(line) is not none)
+      :about_nobody => profile.name_in(line) is not none
     }
 
     is_waiting = parties.any(party => matters[matter].is_waiting(party))
