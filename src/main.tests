@@ -349,3 +349,15 @@ test "a reply with the name still answers its topic, or a direct letter that has
       """
   })
 }
+
+test "a writer's name isn't read as part of a synonym" with scenarios {
+  with_example(() => {
+    write_file("in", "id,received,from,subject\nL1,2027-01-04,Ann Park,Park closure\n")
+    write_file(
+      "out",
+      "id,sent,kind,to,subject\nR1,2027-01-05,answer,Ann Park,Ann Park: road closure\n",
+    )
+    write_file("rules", `{"synonyms": [["Green space plan", "Park closure"]]}`)
+    expect report_on("2027-01-08").stdout.contains("answer: Park closure")
+  })
+}
