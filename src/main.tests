@@ -361,3 +361,20 @@ test "a writer's name isn't read as part of a synonym" with scenarios {
     expect report_on("2027-01-08").stdout.contains("answer: Park closure")
   })
 }
+
+test "under any synonyms, the writer's name in a subject makes no difference" with scenarios {
+  topics = ["park closure", "road closure", "green space"]
+  (asked, answered) = (each(topics), each(topics))
+  group = each(`["green space", "park closure"]`, `["park closure", "green space"]`)
+  (in_letter, in_reply) = each(("Ann Park: ", ""), ("", "Ann Park: "), ("Ann Park: ", "Ann Park: "))
+  with_example(() => {
+    write_file(
+      "in",
+      "id,received,from,via,subject\nL1,2027-01-04,Ann Park,Sen. Ortiz,{in_letter}{asked}",
+    )
+    write_file("out", "id,sent,kind,to,subject\nR1,2027-01-05,answer,Ann Park,{in_reply}{answered}")
+    write_file("rules", "\{\"synonyms\": [{group}]}")
+    is_same = (asked == "road closure") == (answered == "road closure")
+    expect report_on("2027-01-08").stdout.contains("copy of R1") == is_same
+  })
+}
