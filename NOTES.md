@@ -37,6 +37,7 @@ Where SPEC.md is silent, the program errs toward "still waiting". These assumpti
 - Two subjects match if one has all of the other's key words. Case, accents, order, plain plurals and English filler such as "Re: your letter of 4 May" don't count. "A" and "I" do count at the end, or after a word such as "Part".
 - The writer's name is left out of a forwarded letter's subject, if it's written as a name. A surname alone stays, since it may be a word.
 - By the same rule, a reply is compared with each matter without that matter's writer's name, under any of their spellings there. It stays in if a letter or a reminder that they sent directly has it in its own subject, written as a name.
+- A name is left out before synonyms are read, so it's never part of one.
 - A reference to a letter's id outweighs subject and address, but the name still has to fit. It rules out every other matter, even one that quotes that id.
 - If a letter and a reply have the same id, a later letter or a copy that cites it may mean either, and neither is the better reference. Any other reply means the letter.
 - A case number pairs a reply whatever its subject, but doesn't merge letters on different subjects. If a matter's first letter has one, mail with another number is kept apart.

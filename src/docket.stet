@@ -3,6 +3,7 @@ import ./mail { Letter, Mailing, Reference, Reply }
 import ./matching { Directory, Route, are_recipients }
 import ./matter { Entry, Matter, Party, Recipient, Unclear, ends_only_for, parties_in }
 import ./person { Person }
+import ./topic { Synonyms }
 
 part docket_terms, proofs/docket
 
@@ -209,7 +210,12 @@ fn in_order_of_arrival(letters: [Letter]) -> List<Letter> {
   )
 }
 
-pub fn Docket.new(letters: [Letter], replies: [Reply]) -> Docket {
+// `synonyms` are those with which the logs were read.
+pub fn Docket.new(
+  letters: [Letter],
+  replies: [Reply],
+  synonyms: Synonyms = Synonyms([]),
+) -> Docket {
   // Each letter is in exactly one matter, and no matter has a letter that wasn't given.
   claim every letter: Letter {
     times_filed(result.matters, letter) == letters.count(each => each == letter)
@@ -222,7 +228,11 @@ pub fn Docket.new(letters: [Letter], replies: [Reply]) -> Docket {
   departures =
     replies.sorted_by(each => (each.mailing.sent, Int(each.mailing.kind), each.mailing.id[..]))
 
-  var docket = Docket { directory: Directory(letters, replies), logged: proof_only(replies) }
+  var docket = Docket {
+    directory: Directory(letters, replies, synonyms),
+    logged: proof_only(replies),
+  }
+
   var next_reply = 0
   for at, letter in arrivals {
     invariant every other: Letter {

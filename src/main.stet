@@ -86,7 +86,7 @@ fn run(options: Options) -> Text {
   drop_later(edit letters, options.letters, today, letter => (letter.id, letter.received))
   drop_later(edit replies, options.replies, today, reply => (reply.mailing.id, reply.mailing.sent))
 
-  docket = Docket(letters, replies)
+  docket = Docket(letters, replies, office.synonyms)
   views: List<View> = if options.show is some(view) { [view] } else { [:waiting, :doubts] }
   var tables = List<Text>()
   for view in views {

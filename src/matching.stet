@@ -4,7 +4,7 @@ import ./mail { Letter, Reference, Reply }
 import ./matter { Matter, Recipient }
 import ./people { People }
 import ./person { Likeness, Person }
-import ./topic { Overlap, Topic }
+import ./topic { Overlap, Synonyms, Topic }
 import ./words
 
 // What a matter can be recognized by.
@@ -29,10 +29,24 @@ fn Profile.likeness_of(self, person: Person) -> Likeness {
   person.likeness_to_all(@writer)
 }
 
+// Returns the longest form of the writer's name that these words give.
+fn Profile.name_in(self, line: [Text]) -> List<Text>? {
+  @writer.filter_map(spelling => spelling.name_in(line)).max_by(name => name.size)
+}
+
+// Whether a letter that the writer sent directly has their name in its subject.
+fn Profile.is_named_by_writer(self, matter: Matter) -> Bool {
+  matter.entries.any(
+    entry => entry.letter.forwarder is none
+      and @name_in(words.without_possessives(entry.letter.subject.text)) is not none
+  )
+}
+
 pub type Directory {
   all_letter_ids: Set<Reference>,
   all_reply_ids: Set<Reference>,
   people: People,
+  synonyms: Synonyms,
   profiles: List<Profile> = [],
   by_writer: Map<Text, Set<Int>> = Map(),  // The keys of these two are surnames.
   by_forwarder: Map<Text, Set<Int>> = Map(),
@@ -124,38 +138,33 @@ fn choose(candidates: [Candidate]) -> Choice {
   :missed(near_miss(candidates.filter(each => each.verdict == :near).map(each => each.matter)))
 }
 
-pub fn Directory.new(letters: [Letter], replies: [Reply]) -> Directory {
+pub fn Directory.new(letters: [Letter], replies: [Reply], synonyms: Synonyms) -> Directory {
   Directory {
     all_letter_ids: Set.of(letters.map(letter => Reference(letter.id))),
     all_reply_ids: Set.of(replies.map(reply => Reference(reply.mailing.id))),
     people: People(letters),
+    synonyms,
   }
 }
 
 // A legislator's cover note often puts the writer's name in the subject.
-fn topic_of(letter: Letter) -> Topic {
-  topic = letter.subject.topic
-  if letter.forwarder is none { return topic }
+fn Directory.topic_of(self, letter: Letter) -> Topic {
+  if letter.forwarder is none { return letter.subject.topic }
   line = words.without_possessives(letter.subject.text)
-  name = letter.writer.name_in(line) else return topic
-  topic.without_name(name, line)
+  name = letter.writer.name_in(line) else return letter.subject.topic
+  topic.without_name(letter.subject.text, line, name, @synonyms)
 }
 
-// Returns the longest form of the writer's name that these words give.
-fn Profile.name_in(self, line: [Text]) -> List<Text>? {
-  @writer.filter_map(spelling => spelling.name_in(line)).max_by(name => name.size)
-}
-
-// Compares a reply's subject, whose words are `line`, with the matter's. The writer's name is left
+// Compares a reply's subject, whose words are `line`, with a matter's. Its writer's name is left
 // out, unless they put it in a subject of their own, where it's part of the topic.
-fn Profile.overlap_with(self, reply: Reply, line: [Text], matter: Matter) -> Overlap {
-  topic = reply.subject.topic
-  name = @name_in(line) else return topic.overlap_with_all(@topics)
-  is_in_topic = matter.entries.any(
-    entry => entry.letter.forwarder is none
-      and @name_in(words.without_possessives(entry.letter.subject.text)) is not none
-  )
-  (if is_in_topic { topic } else { topic.without_name(name, line) }).overlap_with_all(@topics)
+fn Directory.overlap_of(self, reply: Reply, line: [Text], at: Int, matters: [Matter]) -> Overlap {
+  profile = @profiles[at]
+  if profile.name_in(line) is some(name) and not profile.is_named_by_writer(matters[at]) {
+    return topic.without_name(reply.subject.text, line, name, @synonyms)
+      .overlap_with_all(profile.topics)
+  }
+
+  reply.subject.topic.overlap_with_all(profile.topics)
 }
 
 // Records that a letter joined a matter, or opened the next one.
@@ -167,9 +176,10 @@ pub fn Directory.add_letter(edit self, matter: Int, letter: Letter) {
     })
   }
 
+  topic = @topic_of(letter)
   edit profile = @profiles[matter]
   profile.writer.push_unique(letter.writer)
-  if is_first or not letter.is_reminder { profile.topics.push_unique(topic_of(letter)) }
+  if is_first or not letter.is_reminder { profile.topics.push_unique(topic) }
   profile.named.add_all(@people.named_in(letter.subject.text))
   profile.letter_ids.add(Reference(letter.id))
   if letter.reference is some(reference) { profile.other_references.add(reference) }
@@ -268,7 +278,7 @@ pub fn Directory.matter_for_letter(self, matters: [Matter], letter: Letter) -> C
     letter.reference
   }
 
-  topic = topic_of(letter)
+  topic = @topic_of(letter)
   found = @written_by(
     letter.writer,
     matter => topic.overlap_with_all(@profiles[matter].topics),
@@ -320,7 +330,7 @@ fn Directory.fits_as_writer(
   line = words.without_possessives(reply.subject.text)
   found = @written_by(
     recipient,
-    matter => @profiles[matter].overlap_with(reply, line, matters[matter]),
+    matter => @overlap_of(reply, line, matter, matters),
     profile => {
       citation = @citation_by(profile, reply)
       if cites_forwarded and citation == :nothing { :another_matter } else { citation }
@@ -491,7 +501,7 @@ fn Directory.forwarded_by(
     if not @is_in_scope(matter, reply, scope) { continue }
     profile = @profiles[matter]
     citation = @citation_by(profile, reply)
-    overlap = profile.overlap_with(reply, line, matters[matter])
+    overlap = @overlap_of(reply, line, matter, matters)
     if verdict(citation, overlap, :likely) != :sure { continue }
     parties = matters[matter].as_forwarder(recipient)
     if parties.is_empty() { continue }

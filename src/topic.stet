@@ -128,9 +128,9 @@ pub fn Synonyms.new(groups: [List<Text>]) -> Synonyms {
   Synonyms { replacements }
 }
 
-pub fn Topic.new(text: Str, synonyms: Synonyms) -> Topic {
-  var topic = parse(text)
-  for (phrase, usual) in synonyms.replacements {
+fn Synonyms.applied_to(self, take written: Topic) -> Topic {
+  var topic = written
+  for (phrase, usual) in @replacements {
     if phrase.key_words.all(word => topic.key_words.has(word)) {
       others = topic.key_words.filter(word => not phrase.key_words.has(word))
       topic = of_words(others + usual.key_words)
@@ -140,18 +140,21 @@ pub fn Topic.new(text: Str, synonyms: Synonyms) -> Topic {
   topic
 }
 
+pub fn Topic.new(text: Str, synonyms: Synonyms) -> Topic { synonyms.applied_to(parse(text)) }
+
 pub fn Topic.is_blank(self) -> Bool { @key_words.is_empty() }
 
 fn times_used(key_word: Str, line: [Text]) -> Int { line.count(word => singular(word) == key_word) }
 
-// Takes a name out of this topic, which is that of `line`. A word that the line uses again stays.
-pub fn Topic.without_name(self, name: [Text], line: [Text]) -> Topic {
-  Topic {
-    key_words: @key_words.filter(word => {
+// Returns the topic of a text, whose words are `line`, without a name. A word that the line uses
+// again stays. The name goes first, so that it can't be read as part of a synonym.
+pub fn without_name(text: Str, line: [Text], name: [Text], synonyms: Synonyms) -> Topic {
+  synonyms.applied_to(Topic {
+    key_words: parse(text).key_words.filter(word => {
       in_name = times_used(word, name)
       in_name == 0 or times_used(word, line) > in_name
     }),
-  }
+  })
 }
 
 pub fn Topic.overlap(self, other: Topic) -> Overlap {
