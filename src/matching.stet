@@ -1,6 +1,6 @@
 // Guesses which matter a letter or a reply belongs to. A wrong match hides someone who is waiting,
 // so a doubtful one is reported and not made. Matters are known by their positions in the docket.
-import ./mail { Letter, Reference, Reply }
+import ./mail { Letter, Reference, Reply, Wording }
 import ./matter { Matter, Recipient }
 import ./people { People }
 import ./person { Likeness, Person }
@@ -12,6 +12,9 @@ type Profile {
   writer: List<Person> = [],  // each way that the writer has been logged
   topics: List<Topic> = [],
   named: Set<Person> = Set(),  // the constituents whom its letters' subjects name
+  // the subjects of direct letters that have the writer's surname
+  with_surname: List<List<Text>> = [],
+  is_named_by_writer: Bool = false,  // One of those has it as a name.
   letter_ids: Set<Reference> = Set(),
   reply_ids: Set<Reference> = Set(),
   other_references: Set<Reference> = Set(),  // Other matters may have these too.
@@ -34,12 +37,16 @@ fn Profile.name_in(self, line: [Text]) -> List<Text>? {
   @writer.filter_map(spelling => spelling.name_in(line)).max_by(name => name.size)
 }
 
-// Whether a letter that the writer sent directly has their name in its subject.
-fn Profile.is_named_by_writer(self, matter: Matter) -> Bool {
-  matter.entries.any(
-    entry => entry.letter.forwarder is none
-      and @name_in(words.without_possessives(entry.letter.subject.text)) is not none
-  )
+// Notes whether a direct letter's subject has the writer's name. A later spelling may show that it
+// does.
+fn Profile.look_for_name(edit self, letter: Letter) {
+  if @is_named_by_writer { return }
+  line = words.without_possessives(letter.subject.text)
+  if letter.forwarder is none and line.has(letter.writer.surname()) {
+    @with_surname.push_unique(line)
+  }
+
+  @is_named_by_writer = @with_surname.any(each => @name_in(each) is not none)
 }
 
 pub type Directory {
@@ -155,16 +162,30 @@ fn Directory.topic_of(self, letter: Letter) -> Topic {
   topic.without_name(letter.subject.text, line, name, @synonyms)
 }
 
-// Compares a reply's subject, whose words are `line`, with a matter's. Its writer's name is left
-// out, unless they put it in a subject of their own, where it's part of the topic.
-fn Directory.overlap_of(self, reply: Reply, line: [Text], at: Int, matters: [Matter]) -> Overlap {
-  profile = @profiles[at]
-  if profile.name_in(line) is some(name) and not profile.is_named_by_writer(matters[at]) {
-    return topic.without_name(reply.subject.text, line, name, @synonyms)
-      .overlap_with_all(profile.topics)
+// A reply's subject. One writer may have thousands of matters, so it's read just once for each
+// writer.
+type Heading { subject: Wording, line: List<Text>, topic_for: Map<List<Person>, Topic> = Map() }
+
+fn Heading.new(subject: Wording) -> Heading {
+  Heading { subject, line: words.without_possessives(subject.text) }
+}
+
+// Compares a reply's subject with a matter's. Its writer's name is left out, unless they put it in
+// a subject of their own, where it's part of the topic.
+fn Directory.overlap_of(self, edit heading: Heading, matter: Int) -> Overlap {
+  profile = @profiles[matter]
+  subject = heading.subject
+  line = heading.line
+  if profile.is_named_by_writer or not line.has(profile.writer[0].surname()) {
+    return subject.topic.overlap_with_all(profile.topics)
   }
 
-  reply.subject.topic.overlap_with_all(profile.topics)
+  heading.topic_for
+    .get_or_insert_by(profile.writer, () => {
+      name = profile.name_in(line) else return subject.topic
+      topic.without_name(subject.text, line, name, @synonyms)
+    })
+    .overlap_with_all(profile.topics)
 }
 
 // Records that a letter joined a matter, or opened the next one.
@@ -180,6 +201,7 @@ pub fn Directory.add_letter(edit self, matter: Int, letter: Letter) {
   edit profile = @profiles[matter]
   profile.writer.push_unique(letter.writer)
   if is_first or not letter.is_reminder { profile.topics.push_unique(topic) }
+  profile.look_for_name(letter)
   profile.named.add_all(@people.named_in(letter.subject.text))
   profile.letter_ids.add(Reference(letter.id))
   if letter.reference is some(reference) { profile.other_references.add(reference) }
@@ -327,10 +349,10 @@ fn Directory.fits_as_writer(
       recipient,
       matter => @citation_by(@profiles[matter], reply).is_match(),
     ).is_empty()
-  line = words.without_possessives(reply.subject.text)
+  var heading = Heading(reply.subject)
   found = @written_by(
     recipient,
-    matter => @overlap_of(reply, line, matter, matters),
+    matter => @overlap_of(edit heading, matter),
     profile => {
       citation = @citation_by(profile, reply)
       if cites_forwarded and citation == :nothing { :another_matter } else { citation }
@@ -496,19 +518,19 @@ fn Directory.forwarded_by(
 
   var found = List<Candidate>()
   forwarded = @by_forwarder.get(recipient.surname()) else return found
-  line = words.without_possessives(reply.subject.text)
+  var heading = Heading(reply.subject)
   for matter in forwarded {
     if not @is_in_scope(matter, reply, scope) { continue }
     profile = @profiles[matter]
     citation = @citation_by(profile, reply)
-    overlap = @overlap_of(reply, line, matter, matters)
+    overlap = @overlap_of(edit heading, matter)
     if verdict(citation, overlap, :likely) != :sure { continue }
     parties = matters[matter].as_forwarder(recipient)
     if parties.is_empty() { continue }
 
     names_writer = match scope {
       :only(theirs) => theirs.has(matter)
-      :about_nobody => profile.name_in(line) is not none
+      :about_nobody => profile.name_in(heading.line) is not none
     }
 
     is_waiting = parties.any(party => matters[matter].is_waiting(party))
