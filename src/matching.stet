@@ -11,7 +11,7 @@ import ./words
 type Profile {
   writer: List<Person> = [],  // each way that the writer has been logged
   topics: List<Topic> = [],
-  named: Set<Person> = Set(),  // the constituents whom its letters' subjects name
+  named: Set<Person> = Set(),  // the constituents in its subjects, if it may be a legislator's own
   // the subjects of direct letters that have the writer's surname
   with_surname: List<List<Text>> = [],
   is_named_by_writer: Bool = false,  // One of those has it as a name.
@@ -53,6 +53,7 @@ pub type Directory {
   all_letter_ids: Set<Reference>,
   all_reply_ids: Set<Reference>,
   people: People,
+  legislator_surnames: Set<Text>,  // in either log
   synonyms: Synonyms,
   profiles: List<Profile> = [],
   by_writer: Map<Text, Set<Int>> = Map(),  // The keys of these two are surnames.
@@ -146,10 +147,23 @@ fn choose(candidates: [Candidate]) -> Choice {
 }
 
 pub fn Directory.new(letters: [Letter], replies: [Reply], synonyms: Synonyms) -> Directory {
+  people = People(letters)
+  var legislator_surnames = Set<Text>()
+  for letter in letters {
+    if people.is_legislator(letter.writer) { legislator_surnames.add(letter.writer.surname()) }
+  }
+
+  for reply in replies {
+    for recipient in reply.to + reply.cc {
+      if people.is_legislator(recipient) { legislator_surnames.add(recipient.surname()) }
+    }
+  }
+
   Directory {
     all_letter_ids: Set.of(letters.map(letter => Reference(letter.id))),
     all_reply_ids: Set.of(replies.map(reply => Reference(reply.mailing.id))),
-    people: People(letters),
+    people,
+    legislator_surnames,
     synonyms,
   }
 }
@@ -202,7 +216,10 @@ pub fn Directory.add_letter(edit self, matter: Int, letter: Letter) {
   profile.writer.push_unique(letter.writer)
   if is_first or not letter.is_reminder { profile.topics.push_unique(topic) }
   profile.look_for_name(letter)
-  profile.named.add_all(@people.named_in(letter.subject.text))
+  if @legislator_surnames.has(letter.writer.surname()) {
+    profile.named.add_all(@people.named_in(letter.subject.text))
+  }
+
   profile.letter_ids.add(Reference(letter.id))
   if letter.reference is some(reference) { profile.other_references.add(reference) }
   @by_writer.get_or_insert(letter.writer.surname(), Set()).add(matter)
