@@ -481,6 +481,25 @@ fn Directory.scope_among(
   constituents: [Person],
   as_writer: [Choice],
 ) -> Scope {
+  // It's open to all only if the reply is about nobody but those legislators.
+  claim if result == :about_nobody {
+    every person in constituents {
+      any matter in own { @has_writer(matter, person) }
+    }
+  }
+
+  claim if constituents.is_empty() { result == :about_nobody }
+
+  // Otherwise each names one of the constituents, or the writer of a matter that it's paired with.
+  claim if result is :only(naming) {
+    every matter in naming {
+      any person in @profiles[matter].named {
+        (any other in constituents { other.likeness(person).is_same_person() })
+          or any choice in as_writer { choice is :one(theirs) and @has_writer(theirs, person) }
+      }
+    }
+  }
+
   // A legislator who is logged with no title passes for a constituent.
   others = constituents.filter(person => not own.any(matter => @has_writer(matter, person)))
   if others.is_empty() { return :about_nobody }
@@ -488,6 +507,8 @@ fn Directory.scope_among(
   // A reference may have shown that "Mr Ray" is Bo Ray.
   var paired = List<Int>()
   for choice in as_writer {
+    invariant every matter in paired { as_writer.has(:one(matter)) }
+
     if reply.mailing.kind != :form and choice is :one(matter) and not own.has(matter) {
       paired.push(matter)
     }
@@ -671,6 +692,26 @@ fn Directory.route_past(
   own: Set<Int>,
   own_scope: Scope,
 ) -> Route {
+  proved require own_scope == :about_nobody or scope != :about_nobody
+  proved require fits.size == reply.to.size + reply.cc.size
+  proved require every at, recipient in reply.to + reply.cc {
+    are_own_matters(fits[at], matters, reply, recipient)
+  }
+
+  // Such a matter isn't reached at all, through its writer or through whoever forwarded it.
+  claim every at in own {
+    not result.reached.has(at) or @is_meant(at, reply, own_scope)
+  }
+
+  // Any other that it isn't meant for is reached only through its writer.
+  claim every at, recipients in result.reached {
+    @is_meant(at, reply, scope) or every each in recipients { each.party == :writer }
+  }
+
+  claim if result.reached.is_empty() { lists_first(result.unplaced, reply.to, reply.to.size) }
+  claim reaches_only_recipients(result.reached, matters, reply)
+  claim every recipient in reply.to { result.accounts_for(recipient, matters, reply) }
+
   barred = own.filter(matter => not @is_in_scope(matter, reply, own_scope))
   as_writer = fits.map(
     candidates => choose(

@@ -55,6 +55,10 @@ pub type Matter {
     if question.answer is some(answer) { @replies.has(answer) }
   }
 
+  claim every cited, _ in @covered_by {
+    any mailing in @replies { Reference(mailing.id) == cited }
+  }
+
   // Every wait is for one of the questions, and the writer has waited for each of them.
   claim every entry in @entries {
     every wait in entry.waits { 0 <= wait.question < @questions.size }
@@ -335,19 +339,80 @@ fn Matter.is_vague_copy(self, reply: Reply) -> Bool {
   @vague_copies.has(cited)
 }
 
+// Whether it's a copy that lists no questions, and cites no reply that's in this matter.
+spec fn Matter.is_unmarked_copy(self, reply: Reply) -> Bool {
+  reply.mailing.kind == :copy_of_answer
+    and reply.answers.is_empty()
+    and every mailing in @replies { reply.reference != Reference(mailing.id) }
+}
+
+// Whether this person, as any of the parties that they're taken for, is waiting for this answer.
+spec fn Matter.owes(self, answer: Text, person: Person, reached: [Recipient]) -> Bool {
+  any entry in @entries {
+    any wait in entry.waits {
+      reached.has(Recipient { person, party: wait.party })
+        and wait.ended_by is none
+        and @questions.get(wait.question)?.answer?.id == answer
+    }
+  }
+}
+
 // Returns the ids of the answers that these parties are owed and that the copy may be of, in order
 // of sending.
 fn Matter.answers_owed(self, reply: Reply, parties: [Party]) -> List<Text> {
+  claim if @is_unmarked_copy(reply) {
+    every entry in @entries {
+      every wait in entry.waits {
+        if wait.ended_by is none
+            and parties.has(wait.party)
+            and @questions[wait.question].answer is some(answer) {
+          result.has(answer.id)
+        }
+      }
+    }
+  }
+
   var owed = List<Mailing>()
-  for entry in @entries {
-    for wait in entry.waits {
+  for at, entry in @entries {
+    invariant if @is_unmarked_copy(reply) {
+      every done in @entries[..at] { @has_answers_for(done.waits, parties, owed) }
+    }
+
+    for next, wait in entry.waits {
+      invariant if @is_unmarked_copy(reply) {
+        @has_answers_for(entry.waits[..next], parties, owed)
+          and every done in @entries[..at] { @has_answers_for(done.waits, parties, owed) }
+      }
+
       if wait.ended_by is not none or not parties.has(wait.party) { continue }
       answer = @questions[wait.question].answer else continue
       if @is_covered(wait.question, reply) { owed.push_unique(answer) }
     }
   }
 
-  Set.of(@replies.filter(each => owed.has(each)).map(each => each.id)).keys()
+  ids = @replies.filter(each => owed.has(each)).map(each => each.id)
+  prove every answer in owed { not @replies.has(answer) or ids.has(answer.id) }
+  once_each = Set.of(ids).keys()
+  prove every id in ids { once_each.has(id) }
+  once_each
+}
+
+spec fn Matter.has_answers_for(self, waits: [Wait], parties: [Party], owed: [Mailing]) -> Bool {
+  every wait in waits {
+    if wait.ended_by is none
+        and parties.has(wait.party)
+        and @questions.get(wait.question)?.answer is some(answer) {
+      owed.has(answer)
+    }
+  }
+}
+
+spec fn Matter.owes_one_at_most(self, person: Person, reached: [Recipient]) -> Bool {
+  every one: Text {
+    every other: Text {
+      one == other or not @owes(one, person, reached) or not @owes(other, person, reached)
+    }
+  }
 }
 
 fn parties_of(person: Person, reached: [Recipient]) -> List<Party> {
@@ -361,9 +426,27 @@ pub fn Matter.split_recipients(
   reply: Reply,
   reached: [Recipient],
 ) -> (List<Party>, List<Unclear>) {
+  claim every party in result.0 { parties_in(reached).has(party) }
+  claim if reply.mailing.kind != :copy_of_answer { result.0 == parties_in(reached) }
+  claim if @is_unmarked_copy(reply) {
+    every each in reached {
+      not result.0.has(each.party) or @owes_one_at_most(each.person, reached)
+    }
+  }
+
   var served = reached.map(each => each.party), unclear = List<Unclear>()
   if not @is_vague_copy(reply) { return (served, unclear) }
-  for person in Set.of(reached.map(each => each.person)) {
+  people = Set.of(reached.map(each => each.person))
+  for person in people {
+    invariant every party in served { parties_in(reached).has(party) }
+    invariant if @is_unmarked_copy(reply) {
+      every each in reached {
+        _rest.has(each.person)
+          or not served.has(each.party)
+          or @owes_one_at_most(each.person, reached)
+      }
+    }
+
     parties = parties_of(person, reached)
     answers = @answers_owed(reply, parties)
     if answers.size > 1 and parties.any(party => served.has(party)) {
@@ -438,6 +521,39 @@ pub spec fn Matter.is_settled_for(self, parties: [Party], sent: Moment) -> Bool 
     }
 }
 
+// Whether this person, as any of the parties that they're taken for, no longer waits for this
+// answer.
+spec fn has_ended(
+  answer: Text,
+  person: Person,
+  reached: [Recipient],
+  before: Matter,
+  after: Matter,
+) -> Bool {
+  any at, entry in before.entries {
+    any each, wait in entry.waits {
+      reached.has(Recipient { person, party: wait.party })
+        and before.questions.get(wait.question)?.answer?.id == answer
+        and after.entries.get(at)?.waits.get(each) != wait
+    }
+  }
+}
+
+spec fn ends_one_answer_at_most(
+  person: Person,
+  reached: [Recipient],
+  before: Matter,
+  after: Matter,
+) -> Bool {
+  every one: Text {
+    every other: Text {
+      one == other
+        or not has_ended(one, person, reached, before, after)
+        or not has_ended(other, person, reached, before, after)
+    }
+  }
+}
+
 // Adds a reply that was sent to `reached`. Returns whether it answered anything or ended any wait.
 pub fn Matter.add_reply(edit self, reply: Reply, reached: [Recipient]) -> Bool {
   claim if reply.mailing.kind == :acknowledgment {
@@ -461,6 +577,13 @@ pub fn Matter.add_reply(edit self, reply: Reply, reached: [Recipient]) -> Bool {
       or (question.answer is none
         and reply.mailing.kind != :copy_of_answer
         and @questions[at] == Question { ..question, answer: reply.mailing })
+  }
+
+  // A copy that doesn't say what it's a copy of never ends one person's wait for two answers.
+  claim if (old self).is_unmarked_copy(reply) {
+    every each in reached {
+      ends_one_answer_at_most(each.person, reached, old self, self)
+    }
   }
 
   claim if reply.mailing.kind == :answer and reply.answers.is_empty() {
