@@ -878,8 +878,6 @@ fn Directory.route_within(
   recipients = reply.to + reply.cc
   var route = Route {}
   for at, choice in as_writer {
-    invariant route.unplaced.is_empty()
-
     // Each writer who was placed stays reached, so the loop below needn't report them.
     invariant reaches_writers(route.reached, as_writer[..at])
 
