@@ -1,11 +1,9 @@
 # Notes
 
 ## Open questions
-Where SPEC.md is silent, the program errs toward "still waiting". These assumptions go the other way: each can take someone off the list with no doubt shown.
+Where SPEC.md is silent, the program errs toward "still waiting". This assumption goes the other way, and can take someone off the list with no doubt shown.
 
-- **Is a reply about Bo Ray if its `to` or `cc` line has only "B. Ray" or "Mr Ray"?** Assumed: only if the address or the reference says so, as for any two entries. Staff may share a surname. So an answer to a senator, copied to "Mr Ray", can be credited to Ann Lee. The alternative is to show it for checking, even when Mr Ray is staff.
-- **May an answer to a legislator that names no known constituent be paired by its subject?** Assumed: yes, if just one forwarded matter fits. So "Cy Diaz: pension delay" answers Ann Lee's "Pension delay" if Cy is in no letter, and so does "Ray: pension delay". The alternative is to need her name or a reference.
-- **Does a short subject cover a longer one?** Assumed: yes, so an answer on "Pension delay" closes "Pension delay and rude staff", unless the letter lists its questions and the answer is partial. The alternative is to need all of the letter's key words.
+- **Should a reply's subject lose a name that's fuller than any in the matter?** Assumed: no, since the rule for forwarded letters doesn't know "Ann Park" as the name of someone who was logged only as "Mrs Park" or "A. Park". So "Ann Park: road closure" still answers her "Park closure". The alternative is to leave out her surname after any word that may be her first name, which would also take it from "Avenue Park closure".
 
 ## Decided
 - The two logs are CSV files, with the columns that README.md gives.
@@ -15,6 +13,9 @@ Where SPEC.md is silent, the program errs toward "still waiting". These assumpti
 - Of the questions that a letter lists one by one, a form answers only those that it names.
 - A reply about a constituent doesn't answer a legislator's own letter just because it fits (rule 9).
 - A copy with no reference isn't a copy of every answer in its matter (rule 10).
+- "B. Ray" or "Mr Ray" on a `to` or `cc` line isn't Bo Ray without an address or a reference, since staff may share a surname.
+- An answer to a legislator that names no known constituent may be paired by its subject, if just one forwarded matter fits.
+- A short subject covers a longer one.
 
 ## Rules that must always hold
 1. A reply never answers a letter that arrived after it was sent.
@@ -60,7 +61,7 @@ Where SPEC.md is silent, the program errs toward "still waiting". These assumpti
 - If it's then paired for them nowhere, on the `to` or the `cc` line, it has one row under their name, "may belong with". That gives their own matters that it would have fitted, and any that their row would have given anyway, even as a tie, oldest first.
 - A matter is a legislator's own if either log shows its writer to be one. A reply isn't about a constituent just because it leaves out their title.
 - A legislator's own letter that a reply reaches goes before those that they forwarded, unless only a forwarded one has the reply's reference. If several of their own fit an answer that's about nobody, it's a tie.
-- A subject names someone by first name and surname, or by their title or initials and surname. One person's full name doesn't name another who shares its words, so "Mary Ann Lee" isn't also Ann Lee. It names all namesakes, unless the address of one on the `to` or `cc` line settles it.
+- A subject names someone by first name and surname, or by their title or initials and surname. One person's full name doesn't name another who shares its words, so "Mary Ann Lee" isn't also Ann Lee, but "Ann Lee and C. Lee" names both. It names all namesakes, unless the address of one on the `to` or `cc` line settles it.
 - A surname alone names only someone who was logged with no first name. It doesn't count if the subject names anyone more clearly, or if it's a word in the subject of someone else's forwarded letter, as in "Park closure".
 - A reference or an address that's only punctuation, "n/a", "none", "null" or "unknown" counts as blank.
 - An unreadable row stops the run, with its file and line. So does a blank name, so log an unsigned letter as "Anonymous".

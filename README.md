@@ -20,7 +20,7 @@ R3     Ed Novak  reply not paired, but it may belong with L7
 
 - `--as-of DATE` reports on that day and not today. Later rows are left out, with a warning.
 - `--show matters` lists every letter under its matter. `--show waiting` and `--show doubts` print one of the tables above. Add `--csv` for a spreadsheet.
-- To settle a doubt, put the letter's id in the `reference` of the reply, or of the later letter.
+- To settle a doubt, put the letter's id in the `reference` of the reply, or of the later letter. If a copy may be of several answers, put the answer's id there, with a row for each answer that was sent.
 - It exits with 0 after a report, with 2 for a wrong option, file or row, and with 3 if output was lost.
 
 ## The logs
@@ -56,10 +56,19 @@ Both are UTF-8 CSV with a header row. Columns in **bold** are required, and thos
 | synonyms | none | Groups of phrases that mean the same, such as a campaign's slogan and its form reply's title |
 
 ## Matching, and its limits
-A reply that's about a constituent reaches, through a legislator, only that constituent's matters, unless its reference points to another. [NOTES.md](NOTES.md) says whom a reply is about, and how people and subjects are matched.
+A reply that's about a constituent reaches, through a legislator, only that constituent's matters, unless its reference points to another. It reaches the legislator's own letter only if its reference points there, or a subject in that matter names the constituent. A copy that cites no reply and lists no questions serves only those who are owed just one answer in the matter. [NOTES.md](NOTES.md) says whom a reply is about, and how people and subjects are matched.
 
-- A name that's in no letter can't be told from the rest of a subject. So a reply to a legislator about someone whose letter isn't in the report may be paired with another's.
-- A name in a reply's subject also counts as its words, so "Ann Park: road closure" fits her letter on "Park closure".
+Each of these three can take someone off the list with no doubt shown:
+
+| Limit | What to log to avoid it |
+|-|-|
+| "Mr Ray" on a `cc` line isn't taken for Bo Ray without an address or a reference. So his answer, sent to a legislator, may be credited to another constituent or to the legislator's own letter. | His full name, or his address as in `Mr Ray <9 Oak Rd>`, or his letter's id in `reference` |
+| An answer to a legislator that names no known constituent may be paired by its subject. "Cy Diaz: pension delay" answers Ann Lee's "Pension delay" if Cy is in no letter, and so does "Ray: pension delay". | The constituent's own letter, and then their full name in the reply's subject or that letter's id in `reference` |
+| A short subject covers a longer one, so an answer on "Pension delay" closes "Pension delay and rude staff". | Each point in the letter's `questions`, and those that were answered in the reply's `answers` |
+
+The other limits are:
+
+- A writer's name is left out of a reply's subject only if it's written once, in a form that their letters allow. So "Ann Park: road closure" doesn't fit Ann Park's "Park closure", but it does if she was logged only as "Mrs Park" or "A. Park", or put her name in the subject of a letter that she sent directly.
 - Titles and filler words are English only, and "buses" or "wolves" needs a synonym to match its singular.
 - A surname of several words needs hyphens, or the same spelling in both logs: "Sen. Van Hollen" isn't known as Sen. Chris Van Hollen. Nor is "Ann Lee, MD" known as Ann Lee.
 - There's no allowance for typos.
@@ -75,15 +84,17 @@ The proofs start from the letters and replies as they were read, and end at the 
 | 1, 2 | No question is answered, and nobody's wait is ended, by an acknowledgment or by a reply that was sent before their letter came. A matter is closed only if each of its letters has had a real reply since it came. | That a copy settles nothing that the reply it cites didn't, so that a copy of an acknowledgment settles nothing at all |
 | 3 | No letter or reply puts off a question's deadline, and no letter puts off a copy's or takes it off the list. A question's deadline is that of a letter in its matter, and a reminder's is used only if it came first or from a legislator. | Recognizing a reminder, and finding its matter |
 | 4 | Every letter is in exactly one matter. It joins one only if its writer is taken for the writer of an earlier letter there, and their name contradicts none of them. | That it joins the right one of that writer's matters |
-| 5 | A wait is ended only by a logged reply with that writer or legislator on its `to` or `cc` line, and a matter has no reply that went to none of its people. The writer waits for every question, and a letter's sender for each that it lists. A full answer ends the waits of those it's paired for. | Whether two entries are one person, except that they never are if their surnames end in different words, or their written-out first names differ. That one recipient isn't taken for two legislators. Matching subjects and references. Which questions a partial answer, a form or a copy covers, and which a reminder or a forwarded copy waits for. |
+| 5 | A wait is ended only by a logged reply with that writer or legislator on its `to` or `cc` line, and a matter has no reply that went to none of its people. The writer waits for every question, and a letter's sender for each that it lists. A full answer ends the waits of those it's paired for. | Whether two entries are one person, except that they never are if their surnames end in different words, or their written-out first names differ. That one recipient isn't taken for two legislators. Matching subjects and references, and leaving a name out of a subject. Which questions a partial answer, a form or a copy covers, and which a reminder or a forwarded copy waits for. |
 | 5 | The table of what's owed has every matter's unanswered questions, and everyone who is waiting for an answer that exists. It has nothing else, and the most urgent comes first. Each row has the right date, matter, name and question or answer. | That each is listed just once, a row's address and days late or left, and the "about" in a legislator's row |
 | 6 | Each letter's deadline is the working day that the rules give: counted from its arrival, with the days for a direct or a forwarded letter, and one more if it missed the cutoff. A copy's is counted likewise, from the answer or the earliest waiting letter, whichever is later. | Reading the rules file and the dates, the time that's assumed for a row with none, and the default rules |
 | 7 | Given the constituents that a reply is about, it reaches nobody else's matter through a legislator, unless that matter has the reply's reference. If that's a letter's id, only that letter's matter has it or, for a copy, one with a reply of the same id. A matter that it doesn't reach is left as it was. | Finding whom a reply is about and passing that on, and which references a matter has |
-| 8 | For each person on a reply's `to` line, it's paired for them in a matter that they wrote or forwarded, or else it has a row under their name among the entries to check. That holds even if it's paired for someone else. | The doubt's wording, the matters that it names, and doubts about the `cc` line |
+| 8 | For each person on a reply's `to` line, it's paired for them in a matter that they wrote or forwarded, or else it has a row under their name among the entries to check. That holds even if it's paired for someone else. A copy that may be of several answers counts as paired here. | The doubt's wording, the matters that it names, doubts about the `cc` line, and the row for such a copy |
+| 9 | Given the legislators' own matters that a reply fits, and which of them name a constituent that it's about, it reaches none of the rest, unless that matter has its reference. | Finding those matters, whom the reply is about and whom a subject names, and passing that on. That it's then paired as if there were no such letter, or else listed. |
+| 10 | A copy that lists no questions, and cites no reply that's in the matter, ends each recipient's waits there for one answer at most. Rows that share an id count as one answer. | Which of a matter's people and spellings a recipient is taken for. That it does end the wait of someone who is owed just one. A copy of such a copy, and a later row of one that cites its own id. |
 
 Also only tested: reading the logs, `--as-of`, `--show matters`, and laying a table out as text or CSV. Checked at run time: that the rules file has a workday and allows at least one day for each duty, and that positions in lists are in range.
 
-- src/clerk.tests is a second, plain version of the rules, with listed questions, references, namesakes, replies to legislators, a cutoff and a holiday. Its three tables are compared with the program's on over 6,000 drawn pairs of logs. It's told what each name and subject means, so spellings, filler words and synonyms have their own tests.
+- src/clerk.tests is a second, plain version of the rules, with listed questions, references, namesakes, replies to legislators, a cutoff and a holiday. Its three tables are compared with the program's on over 6,000 drawn pairs of logs. It's told what each name and subject means, so spellings, filler words, synonyms and names in letters' subjects have their own tests.
 - src/harms.tests checks drawn mail for what must never happen, without asking that second version, which may share a mistake with the program.
 - src/model.tests follows one person's mail on one subject, and src/legislators.tests checks drawn replies against whom they're really about.
 - test/large.py runs 120,000 letters through the built program.

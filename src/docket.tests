@@ -590,3 +590,28 @@ test "a name is left out only for its own writer's matter" {
     ["F1,08,form,Ann Park; Bo Ray,Ann Park: road closure"],
   ) == "L1, L2+F1 closed; F1 reply_may_belong L1"
 }
+
+// The next three are the limits that the owner chose, each with what README.md says avoids it.
+test "a surname on the cc line is a constituent only with a first name, an address or a reference" {
+  letters = [ann_forwarded, "L2,05,Bo Ray <9 Oak Rd>,Tax"]
+  reply = "R1,08,answer,Sen. Ortiz,Pension delay"
+  expect sorted_out(letters, ["{reply},Mr Ray"]) == "L1+R1, L2"
+  clearer = each("Bo Ray", "Mr Ray <9 Oak Rd>", "Mr Ray,,L2")
+  expect sorted_out(letters, ["{reply},{clearer}"]).starts_with("L1, L2")
+}
+
+test "an answer to a legislator that names no known constituent is paired by its subject" {
+  reply = "R1,08,answer,Sen. Ortiz,Cy Diaz: pension delay"
+  letters = [ann_forwarded, "L2,05,Cy Diaz,Tax,Sen. Ortiz"]
+  expect sorted_out([ann_forwarded], [reply]) == "L1+R1"
+  expect sorted_out(letters, [reply]) == "L1, L2; R1 reply_may_belong L2"
+  expect sorted_out(letters, ["R1,08,answer,Sen. Ortiz,Diaz: pension delay,,,L2"]) == "L1, L2+R1"
+}
+
+test "a short subject covers a longer one, unless the questions are listed in both logs" {
+  letter = "L1,04,Al,Pension delay and rude staff"
+  reply = "R1,08,answer,Al,Pension delay"
+  listed = "{letter},,Pension delay; Rude staff"
+  expect sorted_out([each(letter, listed)], [reply]) == "L1+R1 closed"
+  expect sorted_out([listed], ["{reply},,Pension delay"]) == "L1+R1"
+}
