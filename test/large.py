@@ -51,6 +51,11 @@ for person in range(PEOPLE):
         # This senator has forwarded others' letters on the subject, but nothing of this person's.
         replies.append([f"S{person}", date(day + 10), "copy", senator, f"{name}: {subject}"])
         strays.append((f"S{person}", senator))
+for number in range(47):
+    # The copies that each senator is sent fit their own letter, but are about constituents.
+    senator = f"Sen. {word(number)}"
+    letters.append([f"O{number}", date(0), senator, "", "Pension delays", ""])
+    expected.append((f"O{number}", senator, "answer: Pension delays"))
 replies.append(["F1", date(310), "form", "; ".join(campaigners), "Wolves"])
 
 save("letters", [["id", "received", "from", "address", "subject", "via"]] + letters)
