@@ -1,9 +1,11 @@
 # Notes
 
 ## Open questions
-Where SPEC.md is silent, the program errs toward "still waiting". This assumption goes the other way, and can take someone off the list with no doubt shown.
+Where SPEC.md and the ticket are silent, the program errs toward "still waiting".
 
-- **Should a reply's subject lose a name that's fuller than any in the matter?** Assumed: no, since the rule for forwarded letters doesn't know "Ann Park" as the name of someone who was logged only as "Mrs Park" or "A. Park". So "Ann Park: road closure" still answers her "Park closure". The alternative is to leave out her surname after any word that may be her first name, which would also take it from "Avenue Park closure".
+- **Can an `unpair` be refused for its names or its date?** Assumed: yes, by the same tests as a `pair`. So it has to name a letter that had come when the reply was sent, such as the matter's first.
+- **If a copy is paired with a reply, does it stop serving a matter that doesn't have that reply?** Assumed: no, since a paired reply "also goes wherever it goes today". It takes an `unpair` to stop that.
+- **Does pairing a copy with a letter overrule the logged reply that the copy cites?** Assumed: no, by rules 5 and 12. If that reply isn't in the matter, the copy settles nothing there, until it's paired with the answer's id.
 
 ## Decided
 - The two logs are CSV files, with the columns that README.md gives.
@@ -16,18 +18,23 @@ Where SPEC.md is silent, the program errs toward "still waiting". This assumptio
 - "B. Ray" or "Mr Ray" on a `to` or `cc` line isn't Bo Ray without an address or a reference, since staff may share a surname.
 - An answer to a legislator that names no known constituent may be paired by its subject, if just one forwarded matter fits.
 - A short subject covers a longer one.
+- A reply's subject keeps a name that's fuller than any in the matter. So "Ann Park: road closure" answers the "Park closure" of someone who was logged only as "Mrs Park" or "A. Park".
 
 ## Rules that must always hold
 1. A reply never answers a letter that arrived after it was sent.
 2. An acknowledgment doesn't close a matter.
 3. A reminder never restarts a deadline.
 4. Every incoming letter belongs to exactly one matter.
-5. Nobody drops off the list until an answer, or a copy of it, has been sent to them.
+5. Nobody drops off the list until an answer, or a copy of it, has been sent to them, unless a `close` decision takes them off.
 6. A deadline is counted in the office's working days, and falls on one.
 7. Unless its reference says so, writing to a legislator about one constituent never answers another's letter, ends a wait in their matter, or makes a copy owed to them.
-8. A reply to a legislator that's left unpaired is shown for checking.
+8. A reply to a legislator that's left unpaired is shown for checking, until a `checked` decision hides it.
 9. A reply about a constituent never closes a legislator's own letter, unless its reference points there or their matter names that constituent.
 10. A copy that doesn't say what it's a copy of never ends one person's wait for two different answers in a matter.
+11. No `close` or `checked` ever hides mail that's dated after it.
+12. No decision lets a reply answer a letter that came after it, or lets an acknowledgment, or a copy of one, close a matter.
+
+In rules 7 and 9, a `pair` decision counts as a reference.
 
 ## Other rules
 - Two entries name the same person if the first name and surname agree and the addresses don't differ, or if the names fit ("A. Lee", "Mrs Lee") at one address.
@@ -65,3 +72,20 @@ Where SPEC.md is silent, the program errs toward "still waiting". This assumptio
 - A surname alone names only someone who was logged with no first name. It doesn't count if the subject names anyone more clearly, or if it's a word in the subject of someone else's forwarded letter, as in "Park closure".
 - A reference or an address that's only punctuation, "n/a", "none", "null" or "unknown" counts as blank.
 - An unreadable row stops the run, with its file and line. So does a blank name, so log an unsigned letter as "Anonymous".
+
+## Other rules, on decisions
+- A decision with no time is taken at the end of its day, after that day's mail. A `close` changes nothing in how the mail up to then is sorted.
+- A `pair`, an `unpair` or a `checked` covers every row with its id that's dated no later. A `pair` or an `unpair` is applied if it can be for any of them.
+- A `pair` and an `unpair` conflict if they're about one reply and one matter, whichever of its letters they name. A `join` conflicts with another, or with a `separate`, if they move the same letter. One that's overruled still gets its row if it couldn't have been applied.
+- A `pair` is for those who had written or forwarded when the reply was sent. If it was sent too early, the names are compared with the matter's letters up to the decision's date.
+- A `pair` doesn't take "Sen. Ortiz" for two senators, in its own matter or along with another that the reply reaches. The reply is then shown for checking.
+- A matter that a reply reaches only by a `pair` doesn't gain that reply's case number.
+- An `unpair` doesn't change whom a reply is about, or what its reference rules out.
+- A copy that's paired with a reply goes to each matter with that reply where its recipient is waiting, or else to the last of them. It's also a copy of the reply that it cites, unless that's a copy that doesn't say what it's of.
+- If a copy's `with` is both a letter's id and a reply's, it means the letter, unless only the reply's can be applied, or that reply is in the letter's matter or in one that the copy reaches anyway.
+- Copies that were sent together are taken in order of id, so one is too early to be a copy of a later one.
+- Of two letters that came together, `join` moves the one that's filed second: the one that cites the other, then a reminder, then a forwarded copy, then the later id. Joining a letter to itself is "no such entry".
+- A reminder that's separated is shown for checking, like any that fits nothing.
+- A `name` matches a whole name as it was logged, so "Lee, Ann" isn't "Ann Lee". It's in a log if a row of the report has it as a name, or has its words in a subject.
+- In a subject, the old name stands for each writer who is the same person as the new one or, if there's none, whom the new one fits. It's left out of a subject where theirs would be.
+- The `with` of a `checked` is compared with the Person that's shown, ignoring case.
