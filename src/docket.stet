@@ -1,4 +1,5 @@
 // Goes through the mail in order of time, as a clerk would, and sorts it into matters.
+import ./decisions { Decisions, Refusal }
 import ./mail { Letter, Mailing, Reference, Reply }
 import ./matching { Directory, Route, are_recipients }
 import ./matter { Entry, Matter, Party, Recipient, Unclear, ends_only_for, parties_in }
@@ -22,6 +23,7 @@ pub type Concern =
 pub data Doubt {
   concern: Concern,
   id: Text,
+  dated: Moment,
   person: Text,
   matters: List<Int>,
   answers: List<Text> = [],  // the ids of those that it may be a copy of
@@ -30,6 +32,8 @@ pub data Doubt {
 pub type Docket {
   pub readonly matters: List<Matter> = [],
   pub readonly doubts: List<Doubt> = [],
+  pub readonly refusals: List<Refusal> = [],  // in order of line
+  pub readonly decisions: Decisions,
   directory: Directory,
   logged: ProofOnly<List<Reply>>,  // the log of replies
 }
@@ -41,7 +45,13 @@ pub type Docket {
   claim every matter in @matters { was_sent_its_replies(matter, @logged) }
 
 fn Docket.doubt_letter(edit self, concern: Concern, letter: Letter, take matters: List<Int>) {
-  @doubts.push(Doubt { concern, id: letter.id, person: letter.writer.name, matters })
+  @doubts.push(Doubt {
+    concern,
+    id: letter.id,
+    dated: letter.received,
+    person: letter.writer.name,
+    matters,
+  })
 }
 
 fn Docket.file_letter(edit self, letter: Letter) {
@@ -79,7 +89,13 @@ fn Docket.doubt_reply(
   recipient: Person,
   take matters: List<Int>,
 ) {
-  @doubts.push(Doubt { concern, id: reply.mailing.id, person: recipient.name, matters })
+  @doubts.push(Doubt {
+    concern,
+    id: reply.mailing.id,
+    dated: reply.mailing.sent,
+    person: recipient.name,
+    matters,
+  })
 }
 
 // Lists a copy for each of these people, in the order of its `to` and `cc` lines.
@@ -91,6 +107,7 @@ fn Docket.doubt_copy(edit self, reply: Reply, matter: Int, unclear: [Unclear]) {
   @doubts.append(in_order.map(each => Doubt {
     concern: :reply_fits_several_answers,
     id: reply.mailing.id,
+    dated: reply.mailing.sent,
     person: each.person.name,
     matters: [matter],
     answers: each.answers,
@@ -181,6 +198,11 @@ fn Docket.file_replies(edit self, replies: [Reply]) {
   }
 }
 
+// Returns the doubts that no clerk has checked.
+pub fn Docket.open_doubts(self) -> List<Doubt> {
+  @doubts.filter(doubt => not @decisions.has_checked(doubt.id, doubt.dated, doubt.person))
+}
+
 // Counts the letters that came with this one, and that its reference leads back through.
 fn citation_depth(letter: Letter, references: Map<(Moment, Reference), Reference?>) -> Int {
   var cited = letter.reference else return 0
@@ -215,6 +237,7 @@ pub fn Docket.new(
   letters: [Letter],
   replies: [Reply],
   synonyms: Synonyms = Synonyms([]),
+  decisions: Decisions = Decisions([], [], []),
 ) -> Docket {
   // Each letter is in exactly one matter, and no matter has a letter that wasn't given.
   claim every letter: Letter {
@@ -229,6 +252,7 @@ pub fn Docket.new(
     replies.sorted_by(each => (each.mailing.sent, Int(each.mailing.kind), each.mailing.id[..]))
 
   var docket = Docket {
+    decisions,
     directory: Directory(letters, replies, synonyms),
     logged: proof_only(replies),
   }
@@ -257,5 +281,7 @@ pub fn Docket.new(
   spec before_rest = docket
   docket.file_replies(departures[next_reply..])
   proof still_accounts_for(before_rest, docket)
+  docket.refusals = decisions.unknown.map(each => each.refused(:no_such_entry))
+  docket.refusals.sort_by(each => each.line)
   docket
 }

@@ -1,8 +1,9 @@
-// Reads the two logs. A row that can't be read stops the run, since skipping it could hide someone
-// who is waiting.
+// Reads the two logs, and the clerk's decisions. A row that can't be read stops the run, since
+// skipping it could hide someone who is waiting.
 import csv
 import time { Date, TimeOfDay }
 import unicode
+import ./decisions { Action, Decision }
 import ./mail { Letter, Mailing, Reference, Reply, ReplyKind, Wording }
 import ./office { Office }
 import ./person { Person }
@@ -200,4 +201,26 @@ pub fn read_replies(text: Str, office: Office) -> List<Reply> {
   })
 
   replies
+}
+
+fn read_action(row: csv.Reader) -> Action {
+  word = required_cell(row, "decision")
+  match word.lower_ascii() {
+    "checked" => :checked(if cell(row, "with").is_empty() { none } else { cell(row, "with") })
+    else => fail bad_row(row, "'decision' should be checked, not '{word}'")
+  }
+}
+
+pub fn read_decisions(text: Str) -> List<Decision> {
+  var decisions = List<Decision>()
+  for_each_row(text, ["date", "decision", "entry"], row => {
+    decisions.push(Decision {
+      line: row.line,
+      date: read_moment(row, "date", end_of_day),
+      entry: required_cell(row, "entry"),
+      action: read_action(row),
+    })
+  })
+
+  decisions
 }

@@ -108,3 +108,27 @@ test "a column is found though a no-break space follows its name" {
   found = letters("id,received,from,subject,via\u{a0}\nL1,2027-01-04,Al,Tax,Sen. Ortiz")
   expect found[0].forwarder?.name == "Sen. Ortiz"
 }
+
+fn decision_problem(rows: Str) -> Text {
+  _ = read_decisions("date,decision,entry,with,note\n{rows}") catch e {
+    return "{e.line}: {e.problem}"
+  }
+
+  "accepted"
+}
+
+test "a decision is read like a reply, with its line" {
+  found =
+    read_decisions("Entry; Date ;Decision\nL1;2027-01-04;Checked\n\nL2;2027-01-04 09:30;checked")
+  expect found.map(each => "{each.line} {each.entry} {each.date}").join(", ")
+    == "2 L1 2027-01-04T23:59:59.999Z, 4 L2 2027-01-04T09:30:00.000Z"
+}
+
+test "a decision that can't be read is refused with its line" {
+  expect decision_problem("2027-01-32,checked,L1,,")
+    == "2: 'date' should be like 2027-01-31 or 2027-01-31 14:30, not '2027-01-32'"
+  expect decision_problem("2027-01-04,checked,,,") == "2: 'entry' is blank"
+  expect decision_problem("2027-01-04,,L1,,") == "2: 'decision' is blank"
+  expect decision_problem("2027-01-04,ignore,L1,,").starts_with("2: 'decision' should be ")
+  expect read_decisions("date,entry\n") fails BadRow { line: 1, .. }
+}

@@ -4,6 +4,7 @@ import io
 import system
 import time { Date }
 import zone
+import ./decisions { Decision, Decisions }
 import ./docket { Docket }
 import ./logs { BadRow }
 import ./office { Office }
@@ -13,11 +14,12 @@ import ./report { Table }
 data Options {
   // CSV with id, received, from, subject [address, via, questions, kind, reference]
   letters: cli.File,
-  replies: cli.File,  // CSV with id, sent, kind, to, subject [address, cc, answers, reference]
-  rules: cli.File?,   // the office's deadlines, working days and holidays, in JSON
-  as_of: Date?,       // report as at the end of this day, and not today
-  show: View?,        // print just this table, and not both waiting and doubts
-  csv: Bool,          // print CSV for a spreadsheet
+  replies: cli.File,     // CSV with id, sent, kind, to, subject [address, cc, answers, reference]
+  rules: cli.File?,      // the office's deadlines, working days and holidays, in JSON
+  decisions: cli.File?,  // a clerk's decisions: CSV with date, decision, entry [with, note]
+  as_of: Date?,          // report as at the end of this day, and not today
+  show: View?,           // print just this table, and not both waiting and doubts
+  csv: Bool,             // print CSV for a spreadsheet
 } where not csv or show is not none, "--csv prints one table, so choose it with --show"
 
 type View = waiting | doubts | matters
@@ -64,6 +66,11 @@ fn drop_later<T>(
   rows.retain(row => time.date(id_and_time(row).1) <= today)
 }
 
+fn read_decisions(given: cli.File?) -> List<Decision> {
+  file = given else return []
+  logs.read_decisions(read_text(file)) catch BadRow(row) { fail bad_log(file, row) }
+}
+
 fn table_for(view: View, docket: Docket, office: Office, today: Date) -> Table {
   match view {
     :waiting => report.waiting(docket, office, today)
@@ -83,10 +90,14 @@ fn run(options: Options) -> Text {
     fail bad_log(options.replies, row)
   }
 
+  var decided = read_decisions(options.decisions)
   drop_later(edit letters, options.letters, today, letter => (letter.id, letter.received))
   drop_later(edit replies, options.replies, today, reply => (reply.mailing.id, reply.mailing.sent))
+  if options.decisions is some(file) {
+    drop_later(edit decided, file, today, decision => (decision.entry, decision.date))
+  }
 
-  docket = Docket(letters, replies, office.synonyms)
+  docket = Docket(letters, replies, office.synonyms, Decisions(decided, letters, replies))
   views: List<View> = if options.show is some(view) { [view] } else { [:waiting, :doubts] }
   var tables = List<Text>()
   for view in views {

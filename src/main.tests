@@ -378,3 +378,19 @@ test "under any synonyms, the writer's name in a subject makes no difference" wi
     expect report_on("2027-01-08").stdout.contains("copy of R1") == is_same
   })
 }
+
+// Runs the command on these rows, under the standard rules. `as_of` may go on to more options.
+fn decided_report(letters: [Str], replies: [Str], decisions: [Str], as_of: Str) -> CommandResult {
+  write_file("in", "id,received,from,address,via,subject,questions,reference\n{letters.join("\n")}")
+  write_file("out", "id,sent,kind,to,cc,subject,answers,reference\n{replies.join("\n")}")
+  write_file("decided", "date,decision,entry,with,note\n{decisions.join("\n")}")
+  run_command("in out --decisions decided --as-of {as_of}")
+}
+
+test "a decisions file that's missing or unreadable stops the run" with scenarios {
+  with_example(() => {
+    expect report_on("2027-01-08", "--decisions lost") == refusal("lost: no such file or folder")
+    expect decided_report([], [], ["2027-01-08,checked,,,"], "2027-01-15")
+      == refusal("decided:2: 'entry' is blank")
+  })
+}

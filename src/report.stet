@@ -3,6 +3,7 @@ import csv
 import time { Date, DayNumber }
 import unicode
 import ./calendar { Calendar }
+import ./decisions { Reason }
 import ./docket { Docket, Doubt }
 import ./mail { Letter }
 import ./matter { Matter }
@@ -109,17 +110,19 @@ fn explain(doubt: Doubt, matters: Str) -> Text {
   }
 }
 
+table why_not(reason: Reason) -> Str { :no_such_entry => "no such entry" }
+
 pub fn doubts(docket: Docket) -> Table {
-  // Each doubt has a row, with its entry and its person.
-  claim result.rows.size == docket.doubts.size
-  claim every at, doubt in docket.doubts {
+  // Each doubt that's still open has a row, with its entry and its person. So has each refusal.
+  claim result.rows.size == docket.open_doubts().size + docket.refusals.size
+  claim every at, doubt in docket.open_doubts() {
     result.rows[at].size == 3
       and result.rows[at][0] == doubt.id
       and result.rows[at][1] == doubt.person
   }
 
   var rows = List<Row>()
-  for doubt in docket.doubts {
+  for doubt in docket.open_doubts() {
     named = doubt.matters.last_items(5)  // A legislator may have forwarded thousands.
     var matters = named.map(at => docket.matters[at].first_letter().id).join(", ")
     if named.size < doubt.matters.size {
@@ -127,6 +130,10 @@ pub fn doubts(docket: Docket) -> Table {
     }
 
     rows.push([doubt.id, doubt.person, explain(doubt, matters)])
+  }
+
+  for each in docket.refusals {
+    rows.push([each.entry, "", "decision on line {each.line} not applied: {why_not(each.reason)}"])
   }
 
   Table { title: "Entries to check", columns: ["Entry", "Person", "Doubt"], rows }

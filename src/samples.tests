@@ -1,6 +1,7 @@
 // Builds letters and replies for tests, from rows that may leave off their last cells. A date is a
 // day of January 2027, as in "04" or "04 14:30". The 4th was a Monday.
 import time { Date, DayNumber }
+import ./decisions { Decision }
 import ./logs
 import ./mail { Letter, Reply }
 import ./office { Office }
@@ -28,3 +29,9 @@ pub fn replies(rows: [Str]) -> List<Reply> {
 pub fn letter(row: Str) -> Letter { letters([row])[0] }
 pub fn reply(row: Str) -> Reply { replies([row])[0] }
 pub fn date(day: DayNumber) -> Text { "{Date.from_day_number(day)}" }
+
+// The first row is on line 2, as in "08,close,L1,,withdrawn".
+pub fn decisions(rows: [Str]) -> List<Decision> {
+  lines = rows.map(row => "2027-01-{row}{",".repeat(4 - row.count(","))}\n")
+  logs.read_decisions("date,decision,entry,with,note\n{lines.join("")}")
+}

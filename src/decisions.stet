@@ -1,0 +1,81 @@
+// What a clerk has decided, looked up by the rows that each decision covers.
+import unicode
+import ./mail { Letter, Reference, Reply }
+
+pub type Action = | checked(person: Text?)
+
+// A row of the decisions file. With no time logged, `date` is the end of the day.
+pub data Decision { line: Int, date: Moment, entry: Text, action: Action }
+
+pub type Reason = no_such_entry
+
+// A decision that can't be applied.
+pub data Refusal { line: Int, entry: Text, reason: Reason }
+
+pub fn Decision.covers(self, dated: Moment) -> Bool { dated <= @date }
+
+pub fn Decision.refused(self, reason: Reason) -> Refusal {
+  Refusal { line: @line, entry: @entry, reason }
+}
+
+// When each id is first used.
+type Dates { letters: Map<Reference, Moment> = Map(), replies: Map<Reference, Moment> = Map() }
+
+fn Dates.new(letters: [Letter], replies: [Reply]) -> Dates {
+  var dates = Dates { letters: Map.of(letters, each => (Reference(each.id), each.received)) }
+  for reply in replies {
+    edit first = dates.replies.get_or_insert(Reference(reply.mailing.id), reply.mailing.sent)
+    first = min(first, reply.mailing.sent)
+  }
+
+  dates
+}
+
+fn Decision.covers_id(self, id: Reference, dates: Map<Reference, Moment>) -> Bool {
+  dates.get(id) is some(dated) and @covers(dated)
+}
+
+// Whether its ids are of the right sort, and among the rows that it covers.
+fn Decision.has_entries(self, dates: Dates) -> Bool {
+  entry = Reference(@entry)
+  match @action {
+    :checked(_) => @covers_id(entry, dates.letters) or @covers_id(entry, dates.replies)
+  }
+}
+
+// Each list is in order of date and then of line, so the last to apply wins.
+type ById = Map<Reference, List<Decision>>
+
+pub type Decisions {
+  pub readonly unknown: List<Decision> = [],  // those with no such entry
+  checks: ById = Map(),
+}
+
+pub fn Decisions.new(all: [Decision], letters: [Letter], replies: [Reply]) -> Decisions {
+  var decisions = Decisions {}
+  if all.is_empty() { return decisions }
+  dates = Dates(letters, replies)
+  for decision in all.sorted_by(each => (each.date, each.line)) {
+    if not decision.has_entries(dates) {
+      decisions.unknown.push(decision)
+      continue
+    }
+
+    entry = Reference(decision.entry)
+    match decision.action {
+      :checked(_) => decisions.checks.get_or_insert(entry, []).push(decision)
+    }
+  }
+
+  decisions
+}
+
+// Whether a clerk has checked the doubts about this person, in a row with this id and date.
+pub fn Decisions.has_checked(self, id: Str, dated: Moment, person: Str) -> Bool {
+  checks = @checks.get(Reference(id)) else return false
+  checks.any(
+    each => each.covers(dated)
+      and each.action is :checked(only)
+      and (only is none or only.map(name => unicode.name_key(name)) == unicode.name_key(person))
+  )
+}

@@ -1,0 +1,54 @@
+import csv
+import time { Date }
+import ./docket { Docket }
+import ./office { Office }
+import ./report
+import ./samples
+
+fn decide(letter_rows: [Str], reply_rows: [Str], decided: [Str]) -> Docket {
+  (letters, replies) = (samples.letters(letter_rows), samples.replies(reply_rows))
+  decisions = Decisions(samples.decisions(decided), letters, replies)
+  Docket(letters, replies, decisions: decisions)
+}
+
+// Returns these columns of a table, with "; " between its rows.
+fn brief(shown: report.Table, columns: [Int]) -> Text {
+  rows = shown.as_csv().lines()[1..].map(line => csv.rows(line, ',')[0])
+  rows.map(row => columns.map(at => row[at]).join(" ")).join("; ")
+}
+
+// As in "L1 Al answer: Tax".
+fn owed(docket: Docket) -> Text {
+  brief(report.waiting(docket, Office.standard(), Date { year: 2027, month: 1, day: 31 }), [
+    2, 3, 5,
+  ])
+}
+
+fn doubted(docket: Docket) -> Text { brief(report.doubts(docket), [0, 1]) }
+fn doubts(docket: Docket) -> Text { brief(report.doubts(docket), [0, 2]) }
+
+test "checked hides an entry's doubts, or one person's, and changes nothing that's owed" {
+  (letters, replies) = (["L1,04,Al,Reminder: tax"], ["F1,05,form,Bo; Cy,Wolves"])
+  (decision, left) = each(
+    ("06,checked,l1", "F1 Bo; F1 Cy"),
+    ("06,checked,F1", "L1 Al"),
+    ("06,checked,F1,BO", "L1 Al; F1 Cy"),
+    ("06,checked,F1,Al", "L1 Al; F1 Bo; F1 Cy"),
+  )
+  docket = decide(letters, replies, [decision])
+  expect doubted(docket) == left and owed(docket) == "L1 Al answer: Reminder: tax"
+}
+
+test "checked covers only the rows that are dated no later" {
+  replies = ["F1,05 09:00,form,Al,Tax", "F1,05 09:01,form,Bo,Tax", "F1,05,form,Cy,Tax"]
+  expect doubted(decide([], replies, ["05 09:00,checked,F1"])) == "F1 Bo; F1 Cy"
+  expect doubted(decide([], replies, ["05,checked,F1"])) == ""
+  expect doubted(decide(["7,06,Al,Reminder"], ["7,05,ack,Bo,Tax"], ["05,checked,7"])) == "7 Al"
+}
+
+test "decisions with no such entry are listed last, in line order, and can't be hidden" {
+  docket = decide(["L1,06,Al,Reminder"], [], ["08,checked,L9", "05,checked,L1", "09,checked,L1,Bo"])
+  expect doubted(docket) == "L1 Al; L9 ; L1 "
+  expect doubts(decide(["L1,06,Al,Tax"], [], ["05,checked,L1", "09,checked,L1"]))
+    == "L1 decision on line 2 not applied: no such entry"
+}
