@@ -2,10 +2,12 @@
 import unicode
 import ./mail { Letter, Reference, Reply }
 
-pub type Action = | checked(person: Text?)
+pub type Action = close(note: Text) | checked(person: Text?)
 
 // A row of the decisions file. With no time logged, `date` is the end of the day.
 pub data Decision { line: Int, date: Moment, entry: Text, action: Action }
+
+pub data Closing { letter: Reference, date: Moment, note: Text }
 
 pub type Reason = no_such_entry
 
@@ -39,6 +41,7 @@ fn Decision.covers_id(self, id: Reference, dates: Map<Reference, Moment>) -> Boo
 fn Decision.has_entries(self, dates: Dates) -> Bool {
   entry = Reference(@entry)
   match @action {
+    :close(_) => @covers_id(entry, dates.letters)
     :checked(_) => @covers_id(entry, dates.letters) or @covers_id(entry, dates.replies)
   }
 }
@@ -48,6 +51,7 @@ type ById = Map<Reference, List<Decision>>
 
 pub type Decisions {
   pub readonly unknown: List<Decision> = [],  // those with no such entry
+  pub readonly closings: List<Closing> = [],  // in order of date, and then of line
   checks: ById = Map(),
 }
 
@@ -63,6 +67,7 @@ pub fn Decisions.new(all: [Decision], letters: [Letter], replies: [Reply]) -> De
 
     entry = Reference(decision.entry)
     match decision.action {
+      :close(note) => decisions.closings.push(Closing { letter: entry, date: decision.date, note })
       :checked(_) => decisions.checks.get_or_insert(entry, []).push(decision)
     }
   }

@@ -52,3 +52,39 @@ test "decisions with no such entry are listed last, in line order, and can't be 
   expect doubts(decide(["L1,06,Al,Tax"], [], ["05,checked,L1", "09,checked,L1"]))
     == "L1 decision on line 2 not applied: no such entry"
 }
+
+// As in "L1 closed L1; L1 closed L2".
+fn states(docket: Docket) -> Text { brief(report.matters(docket), [0, 1, 2]) }
+
+test "a closing covers the letters up to its date, and the later note wins" {
+  letters = ["L1,04,Al,Tax", "L2,06 09:00,Al,Tax,Sen. Ortiz"]
+  expect states(decide(letters, [], ["07,close,L2,,b", "07,close,L1,,c", "06,close,L1,,a"]))
+    == "L1 closed: c L1; L1 closed: c L2"
+  expect owed(decide(letters, [], ["06 09:00,close,L1,,gone"])) == ""
+  expect owed(decide(letters, [], ["06 08:59,close,L1,,gone"])) == "L1 Al answer: Tax"
+}
+
+test "a later letter that joins a closed matter brings back all that was owed" {
+  first = "L1,04,Al,Tax,Sen. Ortiz,Why?; When?"
+  later = each("L2,12,Al,Reminder", "L2,12,Al,Tax,Rep. Hale", "L2,12,Al,Rent,,,L1")
+  reply = each("R1,05,answer,Al,Tax,,why", "R1,11,answer,Al,Tax,,why")
+  docket = decide([first, later], [reply], ["06,close,L1,,gone"])
+  expect docket.matters == decide([first, later], [reply], []).matters
+}
+
+test "a closed matter loses a later tie, but not an earlier one" {
+  letters = ["L1,04,Al,Tax refund", "L2,04,Al,Tax appeal"]
+  closing = ["06,close,L1,,gone"]
+  expect owed(decide(letters, ["R1,07,answer,Al,Tax"], closing)) == ""
+  expect owed(decide(letters, ["R1,06,answer,Al,Tax"], closing)) == "L2 Al answer: Tax appeal"
+  expect states(decide(letters + ["L3,07,Al,Reminder"], [], closing))
+    == "L1 closed: gone L1; L2 unanswered L2; L2 unanswered L3"
+  forwarded = ["L1,04,Al,Tax,Sen. Ortiz", "L2,04,Bo,Tax,Sen. Ortiz"]
+  expect owed(decide(forwarded, ["R1,07,answer,Sen. Ortiz,Tax"], closing)) == "L2 Bo copy of R1"
+}
+
+test "only a letter that had come can be closed" {
+  decision = each("05,close,R1,,gone", "03,close,L1,,gone")
+  docket = decide(["L1,04,Al,Tax"], ["R1,04,ack,Al,Tax"], [decision])
+  expect doubts(docket).ends_with("no such entry") and owed(docket) == "L1 Al answer: Tax"
+}

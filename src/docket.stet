@@ -34,6 +34,7 @@ pub type Docket {
   pub readonly doubts: List<Doubt> = [],
   pub readonly refusals: List<Refusal> = [],  // in order of line
   pub readonly decisions: Decisions,
+  closings_made: Size = 0,
   directory: Directory,
   logged: ProofOnly<List<Reply>>,  // the log of replies
 }
@@ -52,6 +53,16 @@ fn Docket.doubt_letter(edit self, concern: Concern, letter: Letter, take matters
     person: letter.writer.name,
     matters,
   })
+}
+
+// Makes the clerk's closings that are dated before this moment, or else all that are left.
+fn Docket.close_matters(edit self, before: Moment?) {
+  while @decisions.closings.get(@closings_made) is some(closing) {
+    if before is some(moment) and closing.date >= moment { break }
+    matter = @directory.matter_of(closing.letter) else panic("it came before its closing")
+    @matters[matter].close(closing)
+    @closings_made += 1
+  }
 }
 
 fn Docket.file_letter(edit self, letter: Letter) {
@@ -193,6 +204,7 @@ fn Docket.file_replies(edit self, replies: [Reply]) {
     invariant @keeps(old self) and every done in replies[..at] { @accounts_for(done) }
 
     spec before = self
+    @close_matters(before: reply.mailing.sent)
     @file_reply(reply)
     proof still_accounts_for(before, self)
   }
@@ -274,12 +286,14 @@ pub fn Docket.new(
     proof still_accounts_for(before_replies, docket)
     next_reply = sent_before
     spec before_letter = docket
+    docket.close_matters(before: letter.received)
     docket.file_letter(letter)
     proof still_accounts_for(before_letter, docket)
   }
 
   spec before_rest = docket
   docket.file_replies(departures[next_reply..])
+  docket.close_matters(before: none)
   proof still_accounts_for(before_rest, docket)
   docket.refusals = decisions.unknown.map(each => each.refused(:no_such_entry))
   docket.refusals.sort_by(each => each.line)

@@ -394,3 +394,115 @@ test "a decisions file that's missing or unreadable stops the run" with scenario
       == refusal("decided:2: 'entry' is blank")
   })
 }
+
+test "checked hides doubts up to its date, and a decision after the report is left out"
+    with scenarios {
+  with_example(() => {
+    result = decided_report(
+      ["L1,2027-01-04,Ed Novak,,,Parking permit,,"],
+      [
+        "R1,2027-01-06,answer,Ed Novak,,Building permit,,",
+        "F1,2027-01-07,form,Bo Ray,,Wolves,,",
+        "F1,2027-01-07,form,Cy Diaz,,Wolves,,",
+        "F2,2027-01-08,form,Di Okafor,,Fees,,",
+        "F2,2027-01-13,form,Flo Gray,,Fees,,",
+      ],
+      [
+        "2027-01-11,checked,R1,,",
+        "2027-01-11,checked,F1,Bo Ray,",
+        "2027-01-11,checked,F2,,",
+        "2027-01-18,close,L1,,withdrawn",
+      ],
+      "2027-01-15",
+    )
+    expect result.exit_code == 0 and result.stdout == """
+      Answers and copies owed on 2027-01-15: 1
+      Due         Working days  Matter  Owed to   Address  What
+      2027-02-01  11 left       L1      Ed Novak           answer: Parking permit
+
+      Entries to check: 2
+      Entry  Person    Doubt
+      F1     Cy Diaz   reply fits no letter that had arrived when it was sent
+      F2     Flo Gray  reply fits no letter that had arrived when it was sent
+
+      """
+    expect result.stderr == "awaiting: decided: left out 1 row dated after 2027-01-15, such as L1\n"
+  })
+}
+
+test "a closed matter owes nothing, until a reminder undoes the closing" with scenarios {
+  with_example(() => {
+    result = decided_report(
+      [
+        "L1,2027-01-04,Ann Lee,,Sen. Ortiz,Pension delay,,",
+        "L2,2027-01-05,Bo Ray,,,Parking permit,,",
+        "L3,2027-01-06,Cy Diaz,,,Street lights,,",
+        "L4,2027-01-08,Di Okafor,,,Thank you,,",
+        "L5,2027-01-25,Bo Ray,,,Reminder: parking permit,,",
+        "L6,2027-01-26,Cy Diaz,,,Street lights,,",
+      ],
+      [],
+      [
+        "2027-01-08,close,L1,,withdrawn",
+        "2027-01-08,close,L2,,answered by phone",
+        "2027-01-08,close,L3,,sent to the city",
+        "2027-01-08,close,L4,,no reply needed",
+      ],
+      "2027-02-05",
+    )
+    expect result.exit_code == 0 and result.stdout == """
+      Answers and copies owed on 2027-02-05: 2
+      Due         Working days  Matter  Owed to  Address  What
+      2027-02-02  3 late        L2      Bo Ray            answer: Parking permit
+      2027-02-23  12 left       L6      Cy Diaz           answer: Street lights
+
+      Entries to check: none
+
+      """
+  })
+}
+
+test "a closed matter shows its note, and still takes replies" with scenarios {
+  with_example(() => {
+    result = decided_report(
+      [
+        "L1,2027-01-04,Ann Lee,,Sen. Ortiz,Pension delay,,",
+        "L2,2027-01-05,Bo Ray,,,Parking permit,,",
+        "L3,2027-01-06,Cy Diaz,,,Street lights,,",
+        "L4,2027-01-08,Di Okafor,,,Thank you,,",
+        "L5,2027-01-25,Bo Ray,,,Reminder: parking permit,,",
+        "L6,2027-01-26,Cy Diaz,,,Street lights,,",
+      ],
+      ["R1,2027-01-12,answer,Ann Lee,,Pension delay,,"],
+      [
+        "2027-01-08,close,L1,,withdrawn",
+        "2027-01-08,close,L2,,answered by phone",
+        "2027-01-08,close,L3,,sent to the city",
+        "2027-01-08,close,L4,,no reply needed",
+      ],
+      "2027-02-05 --show matters",
+    )
+    expect result.exit_code == 0 and result.stdout == """
+      Letters in 5 matters: 6
+      Matter  State                     Letter  Received    From       Kind                   Answered by  Subject
+      L1      closed: withdrawn         L1      2027-01-04  Ann Lee    letter via Sen. Ortiz  R1           Pension delay
+      L2      unanswered                L2      2027-01-05  Bo Ray     letter                              Parking permit
+      L2      unanswered                L5      2027-01-25  Bo Ray     reminder                            Reminder: parking permit
+      L3      closed: sent to the city  L3      2027-01-06  Cy Diaz    letter                              Street lights
+      L4      closed: no reply needed   L4      2027-01-08  Di Okafor  letter                              Thank you
+      L6      unanswered                L6      2027-01-26  Cy Diaz    letter                              Street lights
+
+      """
+  })
+}
+
+test "a closing with no note stops the run" with scenarios {
+  with_example(() => {
+    expect decided_report(
+      ["L1,2027-01-04,Ann Lee,,,Pension delay,,"],
+      [],
+      ["2027-01-08,checked,L1,,", "2027-01-08,close,L1,,"],
+      "2027-01-15",
+    ) == refusal("decided:3: 'note' is blank")
+  })
+}

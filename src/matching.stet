@@ -56,6 +56,7 @@ pub type Directory {
   legislator_surnames: Set<Text>,  // in either log
   synonyms: Synonyms,
   profiles: List<Profile> = [],
+  by_letter: Map<Reference, Int> = Map(),
   by_writer: Map<Text, Set<Int>> = Map(),  // The keys of these two are surnames.
   by_forwarder: Map<Text, Set<Int>> = Map(),
 }
@@ -222,11 +223,15 @@ pub fn Directory.add_letter(edit self, matter: Int, letter: Letter) {
 
   profile.letter_ids.add(Reference(letter.id))
   if letter.reference is some(reference) { profile.other_references.add(reference) }
+  @by_letter[Reference(letter.id)] = matter
   @by_writer.get_or_insert(letter.writer.surname(), Set()).add(matter)
   if letter.forwarder is some(forwarder) {
     @by_forwarder.get_or_insert(forwarder.surname(), Set()).add(matter)
   }
 }
+
+// Returns the matter of the letter with this id, if it has come.
+pub fn Directory.matter_of(self, letter: Reference) -> Int? { @by_letter.get(letter) }
 
 // Records that a reply joined a matter, since later mail may quote its id or its number.
 pub fn Directory.add_reply(edit self, matter: Int, reply: Reply) {
@@ -299,7 +304,7 @@ fn letter_verdict(letter: Letter, topic: Topic, matter: Matter, evidence: Eviden
 
   // Writing again after an answer is new business. So is a new subject under an old number, which
   // may be only an account number.
-  if letter.forwarder is none and matter.is_answered() { return :no }
+  if letter.forwarder is none and matter.counts_as_answered() { return :no }
   if evidence.overlap == :apart { return :no }
   if evidence.overlap is :blank | :related { :near } else { evidence.verdict() }
 }
@@ -326,7 +331,7 @@ pub fn Directory.matter_for_letter(self, matters: [Matter], letter: Letter) -> C
   choose(found.map(((matter, evidence)) => Candidate {
     matter,
     verdict: letter_verdict(letter, topic, matters[matter], evidence),
-    rank: evidence.rank(is_waiting: not matters[matter].is_answered()),
+    rank: evidence.rank(is_waiting: not matters[matter].counts_as_answered()),
   }))
 }
 
@@ -380,7 +385,7 @@ fn Directory.fits_as_writer(
     matter,
     verdict: evidence.verdict(),
     rank: evidence.rank(is_waiting: matters[matter].is_waiting(:writer))
-      + [Int(not matters[matter].is_closed())],
+      + [Int(not matters[matter].counts_as_closed())],
   })
 }
 

@@ -1,6 +1,7 @@
 // One person's business with the office: what they've asked, and who has been sent the answers.
 // Whichever letters and replies are brought together here, the rules in NOTES.md hold.
 import time { DayNumber }
+import ./decisions { Closing }
 import ./mail { Letter, Mailing, Reference, Reply, Wording }
 import ./person { Person }
 
@@ -38,6 +39,7 @@ pub type Matter {
   pub readonly entries: List<Entry> = [],
   pub readonly questions: List<Question> = [],
   pub readonly replies: List<Mailing> = [],
+  pub readonly closing: Closing? = none,  // The waits are kept, since a later letter undoes it.
   covered_by: Map<Reference, Set<Int>> = Map(),  // each reply's questions, for a copy that cites it
   vague_copies: Set<Reference> = Set(),
 }
@@ -46,6 +48,11 @@ pub type Matter {
     every early in 0..late {
       @entries[early].letter.received <= @entries[late].letter.received
     }
+  }
+
+  // No closing hides a letter that came after it.
+  claim if @closing is some(closed) {
+    every entry in @entries { entry.letter.received <= closed.date }
   }
 
   claim @entries.is_empty() or is_set_by_a_letter(@due, @entries)
@@ -100,6 +107,17 @@ pub fn Matter.first_letter(self) -> read Letter { @entries[0].letter }
 
 pub fn Matter.is_answered(self) -> Bool { @questions.all(question => question.answer is not none) }
 
+// For later mail, a matter that a clerk has closed counts as answered and closed.
+pub fn Matter.counts_as_answered(self) -> Bool { @closing is not none or @is_answered() }
+pub fn Matter.counts_as_closed(self) -> Bool { @closing is not none or @is_closed() }
+
+pub fn Matter.close(edit self, closing: Closing) {
+  proved require @is_no_later_than(closing.date)
+  claim identical(self, Matter { ..old self, closing })
+
+  @closing = closing
+}
+
 pub spec fn Matter.has_letter_from(self, person: Person, reference: Reference?) -> Bool {
   any entry in @entries {
     person.is_taken_for(entry.letter.writer, reference is not none)
@@ -134,7 +152,10 @@ pub fn Matter.as_forwarder(self, person: Person) -> List<Party> {
 }
 
 pub fn Matter.is_waiting(self, party: Party) -> Bool {
-  @entries.any(entry => entry.waits.any(wait => wait.party == party and wait.ended_by is none))
+  @closing is none
+    and @entries.any(
+      entry => entry.waits.any(wait => wait.party == party and wait.ended_by is none)
+    )
 }
 
 pub fn Matter.is_closed(self) -> Bool {
@@ -230,7 +251,7 @@ pub fn Matter.add_letter(edit self, letter: Letter) {
   claim @entries.size == old @entries.size + 1
   claim @entries[..old @entries.size] == old @entries
     and @entries[old @entries.size].letter == letter
-  claim not @is_closed()
+  claim not @is_closed() and @closing is none
 
   // No letter puts off a deadline, and a reminder gains no time even for a question that it adds.
   claim @due <= old @due and @questions.size >= old @questions.size
@@ -268,6 +289,7 @@ pub fn Matter.add_letter(edit self, letter: Letter) {
     }
   }
 
+  @closing = none
   chased = @waits_chased_by(letter)
   is_subject = chased.is_empty() and letter.questions.is_empty()
   var fresh = letter.questions.filter(
@@ -567,7 +589,7 @@ pub fn Matter.add_reply(edit self, reply: Reply, reached: [Recipient]) -> Bool {
       and ends_only_for(reply.mailing, parties_in(reached), entry, @entries[at])
   }
 
-  claim @due == old @due
+  claim @due == old @due and @closing == old @closing
   claim every at, question in old @questions { @questions[at].due == question.due }
 
   // An answer is never replaced, and a copy never counts as one.

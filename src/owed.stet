@@ -169,8 +169,9 @@ pub fn letter_keeps_copies(matter: Matter, letter: Letter, office: Office) -> Pr
 }
 
 // Whether the list has each unanswered question of this matter, and each copy that it owes, in
-// time.
+// time. Only a clerk's closing lets it off.
 spec fn is_complete(debts: [Debt], matter: Matter, office: Office) -> Bool {
+  if matter.closing is not none { return true }
   (every question in matter.questions {
     question.answer is not none
       or debts.has(Debt { party: :writer, item: :answer(question.wording.text), due: question.due })
@@ -179,6 +180,7 @@ spec fn is_complete(debts: [Debt], matter: Matter, office: Office) -> Bool {
 
 // Whether the matter really owes this.
 spec fn is_owed(debt: Debt, matter: Matter, office: Office) -> Bool {
+  if matter.closing is not none { return false }
   if debt.item is :answer(text) {
     debt.party == :writer and any question in matter.questions {
       question.answer is none and question.wording.text == text and question.due == debt.due
@@ -193,6 +195,7 @@ fn in_matter(matter: Matter, office: Office) -> List<Debt> {
     is_complete(result, matter, office) and every debt in result { is_owed(debt, matter, office) }
   }
 
+  if matter.closing is not none { return [] }
   answers(matter) + copies(matter, office)
 }
 

@@ -145,6 +145,7 @@ fn role(letter: Letter) -> Text {
 }
 
 fn state(matter: Matter) -> Text {
+  if matter.closing is some(closing) { return "closed: {closing.note}" }
   if matter.is_closed() { return "closed" }
   if matter.is_answered() { return "copy owed" }
   if matter.questions.any(question => question.answer is not none) { return "partly answered" }
