@@ -2,14 +2,17 @@
 import unicode
 import ./mail { Letter, Reference, Reply }
 
-pub type Action = close(note: Text) | checked(person: Text?)
+pub type Action = join(other: Reference) | separate | close(note: Text) | checked(person: Text?)
 
 // A row of the decisions file. With no time logged, `date` is the end of the day.
 pub data Decision { line: Int, date: Moment, entry: Text, action: Action }
 
 pub data Closing { letter: Reference, date: Moment, note: Text }
 
-pub type Reason = no_such_entry
+// A letter is to join the matter of `other`, if that was filed first. With none, it opens its own.
+pub data Placing { decision: Decision, other: Reference? }
+
+pub type Reason = no_such_entry | names_dont_fit
 
 // A decision that can't be applied.
 pub data Refusal { line: Int, entry: Text, reason: Reason }
@@ -41,18 +44,21 @@ fn Decision.covers_id(self, id: Reference, dates: Map<Reference, Moment>) -> Boo
 fn Decision.has_entries(self, dates: Dates) -> Bool {
   entry = Reference(@entry)
   match @action {
-    :close(_) => @covers_id(entry, dates.letters)
+    :join(other) =>
+      other != entry and @covers_id(entry, dates.letters) and @covers_id(other, dates.letters)
+    :separate | :close(_) => @covers_id(entry, dates.letters)
     :checked(_) => @covers_id(entry, dates.letters) or @covers_id(entry, dates.replies)
   }
 }
 
 // Each list is in order of date and then of line, so the last to apply wins.
-type ById = Map<Reference, List<Decision>>
+type ById<T> = Map<Reference, List<T>>
 
 pub type Decisions {
   pub readonly unknown: List<Decision> = [],  // those with no such entry
   pub readonly closings: List<Closing> = [],  // in order of date, and then of line
-  checks: ById = Map(),
+  placings: ById<Placing> = Map(),
+  checks: ById<Decision> = Map(),
 }
 
 pub fn Decisions.new(all: [Decision], letters: [Letter], replies: [Reply]) -> Decisions {
@@ -67,12 +73,22 @@ pub fn Decisions.new(all: [Decision], letters: [Letter], replies: [Reply]) -> De
 
     entry = Reference(decision.entry)
     match decision.action {
+      :join(other) => {
+        decisions.placings.get_or_insert(entry, []).push(Placing { decision, other })
+        decisions.placings.get_or_insert(other, []).push(Placing { decision, other: entry })
+      }
+      :separate =>
+        decisions.placings.get_or_insert(entry, []).push(Placing { decision, other: none })
       :close(note) => decisions.closings.push(Closing { letter: entry, date: decision.date, note })
       :checked(_) => decisions.checks.get_or_insert(entry, []).push(decision)
     }
   }
 
   decisions
+}
+
+pub fn Decisions.on_letter(self, letter: Letter) -> List<Placing> {
+  @placings.get(Reference(letter.id)) else []
 }
 
 // Whether a clerk has checked the doubts about this person, in a row with this id and date.

@@ -88,3 +88,59 @@ test "only a letter that had come can be closed" {
   docket = decide(["L1,04,Al,Tax"], ["R1,04,ack,Al,Tax"], [decision])
   expect doubts(docket).ends_with("no such entry") and owed(docket) == "L1 Al answer: Tax"
 }
+
+// As in "L1+L2+R1, L3".
+fn grouped(docket: Docket) -> Text {
+  ids = docket.matters.map(
+    matter => matter.entries.map(each => "{each.letter.id}")
+      + matter.replies.map(each => "{each.id}")
+  )
+  ids.map(each => each.join("+")).join(", ")
+}
+
+test "the later letter joins the earlier one's matter, as if it cited it" {
+  second = each("L2,06,A. Lee <9 Oak Rd>,Rent,,,", "L2,04,Ann Lee,Reminder: rent,,,")
+  decision = each("07,join,L1,L2", "07,join,l2,l1")
+  (first, replies) = ("L1,04,Ann Lee <4 Elm St>,Tax", ["R1,05,answer,Ann Lee,Tax"])
+  (joined, cited) =
+    (decide([first, second], replies, [decision]), decide([first, "{second}L1"], replies, []))
+  expect grouped(joined) == "L1+L2+R1" and doubts(joined) == ""
+  expect (owed(joined), states(joined)) == (owed(cited), states(cited))
+}
+
+test "a separated letter opens its own matter, whatever it cites or nearly fits" {
+  second = each("Ann Lee,Tax", "A. Lee,Tax", "Ann Lee,Tax,,,L1")
+  docket = decide(["L1,04,Ann Lee,Tax", "L2,05,{second}"], [], ["06,separate,L2"])
+  expect grouped(docket) == "L1, L2" and doubts(docket) == ""
+  expect doubted(decide(["L1,04,Al,Tax", "L2,05,Al,Reminder"], [], ["06,separate,L2"])) == "L2 Al"
+}
+
+test "of the decisions on one letter, the later date wins, and then the later line" {
+  letters = ["L1,04,Al,Tax", "L2,05,Al,Rent", "L3,06,Al,Tax"]
+  expect grouped(decide(letters, [], ["08,join,L3,L2", "07,separate,L3"])) == "L1, L2+L3"
+  expect grouped(decide(letters, [], ["07,join,L3,L2", "07,separate,L3"])) == "L1, L2, L3"
+  expect grouped(decide(letters, [], ["07,join,L1,L3", "07,join,L2,L3"])) == "L1, L2+L3"
+  expect grouped(decide(letters, [], ["07,join,L2,L3", "08,separate,L2"])) == "L1, L2+L3"
+}
+
+test "a join that can't be applied overrules nothing" {
+  letters = ["L1,04,Ann Lee <4 Elm St>,Tax", "L2,05,A. Lee <4 Elm St>,Tax", "L3,06,Al Lee,Rent"]
+  (decision, reason) = each(
+    ("08,join,L3,L2", "the names don't fit"),
+    ("05,join,L2,L3", "no such entry"),
+    ("08,join,L3,R1", "no such entry"),
+    ("08,join,L3,L3", "no such entry"),
+  )
+  docket = decide(
+    letters + ["L0,04,Al Lee,Pension"],
+    ["R1,05,ack,Ann Lee,Tax"],
+    ["07,join,L0,L3", decision],
+  )
+  expect grouped(docket) == "L0+L3, L1+L2+R1"
+  expect doubts(docket)[3..] == "decision on line 3 not applied: {reason}"
+}
+
+test "a letter that's joined to a matter after its closing undoes it" {
+  letters = ["L1,04,Al,Tax", "L2,07,Al,Rent"]
+  expect owed(decide(letters, [], ["05,close,L1,,gone", "08,join,L1,L2"])) == "L1 Al answer: Tax"
+}

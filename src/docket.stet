@@ -1,7 +1,7 @@
 // Goes through the mail in order of time, as a clerk would, and sorts it into matters.
 import ./decisions { Decisions, Refusal }
 import ./mail { Letter, Mailing, Reference, Reply }
-import ./matching { Directory, Route, are_recipients }
+import ./matching { Choice, Directory, Route, are_recipients }
 import ./matter { Entry, Matter, Party, Recipient, Unclear, ends_only_for, parties_in }
 import ./person { Person }
 import ./topic { Synonyms }
@@ -65,6 +65,27 @@ fn Docket.close_matters(edit self, before: Moment?) {
   }
 }
 
+// Returns the matter that a letter joins, and the decisions on it that can't be applied. Of the
+// others, the last wins.
+fn Docket.matter_for(self, letter: Letter) -> (Choice, List<Refusal>) {
+  var choice = @directory.matter_for_letter(@matters, letter), refusals = List<Refusal>()
+  for placing in @decisions.on_letter(letter) {
+    other = placing.other else {
+      choice = :missed(:nothing)
+      continue
+    }
+
+    matter = @directory.matter_of(other) else continue
+    if @matters[matter].may_be_from(letter.writer) {
+      choice = :one(matter)
+    } else {
+      refusals.push(placing.decision.refused(:names_dont_fit))
+    }
+  }
+
+  (choice, refusals)
+}
+
 fn Docket.file_letter(edit self, letter: Letter) {
   proved require are_no_later_than(@matters, letter.received)
   claim are_no_later_than(@matters, letter.received) and @logged == old @logged
@@ -74,7 +95,9 @@ fn Docket.file_letter(edit self, letter: Letter) {
       == times_filed(old @matters, other) + if other == letter { 1 } else { 0 }
   }
 
-  match @directory.matter_for_letter(@matters, letter) {
+  (choice, refusals) = @matter_for(letter)
+  @refusals.append(refusals)
+  match choice {
     :one(matter) => {
       @directory.add_letter(matter, letter)
       spec before = @matters[matter]
@@ -295,7 +318,7 @@ pub fn Docket.new(
   docket.file_replies(departures[next_reply..])
   docket.close_matters(before: none)
   proof still_accounts_for(before_rest, docket)
-  docket.refusals = decisions.unknown.map(each => each.refused(:no_such_entry))
+  docket.refusals.append(decisions.unknown.map(each => each.refused(:no_such_entry)))
   docket.refusals.sort_by(each => each.line)
   docket
 }

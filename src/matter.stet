@@ -151,6 +151,14 @@ pub fn Matter.as_forwarder(self, person: Person) -> List<Party> {
   forwarders.filter(each => each.is_same_legislator(person)).map(each => Party.forwarder(each))
 }
 
+// Whether this person is the writer of these letters, given a reference to back it.
+fn may_have_written(person: Person, entries: [Entry]) -> Bool {
+  entries.any(entry => person.likeness(entry.letter.writer) != :different)
+    and entries.all(entry => not person.contradicts(entry.letter.writer))
+}
+
+pub fn Matter.may_be_from(self, person: Person) -> Bool { may_have_written(person, @entries) }
+
 pub fn Matter.is_waiting(self, party: Party) -> Bool {
   @closing is none
     and @entries.any(

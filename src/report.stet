@@ -110,7 +110,10 @@ fn explain(doubt: Doubt, matters: Str) -> Text {
   }
 }
 
-table why_not(reason: Reason) -> Str { :no_such_entry => "no such entry" }
+table why_not(reason: Reason) -> Str {
+  :no_such_entry  => "no such entry"
+  :names_dont_fit => "the names don't fit"
+}
 
 pub fn doubts(docket: Docket) -> Table {
   // Each doubt that's still open has a row, with its entry and its person. So has each refusal.
