@@ -2,17 +2,25 @@
 import unicode
 import ./mail { Letter, Reference, Reply }
 
-pub type Action = join(other: Reference) | separate | close(note: Text) | checked(person: Text?)
+pub type Action =
+  | pair(other: Reference)
+  | join(other: Reference)
+  | separate
+  | close(note: Text)
+  | checked(person: Text?)
 
 // A row of the decisions file. With no time logged, `date` is the end of the day.
 pub data Decision { line: Int, date: Moment, entry: Text, action: Action }
 
 pub data Closing { letter: Reference, date: Moment, note: Text }
 
+// A reply is to reach the matter of `other`.
+pub data Pairing { decision: Decision, other: Reference }
+
 // A letter is to join the matter of `other`, if that was filed first. With none, it opens its own.
 pub data Placing { decision: Decision, other: Reference? }
 
-pub type Reason = no_such_entry | names_dont_fit
+pub type Reason = no_such_entry | names_dont_fit | too_early
 
 // A decision that can't be applied.
 pub data Refusal { line: Int, entry: Text, reason: Reason }
@@ -44,6 +52,7 @@ fn Decision.covers_id(self, id: Reference, dates: Map<Reference, Moment>) -> Boo
 fn Decision.has_entries(self, dates: Dates) -> Bool {
   entry = Reference(@entry)
   match @action {
+    :pair(other) => @covers_id(entry, dates.replies) and @covers_id(other, dates.letters)
     :join(other) =>
       other != entry and @covers_id(entry, dates.letters) and @covers_id(other, dates.letters)
     :separate | :close(_) => @covers_id(entry, dates.letters)
@@ -57,6 +66,7 @@ type ById<T> = Map<Reference, List<T>>
 pub type Decisions {
   pub readonly unknown: List<Decision> = [],  // those with no such entry
   pub readonly closings: List<Closing> = [],  // in order of date, and then of line
+  pub readonly pairings: ById<Pairing> = Map(),
   placings: ById<Placing> = Map(),
   checks: ById<Decision> = Map(),
 }
@@ -73,6 +83,7 @@ pub fn Decisions.new(all: [Decision], letters: [Letter], replies: [Reply]) -> De
 
     entry = Reference(decision.entry)
     match decision.action {
+      :pair(other) => decisions.pairings.get_or_insert(entry, []).push(Pairing { decision, other })
       :join(other) => {
         decisions.placings.get_or_insert(entry, []).push(Placing { decision, other })
         decisions.placings.get_or_insert(other, []).push(Placing { decision, other: entry })
@@ -89,6 +100,12 @@ pub fn Decisions.new(all: [Decision], letters: [Letter], replies: [Reply]) -> De
 
 pub fn Decisions.on_letter(self, letter: Letter) -> List<Placing> {
   @placings.get(Reference(letter.id)) else []
+}
+
+// These are for all of the rows with its id, so one may be dated too soon to cover this row.
+pub fn Decisions.on_reply(self, reply: Reply) -> [Pairing] {
+  found = @pairings.get(Reference(reply.mailing.id)) else return []
+  found
 }
 
 // Whether a clerk has checked the doubts about this person, in a row with this id and date.

@@ -144,3 +144,84 @@ test "a letter that's joined to a matter after its closing undoes it" {
   letters = ["L1,04,Al,Tax", "L2,07,Al,Rent"]
   expect owed(decide(letters, [], ["05,close,L1,,gone", "08,join,L1,L2"])) == "L1 Al answer: Tax"
 }
+
+test "a paired reply reaches each recipient who wrote or forwarded, whatever it says" {
+  letters = ["L1,04,Ann Lee <4 Elm St>,Tax,Sen. Ortiz", "L2,04,Bo Ray,Rent"]
+  (reply, left, listed) = each(
+    ("A. Lee <9 Oak Rd>,Rent,Sen. Ortiz,,L2", "", ""),
+    ("Ann Lee; Cy Diaz,Fees", "L1 Sen. Ortiz copy of R1, about Ann Lee; ", "R1 Cy Diaz"),
+    ("Cy Diaz,Bo Ray: rent,Sen. Ortiz", "L1 Ann Lee copy of R1; ", "R1 Cy Diaz"),
+  )
+  docket = decide(letters, ["R1,05,answer,{reply}"], ["06,pair,R1,L1"])
+  expect owed(docket) == "{left}L2 Bo Ray answer: Rent" and doubted(docket) == listed
+}
+
+test "a paired reply covers only what its kind would" {
+  (reply, left) = each(
+    ("ack,Al,Fees", "L1 Al answer: Why?; L1 Al answer: When?"),
+    ("form,Al,Fees", "L1 Al answer: Why?; L1 Al answer: When?"),
+    ("copy,Al,Fees", "L1 Al answer: Why?; L1 Al answer: When?"),
+    ("answer,Al,Fees,,why", "L1 Al answer: When?"),
+    ("answer,Al,Fees", ""),
+  )
+  docket = decide(["L1,04,Al,Tax,,Why?; When?"], ["R1,05,{reply}"], ["06,pair,R1,L1"])
+  expect owed(docket) == left and grouped(docket) == "L1+R1"
+}
+
+test "a pair settles a tie, and reaches a legislator's own letter" {
+  letters = ["L1,04,Al,Tax,Sen. Ortiz", "L2,04,Bo,Tax,Sen. Ortiz"]
+  docket = decide(letters, ["R1,05,answer,Sen. Ortiz,Tax"], ["06,pair,R1,L2"])
+  expect grouped(docket) == "L1, L2+R1" and doubts(docket) == ""
+  expect grouped(
+    decide(
+      letters + ["L3,04,Sen. Ortiz,Tax"],
+      ["R1,05,answer,Sen. Ortiz,Al: tax"],
+      ["06,pair,R1,L3"],
+    )
+  ) == "L3+R1, L1+R1, L2"
+}
+
+test "a pair is applied to the rows of a mail merge that it covers and fits" {
+  letters = ["L1,04,Al,Wolves,Sen. Ortiz"]
+  replies = ["F1,05,form,Bo,Hunt", "F1,05,form,Al,Hunt", "F1,07,form,Sen. Ortiz,Hunt"]
+  docket = decide(letters, replies, ["06,pair,F1,L1"])
+  expect owed(docket) == "L1 Sen. Ortiz copy of F1, about Al"
+  expect doubted(docket) == "F1 Bo; F1 Sen. Ortiz"
+}
+
+test "a pair doesn't take one name for two senators" {
+  second = each("L2,04,Al,Tax,Sen. Juan Ortiz", "L2,04,Bo,Rent,Sen. Juan Ortiz")
+  docket = decide(
+    ["L1,04,Al,Tax,Sen. Maria Ortiz", second],
+    ["R1,05,answer,Sen. Ortiz,Tax"],
+    ["06,pair,R1,L2"],
+  )
+  expect docket.matters.last() is some(matter) and matter.replies.is_empty()
+  expect doubts(docket).starts_with("R1 reply not paired, since the name fits several legislators")
+}
+
+test "a matter doesn't gain the case number of a reply that was paired in spite of it" {
+  letters = ["L1,04,Al,Tax,,,K1", "L2,04,Al,Rent,,,K2"]
+  replies = ["A1,05,ack,Al,Rent,,,K2", "R1,07,answer,Al,Your case,,,K2"]
+  expect grouped(decide(letters, replies, ["06,pair,A1,L1"])) == "L1+A1, L2+A1+R1"
+}
+
+test "a pair that can't be applied says why, and changes nothing" {
+  letters = ["L1,04,Al,Tax", "L2,06,Al,Reminder", "L3,08,Al,Tax,Sen. Ortiz"]
+  (to, decision, reason) = each(
+    ("Al", "09,pair,L2,L1", "no such entry"),
+    ("Al", "09,pair,R1,R1", "no such entry"),
+    ("Al", "04,pair,R1,L1", "no such entry"),
+    ("Al", "05,pair,R1,L2", "no such entry"),
+    ("Bo", "09,pair,R1,L1", "the names don't fit"),
+    ("Bo", "09,pair,R1,L2", "the names don't fit"),
+    ("Sen. Ortiz", "09,pair,R1,L1", "the names don't fit"),
+    ("Sen. Ortiz", "07,pair,R1,L2", "the names don't fit"),
+    ("Sen. Ortiz", "09,pair,R1,L3", "the reply was sent too early"),
+    ("Al", "09,pair,R1,L2", "the reply was sent too early"),
+  )
+  reply = "R1,05,answer,{to},Fees"
+  (docket, usual) = (decide(letters, [reply], [decision]), decide(letters, [reply], []))
+  expect docket.matters == usual.matters and docket.doubts == usual.doubts
+  expect doubts(docket).ends_with("decision on line 2 not applied: {reason}")
+}

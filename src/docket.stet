@@ -1,5 +1,5 @@
 // Goes through the mail in order of time, as a clerk would, and sorts it into matters.
-import ./decisions { Decisions, Refusal }
+import ./decisions { Decisions, Pairing, Refusal }
 import ./mail { Letter, Mailing, Reference, Reply }
 import ./matching { Choice, Directory, Route, are_recipients }
 import ./matter { Entry, Matter, Party, Recipient, Unclear, ends_only_for, parties_in }
@@ -35,6 +35,7 @@ pub type Docket {
   pub readonly refusals: List<Refusal> = [],  // in order of line
   pub readonly decisions: Decisions,
   closings_made: Size = 0,
+  paired_lines: Set<Int> = Set(),  // the decisions on replies that were applied to some row
   directory: Directory,
   logged: ProofOnly<List<Reply>>,  // the log of replies
 }
@@ -150,7 +151,7 @@ fn Docket.doubt_copy(edit self, reply: Reply, matter: Int, unclear: [Unclear]) {
 
 fn Docket.file_reply(edit self, reply: Reply) {
   proved require @logged.has(reply)
-  claim @has_followed((old @directory).route(old @matters, reply), reply, old self)
+  claim @has_followed((old self).route_of(reply), reply, old self)
   claim @keeps(old self) and @accounts_for(reply)
   claim @logged == old @logged
   claim every letter: Letter {
@@ -161,7 +162,9 @@ fn Docket.file_reply(edit self, reply: Reply) {
     if are_no_later_than(old @matters, moment) { are_no_later_than(@matters, moment) }
   }
 
-  route = @directory.route(@matters, reply)
+  ruling = @directory.ruling(@matters, reply, @decisions.on_reply(reply))
+  route = @directory.decided_route(@matters, reply, ruling)
+  @paired_lines.extend(ruling.applied)
   for at, (recipient, miss) in route.unplaced {
     invariant @logged == old @logged and @matters == old @matters
     invariant every doubt in old @doubts { @doubts.has(doubt) }
@@ -197,7 +200,7 @@ fn Docket.file_reply(edit self, reply: Reply) {
       if are_no_later_than(old @matters, moment) { are_no_later_than(@matters, moment) }
     }
 
-    @directory.add_reply(matter, reply)
+    @directory.add_reply(matter, reply, route.only_paired.has(matter))
     spec before = @matters[matter]
     (_, unclear) = @matters[matter].split_recipients(reply, reached)
     has_settled = @matters[matter].add_reply(reply, reached)
@@ -231,6 +234,30 @@ fn Docket.file_replies(edit self, replies: [Reply]) {
     @file_reply(reply)
     proof still_accounts_for(before, self)
   }
+}
+
+// Returns the decisions on replies that were applied to no row. The reason has to wait until all of
+// the mail is filed, since a letter that came too late had no matter to compare the names with.
+fn Docket.refused_pairings(self, replies: [Reply]) -> List<Refusal> {
+  var early = Set<Int>(), refusals = List<Refusal>()
+  for reply in replies {
+    for pairing in @decisions.on_reply(reply) {
+      line = pairing.decision.line
+      if @paired_lines.has(line) or not pairing.decision.covers(reply.mailing.sent) { continue }
+      if @directory.is_too_early(@matters, reply, pairing) { early.add(line) }
+    }
+  }
+
+  for _, pairings in @decisions.pairings {
+    for Pairing { decision, .. } in pairings {
+      if @paired_lines.has(decision.line) { continue }
+      refusals.push(
+        decision.refused(if early.has(decision.line) { :too_early } else { :names_dont_fit })
+      )
+    }
+  }
+
+  refusals
 }
 
 // Returns the doubts that no clerk has checked.
@@ -319,6 +346,7 @@ pub fn Docket.new(
   docket.close_matters(before: none)
   proof still_accounts_for(before_rest, docket)
   docket.refusals.append(decisions.unknown.map(each => each.refused(:no_such_entry)))
+  docket.refusals.append(docket.refused_pairings(replies))
   docket.refusals.sort_by(each => each.line)
   docket
 }

@@ -119,3 +119,11 @@ spec fn Docket.has_followed(self, route: Route, reply: Reply, before: Docket) ->
     and (every at, matter in before.matters { follows(route, at, reply, matter, @matters[at]) })
     and every each in route.unplaced { is_listed(@doubts, reply, each.0) }
 }
+
+spec fn Docket.route_of(self, reply: Reply) -> Route {
+  @directory.decided_route(
+    @matters,
+    reply,
+    @directory.ruling(@matters, reply, @decisions.on_reply(reply)),
+  )
+}

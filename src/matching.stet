@@ -1,11 +1,14 @@
 // Guesses which matter a letter or a reply belongs to. A wrong match hides someone who is waiting,
 // so a doubtful one is reported and not made. Matters are known by their positions in the docket.
+import ./decisions { Pairing }
 import ./mail { Letter, Reference, Reply, Wording }
 import ./matter { Matter, Recipient }
 import ./people { People }
 import ./person { Likeness, Person }
 import ./topic { Overlap, Synonyms, Topic }
 import ./words
+
+part pairing
 
 // What a matter can be recognized by.
 type Profile {
@@ -234,10 +237,14 @@ pub fn Directory.add_letter(edit self, matter: Int, letter: Letter) {
 pub fn Directory.matter_of(self, letter: Reference) -> Int? { @by_letter.get(letter) }
 
 // Records that a reply joined a matter, since later mail may quote its id or its number.
-pub fn Directory.add_reply(edit self, matter: Int, reply: Reply) {
+pub fn Directory.add_reply(edit self, matter: Int, reply: Reply, is_only_paired: Bool) {
   edit profile = @profiles[matter]
   profile.reply_ids.add(Reference(reply.mailing.id))
-  if reply.reference is some(reference) { profile.other_references.add(reference) }
+
+  // A clerk may have paired it in spite of its number, which is then no sign of this matter.
+  if not is_only_paired and reply.reference is some(reference) {
+    profile.other_references.add(reference)
+  }
 }
 
 // Letters and copies cite replies, so for them a letter's id may be a reply's as well.
@@ -588,7 +595,11 @@ fn Directory.forwarded_by(
 }
 
 // Where a reply goes: whom it reached in each matter, and the recipients that it couldn't place.
-pub data Route { reached: Map<Int, List<Recipient>> = Map(), unplaced: List<(Person, Miss)> = [] }
+pub data Route {
+  reached: Map<Int, List<Recipient>> = Map(),
+  unplaced: List<(Person, Miss)> = [],
+  only_paired: Set<Int> = Set(),  // the matters that it reached just by a clerk's decision
+}
 
 // Whether it's meant for every matter that fits it: a form, or a copy of a reply that they all got.
 fn is_for_all(reply: Reply, matters: [Matter], tied: [Int]) -> Bool {
@@ -663,7 +674,7 @@ pub spec fn Route.accounts_for(self, recipient: Person, matters: [Matter], reply
   reaches(@reached, recipient, matters, reply) or any each in @unplaced { each.0 == recipient }
 }
 
-pub fn Directory.route(self, matters: [Matter], reply: Reply) -> Route {
+fn Directory.route(self, matters: [Matter], reply: Reply) -> Route {
   proved require @describes(matters)
   claim reaches_only_recipients(result.reached, matters, reply)
   claim every recipient in reply.to { result.accounts_for(recipient, matters, reply) }
@@ -752,15 +763,10 @@ spec fn Directory.spares_others(
 
 // Whether serving all of these would take one recipient for two people, as "Sen. Ortiz" for both
 // Sen. Maria Ortiz and Sen. Juan Ortiz.
-fn stands_for_several(
-  recipient: Person,
-  as_writer: Choice,
-  forwarded: [Int],
-  matters: [Matter],
-) -> Bool {
+fn stands_for_several(recipient: Person, own: [Int], forwarded: [Int], matters: [Matter]) -> Bool {
   var spellings = Set<Person>()
-  if as_writer is :one(own) {
-    for entry in matters[own].entries { spellings.add(entry.letter.writer) }
+  for at in own {
+    for entry in matters[at].entries { spellings.add(entry.letter.writer) }
   }
 
   for at in forwarded {
@@ -817,7 +823,8 @@ fn Directory.place_forwarder(
     }
   }
 
-  if not forwarded.is_empty() and stands_for_several(recipient, as_writer, forwarded, matters) {
+  own: List<Int> = if as_writer is :one(at) { [at] } else { [] }
+  if not forwarded.is_empty() and stands_for_several(recipient, own, forwarded, matters) {
     return ([], :several_people(forwarded))
   }
 

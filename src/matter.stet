@@ -159,6 +159,13 @@ fn may_have_written(person: Person, entries: [Entry]) -> Bool {
 
 pub fn Matter.may_be_from(self, person: Person) -> Bool { may_have_written(person, @entries) }
 
+// Whether this person had written or forwarded here by this date, given a reference to back it.
+pub fn Matter.involved(self, person: Person, date: Moment) -> Bool {
+  by_then = @entries[..@entries.partition_point(entry => entry.letter.received <= date)]
+  may_have_written(person, by_then)
+    or by_then.any(entry => entry.letter.forwarder is some(via) and via.is_same_legislator(person))
+}
+
 pub fn Matter.is_waiting(self, party: Party) -> Bool {
   @closing is none
     and @entries.any(

@@ -113,6 +113,7 @@ fn explain(doubt: Doubt, matters: Str) -> Text {
 table why_not(reason: Reason) -> Str {
   :no_such_entry  => "no such entry"
   :names_dont_fit => "the names don't fit"
+  :too_early      => "the reply was sent too early"
 }
 
 pub fn doubts(docket: Docket) -> Table {
