@@ -4,6 +4,7 @@ import ./mail { Letter, Reference, Reply }
 
 pub type Action =
   | pair(other: Reference)
+  | unpair(other: Reference)
   | join(other: Reference)
   | separate
   | close(note: Text)
@@ -14,8 +15,10 @@ pub data Decision { line: Int, date: Moment, entry: Text, action: Action }
 
 pub data Closing { letter: Reference, date: Moment, note: Text }
 
-// A reply is to reach the matter of `other`.
+// A reply is to reach the matter of `other`, or else to stay out of it.
 pub data Pairing { decision: Decision, other: Reference }
+
+pub fn Pairing.is_pair(self) -> Bool { @decision.action is :pair(_) }
 
 // A letter is to join the matter of `other`, if that was filed first. With none, it opens its own.
 pub data Placing { decision: Decision, other: Reference? }
@@ -52,7 +55,8 @@ fn Decision.covers_id(self, id: Reference, dates: Map<Reference, Moment>) -> Boo
 fn Decision.has_entries(self, dates: Dates) -> Bool {
   entry = Reference(@entry)
   match @action {
-    :pair(other) => @covers_id(entry, dates.replies) and @covers_id(other, dates.letters)
+    :pair(other) | :unpair(other) =>
+      @covers_id(entry, dates.replies) and @covers_id(other, dates.letters)
     :join(other) =>
       other != entry and @covers_id(entry, dates.letters) and @covers_id(other, dates.letters)
     :separate | :close(_) => @covers_id(entry, dates.letters)
@@ -83,7 +87,8 @@ pub fn Decisions.new(all: [Decision], letters: [Letter], replies: [Reply]) -> De
 
     entry = Reference(decision.entry)
     match decision.action {
-      :pair(other) => decisions.pairings.get_or_insert(entry, []).push(Pairing { decision, other })
+      :pair(other) | :unpair(other) =>
+        decisions.pairings.get_or_insert(entry, []).push(Pairing { decision, other })
       :join(other) => {
         decisions.placings.get_or_insert(entry, []).push(Placing { decision, other })
         decisions.placings.get_or_insert(other, []).push(Placing { decision, other: entry })

@@ -225,3 +225,56 @@ test "a pair that can't be applied says why, and changes nothing" {
   expect docket.matters == usual.matters and docket.doubts == usual.doubts
   expect doubts(docket).ends_with("decision on line 2 not applied: {reason}")
 }
+
+test "an unpaired reply is paired as if that matter didn't fit" {
+  (first, second, to) = each(
+    ("Al,Tax refund", "Al,Tax appeal", "Al"),
+    ("Al,Tax", "Al,Tax appeal,,,K1", "Al"),
+    ("Al,Tax,Sen. Ortiz", "Bo,Tax,Sen. Ortiz", "Sen. Ortiz"),
+    ("Sen. Ortiz,Tax", "Bo,Tax,Sen. Ortiz", "Sen. Ortiz"),
+  )
+  letters = ["L1,04,{first}", "L2,04,{second}"]
+  docket = decide(
+    letters.map(row => row[..]),
+    ["R1,05,answer,{to},Tax"],
+    ["06,separate,L2", "06,unpair,R1,L1"],
+  )
+  expect grouped(docket) == "L1, L2+R1" and doubts(docket) == ""
+}
+
+test "no doubt names a matter that the reply was unpaired from" {
+  (letter, reply) = each(
+    ("Al,Tax refund", "Al,Tax appeal"),
+    ("Al,Tax", "Al,Tax,,,L1"),
+    ("Al,Tax,Sen. Ortiz", "Sen. Ortiz,Al: rent"),
+    ("Al,Tax,Sen. Ortiz", "Sen. Ortiz,Tax,Al,,L1"),
+    ("Sen. Ortiz,Tax", "Sen. Ortiz,Bo: tax"),
+  )
+  docket =
+    decide(["L1,04,{letter}", "L2,05,Bo,Fees"], ["R1,05,answer,{reply}"], ["06,unpair,R1,L1"])
+  expect grouped(docket) == "L1, L2"
+  expect doubts(docket) == "R1 reply fits no letter that had arrived when it was sent"
+}
+
+test "a reply that's unpaired from its constituent's matter doesn't go to another's" {
+  letters = ["L1,04,Bo Ray,Tax,Sen. Ortiz,,K1", "L2,04,Ann Lee,Tax,Sen. Ortiz"]
+  reply = each("Bo Ray: tax", "Tax,Bo Ray", "Tax,Mr Ray,,K1")
+  expect grouped(decide(letters, ["R1,05,answer,Sen. Ortiz,{reply}"], ["06,unpair,R1,L1"]))
+    == "L1, L2"
+}
+
+test "of a pair and an unpair in one matter, the later wins if it can be applied" {
+  (letters, replies) =
+    (["L1,04,Al,Tax", "L2,05,Al,Tax", "L3,07,Al,Tax,,,L1"], ["R1,06,answer,Al,Fees"])
+  (second, is_paired) = each(
+    ("09,unpair,R1,L2", false),
+    ("08,unpair,R1,L2", false),
+    ("07,unpair,R1,L2", true),
+    ("09,unpair,R1,L3", true),
+  )
+  docket = decide(letters, replies, ["08,pair,R1,L1", second])
+  expect grouped(docket) == if is_paired { "L1+L2+L3+R1" } else { "L1+L2+L3" }
+  expect docket.refusals.size == Int(second.ends_with("L3"))
+  expect grouped(decide(letters, ["R1,06,answer,Al,Tax"], ["08,unpair,R1,L1", "09,pair,R1,L3"]))
+    == "L1+L2+L3"
+}

@@ -207,12 +207,15 @@ fn read_action(row: csv.Reader) -> Action {
   word = required_cell(row, "decision")
   match word.lower_ascii() {
     "pair" => :pair(Reference(required_cell(row, "with")))
+    "unpair" => :unpair(Reference(required_cell(row, "with")))
     "join" => :join(Reference(required_cell(row, "with")))
     "separate" => :separate
     "close" => :close(required_cell(row, "note"))
     "checked" => :checked(if cell(row, "with").is_empty() { none } else { cell(row, "with") })
-    else =>
-      fail bad_row(row, "'decision' should be pair, join, separate, close or checked, not '{word}'")
+    else => fail bad_row(
+      row,
+      "'decision' should be pair, unpair, join, separate, close or checked, not '{word}'",
+    )
   }
 }
 

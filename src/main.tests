@@ -506,3 +506,70 @@ test "a closing with no note stops the run" with scenarios {
     ) == refusal("decided:3: 'note' is blank")
   })
 }
+
+test "letters are separated and joined, and a reply is unpaired" with scenarios {
+  with_example(() => {
+    result = decided_report(
+      [
+        "L1,2027-01-04,Anonymous,,,Noise,,",
+        "L2,2027-01-05,Anonymous,,,Noise,,",
+        "L3,2027-01-06,Ann Lee,4 Elm St,,Pension delay,,",
+        "L4,2027-01-07,Ed Novak,,,Permit and rude staff,,",
+        "L5,2027-01-12,Ann Lee,4 Elm St,,Reminder: my retirement money,,",
+      ],
+      ["R1,2027-01-11,answer,Ed Novak,,Permit,,"],
+      ["2027-01-13,separate,L2,,", "2027-01-13,join,L3,L5,", "2027-01-13,unpair,R1,L4,"],
+      "2027-01-15",
+    )
+    expect result.exit_code == 0 and result.stdout == """
+      Answers and copies owed on 2027-01-15: 4
+      Due         Working days  Matter  Owed to    Address   What
+      2027-02-01  11 left       L1      Anonymous            answer: Noise
+      2027-02-02  12 left       L2      Anonymous            answer: Noise
+      2027-02-03  13 left       L3      Ann Lee    4 Elm St  answer: Pension delay
+      2027-02-04  14 left       L4      Ed Novak             answer: Permit and rude staff
+
+      Entries to check: 1
+      Entry  Person    Doubt
+      R1     Ed Novak  reply fits no letter that had arrived when it was sent
+
+      """
+  })
+}
+
+test "decisions that can't be applied are listed, and overrule no others" with scenarios {
+  with_example(() => {
+    result = decided_report(
+      [
+        "L1,2027-01-04,Ann Lee,,,Pension delay,,",
+        "L2,2027-01-05,Bo Ray,,,Parking permit,,",
+        "L3,2027-01-11,Cy Diaz,,,Street lights,,",
+      ],
+      [
+        "A1,2027-01-06,ack,Ann Lee,,Welcome,,",
+        "R1,2027-01-07,answer,Bo Ray,,Resident badge,,",
+        "R2,2027-01-08,answer,Cy Diaz,,Street lights,,",
+      ],
+      [
+        "2027-01-12,pair,A1,L1,", "2027-01-12,pair,R2,L3,", "2027-01-12,pair,R1,L1,",
+        "2027-01-13,pair,R1,L2,", "2027-01-12,unpair,R1,L2,", "2027-01-08,close,L3,,withdrawn",
+        "2027-01-12,join,L2,L1,", "2027-01-13,checked,R2,,",
+      ],
+      "2027-01-15",
+    )
+    expect result.exit_code == 0 and result.stdout == """
+      Answers and copies owed on 2027-01-15: 2
+      Due         Working days  Matter  Owed to  Address  What
+      2027-02-01  11 left       L1      Ann Lee           answer: Pension delay
+      2027-02-08  16 left       L3      Cy Diaz           answer: Street lights
+
+      Entries to check: 4
+      Entry  Person  Doubt
+      R2             decision on line 3 not applied: the reply was sent too early
+      R1             decision on line 4 not applied: the names don't fit
+      L3             decision on line 7 not applied: no such entry
+      L2             decision on line 8 not applied: the names don't fit
+
+      """
+  })
+}

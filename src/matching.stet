@@ -561,6 +561,7 @@ fn Directory.forwarded_by(
   matters: [Matter],
   reply: Reply,
   scope: Scope,
+  unpaired: Set<Int>,
   recipient: Person,
 ) -> List<Candidate> {
   claim every each in result { @is_meant(each.matter, reply, scope) }
@@ -570,7 +571,7 @@ fn Directory.forwarded_by(
   forwarded = @by_forwarder.get(recipient.surname()) else return found
   var heading = Heading(reply.subject)
   for matter in forwarded {
-    if not @is_in_scope(matter, reply, scope) { continue }
+    if unpaired.has(matter) or not @is_in_scope(matter, reply, scope) { continue }
     profile = @profiles[matter]
     citation = @citation_by(profile, reply)
     overlap = @overlap_of(edit heading, matter)
@@ -616,6 +617,7 @@ fn Directory.matters_for_legislator(
   matters: [Matter],
   reply: Reply,
   scope: Scope,
+  unpaired: Set<Int>,
   recipient: Person,
   is_for_own_letter: Bool,
 ) -> List<Int> {
@@ -625,7 +627,7 @@ fn Directory.matters_for_legislator(
     }
   }
 
-  best = best_of(@forwarded_by(matters, reply, scope, recipient))
+  best = best_of(@forwarded_by(matters, reply, scope, unpaired, recipient))
   latest = best.last() else return []
   if is_for_all(reply, matters, best) {
     // A mail merge may repeat the row for each constituent, and the first has served them all.
@@ -674,7 +676,9 @@ pub spec fn Route.accounts_for(self, recipient: Person, matters: [Matter], reply
   reaches(@reached, recipient, matters, reply) or any each in @unplaced { each.0 == recipient }
 }
 
-fn Directory.route(self, matters: [Matter], reply: Reply) -> Route {
+// A clerk has said that it doesn't fit the `unpaired` matters, which doesn't change whom it's
+// about.
+fn Directory.route(self, matters: [Matter], reply: Reply, unpaired: Set<Int>) -> Route {
   proved require @describes(matters)
   claim reaches_only_recipients(result.reached, matters, reply)
   claim every recipient in reply.to { result.accounts_for(recipient, matters, reply) }
@@ -695,7 +699,7 @@ fn Directory.route(self, matters: [Matter], reply: Reply) -> Route {
   }
 
   own_scope = @scope_among(own, reply, constituents, as_writer)
-  @route_past(matters, reply, @scope_of(constituents), fits, own, own_scope)
+  @route_past(matters, reply, @scope_of(constituents), fits, own, own_scope, unpaired)
 }
 
 // Routes a reply as if the legislators' `own` matters that it isn't meant for weren't there.
@@ -707,6 +711,7 @@ fn Directory.route_past(
   fits: [List<Candidate>],
   own: Set<Int>,
   own_scope: Scope,
+  unpaired: Set<Int>,
 ) -> Route {
   proved require own_scope == :about_nobody or scope != :about_nobody
   proved require fits.size == reply.to.size + reply.cc.size
@@ -731,13 +736,18 @@ fn Directory.route_past(
   barred = own.filter(matter => not @is_in_scope(matter, reply, own_scope))
   as_writer = fits.map(
     candidates => choose(
-      candidates.filter(each => each.verdict != :sure or not barred.has(each.matter))
+      candidates.filter(
+        each => not unpaired.has(each.matter)
+          and (each.verdict != :sure or not barred.has(each.matter))
+      )
     )
   )
-  passed_over =
-    fits.map(candidates => sure_matters(candidates).filter(matter => barred.has(matter)))
+  passed_over = fits.map(
+    candidates => sure_matters(candidates)
+      .filter(matter => barred.has(matter) and not unpaired.has(matter))
+  )
   rest: Scope = if scope is :only(theirs) { :only(theirs.difference(barred)) } else { scope }
-  @route_within(matters, reply, rest, as_writer, passed_over)
+  @route_within(matters, reply, rest, unpaired, as_writer, passed_over)
 }
 
 spec fn lists_first(unplaced: [(Person, Miss)], people: [Person], count: Int) -> Bool {
@@ -785,6 +795,7 @@ fn Directory.place_forwarder(
   matters: [Matter],
   reply: Reply,
   scope: Scope,
+  unpaired: Set<Int>,
   reached: Map<Int, List<Recipient>>,
   recipient: Person,
   as_writer: Choice,
@@ -809,6 +820,7 @@ fn Directory.place_forwarder(
       matters,
       reply,
       scope,
+      unpaired,
       recipient,
       is_for_own_letter: miss is none or (miss is some(:tie(_)) and scope == :about_nobody),
     ) catch reason {
@@ -819,7 +831,13 @@ fn Directory.place_forwarder(
     // Point the clerk to what they forwarded for the constituents that it's about.
     fits_nothing = forwarded.is_empty() and miss is some(:near(_) | :nothing)
     if fits_nothing and scope is :only(theirs) and @people.is_legislator(recipient) {
-      miss = near_miss(@forwarded_where(matters, recipient, matter => theirs.has(matter)))
+      miss = near_miss(
+        @forwarded_where(
+          matters,
+          recipient,
+          matter => theirs.has(matter) and not unpaired.has(matter),
+        )
+      )
     }
   }
 
@@ -874,6 +892,7 @@ fn Directory.route_within(
   matters: [Matter],
   reply: Reply,
   scope: Scope,
+  unpaired: Set<Int>,
   as_writer: [Choice],
   passed_over: [List<Int>],
 ) -> Route {
@@ -910,8 +929,16 @@ fn Directory.route_within(
     }
 
     is_addressee = at < reply.to.size
-    (forwarded, miss) =
-      @place_forwarder(matters, reply, scope, route.reached, recipient, as_writer[at], is_addressee)
+    (forwarded, miss) = @place_forwarder(
+      matters,
+      reply,
+      scope,
+      unpaired,
+      route.reached,
+      recipient,
+      as_writer[at],
+      is_addressee,
+    )
     spec before = route.reached
     add_forwarder(edit route.reached, forwarded, matters, reply, recipient)
     proof still_reaches(before, route.reached, matters, reply)

@@ -5,6 +5,7 @@ part of matching
 pub data Ruling {
   applied: List<Int> = [],  // their lines, even if a later one overrules them
   paired: Map<Person, Set<Int>> = Map(),
+  unpaired: Set<Int> = Set(),  // These overrule `paired`.
 }
 
 // Returns the letter's matter, with each recipient who wrote or forwarded there.
@@ -29,7 +30,14 @@ pub fn Directory.ruling(self, matters: [Matter], reply: Reply, pairings: [Pairin
     found = @found_by_letter(matters, recipients, pairing.other, pairing.decision.date)
     if found.is_empty() { continue }
     ruling.applied.push(pairing.decision.line)
-    for (person, at) in found { ruling.paired.get_or_insert(person, Set()).add(at) }
+    for (person, at) in found {
+      if pairing.is_pair() {
+        ruling.paired.get_or_insert(person, Set()).add(at)
+        ruling.unpaired.swap_remove(at)
+      } else {
+        ruling.unpaired.add(at)
+      }
+    }
   }
 
   ruling
@@ -51,12 +59,12 @@ pub fn Directory.is_too_early(self, matters: [Matter], reply: Reply, pairing: Pa
 pub fn Directory.decided_route(self, matters: [Matter], reply: Reply, ruling: Ruling) -> Route {
   proved require @describes(matters)
 
-  var route = @route(matters, reply)
+  var route = @route(matters, reply, ruling.unpaired)
   if ruling.paired.is_empty() { return route }
   usual = Set.of(route.reached.keys())
   for recipient in reply.to + reply.cc {
     paired = ruling.paired.get(recipient) else continue
-    route.add_paired(paired.keys(), matters, reply, recipient)
+    route.add_paired(paired.difference(ruling.unpaired).keys(), matters, reply, recipient)
   }
 
   route.only_paired = Set.of(route.reached.keys()).difference(usual)
