@@ -1,6 +1,6 @@
 // What a clerk has decided, looked up by the rows that each decision covers.
 import unicode
-import ./mail { Letter, Reference, Reply }
+import ./mail { Letter, Mailing, Reference, Reply }
 
 pub type Action =
   | pair(other: Reference)
@@ -15,7 +15,8 @@ pub data Decision { line: Int, date: Moment, entry: Text, action: Action }
 
 pub data Closing { letter: Reference, date: Moment, note: Text }
 
-// A reply is to reach the matter of `other`, or else to stay out of it.
+// A reply is to reach the matter of `other`, or else to stay out of it. A copy may be paired with a
+// reply, and not a letter.
 pub data Pairing { decision: Decision, other: Reference }
 
 pub fn Pairing.is_pair(self) -> Bool { @decision.action is :pair(_) }
@@ -35,13 +36,26 @@ pub fn Decision.refused(self, reason: Reason) -> Refusal {
 }
 
 // When each id is first used.
-type Dates { letters: Map<Reference, Moment> = Map(), replies: Map<Reference, Moment> = Map() }
+type Dates {
+  letters: Map<Reference, Moment>,
+  replies: Map<Reference, Moment>,
+  copies: Map<Reference, Moment>,
+}
 
 fn Dates.new(letters: [Letter], replies: [Reply]) -> Dates {
-  var dates = Dates { letters: Map.of(letters, each => (Reference(each.id), each.received)) }
-  for reply in replies {
-    edit first = dates.replies.get_or_insert(Reference(reply.mailing.id), reply.mailing.sent)
-    first = min(first, reply.mailing.sent)
+  mailings = replies.map(reply => reply.mailing)
+  Dates {
+    letters: Map.of(letters, each => (Reference(each.id), each.received)),
+    replies: first_sent(mailings),
+    copies: first_sent(mailings.filter(each => each.kind == :copy_of_answer)),
+  }
+}
+
+fn first_sent(mailings: [Mailing]) -> Map<Reference, Moment> {
+  var dates = Map<Reference, Moment>()
+  for mailing in mailings {
+    edit first = dates.get_or_insert(Reference(mailing.id), mailing.sent)
+    first = min(first, mailing.sent)
   }
 
   dates
@@ -55,6 +69,7 @@ fn Decision.covers_id(self, id: Reference, dates: Map<Reference, Moment>) -> Boo
 fn Decision.has_entries(self, dates: Dates) -> Bool {
   entry = Reference(@entry)
   match @action {
+    :pair(other) if @covers_id(entry, dates.copies) and @covers_id(other, dates.replies) => true
     :pair(other) | :unpair(other) =>
       @covers_id(entry, dates.replies) and @covers_id(other, dates.letters)
     :join(other) =>

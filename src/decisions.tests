@@ -278,3 +278,88 @@ test "of a pair and an unpair in one matter, the later wins if it can be applied
   expect grouped(decide(letters, ["R1,06,answer,Al,Tax"], ["08,unpair,R1,L1", "09,pair,R1,L3"]))
     == "L1+L2+L3"
 }
+
+// Sen. Ortiz is owed copies of R1 and R2, which answered Al after A1 acknowledged him.
+fn with_copies(copies: [Str], decided: [Str]) -> Docket {
+  decide(
+    ["L1,04,Al,Tax,Sen. Ortiz,Why?; When?"],
+    ["A1,04,ack,Al,Tax", "R1,05,answer,Al,Tax,,why", "R2,06,answer,Al,Tax,,when"] + copies,
+    decided,
+  )
+}
+
+// As in "R1 R2".
+fn copies_owed(docket: Docket) -> Text {
+  ["R1", "R2", "R3"].filter(id => owed(docket).contains("copy of {id}")).join(" ")
+}
+
+test "a copy is a copy of each reply that it's paired with, and of the one that it cites" {
+  subject = each("Tax", "Fees")
+  (reference, paired, left) = each(
+    ("", "R2", "R1"),
+    ("", "R1 R2", ""),
+    ("R1", "R2", ""),
+    ("R1", "L1", "R2"),
+    ("A1", "R1", "R2"),
+  )
+  decided = paired.words().map(id => "08,pair,C1,{id}")
+  docket =
+    with_copies(["C1,07,copy,Sen. Ortiz,{subject},,,{reference}"], decided.map(row => row[..]))
+  expect copies_owed(docket) == left and doubts(docket) == ""
+}
+
+test "a letter's id doesn't say which answer a copy is, and nor does a copy that didn't" {
+  docket = with_copies(["C1,07,copy,Sen. Ortiz,Fees"], ["08,pair,C1,L1"])
+  expect doubts(docket) == "C1 reply not paired, since it may be a copy of several answers: R1, R2"
+  copies = ["C1,07,copy,Sen. Ortiz,Tax", "C2,08,copy,Sen. Ortiz,Tax,,,C1"]
+  expect copies_owed(with_copies(copies, ["08,pair,C2,C1"])) == "R1 R2"
+  expect copies_owed(with_copies(copies, ["08,pair,C2,R2"])) == "R1"
+}
+
+test "no pair lets a copy of an acknowledgment, or of another matter's reply, end a wait" {
+  letters = ["L1,04,Al,Tax,Sen. Ortiz", "L2,04,Bo,Rent,Sen. Ortiz"]
+  replies = ["R1,05,answer,Al,Tax", "A1,05,ack,Al,Tax", "A2,05,ack,Bo,Rent", "R9,05,answer,Cy,Fees"]
+  (sent, paired) =
+    each(("Tax", "A1"), ("Tax", "A2"), ("Fees", "A2 L1"), ("Tax,,,A2", "L1"), ("Tax,,,R9", "L1"))
+  decided = paired.words().map(id => "08,pair,C1,{id}")
+  copies = ["C1,07,copy,Sen. Ortiz,{sent}", "C2,08,copy,Sen. Ortiz,Tax,,,C1"]
+  docket = decide(letters, replies + copies.map(row => row[..]), decided.map(row => row[..]))
+  expect copies_owed(docket) == "R1"
+  expect doubts(docket).contains("C1 reply paired with L1, where it settles nothing")
+}
+
+test "a later unpair overrules a copy's pairing with a reply in that matter" {
+  copies = ["C1,07,copy,Sen. Ortiz,Tax"]
+  expect copies_owed(with_copies(copies, ["08,pair,C1,R1", "09,unpair,C1,L1"])) == "R1 R2"
+  expect copies_owed(with_copies(copies, ["09,pair,C1,R1", "08,unpair,C1,L1"])) == "R2"
+}
+
+test "a copy of a form goes wherever its recipient is waiting for that form" {
+  docket = decide(
+    ["L1,04,Al,Hunt,Sen. Ortiz", "L2,04,Bo,Hunt,Sen. Ortiz", "L3,04,Cy,Hunt,Sen. Ortiz"],
+    ["F1,05,form,Al; Bo,Hunt", "F1,05,form,Cy,Hunt,Sen. Ortiz", "C1,07,copy,Sen. Ortiz,Wolves"],
+    ["06,close,L1,,gone", "08,pair,C1,F1"],
+  )
+  expect grouped(docket) == "L1+F1+C1, L2+F1+C1, L3+F1" and doubts(docket) == ""
+}
+
+test "a copy that can't be paired with a reply says why" {
+  (sent, decision, reason) = each(
+    ("07,answer,Sen. Ortiz", "08,pair,C1,R1", "no such entry"),
+    ("07,copy,Sen. Ortiz", "08,unpair,C1,R1", "no such entry"),
+    ("05,copy,Sen. Ortiz", "05,pair,C1,R2", "no such entry"),
+    ("05,copy,Rep. Hale", "08,pair,C1,R2", "the names don't fit"),
+    ("05,copy,Sen. Ortiz", "08,pair,C1,R2", "the reply was sent too early"),
+  )
+  docket = with_copies(["C1,{sent},Fees"], [decision])
+  expect copies_owed(docket) == "R1 R2" and doubts(docket).ends_with("not applied: {reason}")
+}
+
+test "an id that both logs use means the letter, unless the copy is in the reply's matter" {
+  letters = ["1,04,Al,Tax,Sen. Ortiz", "2,04,Bo,Rent,Sen. Ortiz"]
+  replies = ["2,05,answer,Al,Tax", "1,05,answer,Bo,Rent"]
+  (subject, left) =
+    each(("Fees", "2 Sen. Ortiz copy of 1, about Bo"), ("Rent", "1 Sen. Ortiz copy of 2, about Al"))
+  expect owed(decide(letters, replies + ["3,07,copy,Sen. Ortiz,{subject}"], ["08,pair,3,1"]))
+    == left
+}

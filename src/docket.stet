@@ -165,6 +165,13 @@ fn Docket.file_reply(edit self, reply: Reply) {
   ruling = @directory.ruling(@matters, reply, @decisions.on_reply(reply))
   route = @directory.decided_route(@matters, reply, ruling)
   @paired_lines.extend(ruling.applied)
+  as_copy: Reply? = if ruling.originals.is_empty() {
+    none
+  } else {
+    Reply { ..reply, originals: ruling.originals }
+  }
+
+  decided = as_copy else reply
   for at, (recipient, miss) in route.unplaced {
     invariant @logged == old @logged and @matters == old @matters
     invariant every doubt in old @doubts { @doubts.has(doubt) }
@@ -202,8 +209,8 @@ fn Docket.file_reply(edit self, reply: Reply) {
 
     @directory.add_reply(matter, reply, route.only_paired.has(matter))
     spec before = @matters[matter]
-    (_, unclear) = @matters[matter].split_recipients(reply, reached)
-    has_settled = @matters[matter].add_reply(reply, reached)
+    (_, unclear) = @matters[matter].split_recipients(decided, reached)
+    has_settled = @matters[matter].add_reply(decided, reached)
     proof reply_keeps_replies_sent(before, @matters[matter], reply, reached, @logged)
     @doubt_copy(reply, matter, unclear)
     if not has_settled and unclear.is_empty() and reply.mailing.kind != :acknowledgment {

@@ -42,6 +42,7 @@ pub data Reply {
   subject: Wording,
   answers: List<Wording>,  // If there are any, it answers only these questions.
   reference: Reference?,
+  originals: List<Reference> = [],  // If a clerk has paired a copy, it's a copy of these replies.
 }
 
 pub fn Reply.is_copy(self) -> Bool { @mailing.kind == :copy_of_answer }

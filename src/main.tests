@@ -573,3 +573,40 @@ test "decisions that can't be applied are listed, and overrule no others" with s
       """
   })
 }
+
+test "replies are paired with letters, and a copy with its answer" with scenarios {
+  with_example(() => {
+    result = decided_report(
+      [
+        "L1,2027-01-04,Ann Lee,4 Elm St,Sen. Ortiz,Late pension payments,,",
+        "L2,2027-01-04,Bo Ray,9 Oak Rd,Sen. Ortiz,Pension delay,,",
+        "L3,2027-01-05,Cy Diaz,,,Parking permit,,",
+        "L4,2027-01-05,Cy Diaz,,,Street lights,,",
+        "L5,2027-01-06,Di Okafor,,Rep. Hale,Tax refund,Why so little?; When paid?,",
+      ],
+      [
+        "R1,2027-01-08,answer,Sen. Ortiz,,Ann Lee: pension delay,,",
+        "R2,2027-01-08,answer,Cy Diaz,,Parking permit,,",
+        "R3,2027-01-07,answer,Di Okafor,,Tax refund,Why so little?,",
+        "R4,2027-01-12,answer,Di Okafor,,Tax refund,When paid?,",
+        "C1,2027-01-13,copy,Rep. Hale,,Di Okafor: tax refund,,",
+      ],
+      [
+        "2027-01-11,pair,R1,L1,",
+        "2027-01-11,pair,R2,L4,it answers both letters",
+        "2027-01-13,pair,C1,R3,",
+      ],
+      "2027-01-13",
+    )
+    expect result.exit_code == 0 and result.stdout == """
+      Answers and copies owed on 2027-01-13: 3
+      Due         Working days  Matter  Owed to    Address   What
+      2027-01-15  2 left        L1      Ann Lee    4 Elm St  copy of R1
+      2027-01-18  3 left        L2      Bo Ray     9 Oak Rd  answer: Pension delay
+      2027-01-19  4 left        L5      Rep. Hale            copy of R4, about Di Okafor
+
+      Entries to check: none
+
+      """
+  })
+}

@@ -262,15 +262,20 @@ fn Directory.citation(
   if profile.has_case_number { :another_matter } else { :nothing }
 }
 
-// A copy belongs only where the reply that it cites went. Some logs repeat a row's own id there.
+// A copy belongs only where the reply that it cites went.
 fn Directory.citation_by(self, profile: Profile, reply: Reply) -> Citation {
   citation = @citation(profile, reply.reference, cites_replies: reply.is_copy())
-  is_copy_of_anothers = reply.is_copy()
+  if @is_copy_of_anothers(profile, reply) { :another_matter } else { citation }
+}
+
+// Some logs repeat a row's own id as its reference.
+fn Directory.is_copy_of_anothers(self, profile: Profile, reply: Reply) -> Bool {
+  reply.is_copy()
     and reply.reference is some(cited)
     and @all_reply_ids.has(cited)
     and not profile.reply_ids.has(cited)
+    and not profile.letter_ids.has(cited)
     and cited != Reference(reply.mailing.id)
-  if is_copy_of_anothers and citation != :letter_id { :another_matter } else { citation }
 }
 
 // Returns the matters whose writer may be this person, with the evidence for each.

@@ -166,6 +166,18 @@ pub fn Matter.involved(self, person: Person, date: Moment) -> Bool {
     or by_then.any(entry => entry.letter.forwarder is some(via) and via.is_same_legislator(person))
 }
 
+// Whether this writer or forwarder lacks an answer, even if a clerk has closed the matter.
+pub fn Matter.is_unsent_to(self, person: Person) -> Bool {
+  @entries.any(
+    entry => entry.waits.any(
+      wait => wait.ended_by is none and match wait.party {
+        :writer => @may_be_from(person)
+        :forwarder(legislator) => legislator.is_same_legislator(person)
+      }
+    )
+  )
+}
+
 pub fn Matter.is_waiting(self, party: Party) -> Bool {
   @closing is none
     and @entries.any(
@@ -355,31 +367,46 @@ fn Matter.is_covered(self, at: Int, reply: Reply) -> Bool {
     :form => is_named or question.is_subject
     :copy_of_answer => {
       if question.answer is none { return false }
-      if @has_answer_cited_by(reply) { return question.has_answer_cited_by(reply) }
-      if @reply_cited_by(reply) is some(cited) { return @covered_by[cited].has(at) }
+      if not reply.originals.is_empty() {
+        return reply.originals.any(original => @is_in(at, original))
+          or (reply.reference is some(cited) and not @is_vague(cited) and @is_in(at, cited))
+      }
+
+      if @reply_cited_by(reply) is some(cited) { return @is_in(at, cited) }
       is_named or reply.answers.is_empty()
     }
   }
 }
 
+// Whether a copy of the reply with this id has the answer to this question.
+fn Matter.is_in(self, at: Int, id: Reference) -> Bool {
+  if @has_answer(id) { return @questions[at].has_answer(id) }
+  @covered_by.get(id) is some(covered) and covered.has(at)
+}
+
+fn Matter.is_vague(self, id: Reference) -> Bool { @vague_copies.has(id) and not @has_answer(id) }
+
 // Some logs repeat a row's own id as its reference, and that doesn't make a vague copy any clearer.
 fn Matter.reply_cited_by(self, reply: Reply) -> Reference? {
   cited = try reply.reference
-  is_itself = cited == Reference(reply.mailing.id) and @vague_copies.has(cited)
+  is_itself = cited == Reference(reply.mailing.id) and @is_vague(cited)
   if @covered_by.has(cited) and not is_itself { cited } else { none }
 }
 
 // Whether it's a copy that doesn't say which answer it's a copy of, or is a copy of such a copy.
 fn Matter.is_vague_copy(self, reply: Reply) -> Bool {
-  if not reply.is_copy() or @has_answer_cited_by(reply) { return false }
+  if not reply.is_copy() { return false }
+  if not reply.originals.is_empty() { return reply.originals.any(original => @is_vague(original)) }
   cited = @reply_cited_by(reply) else return reply.answers.is_empty()
-  @vague_copies.has(cited)
+  @is_vague(cited)
 }
 
-// Whether it's a copy that lists no questions, and cites no reply that's in this matter.
+// Whether it's a copy that lists no questions, cites no reply that's in this matter, and that no
+// clerk has paired with one.
 spec fn Matter.is_unmarked_copy(self, reply: Reply) -> Bool {
   reply.mailing.kind == :copy_of_answer
     and reply.answers.is_empty()
+    and reply.originals.is_empty()
     and every mailing in @replies { reply.reference != Reference(mailing.id) }
 }
 
@@ -506,11 +533,15 @@ fn Matter.questions_held_by(self, reply: Reply, served: [Party], is_covered: [Bo
 }
 
 pub fn Matter.has_answer_cited_by(self, reply: Reply) -> Bool {
-  @questions.any(question => question.has_answer_cited_by(reply))
+  reply.reference is some(cited) and @has_answer(cited)
 }
 
-fn Question.has_answer_cited_by(self, reply: Reply) -> Bool {
-  @answer is some(answer) and reply.reference == Reference(answer.id)
+fn Matter.has_answer(self, id: Reference) -> Bool {
+  @questions.any(question => question.has_answer(id))
+}
+
+fn Question.has_answer(self, id: Reference) -> Bool {
+  @answer is some(answer) and id == Reference(answer.id)
 }
 
 fn Question.answered_by(self, mailing: Mailing) -> Question {

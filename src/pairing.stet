@@ -5,7 +5,8 @@ part of matching
 pub data Ruling {
   applied: List<Int> = [],  // their lines, even if a later one overrules them
   paired: Map<Person, Set<Int>> = Map(),
-  unpaired: Set<Int> = Set(),  // These overrule `paired`.
+  unpaired: Set<Int> = Set(),       // These overrule `paired`.
+  originals: List<Reference> = [],  // the replies that it's a copy of
 }
 
 // Returns the letter's matter, with each recipient who wrote or forwarded there.
@@ -20,17 +21,73 @@ fn Directory.found_by_letter(
   recipients.filter(person => matters[at].involved(person, date)).map(person => (person, at))
 }
 
+// Returns the matters that have this reply, with each recipient who wrote or forwarded there.
+fn Directory.found_by_reply(
+  self,
+  matters: [Matter],
+  recipients: [Person],
+  original: Reference,
+  date: Moment,
+) -> List<(Person, Int)> {
+  recipients.flat_map(person => {
+    var known = Set<Int>()
+    if @by_writer.get(person.surname()) is some(written) { known.add_all(written) }
+    if @by_forwarder.get(person.surname()) is some(forwarded) { known.add_all(forwarded) }
+    known
+      .filter(at => @profiles[at].reply_ids.has(original) and matters[at].involved(person, date))
+      .keys()
+      .sorted()
+      .map(at => (person, at))
+  })
+}
+
+// A form may be in thousands of one legislator's matters. As if a copy cited it, the copy goes to
+// those where they're waiting, or else to the last.
+fn worth_reaching(found: [(Person, Int)], matters: [Matter]) -> List<(Person, Int)> {
+  found.chunks_by(each => each.0).flat_map(theirs => {
+    waiting = theirs.filter(((person, at)) => matters[at].is_unsent_to(person))
+    if waiting.is_empty() { theirs.last_items(1) } else { waiting }
+  })
+}
+
+// Returns whom a decision is about in which matters, and whether it names a reply and not a letter.
+fn Directory.found_for(
+  self,
+  matters: [Matter],
+  reply: Reply,
+  recipients: [Person],
+  pairing: Pairing,
+) -> (List<(Person, Int)>, Bool) {
+  proved require @describes(matters)
+
+  by_letter = @found_by_letter(matters, recipients, pairing.other, pairing.decision.date)
+  if not reply.is_copy() or not pairing.is_pair() { return (by_letter, false) }
+  by_reply = @found_by_reply(matters, recipients, pairing.other, pairing.decision.date)
+  if by_reply.is_empty() { return (by_letter, false) }
+
+  // Both logs use the id. A clerk who names the reply is saying which answer the copy is of.
+  if by_letter.first() is some((_, letters)) {
+    usual = @route(matters, reply, Set()).reached
+    if not by_reply.any(((_, at)) => at == letters or usual.has(at)) { return (by_letter, false) }
+  }
+
+  (worth_reaching(by_reply, matters), true)
+}
+
 // `pairings` are those with the reply's id, and `matters` are as they were when it was sent.
 pub fn Directory.ruling(self, matters: [Matter], reply: Reply, pairings: [Pairing]) -> Ruling {
-  var ruling = Ruling {}
+  proved require @describes(matters)
+
+  var ruling = Ruling {}, originals = List<(Reference, Int)>()
   if pairings.is_empty() { return ruling }
   recipients = reply.to + reply.cc
   for pairing in pairings {
     if not pairing.decision.covers(reply.mailing.sent) { continue }
-    found = @found_by_letter(matters, recipients, pairing.other, pairing.decision.date)
+    (found, is_original) = @found_for(matters, reply, recipients, pairing)
     if found.is_empty() { continue }
     ruling.applied.push(pairing.decision.line)
     for (person, at) in found {
+      if is_original { originals.push((pairing.other, at)) }
       if pairing.is_pair() {
         ruling.paired.get_or_insert(person, Set()).add(at)
         ruling.unpaired.swap_remove(at)
@@ -40,18 +97,39 @@ pub fn Directory.ruling(self, matters: [Matter], reply: Reply, pairings: [Pairin
     }
   }
 
+  standing = originals.filter(((_, at)) => not ruling.unpaired.has(at))
+  ruling.originals = Set.of(standing.map(each => each.0)).keys()
+
+  // Pairing a copy with a letter doesn't make it a copy of that letter's answer.
+  cites_anothers = ruling.paired.any(
+    (_, paired) => paired.any(
+      at => not ruling.unpaired.has(at) and @is_copy_of_anothers(@profiles[at], reply)
+    )
+  )
+  if ruling.originals.is_empty() and cites_anothers and reply.reference is some(cited) {
+    ruling.originals.push(cited)
+  }
+
   ruling
 }
 
 // Whether the names on this row would fit, had it not been sent too early. `matters` have all of
 // the mail.
 pub fn Directory.is_too_early(self, matters: [Matter], reply: Reply, pairing: Pairing) -> Bool {
-  date = pairing.decision.date
-  @found_by_letter(matters, reply.to + reply.cc, pairing.other, date).any(
+  (recipients, sent, date) = (reply.to + reply.cc, reply.mailing.sent, pairing.decision.date)
+  is_before_letter = @found_by_letter(matters, recipients, pairing.other, date).any(
     ((_, at)) => matters[at].entries.any(
-      entry => Reference(entry.letter.id) == pairing.other
-        and reply.mailing.sent < entry.letter.received <= date
+      entry => Reference(entry.letter.id) == pairing.other and sent < entry.letter.received <= date
     )
+  )
+  if is_before_letter or not reply.is_copy() or not pairing.is_pair() { return is_before_letter }
+
+  // A copy that left with this one, and wasn't found, was filed after it.
+  @found_by_reply(matters, recipients, pairing.other, date).any(
+    ((_, at)) => matters[at].replies.first_where(each => Reference(each.id) == pairing.other)
+        is some(original)
+      and original.sent <= date
+      and (original.sent > sent or (original.sent == sent and original.kind == :copy_of_answer))
   )
 }
 
