@@ -1,12 +1,14 @@
 // What a clerk has decided, looked up by the rows that each decision covers.
 import unicode
 import ./mail { Letter, Mailing, Reference, Reply }
+import ./person { Person }
 
 pub type Action =
   | pair(other: Reference)
   | unpair(other: Reference)
   | join(other: Reference)
   | separate
+  | name(Person)
   | close(note: Text)
   | checked(person: Text?)
 
@@ -35,19 +37,31 @@ pub fn Decision.refused(self, reason: Reason) -> Refusal {
   Refusal { line: @line, entry: @entry, reason }
 }
 
-// When each id is first used.
-type Dates {
+// What the logs have: when each id is first used, and the names in lower case.
+type Logged {
   letters: Map<Reference, Moment>,
   replies: Map<Reference, Moment>,
   copies: Map<Reference, Moment>,
+  names: Set<Text>,
 }
 
-fn Dates.new(letters: [Letter], replies: [Reply]) -> Dates {
+fn Logged.new(letters: [Letter], replies: [Reply]) -> Logged {
+  var names = Set<Text>()
+  for letter in letters {
+    names.add(unicode.name_key(letter.writer.name))
+    if letter.forwarder is some(forwarder) { names.add(unicode.name_key(forwarder.name)) }
+  }
+
+  for reply in replies {
+    for recipient in reply.to + reply.cc { names.add(unicode.name_key(recipient.name)) }
+  }
+
   mailings = replies.map(reply => reply.mailing)
-  Dates {
+  Logged {
     letters: Map.of(letters, each => (Reference(each.id), each.received)),
     replies: first_sent(mailings),
     copies: first_sent(mailings.filter(each => each.kind == :copy_of_answer)),
+    names,
   }
 }
 
@@ -66,16 +80,17 @@ fn Decision.covers_id(self, id: Reference, dates: Map<Reference, Moment>) -> Boo
 }
 
 // Whether its ids are of the right sort, and among the rows that it covers.
-fn Decision.has_entries(self, dates: Dates) -> Bool {
+fn Decision.has_entries(self, logged: Logged) -> Bool {
   entry = Reference(@entry)
   match @action {
-    :pair(other) if @covers_id(entry, dates.copies) and @covers_id(other, dates.replies) => true
+    :pair(other) if @covers_id(entry, logged.copies) and @covers_id(other, logged.replies) => true
     :pair(other) | :unpair(other) =>
-      @covers_id(entry, dates.replies) and @covers_id(other, dates.letters)
+      @covers_id(entry, logged.replies) and @covers_id(other, logged.letters)
     :join(other) =>
-      other != entry and @covers_id(entry, dates.letters) and @covers_id(other, dates.letters)
-    :separate | :close(_) => @covers_id(entry, dates.letters)
-    :checked(_) => @covers_id(entry, dates.letters) or @covers_id(entry, dates.replies)
+      other != entry and @covers_id(entry, logged.letters) and @covers_id(other, logged.letters)
+    :separate | :close(_) => @covers_id(entry, logged.letters)
+    :name(_) => logged.names.has(unicode.name_key(@entry))
+    :checked(_) => @covers_id(entry, logged.letters) or @covers_id(entry, logged.replies)
   }
 }
 
@@ -87,15 +102,16 @@ pub type Decisions {
   pub readonly closings: List<Closing> = [],  // in order of date, and then of line
   pub readonly pairings: ById<Pairing> = Map(),
   placings: ById<Placing> = Map(),
+  new_names: Map<Text, Person> = Map(),  // by the old name, in lower case
   checks: ById<Decision> = Map(),
 }
 
 pub fn Decisions.new(all: [Decision], letters: [Letter], replies: [Reply]) -> Decisions {
   var decisions = Decisions {}
   if all.is_empty() { return decisions }
-  dates = Dates(letters, replies)
+  logged = Logged(letters, replies)
   for decision in all.sorted_by(each => (each.date, each.line)) {
-    if not decision.has_entries(dates) {
+    if not decision.has_entries(logged) {
       decisions.unknown.push(decision)
       continue
     }
@@ -110,12 +126,31 @@ pub fn Decisions.new(all: [Decision], letters: [Letter], replies: [Reply]) -> De
       }
       :separate =>
         decisions.placings.get_or_insert(entry, []).push(Placing { decision, other: none })
+      :name(person) => decisions.new_names[unicode.name_key(decision.entry)] = person
       :close(note) => decisions.closings.push(Closing { letter: entry, date: decision.date, note })
       :checked(_) => decisions.checks.get_or_insert(entry, []).push(decision)
     }
   }
 
   decisions
+}
+
+fn Decisions.rename_person(self, edit person: Person) {
+  if @new_names.get(unicode.name_key(person.name)) is some(other) { person.rename(other) }
+}
+
+// Replaces each name once at most, whatever its row's date.
+pub fn Decisions.rename(self, edit letters: List<Letter>, edit replies: List<Reply>) {
+  if @new_names.is_empty() { return }
+  for edit letter in letters {
+    @rename_person(edit letter.writer)
+    if edit letter.forwarder is some(forwarder) { @rename_person(edit forwarder) }
+  }
+
+  for edit reply in replies {
+    for edit recipient in reply.to { @rename_person(edit recipient) }
+    for edit recipient in reply.cc { @rename_person(edit recipient) }
+  }
 }
 
 pub fn Decisions.on_letter(self, letter: Letter) -> List<Placing> {

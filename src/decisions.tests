@@ -6,8 +6,9 @@ import ./report
 import ./samples
 
 fn decide(letter_rows: [Str], reply_rows: [Str], decided: [Str]) -> Docket {
-  (letters, replies) = (samples.letters(letter_rows), samples.replies(reply_rows))
+  var letters = samples.letters(letter_rows), replies = samples.replies(reply_rows)
   decisions = Decisions(samples.decisions(decided), letters, replies)
+  decisions.rename(edit letters, edit replies)
   Docket(letters, replies, decisions: decisions)
 }
 
@@ -362,4 +363,26 @@ test "an id that both logs use means the letter, unless the copy is in the reply
     each(("Fees", "2 Sen. Ortiz copy of 1, about Bo"), ("Rent", "1 Sen. Ortiz copy of 2, about Al"))
   expect owed(decide(letters, replies + ["3,07,copy,Sen. Ortiz,{subject}"], ["08,pair,3,1"]))
     == left
+}
+
+test "a name is replaced in every column, whatever the row's date" {
+  docket = decide(
+    ["L1,11,AL WUU <4 Elm St>,Tax,Sen. Ortis", "L2,11,Bo Ray,Rent,Sen. Ortis"],
+    ["R1,12,answer,al wuu,Tax,sen. ortis"],
+    ["04,name,Al Wuu,Al Wu <9 Oak Rd>", "04,name,Sen. Ortis,Sen. Ortiz"],
+  )
+  expect docket.matters[0].is_closed() and doubts(docket) == ""
+  expect brief(report.matters(docket), [4, 5])
+    == "Al Wu letter via Sen. Ortiz; Bo Ray letter via Sen. Ortiz"
+  expect docket.matters[0].first_letter().writer.address == "4 Elm St"
+}
+
+test "a name is replaced once at most, by the later decision" {
+  letters = ["L1,04,Al,Tax", "L2,04,Bo,Rent"]
+  expect owed(decide(letters, [], ["05,name,Al,Bo", "06,name,Bo,Cy"]))
+    == "L1 Bo answer: Tax; L2 Cy answer: Rent"
+  expect owed(decide(letters, [], ["06,name,Al,Cy", "06,name,al,Di", "05,name,Al,Ed"]))
+    == "L1 Di answer: Tax; L2 Bo answer: Rent"
+  expect doubts(decide(letters, [], ["05,name,Al,Cy", "06,name,Cy,Di"]))
+    == "Cy decision on line 3 not applied: no such entry"
 }

@@ -210,11 +210,16 @@ fn read_action(row: csv.Reader) -> Action {
     "unpair" => :unpair(Reference(required_cell(row, "with")))
     "join" => :join(Reference(required_cell(row, "with")))
     "separate" => :separate
+    "name" => {
+      _ = required_cell(row, "with")
+      [person] = read_people(row, "with") else fail bad_row(row, "'with' should name one person")
+      :name(person)
+    }
     "close" => :close(required_cell(row, "note"))
     "checked" => :checked(if cell(row, "with").is_empty() { none } else { cell(row, "with") })
     else => fail bad_row(
       row,
-      "'decision' should be pair, unpair, join, separate, close or checked, not '{word}'",
+      "'decision' should be pair, unpair, join, separate, name, close or checked, not '{word}'",
     )
   }
 }

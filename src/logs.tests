@@ -128,8 +128,10 @@ test "a decision that can't be read is refused with its line" {
   expect decision_problem("2027-01-32,checked,L1,,")
     == "2: 'date' should be like 2027-01-31 or 2027-01-31 14:30, not '2027-01-32'"
   expect decision_problem("2027-01-04,checked,,,") == "2: 'entry' is blank"
-  expect decision_problem("2027-01-04,{each("pair", "unpair", "join")},L1,,")
+  expect decision_problem("2027-01-04,{each("pair", "unpair", "join", "name")},L1,,")
     == "2: 'with' is blank"
+  expect decision_problem("2027-01-04,name,Al,?,") == "2: 'with' has no name in '?'"
+  expect decision_problem("2027-01-04,name,Al,Bo; Cy,") == "2: 'with' should name one person"
   expect decision_problem("2027-01-04,,L1,,") == "2: 'decision' is blank"
   expect decision_problem("2027-01-04,ignore,L1,,").starts_with("2: 'decision' should be ")
   expect read_decisions("date,entry\n") fails BadRow { line: 1, .. }

@@ -97,7 +97,9 @@ fn run(options: Options) -> Text {
     drop_later(edit decided, file, today, decision => (decision.entry, decision.date))
   }
 
-  docket = Docket(letters, replies, office.synonyms, Decisions(decided, letters, replies))
+  decisions = Decisions(decided, letters, replies)
+  decisions.rename(edit letters, edit replies)
+  docket = Docket(letters, replies, office.synonyms, decisions)
   views: List<View> = if options.show is some(view) { [view] } else { [:waiting, :doubts] }
   var tables = List<Text>()
   for view in views {

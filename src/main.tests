@@ -610,3 +610,34 @@ test "replies are paired with letters, and a copy with its answer" with scenario
       """
   })
 }
+
+test "a name is replaced in both logs, and its address stays" with scenarios {
+  with_example(() => {
+    result = decided_report(
+      [
+        "L1,2027-01-04,Ann Thompson,4 Elm St,Sen. Chris Van Hollen,Pension delay,,",
+        "L2,2027-01-05,Bob Ray,9 Oak Rd,,Parking permit,,",
+      ],
+      [
+        "R1,2027-01-11,answer,ANN THOMSON <4 Elm St>,Sen. Van Hollen,Pension delay,,",
+        "R2,2027-01-11,answer,Robert Ray <2 Ash Lane>,,Parking permit,,",
+      ],
+      [
+        "2027-01-06,name,Ann Thomson,Ann Thompson,",
+        "2027-01-06,name,Sen. Van Hollen,Sen. Chris Van Hollen,",
+        "2027-01-06,name,Bob Ray,Robert Ray,",
+      ],
+      "2027-01-15",
+    )
+    expect result.exit_code == 0 and result.stdout == """
+      Answers and copies owed on 2027-01-15: 1
+      Due         Working days  Matter  Owed to     Address   What
+      2027-02-02  12 left       L2      Robert Ray  9 Oak Rd  answer: Parking permit
+
+      Entries to check: 1
+      Entry  Person      Doubt
+      R2     Robert Ray  reply not paired, but it may belong with L2
+
+      """
+  })
+}

@@ -91,6 +91,12 @@ pub fn Person.parse(name: Str, address: Str = "") -> Person? {
   Person { name, address, parts: try parse_name(name), place: parse_place(address) }
 }
 
+// Gives this person the other's name. Their address stays.
+pub fn Person.rename(edit self, other: Person) {
+  @name = other.name
+  @parts = other.parts
+}
+
 // The surname's last word. People are always `:different` if it differs, so it can key an index.
 pub fn Person.surname(self) -> Str { @parts.surname }
 
