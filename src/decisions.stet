@@ -2,15 +2,19 @@
 import unicode
 import ./mail { Letter, Mailing, Reference, Reply }
 import ./person { Person }
+import ./words
 
 pub type Action =
   | pair(other: Reference)
   | unpair(other: Reference)
   | join(other: Reference)
   | separate
-  | name(Person)
+  | name(Renaming)
   | close(note: Text)
   | checked(person: Text?)
+
+// With no old name, the entry isn't a name at all.
+pub data Renaming { old_name: Person?, new_name: Person }
 
 // A row of the decisions file. With no time logged, `date` is the end of the day.
 pub data Decision { line: Int, date: Moment, entry: Text, action: Action }
@@ -43,9 +47,12 @@ type Logged {
   replies: Map<Reference, Moment>,
   copies: Map<Reference, Moment>,
   names: Set<Text>,
+  subjects: Text,  // their words, if a name has to be looked for there
 }
 
-fn Logged.new(letters: [Letter], replies: [Reply]) -> Logged {
+fn spaced_words(text: Str) -> Text { " {words.without_possessives(text).join(" ")} " }
+
+fn Logged.new(letters: [Letter], replies: [Reply], decisions: [Decision]) -> Logged {
   var names = Set<Text>()
   for letter in letters {
     names.add(unicode.name_key(letter.writer.name))
@@ -56,12 +63,21 @@ fn Logged.new(letters: [Letter], replies: [Reply]) -> Logged {
     for recipient in reply.to + reply.cc { names.add(unicode.name_key(recipient.name)) }
   }
 
+  var subjects = ""
+  if decisions.any(
+    each => each.action is :name(_) and not names.has(unicode.name_key(each.entry))
+  ) {
+    for letter in letters { subjects.add("{spaced_words(letter.subject.text)},") }
+    for reply in replies { subjects.add("{spaced_words(reply.subject.text)},") }
+  }
+
   mailings = replies.map(reply => reply.mailing)
   Logged {
     letters: Map.of(letters, each => (Reference(each.id), each.received)),
     replies: first_sent(mailings),
     copies: first_sent(mailings.filter(each => each.kind == :copy_of_answer)),
     names,
+    subjects,
   }
 }
 
@@ -89,7 +105,8 @@ fn Decision.has_entries(self, logged: Logged) -> Bool {
     :join(other) =>
       other != entry and @covers_id(entry, logged.letters) and @covers_id(other, logged.letters)
     :separate | :close(_) => @covers_id(entry, logged.letters)
-    :name(_) => logged.names.has(unicode.name_key(@entry))
+    :name(renaming) => logged.names.has(unicode.name_key(@entry))
+      or (renaming.old_name is not none and logged.subjects.contains(spaced_words(@entry)))
     :checked(_) => @covers_id(entry, logged.letters) or @covers_id(entry, logged.replies)
   }
 }
@@ -102,14 +119,14 @@ pub type Decisions {
   pub readonly closings: List<Closing> = [],  // in order of date, and then of line
   pub readonly pairings: ById<Pairing> = Map(),
   placings: ById<Placing> = Map(),
-  new_names: Map<Text, Person> = Map(),  // by the old name, in lower case
+  pub readonly renamings: Map<Text, Renaming> = Map(),  // by the old name, in lower case
   checks: ById<Decision> = Map(),
 }
 
 pub fn Decisions.new(all: [Decision], letters: [Letter], replies: [Reply]) -> Decisions {
   var decisions = Decisions {}
   if all.is_empty() { return decisions }
-  logged = Logged(letters, replies)
+  logged = Logged(letters, replies, all)
   for decision in all.sorted_by(each => (each.date, each.line)) {
     if not decision.has_entries(logged) {
       decisions.unknown.push(decision)
@@ -126,7 +143,7 @@ pub fn Decisions.new(all: [Decision], letters: [Letter], replies: [Reply]) -> De
       }
       :separate =>
         decisions.placings.get_or_insert(entry, []).push(Placing { decision, other: none })
-      :name(person) => decisions.new_names[unicode.name_key(decision.entry)] = person
+      :name(renaming) => decisions.renamings[unicode.name_key(decision.entry)] = renaming
       :close(note) => decisions.closings.push(Closing { letter: entry, date: decision.date, note })
       :checked(_) => decisions.checks.get_or_insert(entry, []).push(decision)
     }
@@ -136,12 +153,13 @@ pub fn Decisions.new(all: [Decision], letters: [Letter], replies: [Reply]) -> De
 }
 
 fn Decisions.rename_person(self, edit person: Person) {
-  if @new_names.get(unicode.name_key(person.name)) is some(other) { person.rename(other) }
+  renaming = @renamings.get(unicode.name_key(person.name)) else return
+  person.rename(renaming.new_name)
 }
 
 // Replaces each name once at most, whatever its row's date.
 pub fn Decisions.rename(self, edit letters: List<Letter>, edit replies: List<Reply>) {
-  if @new_names.is_empty() { return }
+  if @renamings.is_empty() { return }
   for edit letter in letters {
     @rename_person(edit letter.writer)
     if edit letter.forwarder is some(forwarder) { @rename_person(edit forwarder) }

@@ -386,3 +386,50 @@ test "a name is replaced once at most, by the later decision" {
   expect doubts(decide(letters, [], ["05,name,Al,Cy", "06,name,Cy,Di"]))
     == "Cy decision on line 3 not applied: no such entry"
 }
+
+test "in a subject, either name names that person" {
+  logged = each("Ann Thomson", "Ann Thompson", "Mrs Ann Thompson", "A. Thompson")
+  named = each("Ann Thomson", "Ann Thompson", "Mrs Thomson", "A. Thomson", "Thomson's Ann")
+  docket = decide(
+    ["L1,04,Bo Ray,Tax,Sen. Ortiz", "L2,04,{logged},Tax,Sen. Ortiz"],
+    ["R1,05,answer,Sen. Ortiz,{named}: tax", "R2,05,ack,Ann Thomson,Tax,,,L2"],
+    ["06,name,Ann Thomson,Ann Thompson"],
+  )
+  expect grouped(docket) == "L1, L2+R2+R1" and doubts(docket) == ""
+}
+
+test "a name that's misspelt only in a subject can be replaced too" {
+  letters = ["L1,04,Bo Ray,Tax,Sen. Ortiz", "L2,04,Ann Lee,Rent,Sen. Ortiz"]
+  replies = ["R1,05,answer,Sen. Ortiz,Anne Lea's tax"]
+  expect doubts(decide(letters, replies, ["06,name,Anne Lea,Ann Lee"]))
+    == "R1 reply not paired, but it may belong with L2"
+  expect doubts(decide(letters, replies, ["06,name,Ann Lea,Ann Lee"])).ends_with("no such entry")
+}
+
+test "either name is left out of a subject" {
+  (cover, heading) = (each("", "Ann Park: ", "Ann Parks: "), each("Ann Park", "Ann Parks"))
+  answered = each("park closure", "road closure")
+  docket = decide(
+    ["L1,04,Ann Park,{cover}Park closure,Sen. Ortiz"],
+    ["R1,05,answer,Ann Park,{heading}: {answered}"],
+    ["06,name,Ann Park,Ann Parks"],
+  )
+  expect docket.matters[0].is_answered() == (answered == "park closure")
+}
+
+test "an old name in a legislator's own letter names that constituent" {
+  docket = decide(
+    ["L1,04,Rep. Hale,Bob Ray: tax", "L2,04,Bob Ray,Rent"],
+    ["R1,05,answer,Rep. Hale,Tax,Robert Ray"],
+    ["06,name,Bob Ray,Robert Ray"],
+  )
+  expect grouped(docket) == "L1+R1, L2"
+}
+
+test "one person's old name that's another's new one names both" {
+  letters = ["L1,04,Al Wu,Tax,Sen. Ortiz", "L2,04,Bo Ray,Tax,Sen. Ortiz"]
+  decided = ["06,name,Al Wu,Bo Ray", "06,name,Bo Ray,Cy Diaz"]
+  expect grouped(decide(letters, ["R1,05,answer,Sen. Ortiz,Al Wu: tax"], decided)) == "L1+R1, L2"
+  expect doubts(decide(letters, ["R1,05,answer,Sen. Ortiz,Bo Ray: tax"], decided))
+    == "R1 reply not paired, since it fits several matters: L1, L2"
+}

@@ -322,7 +322,7 @@ pub fn Docket.new(
 
   var docket = Docket {
     decisions,
-    directory: Directory(letters, replies, synonyms),
+    directory: Directory(letters, replies, synonyms, decisions.renamings.values()),
     logged: proof_only(replies),
   }
 

@@ -3,7 +3,7 @@
 import csv
 import time { Date, TimeOfDay }
 import unicode
-import ./decisions { Action, Decision }
+import ./decisions { Action, Decision, Renaming }
 import ./mail { Letter, Mailing, Reference, Reply, ReplyKind, Wording }
 import ./office { Office }
 import ./person { Person }
@@ -212,8 +212,8 @@ fn read_action(row: csv.Reader) -> Action {
     "separate" => :separate
     "name" => {
       _ = required_cell(row, "with")
-      [person] = read_people(row, "with") else fail bad_row(row, "'with' should name one person")
-      :name(person)
+      [new_name] = read_people(row, "with") else fail bad_row(row, "'with' should name one person")
+      :name(Renaming { old_name: Person.parse(cell(row, "entry")), new_name })
     }
     "close" => :close(required_cell(row, "note"))
     "checked" => :checked(if cell(row, "with").is_empty() { none } else { cell(row, "with") })

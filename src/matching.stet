@@ -1,6 +1,6 @@
 // Guesses which matter a letter or a reply belongs to. A wrong match hides someone who is waiting,
 // so a doubtful one is reported and not made. Matters are known by their positions in the docket.
-import ./decisions { Pairing }
+import ./decisions { Pairing, Renaming }
 import ./mail { Letter, Reference, Reply, Wording }
 import ./matter { Matter, Recipient }
 import ./people { People }
@@ -12,7 +12,8 @@ part pairing
 
 // What a matter can be recognized by.
 type Profile {
-  writer: List<Person> = [],  // each way that the writer has been logged
+  writer: List<Person> = [],     // each way that the writer has been logged
+  old_names: List<Person> = [],  // A subject may still use these for the writer.
   topics: List<Topic> = [],
   named: Set<Person> = Set(),  // the constituents in its subjects, if it may be a legislator's own
   // the subjects of direct letters that have the writer's surname
@@ -35,9 +36,17 @@ fn Profile.likeness_of(self, person: Person) -> Likeness {
   person.likeness_to_all(@writer)
 }
 
-// Returns the longest form of the writer's name that these words give.
-fn Profile.name_in(self, line: [Text]) -> List<Text>? {
-  @writer.filter_map(spelling => spelling.name_in(line)).max_by(name => name.size)
+// Returns the longest form of a writer's name that these words give.
+fn longest_name(spellings: [Person], old_names: [Person], line: [Text]) -> List<Text>? {
+  found = spellings.filter_map(each => each.name_in(line))
+    + old_names.filter_map(each => each.name_in(line))
+  found.max_by(name => name.size)
+}
+
+fn Profile.name_in(self, line: [Text]) -> List<Text>? { longest_name(@writer, @old_names, line) }
+
+fn Profile.has_surname_in(self, line: [Text]) -> Bool {
+  line.has(@writer[0].surname()) or @old_names.any(name => line.has(name.surname()))
 }
 
 // Notes whether a direct letter's subject has the writer's name. A later spelling may show that it
@@ -45,9 +54,7 @@ fn Profile.name_in(self, line: [Text]) -> List<Text>? {
 fn Profile.look_for_name(edit self, letter: Letter) {
   if @is_named_by_writer { return }
   line = words.without_possessives(letter.subject.text)
-  if letter.forwarder is none and line.has(letter.writer.surname()) {
-    @with_surname.push_unique(line)
-  }
+  if letter.forwarder is none and @has_surname_in(line) { @with_surname.push_unique(line) }
 
   @is_named_by_writer = @with_surname.any(each => @name_in(each) is not none)
 }
@@ -150,8 +157,13 @@ fn choose(candidates: [Candidate]) -> Choice {
   :missed(near_miss(candidates.filter(each => each.verdict == :near).map(each => each.matter)))
 }
 
-pub fn Directory.new(letters: [Letter], replies: [Reply], synonyms: Synonyms) -> Directory {
-  people = People(letters)
+pub fn Directory.new(
+  letters: [Letter],
+  replies: [Reply],
+  synonyms: Synonyms,
+  renamings: [Renaming],
+) -> Directory {
+  people = People(letters, renamings)
   var legislator_surnames = Set<Text>()
   for letter in letters {
     if people.is_legislator(letter.writer) { legislator_surnames.add(letter.writer.surname()) }
@@ -176,7 +188,8 @@ pub fn Directory.new(letters: [Letter], replies: [Reply], synonyms: Synonyms) ->
 fn Directory.topic_of(self, letter: Letter) -> Topic {
   if letter.forwarder is none { return letter.subject.topic }
   line = words.without_possessives(letter.subject.text)
-  name = letter.writer.name_in(line) else return letter.subject.topic
+  name = longest_name([letter.writer], @people.old_names_of(letter.writer), line)
+    else return letter.subject.topic
   topic.without_name(letter.subject.text, line, name, @synonyms)
 }
 
@@ -194,7 +207,7 @@ fn Directory.overlap_of(self, edit heading: Heading, matter: Int) -> Overlap {
   profile = @profiles[matter]
   subject = heading.subject
   line = heading.line
-  if profile.is_named_by_writer or not line.has(profile.writer[0].surname()) {
+  if profile.is_named_by_writer or not profile.has_surname_in(line) {
     return subject.topic.overlap_with_all(profile.topics)
   }
 
@@ -218,6 +231,7 @@ pub fn Directory.add_letter(edit self, matter: Int, letter: Letter) {
   topic = @topic_of(letter)
   edit profile = @profiles[matter]
   profile.writer.push_unique(letter.writer)
+  for name in @people.old_names_of(letter.writer) { profile.old_names.push_unique(name) }
   if is_first or not letter.is_reminder { profile.topics.push_unique(topic) }
   profile.look_for_name(letter)
   if @legislator_surnames.has(letter.writer.surname()) {
