@@ -1,9 +1,11 @@
 // A slow, plain clerk who follows README.md and NOTES.md, and shares no code with the program. It's
 // told who and what each row means, so it has no text to parse and keeps no index.
 import csv
+import random { Rng }
 import time { Date }
+import ./decisions { Decisions }
 import ./docket { Docket }
-import ./drawn { Hour, Incoming, Mail, Outgoing, Who }
+import ./drawn { Decided, Hour, Incoming, Mail, Outgoing, Who }
 import ./logs
 import ./office { Office }
 import ./report
@@ -53,7 +55,16 @@ fn overlap(subject: Str, others: [Text]) -> Overlap {
 }
 
 data Filed { id: Text, letter: Incoming }
-data Sent { id: Text, reply: Outgoing, covered: List<Bool> = [], is_vague: Bool = false }
+
+data Sent {
+  id: Text,
+  reply: Outgoing,
+  originals: List<Text> = [],  // what a decision makes it a copy of
+  is_only_paired: Bool = false,
+  covered: List<Bool> = [],
+  is_vague: Bool = false,
+}
+
 data Question { text: Text, is_subject: Bool, due: Int, answer: Sent? = none }
 
 // A wait that hasn't ended. With no legislator, it's the writer's.
@@ -65,12 +76,21 @@ data Matter {
   replies: List<Sent> = [],
   questions: List<Question> = [],
   waits: List<Wait> = [],
+  note: Text? = none,  // why a decision closed it
 }
 
 fn Matter.id(self) -> Text { @letters[0].id }
 fn Matter.writer(self) -> List<Who> { @letters.map(each => each.letter.from) }
 fn Matter.is_answered(self) -> Bool { @questions.all(each => each.answer is not none) }
-fn Matter.is_waiting(self, who: Who?) -> Bool { @waits.any(wait => wait.legislator == who) }
+fn Matter.is_done(self) -> Bool { @note is not none or @is_answered() }
+fn Matter.lacks(self, who: Who?) -> Bool { @waits.any(wait => wait.legislator == who) }
+fn Matter.is_waiting(self, who: Who?) -> Bool { @note is none and @lacks(who) }
+
+fn Matter.has_letter(self, row: Int) -> Bool {
+  @letters.any(each => each.id == drawn.letter_id(row))
+}
+
+fn Matter.has_reply(self, row: Int) -> Bool { @replies.any(each => each.id == drawn.reply_id(row)) }
 fn Matter.has_answer(self, id: Str) -> Bool { @questions.any(each => each.answer?.id == id) }
 
 fn Matter.subjects(self) -> List<Text> {
@@ -87,6 +107,7 @@ fn Matter.overlap_with(self, reply: Outgoing) -> Overlap {
 
 fn Matter.add_letter(edit self, filed: Filed, due: Int) {
   letter = filed.letter
+  @note = none
   if letter.via is not none {
     @due = min(@due, due)
     for edit question in @questions { question.due = min(question.due, due) }
@@ -119,8 +140,15 @@ fn Matter.add_letter(edit self, filed: Filed, due: Int) {
   }
 }
 
-fn Matter.is_covered(self, at: Int, reply: Outgoing) -> Bool {
-  question = @questions[at]
+fn Matter.holds(self, id: Str, at: Int) -> Bool {
+  if @has_answer(id) { return @questions[at].answer?.id == id }
+  @replies.any(each => each.id == id and each.covered.get(at) == true)
+}
+
+fn Matter.has_vague(self, id: Str) -> Bool { @replies.any(each => each.id == id and each.is_vague) }
+
+fn Matter.is_covered(self, at: Int, sent: Sent) -> Bool {
+  (question, reply) = (@questions[at], sent.reply)
   is_named = reply.answers.items().has(question.text)
   is_included = is_named or reply.answers == :unlisted
   cited = reply.cites.logged()
@@ -128,23 +156,25 @@ fn Matter.is_covered(self, at: Int, reply: Outgoing) -> Bool {
     :ack => false
     :answer => is_included
     :form => is_named or question.is_subject
-    :resent if @has_answer(cited) => question.answer?.id == cited
-    :resent if @replies.any(each => each.id == cited) =>
-      @replies.any(each => each.id == cited and each.covered.get(at) == true)
+    :resent if not sent.originals.is_empty() =>
+      sent.originals.any(id => @holds(id, at)) or (@holds(cited, at) and not @has_vague(cited))
+    :resent if @replies.any(each => each.id == cited) => @holds(cited, at)
     :resent => question.answer is not none and is_included
   }
 }
 
 // Whether it's a copy that doesn't say which answer it's of, or a copy of one.
-fn Matter.is_vague(self, reply: Outgoing) -> Bool {
+fn Matter.is_vague(self, sent: Sent) -> Bool {
+  reply = sent.reply
   if reply.kind != :resent { return false }
+  if not sent.originals.is_empty() { return sent.originals.any(id => @has_vague(id)) }
   original = @replies.first_where(each => each.id == reply.cites.logged())
   original?.is_vague else (reply.answers == :unlisted)
 }
 
 // Returns the answers that a copy may be of, and that any of these are owed.
-fn Matter.owed_to(self, parties: [Who?], reply: Outgoing) -> List<Text> {
-  waits = @waits.filter(wait => parties.has(wait.legislator) and @is_covered(wait.question, reply))
+fn Matter.owed_to(self, parties: [Who?], sent: Sent) -> List<Text> {
+  waits = @waits.filter(wait => parties.has(wait.legislator) and @is_covered(wait.question, sent))
   @replies
     .map(each => each.id)
     .filter(id => waits.any(wait => @questions[wait.question].answer?.id == id))
@@ -153,7 +183,7 @@ fn Matter.owed_to(self, parties: [Who?], reply: Outgoing) -> List<Text> {
 // Returns whether it settled anything.
 fn Matter.add_reply(edit self, sent: Sent, reached: [Who?]) -> Bool {
   before = copy self
-  var covered = List.filled_by(@questions.size, at => @is_covered(at, sent.reply))
+  var covered = List.filled_by(@questions.size, at => @is_covered(at, sent))
   for at, edit question in @questions {
     if covered[at] and question.answer is none { question.answer = sent }
   }
@@ -162,14 +192,14 @@ fn Matter.add_reply(edit self, sent: Sent, reached: [Who?]) -> Bool {
   has_settled = self != before
 
   // Of several answers, a vague copy is known to hold only those that it was taken for.
-  is_vague = before.is_vague(sent.reply)
+  is_vague = before.is_vague(sent)
   possible = @replies.count(
     each => List
       .filled_by(covered.size, at => covered[at] and @questions[at].answer?.id == each.id)
       .has(true)
   )
   if is_vague and possible > 1 {
-    taken_for = before.owed_to(reached, sent.reply)
+    taken_for = before.owed_to(reached, sent)
     for at, question in @questions {
       if not taken_for.any(id => question.answer?.id == id) { covered[at] = false }
     }
@@ -208,6 +238,10 @@ data Clerk {
   replies: List<Sent>,
   legislators: List<Who>,
   constituents: List<Who>,
+  mail: Mail,
+  decided: List<Decided>,  // those whose entries are there, with the strongest last
+  applied: Set<Int> = Set(),
+  ruled_out: List<Int> = [],  // the matters that the reply being filed doesn't fit
   matters: List<Matter> = [],
   forwarded: List<(Who, Int)> = [],  // who forwarded which matter, in the order that they did
   doubts: List<Text> = [],
@@ -221,7 +255,8 @@ fn Clerk.citation(self, matter: Matter, cited: Str) -> Citation {
   if matter.letters.any(each => each.id == cited) { return :letter }
   if @letter_ids.has(cited) { return :elsewhere }
   if matter.letters.any(each => each.letter.cites.logged() == cited) { return :number }
-  if matter.replies.any(each => each.id == cited or each.reply.cites.logged() == cited) {
+  if matter.replies.any(each => each.id == cited) { return :number }
+  if matter.replies.any(each => each.reply.cites.logged() == cited and not each.is_only_paired) {
     return :number
   }
 
@@ -245,7 +280,7 @@ fn Clerk.letter_fit(self, at: Int, filed: Filed) -> Fit {
     verdict(citation, subject, person)
   } else if letter.is_reminder {
     verdict(citation, if letter.subject == :blank { :close } else { subject }, person)
-  } else if subject == :apart or (letter.via is none and matter.is_answered()) {
+  } else if subject == :apart or (letter.via is none and matter.is_done()) {
     :no
   } else if subject is :blank | :related {
     :near
@@ -256,14 +291,28 @@ fn Clerk.letter_fit(self, at: Int, filed: Filed) -> Fit {
   Fit {
     matter: at,
     verdict: outcome,
-    rank: [Int(citation), Int(subject), Int(person), Int(not matter.is_answered())],
+    rank: [Int(citation), Int(subject), Int(person), Int(not matter.is_done())],
   }
 }
 
 fn Clerk.file_letter(edit self, filed: Filed) {
   letter = filed.letter
   due = due_day(letter.day, letter.hour == :evening, if letter.via is none { 6 } else { 3 })
-  choice = choose(@positions().map(at => @letter_fit(at, filed)))
+  var choice = choose(@positions().map(at => @letter_fit(at, filed)))
+  for each in copy @decided {
+    if each.order is :separate(row) and drawn.letter_id(row) == filed.id {
+      choice = Choice { best: [], near: [] }
+    }
+
+    :join(one, other) = each.order else continue
+    if not [one, other].any(row => drawn.letter_id(row) == filed.id) { continue }
+    at = @matters.find_where(matter => matter.has_letter(one) or matter.has_letter(other))
+      else continue
+    if likeness(letter.from, @matters[at].writer()) == :different { continue }
+    choice = Choice { best: [at], near: [] }
+    @applied.add(each.line)
+  }
+
   if letter.via is some(who) {
     @forwarded.push_unique((who, if choice.best is [only] { only } else { @matters.size }))
   }
@@ -302,7 +351,12 @@ fn Clerk.written_by(self, who: Who, reply: Outgoing) -> List<Fit> {
     if cites_forwarded and citation == :nothing { citation = :elsewhere }
     subject = matter.overlap_with(reply)
     person = likeness(who, matter.writer())
-    urgency = if matter.is_waiting(none) { 2 } else { Int(not matter.waits.is_empty()) }
+    urgency = if matter.is_waiting(none) {
+      2
+    } else {
+      Int(matter.note is none and not matter.waits.is_empty())
+    }
+
     Fit {
       matter: at,
       verdict: verdict(citation, subject, person),
@@ -316,12 +370,17 @@ fn Clerk.written_by(self, who: Who, reply: Outgoing) -> List<Fit> {
 fn Clerk.barred(self, who: Who, reply: Outgoing, about: [Who]) -> List<Int> {
   if about.is_empty() or not @legislators.has(who) { return [] }
   fitting = @written_by(who, reply).filter(fit => fit.verdict == :sure).map(fit => fit.matter)
-  fitting.filter(at => @reply_citation(@matters[at], reply) is not :number | :letter)
+  fitting.filter(
+    at => not @ruled_out.has(at) and @reply_citation(@matters[at], reply) is not :number | :letter
+  )
 }
 
 fn Clerk.choose_written_by(self, who: Who, reply: Outgoing, about: [Who]) -> Choice {
   barred = @barred(who, reply, about)
-  choose(@written_by(who, reply).filter(fit => not barred.has(fit.matter)))
+  choose(
+    @written_by(who, reply)
+      .filter(fit => not barred.has(fit.matter) and not @ruled_out.has(fit.matter))
+  )
 }
 
 // Returns the constituents whom a reply is about.
@@ -370,10 +429,82 @@ fn Clerk.unpaired(self, choice: Choice) -> Text {
   }
 }
 
-fn Clerk.file_reply(edit self, sent: Sent) {
-  reply = sent.reply
-  @current = sent.id
-  recipients = reply.addressees() + if reply.cc is some(who) { [who] } else { [] }
+// Orders a day's rows. With no time, a letter comes first, and a reply or a decision last.
+fn came(letter: Incoming) -> Int { 4 * letter.day + Int(letter.hour) }
+
+fn left(day: Int, hour: Hour) -> Int {
+  4 * day + if hour == :unlogged { 3 } else { Int(hour) }
+}
+
+fn everyone_on(reply: Outgoing) -> List<Who> {
+  reply.addressees() + if reply.cc is some(who) { [who] } else { [] }
+}
+
+// Returns what this person is in a matter, going by its letters up to a decision.
+fn Matter.roles(self, who: Who, decision: Decided) -> List<Who?> {
+  letters = @letters
+    .map(each => each.letter)
+    .filter(each => came(each) <= left(decision.day, decision.hour))
+  var roles = List<Who?>()
+  if not letters.is_empty() and letters.all(each => names_fit(who, each.from)) { roles.push(none) }
+  if letters.any(each => each.via == who) { roles.push(who) }
+  roles
+}
+
+data Paired { matter: Int, who: Who, role: Who?, original: Text? }
+
+// Returns whom a pair or an unpair is about.
+fn Clerk.concerned(self, decision: Decided, reply: Outgoing) -> List<Paired> {
+  original: Text? = if decision.order is :pair_copy(_, row) { drawn.reply_id(row) } else { none }
+  everyone_on(reply).flat_map(who => @positions().flat_map(at => {
+    is_there = match decision.order {
+      :pair(_, row) | :unpair(_, row) => @matters[at].has_letter(row)
+      :pair_copy(_, row) => @matters[at].has_reply(row)
+      else => false
+    }
+
+    roles = @matters[at].roles(who, decision).filter(_ => is_there)
+    roles.map(role => Paired { matter: at, who, role, original })
+  }))
+}
+
+// Returns where the decisions send a reply, and notes where they don't.
+fn Clerk.decide(edit self, sent: Sent) -> List<Paired> {
+  var paired = List<Paired>()
+  @ruled_out = []
+  for each in copy @decided {
+    if each.cells().1 != sent.id { continue }
+    found = @concerned(each, sent.reply)
+    if not found.is_empty() { @applied.add(each.line) }
+    for one in found {
+      theirs = found.filter(other => other.who == one.who)
+      waiting = theirs.filter(other => @matters[other.matter].lacks(other.role))
+      wanted: List<Paired> = if waiting.is_empty() { theirs.last_items(1) } else { waiting }
+      if each.order is :unpair(_, _) {
+        @ruled_out.push(one.matter)
+      } else if wanted.any(other => other.matter == one.matter) {
+        @ruled_out.retain(at => at != one.matter)
+        paired.push(one)
+      }
+    }
+  }
+
+  paired.filter(each => not @ruled_out.has(each.matter))
+}
+
+fn Clerk.file_reply(edit self, logged: Sent) {
+  reply = logged.reply
+  @current = logged.id
+  paired = @decide(logged)
+  var sent = Sent { ..logged, originals: paired.filter_map(each => each.original) }
+  cited = reply.cites.logged()
+  is_anothers = reply.kind == :resent
+    and cited != sent.id
+    and @replies.any(each => each.id == cited)
+    and paired.any(each => not @matters[each.matter].replies.any(other => other.id == cited))
+  if is_anothers and sent.originals.is_empty() { sent.originals.push(cited) }
+
+  recipients = everyone_on(reply)
   about = @about(reply, recipients)
   in_scope = @positions().filter(
     at => about.is_empty()
@@ -391,7 +522,9 @@ fn Clerk.file_reply(edit self, sent: Sent) {
     is_addressee = place < reply.addressees().size
     var choice = @choose_written_by(who, reply, about)
     is_writer = choice.best.size == 1
-    open = @forwarded.filter(((via, at)) => via == who and in_scope.has(at)).map(((_, at)) => at)
+    open = @forwarded
+      .filter(((via, at)) => via == who and in_scope.has(at) and not @ruled_out.has(at))
+      .map(((_, at)) => at)
     var served = open.filter(at => not reached[at].is_empty())
     if served.is_empty() and is_addressee {
       best = @choose_forwarded(open, who, reply, about)
@@ -424,18 +557,21 @@ fn Clerk.file_reply(edit self, sent: Sent) {
     }
 
     is_stranger = choice.best.is_empty() and choice.near.is_empty()
+    if paired.any(each => each.who == who) { continue }
     if served.is_empty() and not is_writer and (is_addressee or not is_stranger) {
       @doubts.push("{sent.id}|{who.logged}|{@unpaired(choice)}")
     }
   }
 
   for at, edit matter in @matters {
+    sent.is_only_paired = reached[at].is_empty()
+    reached[at].append(paired.filter(each => each.matter == at).map(each => (each.who, each.role)))
     if reached[at].is_empty() { continue }
     var unserved = List<Who?>()
     for who in recipients {
       parties = reached[at].filter(each => each.0 == who).map(each => each.1)
-      owed = matter.owed_to(parties, reply)
-      if not matter.is_vague(reply) or owed.size < 2 { continue }
+      owed = matter.owed_to(parties, sent)
+      if not matter.is_vague(sent) or owed.size < 2 { continue }
       if parties.all(party => unserved.has(party)) { continue }
       unserved.append(parties)
       doubt = "reply not paired, since it may be a copy of several answers: {owed.join(", ")}"
@@ -454,6 +590,63 @@ fn Clerk.file_replies(edit self, replies: [Sent], day: Int, hour: Hour) {
   for each in replies {
     if each.reply.day == day and each.reply.hour == hour { @file_reply(each) }
   }
+
+  for each in @decided {
+    if each.day == day and each.hour == hour and each.order is :close(row) {
+      edit matter = @matters.first_where(matter => matter.has_letter(row)) else panic("it had come")
+      matter.note = "n{each.line}"
+    }
+  }
+}
+
+fn has_entries(mail: Mail, decision: Decided) -> Bool {
+  date = left(decision.day, decision.hour)
+  letters = mail.letters.map(each => came(each) <= date)
+  replies = mail.replies.map(each => left(each.day, each.hour) <= date)
+  match decision.order {
+    :pair(reply, letter) | :unpair(reply, letter) => replies[reply] and letters[letter]
+    :pair_copy(reply, original) =>
+      replies[reply] and replies[original] and mail.replies[reply].kind == :resent
+    :join(one, other) => letters[one] and letters[other] and one != other
+    :separate(letter) | :close(letter) | :check_letter(letter) => letters[letter]
+    :check_reply(reply, _) => replies[reply]
+  }
+}
+
+// Returns why a decision wasn't applied, once all of the mail is filed.
+fn Clerk.reason(self, decision: Decided) -> Text? {
+  if not @decided.has(decision) { return "no such entry" }
+  if @applied.has(decision.line) { return none }
+  (row, is_early) = match decision.order {
+    :pair(row, letter) | :unpair(row, letter) =>
+      (row, left(@mail.replies[row].day, @mail.replies[row].hour) < came(@mail.letters[letter]))
+    :pair_copy(row, original) => {
+      [ours, theirs] = [row, original].map(at => {
+        reply = @mail.replies[at]
+        (left(reply.day, reply.hour), Int(reply.kind), at)
+      }) else panic("there are two")
+
+      (row, ours <= theirs)
+    }
+    :join(_, _) => return "the names don't fit"
+    else => return none
+  }
+
+  has_names = not @concerned(decision, @mail.replies[row]).is_empty()
+  if has_names and is_early { "the reply was sent too early" } else { "the names don't fit" }
+}
+
+fn Clerk.rows_to_check(self, decided: [Decided]) -> List<Text> {
+  var rows = copy @doubts
+  for each in @decided {
+    (word, entry, person) = each.cells()
+    start: Text = if person.is_empty() { "{entry}|" } else { "{entry}|{person}|" }
+    if word == "checked" { rows.retain(row => not row.starts_with(start)) }
+  }
+
+  rows + decided.filter_map(
+    each => "{each.cells().1}||decision on line {each.line} not applied: {try @reason(each)}"
+  )
 }
 
 fn copy_due(wait: Wait, answer: Outgoing) -> Int {
@@ -464,6 +657,7 @@ fn copy_due(wait: Wait, answer: Outgoing) -> Int {
 }
 
 fn Matter.debts(self) -> List<Text> {
+  if @note is not none { return [] }
   name = @writer()[0].logged
   address = @writer().last_where(each => not each.address.is_empty())?.address else ""
   var debts = List<(Int, Text)>(), copies = Map<Text, Int>()
@@ -498,7 +692,8 @@ fn status(due: Int) -> Text {
   if due == today { "due today" } else if due > today { "{days} left" } else { "{days} late" }
 }
 
-fn Matter.state(self) -> Str {
+fn Matter.state(self) -> Text {
+  if @note is some(note) { return "closed: {note}" }
   if @waits.is_empty() { return "closed" }
   if @is_answered() { return "copy owed" }
   if @questions.any(each => each.answer is not none) { return "partly answered" }
@@ -522,7 +717,7 @@ fn depth(mail: Mail, filed: Filed) -> Int {
   passed.size - 1
 }
 
-pub fn expected(mail: Mail) -> Tables {
+pub fn expected(mail: Mail, decided: [Decided] = []) -> Tables {
   letters = List
     .filled_by(mail.letters.size, row => Filed {
       id: drawn.letter_id(row),
@@ -537,6 +732,10 @@ pub fn expected(mail: Mail) -> Tables {
   legislators = Who.all.filter(who => who == :ortiz or mail.letters.any(each => each.via == who))
   var clerk = Clerk {
     letter_ids: letters.map(each => each.id),
+    mail,
+    decided: decided
+      .filter(each => has_entries(mail, each))
+      .sorted_by(each => (left(each.day, each.hour), each.line)),
     replies,
     legislators,
     constituents: mail.letters.map(each => each.from).filter(who => not legislators.has(who)),
@@ -556,7 +755,7 @@ pub fn expected(mail: Mail) -> Tables {
 
   Tables {
     waiting: clerk.matters.flat_map(matter => matter.debts()).sorted(),
-    doubts: clerk.doubts.sorted(),
+    doubts: clerk.rows_to_check(decided).sorted(),
     matters: clerk.matters
       .flat_map(matter => matter.letters.map(each => "{matter.id()}|{matter.state()}|{each.id}"))
       .sorted(),
@@ -577,12 +776,17 @@ fn cells(text: Str, columns: [Int]) -> List<Text> {
   csv.rows(text, ',')[1..].map(row => columns.map(at => row[at]).join("|"))
 }
 
-fn actual(mail: Mail) -> Tables {
+fn actual(mail: Mail, decided: [Decided] = []) -> Tables {
+  tables_of(mail.letters_csv(), mail.replies_csv(), drawn.decisions_csv(decided))
+}
+
+fn tables_of(letter_rows: Str, reply_rows: Str, decision_rows: Str) -> Tables {
   office = Office.parse(drawn.rules)
-  docket = Docket(
-    logs.read_letters(mail.letters_csv(), office),
-    logs.read_replies(mail.replies_csv(), office),
-  )
+  var letters = logs.read_letters(letter_rows, office)
+  var replies = logs.read_replies(reply_rows, office)
+  decisions = Decisions(logs.read_decisions(decision_rows), letters, replies)
+  decisions.rename(edit letters, edit replies)
+  docket = Docket(letters, replies, decisions: decisions)
   printed(
     report.waiting(docket, office, Date { year: 2027, month: 1, day: today }).as_csv(),
     report.doubts(docket).as_csv(),
@@ -591,9 +795,9 @@ fn actual(mail: Mail) -> Tables {
 }
 
 // A failure shows the logs too.
-fn check(mail: Mail) {
-  logged = mail.letters_csv() + mail.replies_csv()
-  expect (logged, actual(mail)) == (logged, expected(mail))
+fn check(mail: Mail, decided: [Decided] = []) {
+  logged = mail.letters_csv() + mail.replies_csv() + drawn.decisions_csv(decided)
+  expect (logged, actual(mail, decided)) == (logged, expected(mail, decided))
 }
 
 test "the program prints what the clerk would" (mail: Mail) { check(mail) }
@@ -601,6 +805,38 @@ test "the program prints what the clerk would" (mail: Mail) { check(mail) }
 test "and does so for busy mail" {
   // The sizes rise, so that the first failure is a small one.
   for seed in 0..6000 { check(drawn.busy_mail(u64(seed), size: 2 + seed / 400)) }
+}
+
+test "and follows the same decisions" {
+  for seed in 0..4000 {
+    mail = drawn.busy_mail(u64(seed), size: 2 + seed / 500)
+    check(mail, drawn.busy_decisions(u64(seed), mail))
+  }
+}
+
+// Replaces some of the places where the text has this name.
+fn misspell(text: Str, name: Str, wrong: Str, edit rng: Rng) -> Text {
+  pieces = text.split_text(name).list()
+  var result = "{pieces[0]}"
+  for piece in pieces[1..] {
+    result.add("{if rng.chance(0.5) { wrong } else { name }}{piece}")
+  }
+
+  result
+}
+
+test "with a name decision, misspelling that name anywhere makes no difference" {
+  (name, wrong) = each(("Bo Ray", "Rob Wray"), ("Ann Lee", "Anne Lea"), ("Sen. Ortiz", "Ortis"))
+  for seed in 0..400 {
+    var rng = random.new(u64(seed))
+    mail = drawn.busy_mail(u64(seed), size: 2 + seed / 50)
+    letters = misspell(mail.letters_csv(), name, wrong, edit rng)
+    replies = misspell(mail.replies_csv(), name, wrong, edit rng)
+    if not (letters + replies).contains(wrong) { continue }
+    decided = "date,decision,entry,with\n2027-01-04,name,{wrong},{name}"
+    expect (letters + replies, tables_of(letters, replies, decided))
+      == (letters + replies, expected(mail))
+  }
 }
 
 // Leaves out the address, which a new letter may change.

@@ -165,3 +165,69 @@ pub fn busy_mail(seed: u64, size: Int) -> Mail {
 
   mail
 }
+
+// Drawn rows of the decisions file, which name the logs' rows by their positions.
+pub type Order =
+  | pair(reply: Int, letter: Int)
+  | pair_copy(reply: Int, original: Int)
+  | unpair(reply: Int, letter: Int)
+  | join(one: Int, other: Int)
+  | separate(letter: Int)
+  | close(letter: Int)
+  | check_letter(letter: Int)
+  | check_reply(reply: Int, person: Who?)
+
+pub data Decided { line: Int, day: Day, hour: Hour, order: Order }
+
+// Returns the cells of `decision`, `entry` and `with`.
+pub fn Decided.cells(self) -> (Text, Text, Text) {
+  match @order {
+    :pair(reply, letter) => ("pair", reply_id(reply), letter_id(letter))
+    :pair_copy(reply, original) => ("pair", reply_id(reply), reply_id(original))
+    :unpair(reply, letter) => ("unpair", reply_id(reply), letter_id(letter))
+    :join(one, other) => ("join", letter_id(one), letter_id(other))
+    :separate(letter) => ("separate", letter_id(letter), "")
+    :close(letter) => ("close", letter_id(letter), "")
+    :check_letter(letter) => ("checked", letter_id(letter), "")
+    :check_reply(reply, person) => ("checked", reply_id(reply), person?.logged else "")
+  }
+}
+
+pub fn decisions_csv(decided: [Decided]) -> Text {
+  var text = "date,decision,entry,with,note\n"
+  for each in decided {
+    (word, entry, other) = each.cells()
+    text.add(
+      "2027-01-{each.day.zero_pad(2)}{each.hour.logged},{word},{entry},{other},n{each.line}\n"
+    )
+  }
+
+  text
+}
+
+// Draws decisions on busy mail. Most are dated late enough to cover it, and many share a reply.
+pub fn busy_decisions(seed: u64, mail: Mail) -> List<Decided> {
+  var rng = random.new(seed + 1), reply = 0
+  size = mail.letters.size
+  copies = List.filled_by(size, at => at).filter(at => mail.replies[at].kind == :resent)
+  List.filled_by(rng.between(1, 2 * size), at => {
+    if rng.chance(0.5) { reply = rng.below(size) }
+    if rng.chance(0.2) and not copies.is_empty() { reply = pick(edit rng, copies) }
+    (letter, other) = (rng.below(size), rng.below(size))
+    orders: List<Order> = [
+      :pair(reply, letter),
+      :pair(reply, letter),
+      :pair_copy(reply, other),
+      :pair_copy(reply, other),
+      :unpair(reply, letter),
+      :join(letter, other),
+      :separate(letter),
+      :close(letter),
+      :check_letter(letter),
+      :check_reply(reply, if rng.chance(0.5) { mail.replies[other].to } else { none }),
+    ]
+    order = pick(edit rng, orders)
+    day = rng.between(if order is :close(_) or rng.chance(0.2) { 5 } else { 12 }, 13)
+    Decided { line: at + 2, day, hour: pick(edit rng, Hour.all), order }
+  })
+}
