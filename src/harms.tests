@@ -1,20 +1,22 @@
 // What must never happen to the people who write in, on drawn mail. These tests don't ask the plain
 // clerk, who might share a mistake with the program.
 import random
+import ./decisions { Decisions }
 import ./docket { Docket }
-import ./drawn { Hour, Incoming, Mail, Outgoing, Subject }
+import ./drawn { Decided, Hour, Incoming, Mail, Outgoing, Subject }
 import ./logs
 import ./matter { Matter, Question }
 import ./office { Office }
 import ./owed
+import ./report
 import ./samples
 
-fn docket_of(mail: Mail) -> Docket {
+fn docket_of(mail: Mail, decided: [Decided] = []) -> Docket {
   office = Office.parse(drawn.rules)
-  Docket(
-    logs.read_letters(mail.letters_csv(), office),
-    logs.read_replies(mail.replies_csv(), office),
-  )
+  letters = logs.read_letters(mail.letters_csv(), office)
+  replies = logs.read_replies(mail.replies_csv(), office)
+  decisions = Decisions(logs.read_decisions(drawn.decisions_csv(decided)), letters, replies)
+  Docket(letters, replies, decisions: decisions)
 }
 
 fn for_busy_mail(check: fn(Mail)) {
@@ -395,4 +397,81 @@ test "nor does a copy of such a copy end anyone's wait for two answers" (
   after =
     copies_owed(two_answers(had, first + ["C2,11,copy,{then_to.logged},Tax,,,C1"]))[Int(then_to)]
   expect after.size >= before.size - 1
+}
+
+fn for_decided_mail(check: fn(Mail, [Decided])) {
+  for seed in 0..2000 {
+    mail = drawn.busy_mail(u64(seed), size: 2 + seed / 300)
+    check(mail, drawn.busy_decisions(u64(seed), mail))
+  }
+}
+
+fn applied(decided: [Decided], docket: Docket) -> List<Decided> {
+  decided.filter(each => docket.refusals.all(refusal => refusal.line != each.line))
+}
+
+test "a letter that comes after all of the decisions is on the list, and its doubts are shown" {
+  for_decided_mail((mail, decided) => {
+    later = Incoming { ..mail.letters[0], day: 13, hour: :evening }
+    replies = mail.replies.filter(reply => reply.day < 13)
+    earlier = decided.map(each => Decided { ..each, day: min(each.day, 12) })
+    docket = docket_of(Mail { letters: mail.letters + [later], replies }, earlier)
+    id = drawn.letter_id(mail.letters.size)
+    at = docket.matters.find_where(matter => matter.entries.any(entry => entry.letter.id == id))
+    expect owed.in_all(docket.matters, Office.standard()).any(each => each.0 == at)
+    expect docket.open_doubts().count(each => each.id == id)
+      == docket.doubts.count(each => each.id == id)
+  })
+}
+
+// Whether this reply is an answer or a form, or may be a copy of one.
+fn may_have_answer(mail: Mail, decided: [Decided], id: Str, depth: Int) -> Bool {
+  reply = mail.reply_with_id(id) else panic("it was logged")
+  if reply.kind != :resent or depth == 0 { return reply.kind is :answer | :form }
+  theirs = decided.map(each => each.cells()).filter(cells => cells.1 == id)
+  paired = theirs.filter(cells => cells.0 == "pair").map(cells => cells.2)
+  [cited, given] = [[reply.cites.logged()][..], paired].map(
+    ids => ids.filter(other => other != id and mail.reply_with_id(other) is not none)
+  ) else panic("there are two")
+
+  is_unmarked = cited.is_empty() and (given.is_empty() or theirs.any(cells => cells.0 == "unpair"))
+  is_unmarked or (cited + given).any(other => may_have_answer(mail, decided, other, depth - 1))
+}
+
+test "whatever is decided, only a closing or a real answer takes someone off the list" {
+  for_decided_mail((mail, decided) => {
+    docket = docket_of(mail, decided)
+    (standing, debts) = (applied(decided, docket), owed.in_all(docket.matters, Office.standard()))
+    for at, matter in docket.matters {
+      is_closed = standing.any(
+        each => each.cells().0 == "close"
+          and matter.entries.any(entry => entry.letter.id == each.cells().1)
+      )
+      for entry in matter.entries {
+        for wait in entry.waits {
+          ending = wait.ended_by else {
+            expect is_closed or debts.any(each => each.0 == at)
+            continue
+          }
+
+          reply = mail.reply_with_id(ending.id) else panic("it was logged")
+          person = if wait.party is :forwarder(via) { via } else { entry.letter.writer }
+          recipients = reply.addressees() + if reply.cc is some(who) { [who] } else { [] }
+          expect recipients.any(who => person.name.ends_with(who.surname))
+          expect ending.sent >= entry.letter.received
+          expect may_have_answer(mail, standing, ending.id, depth: mail.replies.size)
+        }
+      }
+    }
+  })
+}
+
+test "leaving out the decisions that weren't applied, or that only hide doubts, changes no matter" {
+  for_decided_mail((mail, decided) => {
+    docket = docket_of(mail, decided)
+    rest = docket_of(mail, applied(decided, docket).filter(each => each.cells().0 != "checked"))
+    expect rest.matters == docket.matters and rest.doubts == docket.doubts
+    expect rest.refusals.is_empty()
+    expect report.doubts(docket).as_text().count("not applied") == docket.refusals.size
+  })
 }
