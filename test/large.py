@@ -65,3 +65,29 @@ owed = [(row["Matter"], row["Owed to"], row["What"]) for row in show("waiting")]
 assert sorted(owed) == sorted(expected)
 assert sorted(row["Letter"] for row in show("matters")) == sorted(row[0] for row in letters)
 assert sorted((row["Entry"], row["Person"]) for row in show("doubts")) == sorted(strays)
+
+# A clerk makes 2,000 decisions of each kind. The one form is paired with 2,000 of its letters.
+decisions, closed = [["date", "decision", "entry", "with", "note"]], set()
+for person in range(0, PEOPLE, 40):
+    name = f"{word(person)} {word(person % 499)}"
+    closed.add(f"L{person + 1}")
+    for row in [
+        ["checked", f"S{person}", "", ""],
+        ["name", name, f"Dr {name}", ""],
+        ["close", f"L{person + 1}", "", "withdrawn"],
+        ["join", f"L{person + 2}", f"M{person + 2}", ""],
+        ["pair", "F1", f"L{person + 3}", ""],
+        ["unpair", f"R{person + 4}", f"L{person + 4}", ""],
+        ["separate", f"M{person + 5}", "", ""],
+    ]:
+        decisions.append([date(360)] + row)
+save("decisions", decisions)
+
+command = [os.environ["PROGRAM"], "letters", "replies", "--as-of", "2027-01-08"]
+output = subprocess.check_output(command + ["--decisions", "decisions"], text=True)
+waiting, doubts = [table.splitlines()[2:] for table in output.split("\n\n")]
+reopened = [f"L{person + 4}" for person in range(0, PEOPLE, 40)]
+separated = [f"M{person + 5}" for person in range(0, PEOPLE, 40)]
+still_owed = [row[0] for row in expected if row[0] not in closed]
+assert sorted(row.split()[3] for row in waiting) == sorted(still_owed + reopened + separated)
+assert sorted(row.split()[0] for row in doubts) == sorted([f"R{id[1:]}" for id in reopened] + separated)
