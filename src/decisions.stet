@@ -122,9 +122,10 @@ pub type Decisions {
   pub readonly renamings: Map<Text, Renaming> = Map(),  // by the old name, in lower case
   checks: ById<Decision> = Map(),
 }
+  claim every at in 1..@closings.size { @closings[at - 1].date <= @closings[at].date }
 
 pub fn Decisions.new(all: [Decision], letters: [Letter], replies: [Reply]) -> Decisions {
-  var decisions = Decisions {}
+  var decisions = Decisions {}, closings = List<Closing>()
   if all.is_empty() { return decisions }
   logged = Logged(letters, replies, all)
   for decision in all.sorted_by(each => (each.date, each.line)) {
@@ -144,11 +145,12 @@ pub fn Decisions.new(all: [Decision], letters: [Letter], replies: [Reply]) -> De
       :separate =>
         decisions.placings.get_or_insert(entry, []).push(Placing { decision, other: none })
       :name(renaming) => decisions.renamings[unicode.name_key(decision.entry)] = renaming
-      :close(note) => decisions.closings.push(Closing { letter: entry, date: decision.date, note })
+      :close(note) => closings.push(Closing { letter: entry, date: decision.date, note })
       :checked(_) => decisions.checks.get_or_insert(entry, []).push(decision)
     }
   }
 
+  decisions.closings = closings.sorted_by(each => each.date)
   decisions
 }
 
@@ -180,6 +182,19 @@ pub fn Decisions.on_reply(self, reply: Reply) -> [Pairing] {
   found = @pairings.get(Reference(reply.mailing.id)) else return []
   found
 }
+
+// A `join` counts as a reference, where the letter has none of its own.
+pub spec fn Decisions.reference_of(self, letter: Letter) -> Reference? {
+  letter.reference else @on_letter(letter).first_where(each => each.other is not none)?.other
+}
+
+// So does a `pair` that covers the reply.
+pub spec fn with_pairs(reply: Reply, pairings: [Pairing]) -> Reply {
+  pair = pairings.first_where(each => each.is_pair() and each.decision.covers(reply.mailing.sent))
+  Reply { ..reply, reference: reply.reference else pair?.other }
+}
+
+pub spec fn Decisions.backed(self, reply: Reply) -> Reply { with_pairs(reply, @on_reply(reply)) }
 
 // Whether a clerk has checked the doubts about this person, in a row with this id and date.
 pub fn Decisions.has_checked(self, id: Str, dated: Moment, person: Str) -> Bool {

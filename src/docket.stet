@@ -37,13 +37,13 @@ pub type Docket {
   closings_made: Size = 0,
   paired_lines: Set<Int> = Set(),  // the decisions on replies that were applied to some row
   directory: Directory,
-  logged: ProofOnly<List<Reply>>,  // the log of replies
+  logged: ProofOnly<List<Reply>>,  // the log of replies, in which a `pair` counts as a reference
 }
   claim every matter in @matters { matter.entries.size > 0 }
   claim @directory.describes(@matters)
 
   // Nobody's letter is filed in another's matter, and nobody's wait is ended by another's reply.
-  claim every matter in @matters { has_one_writer(matter) }
+  claim every matter in @matters { has_one_writer(matter, @decisions) }
   claim every matter in @matters { was_sent_its_replies(matter, @logged) }
 
 fn Docket.doubt_letter(edit self, concern: Concern, letter: Letter, take matters: List<Int>) {
@@ -58,7 +58,27 @@ fn Docket.doubt_letter(edit self, concern: Concern, letter: Letter, take matters
 
 // Makes the clerk's closings that are dated before this moment, or else all that are left.
 fn Docket.close_matters(edit self, before: Moment?) {
+  proved require @can_close()
+  claim @can_close() and @keeps(old self)
+  claim if before is some(moment) { @has_closed_before(moment) }
+  claim every letter: Letter {
+    times_filed(@matters, letter) == times_filed(old @matters, letter)
+  }
+
+  claim every moment: Moment {
+    if are_no_later_than(old @matters, moment) { are_no_later_than(@matters, moment) }
+  }
+
   while @decisions.closings.get(@closings_made) is some(closing) {
+    invariant @can_close() and @keeps(old self)
+    invariant every letter: Letter {
+      times_filed(@matters, letter) == times_filed(old @matters, letter)
+    }
+
+    invariant every moment: Moment {
+      if are_no_later_than(old @matters, moment) { are_no_later_than(@matters, moment) }
+    }
+
     if before is some(moment) and closing.date >= moment { break }
     matter = @directory.matter_of(closing.letter) else panic("it came before its closing")
     @matters[matter].close(closing)
@@ -69,8 +89,18 @@ fn Docket.close_matters(edit self, before: Moment?) {
 // Returns the matter that a letter joins, and the decisions on it that can't be applied. Of the
 // others, the last wins.
 fn Docket.matter_for(self, letter: Letter) -> (Choice, List<Refusal>) {
+  claim if result.0 is :one(at) {
+    0 <= at < @matters.size
+      and @matters[at].is_written_by(letter.writer, @decisions.reference_of(letter))
+  }
+
   var choice = @directory.matter_for_letter(@matters, letter), refusals = List<Refusal>()
   for placing in @decisions.on_letter(letter) {
+    invariant if choice is :one(at) {
+      0 <= at < @matters.size
+        and @matters[at].is_written_by(letter.writer, @decisions.reference_of(letter))
+    }
+
     other = placing.other else {
       choice = :missed(:nothing)
       continue
@@ -104,7 +134,7 @@ fn Docket.file_letter(edit self, letter: Letter) {
       spec before = @matters[matter]
       @matters[matter].add_letter(letter)
       proof letter_keeps_replies_sent(before, @matters[matter], @logged)
-      proof letter_keeps_one_writer(before, @matters[matter])
+      proof letter_keeps_one_writer(before, @matters[matter], @decisions)
       return
     }
     :missed(:tie(matters) | :several_people(matters)) =>
@@ -150,9 +180,13 @@ fn Docket.doubt_copy(edit self, reply: Reply, matter: Int, unclear: [Unclear]) {
 }
 
 fn Docket.file_reply(edit self, reply: Reply) {
-  proved require @logged.has(reply)
-  claim @has_followed((old self).route_of(reply), reply, old self)
-  claim @keeps(old self) and @accounts_for(reply)
+  proved require @logged.has(@decisions.backed(reply))
+  claim @has_followed(
+    (old @directory).decided_route(old @matters, reply, @decisions.on_reply(reply)),
+    reply,
+    old self,
+  )
+  claim @keeps(old self) and @accounts_for(@decisions.backed(reply))
   claim @logged == old @logged
   claim every letter: Letter {
     times_filed(@matters, letter) == times_filed(old @matters, letter)
@@ -162,13 +196,13 @@ fn Docket.file_reply(edit self, reply: Reply) {
     if are_no_later_than(old @matters, moment) { are_no_later_than(@matters, moment) }
   }
 
-  ruling = @directory.ruling(@matters, reply, @decisions.on_reply(reply))
-  route = @directory.decided_route(@matters, reply, ruling)
-  @paired_lines.extend(ruling.applied)
-  as_copy: Reply? = if ruling.originals.is_empty() {
+  route = @directory.decided_route(@matters, reply, @decisions.on_reply(reply))
+  spec cited = @decisions.backed(reply)
+  @paired_lines.extend(route.applied)
+  as_copy: Reply? = if route.originals.is_empty() {
     none
   } else {
-    Reply { ..reply, originals: ruling.originals }
+    Reply { ..reply, originals: copy route.originals }
   }
 
   decided = as_copy else reply
@@ -209,21 +243,25 @@ fn Docket.file_reply(edit self, reply: Reply) {
 
     @directory.add_reply(matter, reply, route.only_paired.has(matter))
     spec before = @matters[matter]
+    prove are_recipients(reached, (old @matters)[matter], cited)
+    prove before.entries == (old @matters)[matter].entries
+    prove are_recipients(reached, before, cited)
     (_, unclear) = @matters[matter].split_recipients(decided, reached)
     has_settled = @matters[matter].add_reply(decided, reached)
-    proof reply_keeps_replies_sent(before, @matters[matter], reply, reached, @logged)
+    proof reply_keeps_replies_sent(before, @matters[matter], cited, reached, @logged, @decisions)
     @doubt_copy(reply, matter, unclear)
     if not has_settled and unclear.is_empty() and reply.mailing.kind != :acknowledgment {
       @doubt_reply(:reply_settles_nothing, reply, @matters[matter].first_letter().writer, [matter])
     }
   }
 
-  proof following_accounts_for(old self, self, route, reply)
+  proof following_accounts_for(old self, self, route, cited)
 }
 
 fn Docket.file_replies(edit self, replies: [Reply]) {
-  proved require every reply in replies { @logged.has(reply) }
-  claim @keeps(old self) and every reply in replies { @accounts_for(reply) }
+  proved require @can_close() and every reply in replies { @logged.has(@decisions.backed(reply)) }
+  claim @can_close() and @keeps(old self)
+  claim every reply in replies { @accounts_for(@decisions.backed(reply)) }
   claim @logged == old @logged
   claim every letter: Letter {
     times_filed(@matters, letter) == times_filed(old @matters, letter)
@@ -234,7 +272,8 @@ fn Docket.file_replies(edit self, replies: [Reply]) {
   }
 
   for at, reply in replies {
-    invariant @keeps(old self) and every done in replies[..at] { @accounts_for(done) }
+    invariant @can_close() and @keeps(old self)
+    invariant every done in replies[..at] { @accounts_for(@decisions.backed(done)) }
 
     spec before = self
     @close_matters(before: reply.mailing.sent)
@@ -314,7 +353,8 @@ pub fn Docket.new(
   }
 
   // No reply is lost, for anyone that it's addressed to.
-  claim result.logged == replies and every reply in replies { result.accounts_for(reply) }
+  claim result.logged == replies.map(reply => decisions.backed(reply))
+  claim every reply in replies { result.accounts_for(decisions.backed(reply)) }
 
   arrivals = in_order_of_arrival(letters)
   departures =
@@ -323,7 +363,7 @@ pub fn Docket.new(
   var docket = Docket {
     decisions,
     directory: Directory(letters, replies, synonyms, decisions.renamings.values()),
-    logged: proof_only(replies),
+    logged: proof_only(replies.map(reply => decisions.backed(reply))),
   }
 
   var next_reply = 0
@@ -334,8 +374,9 @@ pub fn Docket.new(
 
     invariant at == 0 or are_no_later_than(docket.matters, arrivals[at - 1].received)
     invariant 0 <= next_reply <= departures.size
-      and every done in departures[..next_reply] { docket.accounts_for(done) }
+      and every done in departures[..next_reply] { docket.accounts_for(decisions.backed(done)) }
     invariant at > 0 or docket.matters.is_empty()
+    invariant docket.can_close()
 
     sent_before = departures.partition_point(reply => reply.mailing.sent < letter.received)
     spec before_replies = docket
@@ -350,10 +391,12 @@ pub fn Docket.new(
 
   spec before_rest = docket
   docket.file_replies(departures[next_reply..])
-  docket.close_matters(before: none)
   proof still_accounts_for(before_rest, docket)
+  spec before_closing = docket
+  docket.close_matters(before: none)
   docket.refusals.append(decisions.unknown.map(each => each.refused(:no_such_entry)))
   docket.refusals.append(docket.refused_pairings(replies))
   docket.refusals.sort_by(each => each.line)
+  proof still_accounts_for(before_closing, docket)
   docket
 }

@@ -2,15 +2,15 @@
 part of docket
 
 // Each letter is from the writer of an earlier one, and no two of their names contradict.
-spec fn has_one_writer(matter: Matter) -> Bool {
+spec fn has_one_writer(matter: Matter, decisions: Decisions) -> Bool {
   every at in 1..matter.entries.size {
-    is_from_writer_of(matter.entries[..at], matter.entries[at].letter)
+    is_from_writer_of(matter.entries[..at], matter.entries[at].letter, decisions)
   }
 }
 
-spec fn is_from_writer_of(earlier: [Entry], letter: Letter) -> Bool {
+spec fn is_from_writer_of(earlier: [Entry], letter: Letter, decisions: Decisions) -> Bool {
   (any entry in earlier {
-    letter.writer.is_taken_for(entry.letter.writer, letter.reference is not none)
+    letter.writer.is_taken_for(entry.letter.writer, decisions.reference_of(letter) is not none)
   }) and every entry in earlier { not letter.writer.contradicts(entry.letter.writer) }
 }
 
@@ -120,10 +120,13 @@ spec fn Docket.has_followed(self, route: Route, reply: Reply, before: Docket) ->
     and every each in route.unplaced { is_listed(@doubts, reply, each.0) }
 }
 
-spec fn Docket.route_of(self, reply: Reply) -> Route {
-  @directory.decided_route(
-    @matters,
-    reply,
-    @directory.ruling(@matters, reply, @decisions.on_reply(reply)),
-  )
+// No letter has been filed that's later than the next closing.
+spec fn Docket.can_close(self) -> Bool {
+  next = @decisions.closings.get(@closings_made) else return true
+  are_no_later_than(@matters, next.date)
+}
+
+spec fn Docket.has_closed_before(self, moment: Moment) -> Bool {
+  next = @decisions.closings.get(@closings_made) else return true
+  moment <= next.date
 }

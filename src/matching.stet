@@ -1,6 +1,6 @@
 // Guesses which matter a letter or a reply belongs to. A wrong match hides someone who is waiting,
 // so a doubtful one is reported and not made. Matters are known by their positions in the docket.
-import ./decisions { Pairing, Renaming }
+import ./decisions { Pairing, Renaming, with_pairs }
 import ./mail { Letter, Reference, Reply, Wording }
 import ./matter { Matter, Recipient }
 import ./people { People }
@@ -619,6 +619,8 @@ pub data Route {
   reached: Map<Int, List<Recipient>> = Map(),
   unplaced: List<(Person, Miss)> = [],
   only_paired: Set<Int> = Set(),  // the matters that it reached just by a clerk's decision
+  originals: List<Reference> = [],  // the replies that those make it a copy of
+  applied: List<Int> = [],  // the lines of the decisions that it followed, or that were overruled
 }
 
 // Whether it's meant for every matter that fits it: a form, or a copy of a reply that they all got.
@@ -880,7 +882,7 @@ fn add_forwarder(
   edit reached: Map<Int, List<Recipient>>,
   forwarded: [Int],
   matters: [Matter],
-  reply: Reply,
+  reply: ProofOnly<Reply>,
   recipient: Person,
 ) {
   proved require (reply.to + reply.cc).has(recipient)
@@ -959,7 +961,7 @@ fn Directory.route_within(
       is_addressee,
     )
     spec before = route.reached
-    add_forwarder(edit route.reached, forwarded, matters, reply, recipient)
+    add_forwarder(edit route.reached, forwarded, matters, proof_only(reply), recipient)
     proof still_reaches(before, route.reached, matters, reply)
 
     if not forwarded.is_empty() { continue }

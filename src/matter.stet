@@ -157,7 +157,11 @@ fn may_have_written(person: Person, entries: [Entry]) -> Bool {
     and entries.all(entry => not person.contradicts(entry.letter.writer))
 }
 
-pub fn Matter.may_be_from(self, person: Person) -> Bool { may_have_written(person, @entries) }
+pub fn Matter.may_be_from(self, person: Person) -> Bool {
+  claim every reference: Reference { result == @is_written_by(person, reference) }
+
+  may_have_written(person, @entries)
+}
 
 // Whether this person had written or forwarded here by this date, given a reference to back it.
 pub fn Matter.involved(self, person: Person, date: Moment) -> Bool {

@@ -2,7 +2,7 @@
 part of matching
 
 // What the decisions on one row of a reply come to.
-pub data Ruling {
+data Ruling {
   applied: List<Int> = [],  // their lines, even if a later one overrules them
   paired: Map<Person, Set<Int>> = Map(),
   unpaired: Set<Int> = Set(),       // These overrule `paired`.
@@ -75,8 +75,10 @@ fn Directory.found_for(
 }
 
 // `pairings` are those with the reply's id, and `matters` are as they were when it was sent.
-pub fn Directory.ruling(self, matters: [Matter], reply: Reply, pairings: [Pairing]) -> Ruling {
+fn Directory.ruling(self, matters: [Matter], reply: Reply, pairings: [Pairing]) -> Ruling {
   proved require @describes(matters)
+  claim result.paired.is_empty()
+    or any each in pairings { each.is_pair() and each.decision.covers(reply.mailing.sent) }
 
   var ruling = Ruling {}, originals = List<(Reference, Int)>()
   if pairings.is_empty() { return ruling }
@@ -134,36 +136,98 @@ pub fn Directory.is_too_early(self, matters: [Matter], reply: Reply, pairing: Pa
 }
 
 // Returns the route that a reply would take anyway, along with the matters that it's paired with.
-pub fn Directory.decided_route(self, matters: [Matter], reply: Reply, ruling: Ruling) -> Route {
+pub fn Directory.decided_route(
+  self,
+  matters: [Matter],
+  reply: Reply,
+  pairings: [Pairing],
+) -> Route {
   proved require @describes(matters)
+  claim is_sound(result, matters, with_pairs(reply, pairings))
 
+  ruling = @ruling(matters, reply, pairings)
   var route = @route(matters, reply, ruling.unpaired)
+  route.originals = ruling.originals
+  route.applied = ruling.applied
+  proof reference_keeps_sound(route, matters, reply, with_pairs(reply, pairings))
   if ruling.paired.is_empty() { return route }
+
   usual = Set.of(route.reached.keys())
   for recipient in reply.to + reply.cc {
+    invariant is_sound(route, matters, with_pairs(reply, pairings))
+
     paired = ruling.paired.get(recipient) else continue
-    route.add_paired(paired.difference(ruling.unpaired).keys(), matters, reply, recipient)
+    standing = paired.difference(ruling.unpaired).keys()
+    route.add_paired(standing, matters, proof_only(with_pairs(reply, pairings)), recipient)
   }
 
   route.only_paired = Set.of(route.reached.keys()).difference(usual)
   route
 }
 
+// It reaches only those who were sent it, and loses nobody on its `to` line.
+pub spec fn is_sound(route: Route, matters: [Matter], reply: Reply) -> Bool {
+  reaches_only_recipients(route.reached, matters, reply)
+    and every recipient in reply.to { route.accounts_for(recipient, matters, reply) }
+}
+
+proof fn reference_keeps_sound(route: Route, matters: [Matter], reply: Reply, cited: Reply) {
+  require is_sound(route, matters, reply), cited.to == reply.to and cited.cc == reply.cc
+  require reply.reference is none or cited.reference is not none
+  claim is_sound(route, matters, cited)
+}
+
 // Takes a reply to a recipient in those of these matters that they wrote or forwarded.
-fn Route.add_paired(edit self, paired: [Int], matters: [Matter], reply: Reply, recipient: Person) {
+fn Route.add_paired(
+  edit self,
+  paired: [Int],
+  matters: [Matter],
+  reply: ProofOnly<Reply>,
+  recipient: Person,
+) {
+  proved require (reply.to + reply.cc).has(recipient) and reply.reference is not none
+  proved require is_sound(self, matters, reply)
+  claim is_sound(self, matters, reply)
+
   own = paired.filter(at => matters[at].may_be_from(recipient))
   forwarded = paired.filter(at => not matters[at].as_forwarder(recipient).is_empty())
   if own.is_empty() and forwarded.is_empty() { return }
   @unplaced.retain(each => each.0 != recipient)
-  for at in own {
-    @reached.get_or_insert(at, []).push(Recipient { person: recipient, party: :writer })
-  }
-
-  if forwarded.is_empty() { return }
-  if takes_for_several(@reached, forwarded, matters, recipient) {
+  add_writer(edit @reached, own, matters, reply, recipient)
+  spec as_writer = @reached
+  if not forwarded.is_empty() and takes_for_several(@reached, forwarded, matters, recipient) {
     @unplaced.push((recipient, :several_people(forwarded)))
   } else {
     add_forwarder(edit @reached, forwarded, matters, reply, recipient)
+  }
+
+  proof still_reaches(old @reached, @reached, matters, reply)
+  proof still_reaches(as_writer, @reached, matters, reply)
+}
+
+fn add_writer(
+  edit reached: Map<Int, List<Recipient>>,
+  own: [Int],
+  matters: [Matter],
+  reply: ProofOnly<Reply>,
+  recipient: Person,
+) {
+  proved require (reply.to + reply.cc).has(recipient)
+  proved require every at in own {
+    0 <= at < matters.size and matters[at].is_written_by(recipient, reply.reference)
+  }
+
+  proved require reaches_only_recipients(reached, matters, reply)
+  claim reaches_only_recipients(reached, matters, reply) and keeps_all(old reached, reached)
+  claim own.is_empty() or reaches(reached, recipient, matters, reply)
+
+  added = Recipient { person: recipient, party: :writer }
+  for next, at in own {
+    invariant reaches_only_recipients(reached, matters, reply) and keeps_all(old reached, reached)
+    invariant next == 0 or reaches(reached, recipient, matters, reply)
+
+    reached.get_or_insert(at, []).push(added)
+    prove reached[at].has(added)
   }
 }
 

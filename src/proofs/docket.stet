@@ -16,15 +16,15 @@ proof fn keeps_people(before: Matter, after: Matter) {
   }
 }
 
-proof fn letter_keeps_one_writer(before: Matter, after: Matter) {
+proof fn letter_keeps_one_writer(before: Matter, after: Matter, decisions: Decisions) {
   require after.entries.size == before.entries.size + 1
   require after.entries[..before.entries.size] == before.entries
-  require has_one_writer(before)
+  require has_one_writer(before, decisions)
   require before.is_written_by(
     after.entries[before.entries.size].letter.writer,
-    after.entries[before.entries.size].letter.reference,
+    decisions.reference_of(after.entries[before.entries.size].letter),
   )
-  claim has_one_writer(after)
+  claim has_one_writer(after, decisions)
 }
 
 proof fn letter_keeps_replies_sent(before: Matter, after: Matter, logged: [Reply]) {
@@ -41,6 +41,7 @@ proof fn reply_keeps_replies_sent(
   reply: Reply,
   reached: [Recipient],
   logged: [Reply],
+  decisions: Decisions,
 ) {
   require after.entries.size == before.entries.size and keeps_letters(before, after)
   require after.replies == before.replies + [reply.mailing]
@@ -49,9 +50,9 @@ proof fn reply_keeps_replies_sent(
   }
 
   require logged.has(reply), are_recipients(reached, before, reply)
-  require was_sent_its_replies(before, logged), has_one_writer(before)
+  require was_sent_its_replies(before, logged), has_one_writer(before, decisions)
   claim was_sent_its_replies(after, logged)
-  claim has_one_writer(after)
+  claim has_one_writer(after, decisions)
 
   keeps_people(before, after)
   prove went_to_someone(reply.mailing, after, logged)
