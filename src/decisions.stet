@@ -196,6 +196,12 @@ pub spec fn with_pairs(reply: Reply, pairings: [Pairing]) -> Reply {
 
 pub spec fn Decisions.backed(self, reply: Reply) -> Reply { with_pairs(reply, @on_reply(reply)) }
 
+// Whether there's a `checked` for this id that's dated no earlier.
+pub spec fn Decisions.has_check_since(self, id: Str, dated: Moment) -> Bool {
+  checks = @checks.get(Reference(id)) else return false
+  any each in checks { each.action is :checked(_) and each.date >= dated }
+}
+
 // Whether a clerk has checked the doubts about this person, in a row with this id and date.
 pub fn Decisions.has_checked(self, id: Str, dated: Moment, person: Str) -> Bool {
   checks = @checks.get(Reference(id)) else return false

@@ -42,6 +42,11 @@ pub type Docket {
   claim every matter in @matters { matter.entries.size > 0 }
   claim @directory.describes(@matters)
 
+  // Only a clerk's decision excuses a matter from what it owes.
+  claim every matter in @matters {
+    if matter.closing is some(closing) { @decisions.closings.has(closing) }
+  }
+
   // Nobody's letter is filed in another's matter, and nobody's wait is ended by another's reply.
   claim every matter in @matters { has_one_writer(matter, @decisions) }
   claim every matter in @matters { was_sent_its_replies(matter, @logged) }
@@ -308,6 +313,11 @@ fn Docket.refused_pairings(self, replies: [Reply]) -> List<Refusal> {
 
 // Returns the doubts that no clerk has checked.
 pub fn Docket.open_doubts(self) -> List<Doubt> {
+  // No doubt is hidden by a decision on another entry, or by one that's older than its row.
+  claim every doubt in @doubts {
+    result.has(doubt) or @decisions.has_check_since(doubt.id, doubt.dated)
+  }
+
   @doubts.filter(doubt => not @decisions.has_checked(doubt.id, doubt.dated, doubt.person))
 }
 

@@ -95,7 +95,7 @@ pub fn Matter.new(letter: Letter) -> Matter {
   claim result.entries.size == 1 and result.entries[0].letter == letter
   claim every wait in result.entries[0].waits { wait.ended_by is none }
   claim every question in result.questions { question.answer is none }
-  claim result.due == letter.due
+  claim result.due == letter.due and result.closing is none
   claim every question in result.questions { question.due == letter.due }
 
   var matter = Matter { due: letter.due }
