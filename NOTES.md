@@ -4,7 +4,7 @@
 Where SPEC.md and the ticket are silent, the program errs toward "still waiting".
 
 - **Can an `unpair` be refused for its names or its date?** Assumed: yes, by the same tests as a `pair`. So it has to name a letter that had come when the reply was sent, such as the matter's first.
-- **If a copy is paired with a reply, does it stop serving a matter that doesn't have that reply?** Assumed: no, since a paired reply "also goes wherever it goes today". It takes an `unpair` to stop that.
+- **If a copy is paired with a reply, does it still end a wait in a matter that it fits, but that doesn't have that reply?** Assumed: no, by rules 5 and 12, unless it cites a reply there. It still goes to that matter, and is shown as settling nothing.
 - **Does pairing a copy with a letter overrule the logged reply that the copy cites?** Assumed: no, by rules 5 and 12. If that reply isn't in the matter, the copy settles nothing there, until it's paired with the answer's id.
 
 ## Decided
@@ -78,14 +78,14 @@ In rules 7 and 9, a `pair` decision counts as a reference.
 - A `pair`, an `unpair` or a `checked` covers every row with its id that's dated no later. A `pair` or an `unpair` is applied if it can be for any of them.
 - A `pair` and an `unpair` conflict if they're about one reply and one matter, whichever of its letters they name. A `join` conflicts with another, or with a `separate`, if they move the same letter. One that's overruled still gets its row if it couldn't have been applied.
 - A `pair` is for those who had written or forwarded when the reply was sent. If it was sent too early, the names are compared with the matter's letters up to the decision's date.
-- A `pair` doesn't take "Sen. Ortiz" for two senators, in its own matter or along with another that the reply reaches. The reply is then shown for checking.
+- A `pair` doesn't serve "Sen. Ortiz" as a forwarder if the reply would then serve two senators, in that matter or along with another. The reply is shown for checking.
 - A matter that a reply reaches only by a `pair` doesn't gain that reply's case number.
 - An `unpair` doesn't change whom a reply is about, or what its reference rules out.
-- A copy that's paired with a reply goes to each matter with that reply where its recipient is waiting, or else to the last of them. It's also a copy of the reply that it cites, unless that's a copy that doesn't say what it's of.
+- A copy that's paired with a reply goes to each matter with that reply where its recipient is waiting, or else to the last of them. It's also a copy of the reply that it cites, unless that's a copy that doesn't say what it's of. If it's paired with such a copy, it's judged as one.
 - If a copy's `with` is both a letter's id and a reply's, it means the letter, unless only the reply's can be applied, or that reply is in the letter's matter or in one that the copy reaches anyway.
 - Copies that were sent together are taken in order of id, so one is too early to be a copy of a later one.
-- Of two letters that came together, `join` moves the one that's filed second: the one that cites the other, then a reminder, then a forwarded copy, then the later id. Joining a letter to itself is "no such entry".
+- Of two letters that came together, `join` moves the one that's filed second: the one that cites the other, then a reminder, then a forwarded copy, then the id that sorts later. Joining a letter to itself is "no such entry".
 - A reminder that's separated is shown for checking, like any that fits nothing.
 - A `name` matches a whole name as it was logged, so "Lee, Ann" isn't "Ann Lee". It's in a log if a row of the report has it as a name, or has its words in a subject.
-- In a subject, the old name stands for each writer who is the same person as the new one or, if there's none, whom the new one fits. It's left out of a subject where theirs would be.
+- In a subject, the old name stands for each writer who is the same person as the new one or, if there's none, whom the new one fits. It's left out of a subject where theirs would be, and is otherwise compared as it's written.
 - The `with` of a `checked` is compared with the Person that's shown, ignoring case.
