@@ -76,13 +76,6 @@ fn Docket.close_matters(edit self, before: Moment?) {
 
   while @decisions.closings.get(@closings_made) is some(closing) {
     invariant @can_close() and @keeps(old self)
-    invariant every letter: Letter {
-      times_filed(@matters, letter) == times_filed(old @matters, letter)
-    }
-
-    invariant every moment: Moment {
-      if are_no_later_than(old @matters, moment) { are_no_later_than(@matters, moment) }
-    }
 
     if before is some(moment) and closing.date >= moment { break }
     matter = @directory.matter_of(closing.letter) else panic("it came before its closing")
@@ -213,7 +206,6 @@ fn Docket.file_reply(edit self, reply: Reply) {
   decided = as_copy else reply
   for at, (recipient, miss) in route.unplaced {
     invariant @logged == old @logged and @matters == old @matters
-    invariant every doubt in old @doubts { @doubts.has(doubt) }
     invariant every each in route.unplaced[..at] { is_listed(@doubts, reply, each.0) }
 
     match miss {
@@ -226,20 +218,12 @@ fn Docket.file_reply(edit self, reply: Reply) {
   }
 
   for matter, reached in route.reached {
-    invariant @logged == old @logged and @matters.size == old @matters.size
     invariant every at in 0..@matters.size {
       if _rest.has(at) {
         @matters[at] == (old @matters)[at]
       } else {
         follows(route, at, reply, (old @matters)[at], @matters[at])
       }
-    }
-
-    invariant every doubt in old @doubts { @doubts.has(doubt) }
-    invariant every each in route.unplaced { is_listed(@doubts, reply, each.0) }
-
-    invariant every letter: Letter {
-      times_filed(@matters, letter) == times_filed(old @matters, letter)
     }
 
     invariant every moment: Moment {
@@ -250,7 +234,6 @@ fn Docket.file_reply(edit self, reply: Reply) {
     spec before = @matters[matter]
     prove are_recipients(reached, (old @matters)[matter], cited)
     prove before.entries == (old @matters)[matter].entries
-    prove are_recipients(reached, before, cited)
     (_, unclear) = @matters[matter].split_recipients(decided, reached)
     has_settled = @matters[matter].add_reply(decided, reached)
     proof reply_keeps_replies_sent(before, @matters[matter], cited, reached, @logged, @decisions)
@@ -276,9 +259,8 @@ fn Docket.file_replies(edit self, replies: [Reply]) {
     if are_no_later_than(old @matters, moment) { are_no_later_than(@matters, moment) }
   }
 
-  for at, reply in replies {
+  for reply in replies {
     invariant @can_close() and @keeps(old self)
-    invariant every done in replies[..at] { @accounts_for(@decisions.backed(done)) }
 
     spec before = self
     @close_matters(before: reply.mailing.sent)

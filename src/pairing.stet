@@ -154,8 +154,6 @@ pub fn Directory.decided_route(
 
   usual = Set.of(route.reached.keys())
   for recipient in reply.to + reply.cc {
-    invariant is_sound(route, matters, with_pairs(reply, pairings))
-
     paired = ruling.paired.get(recipient) else continue
     standing = paired.difference(ruling.unpaired).keys()
     route.add_paired(standing, matters, proof_only(with_pairs(reply, pairings)), recipient)
@@ -194,7 +192,6 @@ fn Route.add_paired(
   if own.is_empty() and forwarded.is_empty() { return }
   @unplaced.retain(each => each.0 != recipient)
   add_writer(edit @reached, own, matters, reply, recipient)
-  spec as_writer = @reached
   if not forwarded.is_empty() and takes_for_several(@reached, forwarded, matters, recipient) {
     @unplaced.push((recipient, :several_people(forwarded)))
   } else {
@@ -202,7 +199,6 @@ fn Route.add_paired(
   }
 
   proof still_reaches(old @reached, @reached, matters, reply)
-  proof still_reaches(as_writer, @reached, matters, reply)
 }
 
 fn add_writer(
