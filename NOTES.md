@@ -3,13 +3,12 @@
 ## Open questions
 Where SPEC.md and the ticket are silent, the program errs toward "still waiting".
 
-- **Can an `unpair` be refused for its names or its date?** Assumed: yes, by the same tests as a `pair`. So it has to name a letter that had come when the reply was sent, such as the matter's first.
-- **If a copy is paired with a reply, does it still end a wait in a matter that it fits, but that doesn't have that reply?** Assumed: no, by rules 5 and 12, unless it cites a reply there. It still goes to that matter, and is shown as settling nothing.
-- **Does pairing a copy with a letter overrule the logged reply that the copy cites?** Assumed: no, by rules 5 and 12. If that reply isn't in the matter, the copy settles nothing there, until it's paired with the answer's id.
+- **Does an urgent letter put off a deadline that's already sooner than its own?** The ticket says that its deadline "becomes the matter's". Assumed: no, by rules 3 and 13, whatever kind of letter it is. The sooner deadline stays, even if it has passed, and the question is still marked. A question that an urgent reminder adds has the matter's deadline too, if that's sooner.
+- **When is a question due that an ordinary reminder adds after an urgent letter?** Assumed: on the matter's deadline, like any that a reminder adds. That's now the urgent one, though the question isn't marked.
 
 ## Decided
 - The two logs are CSV files, with the columns that README.md gives.
-- The office's rules come from a file. Without one, an answer is due in 20 working days, or 10 if a legislator forwarded the letter, and a copy in 5.
+- The office's rules come from a file. Without one, an answer is due in 20 working days, or 10 if a legislator forwarded the letter, or 3 if it's urgent, and a copy in 5.
 - A reply answers a letter that arrived on the same day, unless both logs give times and the letter's is later.
 - Whoever sends a reminder or a forwarded copy after the answer is owed a copy of that answer.
 - Of the questions that a letter lists one by one, a form answers only those that it names.
@@ -19,6 +18,9 @@ Where SPEC.md and the ticket are silent, the program errs toward "still waiting"
 - An answer to a legislator that names no known constituent may be paired by its subject, if just one forwarded matter fits.
 - A short subject covers a longer one.
 - A reply's subject keeps a name that's fuller than any in the matter. So "Ann Park: road closure" answers the "Park closure" of someone who was logged only as "Mrs Park" or "A. Park".
+- An `unpair` is refused for its names or its date by the same tests as a `pair`. So it has to name a letter that had come when the reply was sent, such as the matter's first.
+- A copy that's paired with a reply ends no wait in a matter that it fits but that doesn't have that reply, unless it cites a reply there. It still goes to that matter, and is shown as settling nothing.
+- Pairing a copy with a letter doesn't overrule the logged reply that the copy cites. If that reply isn't in the matter, the copy settles nothing there, until it's paired with the answer's id.
 
 ## Rules that must always hold
 1. A reply never answers a letter that arrived after it was sent.
@@ -33,6 +35,8 @@ Where SPEC.md and the ticket are silent, the program errs toward "still waiting"
 10. A copy that doesn't say what it's a copy of never ends one person's wait for two different answers in a matter.
 11. No `close` or `checked` ever hides mail that's dated after it.
 12. No decision lets a reply answer a letter that came after it, or lets an acknowledgment, or a copy of one, close a matter.
+13. An urgent letter's questions are never due later than `urgent_days` allows.
+14. Marking a letter urgent never changes who is owed what, but only by when, and how it's marked.
 
 In rules 7 and 9, a `pair` decision counts as a reference.
 
@@ -53,7 +57,8 @@ In rules 7 and 9, a `pair` decision counts as a reference.
 - Other things being equal, a reminder with no subject joins its writer's one unanswered matter, or their only matter. One with a subject needs a matter on that subject. One that fits nothing opens a matter, counted from its own arrival, and is shown for checking.
 - A plain letter that comes after its matter was fully answered opens a new one, unless it cites one of that matter's letters.
 - A new question in a plain letter has its own deadline. One in a reminder has the matter's, even if that has passed.
-- A forwarded copy brings the matter's deadlines forward if its own is sooner.
+- A forwarded copy or an urgent letter brings the matter's deadlines forward if its own is sooner.
+- An urgent letter marks the questions that are unanswered when it's filed, and those that it adds. Letters that came together are filed in the order that's given for `join` below.
 - A legislator is owed each answer in a matter that they forwarded, even to a question that's asked later, or else those to the questions that their letter lists. If only the legislator was answered, the writer is owed the copy.
 - A copy that cites a logged reply reaches only the matters that have that reply, and covers no question that the reply didn't. So a copy of an acknowledgment, or of a reply that wasn't paired, ends nobody's wait, and is shown for checking.
 - A copy that cites no logged reply and lists no questions ends a person's wait only if, when it's sent, they're owed a copy of just one answer in that matter. A letter's id, a case number or its own id doesn't say which answer. Rows that share an id are one answer.
