@@ -5,7 +5,7 @@ import time { Date, TimeOfDay }
 import unicode
 import ./decisions { Action, Decision, Renaming }
 import ./mail { Letter, Mailing, Reference, Reply, ReplyKind, Wording }
-import ./office { Office }
+import ./office { Duty, Office }
 import ./person { Person }
 import ./topic { Topic }
 import ./words
@@ -107,13 +107,24 @@ fn read_is_reminder(row: csv.Reader) -> Bool {
   }
 }
 
-// A letter's own deadline counts from its arrival, and is the shorter one if it was forwarded.
-pub spec fn has_own_deadline(letter: Letter, office: Office) -> Bool {
-  if letter.forwarder is none {
-    office.is_deadline(:answer, letter.received, letter.due)
-  } else {
-    office.is_deadline(:forwarded_answer, letter.received, letter.due)
+fn read_is_urgent(row: csv.Reader) -> Bool {
+  mark = cell(row, "urgent")
+  match mark.lower_ascii() {
+    "yes" => true
+    "no" | "" => false
+    else => fail bad_row(row, "'urgent' should be yes, no or blank, not '{mark}'")
   }
+}
+
+// A letter's own deadline counts from its arrival, and is the shorter one if it was forwarded. An
+// urgent letter's is the sooner of that and the urgent one.
+pub spec fn has_own_deadline(letter: Letter, office: Office) -> Bool {
+  (came, due) = (letter.received, letter.due)
+  usual: Duty = if letter.forwarder is none { :answer } else { :forwarded_answer }
+  if not letter.is_urgent { return office.is_deadline(usual, came, due) }
+  office.is_in_time(usual, came, due)
+    and office.is_in_time(:urgent_answer, came, due)
+    and (office.is_deadline(usual, came, due) or office.is_deadline(:urgent_answer, came, due))
 }
 
 fn read_letter(row: csv.Reader, office: Office) -> Letter {
@@ -125,12 +136,9 @@ fn read_letter(row: csv.Reader, office: Office) -> Letter {
   forwarders = read_people(row, "via")
   if forwarders.size > 1 { fail bad_row(row, "'via' should name one person at most") }
 
-  due = office.deadline(
-    if forwarders.is_empty() { :answer } else { :forwarded_answer },
-    received,
-  ) catch e {
-    fail bad_row(row, "{e}")
-  }
+  is_urgent = read_is_urgent(row)
+  duty = office.duty_to_answer(is_forwarded: not forwarders.is_empty(), is_urgent: is_urgent)
+  due = office.deadline(duty, received) catch e { fail bad_row(row, "{e}") }
 
   Letter {
     id: required_cell(row, "id"),
@@ -142,6 +150,7 @@ fn read_letter(row: csv.Reader, office: Office) -> Letter {
     questions: listed(row, "questions").map(text => wording(text, office)),
     reference: read_reference(row),
     is_reminder: read_is_reminder(row),
+    is_urgent,
   }
 }
 

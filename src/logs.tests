@@ -31,6 +31,29 @@ test "the kind of a letter overrides its subject" {
   expect not found[0].is_reminder and found[1].is_reminder
 }
 
+test "only a yes in its column makes a letter urgent" {
+  header = "id,received,from,subject,urgent\nL1,2027-01-04,Al,Urgent: tax"
+  expect letters("{header},{each("yes", "YES", " Yes ")}")[0].is_urgent
+  expect not letters("{header},{each("no", "No", "", " ")}")[0].is_urgent
+  expect not letters("id,received,from,subject\nL1,2027-01-04,Al,Urgent")[0].is_urgent
+  mark = each("very", "y", "true", "n/a", "-")
+  expect letters("{header},{mark}") fails BadRow { line: 2, .. }
+}
+
+test "an urgent letter has the urgent days, or its usual ones if they're fewer" {
+  (rules, via, due) = each(
+    (`{}`, "", "2027-01-07"),
+    (`{}`, "Sen. Ortiz", "2027-01-07"),
+    (`{"answer_days": 2}`, "", "2027-01-06"),
+    (`{"answer_days": 2}`, "Sen. Ortiz", "2027-01-07"),
+    (`{"forwarded_days": 2}`, "", "2027-01-07"),
+    (`{"forwarded_days": 2}`, "Sen. Ortiz", "2027-01-06"),
+    (`{"urgent_days": 1000000000}`, "", "2027-02-01"),
+  )
+  log = "id,received,from,via,subject,urgent\nL1,2027-01-04,Al,{via},Tax,yes"
+  expect "{Date.from_day_number(read_letters(log, Office.parse(rules))[0].due)}" == due
+}
+
 test "a reply lists its recipients, each with an address" {
   found = replies(
     "id,sent,kind,to,subject,reference\nR1,2027-01-05,Form,Ann Lee <4 Elm St>; Bo Ray,Tax,N/A"

@@ -22,6 +22,7 @@ pub data Letter {
   questions: List<Wording>,
   reference: Reference?,
   is_reminder: Bool,
+  is_urgent: Bool,
 }
 
 // Replies that left together are taken in this order, so that a copy follows its answer.

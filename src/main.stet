@@ -12,7 +12,7 @@ import ./report { Table }
 
 // Pairs incoming letters with outgoing replies, and lists who is still waiting.
 data Options {
-  // CSV with id, received, from, subject [address, via, questions, kind, reference]
+  // CSV with id, received, from, subject [address, via, questions, kind, reference, urgent]
   letters: cli.File,
   replies: cli.File,     // CSV with id, sent, kind, to, subject [address, cc, answers, reference]
   rules: cli.File?,      // the office's deadlines, working days and holidays, in JSON

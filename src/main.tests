@@ -641,3 +641,33 @@ test "a name is replaced in both logs, and its address stays" with scenarios {
       """
   })
 }
+
+// Returns what the command does with letters that have the column `urgent`.
+fn urgent_report(
+  letters: [Str],
+  as_of: Str,
+  replies: [Str] = [],
+  rules: Str = `{}`,
+  more: Str = "",
+) -> CommandResult {
+  write_file("in", "id,received,from,via,subject,questions,urgent\n{letters.join("\n")}")
+  write_file("out", "id,sent,kind,to,cc,subject,answers\n{replies.join("\n")}")
+  write_file("rules", rules)
+  report_on(as_of, more)
+}
+
+test "an unknown mark of urgency, or no urgent days, stops the run" with scenarios {
+  with_example(() => {
+    expect urgent_report(
+      ["L1,2027-01-04,Ann Lee,,Pension delay,,no", "L2,2027-01-05,Bo Ray,,Heating cut off,,very"],
+      "2027-01-12",
+    ) == refusal("in:3: 'urgent' should be yes, no or blank, not 'very'")
+    result = urgent_report(
+      ["L1,2027-01-04,Ann Lee,,Pension delay,,yes"],
+      "2027-01-12",
+      rules: `{"urgent_days": 0}`,
+    )
+    expect result.exit_code == 2 and result.stdout.is_empty()
+    expect result.stderr.starts_with(`awaiting: rules: "urgent_days": `)
+  })
+}

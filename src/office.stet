@@ -11,6 +11,7 @@ type Workdays = List<Weekday> where not it.is_empty(), "needs at least one day"
 data Rules {
   answer_days: WorkingDays = 20,
   forwarded_days: WorkingDays = 10,
+  urgent_days: WorkingDays = 3,
   copy_days: WorkingDays = 5,
   workdays: Workdays = [:monday, :tuesday, :wednesday, :thursday, :friday],
   holidays: List<Date> = [],
@@ -27,7 +28,7 @@ pub type Office { rules: Rules, pub readonly calendar: Calendar, pub readonly sy
     @calendar.holidays.has(day) == any date in @rules.holidays { date.day_number() == day }
   }
 
-pub type Duty = answer | forwarded_answer | send_copy
+pub type Duty = answer | forwarded_answer | urgent_answer | send_copy
 
 pub data NoDeadline { start: Date }
 
@@ -54,8 +55,15 @@ fn Office.days_for(self, duty: Duty) -> WorkingDays {
   match duty {
     :answer => @rules.answer_days
     :forwarded_answer => @rules.forwarded_days
+    :urgent_answer => @rules.urgent_days
     :send_copy => @rules.copy_days
   }
+}
+
+// An urgent letter keeps its usual days if they're fewer.
+pub fn Office.duty_to_answer(self, is_forwarded: Bool, is_urgent: Bool) -> Duty {
+  usual: Duty = if is_forwarded { :forwarded_answer } else { :answer }
+  if is_urgent and @days_for(:urgent_answer) < @days_for(usual) { :urgent_answer } else { usual }
 }
 
 // With a cutoff, what comes while the office is closed counts as coming on its next working day.
@@ -75,6 +83,8 @@ pub spec fn Office.allowance(self, duty: Duty, start: Moment) -> Int {
     @rules.answer_days
   } else if duty == :forwarded_answer {
     @rules.forwarded_days
+  } else if duty == :urgent_answer {
+    @rules.urgent_days
   } else {
     @rules.copy_days
   }

@@ -6,6 +6,7 @@ fn due(rules: Str, duty: Duty, start: Str) -> Text {
 test "each duty has its own number of working days" {
   expect due(`{}`, :answer, "2027-01-04T09:00") == "2027-02-01"
   expect due(`{}`, :forwarded_answer, "2027-01-04T09:00") == "2027-01-18"
+  expect due(`{}`, :urgent_answer, "2027-01-04T09:00") == "2027-01-07"
   expect due(`{}`, :send_copy, "2027-01-04T23:00") == "2027-01-11"
 }
 
