@@ -35,7 +35,7 @@ pub type Entry { pub readonly letter: Letter, pub readonly waits: List<Wait> }
   }
 
 pub type Matter {
-  pub readonly due: DayNumber,  // the first letter's deadline, or a forwarded copy's earlier one
+  pub readonly due: DayNumber,  // its first letter's, or a forwarded or urgent one's if sooner
   pub readonly entries: List<Entry> = [],
   pub readonly questions: List<Question> = [],
   pub readonly replies: List<Mailing> = [],
@@ -79,11 +79,15 @@ spec fn has_wait(waits: [Wait], party: Party, question: Int) -> Bool {
   any wait in waits { wait.party == party and wait.question == question }
 }
 
-// It's some letter's own deadline. A reminder's counts only if it came first, or from a legislator.
+// It's some letter's own deadline. A reminder's counts only if it came first, came from a
+// legislator or is urgent.
 pub spec fn is_set_by_a_letter(due: DayNumber, entries: [Entry]) -> Bool {
   any at, entry in entries {
     entry.letter.due == due
-      and (at == 0 or not entry.letter.is_reminder or entry.letter.forwarder is not none)
+      and (at == 0
+        or not entry.letter.is_reminder
+        or entry.letter.forwarder is not none
+        or entry.letter.is_urgent)
   }
 }
 
@@ -272,7 +276,7 @@ spec fn is_awaited(wording: Wording, party: Party, waits: [Wait], questions: [Qu
 }
 
 spec fn brought_forward(due: DayNumber, letter: Letter) -> Int {
-  if letter.forwarder is none { due } else { min(due, letter.due) }
+  if letter.forwarder is none and not letter.is_urgent { due } else { min(due, letter.due) }
 }
 
 pub fn Matter.add_letter(edit self, letter: Letter) {
@@ -291,7 +295,7 @@ pub fn Matter.add_letter(edit self, letter: Letter) {
     every at in old @questions.size..@questions.size { @questions[at].due <= old @due }
   }
 
-  // Only a forwarded letter moves a deadline, and no letter changes an answer.
+  // Only a forwarded or an urgent letter moves a deadline, and no letter changes an answer.
   claim @due == brought_forward(old @due, letter) and @replies == old @replies
   claim every at, question in old @questions {
     @questions[at].due == brought_forward(question.due, letter)
@@ -329,8 +333,8 @@ pub fn Matter.add_letter(edit self, letter: Letter) {
   if is_subject { fresh.push(letter.subject) }
   added = waits_for(@audience(sender_of(letter)), @questions.size, @questions.size + fresh.size)
 
-  // A legislator's shorter deadline covers what's still unanswered.
-  if letter.forwarder is not none {
+  // A legislator's or an urgent letter's shorter deadline covers what's still unanswered.
+  if letter.forwarder is not none or letter.is_urgent {
     @due = min(@due, letter.due)
     for edit question in @questions { question.due = min(question.due, letter.due) }
   }

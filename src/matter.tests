@@ -40,6 +40,35 @@ test "a forwarded copy can bring a deadline forward, but not put it off" {
   expect matter.deadlines() == due
 }
 
+test "so can an urgent letter of any kind, for questions that it doesn't list too" {
+  var matter = Matter(letter("L1,04,Al,Tax,,Why?; When?"))
+  kind = each("Tax,", "Reminder,", "Tax,Sen. Ortiz")
+  (day, due) = each(("11", "2027-01-14"), ("29", "2027-02-01"))
+  matter.add_letter(letter("L2,{day},Al,{kind},Why?,,yes"))
+  expect matter.deadlines() == "{due} {due}"
+}
+
+test "a second urgent letter doesn't put off the first one's deadline" {
+  var matter = Matter(letter("L1,04,Al,Tax,,,,yes"))
+  matter.add_letter(letter("L2,06,Al,{each("Tax", "Reminder")},,,,yes"))
+  expect matter.deadlines() == "2027-01-07"
+}
+
+test "in a matter that's late, an urgent reminder gains no time for a new question" {
+  var matter = Matter(letter("L1,04,Al,Tax,Sen. Ortiz"))
+  (subject, due) = each(("Reminder", "2027-01-18"), ("Tax", "2027-01-28"))
+  matter.add_letter(letter("L2,25,Al,{subject},,Why?,,yes"))
+  expect matter.deadlines() == "2027-01-18 {due}"
+}
+
+test "after an urgent letter, a reminder's question has its deadline, but a new letter's doesn't" {
+  var matter = Matter(letter("L1,04,Al,Tax"))
+  matter.add_letter(letter("L2,05,Al,Tax,,,,yes"))
+  matter.add_letter(letter("L3,06,Al,Reminder,,Why?"))
+  matter.add_letter(letter("L4,07,Al,Tax,,When?"))
+  expect matter.deadlines() == "2027-01-08 2027-01-08 2027-02-04"
+}
+
 test "a matter stays open until the writer and the legislator both have the answer" {
   forwarded = letter("L1,04,Al,Tax,Sen. Ortiz")
   senator = Party.forwarder(forwarded.forwarder else panic("it was forwarded"))

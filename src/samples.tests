@@ -17,7 +17,7 @@ fn as_csv(header: Str, rows: [Str]) -> Text {
 }
 
 pub fn letters(rows: [Str]) -> List<Letter> {
-  header = "id,received,from,subject,via,questions,reference"
+  header = "id,received,from,subject,via,questions,reference,urgent"
   logs.read_letters(as_csv(header, rows), Office.standard())
 }
 
