@@ -671,3 +671,166 @@ test "an unknown mark of urgency, or no urgent days, stops the run" with scenari
     expect result.stderr.starts_with(`awaiting: rules: "urgent_days": `)
   })
 }
+
+test "urgent letters are due first, and are marked" with scenarios {
+  with_example(() => {
+    result = urgent_report(
+      [
+        "L1,2027-01-04,Ann Lee,,Pension delay,,no",
+        "L2,2027-01-05,Di Okafor,,Urgent: parking permit,,",
+        "L3,2027-01-06,Bo Ray,,Heating cut off,,yes",
+        "L4,2027-01-07,Cy Diaz,Sen. Ortiz,Eviction,,YES",
+      ],
+      "2027-01-12",
+      replies: ["A1,2027-01-07,ack,Bo Ray,,Heating cut off,"],
+    )
+    expect result.exit_code == 0 and result.stdout == """
+      Answers and copies owed on 2027-01-12: 4
+      Due         Working days  Matter  Owed to    Address  What
+      2027-01-11  1 late        L3      Bo Ray              urgent answer: Heating cut off
+      2027-01-12  due today     L4      Cy Diaz             urgent answer: Eviction
+      2027-02-01  14 left       L1      Ann Lee             answer: Pension delay
+      2027-02-02  15 left       L2      Di Okafor           answer: Urgent: parking permit
+
+      Entries to check: none
+
+      """
+  })
+}
+
+test "urgent days are counted with the cutoff and the holidays" with scenarios {
+  with_example(() => {
+    result = urgent_report(
+      [
+        "L1,2027-01-07 16:00,Ann Lee,,Pension delay,,yes",
+        "L2,2027-01-07 17:30,Bo Ray,,Heating cut off,,yes",
+      ],
+      "2027-01-08",
+      rules: `{"urgent_days": 2, "cutoff": "17:00", "holidays": ["2027-01-11"]}`,
+    )
+    expect result.exit_code == 0 and result.stdout == """
+      Answers and copies owed on 2027-01-08: 2
+      Due         Working days  Matter  Owed to  Address  What
+      2027-01-12  1 left        L1      Ann Lee           urgent answer: Pension delay
+      2027-01-13  2 left        L2      Bo Ray            urgent answer: Heating cut off
+
+      Entries to check: none
+
+      """
+  })
+}
+
+test "an urgent letter keeps its usual days if they're fewer" with scenarios {
+  with_example(() => {
+    result = urgent_report(
+      [
+        "L1,2027-01-04,Ann Lee,,Pension delay,,yes",
+        "L2,2027-01-04,Bo Ray,Sen. Ortiz,Heating cut off,,yes",
+      ],
+      "2027-01-05",
+      rules: `{"urgent_days": 5, "forwarded_days": 2}`,
+    )
+    expect result.exit_code == 0 and result.stdout == """
+      Answers and copies owed on 2027-01-05: 2
+      Due         Working days  Matter  Owed to  Address  What
+      2027-01-06  1 left        L2      Bo Ray            urgent answer: Heating cut off
+      2027-01-11  4 left        L1      Ann Lee           urgent answer: Pension delay
+
+      Entries to check: none
+
+      """
+  })
+}
+
+test "an urgent reminder covers every open question, but not a later one" with scenarios {
+  with_example(() => {
+    result = urgent_report(
+      [
+        "L1,2027-01-04,Ann Lee,,Pension delay,Why stopped?; When paid?; Who decided?,",
+        "L2,2027-01-11,Ann Lee,,Reminder: pension delay,When paid?; Any advance?,yes",
+        "L3,2027-01-12,Ann Lee,,Pension delay,Which tax code?,",
+      ],
+      "2027-01-12",
+      replies: ["R1,2027-01-06,answer,Ann Lee,,Pension delay,Why stopped?"],
+    )
+    expect result.exit_code == 0 and result.stdout == """
+      Answers and copies owed on 2027-01-12: 4
+      Due         Working days  Matter  Owed to  Address  What
+      2027-01-14  2 left        L1      Ann Lee           urgent answer: When paid?
+      2027-01-14  2 left        L1      Ann Lee           urgent answer: Who decided?
+      2027-01-14  2 left        L1      Ann Lee           urgent answer: Any advance?
+      2027-02-09  20 left       L1      Ann Lee           answer: Which tax code?
+
+      Entries to check: none
+
+      """
+  })
+}
+
+test "an urgent second letter or forwarded copy hurries answers, but not copies" with scenarios {
+  with_example(() => {
+    result = urgent_report(
+      [
+        "L1,2027-01-04,Ann Lee,,Pension delay,,",
+        "L2,2027-01-04,Bo Ray,,Heating cut off,,",
+        "L3,2027-01-05,Cy Diaz,,Eviction,,",
+        "L4,2027-01-08,Bo Ray,,Heating cut off,,yes",
+        "L5,2027-01-11,Ann Lee,Sen. Ortiz,Pension delay,,yes",
+        "L6,2027-01-11,Cy Diaz,Rep. Hale,Eviction,,yes",
+      ],
+      "2027-01-12",
+      replies: ["R1,2027-01-06,answer,Ann Lee,,Pension delay,"],
+    )
+    expect result.exit_code == 0 and result.stdout == """
+      Answers and copies owed on 2027-01-12: 3
+      Due         Working days  Matter  Owed to     Address  What
+      2027-01-13  1 left        L2      Bo Ray               urgent answer: Heating cut off
+      2027-01-14  2 left        L3      Cy Diaz              urgent answer: Eviction
+      2027-01-18  4 left        L1      Sen. Ortiz           copy of R1, about Ann Lee
+
+      Entries to check: none
+
+      """
+  })
+}
+
+test "urgency follows a letter that's joined or separated" with scenarios {
+  with_example(() => {
+    write_file(
+      "decided",
+      "date,decision,entry,with,note\n2027-01-12,join,L3,L1,\n2027-01-12,separate,L4,,\n",
+    )
+    result = urgent_report(
+      [
+        "L1,2027-01-04,Ann Lee,,Pension delay,,",
+        "L2,2027-01-05,Bo Ray,,Heating cut off,,",
+        "L3,2027-01-08,Ann Lee,,No money for rent,,yes",
+        "L4,2027-01-11,Bo Ray,,Heating cut off,,yes",
+      ],
+      "2027-01-12",
+      more: "--decisions decided",
+    )
+    expect result.exit_code == 0 and result.stdout == """
+      Answers and copies owed on 2027-01-12: 3
+      Due         Working days  Matter  Owed to  Address  What
+      2027-01-13  1 left        L1      Ann Lee           urgent answer: Pension delay
+      2027-01-14  2 left        L4      Bo Ray            urgent answer: Heating cut off
+      2027-02-02  15 left       L2      Bo Ray            answer: Heating cut off
+
+      Entries to check: none
+
+      """
+  })
+}
+
+test "an urgent letter undoes a closing, and is marked though it has no subject" with scenarios {
+  with_example(() => {
+    write_file("decided", "date,decision,entry,note\n2027-01-05,close,L1,withdrawn\n")
+    result = urgent_report(
+      ["L1,2027-01-04,Al,,,,", "L2,2027-01-11,Al,,Reminder,,yes"],
+      "2027-01-12",
+      more: "--decisions decided --show waiting --csv",
+    )
+    expect result.stdout.lines()[1..] == ["2027-01-14,2 left,L1,Al,,urgent answer: (no subject)"]
+  })
+}

@@ -18,6 +18,7 @@ pub type Question {
   is_subject: Bool,  // Its letter listed no questions, so the subject stands for them.
   pub readonly asked: Moment,
   pub readonly due: DayNumber,
+  pub readonly is_urgent: Bool,  // An urgent letter asked it, or has joined its matter since.
   pub readonly answer: Mailing? = none,
 }
   claim if @answer is some(reply) { reply.sent >= @asked and reply.kind != :acknowledgment }
@@ -336,7 +337,10 @@ pub fn Matter.add_letter(edit self, letter: Letter) {
   // A legislator's or an urgent letter's shorter deadline covers what's still unanswered.
   if letter.forwarder is not none or letter.is_urgent {
     @due = min(@due, letter.due)
-    for edit question in @questions { question.due = min(question.due, letter.due) }
+    for edit question in @questions {
+      question.due = min(question.due, letter.due)
+      question.is_urgent = question.is_urgent or letter.is_urgent
+    }
   }
 
   due = if letter.is_reminder { @due } else { letter.due }
@@ -345,6 +349,7 @@ pub fn Matter.add_letter(edit self, letter: Letter) {
     is_subject,
     asked: letter.received,
     due,
+    is_urgent: letter.is_urgent,
   }))
 
   prove every at, wording in fresh {

@@ -6,6 +6,8 @@ fn Matter.answers(self) -> Text {
 
 fn Matter.deadlines(self) -> Text { @questions.map(question => date(question.due)).join(" ") }
 
+fn Matter.marks(self) -> List<Bool> { @questions.map(question => question.is_urgent) }
+
 fn Matter.send(edit self, row: Str, party: Party = :writer) -> Bool {
   sent = reply(row)
   @add_reply(sent, [Recipient { person: sent.to[0], party }])
@@ -45,7 +47,7 @@ test "so can an urgent letter of any kind, for questions that it doesn't list to
   kind = each("Tax,", "Reminder,", "Tax,Sen. Ortiz")
   (day, due) = each(("11", "2027-01-14"), ("29", "2027-02-01"))
   matter.add_letter(letter("L2,{day},Al,{kind},Why?,,yes"))
-  expect matter.deadlines() == "{due} {due}"
+  expect matter.deadlines() == "{due} {due}" and matter.marks() == [true, true]
 }
 
 test "a second urgent letter doesn't put off the first one's deadline" {
@@ -58,7 +60,7 @@ test "in a matter that's late, an urgent reminder gains no time for a new questi
   var matter = Matter(letter("L1,04,Al,Tax,Sen. Ortiz"))
   (subject, due) = each(("Reminder", "2027-01-18"), ("Tax", "2027-01-28"))
   matter.add_letter(letter("L2,25,Al,{subject},,Why?,,yes"))
-  expect matter.deadlines() == "2027-01-18 {due}"
+  expect matter.deadlines() == "2027-01-18 {due}" and matter.marks() == [true, true]
 }
 
 test "after an urgent letter, a reminder's question has its deadline, but a new letter's doesn't" {
@@ -67,6 +69,7 @@ test "after an urgent letter, a reminder's question has its deadline, but a new 
   matter.add_letter(letter("L3,06,Al,Reminder,,Why?"))
   matter.add_letter(letter("L4,07,Al,Tax,,When?"))
   expect matter.deadlines() == "2027-01-08 2027-01-08 2027-02-04"
+  expect matter.marks() == [true, false, false]
 }
 
 test "a matter stays open until the writer and the legislator both have the answer" {

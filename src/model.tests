@@ -35,7 +35,7 @@ fn listed_by_program(steps: [Step]) -> List<Text> {
   var lines = List<Text>()
   for matter in docket.matters {
     for debt in owed.answers(matter) + owed.copies(matter, Office.standard()) {
-      item = if debt.item is :answer(_) {
+      item = if debt.item is :answer(_, _) {
         "answer"
       } else if debt.party == :writer {
         "copy"

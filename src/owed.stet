@@ -6,7 +6,7 @@ import ./office { Office, deadline_is_last_day_in_time, earlier_is_due_first }
 
 part proofs/owed
 
-pub type Item = answer(question: Text) | copy_of(answer: Mailing)
+pub type Item = answer(question: Text, is_urgent: Bool) | copy_of(answer: Mailing)
 pub data Debt { party: Party, item: Item, due: DayNumber }
 
 pub fn answers(matter: Matter) -> List<Debt> {
@@ -14,7 +14,7 @@ pub fn answers(matter: Matter) -> List<Debt> {
   claim every question in matter.questions {
     question.answer is not none or result.has(Debt {
       party: :writer,
-      item: :answer(question.wording.text),
+      item: :answer(question.wording.text, question.is_urgent),
       due: question.due,
     })
   }
@@ -22,7 +22,7 @@ pub fn answers(matter: Matter) -> List<Debt> {
   open = matter.questions.filter(question => question.answer is none)
   open.map(question => Debt {
     party: :writer,
-    item: :answer(question.wording.text),
+    item: :answer(question.wording.text, question.is_urgent),
     due: question.due,
   })
 }
@@ -173,17 +173,23 @@ pub fn letter_keeps_copies(matter: Matter, letter: Letter, office: Office) -> Pr
 spec fn is_complete(debts: [Debt], matter: Matter, office: Office) -> Bool {
   if matter.closing is not none { return true }
   (every question in matter.questions {
-    question.answer is not none
-      or debts.has(Debt { party: :writer, item: :answer(question.wording.text), due: question.due })
+    question.answer is not none or debts.has(Debt {
+      party: :writer,
+      item: :answer(question.wording.text, question.is_urgent),
+      due: question.due,
+    })
   }) and every entry in matter.entries { lists_all(debts, entry.waits, entry, matter, office) }
 }
 
 // Whether the matter really owes this.
 spec fn is_owed(debt: Debt, matter: Matter, office: Office) -> Bool {
   if matter.closing is not none { return false }
-  if debt.item is :answer(text) {
+  if debt.item is :answer(text, is_urgent) {
     debt.party == :writer and any question in matter.questions {
-      question.answer is none and question.wording.text == text and question.due == debt.due
+      question.answer is none
+        and question.wording.text == text
+        and question.is_urgent == is_urgent
+        and question.due == debt.due
     }
   } else {
     any entry in matter.entries { comes_from(debt, entry, matter, office) }

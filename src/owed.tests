@@ -4,7 +4,7 @@ import ./samples
 fn describe(debt: Debt) -> Text {
   person: Text = if debt.party is :forwarder(forwarder) { forwarder.name } else { "writer" }
   item: Text = match debt.item {
-    :answer(question) => question
+    :answer(question, _) => question
     :copy_of(answer) => answer.id
   }
 

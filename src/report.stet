@@ -43,7 +43,9 @@ spec fn shows(row: Row, matter: Matter, debt: Debt) -> Bool {
     and row[2] == first.id
     and row[3] == (if debt.party is :forwarder(person) { person.name } else { first.writer.name })
     and match debt.item {
-      :answer(question) => question.is_empty() or row[5] == "answer: " + question
+      :answer(question, is_urgent) => row[5]
+        == (if is_urgent { "urgent answer: " } else { "answer: " })
+          + (if question.is_empty() { "(no subject)" } else { question[..] })
       :copy_of(answer) => row[5] == "copy of " + answer.id
         or ("copy of " + answer.id + ", about ").is_prefix_of(row[5])
     }
@@ -61,7 +63,10 @@ fn debt_row(matter: Matter, debt: Debt, calendar: Calendar, today: Date) -> Row 
   }
 
   item: Text = match debt.item {
-    :answer(question) => "answer: {if question.is_empty() { "(no subject)" } else { question }}"
+    :answer(question, is_urgent) => {
+      label = if is_urgent { "urgent answer" } else { "answer" }
+      "{label}: {if question.is_empty() { "(no subject)" } else { question }}"
+    }
     :copy_of(answer) if debt.party == :writer => "copy of {answer.id}"
     :copy_of(answer) => "copy of {answer.id}, about {writer.name}"
   }
