@@ -65,7 +65,7 @@ data Sent {
   is_vague: Bool = false,
 }
 
-data Question { text: Text, is_subject: Bool, due: Int, answer: Sent? = none }
+data Question { text: Text, is_subject: Bool, due: Int, is_urgent: Bool, answer: Sent? = none }
 
 // A wait that hasn't ended. With no legislator, it's the writer's.
 data Wait { legislator: Who?, question: Int, since: Incoming }
@@ -113,6 +113,15 @@ fn Matter.add_letter(edit self, filed: Filed, due: Int) {
     for edit question in @questions { question.due = min(question.due, due) }
   }
 
+  if letter.is_urgent {
+    if due < @due { @due = due }
+    for edit question in @questions {
+      if question.answer is not none { continue }
+      question.is_urgent = true
+      if due < question.due { question.due = due }
+    }
+  }
+
   listed = letter.questions.items()
   via: Who? = letter.via.map(who => who)
   var chased = List<Text>()
@@ -136,7 +145,12 @@ fn Matter.add_letter(edit self, filed: Filed, due: Int) {
       }
     }
 
-    @questions.push(Question { text, is_subject, due: if letter.is_reminder { @due } else { due } })
+    @questions.push(Question {
+      text,
+      is_subject,
+      due: if letter.is_reminder { @due } else { due },
+      is_urgent: letter.is_urgent,
+    })
   }
 }
 
@@ -297,7 +311,8 @@ fn Clerk.letter_fit(self, at: Int, filed: Filed) -> Fit {
 
 fn Clerk.file_letter(edit self, filed: Filed) {
   letter = filed.letter
-  due = due_day(letter.day, letter.hour == :evening, if letter.via is none { 6 } else { 3 })
+  days = if letter.via is not none { 3 } else if letter.is_urgent { 4 } else { 6 }
+  due = due_day(letter.day, letter.hour == :evening, days)
   var choice = choose(@positions().map(at => @letter_fit(at, filed)))
   for each in copy @decided {
     if each.order is :separate(row) and drawn.letter_id(row) == filed.id {
@@ -664,7 +679,8 @@ fn Matter.debts(self) -> List<Text> {
   for question in @questions {
     text: Text = if question.text.is_empty() { "(no subject)" } else { question.text }
     if question.answer is none {
-      debts.push((question.due, "{name}|{address}|answer: {text}"))
+      mark = if question.is_urgent { "urgent " } else { "" }
+      debts.push((question.due, "{name}|{address}|{mark}answer: {text}"))
     }
   }
 
@@ -858,7 +874,13 @@ test "writing again takes nobody off the list, and puts off no deadline" {
     mail.letters.push(Incoming { ..mail.letters[0], day: 13, is_reminder: seed % 2 == 0 })
     after = owed_lines(mail)
     for (due, debt) in before {
-      expect after.any(((new_due, same)) => same == debt and new_due <= due)
+      marked = if mail.letters[0].is_urgent {
+        debt.replace("|answer", "|urgent answer")
+      } else {
+        debt
+      }
+
+      expect after.any(((new_due, same)) => (same == debt or same == marked) and new_due <= due)
     }
   }
 }

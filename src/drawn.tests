@@ -50,6 +50,7 @@ pub data Incoming {
   questions: Questions,
   is_reminder: Bool,
   cites: Cited,
+  is_urgent: Bool = false,
 }
 
 pub data Outgoing {
@@ -67,7 +68,7 @@ pub data Outgoing {
 
 pub data Mail { letters: List<Incoming>, replies: List<Outgoing> }
 
-pub const rules = `{"answer_days": 6, "forwarded_days": 3, "copy_days": 2, "holidays": ["2027-01-12"], "cutoff": "17:00"}`
+pub const rules = `{"answer_days": 6, "forwarded_days": 3, "urgent_days": 4, "copy_days": 2, "holidays": ["2027-01-12"], "cutoff": "17:00"}`
 
 pub fn letter_id(row: Int) -> Text { "L{row.zero_pad(3)}" }
 pub fn reply_id(row: Int) -> Text { "R{row.zero_pad(3)}" }
@@ -89,12 +90,12 @@ pub fn Questions.items(self) -> List<Text> {
 fn entry(who: Who) -> Text { "{who.logged} <{who.address}>" }
 
 pub fn Mail.letters_csv(self) -> Text {
-  var text = "id,received,from,via,subject,questions,kind,reference\n"
+  var text = "id,received,from,via,subject,questions,kind,reference,urgent\n"
   for row, each in @letters {
     text.add("{letter_id(row)},2027-01-{each.day.zero_pad(2)}{each.hour.logged},")
     text.add("{entry(each.from)},{each.via?.logged else ""},{each.subject.logged},")
     text.add("{each.questions.logged},{if each.is_reminder { "reminder" } else { "letter" }},")
-    text.add("{each.cites.logged()}\n")
+    text.add("{each.cites.logged()},{if each.is_urgent { "yes" } else { "" }}\n")
   }
 
   text
@@ -163,6 +164,7 @@ pub fn busy_mail(seed: u64, size: Int) -> Mail {
     })
   }
 
+  for edit letter in mail.letters { letter.is_urgent = rng.chance(0.15) }
   mail
 }
 
