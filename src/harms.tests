@@ -475,3 +475,53 @@ test "leaving out the decisions that weren't applied, or that only hide doubts, 
     expect report.doubts(docket).as_text().count("not applied") == docket.refusals.size
   })
 }
+
+fn with_urgency(mail: Mail, row: Int, is_urgent: Bool) -> Mail {
+  var letters = copy mail.letters
+  letters[row].is_urgent = is_urgent
+  Mail { ..mail, letters }
+}
+
+test "marking a letter urgent only brings its own matter's answers forward, and marks them" {
+  office = Office.parse(drawn.rules)
+  for_decided_mail((mail, decided) => {
+    for row in 0..mail.letters.size {
+      before = docket_of(with_urgency(mail, row, false), decided)
+      after = docket_of(with_urgency(mail, row, true), decided)
+      expect report.matters(after).as_csv() == report.matters(before).as_csv()
+      expect report.doubts(after).as_csv() == report.doubts(before).as_csv()
+      for at, matter in after.matters {
+        expect matter.closing == before.matters[at].closing
+        expect owed.copies(matter, office) == owed.copies(before.matters[at], office)
+        (plain, hurried) = (owed.answers(before.matters[at]), owed.answers(matter))
+        if not matter.entries.any(entry => entry.letter.id == drawn.letter_id(row)) {
+          expect hurried == plain
+        }
+
+        expect hurried.size == plain.size
+        for each, debt in plain {
+          :answer(question, was_urgent) = debt.item else panic("it's an answer")
+          expect hurried[each].item is :answer(same, is_urgent)
+            and same == question
+            and (is_urgent or not was_urgent)
+          expect hurried[each].party == debt.party and hurried[each].due <= debt.due
+        }
+      }
+    }
+  })
+}
+
+test "whatever came before, an urgent letter leaves no answer in its matter unmarked or due later" {
+  for_decided_mail((mail, decided) => {
+    // It misses Wednesday's cutoff, so its four days end on the next Wednesday.
+    last = Incoming { ..mail.letters[0], day: 13, hour: :evening, is_urgent: true }
+    docket = docket_of(Mail { ..mail, letters: mail.letters + [last] }, decided)
+    id = drawn.letter_id(mail.letters.size)
+    matter = docket.matters.first_where(
+      matter => matter.entries.any(entry => entry.letter.id == id)
+    ) else panic("it was filed")
+    for debt in owed.answers(matter) {
+      expect debt.item is :answer(_, true) and samples.date(debt.due) <= "2027-01-20"
+    }
+  })
+}

@@ -37,15 +37,17 @@ for person in range(PEOPLE):
     if story == "campaign":
         subject = "Wolves"
         campaigners.append(f"{name} <{address}>")
-    letters.append([f"L{person}", date(day), name, address, subject, ""])
+    urgent = "yes" if person % 3 == 0 else "no"
+    letters.append([f"L{person}", date(day), name, address, subject, "", ""])
     if story in ("answered", "forwarded"):
         replies.append([f"R{person}", date(day + 9), "answer", name, f"Re: {subject}"])
     if story == "acknowledged":
         replies.append([f"R{person}", date(day + 1), "ack", name, subject])
-        letters.append([f"M{person}", date(day + 30), name, "", "Reminder", ""])
-        expected.append((f"L{person}", name, f"answer: {subject}"))
+        letters.append([f"M{person}", date(day + 30), name, "", "Reminder", "", urgent])
+        mark = "urgent " if urgent == "yes" else ""
+        expected.append((f"L{person}", name, f"{mark}answer: {subject}"))
     if story == "forwarded":
-        letters.append([f"M{person}", date(day + 3), name, "", subject, senator])
+        letters.append([f"M{person}", date(day + 3), name, "", subject, senator, urgent])
         expected.append((f"L{person}", senator, f"copy of R{person}, about {name}"))
     if story == "answered" and person % 40 == 0:
         # This senator has forwarded others' letters on the subject, but nothing of this person's.
@@ -54,11 +56,11 @@ for person in range(PEOPLE):
 for number in range(47):
     # The copies that each senator is sent fit their own letter, but are about constituents.
     senator = f"Sen. {word(number)}"
-    letters.append([f"O{number}", date(0), senator, "", "Pension delays", ""])
+    letters.append([f"O{number}", date(0), senator, "", "Pension delays", "", ""])
     expected.append((f"O{number}", senator, "answer: Pension delays"))
 replies.append(["F1", date(310), "form", "; ".join(campaigners), "Wolves"])
 
-save("letters", [["id", "received", "from", "address", "subject", "via"]] + letters)
+save("letters", [["id", "received", "from", "address", "subject", "via", "urgent"]] + letters)
 save("replies", [["id", "sent", "kind", "to", "subject"]] + replies)
 
 owed = [(row["Matter"], row["Owed to"], row["What"]) for row in show("waiting")]
