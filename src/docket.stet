@@ -1,7 +1,7 @@
 // Goes through the mail in order of time, as a clerk would, and sorts it into matters.
 import ./decisions { Decisions, Pairing, Refusal }
 import ./mail { Letter, Mailing, Reference, Reply }
-import ./matching { Choice, Directory, Route, are_recipients }
+import ./matching { Choice, Directory, Route, are_recipients, letter_keeps_described }
 import ./matter { Entry, Matter, Party, Recipient, Unclear, ends_only_for, parties_in }
 import ./person { Person }
 import ./topic { Synonyms }
@@ -133,6 +133,14 @@ fn Docket.file_letter(edit self, letter: Letter) {
       @matters[matter].add_letter(letter)
       proof letter_keeps_replies_sent(before, @matters[matter], @logged)
       proof letter_keeps_one_writer(before, @matters[matter], @decisions)
+      proof letter_keeps_described(
+        old @directory,
+        @directory,
+        old @matters,
+        @matters,
+        matter,
+        letter,
+      )
       return
     }
     :missed(:tie(matters) | :several_people(matters)) =>
@@ -143,6 +151,14 @@ fn Docket.file_letter(edit self, letter: Letter) {
 
   @directory.add_letter(@matters.size, letter)
   @matters.push(Matter(letter))
+  proof letter_keeps_described(
+    old @directory,
+    @directory,
+    old @matters,
+    @matters,
+    old @matters.size,
+    letter,
+  )
 }
 
 fn Docket.doubt_reply(

@@ -77,11 +77,46 @@ pub spec fn Directory.describes(self, matters: [Matter]) -> Bool {
     and every at, matter in matters { are_writers_of(@profiles[at].writer, matter) }
 }
 
+// Whether it's `before` with one more spelling of this matter's writer, and the matter may be new.
+pub spec fn Directory.adds_writer(self, before: Directory, matter: Int, writer: Person) -> Bool {
+  @profiles.size == max(before.profiles.size, matter + 1) and every at, profile in @profiles {
+    every spelling: Person {
+      profile.writer.has(spelling)
+        == ((at == matter and spelling == writer)
+          or (at < before.profiles.size and before.profiles[at].writer.has(spelling)))
+    }
+  }
+}
+
 spec fn are_writers_of(spellings: [Person], matter: Matter) -> Bool {
   (every entry in matter.entries { spellings.has(entry.letter.writer) })
     and every spelling in spellings {
       any entry in matter.entries { entry.letter.writer == spelling }
     }
+}
+
+pub proof fn letter_keeps_described(
+  before: Directory,
+  after: Directory,
+  had: [Matter],
+  has: [Matter],
+  matter: Int,
+  letter: Letter,
+) {
+  require before.describes(had), after.adds_writer(before, matter, letter.writer)
+  require 0 <= matter <= had.size, has.size == max(had.size, matter + 1)
+  require every at, each in had { at == matter or has[at].entries == each.entries }
+  require if matter < had.size {
+    has[matter].entries.size == had[matter].entries.size + 1
+      and has[matter].entries[..had[matter].entries.size] == had[matter].entries
+  } else {
+    has[matter].entries.size == 1
+  }
+
+  require has[matter].entries[has[matter].entries.size - 1].letter == letter
+  claim after.describes(has)
+
+  prove are_writers_of(after.profiles[matter].writer, has[matter]) by { cases matter < had.size }
 }
 
 pub type Choice = one(Int) | missed(Miss)
@@ -221,6 +256,8 @@ fn Directory.overlap_of(self, edit heading: Heading, matter: Int) -> Overlap {
 
 // Records that a letter joined a matter, or opened the next one.
 pub fn Directory.add_letter(edit self, matter: Int, letter: Letter) {
+  claim @adds_writer(old self, matter, letter.writer)
+
   is_first = matter == @profiles.size
   if is_first {
     @profiles.push(Profile {

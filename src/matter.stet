@@ -56,6 +56,10 @@ pub type Matter {
     every entry in @entries { entry.letter.received <= closed.date }
   }
 
+  claim every question in @questions {
+    any entry in @entries { entry.letter.received == question.asked }
+  }
+
   claim @entries.is_empty() or is_set_by_a_letter(@due, @entries)
   claim every question in @questions { is_set_by_a_letter(question.due, @entries) }
 
@@ -75,6 +79,26 @@ pub type Matter {
   claim every at in 0..@questions.size {
     any entry in @entries { has_wait(entry.waits, :writer, at) }
   }
+
+  // An urgent letter's questions, and all that were asked before it came, are marked and due by its
+  // deadline. No question is marked unless an urgent letter came with it or after it.
+  claim every entry in @entries {
+    every at, question in @questions {
+      if entry.letter.is_urgent and is_raised_by(entry, at, question) {
+        question.is_urgent and question.due <= entry.letter.due
+      }
+    }
+  }
+
+  claim every question in @questions {
+    not question.is_urgent or any entry in @entries {
+      entry.letter.is_urgent and question.asked <= entry.letter.received
+    }
+  }
+
+spec fn is_raised_by(entry: Entry, at: Int, question: Question) -> Bool {
+  question.asked < entry.letter.received or any wait in entry.waits { wait.question == at }
+}
 
 spec fn has_wait(waits: [Wait], party: Party, question: Int) -> Bool {
   any wait in waits { wait.party == party and wait.question == question }
@@ -300,6 +324,7 @@ pub fn Matter.add_letter(edit self, letter: Letter) {
   claim @due == brought_forward(old @due, letter) and @replies == old @replies
   claim every at, question in old @questions {
     @questions[at].due == brought_forward(question.due, letter)
+      and @questions[at].is_urgent == (question.is_urgent or letter.is_urgent)
       and @questions[at].wording == question.wording
       and @questions[at].answer == question.answer
   }
@@ -307,6 +332,7 @@ pub fn Matter.add_letter(edit self, letter: Letter) {
   claim every question in @questions[old @questions.size..] {
     question.answer is none
       and question.asked == letter.received
+      and question.is_urgent == letter.is_urgent
       and question.due == if letter.is_reminder { @due } else { letter.due }
   }
 
