@@ -221,7 +221,6 @@ fn Docket.file_reply(edit self, reply: Reply) {
 
   decided = as_copy else reply
   for at, (recipient, miss) in route.unplaced {
-    invariant @logged == old @logged and @matters == old @matters
     invariant every each in route.unplaced[..at] { is_listed(@doubts, reply, each.0) }
 
     match miss {
@@ -240,10 +239,6 @@ fn Docket.file_reply(edit self, reply: Reply) {
       } else {
         follows(route, at, reply, (old @matters)[at], @matters[at])
       }
-    }
-
-    invariant every moment: Moment {
-      if are_no_later_than(old @matters, moment) { are_no_later_than(@matters, moment) }
     }
 
     @directory.add_reply(matter, reply, route.only_paired.has(matter))

@@ -116,7 +116,7 @@ pub proof fn letter_keeps_described(
   require has[matter].entries[has[matter].entries.size - 1].letter == letter
   claim after.describes(has)
 
-  prove are_writers_of(after.profiles[matter].writer, has[matter]) by { cases matter < had.size }
+  prove are_writers_of(after.profiles[matter].writer, has[matter])
 }
 
 pub type Choice = one(Int) | missed(Miss)
