@@ -34,6 +34,7 @@ Both are UTF-8 CSV with a header row. Columns in **bold** are required, and thos
 | questions | A list. Without it, the subject is the question. |
 | kind | `letter` or `reminder`. If it's blank, a subject that begins like "Reminder", "Second request" or "Follow-up" marks a reminder. |
 | reference | The id of an earlier letter or reply, or a case number |
+| urgent | `yes`, `no` or blank, ignoring case. See [Urgent letters](#urgent-letters). |
 
 | Replies | |
 |-|-|
@@ -42,6 +43,13 @@ Both are UTF-8 CSV with a header row. Columns in **bold** are required, and thos
 | **to**, address, cc | `to` and `cc` are lists. `address` is for a `to` of one person. |
 | answers | For a partial answer or a form, the list of questions that it answers |
 | reference | The id of a letter or of the reply that it's a copy of, or a case number |
+
+## Urgent letters
+A letter with `yes` under `urgent` is due in `urgent_days`, or in its usual days if they're fewer. The word "urgent" in a subject marks nothing.
+
+- When it joins a matter, in any way, its deadline becomes that of the matter, of every unanswered question there and of any that it adds. But a deadline that's already sooner stays, and a reminder's new question still has the matter's.
+- Until they're answered, those questions read "urgent answer: " in the table of what's owed, as do those of an urgent letter that opens a matter. One that a later, ordinary letter adds isn't marked.
+- Copies keep their deadlines and their wording, and letters are grouped and replies paired as usual.
 
 ## A clerk's decisions
 This file is read like the logs. Its columns are **date**, **decision**, **entry**, with and note.
@@ -58,7 +66,7 @@ This file is read like the logs. Its columns are **date**, **decision**, **entry
 | join | a letter | a letter | The later one joins the earlier one's matter. |
 | separate | a letter | | It opens its own matter. |
 | name | a name | a name | Both logs are read with the second for the first, ignoring case. In a subject, either names that person. |
-| close | a letter | | Nothing is owed in its matter, for the reason in `note`, which is required. A later letter that joins the matter undoes this, and the old deadlines stand. |
+| close | a letter | | Nothing is owed in its matter, for the reason in `note`, which is required. A later letter that joins the matter undoes this, and the old deadlines stand, unless it brings them forward. |
 | checked | a letter or a reply | a person, or blank for all | Its doubts are hidden. Nothing that's owed changes. |
 
 - Except for `name`, a decision covers only rows that are dated no later than itself. Where two conflict, the later date wins, and then the later line.
@@ -71,6 +79,7 @@ This file is read like the logs. Its columns are **date**, **decision**, **entry
 |-|-|-|
 | answer_days | 20 | Working days to answer. Day 1 is the first one after the letter came. |
 | forwarded_days | 10 | The same, for a letter that a legislator forwarded |
+| urgent_days | 3 | The same, for an urgent letter, unless its usual days are fewer |
 | copy_days | 5 | Working days to send a copy, from the answer or from the letter, whichever is later |
 | workdays, holidays | Monday to Friday, none | |
 | cutoff | none | What happens after this time, or on a day off, counts from the next working day. A row with no time is taken to be before it. |
@@ -103,20 +112,22 @@ The proofs start from the letters and replies as they were read and renamed, and
 | Rule | Proved | Only tested |
 |-|-|-|
 | 1, 2, 12 | No question is answered, and nobody's wait is ended, by an acknowledgment or by a reply that was sent before their letter came. Unless a clerk closed it, a matter is closed only if each of its letters has had a real reply since it came. | That a copy settles nothing that the replies it cites or is paired with didn't, so that a copy of an acknowledgment settles nothing at all |
-| 3 | No letter or reply puts off a question's deadline, and no letter puts off a copy's or takes it off the list. A question's deadline is that of a letter in its matter, and a reminder's is used only if it came first or from a legislator. | Recognizing a reminder, and finding its matter |
+| 3 | No letter or reply puts off a question's deadline, and no letter puts off a copy's or takes it off the list. A question's deadline is that of a letter in its matter, and a reminder's is used only if it came first, came from a legislator or is urgent. | Recognizing a reminder, and finding its matter |
 | 4 | Every letter is in exactly one matter. It joins one only if its writer is taken for the writer of an earlier letter there, and their name contradicts none of them. A `join` counts as a reference there. | That it joins the right one of that writer's matters, or the one that was decided |
 | 5 | A wait is ended only by a logged reply with that writer or legislator on its `to` or `cc` line, and a matter has no reply that went to none of its people. The writer waits for every question, and a letter's sender for each that it lists. A full answer ends the waits of those it's paired for. A `pair` counts as a reference in telling who they are. | Whether two entries are one person, except that they never are if their surnames end in different words, or their written-out first names differ. That one recipient isn't taken for two legislators. Matching subjects and references, and leaving a name out of a subject. Which questions a partial answer, a form or a copy covers, and which a reminder or a forwarded copy waits for. |
-| 5 | The table of what's owed has every matter's unanswered questions, and everyone who is waiting for an answer that exists, except in a matter that a `close` decision has closed. It has nothing else, and the most urgent comes first. Each row has the right date, matter, name and question or answer. | That a `close` goes to its own letter's matter. That each is listed just once, a row's address and days late or left, and the "about" in a legislator's row |
-| 6 | Each letter's deadline is the working day that the rules give: counted from its arrival, with the days for a direct or a forwarded letter, and one more if it missed the cutoff. A copy's is counted likewise, from the answer or the earliest waiting letter, whichever is later. | Reading the rules file and the dates, the time that's assumed for a row with none, and the default rules |
+| 5 | The table of what's owed has every matter's unanswered questions, and everyone who is waiting for an answer that exists, except in a matter that a `close` decision has closed. It has nothing else, and the most urgent comes first. Each row has the right date, matter, name and question or answer, and says "urgent" just if its question is marked. | That a `close` goes to its own letter's matter. That each is listed just once, a row's address and days late or left, and the "about" in a legislator's row |
+| 6 | Each letter's deadline is the working day that the rules give: counted from its arrival, with the days for a direct or a forwarded letter, or the urgent days if it's urgent and they're fewer, and one more if it missed the cutoff. A copy's is counted likewise, from the answer or the earliest waiting letter, whichever is later. | Reading the rules file and the dates, the time that's assumed for a row with none, and the default rules |
 | 7 | Given the constituents that a reply is about, it reaches nobody else's matter through a legislator, unless that matter has the reply's reference. If that's a letter's id, only that letter's matter has it or, for a copy, one with a reply of the same id. That's before a `pair` adds its matter. A matter that it doesn't reach is left as it was. | Finding whom a reply is about and passing that on, which references a matter has, and which matters a `pair` adds |
 | 8 | For each person on a reply's `to` line, it's paired for them in a matter that they wrote or forwarded, or else it has a doubt under their name, which is a row among the entries to check unless it's `checked`. That holds even if it's paired for someone else. A copy that may be of several answers counts as paired here. | The doubt's wording, the matters that it names, doubts about the `cc` line, and the row for such a copy |
 | 9 | Given the legislators' own matters that a reply fits, and which of them name a constituent that it's about, it reaches none of the rest, unless that matter has its reference. That too is before a `pair` adds its matter. | Finding those matters, whom the reply is about and whom a subject names, and passing that on. That it's then paired as if there were no such letter, or else listed. |
 | 10 | A copy that lists no questions, cites no reply that's in the matter, and isn't made a copy of any by a `pair`, ends each recipient's waits there for one answer at most. Rows that share an id count as one answer. | Which of a matter's people and spellings a recipient is taken for. That it does end the wait of someone who is owed just one. A copy of such a copy, and a later row of one that cites its own id. |
 | 11 | A matter that's closed by a decision has no letter that's dated after it. A doubt is hidden only if its id has a `checked` that's dated no earlier than the doubt. | That a doubt has its row's date, and that a `checked` is filed under its own entry and hides only its own person's doubts |
+| 13 | An urgent letter's own deadline is within `urgent_days`. Until it's answered, each question that the letter lists or adds, or that was asked in its matter before it came, is marked and is due by that deadline, whatever comes later. A question is marked only if an urgent letter asked it, or joined its matter afterward. | Reading the column, and finding the letter's matter |
+| 14 | A copy's deadline and wording are those of rules 5 and 6, urgent or not. | That marking a letter changes no matter, pairing, doubt or copy, and puts off no deadline |
 
 Also only tested: reading the logs and the decisions, that each decision has its effect, which of two wins, which can't be applied and why, replacing names, `--as-of`, `--show matters`, and laying a table out as text or CSV. Checked at run time: that the rules file has a workday and allows at least one day for each duty, and that positions in lists are in range.
 
-- src/clerk.tests is a second, plain version of the rules, with listed questions, references, namesakes, replies to legislators, a cutoff and a holiday. Its three tables are compared with the program's on over 6,000 drawn pairs of logs, and on 4,000 more with decisions. A `name` is checked by misspelling drawn logs, which must then make no difference. It's told what each name and subject means, so spellings, filler words, synonyms and names in letters' subjects have their own tests.
+- src/clerk.tests is a second, plain version of the rules, with listed questions, references, namesakes, replies to legislators, urgent letters, a cutoff and a holiday. Its three tables are compared with the program's on over 6,000 drawn pairs of logs, and on 4,000 more with decisions. A `name` is checked by misspelling drawn logs, which must then make no difference. It's told what each name and subject means, so spellings, filler words, synonyms and names in letters' subjects have their own tests.
 - src/harms.tests checks drawn mail and decisions for what must never happen, without asking that second version, which may share a mistake with the program.
 - src/model.tests follows one person's mail on one subject, and src/legislators.tests checks drawn replies against whom they're really about.
-- test/large.py runs 120,000 letters through the built program, with and without 14,000 decisions.
+- test/large.py runs 120,000 letters, some of them urgent, through the built program, with and without 14,000 decisions.
