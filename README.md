@@ -107,25 +107,34 @@ The other limits are:
 - Time grows with the square of the mail that nothing tells apart. 8,000 rows of one form to one legislator, with no constituent's name, take about 20 seconds.
 
 ## What's proved, and what's tested
-The proofs start from the letters and replies as they were read and renamed, and end at the rows of a table. They say that a match is safe, and not that it's made: a program that paired nothing and listed every reply for checking would pass them. The numbers are those of the rules in [NOTES.md](NOTES.md). They hold whatever is decided, except where a row says otherwise.
+The proofs say that no letter is lost, that nobody leaves the list without a real reply unless a clerk closes their matter, and that deadlines are counted rightly. **They don't say that a reply is paired with the right letter.** A program that paired nothing and listed every reply for checking would pass them, and so would one that ignored subjects.
+
+Every rule below relies on these jobs, which are only tested. [REVIEWS.md](REVIEWS.md) records cases where the first three went wrong.
+
+- Telling whether two entries are one person. All that's proved is that they never are if their surnames end in different words, or their written-out first names differ.
+- Telling whom a reply is about, and whom a subject names.
+- Matching subjects, questions and references, and so choosing which of a writer's matters a letter or a reply belongs to.
+- Reading the logs, the rules and the decisions, including the `urgent` column, what marks a reminder, the time that's assumed for a row with none, and the default rules.
+- Applying decisions: that each has its effect, in the right matter, which of two wins, and which can't be applied and why.
+
+The numbers are those of the rules in [NOTES.md](NOTES.md). The rules hold whatever a clerk decides, except where a row says otherwise. A "wait" is a writer's or a legislator's wait to be sent the answer to one question.
 
 | Rule | Proved | Only tested |
 |-|-|-|
-| 1, 2, 12 | No question is answered, and nobody's wait is ended, by an acknowledgment or by a reply that was sent before their letter came. Unless a clerk closed it, a matter is closed only if each of its letters has had a real reply since it came. | That a copy settles nothing that the replies it cites or is paired with didn't, so that a copy of an acknowledgment settles nothing at all |
-| 3 | No letter or reply puts off a question's deadline, and no letter puts off a copy's or takes it off the list. A question's deadline is that of a letter in its matter, and a reminder's is used only if it came first, came from a legislator or is urgent. | Recognizing a reminder, and finding its matter |
-| 4 | Every letter is in exactly one matter. It joins one only if its writer is taken for the writer of an earlier letter there, and their name contradicts none of them. A `join` counts as a reference there. | That it joins the right one of that writer's matters, or the one that was decided |
-| 5 | A wait is ended only by a logged reply with that writer or legislator on its `to` or `cc` line, and a matter has no reply that went to none of its people. The writer waits for every question, and a letter's sender for each that it lists. A full answer ends the waits of those it's paired for. A `pair` counts as a reference in telling who they are. | Whether two entries are one person, except that they never are if their surnames end in different words, or their written-out first names differ. That one recipient isn't taken for two legislators. Matching subjects and references, and leaving a name out of a subject. Which questions a partial answer, a form or a copy covers, and which a reminder or a forwarded copy waits for. |
-| 5 | The table of what's owed has every matter's unanswered questions, and everyone who is waiting for an answer that exists, except in a matter that a `close` decision has closed. It has nothing else, and the most urgent comes first. Each row has the right date, matter, name and question or answer, and says "urgent" just if its question is marked. | That a `close` goes to its own letter's matter. That each is listed just once, a row's address and days late or left, and the "about" in a legislator's row |
-| 6 | Each letter's deadline is the working day that the rules give: counted from its arrival, with the days for a direct or a forwarded letter, or the urgent days if it's urgent and they're fewer, and one more if it missed the cutoff. A copy's is counted likewise, from the answer or the earliest waiting letter, whichever is later. | Reading the rules file and the dates, the time that's assumed for a row with none, and the default rules |
-| 7 | Given the constituents that a reply is about, it reaches nobody else's matter through a legislator, unless that matter has the reply's reference. If that's a letter's id, only that letter's matter has it or, for a copy, one with a reply of the same id. That's before a `pair` adds its matter. A matter that it doesn't reach is left as it was. | Finding whom a reply is about and passing that on, which references a matter has, and which matters a `pair` adds |
-| 8 | For each person on a reply's `to` line, it's paired for them in a matter that they wrote or forwarded, or else it has a doubt under their name, which is a row among the entries to check unless it's `checked`. That holds even if it's paired for someone else. A copy that may be of several answers counts as paired here. | The doubt's wording, the matters that it names, doubts about the `cc` line, and the row for such a copy |
-| 9 | Given the legislators' own matters that a reply fits, and which of them name a constituent that it's about, it reaches none of the rest, unless that matter has its reference. That too is before a `pair` adds its matter. | Finding those matters, whom the reply is about and whom a subject names, and passing that on. That it's then paired as if there were no such letter, or else listed. |
-| 10 | A copy that lists no questions, cites no reply that's in the matter, and isn't made a copy of any by a `pair`, ends each recipient's waits there for one answer at most. Rows that share an id count as one answer. | Which of a matter's people and spellings a recipient is taken for. That it does end the wait of someone who is owed just one. A copy of such a copy, and a later row of one that cites its own id. |
-| 11 | A matter that's closed by a decision has no letter that's dated after it. A doubt is hidden only if its id has a `checked` that's dated no earlier than the doubt. | That a doubt has its row's date, and that a `checked` is filed under its own entry and hides only its own person's doubts |
-| 13 | An urgent letter's own deadline is within `urgent_days`. Until it's answered, each question that the letter lists or adds, or that was asked in its matter before it came, is marked and is due by that deadline, whatever comes later. A question is marked only if an urgent letter asked it, or joined its matter afterward. | Reading the column, and finding the letter's matter |
-| 14 | A copy's deadline and wording are those of rules 5 and 6, urgent or not. | That marking a letter changes no matter, pairing, doubt or copy, and puts off no deadline |
+| Real answers (1, 2, 12) | An acknowledgment answers no question and ends no wait. Nor does a reply that was sent before the letter came. Unless a clerk closed it, a matter is closed only if each of its letters has had a real reply since it came. | That a copy settles no more than its original did, so that a copy of an acknowledgment settles nothing |
+| No restarts (3) | No letter or reply puts off a question's deadline. No letter puts off a copy's, or takes it off the list. A question's deadline is that of a letter in its matter, and a reminder's is used only if it came first, came from a legislator or is urgent. | |
+| One matter (4) | Every letter is in exactly one matter. It joins one only if its writer is taken for the writer of an earlier letter there, and their name contradicts none of the others. | |
+| Who waits (5) | The writer waits for every question in the matter, and a letter's sender for each that it lists. A wait is ended only by a logged reply with that person on its `to` or `cc` line. A matter has no reply that went to none of its people. A full answer ends the waits of those it's paired for. | What a letter that lists no questions waits for. If it joins a matter, its own subject isn't always added as a question. Which questions a partial answer, a form or a copy covers. That one recipient isn't taken for two legislators. |
+| The list (5) | The table of what's owed has every unanswered question, and everyone who is waiting for an answer that exists, unless a clerk closed their matter. It has nothing else, and the earliest deadline comes first. Each row has the right date, matter, name and question or answer, and says "urgent" just if its question is marked. | That each is listed just once. A row's address, its days late or left, and the "about" in a legislator's row. |
+| Working days (6) | A letter's deadline is the working day that the rules give, counted from its arrival. It gets the days for a direct or a forwarded letter, or the urgent days if it's urgent and they're fewer, and one more if it missed the cutoff. A copy's is counted likewise, from the answer or the earliest waiting letter, whichever is later. | |
+| Other constituents (7) | Once a reply is found to be about certain constituents, it reaches nobody else's matter through a legislator, unless its reference points there. A letter's id points only to that letter's matter or, for a copy, to one with a reply of the same id. A matter that a reply doesn't reach is left as it was. | That the constituents who were found are the ones that this check is given. Which matters a `pair` adds afterward. |
+| No lost replies (8) | For each person on its `to` line, a reply is either paired in a matter that they wrote or forwarded, or listed under their name among the entries to check, until it's `checked`. A copy that may be of several answers counts as paired here. | That such a copy is listed. Doubts about the `cc` line. A doubt's wording, and the matters that it names. |
+| A legislator's own letter (9) | Once a matter is found to be a legislator's own, a reply about constituents reaches it only if a subject there names one of them, or the reply's reference points there. | Finding those matters, and giving them to this check. Which matters a `pair` adds afterward. That the reply is otherwise paired as if there were no such letter, or else listed. |
+| Unlabelled copies (10) | A copy ends each recipient's waits in a matter for one answer at most, unless it lists questions, cites a reply there or is paired with one by a clerk. Rows that share an id count as one answer. | That it does end the wait of someone who is owed just one. A copy of such a copy, and a later row of one that cites its own id. |
+| Later mail (11) | A matter that a clerk has closed has no letter that's dated after the decision. A doubt is hidden only if its id has a `checked` that's dated no earlier than the doubt. | That a doubt has its row's date, and that a `checked` for one person hides only their doubts |
+| Urgent letters (13, 14) | An urgent letter's deadline is within `urgent_days`, counted as in rule 6. The unanswered questions that it lists or adds, or that came earlier in its matter, are marked and due by then, whatever comes later. A question is marked only if an urgent letter asked it, or joined its matter afterward. A copy's deadline and wording don't depend on urgency. | Which of two letters that came together is the earlier, as on a day with no times logged. That marking a letter changes no matter, pairing, doubt or copy, and puts off no deadline. |
 
-Also only tested: reading the logs and the decisions, that each decision has its effect, which of two wins, which can't be applied and why, replacing names, `--as-of`, `--show matters`, and laying a table out as text or CSV. Checked at run time: that the rules file has a workday and allows at least one day for each duty, and that positions in lists are in range.
+Also only tested: `--as-of`, `--show matters`, and laying a table out as text or CSV. Checked at run time: that the rules file has a workday and allows at least one day for each duty, and that positions in lists are in range.
 
 - src/clerk.tests is a second, plain version of the rules, with listed questions, references, namesakes, replies to legislators, urgent letters, a cutoff and a holiday. Its three tables are compared with the program's on over 6,000 drawn pairs of logs, and on 4,000 more with decisions. A `name` is checked by misspelling drawn logs, which must then make no difference. It's told what each name and subject means, so spellings, filler words, synonyms and names in letters' subjects have their own tests.
 - src/harms.tests checks drawn mail and decisions for what must never happen, without asking that second version, which may share a mistake with the program.
