@@ -72,3 +72,115 @@ A deadline may mislead:
 - **"N/A" or "none" under `via` is a legislator.** The letter gets 10 days, and a copy is owed to "N/A".
 
 Speed: time also grows with the square of what one legislator forwards, even where references tell it apart. With an answer for each letter and a copy that cites it, 8,000 letters took 9 s, and 24,000 took 77 s on a busy machine.
+
+## 2027-01-09, a second review of the same code
+I looked where the first review didn't: references that several matters share, listed questions, repeated replies to a legislator, synonyms, `name` and `checked` decisions, names of groups and firms, and other scripts. I ran the built program on about 100 hand-made logs, on a log cut short at 230 places, on links, pipes and odd CSV, and on large logs of nine more shapes. Nothing panicked. I found eight bugs, none of which is listed above.
+
+### Bugs, worst first
+The first five take an unanswered question off the list, with "Entries to check: none". Run them with `--as-of 2027-01-08`, under these headers:
+
+    id,received,from,via,subject,questions,reference
+    id,sent,kind,to,cc,subject,answers,reference
+
+**1. A reminder on another subject is merged by an account number, and its complaint is lost.**
+
+    L1,2026-12-01,Ann Lee,,Parking permit,,AC-1
+    L2,2027-01-04,Ann Lee,,Reminder: heating cut off,,AC-1
+
+    R1,2027-01-06,answer,Ann Lee,,Parking permit,,
+
+- Right: L2 opens its own matter, is still owed an answer, and is shown for checking, as it is with no references. NOTES.md says that a case number "doesn't merge letters on different subjects", and that a reminder "with a subject needs a matter on that subject".
+- Got: nothing is owed.
+- It happens even if she has an open "Heating cut off" with no reference. A senator who forwards that reminder is then owed a copy of the parking answer, and not of the heating one.
+
+**2. An answer to a legislator on one subject answers the same constituent's other matter.**
+
+    L1,2026-12-01,Ann Lee,Sen. Ortiz,Parking permit,,AC-1
+    L2,2027-01-04,Ann Lee,Sen. Ortiz,Heating cut off,,AC-1
+
+    R1,2026-12-07,answer,Ann Lee,Sen. Ortiz,Parking permit,,AC-1
+    R2,2027-01-06,answer,Sen. Ortiz,,Ann Lee: parking permit,,AC-1
+
+- Right: L2 is still owed an answer by 2027-01-18, and R2 is shown for checking, as it is if R2 goes to Ann. The references are equal, so by NOTES.md either the subject wins or it's a tie.
+- Got: the heating letter counts as answered, and the office is told to send her a copy of R2.
+- Likewise, once the heating letter has been answered, a copy to the senator on "Ann Lee: parking permit" under AC-1 ends the senator's wait for the heating answer.
+
+**3. A partial answer that quotes one listed question closes another too.**
+
+    L1,2027-01-04,Ann Lee,,Buses,Is there a bus to York?; Is there a bus from York?,
+
+    R1,2027-01-06,answer,Ann Lee,,Buses,Is there a bus to York?,
+
+- Right: "Is there a bus from York?" is still owed. The clerk listed two questions, and named one word for word, which is README.md's own way to avoid a loose match.
+- Got: nothing is owed.
+- "When will I pay?" closes "When will you pay?" too. And if a second letter asks "Why was I charged on 2026-12-11?" after a first asked about 2026-11-12, the new question is never listed.
+
+**4. "Dr Lee" on a `cc` line is taken for Mrs Lee.**
+
+    L1,2027-01-04,Mrs Lee <4 Elm St>,,Noise,,
+    L2,2027-01-04,Bo Ray,,Noise,,
+
+    R1,2027-01-06,answer,Bo Ray,Dr Lee,Noise,,
+
+- Right: L1 is still owed an answer, and R1 is shown for checking, as with "Dr B. Lee". NOTES.md asks for the same first name or the same address, and warns that staff may share a surname.
+- Got: Bo's answer closes her letter, and nothing is owed.
+- Letters from "Rev. Lee" and "Dr Lee" become one person's too.
+
+**5. A digit in a name is taken for an initial, so two writers become one.**
+
+    L1,2027-01-04,Ward 1 Residents,,Noise,,
+    L2,2027-01-05,Ward 12 Residents,,Noise,,
+
+    R1,2027-01-06,answer,Ward 12 Residents,,Noise,,
+
+- Right: L1 is still owed an answer, as it is if it's from "Ward 2 Residents". They're different groups, and nothing was sent to the first.
+- Got: nothing is owed.
+- "Tenant, Flat 1" and "Tenant, Flat 12" are merged too.
+
+**6. Letters from firms take minutes.** Each firm writes one "Licence fee" letter from its own address, under its own name that ends in "Ltd". Five days later it's sent an answer that cites the letter's id.
+
+- Right: a second or two. README.md's limit is for "mail that nothing tells apart", and here the names, addresses and references all differ. With a different last word in each name, 60,000 letters took 1.4 s.
+- Got: 20,000 took 18 s, 40,000 took 85 s, and I stopped 60,000 after 150 s.
+
+**7. A group of synonyms has no effect if its first phrase comes later in an earlier group.** The rules are `{"synonyms": [["Wolf management plan", "Save the wolves"], ["Save the wolves", "Stop the cull"]]}`.
+
+    L1,2027-01-04,Ann Lee,,Stop the cull,,
+
+    F1,2027-01-06,form,Ann Lee,,Save the wolves,,
+
+- Right: nothing is owed, since the two phrases are in one group. That's what happens if the groups are swapped.
+- Got: L1 is still owed an answer, and F1 "fits no letter".
+- A second form for one slogan fails too, as with `["Hunting quota", "Save the wolves"]` for the second group.
+
+**8. One copy is listed twice, with two deadlines.**
+
+    L1,2027-01-04,Ann Lee,Sen. Ortiz,Pension,Why?; When?,
+
+    R1,2027-01-05,answer,Ann Lee,,Pension,Why?,
+    R1,2027-01-06,answer,Ann Lee,,Pension,When?,
+
+- Right: the senator is owed one copy of R1, as when both rows have one date. By NOTES.md, "rows that share an id are one answer".
+- Got: two rows that read "copy of R1, about Ann Lee", due on 2027-01-12 and 2027-01-13.
+
+### For the owner to decide
+I saw each of these. They follow the notes, or could be meant, but each takes someone off the list or hides a doubt.
+
+Through a legislator:
+
+- **A second answer that names nobody goes to whoever is still waiting.** Sen. Ortiz forwarded "Pension delay" for Ann and for Bo, and has had Ann's answer. Another answer to the senator on "Pension delay" answers Bo, with no doubt. It does so even if it has the id of Ann's answer. If a clerk pairs it with her letter, it still answers Bo, and the only doubt is under her name. A test asks for waiting to break such a tie, but NOTES.md says that it's a tie, and that pairing by subject needs "just one" matter that fits.
+- **A mail merge's id is a reference to everyone in it.** Ann and Bo were both sent the acknowledgment A1. An answer to Ann and the senator, on "Ann Lee: heating" and citing A1, answers the "Parking" that the senator forwarded for Bo.
+- **A councillor is never a constituent.** An answer to Cllr Bo Ray and Sen. Ortiz on "Bo Ray: pension delay" also answers Ann's forwarded "Pension delay", though Bo's letter is logged and he's named in full, as README.md advises.
+- **A constituent may pass for their legislator.** A form to "Mr Smith <4 Elm St>" answers a letter on its subject that came via "Mr Smith MP".
+- **Two `name` decisions don't chain.** After "Rob Ray" to "Bob Ray", and then "Bob Ray" to "Robert Ray", an answer to the senator on "Rob Ray: tax" names nobody, and answers Ann's "Tax".
+
+Elsewhere:
+
+- **A `cc` answers the person's own letter.** An answer to Ann on "Ann Lee: pension delay", with Bo on its `cc` line, closes Bo's "Pension delay".
+- **A new letter that cites an old answer takes its id for a case number.** Her "Heating" cites R1, the answer on her pension. A "Correction" that cites R1 then closes the heating letter, while its real answer, under a new case number, isn't paired.
+- **Numbers in a subject have no order.** An answer on "Flat 4, 2 Elm St" closes "Flat 2, 4 Elm St". Nor does a synonym's phrase, so "Blue badge" is found in "Blue car parked with no badge".
+- **"Follow-up care after hip operation" is a reminder** of a "Hip operation" that was answered in June, so it gets only a copy of that answer.
+- **Some stand-ins for a blank count.** "nil" under `reference` is a case number, so any answer to that writer with "nil" closes the letter. "n/a" under `questions` is listed in place of the subject.
+- **A comma between recipients makes one person.** A form to "Ann Lee, Bo Ray" closes Bo Lee's letter, and leaves theirs.
+- **A `close` ignores `with`.** Closing a letter "with" Sen. Ortiz, to waive the senator's copy, drops the writer's unanswered question too.
+- **If both logs number their rows alike,** `checked` for reply 5 also hides the doubt about letter 5.
+- **A stray quote can swallow rows.** If two rows have a ditto mark (`"`) in the last column, it's valid CSV, and the second letter is never listed.
