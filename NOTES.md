@@ -1,10 +1,7 @@
 # Notes
 
 ## Open questions
-Where SPEC.md and the ticket are silent, the program errs toward "still waiting".
-
-- **Does an urgent letter put off a deadline that's already sooner than its own?** The ticket says that its deadline "becomes the matter's". Assumed: no, by rules 3 and 13, whatever kind of letter it is. The sooner deadline stays, even if it has passed, and the question is still marked. A question that an urgent reminder adds has the matter's deadline too, if that's sooner.
-- **When is a question due that an ordinary reminder adds after an urgent letter?** Assumed: on the matter's deadline, like any that a reminder adds. That's now the urgent one, though the question isn't marked.
+Where SPEC.md and the ticket are silent, the program errs toward "still waiting". No question is open.
 
 ## Decided
 - The two logs are CSV files, with the columns that README.md gives.
@@ -21,6 +18,8 @@ Where SPEC.md and the ticket are silent, the program errs toward "still waiting"
 - An `unpair` is refused for its names or its date by the same tests as a `pair`. So it has to name a letter that had come when the reply was sent, such as the matter's first.
 - A copy that's paired with a reply ends no wait in a matter that it fits but that doesn't have that reply, unless it cites a reply there. It still goes to that matter, and is shown as settling nothing.
 - Pairing a copy with a letter doesn't overrule the logged reply that the copy cites. If that reply isn't in the matter, the copy settles nothing there, until it's paired with the answer's id.
+- An urgent letter doesn't put off a deadline that's already sooner than its own, even one that has passed, and the question is still marked. A question that an urgent reminder adds has the matter's deadline too, if that's sooner.
+- A question that an ordinary reminder adds after an urgent letter has the matter's deadline, which is now the urgent one, but isn't marked.
 
 ## Rules that must always hold
 1. A reply never answers a letter that arrived after it was sent.
