@@ -834,3 +834,45 @@ test "an urgent letter undoes a closing, and is marked though it has no subject"
     expect result.stdout.lines()[1..] == ["2027-01-14,2 left,L1,Al,,urgent answer: (no subject)"]
   })
 }
+
+// Returns what the command prints on 8 January for rows with references, under the standard rules.
+fn full_report(letters: [Str], replies: [Str], more: Str = "") -> Text {
+  write_file("in", "id,received,from,via,subject,questions,reference,urgent\n{letters.join("\n")}")
+  write_file("out", "id,sent,kind,to,cc,subject,answers,reference\n{replies.join("\n")}")
+  result = run_command("in out --as-of 2027-01-08 {more}")
+  expect result.exit_code == 0
+  result.stdout
+}
+
+test "an account number doesn't swallow a reminder on another subject" with scenarios {
+  with_example(() => {
+    expect full_report(
+      [
+        "L1,2026-12-01,Ann Lee,,Parking permit,,AC-1,",
+        "L2,2027-01-04,Ann Lee,,Reminder: heating cut off,,AC-1,",
+        "L3,2026-12-01,Bo Ray,,Parking permit,,AC-2,",
+        "L4,2026-12-22,Bo Ray,,Heating cut off,,,",
+        "L5,2027-01-05,Bo Ray,,Reminder: heating cut off,,AC-2,",
+        "L6,2026-12-23,Cy Diaz,,Tax refund,,AC-3,",
+        "L7,2026-12-24,Cy Diaz,,Street lights,,,",
+        "L8,2027-01-05,Cy Diaz,,Reminder,,AC-3,",
+      ],
+      [
+        "R1,2026-12-07,answer,Bo Ray,,Parking permit,,AC-2",
+        "R2,2027-01-06,answer,Ann Lee,,Parking permit,,",
+      ],
+    ) == """
+      Answers and copies owed on 2027-01-08: 4
+      Due         Working days  Matter  Owed to  Address  What
+      2027-01-19  7 left        L4      Bo Ray            answer: Heating cut off
+      2027-01-20  8 left        L6      Cy Diaz           answer: Tax refund
+      2027-01-21  9 left        L7      Cy Diaz           answer: Street lights
+      2027-02-01  16 left       L2      Ann Lee           answer: Reminder: heating cut off
+
+      Entries to check: 1
+      Entry  Person   Doubt
+      L2     Ann Lee  letter kept apart, but it may belong with L1
+
+      """
+  })
+}
