@@ -287,6 +287,22 @@ test "without references, a matter never has letters on subjects with nothing in
   })
 }
 
+test "nor does a case number bring such letters together, in either log" {
+  for_busy_mail(mail => {
+    letters = List.filled_by(mail.letters.size, at => Incoming {
+      ..mail.letters[at],
+      subject: Subject.all[at % Subject.all.size],
+      cites: if mail.letters[at].cites is :letter(_) { :nothing } else { :first_case },
+    })
+
+    replies = mail.replies.map(reply => Outgoing { ..reply, cites: :first_case })
+    for matter in docket_of(Mail { letters, replies }).matters {
+      subjects = matter.entries.map(entry => "{entry.letter.subject.text}")
+      expect not (subjects.has("rent") and subjects.any(subject => subject.starts_with("tax")))
+    }
+  })
+}
+
 data Link { is_reminder: Bool, is_forwarded: Bool }
 
 test "one day's letters that cite each other make one matter, whatever their ids and kinds" (

@@ -372,11 +372,24 @@ fn letter_verdict(letter: Letter, topic: Topic, matter: Matter, evidence: Eviden
   if evidence.overlap is :blank | :related { :near } else { evidence.verdict() }
 }
 
+// The letter is on the matter's subject, or cites one of its letters. Or else it's a reminder that
+// has no subject, or that cites a reply.
+spec fn Directory.may_join(self, profile: Profile, letter: Letter) -> Bool {
+  topic = @topic_of(letter)
+  if topic.overlap_with_all(profile.topics) is :close | :same { return true }
+  if letter.is_reminder and topic.is_blank() { return true }
+  cited = letter.reference else return false
+  profile.letter_ids.has(cited) or (letter.is_reminder and @all_reply_ids.has(cited))
+}
+
 pub fn Directory.matter_for_letter(self, matters: [Matter], letter: Letter) -> Choice {
   proved require @describes(matters)
   claim if result is :one(at) {
     0 <= at < matters.size and matters[at].is_written_by(letter.writer, letter.reference)
   }
+
+  // A case number never merges letters on different subjects.
+  claim if result is :one(at) { @may_join(@profiles[at], letter) }
 
   // Some logs repeat a letter's own id as its reference.
   reference: Reference? = if letter.reference == Reference(letter.id) {
