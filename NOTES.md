@@ -36,6 +36,7 @@ Where SPEC.md and the ticket are silent, the program errs toward "still waiting"
 12. No decision lets a reply answer a letter that came after it, or lets an acknowledgment, or a copy of one, close a matter.
 13. An urgent letter's questions are never due later than `urgent_days` allows.
 14. Marking a letter urgent never changes who is owed what, but only by when, and how it's marked.
+15. A case number never merges letters on different subjects.
 
 In rules 7 and 9, a `pair` decision counts as a reference.
 
@@ -51,9 +52,11 @@ In rules 7 and 9, a `pair` decision counts as a reference.
 - A name is left out before synonyms are read, so it's never part of one.
 - A reference to a letter's id outweighs subject and address, but the name still has to fit. It rules out every other matter, even one that quotes that id.
 - If a letter and a reply have the same id, a later letter or a copy that cites it may mean either, and neither is the better reference. Any other reply means the letter.
-- A case number pairs a reply whatever its subject, but doesn't merge letters on different subjects. If a matter's first letter has one, mail with another number is kept apart.
+- A case number pairs a reply whatever its subject. If a matter's first letter has one, mail with another number is kept apart.
+- A case number joins a reminder to a matter only if their subjects match, or the reminder has none. If it fits no other matter, it opens its own, and "may belong with" those that have its number, and any other that it nearly fits.
+- A reminder that cites a letter, or a reply that was sent before it came, joins whatever its subject.
 - Of several matters that fit, the better reference wins, then subject, then person, then the one that's still waiting. In a tie, a reply answers none, and a letter opens its own matter.
-- Other things being equal, a reminder with no subject joins its writer's one unanswered matter, or their only matter. One with a subject needs a matter on that subject. One that fits nothing opens a matter, counted from its own arrival, and is shown for checking.
+- Other things being equal, a reminder with no subject joins its writer's one unanswered matter, or their only matter. One that fits nothing opens a matter, counted from its own arrival, and is shown for checking.
 - A plain letter that comes after its matter was fully answered opens a new one, unless it cites one of that matter's letters.
 - A new question in a plain letter has its own deadline. One in a reminder has the matter's, even if that has passed.
 - A forwarded copy or an urgent letter brings the matter's deadlines forward if its own is sooner.

@@ -290,8 +290,13 @@ fn Clerk.letter_fit(self, at: Int, filed: Filed) -> Fit {
   citation = @citation(matter, if cited == filed.id { "" } else { cited })
   subject = overlap(letter.subject.logged, matter.subjects())
   person = likeness(letter.from, matter.writer())
+  cites_reply =
+    @replies.any(each => each.id == cited and left(each.reply.day, each.reply.hour) < came(letter))
+  is_other_subject = letter.subject != :blank and subject is not :close | :same
   outcome: Verdict = if citation == :letter or person == :different {
     verdict(citation, subject, person)
+  } else if letter.is_reminder and citation == :number and is_other_subject and not cites_reply {
+    :near
   } else if letter.is_reminder {
     verdict(citation, if letter.subject == :blank { :close } else { subject }, person)
   } else if subject == :apart or (letter.via is none and matter.is_done()) {

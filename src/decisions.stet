@@ -81,7 +81,8 @@ fn Logged.new(letters: [Letter], replies: [Reply], decisions: [Decision]) -> Log
   }
 }
 
-fn first_sent(mailings: [Mailing]) -> Map<Reference, Moment> {
+// Returns when each id is first used.
+pub fn first_sent(mailings: [Mailing]) -> Map<Reference, Moment> {
   var dates = Map<Reference, Moment>()
   for mailing in mailings {
     edit first = dates.get_or_insert(Reference(mailing.id), mailing.sent)

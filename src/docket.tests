@@ -64,6 +64,21 @@ test "a case number keeps cases apart, and doesn't merge subjects or namesakes" 
   ]) == "L1, L2; L2 letter_may_belong L1"
 }
 
+test "a case number joins a reminder only if it has the matter's subject, or none" {
+  first = "L1,04,Al,Parking permit,,,C1"
+  expect sorted_out([first, "L2,06,Al,{each("Reminder", "Reminder: permit")},,,C1"]) == "L1+L2"
+  other = "L2,06,Al,Reminder: {each("heating", "building permit")},,,C1"
+  expect sorted_out([first, other]) == "L1, L2; L2 letter_may_belong L1"
+  expect sorted_out(["L1,04,Al,,,,C1", other]) == "L1, L2; L2 letter_may_belong L1"
+}
+
+test "an id joins a reminder on any subject, but a later reply's id is only a number" {
+  (first, reminder) = ("L1,04,Al,Tax,,,7", "L2,06,Al,Reminder: rent,,")
+  expect sorted_out([first, "{reminder},{each("L1", "A1")}"], ["A1,05,ack,Al,Tax"]) == "L1+L2+A1"
+  expect sorted_out([first, "{reminder},7"], ["7,08,answer,Al,Tax"])
+    == "L1+7 closed, L2; L2 letter_may_belong L1"
+}
+
 test "a reply is paired by recipient, subject and date" {
   letters = ["L1,05,Ann Lee,Tax", "L2,05,Ann Lee,Pension", "L3,05,Bo Ray,Tax"]
   expect sorted_out(letters, ["R1,05,answer,Mrs Ann Lee,Re: your taxes"]) == "L1+R1 closed, L2, L3"

@@ -1,6 +1,6 @@
 // Guesses which matter a letter or a reply belongs to. A wrong match hides someone who is waiting,
 // so a doubtful one is reported and not made. Matters are known by their positions in the docket.
-import ./decisions { Pairing, Renaming, with_pairs }
+import ./decisions { Pairing, Renaming, first_sent, with_pairs }
 import ./mail { Letter, Reference, Reply, Wording }
 import ./matter { Matter, Recipient }
 import ./people { People }
@@ -61,7 +61,7 @@ fn Profile.look_for_name(edit self, letter: Letter) {
 
 pub type Directory {
   all_letter_ids: Set<Reference>,
-  all_reply_ids: Set<Reference>,
+  all_reply_ids: Map<Reference, Moment>,  // with when each was first sent
   people: People,
   legislator_surnames: Set<Text>,  // in either log
   synonyms: Synonyms,
@@ -212,7 +212,7 @@ pub fn Directory.new(
 
   Directory {
     all_letter_ids: Set.of(letters.map(letter => Reference(letter.id))),
-    all_reply_ids: Set.of(replies.map(reply => Reference(reply.mailing.id))),
+    all_reply_ids: first_sent(replies.map(reply => reply.mailing)),
     people,
     legislator_surnames,
     synonyms,
@@ -340,6 +340,7 @@ fn Directory.written_by(
     0 <= each.0 < @profiles.size
       and each.1.likeness == @profiles[each.0].likeness_of(person)
       and each.1.likeness != :different
+      and each.1.overlap == overlap_of(each.0)
       and each.1.citation == citation_of(@profiles[each.0])
   }
 
@@ -356,13 +357,30 @@ fn Directory.written_by(
   found
 }
 
-fn letter_verdict(letter: Letter, topic: Topic, matter: Matter, evidence: Evidence) -> Verdict {
+// A letter can't cite a reply that hadn't been sent, so then its reference is only a case number.
+fn Directory.cites_reply(self, letter: Letter) -> Bool {
+  letter.reference is some(cited)
+    and @all_reply_ids.get(cited) is some(sent)
+    and sent < letter.received
+}
+
+fn Directory.letter_verdict(
+  self,
+  letter: Letter,
+  topic: Topic,
+  matter: Matter,
+  evidence: Evidence,
+) -> Verdict {
   if evidence.citation == :letter_id { return evidence.verdict() }
 
-  // A bare "Reminder" is about whatever its writer is waiting for.
+  // A bare "Reminder" is about whatever its writer is waiting for. One with a subject isn't joined
+  // by a number alone.
   if letter.is_reminder {
-    overlap = if topic.is_blank() { Overlap.close } else { evidence.overlap }
-    return Evidence { ..evidence, overlap }.verdict()
+    if topic.is_blank() { return Evidence { ..evidence, overlap: :close }.verdict() }
+    has_only_number = evidence.citation == :shared_number
+      and not evidence.overlap.is_match()
+      and not @cites_reply(letter)
+    return if has_only_number { :near } else { evidence.verdict() }
   }
 
   // Writing again after an answer is new business. So is a new subject under an old number, which
@@ -376,7 +394,7 @@ fn letter_verdict(letter: Letter, topic: Topic, matter: Matter, evidence: Eviden
 // has no subject, or that cites a reply.
 spec fn Directory.may_join(self, profile: Profile, letter: Letter) -> Bool {
   topic = @topic_of(letter)
-  if topic.overlap_with_all(profile.topics) is :close | :same { return true }
+  if topic.overlap_with_all(profile.topics).is_match() { return true }
   if letter.is_reminder and topic.is_blank() { return true }
   cited = letter.reference else return false
   profile.letter_ids.has(cited) or (letter.is_reminder and @all_reply_ids.has(cited))
@@ -406,7 +424,7 @@ pub fn Directory.matter_for_letter(self, matters: [Matter], letter: Letter) -> C
   )
   choose(found.map(((matter, evidence)) => Candidate {
     matter,
-    verdict: letter_verdict(letter, topic, matters[matter], evidence),
+    verdict: @letter_verdict(letter, topic, matters[matter], evidence),
     rank: evidence.rank(is_waiting: not matters[matter].counts_as_answered()),
   }))
 }

@@ -12,6 +12,8 @@ pub type Overlap =
   | close    // One has all of the other's key words.
   | same
 
+pub fn Overlap.is_match(self) -> Bool { self is :close | :same }
+
 // Phrases that an office uses for the same thing. Each is read as the first of its group.
 pub type Synonyms { replacements: List<(Topic, Topic)> }
 
