@@ -876,3 +876,34 @@ test "an account number doesn't swallow a reminder on another subject" with scen
       """
   })
 }
+
+test "a reply to a legislator goes to the constituent's matter on its subject" with scenarios {
+  with_example(() => {
+    expect full_report(
+      [
+        "L1,2026-12-01,Ann Lee,Sen. Ortiz,Parking permit,,AC-1,",
+        "L2,2027-01-04,Ann Lee,Sen. Ortiz,Heating cut off,,AC-1,",
+        "L3,2026-12-01,Bo Ray,Rep. Hale,Parking permit,,AC-2,",
+        "L4,2027-01-04,Bo Ray,Rep. Hale,Heating cut off,,AC-2,",
+      ],
+      [
+        "R1,2026-12-07,answer,Ann Lee,Sen. Ortiz,Parking permit,,AC-1",
+        "R2,2026-12-07,answer,Bo Ray,Rep. Hale,Parking permit,,AC-2",
+        "R3,2027-01-05,answer,Bo Ray,,Heating cut off,,AC-2",
+        "R4,2027-01-06,answer,Sen. Ortiz,,Ann Lee: parking permit,,AC-1",
+        "C1,2027-01-07,copy,Rep. Hale,,Bo Ray: parking permit,,AC-2",
+      ],
+    ) == """
+      Answers and copies owed on 2027-01-08: 2
+      Due         Working days  Matter  Owed to    Address  What
+      2027-01-12  2 left        L4      Rep. Hale           copy of R3, about Bo Ray
+      2027-01-18  6 left        L2      Ann Lee             answer: Heating cut off
+
+      Entries to check: 2
+      Entry  Person   Doubt
+      R4     Ann Lee  reply paired with L1, where it settles nothing
+      C1     Bo Ray   reply paired with L3, where it settles nothing
+
+      """
+  })
+}
