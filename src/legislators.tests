@@ -1,4 +1,5 @@
 // Draws mail to legislators. The tests know whom each reply is about, and the program has to tell.
+import ./decisions { Decisions }
 import ./docket { Docket }
 import ./mail { ReplyKind }
 import ./matter { Matter }
@@ -185,5 +186,50 @@ test "a reply about constituents reaches a legislator's own letter only if one p
     expect doubt.matters.any(at => docket.matters[at].first_letter().id == "OWN")
   } else if fits {
     expect doubts.is_empty()
+  }
+}
+
+// How far a forwarded matter has got.
+type Progress = unanswered | writer_answered | both_answered | closed_by_clerk
+
+// Each letter is forwarded by Sen. Ortiz, and then gets as far as its progress says. The reply R
+// comes last.
+fn after_progress(letters: [(Str, Str, Progress)], number: Str, reply: Str) -> Docket {
+  var rows = List<Text>(), replies: List<Text> = ["R,08,{reply}"], decided = List<Text>()
+  for at, (writer, subject, progress) in letters {
+    rows.push("L{at},04,{writer},{subject},Sen. Ortiz,,{number}")
+    match progress {
+      :unanswered => {}
+      :writer_answered => replies.push("R{at},05,answer,{writer},{subject},,,L{at}")
+      :both_answered => replies.push("R{at},05,answer,{writer},{subject},Sen. Ortiz,,L{at}")
+      :closed_by_clerk => decided.push("05,close,L{at},,withdrawn")
+    }
+  }
+
+  (came, went) =
+    (samples.letters(rows.map(row => row[..])), samples.replies(replies.map(row => row[..])))
+  decisions = Decisions(samples.decisions(decided.map(row => row[..])), came, went)
+  Docket(came, went, decisions: decisions)
+}
+
+fn matters_with_reply(docket: Docket) -> List<Text> {
+  docket.matters
+    .filter(matter => has_reply(matter, "R"))
+    .map(matter => "{matter.first_letter().id}")
+}
+
+test "under one number, a reply on one of a constituent's subjects touches none of the others" (
+  writer: Writer,
+  progress: [Progress; 3],
+  is_named: Bool,
+) {
+  subjects = ["Parking permit", "Heating cut off", "Parking fine"]
+  letters = List.filled_by(subjects.size, at => (writer.logged, subjects[at], progress[at]))
+  name = if is_named { writer.in_subject } else { "" }
+  for kind in ["answer", "form", "copy", "ack"] {
+    for at, subject in subjects {
+      reply = "{kind},Sen. Ortiz,{name}: {subject},,,AC-1"
+      expect matters_with_reply(after_progress(letters, "AC-1", reply)) == ["L{at}"]
+    }
   }
 }
