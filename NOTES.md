@@ -69,6 +69,7 @@ In rules 7 and 9, a `pair` decision counts as a reference.
 - A legislator is anyone who forwards a letter in the report, or has the title of senator, representative or councillor. Every other writer in the report is a constituent, even one whose letter came after the reply.
 - A reply is about each constituent whom its subject names or, unless it's a form, who is on its `to` or `cc` line. Through a legislator it reaches only their matters, and those that its reference points to. It still has to fit.
 - If it then fits nothing for a legislator on its `to` line, it's listed under their name, with the matters that they had by then forwarded for those constituents. If there are none, it "fits no letter".
+- Among one constituent's forwarded matters with equally good references, those whose subject matches a reply's go first, for any kind of reply. A closer match is no better, and a subject doesn't choose between constituents who share a reference.
 - If several matters fit a reply to a legislator, it's a tie. But a form, or a copy that cites the reply, serves for them all.
 - If a reply to "Sen. Ortiz" would serve both Sen. Maria Ortiz and Sen. Juan Ortiz, it serves neither as a forwarder, and is shown for checking.
 - A reply that's about constituents reaches a legislator's own matter only if its reference points there, or the subject of a letter there names one of them. It still has to fit. Otherwise it's paired as if they had written no such letter.

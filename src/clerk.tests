@@ -426,9 +426,25 @@ fn Clerk.is_theirs(self, at: Int, about: [Who]) -> Bool {
   about.any(who => is_same_person(who, @matters[at].writer()))
 }
 
+// Whether two matters are one person's: some name in one is the other's, and none tells against it.
+fn Clerk.is_one_person(self, one: Int, other: Int) -> Bool {
+  [(one, other), (other, one)].any(((ours, theirs)) => {
+    (names, writer) = (@matters[ours].writer(), @matters[theirs].writer())
+    names.any(who => is_same_person(who, writer))
+      and names.all(who => likeness(who, writer) is not :different | :namesake)
+  })
+}
+
 // Returns the forwarded matters that a reply fits best.
 fn Clerk.choose_forwarded(self, open: [Int], who: Who, reply: Outgoing, about: [Who]) -> List<Int> {
-  choose(open.map(at => {
+  cited = open.filter(at => @reply_citation(@matters[at], reply) is :number | :letter)
+  on_subject = cited.filter(at => @matters[at].overlap_with(reply) is :close | :same)
+  rest = open.filter(
+    at => not cited.has(at)
+      or on_subject.has(at)
+      or not on_subject.any(other => @is_one_person(at, other))
+  )
+  choose(rest.map(at => {
     matter = @matters[at]
     citation = @reply_citation(matter, reply)
     Fit {

@@ -245,6 +245,24 @@ test "of the matters that share a reference, a reply goes to the one that it's a
   ) == "L1, L2+R1"
 }
 
+test "a subject chooses among one constituent's matters, but not between two people's" {
+  letters = [
+    "L1,04,Al,Tax,Sen. Ortiz,,C1",
+    "L2,04,Al,Rent,Sen. Ortiz,,C1",
+    "L3,04,Bo,Rent,Sen. Ortiz,,C1",
+  ]
+  expect sorted_out(letters, ["F1,06,form,Sen. Ortiz,Tax,,,C1"]) == "L1+F1, L2, L3+F1"
+  expect sorted_out(letters, ["R1,06,answer,Sen. Ortiz,Tax,,,C1"])
+    == "L1, L2, L3; R1 reply_fits_several L1 L3"
+}
+
+test "nor does it outweigh a reference" {
+  expect sorted_out(
+    ["L1,04,Al,Tax,Sen. Ortiz", "L2,04,Al,Rent,Sen. Ortiz,,C1"],
+    ["R1,06,answer,Sen. Ortiz,Tax,,,C1"],
+  ) == "L1, L2+R1"
+}
+
 test "staff, other legislators and names that are in no letter don't make a reply about anyone" {
   letters = [ann_forwarded, "L2,05,Bo Ray <9 Oak Rd>,Tax", "L3,05,Rep. Di Fox,Tax"]
   rest = each(

@@ -36,6 +36,17 @@ fn Profile.likeness_of(self, person: Person) -> Likeness {
   person.likeness_to_all(@writer)
 }
 
+// Whether two matters are one person's. A spelling with no address doesn't link two namesakes.
+fn Profile.has_writer_of(self, other: Profile) -> Bool {
+  other.is_written_as(@writer) or @is_written_as(other.writer)
+}
+
+fn Profile.is_written_as(self, spellings: [Person]) -> Bool {
+  likenesses = spellings.map(spelling => @likeness_of(spelling))
+  likenesses.any(each => each.is_same_person())
+    and not likenesses.any(each => each is :different | :namesake)
+}
+
 // Returns the longest form of a writer's name that these words give.
 fn longest_name(spellings: [Person], old_names: [Person], line: [Text]) -> List<Text>? {
   found = spellings.filter_map(each => each.name_in(line))
@@ -642,6 +653,16 @@ fn Directory.forwarded_where(
     .keys()
 }
 
+// Returns those of the matters whose writer also has one of the `others`.
+fn Directory.sharing_writer(self, matters: Set<Int>, others: [Int]) -> Set<Int> {
+  if matters.is_empty() { return matters }
+  by_surname = others.group_by(at => "{@profiles[at].writer[0].surname()}")
+  matters.filter(
+    at => by_surname.get(@profiles[at].writer[0].surname()) is some(alike)
+      and alike.any(other => @profiles[at].has_writer_of(@profiles[other]))
+  )
+}
+
 // A reply to a legislator has to say which constituent it's about, if more than one would fit.
 fn Directory.forwarded_by(
   self,
@@ -654,7 +675,7 @@ fn Directory.forwarded_by(
   claim every each in result { @is_meant(each.matter, reply, scope) }
   claim every each in result { has_forwarded(recipient, each.matter, matters) }
 
-  var found = List<Candidate>()
+  var found = List<Candidate>(), cited_on_subject = List<Int>(), off_subject = Set<Int>()
   forwarded = @by_forwarder.get(recipient.surname()) else return found
   var heading = Heading(reply.subject)
   for matter in forwarded {
@@ -665,6 +686,11 @@ fn Directory.forwarded_by(
     if verdict(citation, overlap, :likely) != :sure { continue }
     parties = matters[matter].as_forwarder(recipient)
     if parties.is_empty() { continue }
+    if not overlap.is_match() {
+      off_subject.add(matter)
+    } else if citation.is_match() {
+      cited_on_subject.push(matter)
+    }
 
     names_writer = match scope {
       :only(theirs) => theirs.has(matter)
@@ -679,6 +705,9 @@ fn Directory.forwarded_by(
     })
   }
 
+  // Of one constituent's matters that have the reference, those on the reply's subject go first.
+  passed_over = @sharing_writer(off_subject, cited_on_subject)
+  found.retain(each => not passed_over.has(each.matter))
   found
 }
 
