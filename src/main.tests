@@ -907,3 +907,63 @@ test "a reply to a legislator goes to the constituent's matter on its subject" w
       """
   })
 }
+
+test "a second answer to a legislator isn't for whoever is still waiting" with scenarios {
+  with_example(() => {
+    expect full_report(
+      [
+        "L1,2027-01-04,Ann Lee,Sen. Ortiz,Pension delay,,,",
+        "L2,2027-01-04,Bo Ray,Sen. Ortiz,Pension delay,,,",
+        "L3,2026-12-01,Cy Diaz,Rep. Hale,Tax refund,,,",
+        "L4,2027-01-04,Cy Diaz,,Tax refund,,,",
+        "L5,2027-01-05,Cy Diaz,Rep. Hale,Tax refund,,,",
+      ],
+      [
+        "R1,2027-01-05,answer,Ann Lee,Sen. Ortiz,Pension delay,,",
+        "R2,2027-01-06,answer,Sen. Ortiz,,Pension delay,,",
+        "R3,2026-12-07,answer,Cy Diaz,Rep. Hale,Tax refund,,",
+        "R4,2027-01-07,answer,Rep. Hale,,Tax refund,,",
+      ],
+    ) == """
+      Answers and copies owed on 2027-01-08: 2
+      Due         Working days  Matter  Owed to  Address  What
+      2027-01-14  4 left        L4      Cy Diaz           copy of R4
+      2027-01-18  6 left        L2      Bo Ray            answer: Pension delay
+
+      Entries to check: 1
+      Entry  Person      Doubt
+      R2     Sen. Ortiz  reply not paired, since it fits several matters: L1, L2
+
+      """
+  })
+}
+
+test "a clerk's pair settles such an answer, and it answers nobody else" with scenarios {
+  with_example(() => {
+    write_file(
+      "decided",
+      "date,decision,entry,with,note\n2027-01-07,pair,R2,L1,a correction\n2027-01-07,pair,R4,L4,\n",
+    )
+    expect full_report(
+      [
+        "L1,2027-01-04,Ann Lee,Sen. Ortiz,Pension delay,,,",
+        "L2,2027-01-04,Bo Ray,Sen. Ortiz,Pension delay,,,",
+        "L3,2027-01-04,Cy Diaz,Rep. Hale,Tax refund,,,",
+        "L4,2027-01-04,Di Okafor,Rep. Hale,Tax refund,,,",
+      ],
+      [
+        "R1,2027-01-05,answer,Ann Lee,Sen. Ortiz,Pension delay,,",
+        "R2,2027-01-06,answer,Sen. Ortiz,,Pension delay,,",
+        "R3,2027-01-05,answer,Cy Diaz,Rep. Hale,Tax refund,,",
+        "R4,2027-01-06,answer,Rep. Hale,,Tax refund,,",
+      ],
+      more: "--decisions decided --show waiting",
+    ) == """
+      Answers and copies owed on 2027-01-08: 2
+      Due         Working days  Matter  Owed to    Address  What
+      2027-01-13  3 left        L4      Di Okafor           copy of R4
+      2027-01-18  6 left        L2      Bo Ray              answer: Pension delay
+
+      """
+  })
+}
