@@ -233,3 +233,47 @@ test "under one number, a reply on one of a constituent's subjects touches none 
     }
   }
 }
+
+// The two Ann Lees are different people, and the last may be either.
+table Constituent | logged: Str {
+  ann             | "Ann Lee <4 Elm St>"
+  namesake        | "Ann Lee <9 Oak Rd>"
+  bo              | "Bo Ray"
+  either_ann      | "Ann Lee"
+}
+
+table Addressing | cells: Str {
+  bare           | "Sen. Ortiz,Tax,"
+  named          | "Sen. Ortiz,Ann Lee: tax,"
+  with_cc        | "Sen. Ortiz,Tax,Ann Lee"
+  to_both        | "Ann Lee; Sen. Ortiz,Tax,"
+}
+
+test "whoever is still waiting, an answer to a legislator is never for a different constituent" (
+  writers: [Constituent; 3],
+  progress: Progress,
+  addressing: Addressing,
+  has_number: Bool,
+) {
+  subjects = ["Tax refund", "Tax appeal", "Tax code"]
+  number = if has_number { "AC-1" } else { "" }
+  var credited = Set<Constituent>()
+  for waiting in 0..writers.size {
+    letters = List.filled_by(
+      writers.size,
+      at => (
+        writers[at].logged,
+        subjects[at],
+        if at == waiting { Progress.unanswered } else { progress },
+      ),
+    )
+    reached =
+      matters_with_reply(after_progress(letters, number, "answer,{addressing.cells},,{number}"))
+    for at, writer in writers {
+      if reached.has("L{at}") { credited.add(writer) }
+    }
+  }
+
+  expect not (credited.has(:ann) and credited.has(:namesake))
+  expect not (credited.has(:bo) and credited.size > 1)
+}
