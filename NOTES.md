@@ -37,6 +37,7 @@ Where SPEC.md and the ticket are silent, the program errs toward "still waiting"
 13. An urgent letter's questions are never due later than `urgent_days` allows.
 14. Marking a letter urgent never changes who is owed what, but only by when, and how it's marked.
 15. A case number never merges letters on different subjects.
+16. Who is still waiting never decides which constituent an answer to a legislator is for.
 
 In rules 7 and 9, a `pair` decision counts as a reference.
 
@@ -55,7 +56,7 @@ In rules 7 and 9, a `pair` decision counts as a reference.
 - A case number pairs a reply whatever its subject. If a matter's first letter has one, mail with another number is kept apart.
 - A case number joins a reminder to a matter only if their subjects match, or the reminder has none. If it fits no other matter, it opens its own, and "may belong with" those that have its number, and any other that it nearly fits.
 - A reminder that cites a letter, or a reply that was sent before it came, joins whatever its subject.
-- Of several matters that fit, the better reference wins, then subject, then person, then the one that's still waiting. In a tie, a reply answers none, and a letter opens its own matter.
+- Of several matters that fit, the better reference wins, then subject, then person, then the one that's still waiting, apart from rule 16. In a tie, a reply answers none, and a letter opens its own matter.
 - Other things being equal, a reminder with no subject joins its writer's one unanswered matter, or their only matter. One that fits nothing opens a matter, counted from its own arrival, and is shown for checking.
 - A plain letter that comes after its matter was fully answered opens a new one, unless it cites one of that matter's letters.
 - A new question in a plain letter has its own deadline. One in a reminder has the matter's, even if that has passed.
@@ -70,7 +71,9 @@ In rules 7 and 9, a `pair` decision counts as a reference.
 - A reply is about each constituent whom its subject names or, unless it's a form, who is on its `to` or `cc` line. Through a legislator it reaches only their matters, and those that its reference points to. It still has to fit.
 - If it then fits nothing for a legislator on its `to` line, it's listed under their name, with the matters that they had by then forwarded for those constituents. If there are none, it "fits no letter".
 - Among one constituent's forwarded matters with equally good references, those whose subject matches a reply's go first, for any kind of reply. A closer match is no better, and a subject doesn't choose between constituents who share a reference.
-- If several matters fit a reply to a legislator, it's a tie. But a form, or a copy that cites the reply, serves for them all.
+- An answer with a legislator on its `to` line that fits several constituents' matters equally is a tie, whoever is still waiting, and its row gives all of those matters. That goes for a name on its `to` or `cc` line that fits two namesakes, too. Waiting still chooses among one constituent's matters, and for other kinds of reply.
+- Two matters are one constituent's if a name in one is the same person as the other's writer, and none of its other names or addresses tells against that.
+- If several matters still fit a reply to a legislator, it's a tie. But a form, or a copy that cites the reply, serves for them all.
 - If a reply to "Sen. Ortiz" would serve both Sen. Maria Ortiz and Sen. Juan Ortiz, it serves neither as a forwarder, and is shown for checking.
 - A reply that's about constituents reaches a legislator's own matter only if its reference points there, or the subject of a letter there names one of them. It still has to fit. Otherwise it's paired as if they had written no such letter.
 - If it's then paired for them nowhere, on the `to` or the `cc` line, it has one row under their name, "may belong with". That gives their own matters that it would have fitted, and any that their row would have given anyway, even as a tie, oldest first.

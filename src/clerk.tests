@@ -395,11 +395,29 @@ fn Clerk.barred(self, who: Who, reply: Outgoing, about: [Who]) -> List<Int> {
   )
 }
 
+// The last part of a rank says who is waiting. That never picks the constituent for an answer.
+fn Clerk.choose_constituent(self, reply: Outgoing, fits: [Fit]) -> Choice {
+  blind = choose(fits.map(fit => Fit { ..fit, rank: copy fit.rank[..fit.rank.size - 1] }))
+  are_several = blind.best.any(one => blind.best.any(other => not @is_one_person(one, other)))
+  if reply.kind == :answer and are_several { blind } else { choose(fits) }
+}
+
+fn Clerk.choose_for(self, who: Who, reply: Outgoing, fits: [Fit]) -> Choice {
+  is_to_legislator = reply.addressees().any(each => @legislators.has(each))
+  if is_to_legislator and not @legislators.has(who) {
+    @choose_constituent(reply, fits)
+  } else {
+    choose(fits)
+  }
+}
+
 fn Clerk.choose_written_by(self, who: Who, reply: Outgoing, about: [Who]) -> Choice {
   barred = @barred(who, reply, about)
-  choose(
+  @choose_for(
+    who,
+    reply,
     @written_by(who, reply)
-      .filter(fit => not barred.has(fit.matter) and not @ruled_out.has(fit.matter))
+      .filter(fit => not barred.has(fit.matter) and not @ruled_out.has(fit.matter)),
   )
 }
 
@@ -414,7 +432,7 @@ fn Clerk.about(self, reply: Outgoing, recipients: [Who]) -> List<Who> {
   if reply.kind == :form { return named }
   addressed = recipients.filter(
     who => not @legislators.has(who)
-      and (choose(@written_by(who, reply)).best.size == 1
+      and (@choose_for(who, reply, @written_by(who, reply)).best.size == 1
         or @constituents.any(each => is_same_person(who, [each])))
   )
   addressed + named.filter(
@@ -444,7 +462,7 @@ fn Clerk.choose_forwarded(self, open: [Int], who: Who, reply: Outgoing, about: [
       or on_subject.has(at)
       or not on_subject.any(other => @is_one_person(at, other))
   )
-  choose(rest.map(at => {
+  @choose_constituent(reply, rest.map(at => {
     matter = @matters[at]
     citation = @reply_citation(matter, reply)
     Fit {

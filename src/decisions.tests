@@ -81,7 +81,11 @@ test "a closed matter loses a later tie, but not an earlier one" {
   expect states(decide(letters + ["L3,07,Al,Reminder"], [], closing))
     == "L1 closed: gone L1; L2 unanswered L2; L2 unanswered L3"
   forwarded = ["L1,04,Al,Tax,Sen. Ortiz", "L2,04,Bo,Tax,Sen. Ortiz"]
-  expect owed(decide(forwarded, ["R1,07,answer,Sen. Ortiz,Tax"], closing)) == "L2 Bo copy of R1"
+  expect owed(decide(forwarded, ["F1,07,form,Sen. Ortiz,Tax"], closing)) == "L2 Bo copy of F1"
+  expect grouped(decide(forwarded, ["F1,07,form,Sen. Ortiz,Tax"], closing)) == "L1, L2+F1"
+
+  // But it still ties for an answer to a legislator.
+  expect owed(decide(forwarded, ["R1,07,answer,Sen. Ortiz,Tax"], closing)) == "L2 Bo answer: Tax"
 }
 
 test "only a letter that had come can be closed" {

@@ -263,6 +263,26 @@ test "nor does it outweigh a reference" {
   ) == "L1, L2+R1"
 }
 
+test "waiting chooses between constituents for any reply but an answer to a legislator" {
+  letters = ["L1,04,Al Lee <4 Elm St>,Tax,Sen. Ortiz", "L2,04,Al Lee <9 Oak Rd>,Tax,Sen. Ortiz"]
+  first = "R1,05,answer,Al Lee <4 Elm St>,Tax,Sen. Ortiz"
+  chosen = each("form,Sen. Ortiz", "ack,Sen. Ortiz", "copy,Sen. Ortiz", "answer,Al Lee")
+  expect sorted_out(letters, [first, "R2,06,{chosen},Tax"]).starts_with("L1+R1 closed, L2+R2;")
+  expect sorted_out(letters, [first, "R2,06,answer,Sen. Ortiz,{each("Tax", "Al Lee: tax")}"])
+    == "L1+R1 closed, L2; L2 letter_may_belong L1; R2 reply_fits_several L1 L2"
+}
+
+test "a tie between constituents lists all of the matters that fit, even those that are answered" {
+  expect sorted_out(
+    [
+      "L1,04,Al,Tax refund,Sen. Ortiz",
+      "L2,04,Al,Pension tax,Sen. Ortiz",
+      "L3,04,Bo,Tax,Sen. Ortiz",
+    ],
+    ["R1,05,answer,Al,Tax refund,Sen. Ortiz", "R2,06,answer,Sen. Ortiz,Tax"],
+  ).ends_with("R2 reply_fits_several L1 L2 L3")
+}
+
 test "staff, other legislators and names that are in no letter don't make a reply about anyone" {
   letters = [ann_forwarded, "L2,05,Bo Ray <9 Oak Rd>,Tax", "L3,05,Rep. Di Fox,Tax"]
   rest = each(

@@ -158,26 +158,26 @@ table verdict(citation: Citation, overlap: Overlap, likeness: Likeness) -> Verdi
 
 fn Evidence.verdict(self) -> Verdict { verdict(@citation, @overlap, @likeness) }
 
-// Of two sure candidates, the one with the higher rank wins.
-data Candidate { matter: Int, verdict: Verdict, rank: List<Int> }
+// Of two sure candidates, the one with the higher rank wins, and then the one with more `waiting`.
+data Candidate { matter: Int, verdict: Verdict, rank: List<Int>, waiting: Int }
 
-fn Evidence.rank(self, is_waiting: Bool) -> List<Int> {
-  [@citation.rank(), Int(@overlap), Int(@likeness), Int(is_waiting)]
-}
+fn Evidence.rank(self) -> List<Int> { [@citation.rank(), Int(@overlap), Int(@likeness)] }
 
 fn sure_matters(candidates: [Candidate]) -> List<Int> {
   candidates.filter(each => each.verdict == :sure).map(each => each.matter)
 }
 
 // Returns the sure candidates that share the highest rank.
-fn best_of(candidates: [Candidate]) -> List<Int> {
+fn best_of(candidates: [Candidate], by_waiting: Bool) -> List<Int> {
   claim every matter in result {
     any each in candidates { each.matter == matter and each.verdict == :sure }
   }
 
   sure = candidates.filter(each => each.verdict == :sure)
-  best = sure.max_by(each => each.rank[..]) else return []
-  sure.filter(each => each.rank == best.rank).map(each => each.matter)
+  best = sure.max_by(each => (each.rank[..], each.waiting)) else return []
+  sure
+    .filter(each => each.rank == best.rank and (each.waiting == best.waiting or not by_waiting))
+    .map(each => each.matter)
 }
 
 fn near_miss(take near: List<Int>) -> Miss {
@@ -192,12 +192,12 @@ fn Miss.along_with(self, more: [Int]) -> Miss {
   :near(all.keys().sorted())
 }
 
-fn choose(candidates: [Candidate]) -> Choice {
+fn choose(candidates: [Candidate], by_waiting: Bool = true) -> Choice {
   claim if result is :one(matter) {
     any each in candidates { each.matter == matter and each.verdict == :sure }
   }
 
-  best = best_of(candidates)
+  best = best_of(candidates, by_waiting)
   if best is [only] { return :one(only) }
   if not best.is_empty() { return :missed(:tie(best)) }
   :missed(near_miss(candidates.filter(each => each.verdict == :near).map(each => each.matter)))
@@ -436,7 +436,8 @@ pub fn Directory.matter_for_letter(self, matters: [Matter], letter: Letter) -> C
   choose(found.map(((matter, evidence)) => Candidate {
     matter,
     verdict: @letter_verdict(letter, topic, matters[matter], evidence),
-    rank: evidence.rank(is_waiting: not matters[matter].counts_as_answered()),
+    rank: evidence.rank(),
+    waiting: Int(not matters[matter].counts_as_answered()),
   }))
 }
 
@@ -489,9 +490,44 @@ fn Directory.fits_as_writer(
   found.map(((matter, evidence)) => Candidate {
     matter,
     verdict: evidence.verdict(),
-    rank: evidence.rank(is_waiting: matters[matter].is_waiting(:writer))
-      + [Int(not matters[matter].counts_as_closed())],
+    rank: evidence.rank(),
+    waiting: if matters[matter].is_waiting(:writer) {
+      2
+    } else {
+      Int(not matters[matter].counts_as_closed())
+    },
   })
+}
+
+// Whether it's an answer that fits several people's matters equally, whoever is still waiting.
+fn Directory.may_answer_several(self, reply: Reply, candidates: [Candidate]) -> Bool {
+  if reply.mailing.kind != :answer or candidates.size < 2 { return false }
+  var seen = List<Int>()
+  for at in best_of(candidates, by_waiting: false) {
+    if seen.any(other => @profiles[other].writer == @profiles[at].writer) { continue }
+    if not seen.all(other => @profiles[other].has_writer_of(@profiles[at])) { return true }
+    seen.push(at)
+  }
+
+  false
+}
+
+// Chooses among the matters that a recipient may have written. If it's an answer to a legislator
+// too, waiting doesn't say which of two namesakes it's for.
+fn Directory.choose_as_writer(
+  self,
+  reply: Reply,
+  recipient: Person,
+  candidates: [Candidate],
+) -> Choice {
+  claim if result is :one(matter) {
+    any each in candidates { each.matter == matter and each.verdict == :sure }
+  }
+
+  is_tie = @may_answer_several(reply, candidates)
+    and not @people.is_legislator(recipient)
+    and reply.to.any(person => @people.is_legislator(person))
+  choose(candidates, by_waiting: not is_tie)
 }
 
 // The matters of the constituents that a reply is about. They may have none yet.
@@ -697,11 +733,11 @@ fn Directory.forwarded_by(
       :about_nobody => profile.name_in(heading.line) is not none
     }
 
-    is_waiting = parties.any(party => matters[matter].is_waiting(party))
     found.push(Candidate {
       matter,
       verdict: :sure,
-      rank: [citation.rank(), Int(names_writer), Int(is_waiting)],
+      rank: [citation.rank(), Int(names_writer)],
+      waiting: Int(parties.any(party => matters[matter].is_waiting(party))),
     })
   }
 
@@ -745,7 +781,8 @@ fn Directory.matters_for_legislator(
     }
   }
 
-  best = best_of(@forwarded_by(matters, reply, scope, unpaired, recipient))
+  found = @forwarded_by(matters, reply, scope, unpaired, recipient)
+  best = best_of(found, by_waiting: not @may_answer_several(reply, found))
   latest = best.last() else return []
   if is_for_all(reply, matters, best) {
     // A mail merge may repeat the row for each constituent, and the first has served them all.
@@ -806,7 +843,7 @@ fn Directory.route(self, matters: [Matter], reply: Reply, unpaired: Set<Int>) ->
 
   recipients = reply.to + reply.cc
   fits = recipients.map(recipient => @fits_as_writer(matters, reply, recipient))
-  as_writer = fits.map(candidates => choose(candidates))
+  as_writer = List.filled_by(fits.size, at => @choose_as_writer(reply, recipients[at], fits[at]))
   own = @legislators_own(recipients, fits)
   has_legislator =
     not own.is_empty() or recipients.any(recipient => @people.is_legislator(recipient))
@@ -852,13 +889,17 @@ fn Directory.route_past(
   claim every recipient in reply.to { result.accounts_for(recipient, matters, reply) }
 
   barred = own.filter(matter => not @is_in_scope(matter, reply, own_scope))
-  as_writer = fits.map(
-    candidates => choose(
-      candidates.filter(
+  everyone = reply.to + reply.cc
+  as_writer = List.filled_by(
+    fits.size,
+    at => @choose_as_writer(
+      reply,
+      everyone[at],
+      fits[at].filter(
         each => not unpaired.has(each.matter)
           and (each.verdict != :sure or not barred.has(each.matter))
-      )
-    )
+      ),
+    ),
   )
   passed_over = fits.map(
     candidates => sure_matters(candidates)
