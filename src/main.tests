@@ -967,3 +967,55 @@ test "a clerk's pair settles such an answer, and it answers nobody else" with sc
       """
   })
 }
+
+test "a word in a subject doesn't name another constituent with the same surname" with scenarios {
+  with_example(() => {
+    expect full_report(
+      [
+        "L1,2027-01-04,Ann Lee,,Water bill,,,",
+        "L2,2027-01-05,Bill Lee,Sen. Ortiz,Water bill,,,",
+        "L3,2027-01-06,Bo Ray,,Pension delay,,,",
+        "L4,2027-01-06,May Ray,Rep. Hale,Pension delay,,,",
+      ],
+      [
+        "R1,2027-01-06,answer,Ann Lee; Sen. Ortiz,,Ann Lee: water bill,,",
+        "R2,2027-01-07,answer,Rep. Hale,,Bo Ray: pension delay since May,,",
+      ],
+    ) == """
+      Answers and copies owed on 2027-01-08: 3
+      Due         Working days  Matter  Owed to   Address  What
+      2027-01-19  7 left        L2      Bill Lee           answer: Water bill
+      2027-01-20  8 left        L4      May Ray            answer: Pension delay
+      2027-02-03  18 left       L3      Bo Ray             answer: Pension delay
+
+      Entries to check: 2
+      Entry  Person      Doubt
+      R1     Sen. Ortiz  reply fits no letter that had arrived when it was sent
+      R2     Rep. Hale   reply fits no letter that had arrived when it was sent
+
+      """
+  })
+}
+
+test "two first names may share a surname in a subject, and a third word names nobody"
+    with scenarios {
+  with_example(() => {
+    expect full_report(
+      [
+        "L1,2027-01-04,Ann Lee,Sen. Ortiz,Road closure in May,,,",
+        "L2,2027-01-05,Bill Lee,Sen. Ortiz,Road closure,,,",
+        "L3,2027-01-06,May Lee,Sen. Ortiz,Road closure,,,",
+      ],
+      ["F1,2027-01-07,form,Sen. Ortiz,,Ann and Bill Lee: road closure in May,,"],
+    ) == """
+      Answers and copies owed on 2027-01-08: 3
+      Due         Working days  Matter  Owed to   Address  What
+      2027-01-14  4 left        L1      Ann Lee            copy of F1
+      2027-01-14  4 left        L2      Bill Lee           copy of F1
+      2027-01-20  8 left        L3      May Lee            answer: Road closure
+
+      Entries to check: none
+
+      """
+  })
+}
