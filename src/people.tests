@@ -84,3 +84,47 @@ test "two names in one subject name just those whom each names alone" {
     == Set.of(alone).keys().sorted().join(";")
   expect not named(writers, first).has(';')
 }
+
+// The ways to write one Lee's name. The last is nobody's in these letters.
+const names_of_a_lee = [
+  "Ann Lee", "Ann Lee's", "ANN LEE", "Ann J. Lee", "Ann Marie Lee", "Lee, Ann", "A. Lee", "Mrs Lee",
+  "Sen. Di Lee", "Cy Lee",
+]
+
+// Each has WORD as an ordinary word, or as part of a third person's name.
+const subjects_with_word = [
+  "NAME: water WORD",
+  "NAME: WORD dispute",
+  "NAME - WORD dispute",
+  "Water WORD: NAME",
+  "Water WORD - NAME",
+  "Water WORD, NAME",
+  "Water WORD (NAME)",
+  "Water WORD / NAME",
+  "Water WORD. NAME",
+  "Water WORD for NAME",
+  "Your letter of 4 WORD: NAME, tax",
+  "NAME: tax since WORD, Lee Street",
+  "NAME: water WORD at Lee Street",
+  "Sen. WORD Ortiz's constituent NAME: tax",
+  "WORD and June rent: NAME",
+]
+
+test "whatever another Lee is called, a subject about one of them names the same people" {
+  (word, logged) = (each("bill", "May"), each("Ann Lee", "A. Lee", "Mrs Lee"))
+  for name in names_of_a_lee {
+    for layout in subjects_with_word {
+      subject = layout.replace("NAME", name).replace("WORD", word)
+      expect (
+        subject,
+        named("{logged};{word} Lee", subject).replace(word, "Zed").split(';').list().sorted(),
+      ) == (subject, named("{logged};Zed Lee", subject).split(';').list().sorted())
+    }
+  }
+}
+
+test "nor does it name someone whose first name and surname are both among its other words" {
+  layout = each("NAME: water bill for Park Road", "Park closure: NAME, water bill")
+  name = each("Ann Lee", "Ann J. Lee", "Lee, Ann", "Mrs Lee")
+  expect named("Ann Lee;Bill Park", layout.replace("NAME", name)) == "Ann Lee"
+}
