@@ -28,7 +28,7 @@ Where SPEC.md and the ticket are silent, the program errs toward "still waiting"
 4. Every incoming letter belongs to exactly one matter.
 5. Nobody drops off the list until an answer, or a copy of it, has been sent to them, unless a `close` decision takes them off.
 6. A deadline is counted in the office's working days, and falls on one.
-7. Unless its reference says so, writing to a legislator about one constituent never answers another's letter, ends a wait in their matter, or makes a copy owed to them.
+7. Unless its reference says so, a reply about one constituent never, through a legislator, answers another's letter, ends a wait in their matter, or makes a copy owed to them.
 8. A reply to a legislator that's left unpaired is shown for checking, until a `checked` decision hides it.
 9. A reply about a constituent never closes a legislator's own letter, unless its reference points there or their matter names that constituent.
 10. A copy that doesn't say what it's a copy of never ends one person's wait for two different answers in a matter.
@@ -80,6 +80,9 @@ In rules 7 and 9, a `pair` decision counts as a reference.
 - A matter is a legislator's own if either log shows its writer to be one. A reply isn't about a constituent just because it leaves out their title.
 - A legislator's own letter that a reply reaches goes before those that they forwarded, unless only a forwarded one has the reply's reference. If several of their own fit an answer that's about nobody, it's a tie.
 - A subject names someone by first name and surname, or by their title or initials and surname. One person's full name doesn't name another who shares its words, so "Mary Ann Lee" isn't also Ann Lee, but "Ann Lee and C. Lee" names both. It names all namesakes, unless the address of one on the `to` or `cc` line settles it.
+- A first name has to be written with its surname: before it with no punctuation between ("Ann J. Lee"), after it ("Lee, Ann"), or in a list that shares it ("Ann, Bill and Cy Lee", "Ann & Bill Lee", "Ann/Bill Lee"). So "Ann Lee: water bill" doesn't name Bill Lee.
+- In a list, or after the surname, a word in lower case is no first name unless the surname is in lower case too. Before a comma or a slash, a listed name has to begin its phrase, or follow a word such as "for".
+- A first name and a surname that are apart, as in "The Lee family: Ann's tax", count only if the subject names nobody more clearly, and no other name comes with that surname.
 - A surname alone names only someone who was logged with no first name. It doesn't count if the subject names anyone more clearly, or if it's a word in the subject of someone else's forwarded letter, as in "Park closure".
 - A reference or an address that's only punctuation, "n/a", "none", "null" or "unknown" counts as blank.
 - An unreadable row stops the run, with its file and line. So does a blank name, so log an unsigned letter as "Anonymous".

@@ -88,12 +88,13 @@ This file is read like the logs. Its columns are **date**, **decision**, **entry
 ## Matching, and its limits
 A reply that's about a constituent reaches, through a legislator, only that constituent's matters, unless its reference points to another. It reaches the legislator's own letter only if its reference points there, or a subject in that matter names the constituent. A `pair` decision counts as a reference. A copy that cites no reply and lists no questions serves only those who are owed just one answer in the matter. [NOTES.md](NOTES.md) says whom a reply is about, and how people and subjects are matched.
 
-Each of these three can take someone off the list with no doubt shown:
+Each of these can take someone off the list with no doubt shown:
 
 | Limit | What to log to avoid it |
 |-|-|
 | "Mr Ray" on a `cc` line isn't taken for Bo Ray without an address or a reference. So his answer, sent to a legislator, may be credited to another constituent or to the legislator's own letter. | His full name, or his address as in `Mr Ray <9 Oak Rd>`, or his letter's id in `reference` |
 | An answer to a legislator that names no known constituent may be paired by its subject. "Cy Diaz: pension delay" answers Ann Lee's "Pension delay" if Cy is in no letter, and so does "Ray: pension delay". | The constituent's own letter, and then their full name in the reply's subject or that letter's id in `reference` |
+| A word that's placed and written like a first name is taken for one, so a reply may answer that person's forwarded letter too. "Rent for May and Ann Lee" names May Lee, "Water Bill and Ann Lee" names Bill Lee, and "May Park fair" names May Park. | The letter's id in `reference`, or a colon or brackets between the word and the name, as in "Rent for May: Ann Lee" |
 | A short subject covers a longer one, so an answer on "Pension delay" closes "Pension delay and rude staff". | Each point in the letter's `questions`, and those that were answered in the reply's `answers` |
 
 The other limits are:

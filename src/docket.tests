@@ -392,6 +392,13 @@ test "a name breaks a tie even if it's no constituent's" {
   ) == "L1+R1, L2"
 }
 
+test "a word that follows a stranger's surname doesn't break a tie" {
+  expect sorted_out(
+    ["L1,04,Bill Lee,Dispute,Sen. Ortiz", "L2,04,Al,Dispute,Sen. Ortiz"],
+    ["R1,06,answer,Sen. Ortiz,Cy Lee: bill dispute"],
+  ) == "L1, L2; R1 reply_fits_several L1 L2"
+}
+
 test "a copy of a reply that wasn't paired ends nobody's wait" {
   unpaired = each("ack,Al,Your letter", "answer,Al,Rent")
   expect sorted_out(

@@ -728,9 +728,11 @@ fn Directory.forwarded_by(
       cited_on_subject.push(matter)
     }
 
+    // A subject that's about nobody names no constituent, but may name a legislator who wrote.
     names_writer = match scope {
       :only(theirs) => theirs.has(matter)
       :about_nobody => profile.name_in(heading.line) is not none
+        and profile.writer.any(writer => @people.is_legislator(writer))
     }
 
     found.push(Candidate {

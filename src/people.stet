@@ -2,6 +2,7 @@
 import ./decisions { Renaming }
 import ./mail { Letter }
 import ./person { Person }
+import ./phrasing { Word }
 import ./words
 
 type BySurname = Map<Text, Set<Person>>
@@ -83,9 +84,8 @@ pub fn People.is_constituent(self, person: Person) -> Bool {
   known.any(constituent => person.likeness(constituent).is_same_person())
 }
 
-// Returns the constituents whose first name and surname are both in the line. A name that's written
-// out keeps its words, so "Mary Ann Lee, Bo Ray" names neither Ann Lee nor Ann Ray.
-fn People.named_in_full(self, line: [Text]) -> List<Person> {
+// Returns the constituents whose first name and surname are both somewhere in the line.
+fn People.with_both_names_in(self, line: [Text]) -> List<Person> {
   var candidates = List<Person>()
   for word in Set.of(line) {
     known = @constituents.get(word) else continue
@@ -97,17 +97,33 @@ fn People.named_in_full(self, line: [Text]) -> List<Person> {
     }
   }
 
-  var rest = " {line.join(" ")} ", written_out = Set<Text>()
-  for name in candidates.flat_map(person => person.full_names()).sorted_by(name => -name.size) {
-    if not rest.contains(" {name} ") { continue }
-    written_out.add(name)
-    rest = rest.replace(" {name} ", " , ")
+  candidates
+}
+
+// Returns the candidates whose first name is written with their surname. `line` has the same words
+// as `marked`.
+fn People.named_in_full(
+  self,
+  candidates: [Person],
+  take marked: List<Word>,
+  line: [Text],
+) -> List<Person> {
+  var named = phrasing.take_full_names(edit marked, candidates)
+  for at, word in marked {
+    bearers = candidates.filter(person => person.surname() == word.text)
+    if bearers.is_empty() { continue }
+    named.append(phrasing.listed(marked, at, bearers))
+    if word.is_taken { continue }
+    leading = phrasing.leading(marked, at, bearers)
+
+    // In "Mrs Lee, May rent", the surname belongs to what's before it.
+    is_spoken_for = not leading.is_empty()
+      or (phrasing.ends_name(marked, at)
+        and @constituents[word.text].any(person => person.hint_after(line[..at]) != :nothing))
+    named.append(if is_spoken_for { leading } else { phrasing.following(marked, at, bearers) })
   }
 
-  candidates.filter(
-    person => written_out.has_any(Set.of(person.full_names()))
-      or (person.first_name() is some(first) and rest.contains(" {first} "))
-  )
+  named
 }
 
 // Returns the constituents whom a subject names. It takes the text, since a Topic has lost the
@@ -122,14 +138,17 @@ pub fn People.named_in(self, subject: Str) -> Set<Person> {
 }
 
 fn People.names_in(self, subject: Str) -> Set<Person> {
-  line = words.without_possessives(subject)
-  in_full = @named_in_full(line)
+  marked = phrasing.line_of(subject)
+  line = marked.map(word => "{word.text}")
+  candidates = @with_both_names_in(line)
+  in_full = @named_in_full(candidates, marked, line)
   var named = Set.of(in_full), by_initial = Set<Person>(), by_surname = Set<Person>()
   for at, word in line {
     known = @constituents.get(word) else continue
-    if in_full.any(person => person.accounts_for(word, line[..at])) { continue }
+    before = if marked[at].begins_phrase() { line[..0] } else { line[..at] }
+    if in_full.any(person => person.accounts_for(word, before)) { continue }
     for person in known {
-      match person.hint_after(line[..at]) {
+      match person.hint_after(before) {
         :addressed => named.add(person)
         :initial if not @subject_words.has(word) => by_initial.add(person)
         :surname if not @subject_words.has(word) => by_surname.add(person)
@@ -140,5 +159,7 @@ fn People.names_in(self, subject: Str) -> Set<Person> {
 
   // A weaker sign counts only if there's no better one.
   if not named.is_empty() { return named }
+  apart = candidates.filter(person => phrasing.has_bare_surname(marked, person))
+  if not apart.is_empty() { return Set.of(apart) }
   if by_initial.is_empty() { by_surname } else { by_initial }
 }

@@ -111,14 +111,14 @@ const subjects_with_word = [
 ]
 
 test "whatever another Lee is called, a subject about one of them names the same people" {
-  (word, logged) = (each("bill", "May"), each("Ann Lee", "A. Lee", "Mrs Lee"))
+  (word, plain) = each(("bill", "Zed"), ("May", "Max"))  // Each pair sorts alike.
+  logged = each("Ann Lee", "A. Lee", "Mrs Lee")
   for name in names_of_a_lee {
     for layout in subjects_with_word {
       subject = layout.replace("NAME", name).replace("WORD", word)
-      expect (
-        subject,
-        named("{logged};{word} Lee", subject).replace(word, "Zed").split(';').list().sorted(),
-      ) == (subject, named("{logged};Zed Lee", subject).split(';').list().sorted())
+      with_word = named("{logged};{word} Lee", subject).replace(word, plain)
+      with_plain = named("{logged};{plain} Lee", subject)
+      expect "{subject} names {with_word}" == "{subject} names {with_plain}"
     }
   }
 }
@@ -127,4 +127,60 @@ test "nor does it name someone whose first name and surname are both among its o
   layout = each("NAME: water bill for Park Road", "Park closure: NAME, water bill")
   name = each("Ann Lee", "Ann J. Lee", "Lee, Ann", "Mrs Lee")
   expect named("Ann Lee;Bill Park", layout.replace("NAME", name)) == "Ann Lee"
+}
+
+test "first names may share a surname" {
+  writers = "Ann Lee;Bill Lee;Cy Lee;May Lee"
+  both = each(
+    "Ann and Bill Lee",
+    "ann and bill lee",
+    "ANN & BILL LEE'S",
+    "Ann/Bill Lee",
+    "Bill or Ann Lee",
+    "Mrs Ann and Mr Bill Lee",
+    "Ann J. and Bill James Lee",
+    "Lee, Ann and Bill",
+    "Lee, Ann; Lee, Bill",
+    "Ann Lee and Bill J. Lee",
+    "Ann, Di and Bill Lee",
+    "Ann, Bill, and Di Lee",
+  )
+  layout =
+    each("NAMES", "Re: NAMES: road closure in May", "Tax for NAMES", "Letter of 4 May, NAMES")
+  expect named(writers, layout.replace("NAMES", both)) == "Ann Lee;Bill Lee"
+  expect named(writers, "Tax refund Ann and Bill Lee") == "Ann Lee;Bill Lee"
+  expect named(writers, "Water bill and Ann Lee's tax") == "Ann Lee"
+  expect named("Ann Lee;C. Lee", each("Ann and C. Lee", "Ann Lee and C. Lee")) == "Ann Lee;C. Lee"
+}
+
+test "a name counts beside another, however it's written" {
+  (logged, name) = each(
+    ("Bo Ray", "Bo J. Ray"),
+    ("Bo Ray", "Bo John Paul Ray"),
+    ("Bo Ray", "Ray, Bo"),
+    ("Bo Ray", "RAY BO"),
+    ("Bo Ray Jr", "Bo Ray, Jr."),
+    ("Bo Smith-Ray", "Smith-Ray, Bo"),
+    ("Mr and Mrs Ray", "Mr and Mrs Ray"),
+    ("Bay (UK) Ltd", "Bay (UK) Ltd"),
+  )
+  expect named("Ann Lee;{logged}", each("Ann Lee / {name}: tax", "{name} and Ann Lee"))
+    == "Ann Lee;{logged}"
+}
+
+test "a first name and a surname that are apart count if the subject names nobody else" {
+  subject = each("The Lee family: Ann's tax", "Ann (Annie) Lee", "Lee: Ann", "Ann's tax, case Lee")
+  expect named("Ann Lee;Bo Lee", subject) == "Ann Lee"
+}
+
+// README.md gives this limit.
+test "a word that's placed and written like a first name is taken for one" {
+  subject =
+    each("Rent for May and Ann Lee", "Rent for May, Ann and Di Lee", "Ann Lee: May Lee Street fair")
+  expect named("Ann Lee;May Lee", subject) == "Ann Lee;May Lee"
+}
+
+test "whatever surrounds a name between colons, it names that person" (before: Text, after: Text) {
+  expect named("Ann Lee;Bill Lee", "{before}: Ann Lee: {after}").starts_with("Ann Lee")
+  expect named("Bo James Ray Jr", "Bo Ray") == "Bo James Ray Jr"
 }

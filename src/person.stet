@@ -39,12 +39,12 @@ table title_of(word: Str) -> Title? {
 
 fn Title.is_office(self) -> Bool { self is :senator | :representative | :councillor }
 
-fn is_honorific(word: Str) -> Bool {
+pub fn is_honorific(word: Str) -> Bool {
   title_of(word) is not none
     or word is "the" | "hon" | "honorable" | "honourable" | "dr" | "prof" | "rev" | "mx"
 }
 
-fn is_suffix(word: Str) -> Bool { word is "jr" | "sr" | "ii" | "iii" }
+pub fn is_suffix(word: Str) -> Bool { word is "jr" | "sr" | "ii" | "iii" }
 fn is_credential(word: Str) -> Bool { word is "mp" | "esq" | "phd" }
 
 // Reads "Mrs. Ann Lee" or "Lee, Mrs. Ann". Returns none if there's no name in the text.
@@ -125,7 +125,7 @@ pub type Hint =
   | initial    // The word before it fits their initial, which may be by chance, as in "a park".
   | addressed  // It follows their title or their initials.
 
-fn is_initial(word: Str) -> Bool { word.char_count() == 1 and not word[0].is_digit() }
+pub fn is_initial(word: Str) -> Bool { word.char_count() == 1 and not word[0].is_digit() }
 
 fn final_initials(line: [Text]) -> [Text] {
   line[(line.find_last_where(word => not is_initial(word)) else -1) + 1..]

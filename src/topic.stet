@@ -18,7 +18,7 @@ pub fn Overlap.is_match(self) -> Bool { self is :close | :same }
 pub type Synonyms { replacements: List<(Topic, Topic)> }
 
 // Words such as "not", "when" and "why" change a question, so they don't belong here.
-const filler: Set<Text> = Set.of(
+pub const filler: Set<Text> = Set.of(
   words.of(
     "a an the of on in at to for from by with and about regarding concerning re fw fwd is are was be "
       + "i my our your you we it its this please thank letter correspondence inquiry enquiry "

@@ -12,10 +12,13 @@ pub fn of(text: Str) -> List<Text> {
     .map(word => "{word}")
 }
 
+// Whether it's a hyphen or an apostrophe.
+pub fn is_joiner(c: Char) -> Bool { c is '-' | '‐' | '‑' | '\'' | '’' }
+
 // As `of`, with the words that a hyphen joins grouped together.
 pub fn hyphenated(text: Str) -> List<List<Text>> {
   unicode
-    .split_where(text, c => is_separator(c) and c is not '-' | '‐' | '‑' | '\'' | '’')
+    .split_where(text, c => is_separator(c) and not is_joiner(c))
     .map(group => of(group))
     .filter(group => not group.is_empty())
 }
