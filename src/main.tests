@@ -1019,3 +1019,30 @@ test "two first names may share a surname in a subject, and a third word names n
       """
   })
 }
+
+test "a letter that cites an open one keeps its own subject" with scenarios {
+  with_example(() => {
+    expect full_report(
+      [
+        "L1,2027-01-04,Ann Lee,,Parking permit,,,",
+        "L2,2027-01-05,Ann Lee,,Heating cut off,,L1,yes",
+        "L3,2027-01-04,Bo Ray,,Tax refund,,,",
+        "L4,2027-01-06,Bo Ray,,Street lights,,L3,",
+        "L5,2027-01-05,Cy Diaz,,Pension delay,,,",
+        "L6,2027-01-06,Cy Diaz,,Reminder: my retirement money,,L5,",
+        "L7,2027-01-07,Cy Diaz,,Pension delay again,,L5,",
+      ],
+      ["R1,2027-01-06,answer,Ann Lee,,Parking permit,Parking permit,"],
+    ) == """
+      Answers and copies owed on 2027-01-08: 4
+      Due         Working days  Matter  Owed to  Address  What
+      2027-01-08  due today     L1      Ann Lee           urgent answer: Heating cut off
+      2027-02-01  16 left       L3      Bo Ray            answer: Tax refund
+      2027-02-02  17 left       L5      Cy Diaz           answer: Pension delay
+      2027-02-03  18 left       L3      Bo Ray            answer: Street lights
+
+      Entries to check: none
+
+      """
+  })
+}
