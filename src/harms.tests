@@ -303,6 +303,36 @@ test "nor does a case number bring such letters together, in either log" {
   })
 }
 
+test "a plain letter's complaint is on the list, unless an earlier subject in its matter covers it" {
+  for_busy_mail(mail => {
+    letters = List.filled_by(mail.letters.size, at => Incoming {
+      ..mail.letters[at],
+      subject: Subject.all[at % Subject.all.size],
+      questions: :unlisted,
+    })
+
+    for matter in docket_of(Mail { ..mail, letters }).matters {
+      var earlier = List<Text>()
+      for entry in matter.entries {
+        letter = entry.letter
+        subject = letter.subject.text
+        if subject.is_empty() or (letter.is_reminder and letter != matter.first_letter()) {
+          continue
+        }
+
+        is_asked = matter.questions.any(
+          question => question.wording.text == subject
+            and question.asked == letter.received
+            and question.due <= letter.due
+        )
+        expect is_asked
+          or earlier.any(other => other.starts_with(subject) or subject.starts_with(other))
+        earlier.push(subject)
+      }
+    }
+  })
+}
+
 data Link { is_reminder: Bool, is_forwarded: Bool }
 
 test "one day's letters that cite each other make one matter, whatever their ids and kinds" (
