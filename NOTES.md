@@ -59,6 +59,7 @@ In rules 7 and 9, a `pair` decision counts as a reference.
 - Of several matters that fit, the better reference wins, then subject, then person, then the one that's still waiting, apart from rule 16. In a tie, a reply answers none, and a letter opens its own matter.
 - Other things being equal, a reminder with no subject joins its writer's one unanswered matter, or their only matter. One that fits nothing opens a matter, counted from its own arrival, and is shown for checking.
 - A plain letter that comes after its matter was fully answered opens a new one, unless it cites one of that matter's letters.
+- A plain letter that joins a matter by citing one of its letters adds its subject as a question, if it lists none and its subject has key words and matches no subject there. The subject of a reminder that joined doesn't count as one there. A letter that a `join` puts there adds none in this way, even if it cites the matter too.
 - A new question in a plain letter has its own deadline. One in a reminder has the matter's, even if that has passed.
 - A forwarded copy or an urgent letter brings the matter's deadlines forward if its own is sooner.
 - An urgent letter marks the questions that are unanswered when it's filed, and those that it adds. Letters that came together are filed in the order that's given for `join` below.

@@ -95,6 +95,8 @@ Each of these can take someone off the list with no doubt shown:
 | "Mr Ray" on a `cc` line isn't taken for Bo Ray without an address or a reference. So his answer, sent to a legislator, may be credited to another constituent or to the legislator's own letter. | His full name, or his address as in `Mr Ray <9 Oak Rd>`, or his letter's id in `reference` |
 | An answer to a legislator that names no known constituent may be paired by its subject. "Cy Diaz: pension delay" answers Ann Lee's "Pension delay" if Cy is in no letter, and so does "Ray: pension delay". | The constituent's own letter, and then their full name in the reply's subject or that letter's id in `reference` |
 | A word that's placed and written like a first name is taken for one, so a reply may answer that person's forwarded letter too. "Rent for May and Ann Lee" names May Lee, "Water Bill and Ann Lee" names Bill Lee, and "May Park fair" names May Park. | The letter's id in `reference`, or a colon or brackets between the word and the name, as in "Rent for May: Ann Lee" |
+| A letter that cites an open one adds its new subject as a question, but a full answer or a form in that matter covers it. So an answer on "Parking permit" closes the "Heating cut off" that cited it. | The questions that were answered in the answer's `answers`. For a form, the new point in the letter's `questions`. Or a `separate` decision. |
+| A reminder that cites an id, or a letter that a clerk joins, doesn't add its subject to an open matter. | Its point in the letter's `questions`, and those that were answered in the reply's `answers` |
 | A short subject covers a longer one, so an answer on "Pension delay" closes "Pension delay and rude staff". | Each point in the letter's `questions`, and those that were answered in the reply's `answers` |
 
 The other limits are:

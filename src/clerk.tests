@@ -105,8 +105,13 @@ fn Matter.overlap_with(self, reply: Outgoing) -> Overlap {
   overlap(if is_writers { "{reply.subject.logged}" } else { reply.subject_line() }, @subjects())
 }
 
-fn Matter.add_letter(edit self, filed: Filed, due: Int) {
+fn Matter.add_letter(edit self, filed: Filed, due: Int, is_joined: Bool = false) {
   letter = filed.letter
+  is_new_subject = @letters.any(each => each.id == letter.cites.logged())
+    and not letter.is_reminder
+    and not is_joined
+    and letter.subject != :blank
+    and @subjects().all(other => overlap(letter.subject.logged, [other]) is not :close | :same)
   @note = none
   if letter.via is not none {
     @due = min(@due, due)
@@ -135,9 +140,14 @@ fn Matter.add_letter(edit self, filed: Filed, due: Int) {
   }
 
   @letters.push(filed)
-  is_subject = listed.is_empty() and chased.is_empty()
-  fresh: List<Text> = if is_subject { [letter.subject.logged] } else { listed }
-  for text in fresh.filter(each => not chased.has(each)) {
+  is_subject = listed.is_empty() and (chased.is_empty() or is_new_subject)
+  fresh: List<Text> = if is_subject {
+    [letter.subject.logged]
+  } else {
+    listed.filter(each => not chased.has(each))
+  }
+
+  for text in fresh {
     @waits.push(Wait { legislator: none, question: @questions.size, since: letter })
     for each in @letters {
       if each.letter.via is some(who) and (each == filed or each.letter.questions == :unlisted) {
@@ -318,7 +328,7 @@ fn Clerk.file_letter(edit self, filed: Filed) {
   letter = filed.letter
   days = if letter.via is not none { 3 } else if letter.is_urgent { 4 } else { 6 }
   due = due_day(letter.day, letter.hour == :evening, days)
-  var choice = choose(@positions().map(at => @letter_fit(at, filed)))
+  var choice = choose(@positions().map(at => @letter_fit(at, filed))), is_joined = false
   for each in copy @decided {
     if each.order is :separate(row) and drawn.letter_id(row) == filed.id {
       choice = Choice { best: [], near: [] }
@@ -330,6 +340,7 @@ fn Clerk.file_letter(edit self, filed: Filed) {
       else continue
     if likeness(letter.from, @matters[at].writer()) == :different { continue }
     choice = Choice { best: [at], near: [] }
+    is_joined = true
     @applied.add(each.line)
   }
 
@@ -337,7 +348,7 @@ fn Clerk.file_letter(edit self, filed: Filed) {
     @forwarded.push_unique((who, if choice.best is [only] { only } else { @matters.size }))
   }
 
-  if choice.best is [only] { return @matters[only].add_letter(filed, due) }
+  if choice.best is [only] { return @matters[only].add_letter(filed, due, is_joined) }
 
   start = "{filed.id}|{letter.from.logged}|"
   if not choice.best.is_empty() {

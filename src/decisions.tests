@@ -113,6 +113,13 @@ test "the later letter joins the earlier one's matter, as if it cited it" {
   expect (owed(joined), states(joined)) == (owed(cited), states(cited))
 }
 
+test "but a joined letter doesn't add its subject to an open matter, even if it cites it too" {
+  (first, second) = ("L1,04,Al,Tax", "L2,06,Al,Rent,,,")
+  expect owed(decide([first, "{second}L1"], [], [])) == "L1 Al answer: Tax; L1 Al answer: Rent"
+  expect owed(decide([first, "{second}{each("", "L1")}"], [], ["07,join,L2,L1"]))
+    == "L1 Al answer: Tax"
+}
+
 test "a separated letter opens its own matter, whatever it cites or nearly fits" {
   second = each("Ann Lee,Tax", "A. Lee,Tax", "Ann Lee,Tax,,,L1")
   docket = decide(["L1,04,Ann Lee,Tax", "L2,05,{second}"], [], ["06,separate,L2"])

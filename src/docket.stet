@@ -84,15 +84,16 @@ fn Docket.close_matters(edit self, before: Moment?) {
   }
 }
 
-// Returns the matter that a letter joins, and the decisions on it that can't be applied. Of the
-// others, the last wins.
-fn Docket.matter_for(self, letter: Letter) -> (Choice, List<Refusal>) {
+// Returns the matter that a letter joins, whether a clerk put it there, and the decisions on it
+// that can't be applied. Of the others, the last wins.
+fn Docket.matter_for(self, letter: Letter) -> (Choice, Bool, List<Refusal>) {
   claim if result.0 is :one(at) {
     0 <= at < @matters.size
       and @matters[at].is_written_by(letter.writer, @decisions.reference_of(letter))
   }
 
   var choice = @directory.matter_for_letter(@matters, letter), refusals = List<Refusal>()
+  var is_joined = false
   for placing in @decisions.on_letter(letter) {
     invariant if choice is :one(at) {
       0 <= at < @matters.size
@@ -107,12 +108,13 @@ fn Docket.matter_for(self, letter: Letter) -> (Choice, List<Refusal>) {
     matter = @directory.matter_of(other) else continue
     if @matters[matter].may_be_from(letter.writer) {
       choice = :one(matter)
+      is_joined = true
     } else {
       refusals.push(placing.decision.refused(:names_dont_fit))
     }
   }
 
-  (choice, refusals)
+  (choice, is_joined, refusals)
 }
 
 fn Docket.file_letter(edit self, letter: Letter) {
@@ -124,13 +126,14 @@ fn Docket.file_letter(edit self, letter: Letter) {
       == times_filed(old @matters, other) + if other == letter { 1 } else { 0 }
   }
 
-  (choice, refusals) = @matter_for(letter)
+  (choice, is_joined, refusals) = @matter_for(letter)
   @refusals.append(refusals)
   match choice {
     :one(matter) => {
+      has_new_subject = not is_joined and @directory.brings_new_subject(matter, letter)
       @directory.add_letter(matter, letter)
       spec before = @matters[matter]
-      @matters[matter].add_letter(letter)
+      @matters[matter].add_letter(letter, has_new_subject)
       proof letter_keeps_replies_sent(before, @matters[matter], @logged)
       proof letter_keeps_one_writer(before, @matters[matter], @decisions)
       proof letter_keeps_described(

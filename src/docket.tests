@@ -556,6 +556,35 @@ test "a letter joins one that it cites and that came with it" {
     == "L9+L10+R1 closed"
 }
 
+// Returns the unanswered questions in the first matter.
+fn open_questions(letters: [Str], replies: [Str] = []) -> Text {
+  questions = Docket(samples.letters(letters), samples.replies(replies)).matters[0].questions
+  questions.filter(each => each.answer is none).map(each => each.wording.text).join("; ")
+}
+
+test "a letter that cites an open one adds its subject only if it's new, and all that it asks" {
+  letters = ["L1,04,Ann Lee,Tax refund", "L2,05,Ann Lee,Rent,,,L1"]
+  nothing_new =
+    each("Your letter,", "Reminder: heating,", "Rent arrears,", "Tax,", "Ann Lee,Sen. Ortiz")
+  expect open_questions(letters + ["L3,06,Ann Lee,{nothing_new},,L1"]) == "Tax refund; Rent"
+  expect open_questions(letters + ["L3,06,Ann Lee,Tax appeal,,,L2"])
+    == "Tax refund; Rent; Tax appeal"
+  expect open_questions(letters + ["L3,06,Ann Lee,Heating,,Why?,L1"]) == "Tax refund; Rent; Why?"
+}
+
+test "a forwarded letter that cites an answered one needs an answer on its own subject" {
+  letters = ["L1,04,Al,Tax", "L2,07,Al,Rent,Sen. Ortiz,,L1"]
+  expect open_questions(letters, ["R1,05,answer,Al,Tax"]) == "Rent"
+}
+
+// README.md gives this limit.
+test "a full answer or a form covers a subject that a citing letter added" {
+  letters = ["L1,04,Al,Tax", "L2,05,Al,Rent,,,L1"]
+  expect open_questions(letters, ["R1,06,{each("answer", "form")},Al,Tax"]) == ""
+  expect open_questions(letters, ["R1,06,answer,Al,Tax,,Tax"]) == "Rent"
+  expect open_questions([letters[0], "L2,05,Al,Rent,,Rent,L1"], ["F1,06,form,Al,Tax"]) == "Rent"
+}
+
 const own_letter = "L0,04,Sen. Ortiz,Pension delay"
 
 test "a reply that passes over a legislator's own letters has one row, with the oldest first" {

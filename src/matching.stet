@@ -441,6 +441,15 @@ pub fn Directory.matter_for_letter(self, matters: [Matter], letter: Letter) -> C
   }))
 }
 
+// Whether it's a plain letter that cites one of this matter's, on a subject that none of them has.
+pub fn Directory.brings_new_subject(self, matter: Int, letter: Letter) -> Bool {
+  profile = @profiles[matter]
+  cited = letter.reference else return false
+  if letter.is_reminder or not profile.letter_ids.has(cited) { return false }
+  topic = @topic_of(letter)
+  not topic.is_blank() and not profile.topics.any(other => topic.overlap(other).is_match())
+}
+
 spec fn is_own_matter(choice: Choice, matters: [Matter], reply: Reply, recipient: Person) -> Bool {
   :one(at) = choice else return true
   0 <= at < matters.size and matters[at].is_written_by(recipient, reply.reference)

@@ -304,7 +304,8 @@ spec fn brought_forward(due: DayNumber, letter: Letter) -> Int {
   if letter.forwarder is none and not letter.is_urgent { due } else { min(due, letter.due) }
 }
 
-pub fn Matter.add_letter(edit self, letter: Letter) {
+// A letter that lists no questions asks its subject, if that's new or it chases nothing else.
+pub fn Matter.add_letter(edit self, letter: Letter, has_new_subject: Bool = false) {
   proved require @is_no_later_than(letter.received)
   proved require if @entries.is_empty() { @due == letter.due }
 
@@ -343,6 +344,12 @@ pub fn Matter.add_letter(edit self, letter: Letter) {
 
   claim every wait in @entries[old @entries.size].waits { wait.ended_by is none }
 
+  // If it lists none, a new subject is a new question.
+  claim if has_new_subject and letter.questions.is_empty() {
+    @questions.size == old @questions.size + 1
+      and @questions[old @questions.size].wording == letter.subject
+  }
+
   // The writer waits for each new question, as does whoever forwarded the matter as a whole.
   claim every entry in old @entries {
     every at in old @questions.size..@questions.size {
@@ -353,7 +360,7 @@ pub fn Matter.add_letter(edit self, letter: Letter) {
 
   @closing = none
   chased = @waits_chased_by(letter)
-  is_subject = chased.is_empty() and letter.questions.is_empty()
+  is_subject = (has_new_subject or chased.is_empty()) and letter.questions.is_empty()
   var fresh = letter.questions.filter(
     wording => not chased.any(wait => wording.is_same_as(@questions[wait.question].wording))
   )
