@@ -1046,3 +1046,34 @@ test "a letter that cites an open one keeps its own subject" with scenarios {
       """
   })
 }
+
+test "an urgent reminder gets no fresh deadline" with scenarios {
+  with_example(() => {
+    expect full_report(
+      [
+        "L1,2026-12-01,Ann Lee,,Heating,,,",
+        "L2,2027-01-04,Ann Lee,,Urgent reminder,,,",
+        "L3,2027-01-04,Bo Ray,,Heating cut off,,,",
+        "L4,2027-01-06,Bo Ray,,Reminder - URGENT,,,yes",
+        "L5,2026-12-01,Cy Diaz,,Pension delay,,,",
+        "L6,2027-01-05,Cy Diaz,,Urgent second request: pension,,,",
+        "L7,2027-01-04,Di Okafor,,Care home fees,,,",
+        "L8,2027-01-05,Di Okafor,,Urgent care,,,",
+      ],
+      ["R1,2026-12-07,answer,Cy Diaz,,Pension delay,,"],
+    ) == """
+      Answers and copies owed on 2027-01-08: 5
+      Due         Working days  Matter  Owed to    Address  What
+      2026-12-29  8 late        L1      Ann Lee             answer: Heating
+      2027-01-11  1 left        L3      Bo Ray              urgent answer: Heating cut off
+      2027-01-12  2 left        L5      Cy Diaz             copy of R1
+      2027-02-01  16 left       L7      Di Okafor           answer: Care home fees
+      2027-02-02  17 left       L8      Di Okafor           answer: Urgent care
+
+      Entries to check: 1
+      Entry  Person     Doubt
+      L8     Di Okafor  letter kept apart, but it may belong with L7
+
+      """
+  })
+}
