@@ -71,3 +71,18 @@ test "subjects with different labels never match, whichever letters they are" {
   expect compare(layout.replace("X", one), layout.replace("X", other))
     == if one == other { :same } else { :related }
 }
+
+test "calling any reminder urgent changes neither that it's one, nor what it's about" {
+  phrase = each(reminder_phrases.map(each => each.join(" ")) + ["Second reminder", "3rd request"])
+  (start, subject) = (each("", "Re: Fwd: "), each("", ": pension", ": urgent care"))
+  expect announces_reminder("{start}URGENT - {phrase}{subject}")
+  expect parse("{start}URGENT - {phrase}{subject}") == parse(subject)
+  last = "{start}{each("", "Urgent ")}{phrase} (urgent!)"
+  expect announces_reminder(last) and parse(last).is_blank()
+}
+
+test "anywhere else, \"urgent\" is a key word and marks no reminder" {
+  subject = each("Urgent", "Urgent care", "Urgent request", "Urgent tax reminder", "Tax: urgent")
+  expect parse(subject).key_words.has("urgent") and not announces_reminder(subject)
+  expect parse(each("Reminder: urgent care", "Reminder: care urgent")) == parse("Urgent care")
+}
