@@ -48,6 +48,7 @@ In rules 7 and 9, a `pair` decision counts as a reference.
 - A postal address may stop at the street, but "4 Elm St" doesn't link 4 Elm St, Dover to 4 Elm St, Boston.
 - An e-mail address and a postal one neither agree nor differ. A legislator is also known by title and surname, at any address.
 - Two subjects match if one has all of the other's key words. Case, accents, order, plain plurals and English filler such as "Re: your letter of 4 May" don't count. "A" and "I" do count at the end, or after a word such as "Part".
+- "Urgent" is part of a phrase that marks a reminder if it comes just before it, or is the only word after it, as in "Urgent reminder: tax", "Final urgent reminder" and "Reminder - URGENT". Elsewhere it's a key word, as in "Reminder: urgent care", or in any subject that doesn't begin as a reminder.
 - The writer's name is left out of a forwarded letter's subject, if it's written as a name. A surname alone stays, since it may be a word.
 - By the same rule, a reply is compared with each matter without that matter's writer's name, under any of their spellings there. It stays in if a letter or a reminder that they sent directly has it in its own subject, written as a name.
 - A name is left out before synonyms are read, so it's never part of one.

@@ -32,7 +32,7 @@ Both are UTF-8 CSV with a header row. Columns in **bold** are required, and thos
 | **from**, address | Whose complaint it is, even if a legislator sent it in |
 | via | The legislator who forwarded it |
 | questions | A list. Without it, the subject is the question. |
-| kind | `letter` or `reminder`. If it's blank, a subject that begins like "Reminder", "Second request" or "Follow-up" marks a reminder. |
+| kind | `letter` or `reminder`. If it's blank, a subject that begins like "Reminder", "Urgent reminder", "Second request" or "Follow-up" marks a reminder. |
 | reference | The id of an earlier letter or reply, or a case number |
 | urgent | `yes`, `no` or blank, ignoring case. See [Urgent letters](#urgent-letters). |
 
@@ -45,7 +45,7 @@ Both are UTF-8 CSV with a header row. Columns in **bold** are required, and thos
 | reference | The id of a letter or of the reply that it's a copy of, or a case number |
 
 ## Urgent letters
-A letter with `yes` under `urgent` is due in `urgent_days`, or in its usual days if they're fewer. The word "urgent" in a subject marks nothing.
+A letter with `yes` under `urgent` is due in `urgent_days`, or in its usual days if they're fewer. The word "urgent" in a subject marks nothing as urgent.
 
 - When it joins a matter, in any way, its deadline becomes that of the matter, of every unanswered question there and of any that it adds. But a deadline that's already sooner stays, and a reminder's new question still has the matter's.
 - Until they're answered, those questions read "urgent answer: " in the table of what's owed, as do those of an urgent letter that opens a matter. One that a later, ordinary letter adds isn't marked.

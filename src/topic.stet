@@ -67,12 +67,35 @@ const months: Set<Text> = Set.of(
   )
 )
 
-// Whether a subject begins like "Re: Second request". A complaint about a tax reminder doesn't.
-pub fn announces_reminder(subject: Str) -> Bool {
-  line = words.of(subject)
+fn begins_as_reminder(line: [Text]) -> Bool {
   start = line.find_where(word => word is not "re" | "fw" | "fwd") else return false
   reminder_size(line[start..]) > 0
 }
+
+// Whether this word comes just before a reminder's phrase, or is the only word after one.
+fn is_beside_reminder(line: [Text], at: Int) -> Bool {
+  if at < line.size - 1 { return reminder_size(line[at + 1..]) > 0 }
+  for start in 0..at {
+    if reminder_size(line[start..]) == at - start { return true }
+  }
+
+  false
+}
+
+// Returns a subject's words, without the "urgent" of an "Urgent reminder".
+fn line_of(subject: Str) -> List<Text> {
+  line = words.of(subject)
+  if not line.has("urgent") { return line }
+  var rest = List<Text>()
+  for at, word in line {
+    if word != "urgent" or not is_beside_reminder(line, at) { rest.push(word) }
+  }
+
+  if begins_as_reminder(rest) { rest } else { line }
+}
+
+// Whether a subject begins like "Re: Second request". A complaint about a tax reminder doesn't.
+pub fn announces_reminder(subject: Str) -> Bool { begins_as_reminder(line_of(subject)) }
 
 fn begins(line: [Text], phrase: [Text]) -> Bool { line.first_items(phrase.size) == phrase }
 
@@ -108,7 +131,7 @@ fn is_filler(line: [Text], at: Int) -> Bool {
 }
 
 fn parse(text: Str) -> Topic {
-  line = words.of(text)
+  line = line_of(text)
   var key_words = List<Text>(), at = 0
   while at < line.size {
     is_day_of_month = at > 0 and months.has(line[at - 1]) and line[at][0].is_digit()

@@ -81,8 +81,20 @@ test "calling any reminder urgent changes neither that it's one, nor what it's a
   expect announces_reminder(last) and parse(last).is_blank()
 }
 
+test "a count may come before an urgent reminder" {
+  subject = "{each("Second", "Final")} urgent reminder"
+  expect announces_reminder(subject) and parse(subject).is_blank()
+}
+
 test "anywhere else, \"urgent\" is a key word and marks no reminder" {
-  subject = each("Urgent", "Urgent care", "Urgent request", "Urgent tax reminder", "Tax: urgent")
+  subject = each(
+    "Urgent",
+    "Urgent care",
+    "Urgent request",
+    "Urgent tax reminder",
+    "Tax: urgent",
+    "Care: urgent follow-up",
+  )
   expect parse(subject).key_words.has("urgent") and not announces_reminder(subject)
   expect parse(each("Reminder: urgent care", "Reminder: care urgent")) == parse("Urgent care")
 }
