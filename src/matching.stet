@@ -351,9 +351,11 @@ fn Directory.written_by(
     0 <= each.0 < @profiles.size
       and each.1.likeness == @profiles[each.0].likeness_of(person)
       and each.1.likeness != :different
-      and each.1.overlap == overlap_of(each.0)
       and each.1.citation == citation_of(@profiles[each.0])
   }
+
+  // This is apart from the rest, since it's of no use to a caller whose `overlap_of` keeps a cache.
+  claim every each in result { each.1.overlap == overlap_of(each.0) }
 
   var found = List<(Int, Evidence)>()
   matters = @by_writer.get(person.surname()) else return found
