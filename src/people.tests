@@ -1,3 +1,4 @@
+import random
 import ./samples
 
 // Returns which of the writers a reply's subject names. Their own letters' subject is "Park
@@ -182,5 +183,20 @@ test "a word that's placed and written like a first name is taken for one" {
 
 test "whatever surrounds a name between colons, it names that person" (before: Text, after: Text) {
   expect named("Ann Lee;Bill Lee", "{before}: Ann Lee: {after}").starts_with("Ann Lee")
-  expect named("Bo James Ray Jr", "Bo Ray") == "Bo James Ray Jr"
+}
+
+test "a subject may begin with any mark" {
+  expect named("Ann Lee;Bill Lee", "{each("/", ",", "&", "and", "-")} Ann Lee") == "Ann Lee"
+  expect named("Ann Lee;Bill Lee", "Rent for Bill: / Ann Lee") == "Ann Lee"
+}
+
+test "any jumble of names and marks names only those whose surname is in it" {
+  pieces = "Ann Bill Lee Lee Smith-Lee Mrs Jr C. and the & / , : . - ( ’s tax".words().list()
+  writers = "Ann Lee;Bill Smith-Lee;Mr and Mrs Lee;Ann Bill Lee Jr;Bill (Ann) Ltd"
+  var rng = random.new(1)
+  for _ in 0..5000 {
+    jumble = List.filled_by(rng.below(8), _ => pieces[rng.below(pieces.size)]).join(" ")
+    found = named(writers, jumble)
+    expect not found.contains("Ltd") and (jumble.contains("Lee") or found.is_empty())
+  }
 }

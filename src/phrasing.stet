@@ -35,7 +35,7 @@ pub fn line_of(subject: Str) -> List<Word> {
   for piece in unicode.words(spaced) {
     found = words.without_possessives(piece)
     last = found.last() else {
-      mark = mark_of(piece)
+      if mark != :stop { mark = mark_of(piece) }
       continue
     }
 
