@@ -167,17 +167,18 @@ fn sure_matters(candidates: [Candidate]) -> List<Int> {
   candidates.filter(each => each.verdict == :sure).map(each => each.matter)
 }
 
-// Returns the sure candidates that share the highest rank.
+// Returns the sure candidates that share the highest rank and, if it's to count, `waiting`.
 fn best_of(candidates: [Candidate], by_waiting: Bool) -> List<Int> {
   claim every matter in result {
     any each in candidates { each.matter == matter and each.verdict == :sure }
   }
 
-  sure = candidates.filter(each => each.verdict == :sure)
-  best = sure.max_by(each => (each.rank[..], each.waiting)) else return []
-  sure
-    .filter(each => each.rank == best.rank and (each.waiting == best.waiting or not by_waiting))
-    .map(each => each.matter)
+  best =
+    candidates.max_by(each => (each.verdict == :sure, each.rank[..], each.waiting)) else return []
+  candidates.filter_map(each => {
+    is_level = each.rank == best.rank and (each.waiting == best.waiting or not by_waiting)
+    if each.verdict == :sure and is_level { each.matter } else { none }
+  })
 }
 
 fn near_miss(take near: List<Int>) -> Miss {
