@@ -1,7 +1,11 @@
 # Notes
 
 ## Open questions
-Where SPEC.md and the ticket are silent, the program errs toward "still waiting". No question is open.
+Where SPEC.md and the ticket are silent, the program errs toward "still waiting".
+
+- **Does a letter add its subject if it cites a matter and a clerk also joins it there?** Assumed: no, since the ticket leaves out a `join`, and a clerk has looked at it.
+- **Is a reminder's subject a "subject there", which keeps a later citing letter from adding the same one?** Assumed: only if the reminder opened the matter. One that joined added no question, so the complaint would otherwise never be listed.
+- **Can "urgent" be part of a reminder's phrase in the middle of a subject, as in "Care: urgent follow-up"?** Assumed: no, since the phrase marks no reminder there. It stays a key word.
 
 ## Decided
 - The two logs are CSV files, with the columns that README.md gives.
@@ -48,7 +52,7 @@ In rules 7 and 9, a `pair` decision counts as a reference.
 - A postal address may stop at the street, but "4 Elm St" doesn't link 4 Elm St, Dover to 4 Elm St, Boston.
 - An e-mail address and a postal one neither agree nor differ. A legislator is also known by title and surname, at any address.
 - Two subjects match if one has all of the other's key words. Case, accents, order, plain plurals and English filler such as "Re: your letter of 4 May" don't count. "A" and "I" do count at the end, or after a word such as "Part".
-- "Urgent" is part of a phrase that marks a reminder if it comes just before it, or is the only word after it, as in "Urgent reminder: tax", "Final urgent reminder" and "Reminder - URGENT". Elsewhere it's a key word, as in "Reminder: urgent care", or in any subject that doesn't begin as a reminder.
+- "Urgent" is part of a phrase that marks a reminder if it comes just before it, or is the only word after it, as in "Urgent reminder: tax", "Final urgent reminder" and "Reminder - URGENT". Elsewhere it's a key word, as in "Reminder: urgent care".
 - The writer's name is left out of a forwarded letter's subject, if it's written as a name. A surname alone stays, since it may be a word.
 - By the same rule, a reply is compared with each matter without that matter's writer's name, under any of their spellings there. It stays in if a letter or a reminder that they sent directly has it in its own subject, written as a name.
 - A name is left out before synonyms are read, so it's never part of one.
@@ -60,7 +64,7 @@ In rules 7 and 9, a `pair` decision counts as a reference.
 - Of several matters that fit, the better reference wins, then subject, then person, then the one that's still waiting, apart from rule 16. In a tie, a reply answers none, and a letter opens its own matter.
 - Other things being equal, a reminder with no subject joins its writer's one unanswered matter, or their only matter. One that fits nothing opens a matter, counted from its own arrival, and is shown for checking.
 - A plain letter that comes after its matter was fully answered opens a new one, unless it cites one of that matter's letters.
-- A plain letter that joins a matter by citing one of its letters adds its subject as a question, if it lists none and its subject has key words and matches no subject there. The subject of a reminder that joined doesn't count as one there. A letter that a `join` puts there adds none in this way, even if it cites the matter too.
+- A plain letter that joins a matter by citing one of its letters adds its subject as a question, if it lists none and its subject has key words and matches no subject there. A letter that a `join` puts there adds none in this way.
 - A new question in a plain letter has its own deadline. One in a reminder has the matter's, even if that has passed.
 - A forwarded copy or an urgent letter brings the matter's deadlines forward if its own is sooner.
 - An urgent letter marks the questions that are unanswered when it's filed, and those that it adds. Letters that came together are filed in the order that's given for `join` below.

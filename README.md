@@ -107,10 +107,10 @@ The other limits are:
 - There's no allowance for typos. A misspelt name takes a `name` decision. Where a name stays in two subjects, as in a legislator's own letter about "Bob Ray" and a reply about "Robert Ray", they may need a `pair` too.
 - Namesakes with no address logged are taken for one person.
 - If two senators share a surname, log their first names. A reply to "Sen. Ortiz" that fits both is shown for checking, and a letter via "Sen. Ortiz" is taken for either's, and shares their row.
-- Time grows with the square of the mail that nothing tells apart. 8,000 rows of one form to one legislator, with no constituent's name, take about 20 seconds.
+- Time grows with the square of the mail that nothing tells apart. 8,000 rows of one form to one legislator, with no constituent's name, take about 20 seconds. Memory grows likewise with a matter's open questions: 2,000 letters on different subjects that all cite one take about 1 GB.
 
 ## What's proved, and what's tested
-The proofs say that no letter is lost, that nobody leaves the list without a real reply unless a clerk closes their matter, and that deadlines are counted rightly. **They don't say that a reply is paired with the right letter.** A program that paired nothing and listed every reply for checking would pass them, and so would one that ignored subjects.
+The proofs say that no letter is lost, that nobody leaves the list without a real reply unless a clerk closes their matter, and that deadlines are counted rightly. **They don't say that a reply is paired with the right letter.** A program that paired nothing and listed every reply for checking would pass them, and so would one that ignored the replies' subjects.
 
 Every rule below relies on these jobs, which are only tested. [REVIEWS.md](REVIEWS.md) records cases where the first three went wrong.
 
@@ -127,7 +127,7 @@ The numbers are those of the rules in [NOTES.md](NOTES.md). The rules hold whate
 | Real answers (1, 2, 12) | An acknowledgment answers no question and ends no wait. Nor does a reply that was sent before the letter came. Unless a clerk closed it, a matter is closed only if each of its letters has had a real reply since it came. | That a copy settles no more than its original did, so that a copy of an acknowledgment settles nothing |
 | No restarts (3) | No letter or reply puts off a question's deadline. No letter puts off a copy's, or takes it off the list. A question's deadline is that of a letter in its matter, and a reminder's is used only if it came first, came from a legislator or is urgent. | |
 | One matter (4) | Every letter is in exactly one matter. It joins one only if its writer is taken for the writer of an earlier letter there, and their name contradicts none of the others. | |
-| Who waits (5) | The writer waits for every question in the matter, and a letter's sender for each that it lists. A wait is ended only by a logged reply with that person on its `to` or `cc` line. A matter has no reply that went to none of its people. A full answer ends the waits of those it's paired for. | What a letter that lists no questions waits for. If it joins a matter, its own subject isn't always added as a question. Which questions a partial answer, a form or a copy covers. That one recipient isn't taken for two legislators. |
+| Who waits (5) | The writer waits for every question in the matter, and a letter's sender for each that it lists. Once a letter that lists none is found to bring a new subject, that's added as a question. A wait is ended only by a logged reply with that person on its `to` or `cc` line. A matter has no reply that went to none of its people. A full answer ends the waits of those it's paired for. | What a letter that lists no questions waits for, and finding that its subject is new. Which questions a partial answer, a form or a copy covers. That one recipient isn't taken for two legislators. |
 | The list (5) | The table of what's owed has every unanswered question, and everyone who is waiting for an answer that exists, unless a clerk closed their matter. It has nothing else, and the earliest deadline comes first. Each row has the right date, matter, name and question or answer, and says "urgent" just if its question is marked. | That each is listed just once. A row's address, its days late or left, and the "about" in a legislator's row. |
 | Working days (6) | A letter's deadline is the working day that the rules give, counted from its arrival. It gets the days for a direct or a forwarded letter, or the urgent days if it's urgent and they're fewer, and one more if it missed the cutoff. A copy's is counted likewise, from the answer or the earliest waiting letter, whichever is later. | |
 | Other constituents (7) | Once a reply is found to be about certain constituents, it reaches nobody else's matter through a legislator, unless its reference points there. A letter's id points only to that letter's matter or, for a copy, to one with a reply of the same id. A matter that a reply doesn't reach is left as it was. | That the constituents who were found are the ones that this check is given. Which matters a `pair` adds afterward. |
@@ -136,10 +136,13 @@ The numbers are those of the rules in [NOTES.md](NOTES.md). The rules hold whate
 | Unlabelled copies (10) | A copy ends each recipient's waits in a matter for one answer at most, unless it lists questions, cites a reply there or is paired with one by a clerk. Rows that share an id count as one answer. | That it does end the wait of someone who is owed just one. A copy of such a copy, and a later row of one that cites its own id. |
 | Later mail (11) | A matter that a clerk has closed has no letter that's dated after the decision. A doubt is hidden only if its id has a `checked` that's dated no earlier than the doubt. | That a doubt has its row's date, and that a `checked` for one person hides only their doubts |
 | Urgent letters (13, 14) | An urgent letter's deadline is within `urgent_days`, counted as in rule 6. The unanswered questions that it lists or adds, or that came earlier in its matter, are marked and due by then, whatever comes later. A question is marked only if an urgent letter asked it, or joined its matter afterward. A copy's deadline and wording don't depend on urgency. | Which of two letters that came together is the earlier, as on a day with no times logged. That marking a letter changes no matter, pairing, doubt or copy, and puts off no deadline. |
+| Case numbers (15) | The matter that's chosen for a letter has a matching subject, or a letter that it cites. Or else the letter is a reminder that has no subject, or whose reference is a reply's id. | That the subjects and ids that are kept for a matter are those of its letters, and that only a `join` puts a letter anywhere else. That the reply had been sent by then. The doubt about a reminder that's kept apart. |
+| Who an answer is for (16) | Nothing | All of it, and that a subject chooses among one constituent's forwarded matters |
 
 Also only tested: `--as-of`, `--show matters`, and laying a table out as text or CSV. Checked at run time: that the rules file has a workday and allows at least one day for each duty, and that positions in lists are in range.
 
 - src/clerk.tests is a second, plain version of the rules, with listed questions, references, namesakes, replies to legislators, urgent letters, a cutoff and a holiday. Its three tables are compared with the program's on over 6,000 drawn pairs of logs, and on 4,000 more with decisions. A `name` is checked by misspelling drawn logs, which must then make no difference. It's told what each name and subject means, so spellings, filler words, synonyms and names in letters' subjects have their own tests.
 - src/harms.tests checks drawn mail and decisions for what must never happen, without asking that second version, which may share a mistake with the program.
-- src/model.tests follows one person's mail on one subject, and src/legislators.tests checks drawn replies against whom they're really about.
+- src/model.tests follows one person's mail on one subject, and src/legislators.tests checks drawn replies against whom they're really about, whoever is still waiting.
+- src/people.tests checks that what another person with the same surname is called never changes whom a subject names, in fifteen layouts.
 - test/large.py runs 120,000 letters, some of them urgent, through the built program, with and without 14,000 decisions.

@@ -1,5 +1,7 @@
 # Reviews
 
+Each review describes the program as it was then. Fixed since: bug 1 of the first review, bugs 1 and 2 of the second, and the owner's cases of a letter that cites an open one, "URGENT reminder" and a second answer that names nobody.
+
 ## 2027-01-09, after "Urgent letters get a short deadline"
 I read the code, and ran the built program on about 80 hand-made logs: urgent letters against reminders, forwarded copies, replies and decisions; names and subjects that resemble each other; broken CSV, dates and rules; and a full disk. I also ran 3,000 drawn logs with decisions, with and without their urgent marks, and large logs of eleven shapes. Nothing panicked, and urgency changed only answers' deadlines and marks. I found no bug in the urgent rules, and four in reading names and subjects.
 
