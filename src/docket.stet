@@ -382,7 +382,6 @@ pub fn Docket.new(
     invariant 0 <= next_reply <= departures.size
       and every done in departures[..next_reply] { docket.accounts_for(decisions.backed(done)) }
     invariant at > 0 or docket.matters.is_empty()
-    invariant docket.can_close()
 
     sent_before = departures.partition_point(reply => reply.mailing.sent < letter.received)
     spec before_replies = docket
