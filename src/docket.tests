@@ -1,23 +1,17 @@
-import ./samples
-
-fn describe(matter: Matter) -> Text {
-  ids = matter.entries.map(entry => "{entry.letter.id}") + matter.replies.map(reply => "{reply.id}")
-  "{ids.join("+")}{if matter.is_closed() { " closed" } else { "" }}"
-}
+import ./samples { docket_of, mail_in }
 
 // Describes each matter and then each doubt, as in "L1+R1 closed, L2; L2 letter_may_belong L1".
-fn Docket.summary(self) -> Text {
-  var text = @matters.map(matter => describe(matter)).join(", ")
-  for doubt in @doubts {
+fn sorted_out(letters: [Str], replies: [Str] = []) -> Text {
+  docket = docket_of(letters, replies)
+  matters =
+    docket.matters.map(each => mail_in(each) + if each.is_closed() { " closed" } else { "" })
+  var text = matters.join(", ")
+  for doubt in docket.doubts {
     text.add("; {doubt.id} {doubt.concern.name}")
-    for matter in doubt.matters { text.add(" {@matters[matter].first_letter().id}") }
+    for matter in doubt.matters { text.add(" {docket.matters[matter].first_letter().id}") }
   }
 
   text
-}
-
-fn sorted_out(letters: [Str], replies: [Str] = []) -> Text {
-  Docket(samples.letters(letters), samples.replies(replies)).summary()
 }
 
 test "a second letter, a reminder and a forwarded copy join the first letter" {
@@ -558,7 +552,7 @@ test "a letter joins one that it cites and that came with it" {
 
 // Returns the unanswered questions in the first matter.
 fn open_questions(letters: [Str], replies: [Str] = []) -> Text {
-  questions = Docket(samples.letters(letters), samples.replies(replies)).matters[0].questions
+  questions = docket_of(letters, replies).matters[0].questions
   questions.filter(each => each.answer is none).map(each => each.wording.text).join("; ")
 }
 
@@ -640,13 +634,13 @@ test "a form to a constituent and a legislator still answers the legislator's ow
 }
 
 test "a copy of several answers is listed once for each person, with the answers in order of sending" {
-  docket = Docket(
-    samples.letters(["L1,04,Al,Tax,Jo Kim,Why?; When?", "L2,04,Al,Tax,Sen. Ortiz"]),
-    samples.replies([
+  docket = docket_of(
+    ["L1,04,Al,Tax,Jo Kim,Why?; When?", "L2,04,Al,Tax,Sen. Ortiz"],
+    [
       "R1,07,answer,Jo Kim,Tax,,why",
       "R2,06,answer,Jo Kim,Tax,,when",
       "C1,08,copy,Sen. Ortiz,Tax,Al; Senator Ortiz; Jo Kim",
-    ]),
+    ],
   )
   expect docket.doubts.map(doubt => "{doubt.person}: {doubt.answers.join(" ")}")
     == ["Sen. Ortiz: R2 R1", "Al: R2 R1"]

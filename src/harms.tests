@@ -1,22 +1,21 @@
 // What must never happen to the people who write in, on drawn mail. These tests don't ask the plain
 // clerk, who might share a mistake with the program.
 import random
-import ./decisions { Decisions }
 import ./docket { Docket }
 import ./drawn { Decided, Hour, Incoming, Mail, Outgoing, Subject }
-import ./logs
 import ./matter { Matter, Question }
 import ./office { Office }
 import ./owed
 import ./report
-import ./samples
+import ./samples { docket_of }
 
-fn docket_of(mail: Mail, decided: [Decided] = []) -> Docket {
-  office = Office.parse(drawn.rules)
-  letters = logs.read_letters(mail.letters_csv(), office)
-  replies = logs.read_replies(mail.replies_csv(), office)
-  decisions = Decisions(logs.read_decisions(drawn.decisions_csv(decided)), letters, replies)
-  Docket(letters, replies, decisions: decisions)
+fn drawn_docket(mail: Mail, decided: [Decided] = []) -> Docket {
+  samples.read_docket(
+    mail.letters_csv(),
+    mail.replies_csv(),
+    drawn.decisions_csv(decided),
+    Office.parse(drawn.rules),
+  )
 }
 
 fn for_busy_mail(check: fn(Mail)) {
@@ -44,7 +43,7 @@ fn carries_answer(mail: Mail, id: Str, matter: Matter, question: Question) -> Bo
 
 test "whatever ends a wait has the answer in it, or is a copy of something that has" {
   for_busy_mail(mail => {
-    for matter in docket_of(mail).matters {
+    for matter in drawn_docket(mail).matters {
       for wait in matter.entries.flat_map(entry => entry.waits) {
         ending = wait.ended_by else continue
         expect carries_answer(mail, ending.id, matter, matter.questions[wait.question])
@@ -55,7 +54,7 @@ test "whatever ends a wait has the answer in it, or is a copy of something that 
 
 test "a reply that cites a letter is in no matter but that letter's" {
   for_busy_mail(mail => {
-    for matter in docket_of(mail).matters {
+    for matter in drawn_docket(mail).matters {
       for mailing in matter.replies {
         reply = mail.reply_with_id(mailing.id) else panic("it was logged")
         if reply.cites is :letter(row) and row < mail.letters.size {
@@ -64,10 +63,6 @@ test "a reply that cites a letter is in no matter but that letter's" {
       }
     }
   })
-}
-
-fn sorted_out(letters: [Text], replies: [Text]) -> Docket {
-  Docket(samples.letters(letters.map(row => row[..])), samples.replies(replies.map(row => row[..])))
 }
 
 type Shift = Int where 0 <= it <= 2
@@ -87,7 +82,7 @@ test "logs that use the same numbers mix nobody up" (cases: [Numbered; 3], shift
     replies.push("9{at},07,copy,Sen. Ortiz,{names[at]}: tax,,,{cited}")
   }
 
-  docket = sorted_out(letters, replies)
+  docket = docket_of(letters, replies)
   expect docket.doubts.is_empty()
   for at, case in cases {
     expect docket.matters[at].is_answered() == case.is_answered
@@ -115,7 +110,7 @@ test "a legislator's own letters and their constituents' get the answers that ar
   ]
   if wrote_twice { letters.push("L3,05,{addressed_as.logged},Tax appeal") }
   reference = if cites_case { "C1" } else { "" }
-  docket = sorted_out(letters, ["R1,07,answer,{addressed_as.logged},Tax,,,{reference}"])
+  docket = docket_of(letters, ["R1,07,answer,{addressed_as.logged},Tax,,,{reference}"])
   expect docket.matters[0].is_answered() == cites_case
   expect docket.matters[1].is_answered() == (not cites_case and not wrote_twice)
   is_told_by_address = addressed_as is :at_capitol | :at_home and addressed_as != wrote_as
@@ -155,7 +150,7 @@ test "a reply with one legislator on it never ends the waits of two" (
 
   var replies: List<Text> = ["R1,06,{sending.cells}"], served = Set<Text>()
   if was_answered { replies.push("F1,05,form,Al; Bo,Tax") }
-  for entry in sorted_out(rows, replies).matters.flat_map(matter => matter.entries) {
+  for entry in docket_of(rows, replies).matters.flat_map(matter => matter.entries) {
     sender = entry.letter.forwarder else entry.letter.writer
     if entry.waits[0].ended_by?.id == "R1" { served.add(sender.name) }
   }
@@ -176,10 +171,9 @@ test "without a reference, people in two towns never share a matter or an answer
   addresses: [Address; 4],
   answered_at: Address,
 ) {
-  docket = sorted_out(
-    List.filled_by(addresses.size, at => "{at},0{4 + at},Ann Lee <{addresses[at].logged}>,Tax"),
-    ["R1,11,answer,Ann Lee <{answered_at.logged}>,Tax"],
-  )
+  letters =
+    List.filled_by(addresses.size, at => "{at},0{4 + at},Ann Lee <{addresses[at].logged}>,Tax")
+  docket = docket_of(letters, ["R1,11,answer,Ann Lee <{answered_at.logged}>,Tax"])
   for matter in docket.matters {
     var seen = matter.entries.map(entry => "{entry.letter.writer.address}")
     if matter.is_answered() { seen.push(answered_at.logged) }
@@ -215,7 +209,7 @@ test "the writer's surname makes no difference, though it's a word of the subjec
     if has_neighbor { letters.push("L2,05,Bo Ray,Park closure,Sen. Ortiz") }
     to: Text = if is_to_writer { name } else { "Sen. Ortiz" }
     subject = if is_same_subject { "Park closure" } else { "Road closure" }
-    sorted_out(letters, ["R1,06,answer,{to},{subject}"]).matters.map(each => each.is_answered())
+    docket_of(letters, ["R1,06,answer,{to},{subject}"]).matters.map(each => each.is_answered())
   }) else panic("there are two")
 
   expect ambiguous == plain
@@ -250,7 +244,7 @@ test "putting the writer's name in a reply's subject makes no difference to what
   to: Text = if is_to_writer { name } else { "Sen. Ortiz" }
   [named, bare] = [heading.logged, "TOPIC"].map(layout => {
     subject = layout.replace("NAME", name).replace("TOPIC", answered.logged)
-    docket = sorted_out(letters, ["R1,06,answer,{to},{subject}"])
+    docket = docket_of(letters, ["R1,06,answer,{to},{subject}"])
     (docket.matters[0].is_answered(), docket.doubts.is_empty())
   }) else panic("there are two")
 
@@ -258,7 +252,8 @@ test "putting the writer's name in a reply's subject makes no difference to what
 }
 
 fn deadlines(mail: Mail) -> List<Int> {
-  owed.in_all(docket_of(mail).matters, Office.parse(drawn.rules)).map(((_, debt)) => Int(debt.due))
+  owed.in_all(drawn_docket(mail).matters, Office.parse(drawn.rules))
+    .map(((_, debt)) => Int(debt.due))
 }
 
 test "leaving the times out of the logs gains the office no time" {
@@ -280,7 +275,7 @@ test "without references, a matter never has letters on subjects with nothing in
       cites: :nothing,
     })
 
-    for matter in docket_of(Mail { ..mail, letters }).matters {
+    for matter in drawn_docket(Mail { ..mail, letters }).matters {
       subjects = matter.entries.map(entry => "{entry.letter.subject.text}")
       expect not (subjects.has("rent") and subjects.any(subject => subject.starts_with("tax")))
     }
@@ -296,7 +291,7 @@ test "nor does a case number bring such letters together, in either log" {
     })
 
     replies = mail.replies.map(reply => Outgoing { ..reply, cites: :first_case })
-    for matter in docket_of(Mail { letters, replies }).matters {
+    for matter in drawn_docket(Mail { letters, replies }).matters {
       subjects = matter.entries.map(entry => "{entry.letter.subject.text}")
       expect not (subjects.has("rent") and subjects.any(subject => subject.starts_with("tax")))
     }
@@ -311,7 +306,7 @@ test "a plain letter's complaint is on the list, unless an earlier subject in it
       questions: :unlisted,
     })
 
-    for matter in docket_of(Mail { ..mail, letters }).matters {
+    for matter in drawn_docket(Mail { ..mail, letters }).matters {
       var earlier = List<Text>()
       for entry in matter.entries {
         letter = entry.letter
@@ -349,7 +344,7 @@ test "one day's letters that cite each other make one matter, whatever their ids
     "{ids[at]},04,Al,{prefix}{["Tax", "Rent", "Pension"][at]},{via},,{cited}"
   })
 
-  expect sorted_out(rows, []).matters.size == 1
+  expect docket_of(rows, []).matters.size == 1
 }
 
 // Who is sent a copy. Sen. Ortiz forwarded each question under another spelling.
@@ -389,7 +384,7 @@ fn two_answers(had: [(Bool, Bool); 3], copies: [Text]) -> Docket {
     "R2,06,answer,Jo Kim,Tax,{first.join(";")},why",
     "R1,07,answer,Jo Kim,Tax,{second.join(";")},when",
   ]
-  sorted_out(
+  docket_of(
     [
       "L1,04,Al,Tax,Jo Kim,why;when",
       "L2,05,Al,Tax,Sen. Maria Ortiz,why",
@@ -461,7 +456,7 @@ test "a letter that comes after all of the decisions is on the list, and its dou
     later = Incoming { ..mail.letters[0], day: 13, hour: :evening }
     replies = mail.replies.filter(reply => reply.day < 13)
     earlier = decided.map(each => Decided { ..each, day: min(each.day, 12) })
-    docket = docket_of(Mail { letters: mail.letters + [later], replies }, earlier)
+    docket = drawn_docket(Mail { letters: mail.letters + [later], replies }, earlier)
     id = drawn.letter_id(mail.letters.size)
     at = docket.matters.find_where(matter => matter.entries.any(entry => entry.letter.id == id))
     expect owed.in_all(docket.matters, Office.standard()).any(each => each.0 == at)
@@ -486,7 +481,7 @@ fn may_have_answer(mail: Mail, decided: [Decided], id: Str, depth: Int) -> Bool 
 
 test "whatever is decided, only a closing or a real answer takes someone off the list" {
   for_decided_mail((mail, decided) => {
-    docket = docket_of(mail, decided)
+    docket = drawn_docket(mail, decided)
     (standing, debts) = (applied(decided, docket), owed.in_all(docket.matters, Office.standard()))
     for at, matter in docket.matters {
       is_closed = standing.any(
@@ -514,8 +509,8 @@ test "whatever is decided, only a closing or a real answer takes someone off the
 
 test "leaving out the decisions that weren't applied, or that only hide doubts, changes no matter" {
   for_decided_mail((mail, decided) => {
-    docket = docket_of(mail, decided)
-    rest = docket_of(mail, applied(decided, docket).filter(each => each.cells().0 != "checked"))
+    docket = drawn_docket(mail, decided)
+    rest = drawn_docket(mail, applied(decided, docket).filter(each => each.cells().0 != "checked"))
     expect rest.matters == docket.matters and rest.doubts == docket.doubts
     expect rest.refusals.is_empty()
     expect report.doubts(docket).as_text().count("not applied") == docket.refusals.size
@@ -532,8 +527,8 @@ test "marking a letter urgent only brings its own matter's answers forward, and 
   office = Office.parse(drawn.rules)
   for_decided_mail((mail, decided) => {
     for row in 0..mail.letters.size {
-      before = docket_of(with_urgency(mail, row, false), decided)
-      after = docket_of(with_urgency(mail, row, true), decided)
+      before = drawn_docket(with_urgency(mail, row, false), decided)
+      after = drawn_docket(with_urgency(mail, row, true), decided)
       expect report.matters(after).as_csv() == report.matters(before).as_csv()
       expect report.doubts(after).as_csv() == report.doubts(before).as_csv()
       for at, matter in after.matters {
@@ -561,7 +556,7 @@ test "whatever came before, an urgent letter leaves no answer in its matter unma
   for_decided_mail((mail, decided) => {
     // It misses Wednesday's cutoff, so its four days end on the next Wednesday.
     last = Incoming { ..mail.letters[0], day: 13, hour: :evening, is_urgent: true }
-    docket = docket_of(Mail { ..mail, letters: mail.letters + [last] }, decided)
+    docket = drawn_docket(Mail { ..mail, letters: mail.letters + [last] }, decided)
     id = drawn.letter_id(mail.letters.size)
     matter = docket.matters.first_where(
       matter => matter.entries.any(entry => entry.letter.id == id)

@@ -1,9 +1,8 @@
 // Draws mail to legislators. The tests know whom each reply is about, and the program has to tell.
-import ./decisions { Decisions }
 import ./docket { Docket }
 import ./mail { ReplyKind }
 import ./matter { Matter }
-import ./samples
+import ./samples { docket_of }
 
 // Their names overlap, and a subject doesn't always give one as it was logged.
 table Writer | logged: Str               | in_subject: Str {
@@ -53,9 +52,8 @@ fn Sent.is_about(self, writer: Writer) -> Bool {
 }
 
 // Everyone also writes directly after the last reply, which makes them all constituents.
-fn docket_of(letters: [Text], replies: [Text]) -> Docket {
-  rows = letters + Writer.all.map(writer => "{writer.name},11,{writer.logged},Parking permit")
-  Docket(samples.letters(rows.map(row => row[..])), samples.replies(replies.map(row => row[..])))
+fn later_letters() -> List<Text> {
+  Writer.all.map(writer => "{writer.name},11,{writer.logged},Parking permit")
 }
 
 fn is_by(matter: Matter, writer: Writer) -> Bool {
@@ -68,10 +66,9 @@ test "writing to legislators about some constituents never touches another's mat
   letters: List<(Writer, Written)>,
   replies: List<Sent>,
 ) {
-  docket = docket_of(
-    List.filled_by(letters.size, at => letter_row("L{at}", letters[at].0, letters[at].1)),
-    List.filled_by(replies.size, at => replies[at].row("R{at}", "Senator Ortiz; Jo Kim")),
-  )
+  came = List.filled_by(letters.size, at => letter_row("L{at}", letters[at].0, letters[at].1))
+  went = List.filled_by(replies.size, at => replies[at].row("R{at}", "Senator Ortiz; Jo Kim"))
+  docket = docket_of(came + later_letters(), went)
   for at, sent in replies {
     id = "R{at}"
     paired = docket.matters.filter(matter => has_reply(matter, id))
@@ -108,9 +105,8 @@ test "a reply about one constituent is paired with their matter, or else shown f
     people: [(writer, if kind == :form { :subject } else { place })],
   }
 
-  docket = docket_of(Writer.all.map(each => letter_row("L{Int(each)}", each, letters[Int(each)])), [
-    sent.row("R", "Senator Ortiz"),
-  ])
+  rows = Writer.all.map(each => letter_row("L{Int(each)}", each, letters[Int(each)]))
+  docket = docket_of(rows + later_letters(), [sent.row("R", "Senator Ortiz")])
 
   letter = letters[Int(writer)]
   was_forwarded = letter.via == :ortiz and letter.day <= day
@@ -152,6 +148,7 @@ test "a reply about constituents reaches a legislator's own letter only if one p
 ) {
   // The last of these makes Jo Kim a legislator.
   others = Writer.all.map(each => letter_row("L{Int(each)}", each, letters[Int(each)]))
+    + later_letters()
     + ["K,11,Ed Novak,Wolves,Jo Kim"]
   own = "OWN,04,{legislator.wrote_as},{named?.in_subject else ""}: {sent.subject.logged}"
   name = legislator.addressed_as
@@ -206,10 +203,7 @@ fn after_progress(letters: [(Str, Str, Progress)], number: Str, reply: Str) -> D
     }
   }
 
-  (came, went) =
-    (samples.letters(rows.map(row => row[..])), samples.replies(replies.map(row => row[..])))
-  decisions = Decisions(samples.decisions(decided.map(row => row[..])), came, went)
-  Docket(came, went, decisions: decisions)
+  docket_of(rows, replies, decided)
 }
 
 fn matters_with_reply(docket: Docket) -> List<Text> {

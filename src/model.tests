@@ -1,5 +1,4 @@
 // Compares the program with a plain model of README.md, on generated mail for a few people.
-import ./docket { Docket }
 import ./office { Office }
 import ./owed
 import ./samples
@@ -28,10 +27,7 @@ fn listed_by_program(steps: [Step]) -> List<Text> {
     }
   }
 
-  docket = Docket(
-    samples.letters(letters.map(row => row[..])),
-    samples.replies(replies.map(row => row[..])),
-  )
+  docket = samples.docket_of(letters, replies)
   var lines = List<Text>()
   for matter in docket.matters {
     for debt in owed.answers(matter) + owed.copies(matter, Office.standard()) {

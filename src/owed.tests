@@ -1,5 +1,4 @@
-import ./docket { Docket }
-import ./samples
+import ./samples { docket_of }
 
 fn describe(debt: Debt) -> Text {
   person: Text = if debt.party is :forwarder(forwarder) { forwarder.name } else { "writer" }
@@ -12,7 +11,7 @@ fn describe(debt: Debt) -> Text {
 }
 
 fn debts(letters: [Str], replies: [Str]) -> Text {
-  matters = Docket(samples.letters(letters), samples.replies(replies)).matters
+  matters = docket_of(letters, replies).matters
   expect matters.size == 1
   (answers(matters[0]) + copies(matters[0], Office.standard()))
     .map(debt => describe(debt))
@@ -62,10 +61,7 @@ test "a copy of a copy, or of a resent answer, is a copy of that answer alone" {
 test "an answer that has no time isn't taken to have missed the cutoff" {
   office = Office.parse(`{"cutoff": "17:00"}`)
   (sent, due) = each(("05", "2027-01-12"), ("05 17:00", "2027-01-12"), ("05 17:01", "2027-01-13"))
-  docket = Docket(
-    samples.letters(["L1,04,Al,Tax,Sen. Ortiz"]),
-    samples.replies(["R1,{sent},answer,Al,Tax"]),
-  )
+  docket = docket_of(["L1,04,Al,Tax,Sen. Ortiz"], ["R1,{sent},answer,Al,Tax"])
   expect copies(docket.matters[0], office).map(debt => samples.date(debt.due)) == [due]
 }
 

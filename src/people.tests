@@ -5,7 +5,7 @@ import ./samples
 // closure".
 fn named(writers: Str, subject: Str) -> Text {
   rows = writers.split(';').map(writer => "{writer},04,{writer},Park closure,Sen. Ortiz")
-  people = People(samples.letters(rows.map(row => row[..])))
+  people = People(samples.letters(rows))
   people.named_in(subject).map(person => "{person.name}").sorted().join(";")
 }
 
