@@ -971,3 +971,217 @@ test "an urgent reminder gets no fresh deadline" with scenarios {
 
     """
 }
+
+test "the office's own week, holidays and synonyms are followed" with scenarios {
+  result = report_on(
+    "2027-01-12",
+    [
+      "L1,04,Ann Lee,Save the wolves",
+      "L2,04,Bo Ray,Save the wolves,Sen. Ortiz",
+      "L3,05,Cy Diaz,Save the wolves,,Who pays for my sheep?",
+      "L4,07,Di Okafor,Save the wolves",
+    ],
+    replies: ["F1,06,form,Ann Lee; Bo Ray; Cy Diaz,Wolf management plan"],
+    rules: `{"answer_days": 5, "copy_days": 2, "holidays": ["2027-01-10"],`
+      + `"workdays": ["sunday", "monday", "tuesday", "wednesday", "thursday"],`
+      + `"synonyms": [["Wolf management plan", "Save the wolves"]]}`,
+  )
+  expect result.exit_code == 0 and result.stdout == """
+    Answers and copies owed on 2027-01-12: 3
+    Due         Working days  Matter  Owed to     Address  What
+    2027-01-11  1 late        L2      Sen. Ortiz           copy of F1, about Bo Ray
+    2027-01-13  1 left        L3      Cy Diaz              answer: Who pays for my sheep?
+    2027-01-17  3 left        L4      Di Okafor            answer: Save the wolves
+
+    Entries to check: 1
+    Entry  Person   Doubt
+    F1     Cy Diaz  reply paired with L3, where it settles nothing
+
+    """
+}
+
+test "each state of a matter is shown" with scenarios {
+  result = report_on(
+    "2027-01-08",
+    [
+      "L1,04,Ann Lee,Tax refund",
+      "L2,04,Bo Ray,Parking permit",
+      "L3,04,Cy Diaz,Pension delay,,Why stopped?; When paid?",
+      "L4,05,Di Okafor,Street lights,Sen. Ortiz",
+      "L5,05,Ed Novak,Noise",
+      "L6,05,Flo Gray,Bus fares",
+    ],
+    replies: [
+      "A1,05,ack,Bo Ray,Parking permit",
+      "R1,06,answer,Cy Diaz,Pension delay,,Why stopped?",
+      "R2,06,answer,Di Okafor,Street lights",
+      "R3,07,answer,Ed Novak,Noise",
+    ],
+    decisions: ["07,close,L6,,withdrawn"],
+    options: "--show matters",
+  )
+  expect result.exit_code == 0 and result.stdout == """
+    Letters in 6 matters: 6
+    Matter  State              Letter  Received    From       Kind                   Answered by  Subject
+    L1      unanswered         L1      2027-01-04  Ann Lee    letter                              Tax refund
+    L2      acknowledged       L2      2027-01-04  Bo Ray     letter                              Parking permit
+    L3      partly answered    L3      2027-01-04  Cy Diaz    letter                 R1           Pension delay
+    L5      closed             L5      2027-01-05  Ed Novak   letter                 R3           Noise
+    L6      closed: withdrawn  L6      2027-01-05  Flo Gray   letter                              Bus fares
+    L4      copy owed          L4      2027-01-05  Di Okafor  letter via Sen. Ortiz  R2           Street lights
+
+    """
+}
+
+test "each doubt about a tie or a lone reminder is worded" with scenarios {
+  result = report_on(
+    "2027-01-08",
+    [
+      "L1,04,Ann Lee,Pension delay,Rep. Hale",
+      "L2,04,Bo Ray,Pension delay,Rep. Hale",
+      "L3,04,Cy Diaz,Pension delay,Rep. Hale",
+      "L4,04,Di Okafor,Pension delay,Rep. Hale",
+      "L5,04,Ed Novak,Pension delay,Rep. Hale",
+      "L6,04,Flo Gray,Pension delay,Rep. Hale",
+      "L7,04,Gus Wu,Pension delay,Rep. Hale",
+      "M1,04,Hal Fox,Bus fares,Sen. Maria Ortiz",
+      "M2,04,Ida Kim,Bus fares,Sen. Juan Ortiz",
+      "N1,04,Jo Park,Tax refund",
+      "N2,04,Jo Park,Noise",
+      "N3,07,Jo Park,Reminder",
+      "N4,08,Kit Shaw,Second request: drains",
+    ],
+    replies: ["R1,05,answer,Rep. Hale,Pension delay", "F1,06,form,Sen. Ortiz,Bus fares"],
+    options: "--show doubts",
+  )
+  expect result.exit_code == 0 and result.stdout == """
+    Entries to check: 4
+    Entry  Person      Doubt
+    R1     Rep. Hale   reply not paired, since it fits several matters: L3, L4, L5, L6, L7 and 2 more
+    F1     Sen. Ortiz  reply not paired, since the name fits several legislators in M1, M2
+    N3     Jo Park     letter kept apart, since it fits several matters: N1, N2
+    N4     Kit Shaw    reminder with no earlier letter, so its real deadline may be sooner
+
+    """
+}
+
+test "a row may cite its own id, and both logs may use the same ids" with scenarios {
+  result = report_on(
+    "2027-01-08",
+    [
+      "1,04,Ann Lee,Tax refund,Sen. Ortiz,,1",
+      "2,04,Bo Ray,Rent,Sen. Ortiz,,2",
+      "3,05,Cy Diaz,Noise,Rep. Hale",
+      "4,06,Cy Diaz,Noise,,,4",
+    ],
+    replies: [
+      "1,05,answer,Bo Ray,Rent",
+      "2,05,answer,Ann Lee,Tax refund",
+      "7,07,copy,Sen. Ortiz,Ann Lee: tax refund,,,2",
+      "8,07,answer,Cy Diaz,Noise",
+      "9,08,copy,Rep. Hale,Noise,,,9",
+    ],
+  )
+  expect result.exit_code == 0 and result.stdout == """
+    Answers and copies owed on 2027-01-08: 1
+    Due         Working days  Matter  Owed to     Address  What
+    2027-01-12  2 left        2       Sen. Ortiz           copy of 1, about Bo Ray
+
+    Entries to check: none
+
+    """
+}
+
+test "a letter after an answer opens a matter, which a forwarded one may join" with scenarios {
+  result = report_on(
+    "2027-01-08",
+    [
+      "L1,2026-12-01,Ann Lee,Tax refund",
+      "L2,2026-12-14,Ann Lee,Tax refund",
+      "L3,2026-12-15,Ann Lee,Tax refund,Sen. Ortiz",
+      "L4,04,Ann Lee,Tax refund",
+    ],
+    replies: [
+      "R1,2026-12-07,answer,Ann Lee,Tax refund",
+      "R2,2026-12-21,answer,Ann Lee,Tax refund",
+      "R3,05,answer,Ann Lee,Tax refund",
+      "R4,06,answer,Ann Lee,Tax refund,Sen. Ortiz",
+    ],
+    options: "--show matters",
+  )
+  expect result.exit_code == 0 and result.stdout == """
+    Letters in 3 matters: 4
+    Matter  State   Letter  Received    From     Kind                   Answered by  Subject
+    L1      closed  L1      2026-12-01  Ann Lee  letter                 R1           Tax refund
+    L2      closed  L2      2026-12-14  Ann Lee  letter                 R2           Tax refund
+    L2      closed  L3      2026-12-15  Ann Lee  letter via Sen. Ortiz  R4           Tax refund
+    L4      closed  L4      2027-01-04  Ann Lee  letter                 R3           Tax refund
+
+    """
+}
+
+test "a joined letter adds no subject, and a reminder's doesn't hide a later letter's"
+    with scenarios {
+  result = report_on(
+    "2027-01-08",
+    [
+      "L1,04,Ann Lee,Parking permit",
+      "L2,05,Ann Lee,Heating cut off,,,L1",
+      "L3,05,Bo Ray,Tax refund",
+      "L4,06,Bo Ray,Reminder: street lights,,,L3",
+      "L5,07,Bo Ray,Street lights,,,L3",
+      "L6,06,Cy Diaz,Care home fees",
+      "L7,08,Cy Diaz,Care: urgent follow-up",
+    ],
+    decisions: ["08,join,L2,L1"],
+  )
+  expect result.exit_code == 0 and result.stdout == """
+    Answers and copies owed on 2027-01-08: 5
+    Due         Working days  Matter  Owed to  Address  What
+    2027-02-01  16 left       L1      Ann Lee           answer: Parking permit
+    2027-02-02  17 left       L3      Bo Ray            answer: Tax refund
+    2027-02-03  18 left       L6      Cy Diaz           answer: Care home fees
+    2027-02-04  19 left       L3      Bo Ray            answer: Street lights
+    2027-02-05  20 left       L7      Cy Diaz           answer: Care: urgent follow-up
+
+    Entries to check: 1
+    Entry  Person   Doubt
+    L7     Cy Diaz  letter kept apart, but it may belong with L6
+
+    """
+}
+
+test "a subject names a constituent in reverse or by an initial, and a later reply is left out"
+    with scenarios {
+  result = report_on(
+    "2027-01-09",
+    [
+      "L1,2026-12-11,Eve Smith-Lee",
+      "L2,04,Ann Lee,Road closure,Sen. Ortiz",
+      "L3,05,Bill Lee,Road closure,Sen. Ortiz",
+      "L4,06,Cy Ray,Road closure,Sen. Ortiz",
+    ],
+    replies: [
+      `R1,06,answer,Sen. Ortiz,"Lee, Ann: road closure"`,
+      "R2,07,answer,Sen. Ortiz,Road closure (C. Ray)",
+      "R3,11,answer,Sen. Ortiz,Bill Lee: road closure",
+    ],
+  )
+  expect result.exit_code == 0 and result.stdout == """
+    Answers and copies owed on 2027-01-09: 4
+    Due         Working days  Matter  Owed to        Address  What
+    2027-01-08  late          L1      Eve Smith-Lee           answer: (no subject)
+    2027-01-13  3 left        L2      Ann Lee                 copy of R1
+    2027-01-14  4 left        L4      Cy Ray                  copy of R2
+    2027-01-19  7 left        L3      Bill Lee                answer: Road closure
+
+    Entries to check: none
+
+    """
+  expect result.stderr == "awaiting: out: left out 1 row dated after 2027-01-09, such as R3\n"
+}
+
+test "two letters whose ids differ only in case stop the run" with scenarios {
+  result = report_on("2027-01-08", ["L1,04,Ann Lee,Tax refund", "l1,05,Bo Ray,Noise"])
+  expect result == refusal("in:3: the id 'l1' is used twice")
+}
