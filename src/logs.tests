@@ -159,3 +159,8 @@ test "a decision that can't be read is refused with its line" {
   expect decision_problem("2027-01-04,ignore,L1,,").starts_with("2: 'decision' should be ")
   expect read_decisions("date,entry\n") fails BadRow { line: 1, .. }
 }
+
+test "a decisions file needs no `with` column" {
+  decisions = read_decisions("date,decision,entry,note\n2027-01-05,close,L1,withdrawn\n")
+  expect decisions.map(each => each.action) == [Action.close("withdrawn")]
+}
