@@ -366,7 +366,7 @@ test "a name is replaced in every column, whatever the row's date" {
     ["R1,12,answer,al wuu,Tax,sen. ortis"],
     ["04,name,Al Wuu,Al Wu <9 Oak Rd>", "04,name,Sen. Ortis,Sen. Ortiz"],
   )
-  expect docket.matters[0].is_closed() and doubts(docket) == ""
+  expect docket.matters[0].is_settled() and doubts(docket) == ""
   expect brief(report.matters(docket), [4, 5])
     == "Al Wu letter via Sen. Ortiz; Bo Ray letter via Sen. Ortiz"
   expect docket.matters[0].first_letter().writer.address == "4 Elm St"

@@ -84,16 +84,18 @@ fn Docket.close_matters(edit self, before: Moment?) {
   }
 }
 
-// Returns the matter that a letter joins, whether a clerk put it there, and the decisions on it
-// that can't be applied. Of the others, the last wins.
-fn Docket.matter_for(self, letter: Letter) -> (Choice, Bool, List<Refusal>) {
-  claim if result.0 is :one(at) {
+// Where a letter goes, once the decisions on it are applied.
+data Placement { choice: Choice, is_joined_by_clerk: Bool, refusals: List<Refusal> }
+
+// Of the decisions on a letter that can be applied, the last wins.
+fn Docket.placement_of(self, letter: Letter) -> Placement {
+  claim if result.choice is :one(at) {
     0 <= at < @matters.size
       and @matters[at].is_written_by(letter.writer, @decisions.reference_of(letter))
   }
 
   var choice = @directory.matter_for_letter(@matters, letter), refusals = List<Refusal>()
-  var is_joined = false
+  var is_joined_by_clerk = false
   for placing in @decisions.on_letter(letter) {
     invariant if choice is :one(at) {
       0 <= at < @matters.size
@@ -108,13 +110,13 @@ fn Docket.matter_for(self, letter: Letter) -> (Choice, Bool, List<Refusal>) {
     matter = @directory.matter_of(other) else continue
     if @matters[matter].may_be_from(letter.writer) {
       choice = :one(matter)
-      is_joined = true
+      is_joined_by_clerk = true
     } else {
       refusals.push(placing.decision.refused(:names_dont_fit))
     }
   }
 
-  (choice, is_joined, refusals)
+  Placement { choice, is_joined_by_clerk, refusals }
 }
 
 fn Docket.file_letter(edit self, letter: Letter) {
@@ -126,11 +128,11 @@ fn Docket.file_letter(edit self, letter: Letter) {
       == times_filed(old @matters, other) + if other == letter { 1 } else { 0 }
   }
 
-  (choice, is_joined, refusals) = @matter_for(letter)
+  Placement { choice, is_joined_by_clerk, refusals } = @placement_of(letter)
   @refusals.append(refusals)
   match choice {
     :one(matter) => {
-      has_new_subject = not is_joined and @directory.brings_new_subject(matter, letter)
+      has_new_subject = not is_joined_by_clerk and @directory.brings_new_subject(matter, letter)
       @directory.add_letter(matter, letter)
       spec before = @matters[matter]
       @matters[matter].add_letter(letter, has_new_subject)

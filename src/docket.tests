@@ -6,11 +6,11 @@ const bo_forwarded = "L2,05,Bo Ray <9 Oak Rd>,Late pension payments,Sen. Ortiz"
 const bo_direct = "L2,05,Bo Ray <9 Oak Rd>,Pension delay"
 const own_letter = "L0,04,Sen. Ortiz,Pension delay"
 
-// Describes each matter and then each doubt, as in "L1+R1 closed, L2; L2 letter_may_belong L1".
+// Describes each matter and then each doubt, as in "L1+R1 settled, L2; L2 letter_may_belong L1".
 fn sorted_out(letters: [Str], replies: [Str] = []) -> Text {
   docket = docket_of(letters, replies)
   matters =
-    docket.matters.map(each => mail_in(each) + if each.is_closed() { " closed" } else { "" })
+    docket.matters.map(each => mail_in(each) + if each.is_settled() { " settled" } else { "" })
   var text = matters.join(", ")
   for doubt in docket.doubts {
     text.add("; {doubt.id} {doubt.concern.name}")
@@ -46,14 +46,14 @@ test "a near match is kept apart and reported" {
 test "after an answer, a reminder reopens the matter and a new letter starts another" {
   replies = ["R1,06,answer,Al,Tax"]
   expect sorted_out(["L1,04,Al,Tax", "L2,08,Al,Reminder: tax"], replies) == "L1+L2+R1"
-  expect sorted_out(["L1,04,Al,Tax", "L2,08,Al,Tax"], replies) == "L1+R1 closed, L2"
+  expect sorted_out(["L1,04,Al,Tax", "L2,08,Al,Tax"], replies) == "L1+R1 settled, L2"
   expect sorted_out(["L1,04,Al,Tax", "L2,08,Al,Tax"], [replies[0], "R2,11,answer,Al,Tax"])
-    == "L1+R1 closed, L2+R2 closed"
+    == "L1+R1 settled, L2+R2 settled"
 }
 
 test "a letter joins one that it cites and that came with it" {
   expect sorted_out(["L9,04,Al,Tax", "L10,04,Al,More papers,,,L9"], ["R1,06,answer,Al,Tax,,,L9"])
-    == "L9+L10+R1 closed"
+    == "L9+L10+R1 settled"
 }
 
 // --- Reminders
@@ -72,7 +72,7 @@ test "a matter with no subject doesn't swallow reminders about different things"
   expect sorted_out(
     ["L1,04,Al,", "L2,05,Al,Reminder: tax", "L3,06,Al,Reminder: rent"],
     ["R1,07,answer,Al,Tax,,,L2"],
-  ) == "L1, L2+R1 closed, L3; L2 letter_may_belong L1; L3 letter_may_belong L1"
+  ) == "L1, L2+R1 settled, L3; L2 letter_may_belong L1; L3 letter_may_belong L1"
 }
 
 test "a case number joins a reminder only if it has the matter's subject, or none" {
@@ -87,7 +87,7 @@ test "an id joins a reminder on any subject, but a later reply's id is only a nu
   (first, reminder) = ("L1,04,Al,Tax,,,7", "L2,06,Al,Reminder: rent,,")
   expect sorted_out([first, "{reminder},{each("L1", "A1")}"], ["A1,05,ack,Al,Tax"]) == "L1+L2+A1"
   expect sorted_out([first, "{reminder},7"], ["7,08,answer,Al,Tax"])
-    == "L1+7 closed, L2; L2 letter_may_belong L1"
+    == "L1+7 settled, L2; L2 letter_may_belong L1"
 }
 
 // --- A letter that cites another, and its own subject
@@ -125,7 +125,7 @@ test "a full answer or a form covers a subject that a citing letter added" {
 
 test "a reply is paired by recipient, subject and date" {
   letters = ["L1,05,Ann Lee,Tax", "L2,05,Ann Lee,Pension", "L3,05,Bo Ray,Tax"]
-  expect sorted_out(letters, ["R1,05,answer,Mrs Ann Lee,Re: your taxes"]) == "L1+R1 closed, L2, L3"
+  expect sorted_out(letters, ["R1,05,answer,Mrs Ann Lee,Re: your taxes"]) == "L1+R1 settled, L2, L3"
   expect sorted_out(letters, ["R1,06,ack,Ann Lee,Tax"]) == "L1+R1, L2, L3"
   expect sorted_out(letters, ["R1,04,answer,Ann Lee,Tax"]) == "L1, L2, L3; R1 reply_to_nothing"
 }
@@ -134,14 +134,14 @@ test "a form answers those who were sent it, and had written by then" {
   expect sorted_out(
     ["L1,04,Al,Wolves", "L2,04,Bo,Wolves", "L3,04,Cy,Wolves", "L4,07,Di,Wolves"],
     ["F1,06,form,Al; Di,Wolves", "F1,06,form,Bo,Wolves"],
-  ) == "L1+F1 closed, L2+F1 closed, L3, L4; F1 reply_to_nothing"
+  ) == "L1+F1 settled, L2+F1 settled, L3, L4; F1 reply_to_nothing"
 }
 
 test "a resent answer goes to the matter in which the legislator is still waiting" {
   expect sorted_out(
     ["L1,04,Bo,Tax", "L2,05,Bo,Tax", "L3,05,Bo,Tax,Sen. Ortiz"],
     ["F1,04,form,Bo,Tax", "R1,05,answer,Bo,Tax", "R2,05,answer,Bo,Tax,Sen. Ortiz"],
-  ) == "L1+F1 closed, L2+L3+R1+R2 closed"
+  ) == "L1+F1 settled, L2+L3+R1+R2 settled"
 }
 
 test "an answer on Part B doesn't close a letter on Part A" {
@@ -154,7 +154,7 @@ test "a short subject covers a longer one, unless the questions are listed in bo
   letter = "L1,04,Al,Pension delay and rude staff"
   reply = "R1,08,answer,Al,Pension delay"
   listed = "{letter},,Pension delay; Rude staff"
-  expect sorted_out([each(letter, listed)], [reply]) == "L1+R1 closed"
+  expect sorted_out([each(letter, listed)], [reply]) == "L1+R1 settled"
   expect sorted_out([listed], ["{reply},,Pension delay"]) == "L1+R1"
 }
 
@@ -179,7 +179,7 @@ test "a case number keeps cases apart, and doesn't merge subjects or namesakes" 
 
 test "a number that an acknowledgment gave out pairs a later answer" {
   expect sorted_out(["L1,04,Al,Tax"], ["R1,05,ack,Al,Tax,,,C7", "R2,08,answer,Al,Decision,,,C7"])
-    == "L1+R1+R2 closed"
+    == "L1+R1+R2 settled"
 }
 
 test "a reply that cites a later letter answers neither it nor another" {
@@ -191,7 +191,7 @@ test "a letter's id rules out another's matter, even if their letter quotes it" 
   expect sorted_out(
     ["L1,04,Ann Lee,Tax", "L2,05,Bo Ray,Rent,Sen. Ortiz,,L1"],
     ["R1,07,answer,Ann Lee; Sen. Ortiz,Tax,,,L1"],
-  ) == "L1+R1 closed, L2; R1 reply_to_nothing"
+  ) == "L1+R1 settled, L2; R1 reply_to_nothing"
 }
 
 test "an answer that cites a letter doesn't go where a reply has the same number" {
@@ -205,7 +205,7 @@ test "a number that's both a letter's and a reply's doesn't decide for the lette
   letters = ["1,04,Ann Lee,Tax,Sen. Ortiz", "2,04,Bo Ray,Rent,Sen. Ortiz"]
   (to_bo, to_ann) = ("1,05,answer,Bo Ray,Rent", "2,06,answer,Ann Lee,Tax")
   expect sorted_out(letters, [to_bo, to_ann, "3,07,copy,Sen. Ortiz,Ann Lee: tax,,,2"])
-    == "1+2+3 closed, 2+1"
+    == "1+2+3 settled, 2+1"
   expect sorted_out(letters, [to_bo, to_ann, "3,07,copy,Sen. Ortiz,,,,2"])
     == "1+2, 2+1; 3 reply_fits_several 1 2"
   expect sorted_out(
@@ -227,7 +227,7 @@ test "a reply that fits two namesakes answers neither" {
   expect sorted_out(letters, ["R1,06,answer,Al Lee,Tax refund and pension"])
     == "L1, L2; R1 reply_fits_several L1 L2"
   expect sorted_out(letters, ["R1,06,answer,A. Lee <9 Oak Road>,Tax refund and pension"])
-    == "L1, L2+R1 closed"
+    == "L1, L2+R1 settled"
 }
 
 test "an entry that fits two people at one address doesn't make them one" {
@@ -239,7 +239,7 @@ test "an entry that fits two people at one address doesn't make them one" {
   letters = ["L1,04,{first} <4 Elm St>,Tax", "L2,05,{link} <4 Elm St>,Reminder"]
   answer = "R1,07,answer,{other} <4 Elm St>,Tax"
   expect sorted_out([letters[0], letters[1], "L3,06,{other} <4 Elm St>,Tax"], [answer])
-    == "L1+L2, L3+R1 closed"
+    == "L1+L2, L3+R1 settled"
   expect sorted_out([letters[0], letters[1]], ["{answer}{each("", ",,,L1")}"])
     == "L1+L2; R1 reply_to_nothing"
 }
@@ -256,7 +256,7 @@ test "nor does it put one's matter in the scope of a reply about the other" {
 
 test "a hyphenated surname isn't taken for its second half" {
   expect sorted_out(["L1,04,Ann Smith-Lee,Tax", "L2,05,Ann Lee,Tax"], ["R1,06,answer,Ann Lee,Tax"])
-    == "L1, L2+R1 closed"
+    == "L1, L2+R1 settled"
   expect sorted_out(
     ["L1,04,Ann Smith-Lee,Tax,Sen. Ortiz", "L2,05,Ann Lee,Rent"],
     ["R1,06,answer,Sen. Ortiz,Ann Lee: tax"],
@@ -267,7 +267,7 @@ test "nor is its first half taken for a first name" {
   expect sorted_out(
     ["L1,04,Ann Smith-Lee <4 Elm St>,Tax,Rep. Jo Kim-Fox"],
     ["R1,06,answer,Mrs Smith-Lee <4 Elm St>,Tax,Rep. Kim-Fox"],
-  ) == "L1+R1 closed"
+  ) == "L1+R1 settled"
 }
 
 test "an address that stops short doesn't link namesakes who live apart" {
@@ -279,7 +279,7 @@ test "an address that stops short doesn't link namesakes who live apart" {
       "L3,06,Ann Lee <4 Elm St {other}>,Tax",
     ],
     ["R1,07,answer,Ann Lee <4 Elm St {first}>,Tax"],
-  ) == "L1+L2+R1 closed, L3; L3 letter_may_belong L1"
+  ) == "L1+L2+R1 settled, L3; L3 letter_may_belong L1"
 }
 
 test "a mark for \"no address\" isn't an address" {
@@ -318,7 +318,7 @@ test "only a direct letter with the name in its subject keeps the name in a repl
   expect sorted_out([first], reply) == "L1; R1 reply_may_belong L1"
   expect sorted_out([first, "L2,05,Ann Park,Ann Park: park closure,Sen. Ortiz"], reply)
     == "L1+L2; R1 reply_may_belong L1"
-  expect sorted_out(["L1,04,Ann Park,Ann Park's closure"], reply) == "L1+R1 closed"
+  expect sorted_out(["L1,04,Ann Park,Ann Park's closure"], reply) == "L1+R1 settled"
 }
 
 test "any spelling of the writer's name counts, in the reply's subject and in their own" {
@@ -330,14 +330,14 @@ test "any spelling of the writer's name counts, in the reply's subject and in th
   expect sorted_out(
     ["{first},Ann Park's pension", reminder],
     ["R1,08,answer,Ann Park,Ann Park: pension delay"],
-  ) == "L1+L2+R1 closed"
+  ) == "L1+L2+R1 settled"
 }
 
 test "a name is left out only for its own writer's matter" {
   expect sorted_out(
     ["L1,04,Ann Park,Park closure", "L2,04,Bo Ray,Ann Park's closure"],
     ["F1,08,form,Ann Park; Bo Ray,Ann Park: road closure"],
-  ) == "L1, L2+F1 closed; F1 reply_may_belong L1"
+  ) == "L1, L2+F1 settled; F1 reply_may_belong L1"
 }
 
 // --- Reaching a legislator
@@ -346,11 +346,11 @@ test "a legislator gets the answer by a cc, a copy or a letter of their own" {
   letters = ["L1,04,Ann Lee,Tax,Sen. Maria Ortiz"]
   answer = "R1,06,answer,Ann Lee,Tax"
   expect sorted_out(letters, [answer]) == "L1+R1"
-  expect sorted_out(letters, ["{answer},Senator Ortiz; Legal Office"]) == "L1+R1 closed"
+  expect sorted_out(letters, ["{answer},Senator Ortiz; Legal Office"]) == "L1+R1 settled"
   expect sorted_out(letters, ["{answer},Mrs Ortiz"]) == "L1+R1"
   expect sorted_out(letters, [answer, "R2,07,ack,Sen. Ortiz,Tax"]) == "L1+R1+R2"
   expect sorted_out(letters, [answer, "R2,06,{each("copy", "answer")},Sen. Ortiz,Tax"])
-    == "L1+R1+R2 closed"
+    == "L1+R1+R2 settled"
 }
 
 test "a cc on a stranger's answer doesn't answer a constituent" {
@@ -366,15 +366,15 @@ test "one copy of a form serves a legislator for every constituent" {
   ]
   form = "F1,06,form,Al; Bo,Wolves"
   expect sorted_out(letters, [form, "F1,07,form,Sen. Ortiz,Wolves"])
-    == "L1+F1+F1 closed, L2+F1+F1 closed, L3+F1 closed"
+    == "L1+F1+F1 settled, L2+F1+F1 settled, L3+F1 settled"
   expect sorted_out(letters[..2], [form, "R2,07,copy,Sen. Ortiz,,,,F1"])
-    == "L1+F1+R2 closed, L2+F1+R2 closed"
+    == "L1+F1+R2 settled, L2+F1+R2 settled"
 }
 
 test "a mail merge may send a legislator one row for each constituent" {
   letters = ["L1,04,Al,Wolves,Sen. Ortiz", "L2,04,Bo,Wolves,Sen. Ortiz"]
   form = "F1,06,form,Sen. Ortiz,Wolves"
-  expect sorted_out(letters, ["{form},Al"]) == "L1+F1 closed, L2"
+  expect sorted_out(letters, ["{form},Al"]) == "L1+F1 settled, L2"
   expect sorted_out(letters, [form, form]) == "L1+F1, L2+F1+F1; F1 reply_settles_nothing L2"
 }
 
@@ -391,12 +391,12 @@ test "one copy doesn't serve two legislators who share a title and a surname" {
   expect sorted_out(one_matter, ["R1,06,answer,Al,Tax,Sen. Ortiz"])
     == "L1+L2+R1; R1 reply_fits_several_people L1"
   expect sorted_out(one_matter, ["R1,06,answer,Al,Tax,Sen. M. Ortiz; Sen. Juan Ortiz"])
-    == "L1+L2+R1 closed"
+    == "L1+L2+R1 settled"
 
   two_matters = [maria, "L2,05,Bo,Tax,Sen. Juan Ortiz"]
   expect sorted_out(two_matters, ["F1,06,form,Sen. Ortiz,Tax"])
     == "L1, L2; F1 reply_fits_several_people L1 L2"
-  expect sorted_out(two_matters, ["R1,06,answer,Al,Tax,Sen. Ortiz"]) == "L1+R1 closed, L2"
+  expect sorted_out(two_matters, ["R1,06,answer,Al,Tax,Sen. Ortiz"]) == "L1+R1 settled, L2"
 }
 
 // --- Whom a reply is about (rule 7 in NOTES.md)
@@ -415,7 +415,7 @@ test "nor does a reply about someone who wrote directly" {
   expect sorted_out(letters, ["R1,08,answer,Sen. Ortiz,Bo Ray: pension delay"])
     == "L1, L2; R1 reply_to_nothing"
   expect sorted_out(letters, ["R1,08,answer,Bo Ray; Sen. Ortiz,Pension delay"])
-    == "L1, L2+R1 closed; R1 reply_to_nothing"
+    == "L1, L2+R1 settled; R1 reply_to_nothing"
 }
 
 test "a copy about one constituent doesn't end the legislator's wait for another's" {
@@ -439,7 +439,7 @@ test "a reference pairs a reply to a legislator, whoever it's about" {
 
 test "a form isn't about those that it's sent to" {
   expect sorted_out([ann_forwarded, bo_direct], ["F1,08,form,Bo Ray; Sen. Ortiz,Pension delay"])
-    == "L1+F1, L2+F1 closed"
+    == "L1+F1, L2+F1 settled"
 }
 
 test "a form about one constituent doesn't serve a legislator for another who is sent it" {
@@ -465,7 +465,7 @@ test "a recipient is known as a constituent by an address or a reference, too" {
   expect sorted_out(letters, ["R1,08,answer,Sen. Ortiz,Pension delay,B. Ray <9 Oak Road>"])
     == "L1, L2; R1 reply_to_nothing"
   expect sorted_out(letters, ["R1,08,answer,Sen. Ortiz,Pension delay,B. Ray,,C1"])
-    == "L1, L2+R1 closed; R1 reply_to_nothing"
+    == "L1, L2+R1 settled; R1 reply_to_nothing"
 }
 
 test "a reply about one constituent doesn't reach a namesake at another address" {
@@ -501,7 +501,7 @@ test "a reply to a legislator has to say which constituent it's about" {
   expect sorted_out(letters, ["R1,06,answer,Sen. Ortiz,Tax"])
     == "L1, L2; R1 reply_fits_several L1 L2"
   expect sorted_out(letters, ["R1,06,answer,Sen. Ortiz,Bo Ray's tax refund"]) == "L1, L2+R1"
-  expect sorted_out(letters, ["R1,06,answer,Sen. Ortiz,Tax,Bo Ray"]) == "L1, L2+R1 closed"
+  expect sorted_out(letters, ["R1,06,answer,Sen. Ortiz,Tax,Bo Ray"]) == "L1, L2+R1 settled"
 }
 
 test "a reply may be about several constituents, or tie between one's matters" {
@@ -545,9 +545,9 @@ test "waiting chooses between constituents for any reply but an answer to a legi
   letters = ["L1,04,Al Lee <4 Elm St>,Tax,Sen. Ortiz", "L2,04,Al Lee <9 Oak Rd>,Tax,Sen. Ortiz"]
   first = "R1,05,answer,Al Lee <4 Elm St>,Tax,Sen. Ortiz"
   chosen = each("form,Sen. Ortiz", "ack,Sen. Ortiz", "copy,Sen. Ortiz", "answer,Al Lee")
-  expect sorted_out(letters, [first, "R2,06,{chosen},Tax"]).starts_with("L1+R1 closed, L2+R2;")
+  expect sorted_out(letters, [first, "R2,06,{chosen},Tax"]).starts_with("L1+R1 settled, L2+R2;")
   expect sorted_out(letters, [first, "R2,06,answer,Sen. Ortiz,{each("Tax", "Al Lee: tax")}"])
-    == "L1+R1 closed, L2; L2 letter_may_belong L1; R2 reply_fits_several L1 L2"
+    == "L1+R1 settled, L2; L2 letter_may_belong L1; R2 reply_fits_several L1 L2"
 }
 
 test "a tie between constituents lists all of the matters that fit, even those that are answered" {
@@ -589,7 +589,7 @@ test "an answer to a legislator's own letter isn't credited to a constituent" {
   senator = each("Sen. Ortiz", "Senator M. Ortiz", "Sen. Maria Ortiz <2 Main St>")
   answer = "R1,07,answer,{senator},Tax"
   own = "05,Sen. Maria Ortiz <1 Capitol Sq>"
-  expect sorted_out([forwarded, "L2,{own},Tax"], [answer]) == "L1, L2+R1 closed"
+  expect sorted_out([forwarded, "L2,{own},Tax"], [answer]) == "L1, L2+R1 settled"
   expect sorted_out([forwarded, "L2,{own},Tax refund", "L3,{own},Tax appeal"], [answer])
     == "L1, L2, L3; L3 letter_may_belong L2; R1 reply_fits_several L2 L3"
 }
@@ -597,20 +597,20 @@ test "an answer to a legislator's own letter isn't credited to a constituent" {
 test "an answer under a constituent's case number isn't credited to the legislator's own letter" {
   letters = ["L1,04,Ann Lee,Tax,Sen. Ortiz,,C1", "L2,05,Sen. Ortiz,Tax"]
   expect sorted_out(letters, ["R1,07,answer,Sen. Ortiz,Tax,,,C1"]) == "L1+R1, L2"
-  expect sorted_out(letters, ["R1,07,answer,Ann Lee,Tax,Sen. Ortiz,,C1"]) == "L1+R1 closed, L2"
+  expect sorted_out(letters, ["R1,07,answer,Ann Lee,Tax,Sen. Ortiz,,C1"]) == "L1+R1 settled, L2"
 }
 
 test "a legislator's own letter is answered under their title, though a reminder left it out" {
   expect sorted_out(
     ["L1,04,Sen. Maria Ortiz <1 Capitol Sq>,Tax", "L2,05,Maria Ortiz,Reminder"],
     ["R1,07,answer,Sen. Ortiz <1 Capitol Sq>,Tax"],
-  ) == "L1+L2+R1 closed"
+  ) == "L1+L2+R1 settled"
 }
 
 test "a reply about a constituent may still answer the legislator's own letter" {
   letters = [ann_forwarded, bo_forwarded, "L3,06,Sen. Ortiz,Bo Ray's pension delay"]
   expect sorted_out(letters, ["R1,08,answer,Sen. Ortiz,Bo Ray: pension delay"])
-    == "L1, L2, L3+R1 closed"
+    == "L1, L2, L3+R1 settled"
   expect sorted_out(letters, ["R1,08,answer,Sen. Ortiz,Bo Ray: pension appeal"])
     == "L1, L2, L3; R1 reply_may_belong L2"
 }
@@ -623,7 +623,7 @@ test "a reply that passes over a legislator's own letters has one row, with the 
   expect sorted_out(
     [own_letter, bo_direct, "L3,06,Sen. Ortiz,Pension appeal"],
     ["R1,08,answer,Bo Ray,Pension delay,Sen. Ortiz"],
-  ) == "L0, L2+R1 closed, L3; L3 letter_may_belong L0; R1 reply_may_belong L0 L3"
+  ) == "L0, L2+R1 settled, L3; L3 letter_may_belong L0; R1 reply_may_belong L0 L3"
   expect sorted_out(
     [own_letter, "L1,05,Bo Ray,Pension,Sen. Ortiz", "L2,06,Bo Ray,Delay,Sen. Ortiz"],
     ["R1,08,answer,Sen. Ortiz,Bo Ray: pension delay"],
@@ -634,20 +634,20 @@ test "a legislator's own letter that names the constituent goes before a closer 
   expect sorted_out(
     ["{own_letter},,,C0", bo_direct, "L3,06,Sen. Ortiz,Bo Ray's pension delay,,,C1"],
     ["R1,08,answer,Bo Ray,Pension delay,Sen. Ortiz"],
-  ) == "L0, L2+R1 closed, L3+R1 closed; L3 letter_may_belong L0"
+  ) == "L0, L2+R1 settled, L3+R1 settled; L3 letter_may_belong L0"
 }
 
 test "a reminder may be what names the constituent" {
   expect sorted_out(
     [own_letter, bo_direct, "L3,06,Sen. Ortiz,Reminder: Bo Ray's pension delay"],
     ["R1,08,answer,Bo Ray,Pension delay,Sen. Ortiz"],
-  ) == "L0+L3+R1 closed, L2+R1 closed"
+  ) == "L0+L3+R1 settled, L2+R1 settled"
 }
 
 test "a reference may show that a recipient is the constituent whom a legislator named" {
   (name, expected) = each(
-    ("Bo Ray", "L0+R1 closed, L2+R1 closed, L3"),
-    ("Bea Ray", "L0, L2+R1 closed, L3; R1 reply_may_belong L0"),
+    ("Bo Ray", "L0+R1 settled, L2+R1 settled, L3"),
+    ("Bea Ray", "L0, L2+R1 settled, L3; R1 reply_may_belong L0"),
   )
   expect sorted_out(
     ["L0,04,Sen. Ortiz,{name}: pension delay", "{bo_direct},,,C1", "L3,05,Bea Ray,Tax"],
@@ -657,14 +657,14 @@ test "a reference may show that a recipient is the constituent whom a legislator
 
 test "a legislator who is addressed with no title isn't a constituent that the reply is about" {
   letters = ["L1,04,Rep. Di Fox,Tax,Sen. Ortiz", "L2,04,Sen. Al Wu,Tax", "L3,04,Bo Ray,Tax"]
-  expect sorted_out(letters, ["R1,06,answer,Di Fox; Al Wu,Tax"]) == "L2+R1 closed, L3, L1+R1"
+  expect sorted_out(letters, ["R1,06,answer,Di Fox; Al Wu,Tax"]) == "L2+R1 settled, L3, L1+R1"
   expect sorted_out(letters, ["R1,06,answer,Bo Ray; Sen. Ortiz,Tax,Di Fox"])
-    == "L2, L3+R1 closed, L1; R1 reply_to_nothing; R1 reply_may_belong L1"
+    == "L2, L3+R1 settled, L1; R1 reply_to_nothing; R1 reply_may_belong L1"
 }
 
 test "a form to a constituent and a legislator still answers the legislator's own letter" {
   expect sorted_out([own_letter, bo_direct], ["F1,08,form,Bo Ray; Sen. Ortiz,Pension delay"])
-    == "L0+F1 closed, L2+F1 closed"
+    == "L0+F1 settled, L2+F1 settled"
 }
 
 // --- What a copy is a copy of (rule 10)
@@ -679,22 +679,22 @@ test "a copy of an acknowledgment doesn't pass for a copy of the answer" {
   expect sorted_out(letters, [ack, answer, "R2,08,copy,Sen. Ortiz,Tax,,,A1"])
     == "L1+A1+R1+R2; R2 reply_settles_nothing L1"
   expect sorted_out(letters, [ack, answer, "R2,08,answer,Sen. Ortiz,Tax,,,A1"])
-    == "L1+A1+R1+R2 closed"
+    == "L1+A1+R1+R2 settled"
   expect sorted_out(letters, ["R1,05,ack,Al,Tax", answer, "R2,08,copy,Sen. Ortiz,Tax,,,R1"])
-    == "L1+R1+R1+R2 closed"
+    == "L1+R1+R1+R2 settled"
 }
 
 test "a copy of another matter's answer doesn't end a wait in this one" {
   letters = ["L1,04,Al,Tax,Sen. Ortiz", "L2,05,Bo,Tax", "L3,07,Al,Reminder"]
   (first, second) = ("R1,06,answer,Al,Tax", "R2,06,answer,Bo,Tax")
   expect sorted_out(letters, [first, second, "R3,08,copy,Sen. Ortiz,Tax,,,R2"])
-    == "L1+L3+R1, L2+R2 closed; R3 reply_to_nothing"
+    == "L1+L3+R1, L2+R2 settled; R3 reply_to_nothing"
   expect sorted_out(letters, [first, second, "R3,08,copy,Al,Tax,Sen. Ortiz,,R2"])
-    == "L1+L3+R1, L2+R2 closed; R3 reply_may_belong L1"
+    == "L1+L3+R1, L2+R2 settled; R3 reply_may_belong L1"
 
   // A new answer may quote another's id, as its template.
   fine = each("R3,08,copy,Al,Tax,Sen. Ortiz,,R1", "R3,08,answer,Al,Tax,Sen. Ortiz,,R2")
-  expect sorted_out(letters, [first, second, fine]) == "L1+L3+R1+R3 closed, L2+R2 closed"
+  expect sorted_out(letters, [first, second, fine]) == "L1+L3+R1+R3 settled, L2+R2 settled"
 }
 
 test "a copy of a reply that wasn't paired ends nobody's wait" {
@@ -709,7 +709,7 @@ test "a copy of an old answer doesn't pass for the answer to a letter that quote
   expect sorted_out(
     ["L1,04,Al,Tax", "L2,06,Al,Rent,Sen. Ortiz,,R1"],
     ["R1,05,answer,Al,Tax", "R2,07,answer,Al,Rent", "R3,08,copy,Sen. Ortiz,Tax,,,R1"],
-  ) == "L1+R1 closed, L2+R2; R3 reply_to_nothing"
+  ) == "L1+R1 settled, L2+R2; R3 reply_to_nothing"
 }
 
 test "a copy of several answers is listed once for each person, with the answers in order of sending" {

@@ -86,7 +86,7 @@ test "logs that use the same numbers mix nobody up" (cases: [Numbered; 3], shift
   expect docket.doubts.is_empty()
   for at, case in cases {
     expect docket.matters[at].is_answered() == case.is_answered
-    expect docket.matters[at].is_closed() == (case.is_answered and case.copy_sent != :unsent)
+    expect docket.matters[at].is_settled() == (case.is_answered and case.copy_sent != :unsent)
   }
 }
 

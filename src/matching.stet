@@ -399,7 +399,7 @@ fn Directory.letter_verdict(
 
   // Writing again after an answer is new business. So is a new subject under an old number, which
   // may be only an account number.
-  if letter.forwarder is none and matter.counts_as_answered() { return :no }
+  if letter.forwarder is none and not matter.owes_an_answer() { return :no }
   if evidence.overlap == :apart { return :no }
   if evidence.overlap is :blank | :related { :near } else { evidence.verdict() }
 }
@@ -440,7 +440,7 @@ pub fn Directory.matter_for_letter(self, matters: [Matter], letter: Letter) -> C
     matter,
     verdict: @letter_verdict(letter, topic, matters[matter], evidence),
     rank: evidence.rank(),
-    waiting: Int(not matters[matter].counts_as_answered()),
+    waiting: Int(matters[matter].owes_an_answer()),
   }))
 }
 
@@ -506,7 +506,7 @@ fn Directory.fits_as_writer(
     waiting: if matters[matter].is_waiting(:writer) {
       2
     } else {
-      Int(not matters[matter].counts_as_closed())
+      Int(matters[matter].owes_anything())
     },
   })
 }

@@ -136,9 +136,11 @@ pub fn Matter.first_letter(self) -> read Letter { @entries[0].letter }
 
 pub fn Matter.is_answered(self) -> Bool { @questions.all(question => question.answer is not none) }
 
-// For later mail, a matter that a clerk has closed counts as answered and closed.
-pub fn Matter.counts_as_answered(self) -> Bool { @closing is not none or @is_answered() }
-pub fn Matter.counts_as_closed(self) -> Bool { @closing is not none or @is_closed() }
+// Only a clerk closes a matter. One in which everyone has their answer is "settled".
+pub fn Matter.is_closed(self) -> Bool { @closing is not none }
+
+pub fn Matter.owes_an_answer(self) -> Bool { not @is_closed() and not @is_answered() }
+pub fn Matter.owes_anything(self) -> Bool { not @is_closed() and not @is_settled() }
 
 pub fn Matter.close(edit self, closing: Closing) {
   proved require @is_no_later_than(closing.date)
@@ -212,14 +214,15 @@ pub fn Matter.is_unsent_to(self, person: Person) -> Bool {
 }
 
 pub fn Matter.is_waiting(self, party: Party) -> Bool {
-  @closing is none
+  not @is_closed()
     and @entries.any(
       entry => entry.waits.any(wait => wait.party == party and wait.ended_by is none)
     )
 }
 
-pub fn Matter.is_closed(self) -> Bool {
-  // No letter is left in a closed matter without a real reply that was sent after it came.
+// Whether every question is answered, and everyone who waited has been sent the answer.
+pub fn Matter.is_settled(self) -> Bool {
+  // No letter is left in a settled matter without a real reply that was sent after it came.
   claim if result {
     every entry in @entries {
       entry.waits[0].ended_by is some(reply)
@@ -312,7 +315,7 @@ pub fn Matter.add_letter(edit self, letter: Letter, has_new_subject: Bool = fals
   claim @entries.size == old @entries.size + 1
   claim @entries[..old @entries.size] == old @entries
     and @entries[old @entries.size].letter == letter
-  claim not @is_closed() and @closing is none
+  claim not @is_settled() and @closing is none
 
   // No letter puts off a deadline, and a reminder gains no time even for a question that it adds.
   claim @due <= old @due and @questions.size >= old @questions.size

@@ -13,12 +13,12 @@ fn Matter.send(edit self, row: Str, party: Party = :writer) -> Bool {
   @add_reply(sent, [Recipient { person: sent.to[0], party }])
 }
 
-test "an answer closes a matter, and an acknowledgment or a copy of nothing doesn't" {
+test "an answer settles a matter, and an acknowledgment or a copy of nothing doesn't" {
   var matter = Matter(letter("L1,04,Al,Tax"))
   expect not matter.send("R1,05,ack,Al,Tax") and not matter.send("R2,05,copy,Al,Tax")
-  expect not matter.is_closed()
+  expect not matter.is_settled()
   expect matter.send("R3,06,answer,Al,Tax")
-  expect matter.is_closed() and matter.answers() == "Tax=R3"
+  expect matter.is_settled() and matter.answers() == "Tax=R3"
 }
 
 test "on the day that a letter came, the times decide" {
@@ -78,9 +78,9 @@ test "a matter stays open until the writer and the legislator both have the answ
   (first, second) = each((Party.writer, senator), (senator, Party.writer))
   var matter = Matter(forwarded)
   expect matter.send("R1,05,answer,Al,Tax", first)
-  expect matter.is_answered() and not matter.is_closed()
+  expect matter.is_answered() and not matter.is_settled()
   expect matter.send("R2,06,copy,Al,Tax", second)
-  expect matter.is_closed()
+  expect matter.is_settled()
 }
 
 test "a partial answer covers only the questions that it names beyond doubt" {
@@ -100,8 +100,8 @@ test "a copy that cites one answer isn't a copy of another" {
   var matter = Matter(letter("L1,04,Al,Tax,,Why?; When?"))
   expect matter.send("R1,05,answer,Al,Tax,,why") and matter.send("R2,06,answer,Al,Tax,,when")
   matter.add_letter(letter("L2,11,Al,Reminder"))
-  expect matter.send("R3,12,copy,Al,Tax,,,R1") and not matter.is_closed()
-  expect matter.send("R4,12,copy,Al,Tax,,,R2") and matter.is_closed()
+  expect matter.send("R3,12,copy,Al,Tax,,,R1") and not matter.is_settled()
+  expect matter.send("R4,12,copy,Al,Tax,,,R2") and matter.is_settled()
 }
 
 test "a question that's asked again after its answer needs a new one" {

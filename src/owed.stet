@@ -83,7 +83,7 @@ spec fn lists_all(
 }
 
 pub fn copies(matter: Matter, office: Office) -> List<Debt> {
-  // Whoever is waiting for an answer that exists is listed, and a closed matter lists nobody.
+  // Whoever is waiting for an answer that exists is listed, and a settled matter lists nobody.
   claim if succeeds {
     every entry in matter.entries {
       every wait in entry.waits {
@@ -94,7 +94,7 @@ pub fn copies(matter: Matter, office: Office) -> List<Debt> {
     }
   }
 
-  claim if matter.is_closed() { succeeds and result.is_empty() }
+  claim if matter.is_settled() { succeeds and result.is_empty() }
 
   // Nothing else is listed, and every letter's deadline is kept, not just the latest one's.
   claim if succeeds {
@@ -201,7 +201,7 @@ fn in_matter(matter: Matter, office: Office) -> List<Debt> {
     is_complete(result, matter, office) and every debt in result { is_owed(debt, matter, office) }
   }
 
-  if matter.closing is not none { return [] }
+  if matter.is_closed() { return [] }
   answers(matter) + copies(matter, office)
 }
 
@@ -209,7 +209,7 @@ spec fn debts_of(at: Int, debts: [(Int, Debt)]) -> [Debt] {
   debts.filter(each => each.0 == at).map(each => each.1)
 }
 
-// Returns what all of the matters owe, each with its matter's position, the most urgent first.
+// Returns what all of the matters owe, each with its matter's position, by earliest deadline.
 pub fn in_all(matters: [Matter], office: Office) -> List<(Int, Debt)> {
   claim if succeeds {
     every at, matter in matters { is_complete(debts_of(at, result), matter, office) }

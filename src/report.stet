@@ -82,7 +82,7 @@ fn debt_row(matter: Matter, debt: Debt, calendar: Calendar, today: Date) -> Row 
   ]
 }
 
-// Lists every unanswered question and every copy that's owed, the most urgent first.
+// Lists every unanswered question and every copy that's owed, with the earliest deadline first.
 pub fn waiting(docket: Docket, office: Office, today: Date) -> Table {
   // It has one row for each debt, in their order.
   claim if succeeds {
@@ -153,9 +153,10 @@ fn role(letter: Letter) -> Text {
   if letter.forwarder is some(person) { "{kind} via {person.name}" } else { kind }
 }
 
+// The table says "closed" both for a settled matter and, with a note, for one that a clerk closed.
 fn state(matter: Matter) -> Text {
   if matter.closing is some(closing) { return "closed: {closing.note}" }
-  if matter.is_closed() { return "closed" }
+  if matter.is_settled() { return "closed" }
   if matter.is_answered() { return "copy owed" }
   if matter.questions.any(question => question.answer is not none) { return "partly answered" }
   if matter.replies.any(reply => reply.kind == :acknowledgment) {
