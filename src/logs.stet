@@ -97,6 +97,12 @@ fn read_reference(row: csv.Reader) -> Reference? {
   if means_blank(text) { none } else { Reference(text) }
 }
 
+// Some logs repeat a row's own id as its reference.
+fn cites_own_id(row: csv.Reader) -> Bool {
+  text = cell(row, "reference")
+  not text.is_empty() and Reference(text) == Reference(cell(row, "id"))
+}
+
 fn read_is_reminder(row: csv.Reader) -> Bool {
   kind = cell(row, "kind")
   match kind.lower_ascii() {
@@ -148,7 +154,7 @@ fn read_letter(row: csv.Reader, office: Office) -> Letter {
     forwarder: forwarders.first(),
     subject: wording(cell(row, "subject"), office),
     questions: listed(row, "questions").map(text => wording(text, office)),
-    reference: read_reference(row),
+    reference: if cites_own_id(row) { none } else { read_reference(row) },
     is_reminder: read_is_reminder(row),
     is_urgent,
   }
@@ -199,6 +205,7 @@ fn read_reply(row: csv.Reader, office: Office) -> Reply {
     subject: wording(cell(row, "subject"), office),
     answers: listed(row, "answers").map(text => wording(text, office)),
     reference: read_reference(row),
+    cites_own_id: cites_own_id(row),
   }
 }
 

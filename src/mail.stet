@@ -20,7 +20,7 @@ pub data Letter {
   forwarder: Person?,  // the legislator who sent it in for the writer
   subject: Wording,
   questions: List<Wording>,
-  reference: Reference?,
+  reference: Reference?,  // never its own id
   is_reminder: Bool,
   is_urgent: Bool,
 }
@@ -43,10 +43,17 @@ pub data Reply {
   subject: Wording,
   answers: List<Wording>,  // If there are any, it answers only these questions.
   reference: Reference?,
+  // That still counts as a reference, as a letter or another row may have the id.
+  cites_own_id: Bool,
   originals: List<Reference> = [],  // If a clerk has paired a copy, it's a copy of these replies.
 }
 
 pub fn Reply.is_copy(self) -> Bool { @mailing.kind == :copy_of_answer }
+
+// Returns the reference by which a copy may say what it's a copy of.
+pub fn Reply.cited_original(self) -> read Reference? {
+  if @is_copy() and not @cites_own_id { @reference } else { none }
+}
 
 pub fn Mailing.can_answer(self, received: Moment) -> Bool {
   @kind != :acknowledgment and received <= @sent

@@ -331,14 +331,12 @@ fn Directory.citation_by(self, profile: Profile, reply: Reply) -> Citation {
   if @is_copy_of_anothers(profile, reply) { :another_matter } else { citation }
 }
 
-// Some logs repeat a row's own id as its reference.
+// Whether it's a copy that cites a logged reply, which this matter doesn't have.
 fn Directory.is_copy_of_anothers(self, profile: Profile, reply: Reply) -> Bool {
-  reply.is_copy()
-    and reply.reference is some(cited)
+  reply.cited_original() is some(cited)
     and @all_reply_ids.has(cited)
     and not profile.reply_ids.has(cited)
     and not profile.letter_ids.has(cited)
-    and cited != Reference(reply.mailing.id)
 }
 
 // Returns the matters whose writer may be this person, with the evidence for each.
@@ -423,18 +421,11 @@ pub fn Directory.matter_for_letter(self, matters: [Matter], letter: Letter) -> C
   // A case number never merges letters on different subjects.
   claim if result is :one(at) { @may_join(@profiles[at], letter) }
 
-  // Some logs repeat a letter's own id as its reference.
-  reference: Reference? = if letter.reference == Reference(letter.id) {
-    none
-  } else {
-    letter.reference
-  }
-
   topic = @topic_of(letter)
   found = @written_by(
     letter.writer,
     matter => topic.overlap_with_all(@profiles[matter].topics),
-    profile => @citation(profile, reference, cites_replies: true),
+    profile => @citation(profile, letter.reference, cites_replies: true),
   )
   choose(found.map(((matter, evidence)) => Candidate {
     matter,

@@ -435,11 +435,10 @@ fn Matter.is_in(self, at: Int, id: Reference) -> Bool {
 
 fn Matter.is_vague(self, id: Reference) -> Bool { @vague_copies.has(id) and not @has_answer(id) }
 
-// Some logs repeat a row's own id as its reference, and that doesn't make a vague copy any clearer.
 fn Matter.reply_cited_by(self, reply: Reply) -> Reference? {
   cited = try reply.reference
-  is_itself = cited == Reference(reply.mailing.id) and @is_vague(cited)
-  if @covered_by.has(cited) and not is_itself { cited } else { none }
+  says_which = reply.cited_original() is not none or not @is_vague(cited)
+  if @covered_by.has(cited) and says_which { cited } else { none }
 }
 
 // Whether it's a copy that doesn't say which answer it's a copy of, or is a copy of such a copy.
