@@ -62,7 +62,7 @@ data Sent {
   originals: List<Text> = [],  // what a decision makes it a copy of
   is_only_paired: Bool = false,
   covered: List<Bool> = [],
-  is_vague: Bool = false,
+  is_unlabelled: Bool = false,
 }
 
 data Question { text: Text, is_subject: Bool, due: Int, is_urgent: Bool, answer: Sent? = none }
@@ -169,7 +169,9 @@ fn Matter.holds(self, id: Str, at: Int) -> Bool {
   @replies.any(each => each.id == id and each.covered.get(at) == true)
 }
 
-fn Matter.has_vague(self, id: Str) -> Bool { @replies.any(each => each.id == id and each.is_vague) }
+fn Matter.has_unlabelled(self, id: Str) -> Bool {
+  @replies.any(each => each.id == id and each.is_unlabelled)
+}
 
 fn Matter.is_covered(self, at: Int, sent: Sent) -> Bool {
   (question, reply) = (@questions[at], sent.reply)
@@ -181,19 +183,19 @@ fn Matter.is_covered(self, at: Int, sent: Sent) -> Bool {
     :answer => is_included
     :form => is_named or question.is_subject
     :resent if not sent.originals.is_empty() =>
-      sent.originals.any(id => @holds(id, at)) or (@holds(cited, at) and not @has_vague(cited))
+      sent.originals.any(id => @holds(id, at)) or (@holds(cited, at) and not @has_unlabelled(cited))
     :resent if @replies.any(each => each.id == cited) => @holds(cited, at)
     :resent => question.answer is not none and is_included
   }
 }
 
 // Whether it's a copy that doesn't say which answer it's of, or a copy of one.
-fn Matter.is_vague(self, sent: Sent) -> Bool {
+fn Matter.is_unlabelled(self, sent: Sent) -> Bool {
   reply = sent.reply
   if reply.kind != :resent { return false }
-  if not sent.originals.is_empty() { return sent.originals.any(id => @has_vague(id)) }
+  if not sent.originals.is_empty() { return sent.originals.any(id => @has_unlabelled(id)) }
   original = @replies.first_where(each => each.id == reply.cites.logged())
-  original?.is_vague else (reply.answers == :unlisted)
+  original?.is_unlabelled else (reply.answers == :unlisted)
 }
 
 // Returns the answers that a copy may be of, and that any of these are owed.
@@ -215,21 +217,21 @@ fn Matter.add_reply(edit self, sent: Sent, reached: [Who?]) -> Bool {
   @waits.retain(wait => not (covered[wait.question] and reached.has(wait.legislator)))
   has_settled = self != before
 
-  // Of several answers, a vague copy is known to hold only those that it was taken for.
-  is_vague = before.is_vague(sent)
+  // Of several answers, an unlabelled copy is known to hold only those that it was taken for.
+  is_unlabelled = before.is_unlabelled(sent)
   possible = @replies.count(
     each => List
       .filled_by(covered.size, at => covered[at] and @questions[at].answer?.id == each.id)
       .has(true)
   )
-  if is_vague and possible > 1 {
+  if is_unlabelled and possible > 1 {
     taken_for = before.owed_to(reached, sent)
     for at, question in @questions {
       if not taken_for.any(id => question.answer?.id == id) { covered[at] = false }
     }
   }
 
-  @replies.push(Sent { ..sent, covered, is_vague })
+  @replies.push(Sent { ..sent, covered, is_unlabelled })
   has_settled
 }
 
@@ -636,7 +638,7 @@ fn Clerk.file_reply(edit self, logged: Sent) {
     for who in recipients {
       parties = reached[at].filter(each => each.0 == who).map(each => each.1)
       owed = matter.owed_to(parties, sent)
-      if not matter.is_vague(sent) or owed.size < 2 { continue }
+      if not matter.is_unlabelled(sent) or owed.size < 2 { continue }
       if parties.all(party => unserved.has(party)) { continue }
       unserved.append(parties)
       doubt = "reply not paired, since it may be a copy of several answers: {owed.join(", ")}"

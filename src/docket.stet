@@ -2,7 +2,7 @@
 import ./decisions { Decisions, Pairing, Refusal }
 import ./mail { Letter, Mailing, Reference, Reply }
 import ./matching { Choice, Directory, Route, are_recipients, letter_keeps_described }
-import ./matter { Entry, Matter, Party, Recipient, Unclear, ends_only_for, parties_in }
+import ./matter { Entry, Matter, Outcome, Party, Recipient, Unserved, ends_only_for, parties_in }
 import ./person { Person }
 import ./topic { Synonyms }
 
@@ -183,8 +183,8 @@ fn Docket.doubt_reply(
 }
 
 // Lists a copy for each of these people, in the order of its `to` and `cc` lines.
-fn Docket.doubt_copy(edit self, reply: Reply, matter: Int, unclear: [Unclear]) {
-  in_order = unclear.sorted_by(
+fn Docket.doubt_copy(edit self, reply: Reply, matter: Int, unserved: [Unserved]) {
+  in_order = unserved.sorted_by(
     each => reply.to.find(each.person)
       else reply.to.size + (reply.cc.find(each.person) else panic("it reached them"))
   )
@@ -218,13 +218,6 @@ fn Docket.file_reply(edit self, reply: Reply) {
   route = @directory.decided_route(@matters, reply, @decisions.on_reply(reply))
   spec cited = @decisions.backed(reply)
   @paired_lines.extend(route.applied)
-  as_copy: Reply? = if route.originals.is_empty() {
-    none
-  } else {
-    Reply { ..reply, originals: copy route.originals }
-  }
-
-  decided = as_copy else reply
   for at, (recipient, miss) in route.unplaced {
     invariant every each in route.unplaced[..at] { is_listed(@doubts, reply, each.0) }
 
@@ -250,11 +243,11 @@ fn Docket.file_reply(edit self, reply: Reply) {
     spec before = @matters[matter]
     prove are_recipients(reached, (old @matters)[matter], cited)
     prove before.entries == (old @matters)[matter].entries
-    (_, unclear) = @matters[matter].split_recipients(decided, reached)
-    has_settled = @matters[matter].add_reply(decided, reached)
+    Outcome { has_settled, unserved } =
+      @matters[matter].add_reply(reply, reached, route.copy_pairing)
     proof reply_keeps_replies_sent(before, @matters[matter], cited, reached, @logged, @decisions)
-    @doubt_copy(reply, matter, unclear)
-    if not has_settled and unclear.is_empty() and reply.mailing.kind != :acknowledgment {
+    @doubt_copy(reply, matter, unserved)
+    if not has_settled and unserved.is_empty() and reply.mailing.kind != :acknowledgment {
       @doubt_reply(:reply_settles_nothing, reply, @matters[matter].first_letter().writer, [matter])
     }
   }

@@ -355,11 +355,11 @@ table Reader | logged: Str     | waits_as: Str {
 }
 
 // None of these says which answer it's a copy of.
-table Vague   | logged: Str {
-  blank       | ""
-  letter      | "L1"
-  case_number | "K7"
-  own_id      | "C1"
+table Unlabelled | logged: Str {
+  blank          | ""
+  letter         | "L1"
+  case_number    | "K7"
+  own_id         | "C1"
 }
 
 // Returns the answers that each reader is still owed.
@@ -398,7 +398,7 @@ fn two_answers(had: [(Bool, Bool); 3], copies: [Text]) -> Docket {
 test "a copy that doesn't say what it's of serves just those who are owed one answer" (
   had: [(Bool, Bool); 3],
   sent_to: List<Reader>,
-  vague: Vague,
+  reference: Unlabelled,
   is_mail_merge: Bool,
 ) {
   names = Set.of(sent_to).map(reader => "{reader.logged}")
@@ -409,7 +409,7 @@ test "a copy that doesn't say what it's of serves just those who are owed one an
     [sent_to.map(each => each.logged).join(";")]
   }
 
-  docket = two_answers(had, lines.map(to => "C1,08,copy,{to},Tax,,,{vague.logged}"))
+  docket = two_answers(had, lines.map(to => "C1,08,copy,{to},Tax,,,{reference.logged}"))
   (before, after) = (copies_owed(two_answers(had, [])), copies_owed(docket))
   for at, reader in Reader.all {
     is_served = sent_to.has(reader) and before[at].size == 1
@@ -475,8 +475,9 @@ fn may_have_answer(mail: Mail, decided: [Decided], id: Str, depth: Int) -> Bool 
     ids => ids.filter(other => other != id and mail.reply_with_id(other) is not none)
   ) else panic("there are two")
 
-  is_unmarked = cited.is_empty() and (given.is_empty() or theirs.any(cells => cells.0 == "unpair"))
-  is_unmarked or (cited + given).any(other => may_have_answer(mail, decided, other, depth - 1))
+  is_unlabelled =
+    cited.is_empty() and (given.is_empty() or theirs.any(cells => cells.0 == "unpair"))
+  is_unlabelled or (cited + given).any(other => may_have_answer(mail, decided, other, depth - 1))
 }
 
 test "whatever is decided, only a closing or a real answer takes someone off the list" {

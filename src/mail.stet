@@ -45,7 +45,6 @@ pub data Reply {
   reference: Reference?,
   // That still counts as a reference, as a letter or another row may have the id.
   cites_own_id: Bool,
-  originals: List<Reference> = [],  // If a clerk has paired a copy, it's a copy of these replies.
 }
 
 pub fn Reply.is_copy(self) -> Bool { @mailing.kind == :copy_of_answer }

@@ -2,7 +2,7 @@
 // so a doubtful one is reported and not made. Matters are known by their positions in the docket.
 import ./decisions { Pairing, Renaming, first_sent, with_pairs }
 import ./mail { Letter, Reference, Reply, Wording }
-import ./matter { Matter, Recipient }
+import ./matter { CopyPairing, Matter, Recipient }
 import ./people { People }
 import ./person { Likeness, Person }
 import ./topic { Overlap, Synonyms, Topic }
@@ -757,7 +757,7 @@ pub data Route {
   reached: Map<Int, List<Recipient>> = Map(),
   unplaced: List<(Person, Miss)> = [],
   only_paired: Set<Int> = Set(),  // the matters that it reached just by a clerk's decision
-  originals: List<Reference> = [],  // the replies that those make it a copy of
+  copy_pairing: CopyPairing = :as_logged,
   applied: List<Int> = [],  // the lines of the decisions that it followed, or that were overruled
 }
 

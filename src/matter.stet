@@ -5,13 +5,12 @@ import ./decisions { Closing }
 import ./mail { Letter, Mailing, Reference, Reply, Wording }
 import ./person { Person }
 
+part copies
+
 pub type Party = writer | forwarder(Person)
 
 // Someone on a reply's `to` or `cc` line, and a party that they're taken for. There may be several.
 pub data Recipient { person: Person, party: Party }
-
-// A recipient of a copy that may be of any of these answers, which are in order of sending.
-pub data Unclear { person: Person, answers: List<Text> }
 
 pub type Question {
   pub readonly wording: Wording,
@@ -42,7 +41,7 @@ pub type Matter {
   pub readonly replies: List<Mailing> = [],
   pub readonly closing: Closing? = none,  // The waits are kept, since a later letter undoes it.
   covered_by: Map<Reference, Set<Int>> = Map(),  // each reply's questions, for a copy that cites it
-  vague_copies: Set<Reference> = Set(),
+  unlabelled_copies: Set<Reference> = Set(),  // and copies of them
 }
   // The letters are in order of arrival, so the first is the earliest.
   claim every late in 0..@entries.size {
@@ -407,189 +406,23 @@ fn Matter.is_named(self, question: Question, name: Wording) -> Bool {
     )
 }
 
-fn Matter.is_covered(self, at: Int, reply: Reply) -> Bool {
+// Whether a reply has this question's answer. If it's a copy, it has an `original`.
+fn Matter.is_covered(self, at: Int, reply: Reply, original: Original?) -> Bool {
   question = @questions[at]
   is_named = reply.answers.any(name => @is_named(question, name))
+  if original is some(copied) {
+    return question.answer is not none and match copied {
+      :replies(ids) => ids.any(id => @is_in(at, id))
+      :listed_questions => is_named
+      :unlabelled => true
+    }
+  }
+
   match reply.mailing.kind {
-    :acknowledgment => false
     :answer => is_named or reply.answers.is_empty()
     :form => is_named or question.is_subject
-    :copy_of_answer => {
-      if question.answer is none { return false }
-      if not reply.originals.is_empty() {
-        return reply.originals.any(original => @is_in(at, original))
-          or (reply.reference is some(cited) and not @is_vague(cited) and @is_in(at, cited))
-      }
-
-      if @reply_cited_by(reply) is some(cited) { return @is_in(at, cited) }
-      is_named or reply.answers.is_empty()
-    }
+    :acknowledgment | :copy_of_answer => false
   }
-}
-
-// Whether a copy of the reply with this id has the answer to this question.
-fn Matter.is_in(self, at: Int, id: Reference) -> Bool {
-  if @has_answer(id) { return @questions[at].has_answer(id) }
-  @covered_by.get(id) is some(covered) and covered.has(at)
-}
-
-fn Matter.is_vague(self, id: Reference) -> Bool { @vague_copies.has(id) and not @has_answer(id) }
-
-fn Matter.reply_cited_by(self, reply: Reply) -> Reference? {
-  cited = try reply.reference
-  says_which = reply.cited_original() is not none or not @is_vague(cited)
-  if @covered_by.has(cited) and says_which { cited } else { none }
-}
-
-// Whether it's a copy that doesn't say which answer it's a copy of, or is a copy of such a copy.
-fn Matter.is_vague_copy(self, reply: Reply) -> Bool {
-  if not reply.is_copy() { return false }
-  if not reply.originals.is_empty() { return reply.originals.any(original => @is_vague(original)) }
-  cited = @reply_cited_by(reply) else return reply.answers.is_empty()
-  @is_vague(cited)
-}
-
-// Whether it's a copy that lists no questions, cites no reply that's in this matter, and that no
-// clerk has paired with one.
-spec fn Matter.is_unmarked_copy(self, reply: Reply) -> Bool {
-  reply.mailing.kind == :copy_of_answer
-    and reply.answers.is_empty()
-    and reply.originals.is_empty()
-    and every mailing in @replies { reply.reference != Reference(mailing.id) }
-}
-
-// Whether this person, as any of the parties that they're taken for, is waiting for this answer.
-spec fn Matter.owes(self, answer: Text, person: Person, reached: [Recipient]) -> Bool {
-  any entry in @entries {
-    any wait in entry.waits {
-      reached.has(Recipient { person, party: wait.party })
-        and wait.ended_by is none
-        and @questions.get(wait.question)?.answer?.id == answer
-    }
-  }
-}
-
-// Returns the ids of the answers that these parties are owed and that the copy may be of, in order
-// of sending.
-fn Matter.answers_owed(self, reply: Reply, parties: [Party]) -> List<Text> {
-  claim if @is_unmarked_copy(reply) {
-    every entry in @entries {
-      every wait in entry.waits {
-        if wait.ended_by is none
-            and parties.has(wait.party)
-            and @questions[wait.question].answer is some(answer) {
-          result.has(answer.id)
-        }
-      }
-    }
-  }
-
-  var owed = List<Mailing>()
-  for at, entry in @entries {
-    invariant if @is_unmarked_copy(reply) {
-      every done in @entries[..at] { @has_answers_for(done.waits, parties, owed) }
-    }
-
-    for next, wait in entry.waits {
-      invariant if @is_unmarked_copy(reply) {
-        @has_answers_for(entry.waits[..next], parties, owed)
-          and every done in @entries[..at] { @has_answers_for(done.waits, parties, owed) }
-      }
-
-      if wait.ended_by is not none or not parties.has(wait.party) { continue }
-      answer = @questions[wait.question].answer else continue
-      if @is_covered(wait.question, reply) { owed.push_unique(answer) }
-    }
-  }
-
-  ids = @replies.filter(each => owed.has(each)).map(each => each.id)
-  prove every answer in owed { not @replies.has(answer) or ids.has(answer.id) }
-  once_each = Set.of(ids).keys()
-  prove every id in ids { once_each.has(id) }
-  once_each
-}
-
-spec fn Matter.has_answers_for(self, waits: [Wait], parties: [Party], owed: [Mailing]) -> Bool {
-  every wait in waits {
-    if wait.ended_by is none
-        and parties.has(wait.party)
-        and @questions.get(wait.question)?.answer is some(answer) {
-      owed.has(answer)
-    }
-  }
-}
-
-spec fn Matter.owes_one_at_most(self, person: Person, reached: [Recipient]) -> Bool {
-  every one: Text {
-    every other: Text {
-      one == other or not @owes(one, person, reached) or not @owes(other, person, reached)
-    }
-  }
-}
-
-fn parties_of(person: Person, reached: [Recipient]) -> List<Party> {
-  reached.filter(each => each.person == person).map(each => each.party)
-}
-
-// Returns the parties that a reply serves, and the people whom it doesn't, since it's a vague copy
-// and they're owed several answers. Someone who is on it twice is listed once.
-pub fn Matter.split_recipients(
-  self,
-  reply: Reply,
-  reached: [Recipient],
-) -> (List<Party>, List<Unclear>) {
-  claim every party in result.0 { parties_in(reached).has(party) }
-  claim if reply.mailing.kind != :copy_of_answer { result.0 == parties_in(reached) }
-  claim if @is_unmarked_copy(reply) {
-    every each in reached {
-      not result.0.has(each.party) or @owes_one_at_most(each.person, reached)
-    }
-  }
-
-  var served = reached.map(each => each.party), unclear = List<Unclear>()
-  if not @is_vague_copy(reply) { return (served, unclear) }
-  people = Set.of(reached.map(each => each.person))
-  for person in people {
-    invariant every party in served { parties_in(reached).has(party) }
-    invariant if @is_unmarked_copy(reply) {
-      every each in reached {
-        _rest.has(each.person)
-          or not served.has(each.party)
-          or @owes_one_at_most(each.person, reached)
-      }
-    }
-
-    parties = parties_of(person, reached)
-    answers = @answers_owed(reply, parties)
-    if answers.size > 1 and parties.any(party => served.has(party)) {
-      served.retain(party => not parties.has(party))
-      unclear.push(Unclear { person, answers })
-    }
-  }
-
-  (served, unclear)
-}
-
-// Returns the questions that a later copy of this reply can cover. Where a vague copy may be of
-// several answers, it's known to hold only those that it's taken for.
-fn Matter.questions_held_by(self, reply: Reply, served: [Party], is_covered: [Bool]) -> List<Int> {
-  covered = List.filled_by(@questions.size, at => at).filter(at => is_covered[at])
-  if not @is_vague_copy(reply) { return covered }
-  if Set.of(covered.filter_map(at => @questions[at].answer?.id)).size <= 1 { return covered }
-  taken_for = @answers_owed(reply, served)
-  covered.filter(at => @questions[at].answer is some(answer) and taken_for.has(answer.id))
-}
-
-pub fn Matter.has_answer_cited_by(self, reply: Reply) -> Bool {
-  reply.reference is some(cited) and @has_answer(cited)
-}
-
-fn Matter.has_answer(self, id: Reference) -> Bool {
-  @questions.any(question => question.has_answer(id))
-}
-
-fn Question.has_answer(self, id: Reference) -> Bool {
-  @answer is some(answer) and id == Reference(answer.id)
 }
 
 fn Question.answered_by(self, mailing: Mailing) -> Question {
@@ -637,41 +470,19 @@ pub spec fn Matter.is_settled_for(self, parties: [Party], sent: Moment) -> Bool 
     }
 }
 
-// Whether this person, as any of the parties that they're taken for, no longer waits for this
-// answer.
-spec fn has_ended(
-  answer: Text,
-  person: Person,
-  reached: [Recipient],
-  before: Matter,
-  after: Matter,
-) -> Bool {
-  any at, entry in before.entries {
-    any each, wait in entry.waits {
-      reached.has(Recipient { person, party: wait.party })
-        and before.questions.get(wait.question)?.answer?.id == answer
-        and after.entries.get(at)?.waits.get(each) != wait
-    }
-  }
+// What a reply did in a matter.
+pub data Outcome {
+  has_settled: Bool,  // It answered a question or ended a wait.
+  unserved: List<Unserved>,
 }
 
-spec fn ends_one_answer_at_most(
-  person: Person,
+// Adds a reply that was sent to `reached`.
+pub fn Matter.add_reply(
+  edit self,
+  reply: Reply,
   reached: [Recipient],
-  before: Matter,
-  after: Matter,
-) -> Bool {
-  every one: Text {
-    every other: Text {
-      one == other
-        or not has_ended(one, person, reached, before, after)
-        or not has_ended(other, person, reached, before, after)
-    }
-  }
-}
-
-// Adds a reply that was sent to `reached`. Returns whether it answered anything or ended any wait.
-pub fn Matter.add_reply(edit self, reply: Reply, reached: [Recipient]) -> Bool {
+  pairing: CopyPairing = :as_logged,
+) -> Outcome {
   claim if reply.mailing.kind == :acknowledgment {
     @questions == old @questions and @entries == old @entries
   }
@@ -696,7 +507,7 @@ pub fn Matter.add_reply(edit self, reply: Reply, reached: [Recipient]) -> Bool {
   }
 
   // A copy that doesn't say what it's a copy of never ends one person's wait for two answers.
-  claim if (old self).is_unmarked_copy(reply) {
+  claim if (old self).has_no_label(reply, pairing) {
     every each in reached {
       ends_one_answer_at_most(each.person, reached, old self, self)
     }
@@ -706,10 +517,16 @@ pub fn Matter.add_reply(edit self, reply: Reply, reached: [Recipient]) -> Bool {
     @is_settled_for(parties_in(reached), reply.mailing.sent)
   }
 
-  (served, _) = @split_recipients(reply, reached)
-  is_covered = List.filled_by(@questions.size, at => @is_covered(at, reply))
-  held = @questions_held_by(reply, served, is_covered)
-  if @is_vague_copy(reply) { @vague_copies.add(Reference(reply.mailing.id)) }
+  original = @original_of(reply, pairing)
+  is_covered = List.filled_by(@questions.size, at => @is_covered(at, reply, original))
+  var served = reached.map(each => each.party), unserved = List<Unserved>()
+  var held = List.filled_by(@questions.size, at => at).filter(at => is_covered[at])
+  if original is some(copied) and @counts_as_unlabelled(copied) {
+    (served, unserved) = @split_recipients(reached, is_covered)
+    held = @questions_taken_for(held, served, is_covered)
+    @unlabelled_copies.add(Reference(reply.mailing.id))
+  }
+
   @covered_by.get_or_insert(Reference(reply.mailing.id), Set()).extend(held)
   @replies.push(reply.mailing)
 
@@ -720,8 +537,8 @@ pub fn Matter.add_reply(edit self, reply: Reply, reached: [Recipient]) -> Bool {
   })
 
   entries = @entries.map(entry => entry.served_by(reply.mailing, served, is_covered))
-  has_changed = questions != @questions or entries != @entries
+  has_settled = questions != @questions or entries != @entries
   @questions = questions
   @entries = entries
-  has_changed
+  Outcome { has_settled, unserved }
 }

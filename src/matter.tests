@@ -10,7 +10,7 @@ fn Matter.marks(self) -> List<Bool> { @questions.map(question => question.is_urg
 
 fn Matter.send(edit self, row: Str, party: Party = :writer) -> Bool {
   sent = reply(row)
-  @add_reply(sent, [Recipient { person: sent.to[0], party }])
+  @add_reply(sent, [Recipient { person: sent.to[0], party }]).has_settled
 }
 
 test "an answer settles a matter, and an acknowledgment or a copy of nothing doesn't" {

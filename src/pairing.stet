@@ -5,8 +5,8 @@ part of matching
 data Ruling {
   applied: List<Int> = [],  // their lines, even if a later one overrules them
   paired: Map<Person, Set<Int>> = Map(),
-  unpaired: Set<Int> = Set(),       // These overrule `paired`.
-  originals: List<Reference> = [],  // the replies that it's a copy of
+  unpaired: Set<Int> = Set(),  // These overrule `paired`.
+  copy_pairing: CopyPairing = :as_logged,
 }
 
 // Returns the letter's matter, with each recipient who wrote or forwarded there.
@@ -100,7 +100,10 @@ fn Directory.ruling(self, matters: [Matter], reply: Reply, pairings: [Pairing]) 
   }
 
   standing = originals.filter(((_, at)) => not ruling.unpaired.has(at))
-  ruling.originals = Set.of(standing.map(each => each.0)).keys()
+  if not standing.is_empty() {
+    ruling.copy_pairing = :with_replies(Set.of(standing.map(each => each.0)).keys())
+    return ruling
+  }
 
   // Pairing a copy with a letter doesn't make it a copy of that letter's answer.
   cites_anothers = ruling.paired.any(
@@ -108,10 +111,7 @@ fn Directory.ruling(self, matters: [Matter], reply: Reply, pairings: [Pairing]) 
       at => not ruling.unpaired.has(at) and @is_copy_of_anothers(@profiles[at], reply)
     )
   )
-  if ruling.originals.is_empty() and cites_anothers and reply.reference is some(cited) {
-    ruling.originals.push(cited)
-  }
-
+  if cites_anothers { ruling.copy_pairing = :away_from_original }
   ruling
 }
 
@@ -147,7 +147,7 @@ pub fn Directory.decided_route(
 
   ruling = @ruling(matters, reply, pairings)
   var route = @route(matters, reply, ruling.unpaired)
-  route.originals = ruling.originals
+  route.copy_pairing = ruling.copy_pairing
   route.applied = ruling.applied
   proof reference_keeps_sound(route, matters, reply, with_pairs(reply, pairings))
   if ruling.paired.is_empty() { return route }
