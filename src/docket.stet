@@ -1,7 +1,8 @@
 // Goes through the mail in order of time, as a clerk would, and sorts it into matters.
+import ./choice { Choice }
 import ./decisions { Decisions, Pairing, Refusal }
 import ./mail { Letter, Mailing, Reference, Reply }
-import ./matching { Choice, Directory, Route, are_recipients, letter_keeps_described }
+import ./matching { Directory, Route, are_recipients, letter_keeps_described }
 import ./matter { Entry, Matter, Outcome, Party, Recipient, Unserved, ends_only_for, parties_in }
 import ./person { Person }
 import ./topic { Synonyms }

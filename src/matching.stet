@@ -1,5 +1,9 @@
 // Guesses which matter a letter or a reply belongs to. A wrong match hides someone who is waiting,
 // so a doubtful one is reported and not made. Matters are known by their positions in the docket.
+import ./choice {
+  Candidate, Choice, Citation, Evidence, Miss, Rank, Verdict, Waiting, best_of, choose, near_miss,
+  sure_matters, verdict,
+}
 import ./decisions { Pairing, Renaming, first_sent, with_pairs }
 import ./mail { Letter, Reference, Reply, Wording }
 import ./matter { CopyPairing, Matter, Recipient }
@@ -128,80 +132,6 @@ pub proof fn letter_keeps_described(
   claim after.describes(has)
 
   prove are_writers_of(after.profiles[matter].writer, has[matter])
-}
-
-pub type Choice = one(Int) | missed(Miss)
-pub type Miss = tie(List<Int>) | several_people(List<Int>) | near(List<Int>) | nothing
-
-// What a reference says about a matter, from the worst sign to the best.
-type Citation = another_matter | nothing | shared_number | letter_id
-
-fn Citation.is_match(self) -> Bool { self is :shared_number | :letter_id }
-
-// Only an id that both logs use can be one matter's letter and another's reply. It may mean either.
-fn Citation.rank(self) -> Int {
-  Int(if self == :letter_id { Citation.shared_number } else { self })
-}
-
-data Evidence { citation: Citation, overlap: Overlap, likeness: Likeness }
-type Verdict = no | near | sure
-
-table verdict(citation: Citation, overlap: Overlap, likeness: Likeness) -> Verdict {
-  _              | _               | :different          => :no
-  :letter_id     | _               | _                   => :sure
-  :shared_number | _               | :namesake           => :near
-  :shared_number | _               | _                   => :sure
-  :nothing       | :close or :same | :likely or :certain => :sure
-  _              | :apart          | _                   => :no
-  _              | _               | _                   => :near
-}
-
-fn Evidence.verdict(self) -> Verdict { verdict(@citation, @overlap, @likeness) }
-
-// Of two sure candidates, the one with the higher rank wins, and then the one with more `waiting`.
-data Candidate { matter: Int, verdict: Verdict, rank: List<Int>, waiting: Int }
-
-fn Evidence.rank(self) -> List<Int> { [@citation.rank(), Int(@overlap), Int(@likeness)] }
-
-fn sure_matters(candidates: [Candidate]) -> List<Int> {
-  candidates.filter(each => each.verdict == :sure).map(each => each.matter)
-}
-
-// Returns the sure candidates that share the highest rank and, if it's to count, `waiting`.
-fn best_of(candidates: [Candidate], by_waiting: Bool) -> List<Int> {
-  claim every matter in result {
-    any each in candidates { each.matter == matter and each.verdict == :sure }
-  }
-
-  best =
-    candidates.max_by(each => (each.verdict == :sure, each.rank[..], each.waiting)) else return []
-  candidates.filter_map(each => {
-    is_level = each.rank == best.rank and (each.waiting == best.waiting or not by_waiting)
-    if each.verdict == :sure and is_level { each.matter } else { none }
-  })
-}
-
-fn near_miss(take near: List<Int>) -> Miss {
-  if near.is_empty() { :nothing } else { :near(near) }
-}
-
-// Makes it a near miss that also lists these matters, oldest first.
-fn Miss.along_with(self, more: [Int]) -> Miss {
-  if more.is_empty() { return self }
-  var all = Set.of(more)
-  if self is :tie(listed) | :several_people(listed) | :near(listed) { all.extend(listed) }
-  :near(all.keys().sorted())
-}
-
-fn choose(candidates: [Candidate], by_waiting: Bool = true) -> Choice {
-  claim if result is :one(matter) {
-    any each in candidates { each.matter == matter and each.verdict == :sure }
-  }
-
-  best = best_of(candidates, by_waiting)
-  if best is [only] { return :one(only) }
-  if not best.is_empty() { return :missed(:tie(best)) }
-  :missed(near_miss(candidates.filter(each => each.verdict == :near).map(each => each.matter)))
 }
 
 pub fn Directory.new(
@@ -431,7 +361,7 @@ pub fn Directory.matter_for_letter(self, matters: [Matter], letter: Letter) -> C
     matter,
     verdict: @letter_verdict(letter, topic, matters[matter], evidence),
     rank: evidence.rank(),
-    waiting: Int(matters[matter].owes_an_answer()),
+    waiting: if matters[matter].owes_an_answer() { :this_person } else { :nobody },
   }))
 }
 
@@ -461,6 +391,13 @@ spec fn are_own_matters(
         and matters[each.matter].is_written_by(recipient, reply.reference)
     }
   }
+}
+
+// A writer who has their answer may be sent it again, so that their legislator gets it on the `cc`
+// line. So a matter in which only others are waiting still goes before one that's settled.
+fn waiting_in(matter: Matter) -> Waiting {
+  if matter.is_waiting(:writer) { return :this_person }
+  if matter.owes_anything() { :only_others } else { :nobody }
 }
 
 // Returns how well a reply fits each matter that this recipient may have written.
@@ -494,11 +431,7 @@ fn Directory.fits_as_writer(
     matter,
     verdict: evidence.verdict(),
     rank: evidence.rank(),
-    waiting: if matters[matter].is_waiting(:writer) {
-      2
-    } else {
-      Int(matters[matter].owes_anything())
-    },
+    waiting: waiting_in(matters[matter]),
   })
 }
 
@@ -738,11 +671,12 @@ fn Directory.forwarded_by(
         and profile.writer.any(writer => @people.is_legislator(writer))
     }
 
+    is_waiting = parties.any(party => matters[matter].is_waiting(party))
     found.push(Candidate {
       matter,
       verdict: :sure,
-      rank: [citation.rank(), Int(names_writer)],
-      waiting: Int(parties.any(party => matters[matter].is_waiting(party))),
+      rank: Rank.through_legislator(citation, names_writer),
+      waiting: if is_waiting { :this_person } else { :nobody },
     })
   }
 
