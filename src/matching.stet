@@ -229,6 +229,14 @@ pub fn Directory.add_letter(edit self, matter: Int, letter: Letter) {
 // Returns the matter of the letter with this id, if it has come.
 pub fn Directory.matter_of(self, letter: Reference) -> Int? { @by_letter.get(letter) }
 
+// Returns the matters that have a writer or a forwarder with this person's surname.
+fn Directory.with_surname_of(self, person: Person) -> Set<Int> {
+  var known = Set<Int>()
+  if @by_writer.get(person.surname()) is some(written) { known.add_all(written) }
+  if @by_forwarder.get(person.surname()) is some(forwarded) { known.add_all(forwarded) }
+  known
+}
+
 // Records that a reply joined a matter, since later mail may quote its id or its number.
 pub fn Directory.add_reply(edit self, matter: Int, reply: Reply, is_only_paired: Bool) {
   edit profile = @profiles[matter]
@@ -374,6 +382,15 @@ pub fn Directory.brings_new_subject(self, matter: Int, letter: Letter) -> Bool {
   not topic.is_blank() and not profile.topics.any(other => topic.overlap(other).is_match())
 }
 
+// A reply, and the matters as they were when it was sent.
+type Router {
+  directory: read Directory,
+  matters: [Matter],
+  reply: read Reply,
+  unpaired: Set<Int> = Set(),  // A clerk has ruled these out, which doesn't change whom it's about.
+}
+  claim @directory.describes(@matters)
+
 spec fn is_own_matter(choice: Choice, matters: [Matter], reply: Reply, recipient: Person) -> Bool {
   :one(at) = choice else return true
   0 <= at < matters.size and matters[at].is_written_by(recipient, reply.reference)
@@ -401,28 +418,21 @@ fn waiting_in(matter: Matter) -> Waiting {
 }
 
 // Returns how well a reply fits each matter that this recipient may have written.
-fn Directory.fits_as_writer(
-  self,
-  matters: [Matter],
-  reply: Reply,
-  recipient: Person,
-) -> List<Candidate> {
-  proved require @describes(matters)
-  claim are_own_matters(result, matters, reply, recipient)
+fn Router.fits_as_writer(self, recipient: Person) -> List<Candidate> {
+  claim are_own_matters(result, @matters, @reply, recipient)
 
   // The number of a matter that they forwarded beats a letter of their own that doesn't have it.
-  cites_forwarded = reply.reference is not none
+  cites_forwarded = @reply.reference is not none
     and not @forwarded_where(
-      matters,
       recipient,
-      matter => @citation_by(@profiles[matter], reply).is_match(),
+      matter => @directory.citation_by(@directory.profiles[matter], @reply).is_match(),
     ).is_empty()
-  var heading = Heading(reply.subject)
-  found = @written_by(
+  var heading = Heading(@reply.subject)
+  found = @directory.written_by(
     recipient,
-    matter => @overlap_of(edit heading, matter),
+    matter => @directory.overlap_of(edit heading, matter),
     profile => {
-      citation = @citation_by(profile, reply)
+      citation = @directory.citation_by(profile, @reply)
       if cites_forwarded and citation == :nothing { :another_matter } else { citation }
     },
   )
@@ -431,17 +441,18 @@ fn Directory.fits_as_writer(
     matter,
     verdict: evidence.verdict(),
     rank: evidence.rank(),
-    waiting: waiting_in(matters[matter]),
+    waiting: waiting_in(@matters[matter]),
   })
 }
 
 // Whether it's an answer that fits several people's matters equally, whoever is still waiting.
-fn Directory.may_answer_several(self, reply: Reply, candidates: [Candidate]) -> Bool {
-  if reply.mailing.kind != :answer or candidates.size < 2 { return false }
+fn Router.may_answer_several(self, candidates: [Candidate]) -> Bool {
+  if @reply.mailing.kind != :answer or candidates.size < 2 { return false }
+  profiles = @directory.profiles
   var seen = List<Int>()
   for at in best_of(candidates, by_waiting: false) {
-    if seen.any(other => @profiles[other].writer == @profiles[at].writer) { continue }
-    if not seen.all(other => @profiles[other].has_writer_of(@profiles[at])) { return true }
+    if seen.any(other => profiles[other].writer == profiles[at].writer) { continue }
+    if not seen.all(other => profiles[other].has_writer_of(profiles[at])) { return true }
     seen.push(at)
   }
 
@@ -450,24 +461,50 @@ fn Directory.may_answer_several(self, reply: Reply, candidates: [Candidate]) -> 
 
 // Chooses among the matters that a recipient may have written. If it's an answer to a legislator
 // too, waiting doesn't say which of two namesakes it's for.
-fn Directory.choose_as_writer(
-  self,
-  reply: Reply,
-  recipient: Person,
-  candidates: [Candidate],
-) -> Choice {
+fn Router.choose_as_writer(self, recipient: Person, candidates: [Candidate]) -> Choice {
   claim if result is :one(matter) {
     any each in candidates { each.matter == matter and each.verdict == :sure }
   }
 
-  is_tie = @may_answer_several(reply, candidates)
-    and not @people.is_legislator(recipient)
-    and reply.to.any(person => @people.is_legislator(person))
+  is_tie = @may_answer_several(candidates)
+    and not @directory.people.is_legislator(recipient)
+    and @reply.to.any(person => @directory.people.is_legislator(person))
   choose(candidates, by_waiting: not is_tie)
 }
 
 // The matters of the constituents that a reply is about. They may have none yet.
 type Scope = about_nobody | only(Set<Int>)
+
+// Whom a reply is about, and so which matters it may reach by way of a legislator.
+data Aim {
+  scope: Scope,      // those in which it may serve whoever forwarded them
+  own: Set<Int>,     // the legislators' own matters that it fits
+  own_scope: Scope,  // those of them that it may reach
+}
+
+// For each of the `recipients`, `fits` has the matters that they may have written, and `as_writer`
+// the choice among those.
+fn Aim.new(
+  directory: Directory,
+  reply: Reply,
+  recipients: [Person],
+  fits: [List<Candidate>],
+  as_writer: [Choice],
+) -> Aim {
+  claim result.own_scope == :about_nobody or result.scope != :about_nobody
+
+  own = directory.legislators_own(recipients, fits)
+  has_legislator =
+    not own.is_empty() or recipients.any(recipient => directory.people.is_legislator(recipient))
+  constituents: List<Person> = if has_legislator {
+    directory.constituents_of(reply, recipients, as_writer)
+  } else {
+    []
+  }
+
+  own_scope = directory.scope_among(own, reply, constituents, as_writer)
+  Aim { scope: directory.scope_of(constituents), own, own_scope }
+}
 
 // Returns the constituents that a reply is about. `as_writer` has each recipient's own matter.
 fn Directory.constituents_of(
@@ -611,17 +648,12 @@ spec fn has_forwarded(legislator: Person, at: Int, matters: [Matter]) -> Bool {
 }
 
 // Returns the matters that this legislator has forwarded so far, if they're `wanted`.
-fn Directory.forwarded_where(
-  self,
-  matters: [Matter],
-  legislator: Person,
-  wanted: fn(Int) -> Bool,
-) -> List<Int> {
-  claim every at in result { wanted(at) and has_forwarded(legislator, at, matters) }
+fn Router.forwarded_where(self, legislator: Person, wanted: fn(Int) -> Bool) -> List<Int> {
+  claim every at in result { wanted(at) and has_forwarded(legislator, at, @matters) }
 
-  known = @by_forwarder.get(legislator.surname()) else return []
+  known = @directory.by_forwarder.get(legislator.surname()) else return []
   known
-    .filter(matter => wanted(matter) and not matters[matter].as_forwarder(legislator).is_empty())
+    .filter(matter => wanted(matter) and not @matters[matter].as_forwarder(legislator).is_empty())
     .keys()
 }
 
@@ -635,28 +667,21 @@ fn Directory.sharing_writer(self, matters: Set<Int>, others: [Int]) -> Set<Int> 
   )
 }
 
-// A reply to a legislator has to say which constituent it's about, if more than one would fit.
-fn Directory.forwarded_by(
-  self,
-  matters: [Matter],
-  reply: Reply,
-  scope: Scope,
-  unpaired: Set<Int>,
-  recipient: Person,
-) -> List<Candidate> {
-  claim every each in result { @is_meant(each.matter, reply, scope) }
-  claim every each in result { has_forwarded(recipient, each.matter, matters) }
+// Returns the matters that this recipient forwarded, and that the reply surely fits.
+fn Router.fits_as_forwarder(self, recipient: Person, scope: Scope) -> List<Candidate> {
+  claim every each in result { @directory.is_meant(each.matter, @reply, scope) }
+  claim every each in result { has_forwarded(recipient, each.matter, @matters) }
 
   var found = List<Candidate>(), cited_on_subject = List<Int>(), off_subject = Set<Int>()
-  forwarded = @by_forwarder.get(recipient.surname()) else return found
-  var heading = Heading(reply.subject)
+  forwarded = @directory.by_forwarder.get(recipient.surname()) else return found
+  var heading = Heading(@reply.subject)
   for matter in forwarded {
-    if unpaired.has(matter) or not @is_in_scope(matter, reply, scope) { continue }
-    profile = @profiles[matter]
-    citation = @citation_by(profile, reply)
-    overlap = @overlap_of(edit heading, matter)
+    if @unpaired.has(matter) or not @directory.is_in_scope(matter, @reply, scope) { continue }
+    profile = @directory.profiles[matter]
+    citation = @directory.citation_by(profile, @reply)
+    overlap = @directory.overlap_of(edit heading, matter)
     if verdict(citation, overlap, :likely) != :sure { continue }
-    parties = matters[matter].as_forwarder(recipient)
+    parties = @matters[matter].as_forwarder(recipient)
     if parties.is_empty() { continue }
     if not overlap.is_match() {
       off_subject.add(matter)
@@ -668,10 +693,10 @@ fn Directory.forwarded_by(
     names_writer = match scope {
       :only(theirs) => theirs.has(matter)
       :about_nobody => profile.name_in(heading.line) is not none
-        and profile.writer.any(writer => @people.is_legislator(writer))
+        and profile.writer.any(writer => @directory.people.is_legislator(writer))
     }
 
-    is_waiting = parties.any(party => matters[matter].is_waiting(party))
+    is_waiting = parties.any(party => @matters[matter].is_waiting(party))
     found.push(Candidate {
       matter,
       verdict: :sure,
@@ -681,7 +706,7 @@ fn Directory.forwarded_by(
   }
 
   // Of one constituent's matters that have the reference, those on the reply's subject go first.
-  passed_over = @sharing_writer(off_subject, cited_on_subject)
+  passed_over = @directory.sharing_writer(off_subject, cited_on_subject)
   found.retain(each => not passed_over.has(each.matter))
   found
 }
@@ -704,29 +729,27 @@ fn is_for_all(reply: Reply, matters: [Matter], tied: [Int]) -> Bool {
   }
 }
 
-// Returns the matters that a reply is about, when all that it has to go by is their forwarder.
-fn Directory.matters_for_legislator(
+// Chooses among a legislator's forwarded matters, when the reply reached none of their writers. It
+// has to say which constituent it's about, if more than one would fit.
+fn Router.choose_among_forwarded(
   self,
-  matters: [Matter],
-  reply: Reply,
+  legislator: Person,
   scope: Scope,
-  unpaired: Set<Int>,
-  recipient: Person,
   is_for_own_letter: Bool,
 ) -> List<Int> {
   claim if succeeds {
     every matter in result {
-      @is_meant(matter, reply, scope) and has_forwarded(recipient, matter, matters)
+      @directory.is_meant(matter, @reply, scope) and has_forwarded(legislator, matter, @matters)
     }
   }
 
-  found = @forwarded_by(matters, reply, scope, unpaired, recipient)
-  best = best_of(found, by_waiting: not @may_answer_several(reply, found))
+  found = @fits_as_forwarder(legislator, scope)
+  best = best_of(found, by_waiting: not @may_answer_several(found))
   latest = best.last() else return []
-  if is_for_all(reply, matters, best) {
+  if is_for_all(@reply, @matters, best) {
     // A mail merge may repeat the row for each constituent, and the first has served them all.
-    is_waiting =
-      matters[latest].as_forwarder(recipient).any(party => matters[latest].is_waiting(party))
+    matter = @matters[latest]
+    is_waiting = matter.as_forwarder(legislator).any(party => matter.is_waiting(party))
     return if is_waiting { best } else { [latest] }
   }
 
@@ -770,82 +793,72 @@ pub spec fn Route.accounts_for(self, recipient: Person, matters: [Matter], reply
   reaches(@reached, recipient, matters, reply) or any each in @unplaced { each.0 == recipient }
 }
 
-// A clerk has said that it doesn't fit the `unpaired` matters, which doesn't change whom it's
-// about.
-fn Directory.route(self, matters: [Matter], reply: Reply, unpaired: Set<Int>) -> Route {
-  proved require @describes(matters)
-  claim reaches_only_recipients(result.reached, matters, reply)
-  claim every recipient in reply.to { result.accounts_for(recipient, matters, reply) }
-
-  // No reply vanishes: if it reaches no matter, everyone that it's addressed to is reported.
-  claim if result.reached.is_empty() { lists_first(result.unplaced, reply.to, reply.to.size) }
-
-  recipients = reply.to + reply.cc
-  fits = recipients.map(recipient => @fits_as_writer(matters, reply, recipient))
-  as_writer = List.filled_by(fits.size, at => @choose_as_writer(reply, recipients[at], fits[at]))
-  own = @legislators_own(recipients, fits)
-  has_legislator =
-    not own.is_empty() or recipients.any(recipient => @people.is_legislator(recipient))
-  constituents: List<Person> = if has_legislator {
-    @constituents_of(reply, recipients, as_writer)
-  } else {
-    []
-  }
-
-  own_scope = @scope_among(own, reply, constituents, as_writer)
-  @route_past(matters, reply, @scope_of(constituents), fits, own, own_scope, unpaired)
+// No reply vanishes: if it reaches no matter, everyone that it's addressed to is reported.
+spec fn Route.never_vanishes(self, reply: Reply) -> Bool {
+  not @reached.is_empty() or lists_first(@unplaced, reply.to, reply.to.size)
 }
 
-// Routes a reply as if the legislators' `own` matters that it isn't meant for weren't there.
-fn Directory.route_past(
-  self,
-  matters: [Matter],
-  reply: Reply,
-  scope: Scope,
-  fits: [List<Candidate>],
-  own: Set<Int>,
-  own_scope: Scope,
-  unpaired: Set<Int>,
-) -> Route {
-  proved require own_scope == :about_nobody or scope != :about_nobody
-  proved require fits.size == reply.to.size + reply.cc.size
-  proved require every at, recipient in reply.to + reply.cc {
-    are_own_matters(fits[at], matters, reply, recipient)
+// Returns where the reply goes, but for any matters that a clerk has paired it with.
+fn Router.route(self) -> Route {
+  claim is_sound(result, @matters, @reply) and result.never_vanishes(@reply)
+
+  recipients = @reply.to + @reply.cc
+  fits = recipients.map(recipient => @fits_as_writer(recipient))
+  as_writer = List.filled_by(fits.size, at => @choose_as_writer(recipients[at], fits[at]))
+  @spare_own_letters(Aim(@directory, @reply, recipients, fits, as_writer), fits)
+}
+
+// Someone on a reply's `to` or `cc` line, and what it does for them as a writer.
+data Addressee {
+  person: Person,
+  is_on_cc: Bool,
+  as_writer: Choice,
+  passed_over: List<Int>,  // their own matters that it fits, but isn't meant for
+}
+
+// Routes the reply as if the legislators' own matters that it isn't meant for weren't there.
+fn Router.spare_own_letters(self, aim: Aim, fits: [List<Candidate>]) -> Route {
+  proved require aim.own_scope == :about_nobody or aim.scope != :about_nobody
+  proved require fits.size == @reply.to.size + @reply.cc.size
+  proved require every at, recipient in @reply.to + @reply.cc {
+    are_own_matters(fits[at], @matters, @reply, recipient)
   }
 
   // Such a matter isn't reached at all, through its writer or through whoever forwarded it.
-  claim every at in own {
-    not result.reached.has(at) or @is_meant(at, reply, own_scope)
+  claim every at in aim.own {
+    not result.reached.has(at) or @directory.is_meant(at, @reply, aim.own_scope)
   }
 
   // Any other that it isn't meant for is reached only through its writer.
   claim every at, recipients in result.reached {
-    @is_meant(at, reply, scope) or every each in recipients { each.party == :writer }
+    @directory.is_meant(at, @reply, aim.scope) or every each in recipients { each.party == :writer }
   }
 
-  claim if result.reached.is_empty() { lists_first(result.unplaced, reply.to, reply.to.size) }
-  claim reaches_only_recipients(result.reached, matters, reply)
-  claim every recipient in reply.to { result.accounts_for(recipient, matters, reply) }
+  claim is_sound(result, @matters, @reply) and result.never_vanishes(@reply)
 
-  barred = own.filter(matter => not @is_in_scope(matter, reply, own_scope))
-  everyone = reply.to + reply.cc
-  as_writer = List.filled_by(
-    fits.size,
-    at => @choose_as_writer(
-      reply,
-      everyone[at],
-      fits[at].filter(
-        each => not unpaired.has(each.matter)
-          and (each.verdict != :sure or not barred.has(each.matter))
-      ),
-    ),
-  )
-  passed_over = fits.map(
-    candidates => sure_matters(candidates)
-      .filter(matter => barred.has(matter) and not unpaired.has(matter))
-  )
-  rest: Scope = if scope is :only(theirs) { :only(theirs.difference(barred)) } else { scope }
-  @route_within(matters, reply, rest, unpaired, as_writer, passed_over)
+  barred = aim.own.filter(matter => not @directory.is_in_scope(matter, @reply, aim.own_scope))
+  everyone = @reply.to + @reply.cc
+  addressees = List.filled_by(fits.size, at => {
+    open = fits[at].filter(
+      each => not @unpaired.has(each.matter)
+        and (each.verdict != :sure or not barred.has(each.matter))
+    )
+    Addressee {
+      person: everyone[at],
+      is_on_cc: at >= @reply.to.size,
+      as_writer: @choose_as_writer(everyone[at], open),
+      passed_over: sure_matters(fits[at])
+        .filter(matter => barred.has(matter) and not @unpaired.has(matter)),
+    }
+  })
+
+  rest: Scope = if aim.scope is :only(theirs) {
+    :only(theirs.difference(barred))
+  } else {
+    aim.scope
+  }
+
+  @reach_addressees(addressees, rest)
 }
 
 spec fn lists_first(unplaced: [(Person, Miss)], people: [Person], count: Int) -> Bool {
@@ -856,16 +869,16 @@ spec fn lists_first(unplaced: [(Person, Miss)], people: [Person], count: Int) ->
 
 // A matter that the reply isn't meant for is reached only if it was sent to that matter's own
 // writer, and then it serves no legislator there.
-spec fn Directory.spares_others(
+spec fn Router.spares_others(
   self,
   reached: Map<Int, List<Recipient>>,
-  reply: Reply,
+  addressees: [Addressee],
   scope: Scope,
-  as_writer: [Choice],
 ) -> Bool {
   every matter, recipients in reached {
-    @is_meant(matter, reply, scope)
-      or (as_writer.has(:one(matter)) and every each in recipients { each.party == :writer })
+    @directory.is_meant(matter, @reply, scope)
+      or ((any each in addressees { each.as_writer == :one(matter) })
+        and every each in recipients { each.party == :writer })
   }
 }
 
@@ -888,59 +901,44 @@ fn stands_for_several(recipient: Person, own: [Int], forwarded: [Int], matters: 
 
 // Returns the matters in which a reply reaches this recipient as their forwarder. If there are
 // none, it also says what missed, unless they got it as a writer.
-fn Directory.place_forwarder(
+fn Router.choose_as_forwarder(
   self,
-  matters: [Matter],
-  reply: Reply,
+  addressee: Addressee,
   scope: Scope,
-  unpaired: Set<Int>,
   reached: Map<Int, List<Recipient>>,
-  recipient: Person,
-  as_writer: Choice,
-  is_addressee: Bool,
 ) -> (List<Int>, Miss?) {
   claim every at in result.0 {
-    @is_meant(at, reply, scope) and has_forwarded(recipient, at, matters)
+    @directory.is_meant(at, @reply, scope) and has_forwarded(addressee.person, at, @matters)
   }
 
-  claim if as_writer is :missed(_) { result.1 is not none }
+  claim if addressee.as_writer is :missed(_) { result.1 is not none }
 
-  var miss: Miss? = if as_writer is :missed(reason) { reason } else { none }
+  person = addressee.person
+  var miss: Miss? = if addressee.as_writer is :missed(reason) { reason } else { none }
   var forwarded = @forwarded_where(
-    matters,
-    recipient,
-    matter => reached.has(matter) and @is_in_scope(matter, reply, scope),
+    person,
+    matter => reached.has(matter) and @directory.is_in_scope(matter, @reply, scope),
   )
 
   // A cc alone doesn't make a reply the answer to something that its recipient forwarded.
-  if is_addressee and forwarded.is_empty() {
-    forwarded = @matters_for_legislator(
-      matters,
-      reply,
-      scope,
-      unpaired,
-      recipient,
-      is_for_own_letter: miss is none or (miss is some(:tie(_)) and scope == :about_nobody),
-    ) catch reason {
+  if not addressee.is_on_cc and forwarded.is_empty() {
+    is_for_own_letter = miss is none or (miss is some(:tie(_)) and scope == :about_nobody)
+    forwarded = @choose_among_forwarded(person, scope, is_for_own_letter) catch reason {
       miss = reason
       []
     }
 
     // Point the clerk to what they forwarded for the constituents that it's about.
     fits_nothing = forwarded.is_empty() and miss is some(:near(_) | :nothing)
-    if fits_nothing and scope is :only(theirs) and @people.is_legislator(recipient) {
+    if fits_nothing and scope is :only(theirs) and @directory.people.is_legislator(person) {
       miss = near_miss(
-        @forwarded_where(
-          matters,
-          recipient,
-          matter => theirs.has(matter) and not unpaired.has(matter),
-        )
+        @forwarded_where(person, matter => theirs.has(matter) and not @unpaired.has(matter))
       )
     }
   }
 
-  own: List<Int> = if as_writer is :one(at) { [at] } else { [] }
-  if not forwarded.is_empty() and stands_for_several(recipient, own, forwarded, matters) {
+  own: List<Int> = if addressee.as_writer is :one(at) { [at] } else { [] }
+  if not forwarded.is_empty() and stands_for_several(person, own, forwarded, @matters) {
     return ([], :several_people(forwarded))
   }
 
@@ -985,80 +983,63 @@ fn add_forwarder(
   }
 }
 
-fn Directory.route_within(
-  self,
-  matters: [Matter],
-  reply: Reply,
-  scope: Scope,
-  unpaired: Set<Int>,
-  as_writer: [Choice],
-  passed_over: [List<Int>],
-) -> Route {
-  proved require as_writer.size == reply.to.size + reply.cc.size
-  proved require every at, recipient in reply.to + reply.cc {
-    is_own_matter(as_writer[at], matters, reply, recipient)
+// Takes the reply to each addressee as a writer, and then as a forwarder, and lists those who are
+// left.
+fn Router.reach_addressees(self, addressees: [Addressee], scope: Scope) -> Route {
+  proved require addressees.size == @reply.to.size + @reply.cc.size
+  proved require every at, each in addressees {
+    each.person == (@reply.to + @reply.cc)[at]
+      and each.is_on_cc == (at >= @reply.to.size)
+      and is_own_matter(each.as_writer, @matters, @reply, each.person)
   }
 
-  claim @spares_others(result.reached, reply, scope, as_writer)
-  claim if result.reached.is_empty() { lists_first(result.unplaced, reply.to, reply.to.size) }
-  claim reaches_only_recipients(result.reached, matters, reply)
-  claim every recipient in reply.to { result.accounts_for(recipient, matters, reply) }
+  claim @spares_others(result.reached, addressees, scope)
+  claim is_sound(result, @matters, @reply) and result.never_vanishes(@reply)
 
-  recipients = reply.to + reply.cc
   var route = Route {}
-  for at, choice in as_writer {
+  for at, each in addressees {
     // Each writer who was placed stays reached, so the loop below needn't report them.
-    invariant reaches_writers(route.reached, as_writer[..at])
+    invariant reaches_writers(route.reached, addressees[..at])
 
-    if choice is :one(matter) {
+    if each.as_writer is :one(matter) {
       route.reached.get_or_insert(matter, [])
-        .push(Recipient { person: recipients[at], party: :writer })
+        .push(Recipient { person: each.person, party: :writer })
     }
   }
 
-  for at, recipient in recipients {
-    invariant reaches_writers(route.reached, as_writer)
+  for at, each in addressees {
+    invariant reaches_writers(route.reached, addressees)
     invariant if route.reached.is_empty() {
-      lists_first(route.unplaced, reply.to, min(at, reply.to.size))
+      lists_first(route.unplaced, @reply.to, min(at, @reply.to.size))
     }
 
-    invariant every done in 0..min(at, reply.to.size) {
-      route.accounts_for(reply.to[done], matters, reply)
+    invariant every done in 0..min(at, @reply.to.size) {
+      route.accounts_for(@reply.to[done], @matters, @reply)
     }
 
-    is_addressee = at < reply.to.size
-    (forwarded, miss) = @place_forwarder(
-      matters,
-      reply,
-      scope,
-      unpaired,
-      route.reached,
-      recipient,
-      as_writer[at],
-      is_addressee,
-    )
+    (forwarded, miss) = @choose_as_forwarder(each, scope, route.reached)
     spec before = route.reached
-    add_forwarder(edit route.reached, forwarded, matters, proof_only(reply), recipient)
-    proof still_reaches(before, route.reached, matters, reply)
+    add_forwarder(edit route.reached, forwarded, @matters, proof_only(@reply), each.person)
+    proof still_reaches(before, route.reached, @matters, @reply)
 
     if not forwarded.is_empty() { continue }
     var reason = miss else continue
-    if as_writer[at] is :missed(_) { reason = reason.along_with(passed_over[at]) }
+    if each.as_writer is :missed(_) { reason = reason.along_with(each.passed_over) }
 
     // Staff are often on the cc line, so a stranger there is no cause for doubt.
-    is_repeated = not passed_over[at].is_empty()
-      and route.unplaced.any(each => each.0.is_same_legislator(recipient))
-    if is_addressee or (reason != :nothing and not is_repeated) {
-      route.unplaced.push((recipient, reason))
+    is_repeated = not each.passed_over.is_empty()
+      and route.unplaced.any(listed => listed.0.is_same_legislator(each.person))
+    if not each.is_on_cc or (reason != :nothing and not is_repeated) {
+      route.unplaced.push((each.person, reason))
     }
   }
 
   route
 }
 
-spec fn reaches_writers(reached: Map<Int, List<Recipient>>, as_writer: [Choice]) -> Bool {
-  every choice in as_writer {
-    if choice is :one(at) {
+spec fn reaches_writers(reached: Map<Int, List<Recipient>>, addressees: [Addressee]) -> Bool {
+  every addressee in addressees {
+    if addressee.as_writer is :one(at) {
       reached.get(at) is some(recipients) and any each in recipients { each.party == :writer }
     }
   }

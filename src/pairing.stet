@@ -9,32 +9,23 @@ data Ruling {
   copy_pairing: CopyPairing = :as_logged,
 }
 
-// Returns the letter's matter, with each recipient who wrote or forwarded there.
-fn Directory.found_by_letter(
-  self,
-  matters: [Matter],
-  recipients: [Person],
-  letter: Reference,
-  date: Moment,
-) -> List<(Person, Int)> {
-  at = @matter_of(letter) else return []
-  recipients.filter(person => matters[at].involved(person, date)).map(person => (person, at))
+// Returns the matter of the decision's letter, with each recipient who wrote or forwarded there.
+fn Router.found_by_letter(self, recipients: [Person], pairing: Pairing) -> List<(Person, Int)> {
+  at = @directory.matter_of(pairing.other) else return []
+  recipients
+    .filter(person => @matters[at].involved(person, pairing.decision.date))
+    .map(person => (person, at))
 }
 
-// Returns the matters that have this reply, with each recipient who wrote or forwarded there.
-fn Directory.found_by_reply(
-  self,
-  matters: [Matter],
-  recipients: [Person],
-  original: Reference,
-  date: Moment,
-) -> List<(Person, Int)> {
+// Returns the matters that have the decision's reply, with each recipient who wrote or forwarded
+// there.
+fn Router.found_by_reply(self, recipients: [Person], pairing: Pairing) -> List<(Person, Int)> {
   recipients.flat_map(person => {
-    var known = Set<Int>()
-    if @by_writer.get(person.surname()) is some(written) { known.add_all(written) }
-    if @by_forwarder.get(person.surname()) is some(forwarded) { known.add_all(forwarded) }
-    known
-      .filter(at => @profiles[at].reply_ids.has(original) and matters[at].involved(person, date))
+    @directory.with_surname_of(person)
+      .filter(
+        at => @directory.profiles[at].reply_ids.has(pairing.other)
+          and @matters[at].involved(person, pairing.decision.date)
+      )
       .keys()
       .sorted()
       .map(at => (person, at))
@@ -51,41 +42,32 @@ fn worth_reaching(found: [(Person, Int)], matters: [Matter]) -> List<(Person, In
 }
 
 // Returns whom a decision is about in which matters, and whether it names a reply and not a letter.
-fn Directory.found_for(
-  self,
-  matters: [Matter],
-  reply: Reply,
-  recipients: [Person],
-  pairing: Pairing,
-) -> (List<(Person, Int)>, Bool) {
-  proved require @describes(matters)
-
-  by_letter = @found_by_letter(matters, recipients, pairing.other, pairing.decision.date)
-  if not reply.is_copy() or not pairing.is_pair() { return (by_letter, false) }
-  by_reply = @found_by_reply(matters, recipients, pairing.other, pairing.decision.date)
+fn Router.found_for(self, recipients: [Person], pairing: Pairing) -> (List<(Person, Int)>, Bool) {
+  by_letter = @found_by_letter(recipients, pairing)
+  if not @reply.is_copy() or not pairing.is_pair() { return (by_letter, false) }
+  by_reply = @found_by_reply(recipients, pairing)
   if by_reply.is_empty() { return (by_letter, false) }
 
   // Both logs use the id. A clerk who names the reply is saying which answer the copy is of.
   if by_letter.first() is some((_, letters)) {
-    usual = @route(matters, reply, Set()).reached
+    usual = @route().reached
     if not by_reply.any(((_, at)) => at == letters or usual.has(at)) { return (by_letter, false) }
   }
 
-  (worth_reaching(by_reply, matters), true)
+  (worth_reaching(by_reply, @matters), true)
 }
 
-// `pairings` are those with the reply's id, and `matters` are as they were when it was sent.
-fn Directory.ruling(self, matters: [Matter], reply: Reply, pairings: [Pairing]) -> Ruling {
-  proved require @describes(matters)
+// `pairings` are those with the reply's id.
+fn Router.ruling(self, pairings: [Pairing]) -> Ruling {
   claim result.paired.is_empty()
-    or any each in pairings { each.is_pair() and each.decision.covers(reply.mailing.sent) }
+    or any each in pairings { each.is_pair() and each.decision.covers(@reply.mailing.sent) }
 
   var ruling = Ruling {}, originals = List<(Reference, Int)>()
   if pairings.is_empty() { return ruling }
-  recipients = reply.to + reply.cc
+  recipients = @reply.to + @reply.cc
   for pairing in pairings {
-    if not pairing.decision.covers(reply.mailing.sent) { continue }
-    (found, is_original) = @found_for(matters, reply, recipients, pairing)
+    if not pairing.decision.covers(@reply.mailing.sent) { continue }
+    (found, is_original) = @found_for(recipients, pairing)
     if found.is_empty() { continue }
     ruling.applied.push(pairing.decision.line)
     for (person, at) in found {
@@ -108,7 +90,8 @@ fn Directory.ruling(self, matters: [Matter], reply: Reply, pairings: [Pairing]) 
   // Pairing a copy with a letter doesn't make it a copy of that letter's answer.
   cites_anothers = ruling.paired.any(
     (_, paired) => paired.any(
-      at => not ruling.unpaired.has(at) and @is_copy_of_anothers(@profiles[at], reply)
+      at => not ruling.unpaired.has(at)
+        and @directory.is_copy_of_anothers(@directory.profiles[at], @reply)
     )
   )
   if cites_anothers { ruling.copy_pairing = :away_from_original }
@@ -118,8 +101,11 @@ fn Directory.ruling(self, matters: [Matter], reply: Reply, pairings: [Pairing]) 
 // Whether the names on this row would fit, had it not been sent too early. `matters` have all of
 // the mail.
 pub fn Directory.is_too_early(self, matters: [Matter], reply: Reply, pairing: Pairing) -> Bool {
+  proved require @describes(matters)
+
+  router = Router { directory: self, matters, reply }
   (recipients, sent, date) = (reply.to + reply.cc, reply.mailing.sent, pairing.decision.date)
-  is_before_letter = @found_by_letter(matters, recipients, pairing.other, date).any(
+  is_before_letter = router.found_by_letter(recipients, pairing).any(
     ((_, at)) => matters[at].entries.any(
       entry => Reference(entry.letter.id) == pairing.other and sent < entry.letter.received <= date
     )
@@ -127,7 +113,7 @@ pub fn Directory.is_too_early(self, matters: [Matter], reply: Reply, pairing: Pa
   if is_before_letter or not reply.is_copy() or not pairing.is_pair() { return is_before_letter }
 
   // A copy that left with this one, and wasn't found, was filed after it.
-  @found_by_reply(matters, recipients, pairing.other, date).any(
+  router.found_by_reply(recipients, pairing).any(
     ((_, at)) => matters[at].replies.first_where(each => Reference(each.id) == pairing.other)
         is some(original)
       and original.sent <= date
@@ -145,8 +131,8 @@ pub fn Directory.decided_route(
   proved require @describes(matters)
   claim is_sound(result, matters, with_pairs(reply, pairings))
 
-  ruling = @ruling(matters, reply, pairings)
-  var route = @route(matters, reply, ruling.unpaired)
+  ruling = Router { directory: self, matters, reply }.ruling(pairings)
+  var route = Router { directory: self, matters, reply, unpaired: ruling.unpaired }.route()
   route.copy_pairing = ruling.copy_pairing
   route.applied = ruling.applied
   proof reference_keeps_sound(route, matters, reply, with_pairs(reply, pairings))
