@@ -6,7 +6,7 @@ import ./choice {
 }
 import ./decisions { Pairing, Renaming, first_sent, with_pairs }
 import ./mail { Letter, Reference, Reply, Wording }
-import ./matter { CopyPairing, Matter, Recipient }
+import ./matter { CopyPairing, Matter, Party, Recipient }
 import ./people { People }
 import ./person { Likeness, Person }
 import ./topic { Overlap, Synonyms, Topic }
@@ -952,30 +952,43 @@ spec fn keeps_all(before: Map<Int, List<Recipient>>, after: Map<Int, List<Recipi
   }
 }
 
-// Adds a legislator to the parties that a reply reaches, in matters that they forwarded.
-fn add_forwarder(
+type Role = writer | forwarder
+
+// Adds a recipient to those whom a reply reaches, in the `found` matters, where they have this
+// role.
+fn add_recipient(
   edit reached: Map<Int, List<Recipient>>,
-  forwarded: [Int],
+  recipient: Person,
+  role: Role,
+  found: [Int],
   matters: [Matter],
   reply: ProofOnly<Reply>,
-  recipient: Person,
 ) {
   proved require (reply.to + reply.cc).has(recipient)
-  proved require every at in forwarded { has_forwarded(recipient, at, matters) }
-  proved require reaches_only_recipients(reached, matters, reply)
-  claim reaches_only_recipients(reached, matters, reply) and keeps_all(old reached, reached)
-  claim forwarded.is_empty() or reaches(reached, recipient, matters, reply)
-  claim every at: Int {
-    forwarded.has(at) or reached.get(at) == (old reached).get(at)
+  proved require every at in found {
+    0 <= at < matters.size and match role {
+      :writer => matters[at].is_written_by(recipient, reply.reference)
+      :forwarder => matters[at].has_letter_via(recipient)
+    }
   }
 
-  claim if forwarded.is_empty() { identical(reached, old reached) }
+  proved require reaches_only_recipients(reached, matters, reply)
+  claim reaches_only_recipients(reached, matters, reply) and keeps_all(old reached, reached)
+  claim found.is_empty() or reaches(reached, recipient, matters, reply)
+  claim every at: Int { found.has(at) or reached.get(at) == (old reached).get(at) }
 
-  for next, at in forwarded {
+  claim if found.is_empty() { identical(reached, old reached) }
+
+  for next, at in found {
     invariant reaches_only_recipients(reached, matters, reply) and keeps_all(old reached, reached)
     invariant next == 0 or reaches(reached, recipient, matters, reply)
 
-    added = matters[at].as_forwarder(recipient).map(party => Recipient { person: recipient, party })
+    parties: List<Party> = match role {
+      :writer => [:writer]
+      :forwarder => matters[at].as_forwarder(recipient)
+    }
+
+    added = parties.map(party => Recipient { person: recipient, party })
     prove every each in added { matters[at].is_party(each.party, recipient, reply.reference) }
     spec first = added[0]
     reached.get_or_insert(at, []).append(added)
@@ -1019,7 +1032,14 @@ fn Router.reach_addressees(self, addressees: [Addressee], scope: Scope) -> Route
 
     (forwarded, miss) = @choose_as_forwarder(each, scope, route.reached)
     spec before = route.reached
-    add_forwarder(edit route.reached, forwarded, @matters, proof_only(@reply), each.person)
+    add_recipient(
+      edit route.reached,
+      each.person,
+      :forwarder,
+      forwarded,
+      @matters,
+      proof_only(@reply),
+    )
     proof still_reaches(before, route.reached, @matters, @reply)
 
     if not forwarded.is_empty() { continue }

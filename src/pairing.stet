@@ -177,40 +177,14 @@ fn Route.add_paired(
   forwarded = paired.filter(at => not matters[at].as_forwarder(recipient).is_empty())
   if own.is_empty() and forwarded.is_empty() { return }
   @unplaced.retain(each => each.0 != recipient)
-  add_writer(edit @reached, own, matters, reply, recipient)
+  add_recipient(edit @reached, recipient, :writer, own, matters, reply)
   if not forwarded.is_empty() and takes_for_several(@reached, forwarded, matters, recipient) {
     @unplaced.push((recipient, :several_people(forwarded)))
   } else {
-    add_forwarder(edit @reached, forwarded, matters, reply, recipient)
+    add_recipient(edit @reached, recipient, :forwarder, forwarded, matters, reply)
   }
 
   proof still_reaches(old @reached, @reached, matters, reply)
-}
-
-fn add_writer(
-  edit reached: Map<Int, List<Recipient>>,
-  own: [Int],
-  matters: [Matter],
-  reply: ProofOnly<Reply>,
-  recipient: Person,
-) {
-  proved require (reply.to + reply.cc).has(recipient)
-  proved require every at in own {
-    0 <= at < matters.size and matters[at].is_written_by(recipient, reply.reference)
-  }
-
-  proved require reaches_only_recipients(reached, matters, reply)
-  claim reaches_only_recipients(reached, matters, reply) and keeps_all(old reached, reached)
-  claim own.is_empty() or reaches(reached, recipient, matters, reply)
-
-  added = Recipient { person: recipient, party: :writer }
-  for next, at in own {
-    invariant reaches_only_recipients(reached, matters, reply) and keeps_all(old reached, reached)
-    invariant next == 0 or reaches(reached, recipient, matters, reply)
-
-    reached.get_or_insert(at, []).push(added)
-    prove reached[at].has(added)
-  }
 }
 
 // Whether serving a legislator in these matters too would take them for two people.
