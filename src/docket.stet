@@ -1,8 +1,10 @@
 // Goes through the mail in order of time, as a clerk would, and sorts it into matters.
 import ./choice { Choice }
 import ./decisions { Decisions, Pairing, Refusal }
+import ./directory { Directory, letter_keeps_described }
+import ./joining { brings_new_subject, matter_for_letter }
 import ./mail { Letter, Mailing, Reference, Reply }
-import ./matching { Directory, Route, are_recipients, letter_keeps_described }
+import ./matching { Route, are_recipients, decided_route, is_too_early }
 import ./matter { Entry, Matter, Outcome, Party, Recipient, Unserved, ends_only_for, parties_in }
 import ./person { Person }
 import ./topic { Synonyms }
@@ -95,7 +97,7 @@ fn Docket.placement_of(self, letter: Letter) -> Placement {
       and @matters[at].is_written_by(letter.writer, @decisions.reference_of(letter))
   }
 
-  var choice = @directory.matter_for_letter(@matters, letter), refusals = List<Refusal>()
+  var choice = matter_for_letter(@directory, @matters, letter), refusals = List<Refusal>()
   var is_joined_by_clerk = false
   for placing in @decisions.on_letter(letter) {
     invariant if choice is :one(at) {
@@ -133,7 +135,7 @@ fn Docket.file_letter(edit self, letter: Letter) {
   @refusals.append(refusals)
   match choice {
     :one(matter) => {
-      has_new_subject = not is_joined_by_clerk and @directory.brings_new_subject(matter, letter)
+      has_new_subject = not is_joined_by_clerk and brings_new_subject(@directory, matter, letter)
       @directory.add_letter(matter, letter)
       spec before = @matters[matter]
       @matters[matter].add_letter(letter, has_new_subject)
@@ -202,7 +204,7 @@ fn Docket.doubt_copy(edit self, reply: Reply, matter: Int, unserved: [Unserved])
 fn Docket.file_reply(edit self, reply: Reply) {
   proved require @logged.has(@decisions.backed(reply))
   claim @has_followed(
-    (old @directory).decided_route(old @matters, reply, @decisions.on_reply(reply)),
+    decided_route(old @directory, old @matters, reply, @decisions.on_reply(reply)),
     reply,
     old self,
   )
@@ -216,7 +218,7 @@ fn Docket.file_reply(edit self, reply: Reply) {
     if are_no_later_than(old @matters, moment) { are_no_later_than(@matters, moment) }
   }
 
-  route = @directory.decided_route(@matters, reply, @decisions.on_reply(reply))
+  route = decided_route(@directory, @matters, reply, @decisions.on_reply(reply))
   spec cited = @decisions.backed(reply)
   @paired_lines.extend(route.applied)
   for at, (recipient, miss) in route.unplaced {
@@ -287,7 +289,7 @@ fn Docket.refused_pairings(self, replies: [Reply]) -> List<Refusal> {
     for pairing in @decisions.on_reply(reply) {
       line = pairing.decision.line
       if @paired_lines.has(line) or not pairing.decision.covers(reply.mailing.sent) { continue }
-      if @directory.is_too_early(@matters, reply, pairing) { early.add(line) }
+      if is_too_early(@directory, @matters, reply, pairing) { early.add(line) }
     }
   }
 

@@ -100,10 +100,15 @@ fn Router.ruling(self, pairings: [Pairing]) -> Ruling {
 
 // Whether the names on this row would fit, had it not been sent too early. `matters` have all of
 // the mail.
-pub fn Directory.is_too_early(self, matters: [Matter], reply: Reply, pairing: Pairing) -> Bool {
-  proved require @describes(matters)
+pub fn is_too_early(
+  directory: Directory,
+  matters: [Matter],
+  reply: Reply,
+  pairing: Pairing,
+) -> Bool {
+  proved require directory.describes(matters)
 
-  router = Router { directory: self, matters, reply }
+  router = Router { directory, matters, reply }
   (recipients, sent, date) = (reply.to + reply.cc, reply.mailing.sent, pairing.decision.date)
   is_before_letter = router.found_by_letter(recipients, pairing).any(
     ((_, at)) => matters[at].entries.any(
@@ -122,17 +127,17 @@ pub fn Directory.is_too_early(self, matters: [Matter], reply: Reply, pairing: Pa
 }
 
 // Returns the route that a reply would take anyway, along with the matters that it's paired with.
-pub fn Directory.decided_route(
-  self,
+pub fn decided_route(
+  directory: Directory,
   matters: [Matter],
   reply: Reply,
   pairings: [Pairing],
 ) -> Route {
-  proved require @describes(matters)
+  proved require directory.describes(matters)
   claim is_sound(result, matters, with_pairs(reply, pairings))
 
-  ruling = Router { directory: self, matters, reply }.ruling(pairings)
-  var route = Router { directory: self, matters, reply, unpaired: ruling.unpaired }.route()
+  ruling = Router { directory, matters, reply }.ruling(pairings)
+  var route = Router { directory, matters, reply, unpaired: ruling.unpaired }.route()
   route.copy_pairing = ruling.copy_pairing
   route.applied = ruling.applied
   proof reference_keeps_sound(route, matters, reply, with_pairs(reply, pairings))
