@@ -4,7 +4,7 @@ import ./decisions { Decisions, Pairing, Refusal }
 import ./directory { Directory, letter_keeps_described }
 import ./joining { brings_new_subject, matter_for_letter }
 import ./mail { Letter, Mailing, Reference, Reply }
-import ./matching { Route, are_recipients, decided_route, is_too_early }
+import ./routing { Route, are_recipients, decided_route, is_too_early }
 import ./matter { Entry, Matter, Outcome, Party, Recipient, Unserved, ends_only_for, parties_in }
 import ./person { Person }
 import ./topic { Synonyms }

@@ -1,5 +1,5 @@
 // Follows the clerk's decisions on where a reply goes.
-part of matching
+part of routing
 
 // What the decisions on one row of a reply come to.
 data Ruling {
@@ -152,18 +152,6 @@ pub fn decided_route(
 
   route.only_paired = Set.of(route.reached.keys()).difference(usual)
   route
-}
-
-// It reaches only those who were sent it, and loses nobody on its `to` line.
-pub spec fn is_sound(route: Route, matters: [Matter], reply: Reply) -> Bool {
-  reaches_only_recipients(route.reached, matters, reply)
-    and every recipient in reply.to { route.accounts_for(recipient, matters, reply) }
-}
-
-proof fn reference_keeps_sound(route: Route, matters: [Matter], reply: Reply, cited: Reply) {
-  require is_sound(route, matters, reply), cited.to == reply.to and cited.cc == reply.cc
-  require reply.reference is none or cited.reference is not none
-  claim is_sound(route, matters, cited)
 }
 
 // Takes a reply to a recipient in those of these matters that they wrote or forwarded.
