@@ -69,13 +69,7 @@ fn Docket.close_matters(edit self, before: Moment?) {
   proved require @can_close()
   claim @can_close() and @keeps(old self)
   claim if before is some(moment) { @has_closed_before(moment) }
-  claim every letter: Letter {
-    times_filed(@matters, letter) == times_filed(old @matters, letter)
-  }
-
-  claim every moment: Moment {
-    if are_no_later_than(old @matters, moment) { are_no_later_than(@matters, moment) }
-  }
+  claim has_same_letters(old @matters, @matters)
 
   while @decisions.closings.get(@closings_made) is some(closing) {
     invariant @can_close() and @keeps(old self)
@@ -210,13 +204,7 @@ fn Docket.file_reply(edit self, reply: Reply) {
   )
   claim @keeps(old self) and @accounts_for(@decisions.backed(reply))
   claim @logged == old @logged
-  claim every letter: Letter {
-    times_filed(@matters, letter) == times_filed(old @matters, letter)
-  }
-
-  claim every moment: Moment {
-    if are_no_later_than(old @matters, moment) { are_no_later_than(@matters, moment) }
-  }
+  claim has_same_letters(old @matters, @matters)
 
   route = decided_route(@directory, @matters, reply, @decisions.on_reply(reply))
   spec cited = @decisions.backed(reply)
@@ -263,13 +251,7 @@ fn Docket.file_replies(edit self, replies: [Reply]) {
   claim @can_close() and @keeps(old self)
   claim every reply in replies { @accounts_for(@decisions.backed(reply)) }
   claim @logged == old @logged
-  claim every letter: Letter {
-    times_filed(@matters, letter) == times_filed(old @matters, letter)
-  }
-
-  claim every moment: Moment {
-    if are_no_later_than(old @matters, moment) { are_no_later_than(@matters, moment) }
-  }
+  claim has_same_letters(old @matters, @matters)
 
   for reply in replies {
     invariant @can_close() and @keeps(old self)

@@ -60,6 +60,14 @@ spec fn are_no_later_than(matters: [Matter], moment: Moment) -> Bool {
   every matter in matters { matter.is_no_later_than(moment) }
 }
 
+// No letter has been filed, lost or repeated, so there's none that's later than before.
+spec fn has_same_letters(before: [Matter], after: [Matter]) -> Bool {
+  (every letter: Letter { times_filed(after, letter) == times_filed(before, letter) })
+    and every moment: Moment {
+      if are_no_later_than(before, moment) { are_no_later_than(after, moment) }
+    }
+}
+
 // Whether a doubt says that the reply wasn't paired for this recipient.
 spec fn is_listed(doubts: [Doubt], reply: Reply, recipient: Person) -> Bool {
   any doubt in doubts {

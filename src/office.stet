@@ -140,10 +140,6 @@ pub proof fn earlier_is_due_first(
 
 // The last day on which a duty that arose at `start` is still on time.
 pub fn Office.deadline(self, duty: Duty, start: Moment) -> DayNumber {
-  claim if succeeds {
-    @calendar.is_working(result) and result > time.date(start).day_number()
-  }
-
   claim if succeeds { @is_deadline(duty, start, result) }
 
   // It's refused only if the dates run out.

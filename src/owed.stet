@@ -83,29 +83,20 @@ spec fn lists_all(
 }
 
 pub fn copies(matter: Matter, office: Office) -> List<Debt> {
-  // Whoever is waiting for an answer that exists is listed, and a settled matter lists nobody.
+  // Whoever is waiting for an answer that exists is listed, and every letter's deadline is kept,
+  // not just the latest one's.
   claim if succeeds {
-    every entry in matter.entries {
-      every wait in entry.waits {
-        if wait.ended_by is none and matter.questions.get(wait.question)?.answer is some(answer) {
-          has_copy(result, wait.party, answer)
-        }
-      }
-    }
+    every entry in matter.entries { lists_all(result, entry.waits, entry, matter, office) }
   }
 
-  claim if matter.is_settled() { succeeds and result.is_empty() }
-
-  // Nothing else is listed, and every letter's deadline is kept, not just the latest one's.
+  // Nothing else is listed, and a settled matter lists nobody.
   claim if succeeds {
     every debt in result {
       any entry in matter.entries { comes_from(debt, entry, matter, office) }
     }
   }
 
-  claim if succeeds {
-    every entry in matter.entries { lists_all(result, entry.waits, entry, matter, office) }
-  }
+  claim if matter.is_settled() { succeeds and result.is_empty() }
 
   var debts = List<Debt>()
   for at, entry in matter.entries {
