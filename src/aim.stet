@@ -46,7 +46,7 @@ fn constituents_of(
   recipients: [Person],
   as_writer: [Choice],
 ) -> List<Person> {
-  named = directory.people.named_in(reply.subject.text).keys()
+  named = directory.people.constituents_in(reply.subject.text).keys()
   if reply.mailing.kind == :form { return named }
 
   var addressed = List<Person>()

@@ -4,6 +4,7 @@ import ./choice { Citation, Evidence }
 import ./decisions { Renaming, first_sent }
 import ./mail { Letter, Reference, Reply, Wording }
 import ./matter { Matter }
+import ./naming
 import ./people { People }
 import ./person { Likeness, Person }
 import ./topic { Overlap, Synonyms, Topic }
@@ -47,15 +48,8 @@ fn Profile.is_written_as(self, spellings: [Person]) -> Bool {
     and not likenesses.any(each => each is :different | :namesake)
 }
 
-// Returns the longest form of a writer's name that these words give.
-fn longest_name(spellings: [Person], old_names: [Person], line: [Text]) -> List<Text>? {
-  found = spellings.filter_map(each => each.name_in(line))
-    + old_names.filter_map(each => each.name_in(line))
-  found.max_by(name => name.size)
-}
-
-pub fn Profile.name_in(self, line: [Text]) -> List<Text>? {
-  longest_name(@writer, @old_names, line)
+pub fn Profile.name_as_written(self, line: [Text]) -> List<Text>? {
+  naming.name_as_written(@writer, @old_names, line)
 }
 
 fn Profile.has_surname_in(self, line: [Text]) -> Bool {
@@ -69,7 +63,7 @@ fn Profile.look_for_name(edit self, letter: Letter) {
   line = words.without_possessives(letter.subject.text)
   if letter.forwarder is none and @has_surname_in(line) { @with_surname.push_unique(line) }
 
-  @is_named_by_writer = @with_surname.any(each => @name_in(each) is not none)
+  @is_named_by_writer = @with_surname.any(each => @name_as_written(each) is not none)
 }
 
 pub type Directory {
@@ -163,7 +157,7 @@ pub fn Directory.new(
 pub fn Directory.topic_of(self, letter: Letter) -> Topic {
   if letter.forwarder is none { return letter.subject.topic }
   line = words.without_possessives(letter.subject.text)
-  name = longest_name([letter.writer], @people.old_names_of(letter.writer), line)
+  name = naming.name_as_written([letter.writer], @people.old_names_of(letter.writer), line)
     else return letter.subject.topic
   topic.without_name(letter.subject.text, line, name, @synonyms)
 }
@@ -192,7 +186,7 @@ pub fn Directory.overlap_of(self, edit heading: Heading, matter: Int) -> Overlap
 
   heading.topic_for
     .get_or_insert_by(profile.writer, () => {
-      name = profile.name_in(line) else return subject.topic
+      name = profile.name_as_written(line) else return subject.topic
       topic.without_name(subject.text, line, name, @synonyms)
     })
     .overlap_with_all(profile.topics)
@@ -216,7 +210,7 @@ pub fn Directory.add_letter(edit self, matter: Int, letter: Letter) {
   if is_first or not letter.is_reminder { profile.topics.push_unique(topic) }
   profile.look_for_name(letter)
   if @legislator_surnames.has(letter.writer.surname()) {
-    profile.named.add_all(@people.named_in(letter.subject.text))
+    profile.named.add_all(@people.constituents_in(letter.subject.text))
   }
 
   profile.letter_ids.add(Reference(letter.id))

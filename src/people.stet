@@ -1,11 +1,9 @@
-// Knows the legislators and the constituents in all of the letters, and finds them in a subject.
+// Knows the legislators and the constituents in all of the letters, under their old names too.
 import ./decisions { Renaming }
 import ./mail { Letter }
+import ./naming { BySurname }
 import ./person { Person }
-import ./phrasing { Word }
 import ./words
-
-type BySurname = Map<Text, Set<Person>>
 
 pub type People {
   forwarders: BySurname = Map(),
@@ -84,82 +82,13 @@ pub fn People.is_constituent(self, person: Person) -> Bool {
   known.any(constituent => person.likeness(constituent).is_same_person())
 }
 
-// Returns the constituents whose first name and surname are both somewhere in the line.
-fn People.with_both_names_in(self, line: [Text]) -> List<Person> {
-  var candidates = List<Person>()
-  for word in Set.of(line) {
-    known = @constituents.get(word) else continue
-    for person in known {
-      first = person.first_name() else continue
-      if line.has(first) and person.surname_words().all(each => line.has(each)) {
-        candidates.push(person)
-      }
-    }
-  }
-
-  candidates
-}
-
-// Returns the candidates whose first name is written with their surname. `line` has the same words
-// as `marked`.
-fn People.named_in_full(
-  self,
-  candidates: [Person],
-  take marked: List<Word>,
-  line: [Text],
-) -> List<Person> {
-  var named = phrasing.take_full_names(edit marked, candidates)
-  for at, word in marked {
-    bearers = candidates.filter(person => person.surname() == word.text)
-    if bearers.is_empty() { continue }
-    named.append(phrasing.listed(marked, at, bearers))
-    if word.is_taken { continue }
-    leading = phrasing.leading(marked, at, bearers)
-
-    // In "Mrs Lee, May rent", the surname belongs to what's before it.
-    is_spoken_for = not leading.is_empty()
-      or (phrasing.ends_name(marked, at)
-        and @constituents[word.text].any(person => person.hint_after(line[..at]) != :nothing))
-    named.append(if is_spoken_for { leading } else { phrasing.following(marked, at, bearers) })
-  }
-
-  named
-}
-
 // Returns the constituents whom a subject names. It takes the text, since a Topic has lost the
 // order of the words, and any name that looks like filler or is part of a synonym.
-pub fn People.named_in(self, subject: Str) -> Set<Person> {
+pub fn People.constituents_in(self, subject: Str) -> Set<Person> {
   var named = Set<Person>()
-  for name in @names_in(subject) {
+  for name in naming.who_is_named(subject, @constituents, @subject_words) {
     if @bearers.get(name) is some(bearers) { named.add_all(bearers) } else { named.add(name) }
   }
 
   named
-}
-
-fn People.names_in(self, subject: Str) -> Set<Person> {
-  marked = phrasing.line_of(subject)
-  line = marked.map(word => "{word.text}")
-  candidates = @with_both_names_in(line)
-  in_full = @named_in_full(candidates, marked, line)
-  var named = Set.of(in_full), by_initial = Set<Person>(), by_surname = Set<Person>()
-  for at, word in line {
-    known = @constituents.get(word) else continue
-    before = if marked[at].begins_phrase() { line[..0] } else { line[..at] }
-    if in_full.any(person => person.accounts_for(word, before)) { continue }
-    for person in known {
-      match person.hint_after(before) {
-        :addressed => named.add(person)
-        :initial if not @subject_words.has(word) => by_initial.add(person)
-        :surname if not @subject_words.has(word) => by_surname.add(person)
-        :initial | :surname | :nothing => {}
-      }
-    }
-  }
-
-  // A weaker sign counts only if there's no better one.
-  if not named.is_empty() { return named }
-  apart = candidates.filter(person => phrasing.has_bare_surname(marked, person))
-  if not apart.is_empty() { return Set.of(apart) }
-  if by_initial.is_empty() { by_surname } else { by_initial }
 }

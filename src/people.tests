@@ -6,7 +6,7 @@ import ./samples
 fn named(writers: Str, subject: Str) -> Text {
   rows = writers.split(';').map(writer => "{writer},04,{writer},Park closure,Sen. Ortiz")
   people = People(samples.letters(rows))
-  people.named_in(subject).map(person => "{person.name}").sorted().join(";")
+  people.constituents_in(subject).map(person => "{person.name}").sorted().join(";")
 }
 
 test "a subject names a constituent however the name is written" {
@@ -53,14 +53,15 @@ test "whoever has a title of office or forwards a letter isn't a constituent" {
     "L2,04,Rep. Di Fox,Tax",
     "L3,05,Al Kim,Tax,Jo Kim",
   ]))
-  expect people.named_in("Jo Kim, Di Fox and Al Kim").map(person => "{person.name}") == ["Al Kim"]
+  expect people.constituents_in("Jo Kim, Di Fox and Al Kim").map(person => "{person.name}")
+    == ["Al Kim"]
 }
 
 test "anyone is named by the name on their letter" (first: Text, surname: Text) {
   writer = Person.parse("{first} {surname}") else return
   if writer.has_title_of_office() { return }
   people = People([Letter { ..samples.letter("L1,04,Al,Tax"), writer }])
-  expect people.named_in(writer.name_words().join(" ")).has(writer)
+  expect people.constituents_in(writer.name_words().join(" ")).has(writer)
 }
 
 test "a subject names a hyphenated surname only by all of it" {

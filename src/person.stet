@@ -5,7 +5,7 @@ import ./words
 pub type Person {
   pub readonly name: Text,     // as it was logged
   pub readonly address: Text,  // as it was logged, and may be empty
-  parts: Name,
+  pub readonly parts: Name,
   place: Place,
 }
 
@@ -17,10 +17,10 @@ pub type Likeness =
   | likely    // The names are the same and no address differs, or it's one title of office.
   | certain   // The names fit, and the address is the same.
 
-type Name {
+pub type Name {
   title: Title?,
-  given: List<Text>,
-  surname_start: List<Text>,  // "smith", in Smith-Lee
+  pub readonly given: List<Text>,
+  pub readonly surname_start: List<Text>,  // "smith", in Smith-Lee
   surname: Text,
   suffix: Text?,
 }
@@ -48,7 +48,7 @@ pub fn is_suffix(word: Str) -> Bool { word is "jr" | "sr" | "ii" | "iii" }
 fn is_credential(word: Str) -> Bool { word is "mp" | "esq" | "phd" }
 
 // Reads "Mrs. Ann Lee" or "Lee, Mrs. Ann". Returns none if there's no name in the text.
-fn parse_name(text: Str) -> Name? {
+pub fn Name.parse(text: Str) -> Name? {
   (before_comma, after_comma) = text.cut(',')
   var groups = words.hyphenated(after_comma else "") + words.hyphenated(before_comma)
   suffix: Text? = groups.flat_map(group => group).first_where(word => is_suffix(word))
@@ -88,7 +88,7 @@ fn parse_place(address: Str) -> Place {
 
 // Returns none if there's no name in `name`.
 pub fn Person.parse(name: Str, address: Str = "") -> Person? {
-  Person { name, address, parts: try parse_name(name), place: parse_place(address) }
+  Person { name, address, parts: try Name.parse(name), place: parse_place(address) }
 }
 
 // Gives this person the other's name. Their address stays.
@@ -118,81 +118,16 @@ pub fn Person.full_names(self) -> List<Text> {
   names + names.map(name => "{name} {suffix}")
 }
 
-// What a surname in running text says about someone who has it, from the weakest sign to the best.
-pub type Hint =
-  | nothing
-  | surname    // They were logged with no first name, so "park closure" may name Mr Park.
-  | initial    // The word before it fits their initial, which may be by chance, as in "a park".
-  | addressed  // It follows their title or their initials.
-
-pub fn is_initial(word: Str) -> Bool { word.char_count() == 1 and not word[0].is_digit() }
-
-fn final_initials(line: [Text]) -> [Text] {
-  line[(line.find_last_where(word => not is_initial(word)) else -1) + 1..]
-}
-
-// `line` is the words that come before the last word of this person's surname.
-pub fn Person.hint_after(self, line: [Text]) -> Hint {
-  if not ends_with(line, @parts.surname_start) { return :nothing }
-  before = line[..line.size - @parts.surname_start.size]
-  initials = final_initials(before)
-  lead = (if initials.is_empty() { before.last_items(1) } else { initials }).join(" ")
-  written = parse_name("{lead} {@surname_words().join("-")}") else return :nothing
-  fits = written.fits(@parts)
-  if is_honorific(lead) and lead != "the" {
-    return if fits { :addressed } else { :nothing }
-  }
-
-  if fits and not written.given.is_empty() and not @parts.given.is_empty() {
-    return if initials.is_empty() or lead == "a" { :initial } else { :addressed }
-  }
-
-  if @first_name() is none { :surname } else { :nothing }
-}
-
-// Whether a word that comes after `line` may be part of this person's name. The "Lee" of "Ann C.
-// Lee" is Ann Lee's, but that of "Ann Lee and C. Lee" isn't.
-pub fn Person.accounts_for(self, word: Str, line: [Text]) -> Bool {
-  if word != @parts.surname { return @name_words().has(word) }
-  if @hint_after(line) != :nothing { return true }
-  before = line.first_items(max(line.size - @parts.surname_start.size, 0))
-  before[..before.size - final_initials(before).size].last() is some(lead)
-    and @parts.given.has(lead)
-}
-
-// Returns this person's name as these words give it. A word that merely happens to be in their name
-// doesn't count.
-pub fn Person.name_in(self, line: [Text]) -> List<Text>? {
-  if not line.has(@parts.surname) { return none }
-  text = " {line.join(" ")} "
-  for name in @full_names() {
-    if text.contains(" {name} ") { return words.of(name) }
-  }
-
-  for at, word in line {
-    if word == @parts.surname and @hint_after(line[..at]) == :addressed {
-      before = line[..at - @parts.surname_start.size]
-      return final_initials(before).map(initial => "{initial}") + @surname_words()
-    }
-  }
-
-  // This is tried last, since "Mr Fox: lane closure" has the words of "Fox, Lane".
-  reversed = @surname_words() + [try @first_name()]
-  if text.contains(" {reversed.join(" ")} ") { reversed } else { none }
-}
-
 fn is_initial_of(initial: Str, word: Str) -> Bool {
   initial.char_count() == 1 and word.starts_with(initial)
 }
-
-fn ends_with(line: [Text], ending: [Text]) -> Bool { line.last_items(ending.size) == ending }
 
 // One of them may have been logged without its hyphen, and so seem to be a middle name.
 fn Name.has_same_surname(self, other: Name) -> Bool {
   @surname == other.surname
     and (@surname_start == other.surname_start
-      or (@surname_start.is_empty() and ends_with(@given, other.surname_start))
-      or (other.surname_start.is_empty() and ends_with(other.given, @surname_start)))
+      or (@surname_start.is_empty() and words.ends_with(@given, other.surname_start))
+      or (other.surname_start.is_empty() and words.ends_with(other.given, @surname_start)))
 }
 
 // Whether the two can't be one person's names, as "Mr Lee" and "Mrs Lee" can't.
@@ -218,7 +153,7 @@ fn Name.office_rules_out(self, other: Name) -> Bool {
   @title is some(title) and title.is_office() and @given.is_empty() and other.title != title
 }
 
-fn Name.fits(self, other: Name) -> Bool {
+pub fn Name.fits(self, other: Name) -> Bool {
   not @contradicts(other) and not @office_rules_out(other) and not other.office_rules_out(self)
 }
 

@@ -373,7 +373,7 @@ fn Router.fits_as_forwarder(self, recipient: Person, scope: Scope) -> List<Candi
     // A subject that's about nobody names no constituent, but may name a legislator who wrote.
     names_writer = match scope {
       :only(theirs) => theirs.has(matter)
-      :about_nobody => profile.name_in(heading.line) is not none
+      :about_nobody => profile.name_as_written(heading.line) is not none
         and profile.writer.any(writer => @directory.people.is_legislator(writer))
     }
 

@@ -83,7 +83,7 @@ fn is_beside_reminder(line: [Text], at: Int) -> Bool {
 }
 
 // Returns a subject's words, without the "urgent" of an "Urgent reminder".
-fn line_of(subject: Str) -> List<Text> {
+fn words_to_compare(subject: Str) -> List<Text> {
   line = words.of(subject)
   if not line.has("urgent") { return line }
   var rest = List<Text>()
@@ -95,7 +95,7 @@ fn line_of(subject: Str) -> List<Text> {
 }
 
 // Whether a subject begins like "Re: Second request". A complaint about a tax reminder doesn't.
-pub fn announces_reminder(subject: Str) -> Bool { begins_as_reminder(line_of(subject)) }
+pub fn announces_reminder(subject: Str) -> Bool { begins_as_reminder(words_to_compare(subject)) }
 
 fn begins(line: [Text], phrase: [Text]) -> Bool { line.first_items(phrase.size) == phrase }
 
@@ -131,7 +131,7 @@ fn is_filler(line: [Text], at: Int) -> Bool {
 }
 
 fn parse(text: Str) -> Topic {
-  line = line_of(text)
+  line = words_to_compare(text)
   var key_words = List<Text>(), at = 0
   while at < line.size {
     is_day_of_month = at > 0 and months.has(line[at - 1]) and line[at][0].is_digit()

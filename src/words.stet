@@ -31,6 +31,8 @@ pub fn without_possessives(text: Str) -> List<Text> {
     .flat_map(word => of(word.trim_suffix("'s")))
 }
 
+pub fn ends_with(line: [Text], ending: [Text]) -> Bool { line.last_items(ending.size) == ending }
+
 expect without_possessives("O'Shea’s and JONES'S: Ross' tax")
   == ["oshea", "and", "jones", "ross", "tax"]
 
