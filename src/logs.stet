@@ -98,9 +98,8 @@ fn read_reference(row: csv.Reader) -> Reference? {
 }
 
 // Some logs repeat a row's own id as its reference.
-fn cites_own_id(row: csv.Reader) -> Bool {
-  text = cell(row, "reference")
-  not text.is_empty() and Reference(text) == Reference(cell(row, "id"))
+fn is_own_id(reference: Reference?, row: csv.Reader) -> Bool {
+  reference is some(cited) and cited == Reference(cell(row, "id"))
 }
 
 fn read_is_reminder(row: csv.Reader) -> Bool {
@@ -145,6 +144,7 @@ fn read_letter(row: csv.Reader, office: Office) -> Letter {
   is_urgent = read_is_urgent(row)
   duty = office.duty_to_answer(is_forwarded: not forwarders.is_empty(), is_urgent: is_urgent)
   due = office.deadline(duty, received) catch e { fail bad_row(row, "{e}") }
+  reference = read_reference(row)
 
   Letter {
     id: required_cell(row, "id"),
@@ -154,7 +154,7 @@ fn read_letter(row: csv.Reader, office: Office) -> Letter {
     forwarder: forwarders.first(),
     subject: wording(cell(row, "subject"), office),
     questions: listed(row, "questions").map(text => wording(text, office)),
-    reference: if cites_own_id(row) { none } else { read_reference(row) },
+    reference: if is_own_id(reference, row) { none } else { reference },
     is_reminder: read_is_reminder(row),
     is_urgent,
   }
@@ -192,6 +192,8 @@ fn read_reply(row: csv.Reader, office: Office) -> Reply {
   )
   to = read_people(row, "to", cell(row, "address"))
   if to.is_empty() { fail bad_row(row, "'to' is blank") }
+  reference = read_reference(row)
+  cites_own_id = is_own_id(reference, row)
 
   Reply {
     mailing: Mailing {
@@ -204,8 +206,8 @@ fn read_reply(row: csv.Reader, office: Office) -> Reply {
     cc: read_people(row, "cc"),
     subject: wording(cell(row, "subject"), office),
     answers: listed(row, "answers").map(text => wording(text, office)),
-    reference: read_reference(row),
-    cites_own_id: cites_own_id(row),
+    reference,
+    cites_own_id,
   }
 }
 

@@ -34,7 +34,7 @@ type Router {
 
 // Someone on a reply's `to` or `cc` line, and what it does for them as a writer.
 data Addressee {
-  person: Person,
+  person: read Person,
   is_on_cc: Bool,
   as_writer: Choice,
   passed_over: List<Int>,  // their own matters that it fits, but isn't meant for
