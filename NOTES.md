@@ -49,7 +49,7 @@ In rules 7 and 9, a `pair` decision counts as a reference.
 - Two weaker signs count only if the subject names nobody more clearly. One is a first name and a surname that are apart, as in "The Lee family: Ann's tax", if no other name comes with that surname. The other is a surname alone, for someone who was logged with no first name, unless it's a word in the subject of someone else's forwarded letter, as in "Park closure".
 
 ### References, and choosing a matter
-- Of several matters that fit, the better reference wins, then subject, then person, then the one that's still waiting. In a tie, a reply answers none, and a letter opens its own matter.
+- Of several matters that fit, the better reference wins, then subject, then person, then the one that's still waiting, apart from rule 16. In a tie, a reply answers none, and a letter opens its own matter.
 - A reference to a letter's id outweighs subject and address, but the name still has to fit. It rules out every other matter, even one that quotes that id.
 - If a letter and a reply have the same id, a later letter or a copy that cites it may mean either, and neither is the better reference. Any other reply means the letter.
 - A case number pairs a reply whatever its subject. If a matter's first letter has one, mail with another number is kept apart.
