@@ -104,10 +104,6 @@ pub fn copies(matter: Matter, office: Office) -> List<Debt> {
       any done in 0..at { comes_from(debt, matter.entries[done], matter, office) }
     }
 
-    invariant every done in matter.entries[..at] {
-      lists_all(debts, done.waits, done, matter, office)
-    }
-
     for next, wait in entry.waits {
       invariant every debt in debts {
         any done in 0..at + 1 { comes_from(debt, matter.entries[done], matter, office) }
