@@ -43,7 +43,7 @@ pub data Reply {
   subject: Wording,
   answers: List<Wording>,  // If there are any, it answers only these questions.
   reference: Reference?,
-  // That still counts as a reference, as a letter or another row may have the id.
+  // Its own id is kept as its reference, since a letter or another row may have that id too.
   cites_own_id: Bool,
 }
 

@@ -17,16 +17,19 @@ data Files {
   decided: Text = "",
 }
 
-fn run_with(files: Files, command: Str) -> CommandResult {
-  var result = CommandResult {}
+fn on_machine(files: Files, scene: fn()) {
   scenarios.run(main, autostart: false, () => {
     write_file("in", files.letters)
     write_file("out", files.replies)
     write_file("rules", files.rules)
     write_file("decided", files.decided)
-    result = run_command(command)
+    scene()
   })
+}
 
+fn run_with(files: Files, command: Str) -> CommandResult {
+  var result = CommandResult {}
+  on_machine(files, () => { result = run_command(command) })
   result
 }
 
@@ -163,10 +166,12 @@ test "the command prints what a plain clerk would, and leaves out later rows" (
   }
 
   command = "in out --rules rules --as-of 2027-01-{clerk.today} --csv --show"
-  [waiting, doubts, matters] = ["waiting", "doubts", "matters"].map(
-    view => run_with(files, "{command} {view}").stdout
-  ) else panic("there are three")
-  expect clerk.printed(waiting, doubts, matters) == clerk.expected(mail)
+  on_machine(files, () => {
+    [waiting, doubts, matters] = ["waiting", "doubts", "matters"].map(
+      view => run_command("{command} {view}").stdout
+    ) else panic("there are three")
+    expect clerk.printed(waiting, doubts, matters) == clerk.expected(mail)
+  })
 }
 
 // Moves a log's rows a month on, and gives them other ids.
